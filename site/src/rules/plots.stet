@@ -1,0 +1,90 @@
+// One plot of a terrace: a rice plant, the pests around it, and what happens there overnight.
+import ./dice { Dice }
+import ./hillside { Terrace, plot_count }
+import ./rice { Rice }
+import ./weather { Depth }
+
+// What a plant adds to its promise in a night when nothing holds it back.
+const nightly_grams = 50
+const manure_grams = 10
+const hopper_grams = 12
+const snail_grams = 14
+const cold_grams = 35
+const grams_per_wrong_centimeter = 6
+
+pub table Weed | label: Str    | grams_lost: Int {
+  sprout       | "weed sprout" | 4
+  leafy        | "leafy weed"  | 16
+  rank         | "rank weed"   | 32
+}
+
+pub data Plot {
+  rice: Rice,
+  weed: Weed? = none,
+  has_hopper: Bool = false,
+  has_snail: Bool = false,
+  manure: Int = 0,  // How many more nights it will feed the plant.
+}
+
+pub type Plots = List<Plot> where it.size == plot_count
+
+// The grams of grain that were never grown, by what was to blame.
+pub data Setbacks { weeds: Int = 0, bugs: Int = 0, water: Int = 0, cold: Int = 0 }
+
+pub fn Setbacks.total(self) -> Int { @weeds + @bugs + @water + @cold }
+
+pub fn Setbacks.add(edit self, other: Setbacks) {
+  @weeds += other.weeds
+  @bugs += other.bugs
+  @water += other.water
+  @cold += other.cold
+}
+
+// What the night is like on a plot's terrace.
+pub data Night { terrace: Terrace, day: Int, depth: Depth }
+
+// What will hold the plant back tonight. Together they can't cost more than a night's growth.
+pub fn Plot.setbacks(self, night: Night) -> Setbacks {
+  claim 0 <= result.total() <= nightly_grams
+
+  stage = @rice.stage()
+  if not stage.is_growing() { return Setbacks {} }
+
+  wrong_by = max(0, max(stage.shallowest - night.depth, night.depth - stage.deepest))
+  bug_grams =
+    (if @has_hopper { hopper_grams } else { 0 }) + (if @has_snail { snail_grams } else { 0 })
+  cold = if night.day < night.terrace.warm_day { cold_grams } else { 0 }
+  water = min(wrong_by * grams_per_wrong_centimeter, nightly_grams - cold)
+  weeds = min(@weed?.grams_lost else 0, nightly_grams - cold - water)
+  bugs = min(bug_grams, nightly_grams - cold - water - weeds)
+  Setbacks { weeds, bugs, water, cold }
+}
+
+// Grows the rice and then the pests. Returns what held the rice back.
+pub fn Plot.pass_night(edit self, night: Night, edit dice: Dice) -> Setbacks {
+  claim @rice.damage() == old @rice.damage()
+
+  setbacks = @setbacks(night)
+  @rice.grow(nightly_grams - setbacks.total() + (if @manure > 0 { manure_grams } else { 0 }))
+  @manure = max(@manure - 1, 0)
+
+  // The mud is raked clean for planting, so nothing gets a start on the rice.
+  if @rice.stage() == :unplanted { return setbacks }
+  @weed = weed_after_night(@weed, night, edit dice)
+  if dice.chance(6 * night.terrace.bugginess / 100) { @has_hopper = true }
+  if night.depth >= 6 and dice.chance(3) { @has_snail = true }
+  setbacks
+}
+
+// Deep water smothers weed seeds, though it does nothing to a weed that's already up.
+fn weed_after_night(weed: Weed?, night: Night, edit dice: Dice) -> Weed? {
+  match weed {
+    none => {
+      chance = (30 - 2 * night.depth) * night.terrace.weediness / 100
+      if dice.chance(chance) { :sprout } else { none }
+    }
+    some(:sprout) => if dice.chance(55) { :leafy } else { :sprout }
+    some(:leafy) => if dice.chance(30) { :rank } else { :leafy }
+    some(:rank) => :rank
+  }
+}

@@ -1,0 +1,30 @@
+// A season's weather, and what it does to the water.
+import ./dice { Dice }
+
+pub const deepest_water = 12
+
+// Water is measured in centimeters.
+pub type Depth = Int where 0 <= it <= deepest_water
+
+// `rise` is how much the water changes by the morning of such a day.
+pub table Weather | label: Str | rise: Int {
+  fair            | "Fair"     | 0
+  hot             | "Hot"      | -2
+  rain            | "Rain"     | 3
+}
+
+// The first two days are always fair, to give the player time to look round.
+pub fn weather_on(seed: u32, day: Int) -> Weather {
+  if day <= 2 { return :fair }
+  var dice = Dice { state: seed +% u32.wrap(day) *% 7919 }
+  match dice.below(100) {
+    0..=16 => :rain
+    17..=41 => :hot
+    else => :fair
+  }
+}
+
+pub fn Weather.depth_after(self, depth: Depth) -> Depth { (depth + @rise).clamp(0, deepest_water) }
+
+expect Weather.rain.depth_after(4) == 7 and Weather.rain.depth_after(11) == 12
+expect Weather.hot.depth_after(4) == 2 and Weather.hot.depth_after(1) == 0
