@@ -1,6 +1,8 @@
 // Birds and fields for the other tests to use.
 import ./ducks { Duck, DuckSize, Genes, Grams }
-import ./hillside { Spot, nest }
+import ./field { Field }
+import ./hillside { Column, PlotIndex, Row, Spot, nest }
+import ./weather { Depth }
 
 pub const ordinary = Genes { appetite: 3, gentleness: 3, growth: 3, plumage: :white }
 
@@ -22,4 +24,15 @@ pub fn duck_of(size: DuckSize, spot: Spot = nest) -> Duck {
     spot,
     is_answering_call: false,
   }
+}
+
+// A clean field whose plants are all this old, under this much water.
+pub fn field_of(age: Int, depth: Depth) -> Field {
+  Field { ..Field([1 - age; 3]), depths: [depth; 3] }
+}
+
+pub fn at(column: Column, row: Row) -> Spot { Spot { column, row } }
+
+pub fn plot_at(column: Column, row: Row) -> PlotIndex {
+  at(column, row).plot() else panic("that isn't on a terrace")
 }

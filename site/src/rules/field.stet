@@ -1,0 +1,57 @@
+// The three terraces together: their plots and their water.
+import ./dice { Dice }
+import ./hillside { Spot, Terrace, plot_count, plots_per_terrace, terrace_of }
+import ./plots { Night, Plot, Plots, Setbacks }
+import ./rice { Rice, Stage }
+import ./weather { Depth, Weather }
+
+const starting_depth = 4
+
+// `depths` and `setbacks` have an item for each terrace.
+pub data Field { plots: Plots, depths: [Depth; 3], setbacks: [Setbacks; 3] }
+
+// The field on day 1. Each terrace's planting day is given in the order of `Terrace.all`.
+pub fn Field.new(planting_days: [Int; 3]) -> Field {
+  Field {
+    plots: List.filled_by(plot_count, i => Plot {
+      rice: Rice(1 - planting_days[Int(terrace_of(i))]),
+    }),
+    depths: [starting_depth; 3],
+    setbacks: [Setbacks {}; 3],
+  }
+}
+
+pub fn Field.depth(self, terrace: Terrace) -> Depth { @depths[Int(terrace)] }
+
+// The yard and the footpath count as dry land.
+pub fn Field.depth_at(self, spot: Spot) -> Depth { @depth(terrace_of(spot.plot() else return 0)) }
+
+pub fn Field.plots_of(self, terrace: Terrace) -> [Plot] {
+  @plots[terrace.first_plot()..terrace.first_plot() + plots_per_terrace]
+}
+
+// A terrace is planted all at once, so its plants are all at the same stage.
+pub fn Field.stage(self, terrace: Terrace) -> Stage { @plots[terrace.first_plot()].rice.stage() }
+
+// The night after `day` passes, and the next day's weather comes in.
+pub fn Field.pass_night(edit self, day: Int, tomorrow: Weather, edit dice: Dice) {
+  claim every i in 0..plot_count { @plots[i].rice.damage() == (old @plots)[i].rice.damage() }
+
+  for i in 0..plot_count {
+    terrace = terrace_of(i)
+    night = Night { terrace, day, depth: @depth(terrace) }
+    lost = @plots[i].pass_night(night, edit dice)
+    @setbacks[Int(terrace)].add(lost)
+  }
+
+  for edit depth in @depths { depth = tomorrow.depth_after(depth) }
+}
+
+test "each terrace is planted on its own day, and rain tops them all up" {
+  var field = Field([3, 2, 1]), dice = Dice { state: 1 }
+  expect Terrace.all.map(terrace => field.stage(terrace)) == [:unplanted, :unplanted, :seedling]
+  field.depths[0] = 11
+  field.pass_night(1, :rain, edit dice)
+  expect Terrace.all.map(terrace => field.stage(terrace)) == [:unplanted, :seedling, :seedling]
+  expect field.depths == [12, 7, 7]
+}

@@ -1,0 +1,53 @@
+import ./helpers { at, duck_of, field_of, plot_at }
+import ./weather
+
+// Runs this many turns. The duck never fills up.
+fn forage(edit duck: Duck, edit field: Field, call: Spot, turns: Int) {
+  var dice = Dice { state: 3 }
+  for _ in 0..turns {
+    duck.meals_today = 0
+    take_turn(edit duck, edit field, call, 0, edit dice)
+  }
+}
+
+fn damage_by(
+  size: ducks.DuckSize,
+  age: Int,
+  depth: weather.Depth,
+  gentleness: ducks.Score = 3,
+) -> Int {
+  var duck = duck_of(size, at(5, 2)), field = field_of(age, depth)
+  duck.genes.gentleness = gentleness
+  forage(edit duck, edit field, at(5, 2), 200)
+  field.plots.sum(plot => plot.rice.damage())
+}
+
+test "a duck goes to a weed, eats it and leaves manure" {
+  var duck = duck_of(:duckling, at(5, 2)), field = field_of(8, 6)
+  field.plots[plot_at(7, 2)].weed = :leafy
+  forage(edit duck, edit field, at(5, 2), 3)
+  expect duck.spot == at(7, 2) and duck.activity == :eating and duck.pests_eaten == 1
+  expect field.plots[plot_at(7, 2)].weed is none and field.plots[plot_at(7, 2)].manure == 3
+}
+
+test "a called duck crosses the hillside, and stays where it was called" {
+  var duck = duck_of(:hatchling, at(9, 1)), field = field_of(8, 0)
+  duck.is_answering_call = true
+  forage(edit duck, edit field, at(9, 9), 30)
+  expect not duck.is_answering_call and duck.spot.area() == :paddy(:low)
+  forage(edit duck, edit field, at(9, 9), 200)
+  expect duck.spot.area() == :paddy(:low) and duck.spot.column >= 6
+}
+
+test "rice suffers from just the ducks that are too large for it" {
+  sizes = ducks.DuckSize.all
+  expect sizes.map(size => damage_by(size, 2, 0) > 0) == [false, false, true, true, true]
+  expect sizes.map(size => damage_by(size, 7, 0) > 0) == [false, false, false, true, true]
+  expect sizes.map(size => damage_by(size, 13, 0) > 0) == [false, false, false, false, false]
+  expect sizes.map(size => damage_by(size, 19, 0) > 0) == [false, false, false, true, true]
+}
+
+test "a duck flattens less when it floats, and when it's gentle" {
+  expect damage_by(:duckling, 2, 4) * 2 < damage_by(:duckling, 2, 3)
+  expect damage_by(:duckling, 2, 3, gentleness: 5) * 2 < damage_by(:duckling, 2, 3, gentleness: 1)
+}
