@@ -54,7 +54,7 @@ pub data Duck {
   spot: Spot = nest,
   activity: Activity = :resting,
   busy_turns: Int = 0,  // How long it will be until the duck next decides something.
-  is_answering_call: Bool = true,
+  is_answering_call: Bool = false,
   knows_grain: Bool = false,
   meals_today: Int = 0,
   pests_eaten: Int = 0,
@@ -91,6 +91,9 @@ pub fn Duck.sleep(edit self) {
   @busy_turns = 0
 }
 
+// A new hatchling sets off for wherever its brood has been called.
 pub fn Duck.hatch(edit self) {
-  if @size() == :egg { @grams = hatching_grams }
+  if @size() != :egg { return }
+  @grams = hatching_grams
+  @is_answering_call = true
 }

@@ -1,5 +1,5 @@
 // Birds and fields for the other tests to use.
-import ./ducks { Duck, DuckSize, Genes, Grams }
+import ./ducks { Brood, Duck, DuckSize, Flock, Genes, Grams, brood_size, flock_size }
 import ./field { Field }
 import ./hillside { Column, PlotIndex, Row, Spot, nest }
 import ./weather { Depth }
@@ -15,15 +15,7 @@ table typical_grams(size: DuckSize) -> Grams {
 }
 
 pub fn duck_of(size: DuckSize, spot: Spot = nest) -> Duck {
-  Duck {
-    name: "Mochi",
-    brood: :red,
-    sex: :hen,
-    genes: ordinary,
-    grams: typical_grams(size),
-    spot,
-    is_answering_call: false,
-  }
+  Duck { name: "Mochi", brood: :red, sex: :hen, genes: ordinary, grams: typical_grams(size), spot }
 }
 
 // A clean field whose plants are all this old, under this much water.
@@ -35,4 +27,11 @@ pub fn at(column: Column, row: Row) -> Spot { Spot { column, row } }
 
 pub fn plot_at(column: Column, row: Row) -> PlotIndex {
   at(column, row).plot() else panic("that isn't on a terrace")
+}
+
+// Twelve ordinary eggs, four to a brood.
+pub fn ordinary_eggs() -> Flock {
+  List.filled_by(flock_size, bird => {
+    Duck { ..duck_of(:egg), name: "Bird {bird}", brood: Brood.all[bird / brood_size] }
+  })
 }

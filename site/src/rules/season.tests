@@ -1,0 +1,73 @@
+import ./helpers { at, ordinary_eggs }
+import ./plan { first_plan }
+
+fn at_dusk_on(day: Day, plan: Plan = first_plan) -> Season {
+  var season = Season(plan, ordinary_eggs(), 1)
+  for _ in 0..day { season.advance_to_dusk() }
+  season
+}
+
+fn places(season: Season) -> List<Text> {
+  count = season.head_count else return []
+  count.groups.map(group => "{group.roost.name} {group.birds.size}")
+}
+
+test "each brood hatches on its day, and goes to its own terrace" {
+  expect places(at_dusk_on(1)) == ["egg 12"]
+  expect places(at_dusk_on(2)) == ["egg 8", "low 4"]
+  expect places(at_dusk_on(4)) == ["egg 8", "low 4"]
+  expect places(at_dusk_on(5)) == ["egg 4", "middle 4", "low 4"]
+  expect places(at_dusk_on(8)) == ["high 4", "middle 4", "low 4"]
+}
+
+test "a brood can hatch on the first morning" {
+  var plan = copy first_plan
+  plan.dates[0].hatching = 1
+  expect places(at_dusk_on(1, plan)) == ["egg 8", "high 4"]
+}
+
+test "a call moves one brood, and leaves the others" {
+  var season = at_dusk_on(8)
+  season.call(:violet, hillside.pond)
+  season.advance_to_dusk()
+  expect places(season) == ["yard 4", "high 4", "low 4"]
+}
+
+test "birds that dusk catches on the footpath are counted there" {
+  var season = at_dusk_on(1)
+  season.call(:red, hillside.nest)
+  while season.day < 2 or season.turn < dusk - 8 { season.advance() }
+  season.call(:red, at(5, 9))
+  season.advance_to_dusk()
+  expect places(season) == ["egg 8", "footpath 4"]
+}
+
+test "a season ends after its last evening, and then stands still" {
+  var season = at_dusk_on(30)
+  expect season.day == 30 and not season.is_over()
+  season.advance_to_dusk()
+  ended = copy season
+  season.advance()
+  expect season.is_over() and season == ended
+}
+
+type Order = call(Brood, Spot) | water(Terrace, Depth) | wait
+
+test "whatever the player does, every evening counts all twelve birds" (
+  plan: Plan,
+  seed: u32,
+  orders: [Order; 6],
+) {
+  set_time_limit(120s)
+  var season = Season(plan, ordinary_eggs(), seed)
+  for order in orders {
+    match order {
+      :call(brood, spot) => season.call(brood, spot)
+      :water(terrace, depth) => season.set_depth(terrace, depth)
+      :wait => {}
+    }
+
+    season.advance_to_dusk()
+    expect season.head_count?.roll().sorted() == [0, 1, 2, 3, 4, 5, 6, 7, 8, 9, 10, 11]
+  }
+}
