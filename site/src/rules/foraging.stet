@@ -9,10 +9,10 @@ import ./rice { can_damage }
 
 const turns_to_eat = 2
 const nights_of_manure = 3
-const chance_to_find_grain = 6
+const chance_to_find_grain = 3
 
 // How far from a call an idle duck strays.
-const idle_range = 3
+const idle_range = 2
 
 // Whatever has happened to this plot, a duck that was there and was large enough did it.
 pub spec fn is_work_of(duck: Duck, spot: Spot, before: Plot, after: Plot) -> Bool {
@@ -109,6 +109,6 @@ fn hurry_toward(edit duck: Duck, edit field: Field, goal: Spot, edit dice: Dice)
 
 // The percentage of its steps in which a duck comes down on a plant.
 fn clumsiness(duck: Duck, field: Field) -> Int {
-  ordinary = if duck.floats_in(field.depth_at(duck.spot)) { 12 } else { 60 }
+  ordinary = if duck.floats_in(field.depth_at(duck.spot)) { 20 } else { 70 }
   ordinary * (6 - duck.genes.gentleness) / 3
 }

@@ -1,25 +1,27 @@
+import ./ducks { DuckSize, Score }
 import ./helpers { at, duck_of, field_of, plot_at }
-import ./weather
+import ./weather { Depth }
 
 // Runs this many turns. The duck never fills up.
-fn forage(edit duck: Duck, edit field: Field, call: Spot, turns: Int) {
-  var dice = Dice { state: 3 }
+fn forage(edit duck: Duck, edit field: Field, call: Spot, turns: Int, seed: u32 = 3) {
+  var dice = Dice { state: seed }
   for _ in 0..turns {
     duck.meals_today = 0
     take_turn(edit duck, edit field, call, 0, edit dice)
   }
 }
 
-fn damage_by(
-  size: ducks.DuckSize,
-  age: Int,
-  depth: weather.Depth,
-  gentleness: ducks.Score = 3,
-) -> Int {
-  var duck = duck_of(size, at(5, 2)), field = field_of(age, depth)
-  duck.genes.gentleness = gentleness
-  forage(edit duck, edit field, at(5, 2), 200)
-  field.plots.sum(plot => plot.rice.damage())
+// Each try has a fresh field, so that the duck doesn't run out of plants to harm.
+fn damage_by(size: DuckSize, age: Int, depth: Depth, gentleness: Score = 3) -> Int {
+  var damage = 0
+  for seed in 0..20 {
+    var duck = duck_of(size, at(5, 2)), field = field_of(age, depth)
+    duck.genes.gentleness = gentleness
+    forage(edit duck, edit field, at(5, 2), 30, seed: u32(seed))
+    damage += field.plots.sum(plot => plot.rice.damage())
+  }
+
+  damage
 }
 
 test "a duck goes to a weed, eats it and leaves manure" {
@@ -40,7 +42,7 @@ test "a called duck crosses the hillside, and stays where it was called" {
 }
 
 test "rice suffers from just the ducks that are too large for it" {
-  sizes = ducks.DuckSize.all
+  sizes = DuckSize.all
   expect sizes.map(size => damage_by(size, 2, 0) > 0) == [false, false, true, true, true]
   expect sizes.map(size => damage_by(size, 7, 0) > 0) == [false, false, false, true, true]
   expect sizes.map(size => damage_by(size, 13, 0) > 0) == [false, false, false, false, false]

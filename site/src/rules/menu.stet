@@ -5,6 +5,9 @@ import ./hillside { PlotIndex, Spot, plot_count, spot_of }
 import ./plots { Plot }
 import ./rice { grain_eater }
 
+// Ducks feed no more than this many plots from where they were called.
+pub const earshot = 3
+
 // `smallest` is the smallest duck that can manage the food.
 pub table Food | label: Str     | smallest: DuckSize | appeal: Int {
   sprout       | "weed sprouts" | :hatchling         | 0
@@ -41,10 +44,11 @@ pub fn can_reach(duck: Duck, field: Field, spot: Spot) -> Bool {
   spot.area() == duck.spot.area() and duck.spot.distance(spot) <= reach(duck, field)
 }
 
-pub fn is_on_menu(duck: Duck, field: Field, meal: Meal) -> Bool {
+pub fn is_on_menu(duck: Duck, field: Field, call: Spot, meal: Meal) -> Bool {
   meal.food.is_in(field.plots[meal.plot])
     and meal.food.fits(duck.size())
     and can_reach(duck, field, spot_of(meal.plot))
+    and call.distance(spot_of(meal.plot)) <= earshot
     and (meal.food != :grain or duck.knows_grain)
 }
 
@@ -67,14 +71,14 @@ pub fn choose_meal(duck: Duck, field: Field, call: Spot, whim: u8) -> Meal? {
   }
 
   // A duck goes without only if there's nothing for it.
-  claim (result is none) == (every meal: Meal { not is_on_menu(duck, field, meal) })
+  claim (result is none) == (every meal: Meal { not is_on_menu(duck, field, call, meal) })
 
   var best: Meal? = none, best_temptation = 0
   for plot in 0..plot_count {
     if not can_reach(duck, field, spot_of(plot)) { continue }
     for food in Food.all {
       meal = Meal { plot, food }
-      if not is_on_menu(duck, field, meal) { continue }
+      if not is_on_menu(duck, field, call, meal) { continue }
       score = temptation(duck, meal, call, whim)
       if best is none or score > best_temptation { (best, best_temptation) = (meal, score) }
     }

@@ -27,6 +27,14 @@ test "a youngster swims three plots for a meal, but walks only two" {
   expect choice(:youngster, field, at(6, 2)) == :snail
 }
 
+test "a duck doesn't stray far from the call, even for food in reach" {
+  var field = field_of(12, 12)
+  field.plots[plot_at(7, 2)].weed = :rank
+  duck = duck_of(:grown, at(6, 2))
+  expect choose_meal(duck, field, at(4, 2), 0)?.food == :rank
+  expect choose_meal(duck, field, at(3, 2), 0) is none
+}
+
 test "food just over a wall is out of reach" {
   var field = field_of(12, 12)
   field.plots[plot_at(1, 4)].has_hopper = true

@@ -80,7 +80,7 @@ pub fn Plot.pass_night(edit self, night: Night, edit dice: Dice) -> Setbacks {
 fn weed_after_night(weed: Weed?, night: Night, edit dice: Dice) -> Weed? {
   match weed {
     none => {
-      chance = (30 - 2 * night.depth) * night.terrace.weediness / 100
+      chance = (44 - 3 * night.depth) * night.terrace.weediness / 100
       if dice.chance(chance) { :sprout } else { none }
     }
     some(:sprout) => if dice.chance(55) { :leafy } else { :sprout }

@@ -6,7 +6,7 @@ pub const ripe_age = 22
 pub const grain_eater = DuckSize.youngster
 
 const flattened_by_a_step = 20
-const eaten_in_a_meal = 20
+const eaten_in_a_meal = 10
 
 pub table Stage | label: Str    | shallowest: Int | deepest: Int {
   unplanted     | "Not planted" | 0               | 12

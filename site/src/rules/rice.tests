@@ -24,7 +24,7 @@ test "grain is eaten, and not trodden" {
   rice.peck(:duckling)
   expect not rice.tread(:grown) and rice.intact() == 100
   rice.peck(:youngster)
-  expect (rice.flattened, rice.eaten) == (0, 20)
+  expect (rice.flattened, rice.eaten) == (0, 10)
 }
 
 test "a plant gains only between planting and ripeness" {

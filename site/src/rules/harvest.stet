@@ -1,0 +1,95 @@
+// Weighing the harvest, and accounting for what was lost.
+import ./field { Field }
+import ./hillside { Terrace }
+import ./plots { Setbacks }
+import ./rice { Rice, ripe_age }
+
+// The share of its grain that a plant loses for each day that it's short of ripe.
+const percent_lost_per_green_day = 15
+
+// What became of the grain that was grown, in grams.
+pub data Crop { reaped: Int = 0, flattened: Int = 0, eaten: Int = 0, green: Int = 0 }
+
+pub fn Crop.grown(self) -> Int { @reaped + @flattened + @eaten + @green }
+
+pub fn Crop.add(edit self, other: Crop) {
+  @reaped += other.reaped
+  @flattened += other.flattened
+  @eaten += other.eaten
+  @green += other.green
+}
+
+pub fn reap_plant(rice: Rice) -> Crop {
+  // Every gram that the plant grew is accounted for, and none is invented.
+  claim result.grown() == rice.promise
+  claim result.reaped >= 0 and result.flattened >= 0 and result.eaten >= 0 and result.green >= 0
+  claim if rice.damage() == 0 and rice.age >= ripe_age { result.reaped == rice.promise }
+
+  flattened = rice.promise * rice.flattened / 100
+  eaten = rice.promise * rice.eaten / 100
+  standing = rice.promise - flattened - eaten
+  green = standing * ((ripe_age - rice.age) * percent_lost_per_green_day).clamp(0, 100) / 100
+  Crop { reaped: standing - green, flattened, eaten, green }
+}
+
+pub fn reap(field: Field, terrace: Terrace) -> Crop {
+  claim result.reaped == field.plots_of(terrace).sum(plot => reap_plant(plot.rice).reaped)
+
+  var crop = Crop {}
+  for plot in field.plots_of(terrace) { crop.add(reap_plant(plot.rice)) }
+  crop
+}
+
+// Grams, to the nearest tenth of a kilogram. Totals are added up from rounded figures, so that the
+// ones on the page always add up.
+pub fn tenths(grams: Int) -> Int { (grams + 50) / 100 }
+
+pub fn kilograms(tenths: Int) -> Text { "{tenths / 10}.{tenths % 10} kg" }
+
+// The whole harvest, in tenths of a kilogram.
+pub fn weigh(field: Field) -> Int {
+  Terrace.all.sum(terrace => tenths(reap(field, terrace).reaped))
+}
+
+pub table Grade | title: Str         | sheaves: Int | kilograms: Int {
+  lean          | "A lean year"      | 0            | 0
+  fair          | "A fair harvest"   | 1            | 50
+  fine          | "A fine harvest"   | 2            | 75
+  bumper        | "A bumper harvest" | 3            | 95
+}
+
+pub fn grade_of(tenths: Int) -> Grade {
+  Grade.all.last_where(grade => tenths >= grade.kilograms * 10) else :lean
+}
+
+pub table Trouble | advice: Str {
+  weeds           | "Weeds cost you most. Call the ducks to the weedy corners, and keep the water as deep as the rice likes."
+  bugs            | "Hoppers and snails cost you most. Keep ducks on the terraces until the grain is ripe."
+  water           | "The wrong depth of water cost you most. Check it after hot days and rain, and as the rice grows."
+  cold            | "The cold cost you most. Wait for the higher terraces to warm up before you plant them."
+  flattened       | "Trampling cost you most. Hatch later, or keep the larger ducks off the younger rice."
+  eaten           | "The ducks ate more than anything else cost you. Call the large ones away when the grain comes."
+  green           | "Unripe grain cost you most. Rice has to be planted by day 8 to ripen."
+}
+
+fn cost(trouble: Trouble, crop: Crop, setbacks: Setbacks) -> Int {
+  match trouble {
+    :weeds => setbacks.weeds
+    :bugs => setbacks.bugs
+    :water => setbacks.water
+    :cold => setbacks.cold
+    :flattened => crop.flattened
+    :eaten => crop.eaten
+    :green => crop.green
+  }
+}
+
+pub fn worst_trouble(field: Field) -> Trouble {
+  var crop = Crop {}, setbacks = Setbacks {}
+  for terrace in Terrace.all {
+    crop.add(reap(field, terrace))
+    setbacks.add(field.setbacks[Int(terrace)])
+  }
+
+  Trouble.all.max_by(trouble => cost(trouble, crop, setbacks)) else :weeds
+}
