@@ -1,12 +1,17 @@
 import browser
-import ./art/scene
+import ./art/scene { Scene }
 import ./rules/farm { Farm }
 
-const glimpse = Farm { seed: 1 }.glimpse(14)
+const glimpse = Farm { seed: 1 }.glimpse(19)
 
 fn animate(canvas: HTMLCanvasElement) {
   pen = canvas.get_context("2d") else return
-  loop { scene.draw(pen, glimpse, await Window.next_frame() / 1000.0) }
+  var scene = Scene(glimpse)
+  loop {
+    _ = await Window.next_frame()
+    scene.follow(glimpse, 0.016, 1.0)
+    scene.draw(pen, glimpse)
+  }
 }
 
 view Page() {

@@ -1,27 +1,110 @@
 // The whole picture, painted from back to front.
 import browser
-import ../rules/hillside { Terrace }
+import ../rules/ducks { Duck }
+import ../rules/hillside { PlotIndex, Terrace, spot_of }
 import ../rules/plan { season_days }
-import ../rules/season { Season }
+import ../rules/season { Season, dusk }
+import ./birds { Pose }
+import ./crops
 import ./land
-import ./shapes { Pen }
+import ./layout { place, scale_at }
+import ./puppets { Puppet, easing }
+import ./shapes { Pen, placed }
 import ./sky
 import ./yard
 
-pub fn draw(pen: Pen, season: Season, seconds: F64) {
-  (hour, weather) = (F64(season.turn), season.weather(season.day))
-  light = sky.light_at(hour, weather)
+// What the picture remembers between frames, so that things in it move smoothly.
+pub data Scene { seconds: F64 = 0.0, hour: F64, depths: List<F64>, puppets: List<Puppet> }
+
+pub fn Scene.new(season: Season) -> Scene {
+  Scene {
+    hour: F64(season.turn),
+    depths: season.field.depths.map(depth => F64(depth)),
+    puppets: List.filled_by(season.flock.size, bird => Puppet(season.flock[bird], bird)),
+  }
+}
+
+// `haste` is how many times faster than usual the season is running.
+pub fn Scene.follow(edit self, season: Season, seconds: F64, haste: F64) {
+  @seconds += seconds
+  turn = F64(season.turn)
+  @hour = if turn < @hour - 1.0 {
+    turn
+  } else {
+    @hour + (turn - @hour) * easing(5.0 * haste, seconds)
+  }
+
+  for i in 0..@depths.size {
+    @depths[i] += (F64(season.field.depths[i]) - @depths[i]) * easing(4.0, seconds)
+  }
+
+  for bird, duck in season.flock { @puppets[bird].follow(duck, bird, seconds * haste) }
+}
+
+pub fn Scene.draw(self, pen: Pen, season: Season) {
+  weather = season.weather(season.day)
+  light = sky.light_at(@hour, weather)
   autumn = (F64(season.day) / F64(season_days)).powi(3)
   pen.line_cap = :round
   pen.line_join = :round
 
-  sky.draw_sky(pen, light, hour, weather, seconds)
+  sky.draw_sky(pen, light, @hour, weather, @seconds)
   land.draw_hill(pen, autumn)
   yard.draw_yard(pen, autumn)
   for terrace in reverse Terrace.all {
-    land.draw_terrace(pen, terrace, F64(season.field.depth(terrace)), light, seconds)
+    land.draw_terrace(pen, terrace, @depths[Int(terrace)], light, @seconds)
   }
 
-  sky.draw_air(pen, light, weather, seconds)
+  @draw_living_things(pen, season)
+  sky.draw_air(pen, light, weather, @seconds)
   yard.draw_lamps(pen, light.darkness)
+}
+
+type Figure = plot(PlotIndex) | bird(Int)
+
+// Plants and ducks are drawn in order down the hill, so that a duck swims between the rows.
+fn Scene.draw_living_things(self, pen: Pen, season: Season) {
+  var figures = List<(F64, Figure)>()
+  for i in 0..season.field.plots.size { figures.push((place(spot_of(i)).y - 12.0, :plot(i))) }
+  for bird, puppet in @puppets { figures.push((puppet.point.y, :bird(bird))) }
+  figures.sort_by(((y, _)) => y.to_int_clamped())
+
+  for (_, figure) in figures {
+    match figure {
+      :plot(i) => crops.draw_plot(pen, season.field.plots[i], i, place(spot_of(i)), @seconds)
+      :bird(bird) => @draw_bird(pen, season, bird)
+    }
+  }
+}
+
+fn Scene.draw_bird(self, pen: Pen, season: Season, bird: Int) {
+  (duck, puppet) = (season.flock[bird], @puppets[bird])
+  beat = @seconds + 0.7 * F64(bird)
+  if duck.size() == :egg {
+    is_due = season.plan.on(duck.brood.home).hatching == season.day + 1
+    rock = if is_due { 0.25 * (9.0 * beat).sin() } else { 0.0 }
+    return placed(pen, puppet.point, 1.0, () => birds.draw_egg(pen, duck.brood, rock))
+  }
+
+  pose = Pose {
+    is_afloat: is_afloat(duck, puppet, season),
+    dip: puppet.dip * (0.85 + 0.15 * (16.0 * beat).sin()),
+    stride: puppet.pace * (15.0 * beat).sin(),
+    is_asleep: season.turn > dusk + 2,
+  }
+
+  bob = if pose.is_afloat { (2.5 * beat).sin() } else { 0.0 }
+  placed(
+    pen,
+    puppet.point.plus(0.0, bob),
+    scale_at(puppet.point.y) * birds.stature(duck.grams),
+    () => {
+      pen.scale(puppet.facing, 1)
+      birds.draw_duck(pen, birds.looks_of(duck), pose)
+    },
+  )
+}
+
+fn is_afloat(duck: Duck, puppet: Puppet, season: Season) -> Bool {
+  yard.is_on_pond(puppet.point) or duck.floats_in(season.field.depth_at(duck.spot))
 }
