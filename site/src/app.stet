@@ -1,28 +1,16 @@
-import browser
-import ./art/scene { Scene }
-import ./rules/farm { Farm }
-
-const glimpse = Farm { seed: 1 }.glimpse(19)
-
-fn animate(canvas: HTMLCanvasElement) {
-  pen = canvas.get_context("2d") else return
-  var scene = Scene(glimpse)
-  loop {
-    _ = await Window.next_frame()
-    scene.follow(glimpse, 0.016, 1.0)
-    scene.draw(pen, glimpse)
-  }
-}
+// Ducklings in the Rice. rules/ has the game, art/ paints it, and views/ has the controls.
+import ./game
+import ./views/picture { Picture }
+import ./views/top_bar { TopBar }
 
 view Page() {
-  <main>
-    <h1>"Ducklings in the Rice"</h1>
-    <canvas
-      width="1000"
-      height="730"
-      role="img"
-      aria-label="The hillside"
-      on.mount={await animate(element)}
-    ></canvas>
+  <main class="farm {game.phase.name}">
+    <TopBar/>
+    <div class="outdoors"><Picture/></div>
+    <div class="panel">
+      if game.phase == :planning {
+        <button class="primary" on.click={game.start_season()}>"Start the season"</button>
+      }
+    </div>
   </main>
 }

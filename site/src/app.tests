@@ -1,8 +1,39 @@
-import test_tabs { css, open_tab, wait }
+import test_tabs { css, wait }
+import ./helpers { open_farm, open_season, skip_days, text_of }
 
-test "the sky is painted" with test_tabs {
-  tab = open_tab("/")
-  wait(100ms)
-  sky = tab.color_at(css("canvas"), 5.0, 5.0)
+with test_tabs
+
+test "the sky is painted" {
+  tab = open_farm()
+  wait(1s)
+  sky = tab.color_at(css("#hillside"), 5.0, 5.0)
   expect sky.b > sky.g > sky.r
+}
+
+test "a day takes about eleven seconds, and none pass while the game is paused" {
+  tab = open_farm()
+  tab.click("Start the season")
+  wait(10s)
+  expect text_of(tab, ".date") == "Day 1 of 30"
+  tab.click("Pause")
+  wait(3s)
+  expect text_of(tab, ".date") == "Day 1 of 30"
+  tab.click("Resume")
+  wait(2s)
+  expect text_of(tab, ".date") == "Day 2 of 30"
+}
+
+test "at four times the speed, two days pass in six seconds" {
+  tab = open_season()
+  tab.click("4×")
+  wait(6500ms)
+  expect text_of(tab, ".date") == "Day 3 of 30"
+}
+
+test "skipping goes to this evening, and then to each one after it" {
+  tab = open_season()
+  skip_days(tab, 1)
+  expect text_of(tab, ".date") == "Day 1 of 30"
+  skip_days(tab, 2)
+  expect text_of(tab, ".date") == "Day 3 of 30"
 }

@@ -1,0 +1,61 @@
+// The state of the game, and the clock that moves it.
+import ./rules/farm { Farm }
+import ./rules/plan { Day }
+import ./rules/season { Season }
+
+const seconds_per_turn = 0.34
+
+// A hidden tab gets no frames, so a long gap between two counts as this long and no longer.
+pub const longest_frame = 0.25
+
+pub table Speed | label: Str | haste: F64 {
+  normal        | "1×"       | 1.0
+  brisk         | "2×"       | 2.0
+  fast          | "4×"       | 4.0
+}
+
+pub var farm = new_farm()
+pub var speed = Speed.normal
+pub var is_paused = false
+pub var glimpse_day: Day = 12
+
+pub live phase = @farm.phase()
+
+// The season in the picture. While the player is planning, it's a glimpse of the plan.
+pub live season: Season = @farm.season else @farm.glimpse(@glimpse_day)
+
+fn new_farm() -> Farm { Farm { seed: u32(Random.below(1_000_000_000)) } }
+
+pub fn start_season() {
+  @farm.start_season()
+  @is_paused = false
+}
+
+pub fn set_speed(speed: Speed) {
+  @speed = speed
+  @is_paused = false
+}
+
+pub fn toggle_pause() { @is_paused = not @is_paused }
+
+pub fn skip_to_evening() { change_season(season => season.advance_to_dusk()) }
+
+fn change_season(change: fn(edit Season)) {
+  if @phase != :growing { return }
+  if edit @farm.season is some(season) { change(edit season) }
+}
+
+task keep_time {
+  run while @phase == :growing and not @is_paused
+
+  var last_frame = await Window.next_frame(), turns_due = 0.0
+  loop {
+    now = await Window.next_frame()
+    turns_due += min((now - last_frame) / 1000.0, longest_frame) * @speed.haste / seconds_per_turn
+    last_frame = now
+    while turns_due >= 1.0 {
+      turns_due -= 1.0
+      change_season(season => season.advance())
+    }
+  }
+}

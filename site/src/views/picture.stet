@@ -1,0 +1,48 @@
+// The canvas.
+import browser
+import ../art/layout
+import ../art/scene { Scene }
+import ../game
+
+// Beyond this many pixels across, sharpness isn't worth the time that it takes to paint.
+const most_pixels = 2000.0
+
+fn animate(canvas: HTMLCanvasElement) {
+  pen = canvas.get_context("2d") else return
+  var scene = Scene(game.season), last_frame = await Window.next_frame()
+  loop {
+    fit(canvas, pen)
+    scene.draw(pen, game.season)
+
+    now = await Window.next_frame()
+    scene.follow(
+      game.season,
+      min((now - last_frame) / 1000.0, game.longest_frame),
+      game.speed.haste,
+    )
+    last_frame = now
+  }
+}
+
+// Gives the canvas a pixel for each of the screen's, and scales the pen to match.
+fn fit(canvas: HTMLCanvasElement, pen: CanvasRenderingContext2D) {
+  pixels = (F64(canvas.client_width) * window.device_pixel_ratio).clamp(1.0, most_pixels).round()
+  scale = pixels / layout.width
+  if F64(canvas.width) != pixels {
+    canvas.width = pixels.to_int_clamped()
+    canvas.height = (layout.height * scale).to_int_clamped(low: 1)
+  }
+
+  pen.set_transform(scale, 0, 0, scale, 0, 0)
+}
+
+pub view Picture() {
+  <div class="picture">
+    <canvas
+      id="hillside"
+      role="img"
+      aria-label="Three rice terraces below a farmyard, on day {game.season.day}"
+      on.mount={await animate(element)}
+    ></canvas>
+  </div>
+}
