@@ -49,6 +49,32 @@ body { background: var(--paper) }
 .picture { position: relative; border-radius: 14px; overflow: hidden; box-shadow: 0 2px 12px rgb(50 50 20 / 0.25) }
 .picture canvas { display: block; width: 100%; aspect-ratio: 1000 / 730; touch-action: manipulation }
 
+.picture canvas.aiming { cursor: pointer }
+
+.caption {
+  position: absolute;
+  top: 0.5rem;
+  left: 50%;
+  translate: -50%;
+  width: max-content;
+  max-width: 94%;
+  padding: 0.2rem 0.8rem;
+  border-radius: 1rem;
+  background: rgb(20 35 45 / 0.7);
+  color: white;
+  font-size: 0.85rem;
+  text-align: center;
+  pointer-events: none;
+}
+
+.ribbon { display: inline-block; flex: none; width: 0.7rem; height: 0.7rem; border-radius: 50% }
+
+.call-bar { display: grid; grid-template-columns: repeat(auto-fit, minmax(8.5rem, 1fr)); gap: 0.4rem }
+.call-bar button { height: auto; min-height: 3rem; padding: 0.25rem 0.6rem; justify-content: start; text-align: start; line-height: 1.25; background: var(--sheet) }
+.call-bar button.home { justify-content: center }
+.call-bar small { display: block; font-weight: 400; white-space: normal; color: var(--muted-foreground) }
+.call-bar [aria-pressed="true"] { border-color: var(--primary); box-shadow: inset 0 0 0 2px var(--primary) }
+
 @media (width < 900px) {
   .farm { grid-template-columns: minmax(0, 1fr); padding: 0.5rem }
   .clock { margin-inline-start: 0 }

@@ -1,12 +1,16 @@
 // Ducklings in the Rice. rules/ has the game, art/ paints it, and views/ has the controls.
 import ./game
+import ./views/call_bar { CallBar }
 import ./views/picture { Picture }
 import ./views/top_bar { TopBar }
 
 view Page() {
   <main class="farm {game.phase.name}">
     <TopBar/>
-    <div class="outdoors"><Picture/></div>
+    <div class="outdoors">
+      <Picture/>
+      if game.phase == :growing { <CallBar/> }
+    </div>
     <div class="panel">
       if game.phase == :planning {
         <button class="primary" on.click={game.start_season()}>"Start the season"</button>

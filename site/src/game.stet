@@ -1,5 +1,7 @@
 // The state of the game, and the clock that moves it.
+import ./rules/ducks { Brood }
 import ./rules/farm { Farm }
+import ./rules/hillside { Spot }
 import ./rules/plan { Day }
 import ./rules/season { Season }
 
@@ -39,6 +41,12 @@ pub fn set_speed(speed: Speed) {
 pub fn toggle_pause() { @is_paused = not @is_paused }
 
 pub fn skip_to_evening() { change_season(season => season.advance_to_dusk()) }
+
+pub fn call(broods: [Brood], spot: Spot) {
+  change_season(season => {
+    for brood in broods { season.call(brood, spot) }
+  })
+}
 
 fn change_season(change: fn(edit Season)) {
   if @phase != :growing { return }

@@ -1,5 +1,6 @@
 // Steps that the page's tests share.
-import test_tabs { BrowserTab, css, open_blank_tab }
+import test_tabs { BrowserTab, css, open_blank_tab, wait }
+import ./art/layout { Point }
 
 // Frames are slow to paint in a test, so there are few of them.
 pub fn open_farm() -> BrowserTab {
@@ -23,3 +24,28 @@ pub fn skip_days(tab: BrowserTab, days: Int) {
 }
 
 pub fn text_of(tab: BrowserTab, selector: Str) -> Text { tab.texts(css(selector)).join(" | ") }
+
+// Where a point of the picture is on the canvas.
+fn on_canvas(tab: BrowserTab, point: Point) -> Point {
+  scale = tab.bounding_box(css("#hillside")).width / layout.width
+  Point { x: point.x * scale, y: point.y * scale }
+}
+
+pub fn point_at(tab: BrowserTab, point: Point) {
+  Point { x, y } = on_canvas(tab, point)
+  tab.point_at(css("#hillside"), x, y)
+}
+
+pub fn click_at(tab: BrowserTab, point: Point) {
+  point_at(tab, point)
+  tab.pointer_down()
+  tab.pointer_up()
+}
+
+// The color of the picture at a point, once it has had time to be painted.
+pub fn color_at(tab: BrowserTab, point: Point) -> (Int, Int, Int) {
+  wait(500ms)
+  Point { x, y } = on_canvas(tab, point)
+  color = tab.color_at(css("#hillside"), x, y)
+  (color.r, color.g, color.b)
+}

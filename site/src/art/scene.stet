@@ -1,26 +1,41 @@
 // The whole picture, painted from back to front.
 import browser
-import ../rules/ducks { Duck }
-import ../rules/hillside { PlotIndex, Terrace, spot_of }
+import ../rules/ducks { Brood, Duck }
+import ../rules/hillside { PlotIndex, Spot, Terrace, spot_of }
+import ../rules/menu { earshot }
 import ../rules/plan { season_days }
 import ../rules/season { Season, dusk }
 import ./birds { Pose }
 import ./crops
 import ./land
-import ./layout { place, scale_at }
+import ./layout { Point, place, scale_at }
+import ./marks
 import ./puppets { Puppet, easing }
 import ./shapes { Pen, placed }
 import ./sky
 import ./yard
 
 // What the picture remembers between frames, so that things in it move smoothly.
-pub data Scene { seconds: F64 = 0.0, hour: F64, depths: List<F64>, puppets: List<Puppet> }
+pub data Scene {
+  seconds: F64 = 0.0,
+  hour: F64,
+  depths: List<F64>,
+  puppets: List<Puppet>,
+  echoes: List<Echo>,
+}
+
+// A brood's latest call, and how many seconds ago it was made.
+data Echo { call: Spot, age: F64 = 1.0 }
+
+// What the player is doing, for the picture to show while a season is being played.
+pub data Aim { called: List<Brood>, target: Spot? }
 
 pub fn Scene.new(season: Season) -> Scene {
   Scene {
     hour: F64(season.turn),
     depths: season.field.depths.map(depth => F64(depth)),
     puppets: List.filled_by(season.flock.size, bird => Puppet(season.flock[bird], bird)),
+    echoes: season.calls.map(call => Echo { call }),
   }
 }
 
@@ -38,10 +53,17 @@ pub fn Scene.follow(edit self, season: Season, seconds: F64, haste: F64) {
     @depths[i] += (F64(season.field.depths[i]) - @depths[i]) * easing(4.0, seconds)
   }
 
+  for i, call in season.calls {
+    @echoes[i] = Echo {
+      call,
+      age: if call == @echoes[i].call { @echoes[i].age + seconds } else { 0.0 },
+    }
+  }
+
   for bird, duck in season.flock { @puppets[bird].follow(duck, bird, seconds * haste) }
 }
 
-pub fn Scene.draw(self, pen: Pen, season: Season) {
+pub fn Scene.draw(self, pen: Pen, season: Season, aim: Aim?) {
   weather = season.weather(season.day)
   light = sky.light_at(@hour, weather)
   autumn = (F64(season.day) / F64(season_days)).powi(3)
@@ -55,9 +77,35 @@ pub fn Scene.draw(self, pen: Pen, season: Season) {
     land.draw_terrace(pen, terrace, @depths[Int(terrace)], light, @seconds)
   }
 
+  if aim is some(aiming) { @mark_water(pen, aiming) }
   @draw_living_things(pen, season)
   sky.draw_air(pen, light, weather, @seconds)
   yard.draw_lamps(pen, light.darkness)
+  if aim is some(aiming) { @draw_signs(pen, season, aiming) }
+}
+
+fn Scene.mark_water(self, pen: Pen, aim: Aim) {
+  for echo in @echoes { marks.draw_echo(pen, place(echo.call), echo.age) }
+  target = aim.target else return
+  marks.light_plots(pen, spot => spot.area() == target.area() and spot.distance(target) <= earshot)
+  marks.draw_target(pen, place(target))
+}
+
+fn Scene.draw_signs(self, pen: Pen, season: Season, aim: Aim) {
+  for brood in Brood.all {
+    marks.draw_flag(pen, brood, season.call_of(brood), aim.called.has(brood), @seconds)
+  }
+
+  for bird, puppet in @puppets {
+    if puppet.alarm > 0.0 {
+      marks.draw_badge(pen, "!", @above(season, bird), "#d5321c", "#ffffff")
+    }
+  }
+}
+
+// A point just over a bird's head.
+fn Scene.above(self, season: Season, bird: Int) -> Point {
+  @puppets[bird].point.plus(0.0, -14.0 - 34.0 * birds.stature(season.flock[bird].grams))
 }
 
 type Figure = plot(PlotIndex) | bird(Int)

@@ -48,6 +48,8 @@ pub fn Season.is_over(self) -> Bool { @day == season_days and @turn == turns_per
 
 pub fn Season.is_evening(self) -> Bool { @turn >= dusk }
 
+pub fn Season.has_hatched(self, brood: Brood) -> Bool { @day >= @plan.on(brood.home).hatching }
+
 pub fn Season.call_of(self, brood: Brood) -> Spot { @calls[Int(brood)] }
 
 pub fn Season.set_depth(edit self, terrace: Terrace, depth: Depth) {

@@ -1,18 +1,39 @@
 // The canvas.
 import browser
-import ../art/layout
-import ../art/scene { Scene }
+import ../art/layout { Point }
+import ../art/scene { Aim, Scene }
+import ../calling
 import ../game
+import ../rules/report
 
 // Beyond this many pixels across, sharpness isn't worth the time that it takes to paint.
 const most_pixels = 2000.0
+
+live aim: Aim? = if game.phase == :growing {
+  Aim { called: calling.called, target: calling.target }
+} else {
+  none
+}
+
+live caption: Text = if calling.target is some(spot) {
+  report.describe_spot(game.season.field, spot)
+} else if calling.called.is_empty() {
+  "No eggs have hatched yet."
+} else {
+  "Click the water to call the ducks there, or drag a brood's flag."
+}
+
+fn point_of(event: PointerEvent) -> Point {
+  scale = layout.width / event.width
+  Point { x: event.x * scale, y: event.y * scale }
+}
 
 fn animate(canvas: HTMLCanvasElement) {
   pen = canvas.get_context("2d") else return
   var scene = Scene(game.season), last_frame = await Window.next_frame()
   loop {
     fit(canvas, pen)
-    scene.draw(pen, game.season)
+    scene.draw(pen, game.season, @aim)
 
     now = await Window.next_frame()
     scene.follow(
@@ -42,7 +63,14 @@ pub view Picture() {
       id="hillside"
       role="img"
       aria-label="Three rice terraces below a farmyard, on day {game.season.day}"
+      class.aiming={@aim?.target is not none}
       on.mount={await animate(element)}
+      on.pointerdown={if event.button == 0 { calling.press_at(point_of(event)) }}
+      on.pointermove={calling.move_to(point_of(event))}
+      on.pointerup={calling.release_at(point_of(event))}
+      on.pointercancel={calling.let_go()}
+      on.pointerleave={calling.let_go()}
     ></canvas>
+    if game.phase == :growing { <p class="caption">{@caption}</p> }
   </div>
 }
