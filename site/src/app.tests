@@ -98,3 +98,31 @@ test "pointing at a plot describes it" {
   point_at(tab, place(Terrace.low.center()))
   expect text_of(tab, ".caption") == "Seedlings"
 }
+
+test "a reload comes back to the same day and the same calls, paused" {
+  tab = open_season()
+  skip_days(tab, 3)
+  click_at(tab, place(far_corner))
+  tab.click("Resume")
+  tab.reload()
+  wait(4s)
+  expect text_of(tab, ".date") == "Day 3 of 30" and tab.is_visible("Resume")
+  expect has_flag(tab, :red, far_corner)
+}
+
+test "a save that can't be read gives a new farm" {
+  tab = open_season()
+  tab.store(:local, "ducklings-farm", `{"seed": 1, "season": {"day": 99}}`)
+  tab.reload()
+  expect tab.is_visible("Start the season")
+}
+
+test "a second tab takes over the game, and the first follows it" {
+  first = open_season()
+  first.click("Resume")
+  second = open_farm()
+  skip_days(second, 3)
+  wait(1s)
+  expect text_of(first, ".date") == "Day 3 of 30" and first.is_visible("Resume")
+  expect text_of(second, ".date") == "Day 3 of 30"
+}

@@ -1,4 +1,5 @@
 // The state of the game, and the clock that moves it.
+import storage
 import ./rules/ducks { Brood }
 import ./rules/farm { Farm }
 import ./rules/hillside { Spot }
@@ -16,9 +17,11 @@ pub table Speed | label: Str | haste: F64 {
   fast          | "4×"       | 4.0
 }
 
-pub var farm = new_farm()
+live saved = storage.slot<Farm?>("ducklings-farm", none, on.outside_change: follow_other_tab())
+
+pub var farm: Farm = @saved.value else new_farm()
 pub var speed = Speed.normal
-pub var is_paused = false
+pub var is_paused = true  // A season that was left half played waits to be resumed.
 pub var glimpse_day: Day = 12
 
 pub live phase = @farm.phase()
@@ -29,7 +32,7 @@ pub live season: Season = @farm.season else @farm.glimpse(@glimpse_day)
 fn new_farm() -> Farm { Farm { seed: u32(Random.below(1_000_000_000)) } }
 
 pub fn start_season() {
-  @farm.start_season()
+  change_farm(farm => farm.start_season())
   @is_paused = false
 }
 
@@ -50,7 +53,20 @@ pub fn call(broods: [Brood], spot: Spot) {
 
 fn change_season(change: fn(edit Season)) {
   if @phase != :growing { return }
-  if edit @farm.season is some(season) { change(edit season) }
+  change_farm(farm => {
+    if edit farm.season is some(season) { change(edit season) }
+  })
+}
+
+fn change_farm(change: fn(edit Farm)) {
+  change(edit @farm)
+  @saved.set(@farm)
+}
+
+// Only the tab that was used last runs the clock, so that two never play different games.
+fn follow_other_tab() {
+  @farm = @saved.value else return
+  @is_paused = true
 }
 
 task keep_time {

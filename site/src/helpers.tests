@@ -1,6 +1,8 @@
 // Steps that the page's tests share.
+import json
 import test_tabs { BrowserTab, css, open_blank_tab, wait }
 import ./art/layout { Point }
+import ./rules/farm { Farm }
 
 // Frames are slow to paint in a test, so there are few of them.
 pub fn open_farm() -> BrowserTab {
@@ -8,6 +10,14 @@ pub fn open_farm() -> BrowserTab {
   tab.resize(1280, 800)
   tab.set_frame_rate(4)
   tab.visit("/")
+  tab
+}
+
+// Opens the page on a farm that was saved earlier.
+pub fn open_saved(farm: Farm) -> BrowserTab {
+  tab = open_farm()
+  tab.store(:local, "ducklings-farm", json.encode(farm))
+  tab.reload()
   tab
 }
 

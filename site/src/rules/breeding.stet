@@ -1,4 +1,5 @@
 // Choosing next year's parents, and the eggs that they lay.
+import json { Json }
 import ./dice { Dice }
 import ./ducks { Brood, Duck, Flock, Genes, Score, Sex, brood_size, flock_size }
 
@@ -27,6 +28,8 @@ pub table Objection | text: Str {
 // The ducks that are kept through the winter. There's always a pair to breed from.
 pub type Stock { pub readonly hens: List<Parent>, pub readonly drakes: List<Parent> }
   claim @hens.size >= 1 and @drakes.size >= 1 and @hens.size + @drakes.size <= most_parents
+
+pub Stock is Json
 
 pub fn objection_to(kept: [Parent]) -> Objection? {
   (has_hen, has_drake) = (kept.any(it => it.sex == :hen), kept.any(it => it.sex == :drake))

@@ -1,4 +1,5 @@
 // The farm from year to year: plan, grow, harvest, choose the parents, and plan again.
+import json { Json }
 import ./breeding { Parent, Stock, founders }
 import ./ducks { Flock }
 import ./harvest
@@ -12,6 +13,8 @@ pub data Farm {
   season: Season? = none,    // There's none while the player is planning.
   harvests: List<Int> = [],  // Each past year's, in tenths of a kilogram.
 }
+
+pub Farm is Json
 
 pub type Phase = planning | growing | harvest
 

@@ -1,4 +1,5 @@
 // The evening head count.
+import json { Json }
 import ./ducks { Bird, Duck, Flock, flock_size }
 
 pub table Roost | label: Str {
@@ -28,6 +29,8 @@ pub fn Group.times_counted(self, bird: Int) -> Int { @birds.count(other => other
 pub type HeadCount { pub readonly groups: List<Group> }
   // Every bird is counted exactly once.
   claim every bird in 0..flock_size { @groups.sum(group => group.times_counted(bird)) == 1 }
+
+pub HeadCount is Json
 
 // Counts the flock a place at a time, and leaves out the places where nobody is.
 pub fn HeadCount.new(flock: Flock) -> HeadCount {

@@ -1,5 +1,6 @@
 // A rice plant. Other modules can't write its fields, so the functions here are the only ways that
 // it can be harmed, and each of them asks for the size of the duck that's doing it.
+import json { Json }
 import ./ducks { DuckSize }
 
 pub const ripe_age = 22
@@ -70,6 +71,8 @@ pub type Rice {
 }
   claim @flattened + @eaten <= 100
   claim @promise >= 0
+
+pub Rice is Json
 
 pub fn Rice.new(age: Age) -> Rice { Rice { age } }
 

@@ -1,5 +1,6 @@
 // A season, from the first morning to the last evening. It moves a turn at a time, and the player
 // can only set the water and call the ducks.
+import json { Json }
 import ./dice { Dice }
 import ./ducks { Brood, Flock, flock_size }
 import ./field { Field }
@@ -27,6 +28,8 @@ pub type Season {
   weather_seed: u32,
   dice: Dice,
 }
+
+pub Season is Json
 
 pub fn Season.new(plan: Plan, take eggs: Flock, seed: u32) -> Season {
   var season = Season {
