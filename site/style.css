@@ -75,6 +75,35 @@ body { background: var(--paper) }
 .call-bar small { display: block; font-weight: 400; white-space: normal; color: var(--muted-foreground) }
 .call-bar [aria-pressed="true"] { border-color: var(--primary); box-shadow: inset 0 0 0 2px var(--primary) }
 
+.sheet { display: grid; gap: 0.25rem 0.75rem; padding: 0.6rem 0.8rem; border: 1px solid var(--rule); border-radius: 12px; background: var(--sheet) }
+.sheet > header { display: flex; align-items: baseline; justify-content: space-between; gap: 0.5rem }
+.sheet h2 { font-size: 1.05rem; white-space: nowrap }
+.note { display: flex; align-items: center; gap: 0.35rem; min-height: 1.3rem; font-size: 0.85rem; color: var(--muted-foreground) }
+.harm { color: var(--harm); font-weight: 600 }
+.caution { color: var(--caution) }
+
+.stage { padding: 0 0.55rem; border-radius: 1rem; font-size: 0.8rem; font-weight: 600; color: #1f2a16; white-space: nowrap }
+.stage-unplanted { background: #e4dcc6 }
+.stage-seedling { background: #d3efae }
+.stage-tillering { background: #a3d977 }
+.stage-tall { background: #6dbb62 }
+.stage-heading { background: #dfe283 }
+.stage-ripe { background: #f3c84b }
+
+.terrace { grid-template-columns: minmax(0, 1fr) auto }
+.terrace:has(.harm) { border-color: var(--harm) }
+.terrace > header, .terrace > .note { grid-column: 1 / -1 }
+.corners { grid-area: 2 / 2 / 4 / 3; display: grid; grid-template-columns: auto auto; gap: 2px; align-self: center }
+.figures { font-variant-numeric: tabular-nums }
+
+.water { display: flex; align-items: center; gap: 0.5rem; min-height: 2rem }
+.water > svg { color: var(--water) }
+.water .depth { display: grid; width: 4rem; line-height: 1.1; white-space: nowrap }
+.water small { font-size: 0.75rem; color: var(--muted-foreground) }
+.gauge { position: relative; flex: 1; display: grid; align-items: center }
+.gauge input { position: relative; width: 100%; margin: 0; accent-color: var(--water) }
+.liked { position: absolute; inset-block: 0; border-radius: 0.6rem; background: rgb(120 195 85 / 0.45) }
+
 @media (width < 900px) {
   .farm { grid-template-columns: minmax(0, 1fr); padding: 0.5rem }
   .clock { margin-inline-start: 0 }

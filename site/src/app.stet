@@ -1,7 +1,10 @@
 // Ducklings in the Rice. rules/ has the game, art/ paints it, and views/ has the controls.
+import widgets/tooltips
 import ./game
+import ./rules/hillside { Terrace }
 import ./views/call_bar { CallBar }
 import ./views/picture { Picture }
+import ./views/terrace_card { TerraceCard }
 import ./views/top_bar { TopBar }
 
 view Page() {
@@ -14,7 +17,10 @@ view Page() {
     <div class="panel">
       if game.phase == :planning {
         <button class="primary" on.click={game.start_season()}>"Start the season"</button>
+      } else {
+        for terrace in Terrace.all { <TerraceCard terrace={terrace}/> }
       }
     </div>
+    <tooltips.Tooltips/>
   </main>
 }

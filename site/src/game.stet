@@ -2,9 +2,10 @@
 import storage
 import ./rules/ducks { Brood }
 import ./rules/farm { Farm }
-import ./rules/hillside { Spot }
+import ./rules/hillside { Spot, Terrace }
 import ./rules/plan { Day }
 import ./rules/season { Season }
+import ./rules/weather { Depth }
 
 const seconds_per_turn = 0.34
 
@@ -44,6 +45,10 @@ pub fn set_speed(speed: Speed) {
 pub fn toggle_pause() { @is_paused = not @is_paused }
 
 pub fn skip_to_evening() { change_season(season => season.advance_to_dusk()) }
+
+pub fn set_depth(terrace: Terrace, depth: Depth) {
+  change_season(season => season.set_depth(terrace, depth))
+}
 
 pub fn call(broods: [Brood], spot: Spot) {
   change_season(season => {

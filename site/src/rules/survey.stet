@@ -1,0 +1,75 @@
+// How things stand on a terrace, and what most needs the player's attention there.
+import ./ducks { Duck }
+import ./field { Field }
+import ./hillside { Terrace, plots_per_terrace }
+import ./menu { Food }
+import ./rice { Stage, can_damage, stage_at }
+
+// A few weeds that are too large for the ducks aren't worth a warning.
+const weeds_worth_a_warning = 6
+
+pub table Alert | is_urgent: Bool | text: Str {
+  trampling     | true            | "Ducks here are large enough to flatten this rice."
+  raiding       | true            | "Ducks here are large enough to eat the grain."
+  grain_coming  | false           | "The grain comes tomorrow. Move the large ducks."
+  too_deep      | false           | "The water is too deep for this rice."
+  too_shallow   | false           | "The water is too shallow for this rice."
+  outgrown      | false           | "Many weeds are too large for the ducks here."
+}
+
+pub data Survey {
+  stage: Stage,
+  weeds: Int,
+  bugs: Int,
+  percent_unharmed: Int,
+  swimming: Int,
+  wading: Int,
+  alert: Alert?,
+}
+
+pub fn survey(field: Field, flock: [Duck], terrace: Terrace) -> Survey {
+  plots = field.plots_of(terrace)
+  present = flock.filter(duck => duck.spot.area() == :paddy(terrace))
+  swimming = present.count(duck => duck.floats_in(field.depth(terrace)))
+  Survey {
+    stage: field.stage(terrace),
+    weeds: plots.count(plot => plot.weed is not none),
+    bugs: plots.count(plot => plot.has_hopper) + plots.count(plot => plot.has_snail),
+    percent_unharmed: plots.sum(plot => Int(plot.rice.intact())) / plots_per_terrace,
+    swimming,
+    wading: present.size - swimming,
+    alert: alert_for(field, present, terrace),
+  }
+}
+
+// `present` is the ducks that are on the terrace.
+fn alert_for(field: Field, present: [Duck], terrace: Terrace) -> Alert? {
+  // There's an urgent alert just when a duck there could harm the rice.
+  claim (result?.is_urgent else false)
+    == present.any(duck => can_damage(duck.size(), field.stage(terrace)))
+
+  (stage, depth) = (field.stage(terrace), field.depth(terrace))
+  if present.any(duck => can_damage(duck.size(), stage)) {
+    return if stage.has_grain() { :raiding } else { :trampling }
+  }
+
+  tomorrow = stage_at(field.plots[terrace.first_plot()].rice.age + 1)
+  if tomorrow.has_grain() and present.any(duck => can_damage(duck.size(), tomorrow)) {
+    return :grain_coming
+  }
+
+  if depth > stage.deepest { return :too_deep }
+  if depth < stage.shallowest { return :too_shallow }
+  if stage.is_growing() and weeds_too_large(field, present, terrace) >= weeds_worth_a_warning {
+    return :outgrown
+  }
+
+  none
+}
+
+fn weeds_too_large(field: Field, present: [Duck], terrace: Terrace) -> Int {
+  if present.is_empty() { return 0 }
+  too_large =
+    [Food.leafy, Food.rank].filter(food => not present.any(duck => food.fits(duck.size())))
+  field.plots_of(terrace).count(plot => too_large.any(food => food.is_in(plot)))
+}

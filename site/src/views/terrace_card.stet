@@ -1,0 +1,99 @@
+// A terrace's figures, its water and its corners.
+import icons { Icon }
+import ../calling
+import ../game
+import ../rules/hillside { Corner, Terrace }
+import ../rules/rice { Stage }
+import ../rules/survey { Survey, survey }
+import ../rules/weather { deepest_water }
+
+pub view TerraceCard(terrace: Terrace) {
+  live state = survey(game.season.field, game.season.flock, terrace)
+
+  <section class="sheet terrace" id="terrace-{terrace.name}" aria-label={terrace.label}>
+    <header>
+      <h2>{terrace.label}</h2>
+      <span class="stage stage-{@state.stage.name}">
+        if @state.stage == :unplanted {
+          "Planting on day {game.season.plan.on(terrace).planting}"
+        } else {
+          {@state.stage.label}
+        }
+      </span>
+    </header>
+    <Corners terrace={terrace}/>
+    <p class="figures">
+      "{@state.weeds.with_noun("weed", "weeds")} · {@state.bugs.with_noun("bug", "bugs")} · {@state.percent_unharmed}% unharmed"
+    </p>
+    <Water terrace={terrace} stage={@state.stage}/>
+    if @state.alert is some(alert) {
+      <p class="note" class.harm={alert.is_urgent} class.caution={not alert.is_urgent}>
+        <Icon name={icons.triangle_alert}/>
+        {alert.text}
+      </p>
+    } else {
+      <p class="note">{describe_ducks(@state)}</p>
+    }
+  </section>
+}
+
+fn describe_ducks(state: Survey) -> Text {
+  match (state.swimming, state.wading) {
+    (0, 0) => "No ducks are here."
+    (swimming, 0) => "{swimming} swimming"
+    (0, wading) => "{wading} wading, since it's too shallow to swim"
+    (swimming, wading) => "{swimming} swimming, {wading} wading"
+  }
+}
+
+// The band behind the slider shows the depths that the rice likes.
+view Water(terrace: Terrace, stage: Stage) {
+  live depth = game.season.field.depth(terrace)
+
+  <div class="water">
+    <Icon name={icons.droplets}/>
+    <div class="gauge">
+      if stage.is_growing() {
+        <span
+          class="liked"
+          style.left="{100 * stage.shallowest / deepest_water}%"
+          style.right="{100 - 100 * stage.deepest / deepest_water}%"
+        ></span>
+      }
+      <input
+        type="range"
+        min="0"
+        max={deepest_water}
+        aria-label="{terrace.label} water"
+        aria-valuetext="{@depth} centimeters"
+        value={@depth}
+        on.input={game.set_depth(terrace, value)}
+      />
+    </div>
+    <span class="depth">
+      <b>"{@depth} cm"</b>
+      if stage.is_growing() { <small>"likes {stage.shallowest}–{stage.deepest}"</small> }
+    </span>
+  </div>
+}
+
+view Corners(terrace: Terrace) {
+  <div class="corners">
+    for corner in Corner.all {
+      <button
+        class="icon small"
+        aria-label="Call to the {corner.label} of the {terrace.name} terrace"
+        data-tip="Call to the {corner.label}"
+        disabled={calling.called.is_empty()}
+        on.click={calling.call_to(terrace.corner(corner))}
+      >
+        match corner {
+          :back_left => <Icon name={icons.arrow_up_left}/>
+          :back_right => <Icon name={icons.arrow_up_right}/>
+          :front_left => <Icon name={icons.arrow_down_left}/>
+          :front_right => <Icon name={icons.arrow_down_right}/>
+        }
+      </button>
+    }
+  </div>
+}
