@@ -14,7 +14,8 @@
   --caution: light-dark(#855a00, #ecc260);
 }
 
-body { background: var(--paper) }
+html, body { background: var(--paper) }
+.farm :is(h1, h2, p, dl, dd) { margin: 0 }
 
 /* The picture takes all the room that the window's height allows, and the panel sits beside it. */
 .farm {
@@ -103,6 +104,14 @@ body { background: var(--paper) }
 .gauge { position: relative; flex: 1; display: grid; align-items: center }
 .gauge input { position: relative; width: 100%; margin: 0; accent-color: var(--water) }
 .liked { position: absolute; inset-block: 0; border-radius: 0.6rem; background: rgb(120 195 85 / 0.45) }
+
+.roll-call dl { display: grid; grid-template-columns: auto 1fr; gap: 0.3rem 0.6rem; align-items: baseline; font-size: 0.85rem }
+.roll-call dt { display: flex; justify-content: space-between; gap: 0.4rem; white-space: nowrap; color: var(--muted-foreground) }
+.roll-call dt b, .total { color: var(--foreground); font-weight: 600; font-variant-numeric: tabular-nums }
+.roll-call dd { display: flex; flex-wrap: wrap; gap: 0.1rem }
+.name-tag { display: inline-flex; align-items: center; gap: 0.2rem; width: auto; padding: 0.1rem 0.25rem; border-radius: 1rem; font-size: 0.8rem }
+.name-tag .ribbon { width: 0.45rem; height: 0.45rem }
+.name-tag[aria-pressed="true"] { background: #ffd23f; color: #33250b }
 
 @media (width < 900px) {
   .farm { grid-template-columns: minmax(0, 1fr); padding: 0.5rem }

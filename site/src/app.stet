@@ -4,6 +4,7 @@ import ./game
 import ./rules/hillside { Terrace }
 import ./views/call_bar { CallBar }
 import ./views/picture { Picture }
+import ./views/roll_call { RollCall }
 import ./views/terrace_card { TerraceCard }
 import ./views/top_bar { TopBar }
 
@@ -19,6 +20,7 @@ view Page() {
         <button class="primary" on.click={game.start_season()}>"Start the season"</button>
       } else {
         for terrace in Terrace.all { <TerraceCard terrace={terrace}/> }
+        <RollCall/>
       }
     </div>
     <tooltips.Tooltips/>

@@ -1,8 +1,8 @@
-// Calling the ducks: who's being called, and what the pointer is doing on the picture.
+// Calling the ducks: who's being called or watched, and what the pointer is doing on the picture.
 import ./art/layout { Point, spot_near }
 import ./art/marks { flag_handle }
 import ./game
-import ./rules/ducks { Brood }
+import ./rules/ducks { Bird, Brood }
 import ./rules/hillside { Spot }
 
 const flag_grip = 20.0
@@ -12,6 +12,7 @@ type Press = on_ground | on_flag(Brood, from: Point)
 
 // The brood that a call is for, or none for the whole flock.
 pub var chosen: Brood? = none
+pub var watched: Bird? = none
 pub var pointer: Point? = none
 var press: Press? = none
 
@@ -26,6 +27,10 @@ pub live called: List<Brood> = if @chosen is some(brood) {
 }
 
 pub fn choose(brood: Brood?) { @chosen = brood }
+
+pub fn toggle_watching(bird: Bird) {
+  @watched = if @watched == bird { none } else { bird }
+}
 
 pub fn call_to(spot: Spot) { game.call(@called, spot) }
 
@@ -60,5 +65,6 @@ task start_each_season_afresh {
   restart on game.phase
 
   @chosen = none
+  @watched = none
   let_go()
 }

@@ -58,6 +58,13 @@ pub fn draw_echo(pen: Pen, point: Point, age: F64) {
   }
 }
 
+// An arrow that bounces over a bird.
+pub fn draw_pointer(pen: Pen, point: Point, seconds: F64) {
+  tip = point.plus(0.0, 3.0 * (6.0 * seconds).sin() - 8.0)
+  polygon(pen, "#4a3510", [tip.plus(0.0, 3.0), tip.plus(-13.0, -17.0), tip.plus(13.0, -17.0)])
+  polygon(pen, "#ffd23f", [tip, tip.plus(-9.5, -15.0), tip.plus(9.5, -15.0)])
+}
+
 // A round badge with a character or two in it.
 pub fn draw_badge(pen: Pen, text: Str, point: Point, paper: Str, ink: Str) {
   oval(pen, ink, point.x, point.y, 12.5, 12.5)

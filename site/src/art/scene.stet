@@ -1,8 +1,8 @@
 // The whole picture, painted from back to front.
 import browser
-import ../rules/ducks { Brood, Duck }
-import ../rules/hillside { PlotIndex, Spot, Terrace, spot_of }
-import ../rules/menu { earshot }
+import ../rules/ducks { Bird, Brood, Duck }
+import ../rules/hillside { PlotIndex, Spot, Terrace, nest, spot_of }
+import ../rules/menu { can_reach, earshot }
 import ../rules/plan { season_days }
 import ../rules/season { Season, dusk }
 import ./birds { Pose }
@@ -15,9 +15,12 @@ import ./shapes { Pen, placed }
 import ./sky
 import ./yard
 
+const seconds_per_head = 0.11
+
 // What the picture remembers between frames, so that things in it move smoothly.
 pub data Scene {
   seconds: F64 = 0.0,
+  evening_seconds: F64 = 0.0,
   hour: F64,
   depths: List<F64>,
   puppets: List<Puppet>,
@@ -28,7 +31,7 @@ pub data Scene {
 data Echo { call: Spot, age: F64 = 1.0 }
 
 // What the player is doing, for the picture to show while a season is being played.
-pub data Aim { called: List<Brood>, target: Spot? }
+pub data Aim { called: List<Brood>, target: Spot?, watched: Bird? }
 
 pub fn Scene.new(season: Season) -> Scene {
   Scene {
@@ -42,6 +45,7 @@ pub fn Scene.new(season: Season) -> Scene {
 // `haste` is how many times faster than usual the season is running.
 pub fn Scene.follow(edit self, season: Season, seconds: F64, haste: F64) {
   @seconds += seconds
+  @evening_seconds = if season.is_evening() { @evening_seconds + seconds * haste } else { 0.0 }
   turn = F64(season.turn)
   @hour = if turn < @hour - 1.0 {
     turn
@@ -77,18 +81,24 @@ pub fn Scene.draw(self, pen: Pen, season: Season, aim: Aim?) {
     land.draw_terrace(pen, terrace, @depths[Int(terrace)], light, @seconds)
   }
 
-  if aim is some(aiming) { @mark_water(pen, aiming) }
+  if aim is some(aiming) { @mark_water(pen, season, aiming) }
   @draw_living_things(pen, season)
   sky.draw_air(pen, light, weather, @seconds)
   yard.draw_lamps(pen, light.darkness)
   if aim is some(aiming) { @draw_signs(pen, season, aiming) }
 }
 
-fn Scene.mark_water(self, pen: Pen, aim: Aim) {
+fn Scene.mark_water(self, pen: Pen, season: Season, aim: Aim) {
   for echo in @echoes { marks.draw_echo(pen, place(echo.call), echo.age) }
-  target = aim.target else return
-  marks.light_plots(pen, spot => spot.area() == target.area() and spot.distance(target) <= earshot)
-  marks.draw_target(pen, place(target))
+  if aim.target is some(target) {
+    marks.light_plots(
+      pen,
+      spot => spot.area() == target.area() and spot.distance(target) <= earshot,
+    )
+    marks.draw_target(pen, place(target))
+  } else if aim.watched is some(bird) {
+    marks.light_plots(pen, spot => can_reach(season.flock[bird], season.field, spot))
+  }
 }
 
 fn Scene.draw_signs(self, pen: Pen, season: Season, aim: Aim) {
@@ -101,11 +111,30 @@ fn Scene.draw_signs(self, pen: Pen, season: Season, aim: Aim) {
       marks.draw_badge(pen, "!", @above(season, bird), "#d5321c", "#ffffff")
     }
   }
+
+  if season.is_evening() { @draw_count(pen, season) }
+  if aim.watched is some(bird) { marks.draw_pointer(pen, @above(season, bird), @seconds) }
+}
+
+// The birds are numbered one after another, in the order of the head count.
+fn Scene.draw_count(self, pen: Pen, season: Season) {
+  count = season.head_count else return
+  for i, bird in count.roll() {
+    if F64(i) * seconds_per_head > @evening_seconds { return }
+    marks.draw_badge(pen, "{i + 1}", @above(season, bird), "#fff3c9", "#4a3510")
+  }
 }
 
 // A point just over a bird's head.
 fn Scene.above(self, season: Season, bird: Int) -> Point {
-  @puppets[bird].point.plus(0.0, -14.0 - 34.0 * birds.stature(season.flock[bird].grams))
+  duck = season.flock[bird]
+
+  // The eggs lie close together, so their badges fan out.
+  if duck.size() == :egg {
+    return place(nest).plus(26.0 * F64(bird / 2) - 65.0, 26.0 * F64(bird % 2) - 56.0)
+  }
+
+  @puppets[bird].point.plus(0.0, -14.0 - 34.0 * birds.stature(duck.grams))
 }
 
 type Figure = plot(PlotIndex) | bird(Int)

@@ -1,8 +1,8 @@
 // The season, put into words and figures for the player.
-import ./ducks { Brood, DuckSize }
+import ./ducks { Brood, Duck, DuckSize }
 import ./field { Field }
 import ./hillside { Spot }
-import ./menu { Food }
+import ./menu { Food, reach }
 import ./season { Season }
 
 pub fn plural(size: DuckSize) -> Text { "{size.label}s" }
@@ -18,6 +18,15 @@ pub fn describe_brood(season: Season, brood: Brood) -> Text {
   count = sizes.count(size => size == largest)
   described = count.with_noun(largest.label, plural(largest))
   if count == sizes.size { described } else { "{described}, {sizes.size - count} smaller" }
+}
+
+pub fn describe_duck(duck: Duck, field: Field) -> Text {
+  if duck.size() == :egg { return "{duck.name} is still in the egg." }
+
+  gait = if duck.floats_in(field.depth_at(duck.spot)) { "swims" } else { "walks" }
+  range = reach(duck, field).with_noun("plot", "plots")
+  secret = if duck.knows_grain { " · knows about the grain" } else { "" }
+  "{duck.name}, a {duck.size().label} of {duck.grams.with_commas()} g · {gait} up to {range} for food{secret}"
 }
 
 pub fn describe_spot(field: Field, spot: Spot) -> Text {

@@ -27,3 +27,11 @@ test "a plot's description says who can eat what's there" {
     == "Seedlings · 20% flattened · hoppers (any duck) · leafy weeds (ducklings and up)"
   expect describe_spot(field, at(4, 5)) == "Seedlings"
 }
+
+test "a duck's description gives its reach in the water that it's in" {
+  duck = duck_of(:grown, at(5, 5))
+  expect describe_duck(duck, field_of(2, 10))
+    == "Mochi, a grown duck of 1,600 g · swims up to 4 plots for food"
+  expect describe_duck(Duck { ..duck, knows_grain: true }, field_of(2, 9))
+    == "Mochi, a grown duck of 1,600 g · walks up to 2 plots for food · knows about the grain"
+}

@@ -10,13 +10,15 @@ import ../rules/report
 const most_pixels = 2000.0
 
 live aim: Aim? = if game.phase == :growing {
-  Aim { called: calling.called, target: calling.target }
+  Aim { called: calling.called, target: calling.target, watched: calling.watched }
 } else {
   none
 }
 
 live caption: Text = if calling.target is some(spot) {
   report.describe_spot(game.season.field, spot)
+} else if calling.watched is some(bird) {
+  report.describe_duck(game.season.flock[bird], game.season.field)
 } else if calling.called.is_empty() {
   "No eggs have hatched yet."
 } else {
