@@ -113,6 +113,33 @@ html, body { background: var(--paper) }
 .name-tag .ribbon { width: 0.45rem; height: 0.45rem }
 .name-tag[aria-pressed="true"] { background: #ffd23f; color: #33250b }
 
+.farm.planning { --picture-width: max(34rem, (100dvh - 12.5rem) * 1000 / 730) }
+.intro { line-height: 1.4 }
+.go { height: 2.75rem; font-size: 1.05rem }
+
+/* Each slider is as wide as its days are on the timeline, so its thumb sits at the day it picks. */
+.dates { gap: 0.1rem }
+.dates label { gap: 0; font-weight: 400 }
+.dates input { height: 1.1rem; min-height: 0; margin: 0 -0.1rem }
+.dates .planting { width: calc(100% * 12 / 30 + 0.2rem) }
+.dates .hatching { width: calc(100% * 24 / 30 + 0.2rem); order: -1 }
+.dates .note { align-items: start }
+
+.timeline { display: flex; gap: 1px; border-radius: 4px; overflow: hidden }
+.timeline .day { flex: 1; display: grid; grid-template-rows: 0.7rem 0.35rem 0.7rem; gap: 1px }
+.risky { background: #d5321c }
+.size-egg { background: #e4dcc6 }
+.size-hatchling { background: #ffe98a }
+.size-duckling { background: #fbbd4c }
+.size-youngster { background: #d18a45 }
+.size-grown { background: #8a5a36 }
+
+.glimpse label { display: grid; grid-template-columns: auto minmax(6rem, 1fr); align-items: center; gap: 1rem; font-weight: 400 }
+.glimpse label b { display: inline-block; min-width: 2ch; text-align: end }
+.legend { display: flex; flex-wrap: wrap; gap: 0 0.9rem; margin: 0; padding: 0; list-style: none; font-size: 0.8rem; color: var(--muted-foreground) }
+.legend li { display: flex; align-items: center; gap: 0.3rem; margin: 0; text-transform: lowercase }
+.legend i { width: 0.7rem; height: 0.7rem; border-radius: 3px }
+
 @media (width < 900px) {
   .farm { grid-template-columns: minmax(0, 1fr); padding: 0.5rem }
   .clock { margin-inline-start: 0 }

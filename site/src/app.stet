@@ -4,6 +4,7 @@ import ./game
 import ./rules/hillside { Terrace }
 import ./views/call_bar { CallBar }
 import ./views/picture { Picture }
+import ./views/planner { Glimpse, Planner }
 import ./views/roll_call { RollCall }
 import ./views/terrace_card { TerraceCard }
 import ./views/top_bar { TopBar }
@@ -13,11 +14,12 @@ view Page() {
     <TopBar/>
     <div class="outdoors">
       <Picture/>
+      if game.phase == :planning { <Glimpse/> }
       if game.phase == :growing { <CallBar/> }
     </div>
     <div class="panel">
       if game.phase == :planning {
-        <button class="primary" on.click={game.start_season()}>"Start the season"</button>
+        <Planner/>
       } else {
         for terrace in Terrace.all { <TerraceCard terrace={terrace}/> }
         <RollCall/>

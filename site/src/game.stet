@@ -3,7 +3,7 @@ import storage
 import ./rules/ducks { Brood }
 import ./rules/farm { Farm }
 import ./rules/hillside { Spot, Terrace }
-import ./rules/plan { Day }
+import ./rules/plan { Dates, Day }
 import ./rules/season { Season }
 import ./rules/weather { Depth }
 
@@ -31,6 +31,12 @@ pub live phase = @farm.phase()
 pub live season: Season = @farm.season else @farm.glimpse(@glimpse_day)
 
 fn new_farm() -> Farm { Farm { seed: u32(Random.below(1_000_000_000)) } }
+
+pub fn set_dates(terrace: Terrace, dates: Dates) {
+  change_farm(farm => farm.plan.dates[Int(terrace)] = dates)
+}
+
+pub fn set_glimpse_day(day: Day) { @glimpse_day = day }
 
 pub fn start_season() {
   change_farm(farm => farm.start_season())

@@ -3,6 +3,7 @@ import json { Json }
 import ./breeding { Parent, Stock, founders }
 import ./ducks { Flock }
 import ./harvest
+import ./hillside { Terrace }
 import ./plan { Day, Plan, first_plan }
 import ./season { Season, dusk }
 
@@ -31,11 +32,18 @@ pub fn Farm.start_season(edit self) {
   if @season is none { @season = Season(@plan, @eggs(), @seed) }
 }
 
-// How the plan might look at noon on this day, if the ducks were left to themselves. It has luck
+// How the plan might look at noon on this day, if the player only minded the water. It has luck
 // and weather of its own, so that it gives nothing away.
 pub fn Farm.glimpse(self, day: Day) -> Season {
   var season = Season(@plan, @eggs(), @seed +% 1)
-  while season.day < day or season.turn < dusk / 2 { season.advance() }
+  while season.day < day or season.turn < dusk / 2 {
+    for terrace in Terrace.all {
+      season.set_depth(terrace, min(season.field.stage(terrace).deepest, 8))
+    }
+
+    season.advance()
+  }
+
   season
 }
 

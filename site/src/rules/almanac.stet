@@ -1,0 +1,50 @@
+// What a pair of dates means for a terrace, day by day.
+import ./ducks { Duck, DuckSize }
+import ./hillside { Terrace }
+import ./plan { Dates, season_days }
+import ./rice { Stage, can_damage, ripe_age, stage_at }
+
+// Ducks that hatch this long after planting never catch up with the weeds.
+const too_long_after_planting = 4
+
+// `size` is the largest that any duck of the terrace's own brood could be by this day.
+pub data Outlook { key day: Int, stage: Stage, size: DuckSize }
+
+pub fn Outlook.is_risky(self) -> Bool { can_damage(@size, @stage) }
+
+pub fn outlooks(terrace: Terrace, dates: Dates, eggs: [Duck]) -> List<Outlook> {
+  var brood = eggs.filter(duck => duck.brood.home == terrace), days = List<Outlook>()
+  for day in 1..=season_days {
+    for edit duck in brood {
+      duck.grams = duck.grams_after_night(100)
+      if day == dates.hatching { duck.hatch() }
+    }
+
+    size = brood.map(duck => duck.size()).max_by(it => Int(it)) else :egg
+    days.push(Outlook { day, stage: stage_at(day - dates.planting), size })
+  }
+
+  days
+}
+
+// What's wrong with these dates, if anything.
+pub fn warnings(terrace: Terrace, dates: Dates, days: [Outlook]) -> List<Text> {
+  var found = List<Text>()
+  trampling_days = days.count(day => day.is_risky() and not day.stage.has_grain())
+  if trampling_days > 0 {
+    found.push("The ducks may flatten the rice on {trampling_days.with_noun("day", "days")}.")
+  }
+
+  if dates.hatching - dates.planting >= too_long_after_planting {
+    found.push("The weeds will outgrow the ducks.")
+  }
+
+  if dates.planting < terrace.warm_day { found.push("The seedlings will start in the cold.") }
+  if dates.planting + ripe_age > season_days { found.push("The grain won't ripen in time.") }
+  found
+}
+
+// The first day on which the brood could eat the terrace's grain.
+pub fn first_raid(days: [Outlook]) -> Int? {
+  days.first_where(day => day.is_risky() and day.stage.has_grain())?.day
+}
