@@ -140,6 +140,17 @@ html, body { background: var(--paper) }
 .legend li { display: flex; align-items: center; gap: 0.3rem; margin: 0; text-transform: lowercase }
 .legend i { width: 0.7rem; height: 0.7rem; border-radius: 3px }
 
+@media (width >= 900px) {
+  .farm.harvest { grid-template-columns: minmax(0, max(28rem, (100dvh - 19rem) * 1000 / 730)) minmax(35rem, 42rem) }
+}
+
+.verdict h2 { font-size: 1.5rem; white-space: normal; outline: none }
+.sheaves { display: flex; font-size: 1.5rem; color: var(--rule); align-self: center }
+.sheaves .earned { color: #d39a10 }
+.sheet table { --row-background: var(--sheet); font-variant-numeric: tabular-nums }
+.sheet :is(td, th) { height: auto; padding: 0.3rem 0.4rem; white-space: nowrap }
+.crops, .breeders { grid-template-columns: minmax(0, 1fr) }
+
 @media (width < 900px) {
   .farm { grid-template-columns: minmax(0, 1fr); padding: 0.5rem }
   .clock { margin-inline-start: 0 }

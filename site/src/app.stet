@@ -5,6 +5,7 @@ import ./rules/hillside { Terrace }
 import ./views/call_bar { CallBar }
 import ./views/picture { Picture }
 import ./views/planner { Glimpse, Planner }
+import ./views/results { Crops, Verdict }
 import ./views/roll_call { RollCall }
 import ./views/terrace_card { TerraceCard }
 import ./views/top_bar { TopBar }
@@ -14,15 +15,20 @@ view Page() {
     <TopBar/>
     <div class="outdoors">
       <Picture/>
-      if game.phase == :planning { <Glimpse/> }
-      if game.phase == :growing { <CallBar/> }
+      match game.phase {
+        :planning => <Glimpse/>
+        :growing => <CallBar/>
+        :harvest => <Crops/>
+      }
     </div>
     <div class="panel">
-      if game.phase == :planning {
-        <Planner/>
-      } else {
-        for terrace in Terrace.all { <TerraceCard terrace={terrace}/> }
-        <RollCall/>
+      match game.phase {
+        :planning => <Planner/>
+        :growing => {
+          for terrace in Terrace.all { <TerraceCard terrace={terrace}/> }
+          <RollCall/>
+        }
+        :harvest => <Verdict/>
       }
     </div>
     <tooltips.Tooltips/>

@@ -1,12 +1,15 @@
+import json
 import test_tabs { BrowserTab, css, wait }
 import ./art/layout { Point, place }
 import ./art/marks { flag_handle }
+import ./art/sheaves { peg }
 import ./helpers {
   click_at, color_at, open_farm, open_saved, open_season, point_at, skip_days, text_of,
 }
 import ./rules/ducks { Brood }
 import ./rules/farm { Farm }
 import ./rules/hillside { Spot, Terrace }
+import ./rules/season { Season }
 
 with test_tabs
 
@@ -247,4 +250,49 @@ test "the glimpse shows the day that's asked for" {
   tab.type("Day to glimpse", "27")
   expect tab.attribute(css("#hillside"), "aria-label")
     == "Three rice terraces below a farmyard, on day 27"
+}
+
+// A farm at its harvest, whose plants are written out here so that its weights can be worked out by
+// hand. Every plant has grown 1,000 g.
+fn harvested_farm() -> Farm {
+  var farm = Farm { seed: 7, harvests: [400, 610] }
+  var season = farm.glimpse(30)
+  while not season.is_over() { season.advance() }
+
+  plants = [
+    `{"age": 20, "promise": 1000}`,
+    `{"age": 26, "promise": 1000, "flattened": 20}`,
+    `{"age": 29, "promise": 1000, "flattened": 40, "eaten": 10}`,
+  ]
+
+  plots = List.filled_by(90, i => "\{\"rice\": {plants[i / 30]}}").join(",")
+  setbacks = `[{"weeds": 1000, "cold": 200}, {}, {"weeds": 2000, "bugs": 500}]`
+  field = "\{\"plots\": [{plots}], \"depths\": [0, 0, 0], \"setbacks\": {setbacks}}"
+  farm.season = json.decode<Season>(json.encode(season).replace(json.encode(season.field), field))
+  farm
+}
+
+test "the harvest gives each terrace's weights, their total and what to do better" {
+  tab = open_saved(harvested_farm())
+  expect tab.texts(css(".crops td")).chunks(6).map(cells => cells.join(", ")) == [
+    "High terrace, 21.0 kg, none, none, 9.0 kg, 1.2 kg",
+    "Middle terrace, 24.0 kg, 6.0 kg, none, none, none",
+    "Low terrace, 15.0 kg, 12.0 kg, 3.0 kg, none, 2.5 kg",
+  ]
+
+  expect text_of(tab, ".verdict h2") == "A fair harvest: 60.0 kg" and tab.count(css(".earned")) == 1
+  expect text_of(tab, ".advice").starts_with("Trampling cost you most.")
+  expect text_of(tab, ".record") == "A fine harvest takes 75 kg. Your best before this was 61.0 kg."
+}
+
+fn has_sheaf(tab: BrowserTab, terrace: Terrace, sheaf: Int) -> Bool {
+  (r, g, b) = color_at(tab, peg(terrace, sheaf).plus(0.0, 12.0))
+  r > 200 and g > 160 and b < 110
+}
+
+test "a rack has a sheaf for each kilogram" {
+  tab = open_saved(harvested_farm())
+  for (terrace, kilograms) in [(Terrace.high, 21), (Terrace.middle, 24), (Terrace.low, 15)] {
+    expect has_sheaf(tab, terrace, kilograms - 1) and not has_sheaf(tab, terrace, kilograms + 1)
+  }
 }

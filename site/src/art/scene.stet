@@ -1,7 +1,8 @@
 // The whole picture, painted from back to front.
 import browser
 import ../rules/ducks { Bird, Brood, Duck }
-import ../rules/hillside { PlotIndex, Spot, Terrace, nest, spot_of }
+import ../rules/harvest
+import ../rules/hillside { PlotIndex, Spot, Terrace, nest, plot_count, spot_of }
 import ../rules/menu { can_reach, earshot }
 import ../rules/plan { season_days }
 import ../rules/season { Season, dusk }
@@ -12,6 +13,7 @@ import ./layout { Point, place, scale_at }
 import ./marks
 import ./puppets { Puppet, easing }
 import ./shapes { Pen, placed }
+import ./sheaves
 import ./sky
 import ./yard
 
@@ -35,26 +37,35 @@ pub data Aim { called: List<Brood>, target: Spot?, watched: Bird? }
 
 pub fn Scene.new(season: Season) -> Scene {
   Scene {
-    hour: F64(season.turn),
-    depths: season.field.depths.map(depth => F64(depth)),
+    hour: hour_of(season),
+    depths: Terrace.all.map(terrace => depth_of(season, terrace)),
     puppets: List.filled_by(season.flock.size, bird => Puppet(season.flock[bird], bird)),
     echoes: season.calls.map(call => Echo { call }),
   }
+}
+
+// The harvest is shown on a golden afternoon, with the terraces drained.
+fn hour_of(season: Season) -> F64 {
+  if season.is_over() { 21.0 } else { F64(season.turn) }
+}
+
+fn depth_of(season: Season, terrace: Terrace) -> F64 {
+  if season.is_over() { 0.0 } else { F64(season.field.depth(terrace)) }
 }
 
 // `haste` is how many times faster than usual the season is running.
 pub fn Scene.follow(edit self, season: Season, seconds: F64, haste: F64) {
   @seconds += seconds
   @evening_seconds = if season.is_evening() { @evening_seconds + seconds * haste } else { 0.0 }
-  turn = F64(season.turn)
+  turn = hour_of(season)
   @hour = if turn < @hour - 1.0 {
     turn
   } else {
     @hour + (turn - @hour) * easing(5.0 * haste, seconds)
   }
 
-  for i in 0..@depths.size {
-    @depths[i] += (F64(season.field.depths[i]) - @depths[i]) * easing(4.0, seconds)
+  for i, terrace in Terrace.all {
+    @depths[i] += (depth_of(season, terrace) - @depths[i]) * easing(4.0, seconds)
   }
 
   for i, call in season.calls {
@@ -68,7 +79,7 @@ pub fn Scene.follow(edit self, season: Season, seconds: F64, haste: F64) {
 }
 
 pub fn Scene.draw(self, pen: Pen, season: Season, aim: Aim?) {
-  weather = season.weather(season.day)
+  weather = if season.is_over() { :fair } else { season.weather(season.day) }
   light = sky.light_at(@hour, weather)
   autumn = (F64(season.day) / F64(season_days)).powi(3)
   pen.line_cap = :round
@@ -82,6 +93,7 @@ pub fn Scene.draw(self, pen: Pen, season: Season, aim: Aim?) {
   }
 
   if aim is some(aiming) { @mark_water(pen, season, aiming) }
+  if season.is_over() { draw_harvest(pen, season) }
   @draw_living_things(pen, season)
   sky.draw_air(pen, light, weather, @seconds)
   yard.draw_lamps(pen, light.darkness)
@@ -137,12 +149,22 @@ fn Scene.above(self, season: Season, bird: Int) -> Point {
   @puppets[bird].point.plus(0.0, -14.0 - 34.0 * birds.stature(duck.grams))
 }
 
+fn draw_harvest(pen: Pen, season: Season) {
+  for plot in 0..plot_count { sheaves.draw_stubble(pen, place(spot_of(plot))) }
+  for terrace in Terrace.all {
+    sheaves.draw_rack(pen, terrace, harvest.reap(season.field, terrace).reaped)
+  }
+}
+
 type Figure = plot(PlotIndex) | bird(Int)
 
 // Plants and ducks are drawn in order down the hill, so that a duck swims between the rows.
 fn Scene.draw_living_things(self, pen: Pen, season: Season) {
   var figures = List<(F64, Figure)>()
-  for i in 0..season.field.plots.size { figures.push((place(spot_of(i)).y - 12.0, :plot(i))) }
+  for i in 0..(if season.is_over() { 0 } else { plot_count }) {
+    figures.push((place(spot_of(i)).y - 12.0, :plot(i)))
+  }
+
   for bird, puppet in @puppets { figures.push((puppet.point.y, :bird(bird))) }
   figures.sort_by(((y, _)) => y.to_int_clamped())
 
@@ -167,7 +189,7 @@ fn Scene.draw_bird(self, pen: Pen, season: Season, bird: Int) {
     is_afloat: is_afloat(duck, puppet, season),
     dip: puppet.dip * (0.85 + 0.15 * (16.0 * beat).sin()),
     stride: puppet.pace * (15.0 * beat).sin(),
-    is_asleep: season.turn > dusk + 2,
+    is_asleep: season.turn > dusk + 2 and not season.is_over(),
   }
 
   bob = if pose.is_afloat { (2.5 * beat).sin() } else { 0.0 }
@@ -183,5 +205,6 @@ fn Scene.draw_bird(self, pen: Pen, season: Season, bird: Int) {
 }
 
 fn is_afloat(duck: Duck, puppet: Puppet, season: Season) -> Bool {
-  yard.is_on_pond(puppet.point) or duck.floats_in(season.field.depth_at(duck.spot))
+  yard.is_on_pond(puppet.point)
+    or (not season.is_over() and duck.floats_in(season.field.depth_at(duck.spot)))
 }

@@ -1,4 +1,5 @@
 // The three terraces together: their plots and their water.
+import json { Json }
 import ./dice { Dice }
 import ./hillside { Spot, Terrace, plot_count, plots_per_terrace, terrace_of }
 import ./plots { Night, Plot, Plots, Setbacks }
@@ -9,6 +10,8 @@ const starting_depth = 4
 
 // `depths` and `setbacks` have an item for each terrace.
 pub data Field { plots: Plots, depths: [Depth; 3], setbacks: [Setbacks; 3] }
+
+pub Field is Json
 
 // The field on day 1. Each terrace's planting day is given in the order of `Terrace.all`.
 pub fn Field.new(planting_days: [Int; 3]) -> Field {
