@@ -141,7 +141,7 @@ html, body { background: var(--paper) }
 .legend i { width: 0.7rem; height: 0.7rem; border-radius: 3px }
 
 @media (width >= 900px) {
-  .farm.harvest { grid-template-columns: minmax(0, max(28rem, (100dvh - 19rem) * 1000 / 730)) minmax(35rem, 42rem) }
+  .farm.harvest { grid-template-columns: minmax(0, max(28rem, (100dvh - 19rem) * 1000 / 730)) 37rem }
 }
 
 .verdict h2 { font-size: 1.5rem; white-space: normal; outline: none }
@@ -150,6 +150,16 @@ html, body { background: var(--paper) }
 .sheet table { --row-background: var(--sheet); font-variant-numeric: tabular-nums }
 .sheet :is(td, th) { height: auto; padding: 0.3rem 0.4rem; white-space: nowrap }
 .crops, .breeders { grid-template-columns: minmax(0, 1fr) }
+
+.breeders td { padding-block: 0 }
+.breeders tr:has(:checked) { --row-background: light-dark(#eef6dc, #33422a) }
+.breeders footer { display: flex; flex-wrap: wrap; align-items: center; justify-content: space-between; gap: 0.5rem; margin-top: 0.25rem }
+.candidate { display: flex; align-items: center; gap: 0.4rem; cursor: pointer }
+.candidate input { margin: 0 }
+.candidate canvas { width: 2.5rem; height: auto }
+.pips { display: inline-flex; gap: 2px }
+.pips i { width: 0.5rem; height: 0.5rem; border-radius: 50%; background: var(--rule) }
+.pips .filled { background: var(--primary-text) }
 
 @media (width < 900px) {
   .farm { grid-template-columns: minmax(0, 1fr); padding: 0.5rem }

@@ -2,6 +2,7 @@
 import widgets/tooltips
 import ./game
 import ./rules/hillside { Terrace }
+import ./views/breeders { Breeders }
 import ./views/call_bar { CallBar }
 import ./views/picture { Picture }
 import ./views/planner { Glimpse, Planner }
@@ -28,7 +29,10 @@ view Page() {
           for terrace in Terrace.all { <TerraceCard terrace={terrace}/> }
           <RollCall/>
         }
-        :harvest => <Verdict/>
+        :harvest => {
+          <Verdict/>
+          <Breeders/>
+        }
       }
     </div>
     <tooltips.Tooltips/>

@@ -1,5 +1,6 @@
 // The state of the game, and the clock that moves it.
 import storage
+import ./rules/breeding { Parent }
 import ./rules/ducks { Brood }
 import ./rules/farm { Farm }
 import ./rules/hillside { Spot, Terrace }
@@ -42,6 +43,8 @@ pub fn start_season() {
   change_farm(farm => farm.start_season())
   @is_paused = false
 }
+
+pub fn start_next_year(kept: [Parent]) { change_farm(farm => farm.start_next_year(kept)) }
 
 pub fn set_speed(speed: Speed) {
   @speed = speed

@@ -1,0 +1,118 @@
+// Choosing which ducks to keep through the winter.
+import browser
+import fields
+import icons { Icon }
+import extra/data_table
+import ../art/birds { Pose }
+import ../game
+import ../rules/breeding { most_parents, objection_to, parent_of }
+import ../rules/ducks { Bird, Duck, flock_size }
+
+data DuckRow {
+  bird: Bird,
+  name: Text,
+  pests: Int,
+  spoiled: Int,
+  appetite: Int,
+  gentleness: Int,
+  growth: Int,
+}
+
+DuckRow is fields.Fields
+
+fn row_for(bird: Bird, duck: Duck) -> DuckRow {
+  DuckRow {
+    bird,
+    name: duck.name,
+    pests: duck.pests_eaten,
+    spoiled: duck.rice_spoiled,
+    appetite: duck.genes.appetite,
+    gentleness: duck.genes.gentleness,
+    growth: duck.genes.growth,
+  }
+}
+
+pub view Breeders() {
+  var kept: List<Bird> = []
+
+  live parents = @kept.map(bird => parent_of(game.season.flock[bird]))
+  live rows = List.filled_by(flock_size, bird => row_for(bird, game.season.flock[bird]))
+  live columns = [
+    data_table.column("name", "Keep"),
+    data_table.column("pests", "Pests eaten", numeric: true),
+    data_table.column("spoiled", "Rice spoiled", numeric: true),
+    data_table.column("appetite", "Appetite"),
+    data_table.column("gentleness", "Gentle"),
+    data_table.column("growth", "Growth"),
+  ]
+  live table = data_table.table(@rows, row => row.name, @columns)
+
+  fn toggle(bird: Bird) {
+    if @kept.has(bird) { @kept.retain(other => other != bird) } else { @kept.push(bird) }
+  }
+
+  <section class="sheet breeders" aria-label="Next year's parents">
+    <h2>"Keep up to {most_parents} ducks to breed from"</h2>
+    <p class="note">
+      "Ducklings take after their parents. Hungry ones eat more of everything, gentle ones tread on less, and fast growers reach each size sooner."
+    </p>
+    <data_table.Table table={@table} label="This year's ducks" cards={false}>
+      view cell(row, field) {
+        match field {
+          "name" => <Candidate
+            duck={game.season.flock[row.bird]}
+            is_kept={@kept.has(row.bird)}
+            on.toggle={toggle(row.bird)}
+          />
+          "appetite" => <Pips score={row.appetite}/>
+          "gentleness" => <Pips score={row.gentleness}/>
+          "growth" => <Pips score={row.growth}/>
+          else => "{@table.cell_text(row, field)}"
+        }
+      }
+    </data_table.Table>
+    <footer>
+      <p role="status">
+        if objection_to(@parents) is some(objection) {
+          "{objection.text}"
+        } else {
+          "The other {flock_size - @kept.size} will go to the neighbors' fields."
+        }
+      </p>
+      <button
+        class="primary"
+        disabled={objection_to(@parents) is not none}
+        on.click={game.start_next_year(@parents)}
+      >
+        "On to year {game.farm.year() + 1}"
+        <Icon name={icons.arrow_right}/>
+      </button>
+    </footer>
+  </section>
+}
+
+view Candidate(duck: Duck, is_kept: Bool, on.toggle) {
+  <label class="candidate">
+    <input type="checkbox" aria-label="Keep {duck.name}" checked={is_kept} on.change={on.toggle()}/>
+    <canvas
+      width="112"
+      height="88"
+      aria-hidden="true"
+      on.mount={paint_portrait(element, duck)}
+    ></canvas>
+    <span>{duck.name} " " <small class="muted">{duck.sex.name}</small></span>
+  </label>
+}
+
+fn paint_portrait(canvas: HTMLCanvasElement, duck: Duck) {
+  pen = canvas.get_context("2d") else return
+  pen.line_cap = :round
+  pen.set_transform(1.8, 0, 0, 1.8, 52, 76)
+  birds.draw_duck(pen, birds.looks_of(duck), Pose {})
+}
+
+view Pips(score: Int) {
+  <span class="pips" role="img" aria-label="{score} of 5">
+    for pip in 1..=5 { <i class.filled={pip <= score}></i> }
+  </span>
+}
