@@ -45,6 +45,8 @@ html, body { background: var(--paper) }
 .sky { display: flex; align-items: center; gap: 0.3rem; white-space: nowrap }
 .sky + .sky { color: var(--muted-foreground) }
 .clock { margin-inline-start: auto; --gap: 0.4rem }
+.extras { display: flex; gap: 0.2rem; margin-inline-start: auto }
+.clock + .extras { margin-inline-start: 0 }
 #pause { min-width: 6.25rem }
 
 .picture { position: relative; border-radius: 14px; overflow: hidden; box-shadow: 0 2px 12px rgb(50 50 20 / 0.25) }
@@ -160,6 +162,23 @@ html, body { background: var(--paper) }
 .pips { display: inline-flex; gap: 2px }
 .pips i { width: 0.5rem; height: 0.5rem; border-radius: 50%; background: var(--rule) }
 .pips .filled { background: var(--primary-text) }
+
+.guide { width: min(50rem, 100vw - 1rem); max-width: none }
+.guide > header { display: flex; align-items: center; justify-content: space-between }
+.guide td:is(:nth-child(2), :nth-child(3)) { white-space: normal }
+.guide td { white-space: nowrap }
+.guide li + li { margin-top: 0.35rem }
+.guide dl.shortcuts { columns: 2 16rem; column-gap: 2.5rem; display: block }
+.guide footer { justify-content: space-between }
+
+/* News appears over the picture's sky, where it covers no controls. */
+@media (width >= 900px) {
+  .toasts { --toasts-inset: 6.5rem auto auto 1.75rem }
+}
+
+@media (width < 1250px) {
+  .growing .extras span { display: none }
+}
 
 @media (width < 900px) {
   .farm { grid-template-columns: minmax(0, 1fr); padding: 0.5rem }

@@ -1,9 +1,13 @@
 // Ducklings in the Rice. rules/ has the game, art/ paints it, and views/ has the controls.
+import widgets/dialog
+import widgets/toasts
 import widgets/tooltips
+import ./commands
 import ./game
 import ./rules/hillside { Terrace }
 import ./views/breeders { Breeders }
 import ./views/call_bar { CallBar }
+import ./views/guide { Guide }
 import ./views/picture { Picture }
 import ./views/planner { Glimpse, Planner }
 import ./views/results { Crops, Verdict }
@@ -12,7 +16,7 @@ import ./views/terrace_card { TerraceCard }
 import ./views/top_bar { TopBar }
 
 view Page() {
-  <main class="farm {game.phase.name}">
+  <main class="farm {game.phase.name}" on.keydown={commands.press(event)}>
     <TopBar/>
     <div class="outdoors">
       <Picture/>
@@ -35,6 +39,9 @@ view Page() {
         }
       }
     </div>
+    if game.is_reading_guide { <Guide/> }
+    <dialog.ConfirmDialog/>
+    <toasts.ToastList/>
     <tooltips.Tooltips/>
   </main>
 }

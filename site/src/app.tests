@@ -354,3 +354,59 @@ test "a whole year can be played, from the plan to the next one" {
   tab.click("Start the season")
   expect text_of(tab, ".date") == "Day 1 of 30" and tab.is_visible("Pause")
 }
+
+test "a hatching is announced once, and not again after a reload" {
+  tab = open_season()
+  skip_days(tab, 2)
+  expect tab.is_visible("The red brood has hatched!") and tab.count(css(".toast")) == 1
+  tab.reload()
+  skip_days(tab, 1)
+  expect tab.count(css(".toast")) == 0
+}
+
+test "sound that's turned off stays off" {
+  tab = open_farm()
+  expect tab.attribute("Sound", "aria-pressed") == "true"
+  tab.click("Sound")
+  tab.reload()
+  expect tab.attribute("Sound", "aria-pressed") == "false"
+}
+
+test "time stands still while the guide is open" {
+  tab = open_season()
+  tab.click("4×")
+  tab.click("How to play")
+  wait(3500ms)
+  expect tab.texts(css(".guide td")).chunks(6).map(cells => cells.join(" / ")) == [
+    "hatchling / weed sprouts, hoppers / nothing / 2 cm / 2 / 1",
+    "duckling / also leafy weeds / seedlings / 4 cm / 2 / 1",
+    "youngster / also snails, rank weeds, grain / seedlings, young rice, green grain, ripe grain / 7 cm / 3 / 2",
+    "grown duck / all of those / seedlings, young rice, green grain, ripe grain / 10 cm / 4 / 2",
+  ]
+
+  tab.click("Back to the farm")
+  expect text_of(tab, ".date") == "Day 1 of 30"
+  wait(3500ms)
+  expect text_of(tab, ".date") == "Day 2 of 30"
+}
+
+test "a new farm is started only once that's been confirmed" {
+  tab = open_saved(harvested_farm())
+  tab.click("How to play")
+  tab.click("Start a new farm")
+  tab.click("Cancel")
+  expect text_of(tab, ".date") == "Year 3"
+  tab.click("Start a new farm")
+  tab.click("Start over")
+  tab.reload()
+  expect text_of(tab, ".date") == "Year 1" and tab.is_visible("Start the season")
+}
+
+test "the keys choose a brood, call it, skip and resume" {
+  tab = open_season()
+  for key in ["e", "e", "3", "y", "e"] { tab.press(key) }
+  expect text_of(tab, ".roll-call dt") == "Still in the egg 8 | Yard 4"
+  expect tab.attribute("Red brood", "aria-pressed") == "true"
+  tab.press("p")
+  expect tab.is_visible("Pause")
+}

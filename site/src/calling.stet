@@ -4,6 +4,7 @@ import ./art/marks { flag_handle }
 import ./game
 import ./rules/ducks { Bird, Brood }
 import ./rules/hillside { Spot }
+import ./sounds
 
 const flag_grip = 20.0
 
@@ -32,7 +33,11 @@ pub fn toggle_watching(bird: Bird) {
   @watched = if @watched == bird { none } else { bird }
 }
 
-pub fn call_to(spot: Spot) { game.call(@called, spot) }
+pub fn call_to(spot: Spot) {
+  if game.phase != :growing or @called.is_empty() { return }
+  game.call(@called, spot)
+  sounds.call()
+}
 
 pub fn move_to(point: Point) { @pointer = point }
 

@@ -1,12 +1,15 @@
 // The state of the game, and the clock that moves it.
 import storage
+import widgets/toasts
 import ./rules/breeding { Parent }
 import ./rules/ducks { Brood }
 import ./rules/farm { Farm }
 import ./rules/hillside { Spot, Terrace }
+import ./rules/news { News, news_between }
 import ./rules/plan { Dates, Day }
 import ./rules/season { Season }
 import ./rules/weather { Depth }
+import ./sounds
 
 const seconds_per_turn = 0.34
 
@@ -24,6 +27,7 @@ live saved = storage.slot<Farm?>("ducklings-farm", none, on.outside_change: foll
 pub var farm: Farm = @saved.value else new_farm()
 pub var speed = Speed.normal
 pub var is_paused = true  // A season that was left half played waits to be resumed.
+pub var is_reading_guide = false
 pub var glimpse_day: Day = 12
 
 pub live phase = @farm.phase()
@@ -46,6 +50,14 @@ pub fn start_season() {
 
 pub fn start_next_year(kept: [Parent]) { change_farm(farm => farm.start_next_year(kept)) }
 
+pub fn start_over() {
+  fresh = new_farm()
+  change_farm(farm => farm = copy fresh)
+  @is_reading_guide = false
+}
+
+pub fn show_guide(is_shown: Bool) { @is_reading_guide = is_shown }
+
 pub fn set_speed(speed: Speed) {
   @speed = speed
   @is_paused = false
@@ -67,9 +79,26 @@ pub fn call(broods: [Brood], spot: Spot) {
 
 fn change_season(change: fn(edit Season)) {
   if @phase != :growing { return }
+  before = copy @season
   change_farm(farm => {
     if edit farm.season is some(season) { change(edit season) }
   })
+
+  for news in news_between(before, @season) { announce(news) }
+}
+
+fn announce(news: News) {
+  match news {
+    :hatched(brood) => {
+      toasts.show("The {brood.name} brood has hatched!", kind: :success)
+      sounds.peeps()
+    }
+    :found_grain(name, brood) => {
+      toasts.show("{name}, of the {brood.name} brood, has discovered the grain!", kind: :warning)
+      sounds.quacks()
+    }
+    :counted => sounds.evening_bell()
+  }
 }
 
 fn change_farm(change: fn(edit Farm)) {
@@ -84,7 +113,7 @@ fn follow_other_tab() {
 }
 
 task keep_time {
-  run while @phase == :growing and not @is_paused
+  run while @phase == :growing and not @is_paused and not @is_reading_guide
 
   var last_frame = await Window.next_frame(), turns_due = 0.0
   loop {

@@ -3,6 +3,7 @@ import icons { Icon }
 import ../game { Speed }
 import ../rules/plan { season_days }
 import ../rules/weather { Weather }
+import ../sounds
 
 pub view TopBar() {
   <header class="top-bar">
@@ -13,6 +14,21 @@ pub view TopBar() {
     } else {
       <p class="date">"Year {game.farm.year()}"</p>
     }
+    <div class="extras">
+      <button class="ghost" aria-label="How to play" on.click={game.show_guide(true)}>
+        <Icon name={icons.book_open}/>
+        <span>"How to play"</span>
+      </button>
+      <button
+        class="icon ghost"
+        aria-label="Sound"
+        aria-pressed={sounds.is_on}
+        data-tip="Sound"
+        on.click={sounds.toggle()}
+      >
+        <Icon name={if sounds.is_on { icons.volume_2 } else { icons.volume_x }}/>
+      </button>
+    </div>
   </header>
 }
 

@@ -1,0 +1,26 @@
+// The moments in a season that are worth announcing.
+import ./ducks { Brood }
+import ./season { Season }
+
+pub type News = hatched(Brood) | found_grain(name: Text, Brood) | counted
+
+// Only the first of a brood to find the grain is news.
+pub fn news_between(before: Season, after: Season) -> List<News> {
+  var news = List<News>()
+  for brood in Brood.all {
+    if after.has_hatched(brood) and not before.has_hatched(brood) { news.push(:hatched(brood)) }
+    if finder(before, brood) is none and finder(after, brood) is some(name) {
+      news.push(:found_grain(name, brood))
+    }
+  }
+
+  if after.is_evening() and (not before.is_evening() or after.day != before.day) {
+    news.push(:counted)
+  }
+
+  news
+}
+
+fn finder(season: Season, brood: Brood) -> Text? {
+  season.flock.first_where(duck => duck.brood == brood and duck.knows_grain)?.name
+}

@@ -1,0 +1,93 @@
+// How to play. Its table is worked out from the rules, so the two can't disagree.
+import fields
+import icons { Icon }
+import extra/data_table
+import widgets/dialog
+import widgets/shortcuts
+import ../commands { commands }
+import ../game
+import ../rules/ducks { DuckSize }
+import ../rules/menu { Food, earshot }
+import ../rules/rice { Stage, can_damage }
+
+data SizeRow { size: Text, eats: Text, harms: Text, floats: Text, swims: Int, walks: Int }
+
+SizeRow is fields.Fields
+
+fn row_for(size: DuckSize) -> SizeRow {
+  foods = Food.all.filter(food => food.smallest == size).map(food => food.label).join(", ")
+  harmed =
+    Stage.all.filter(stage => can_damage(size, stage)).map(stage => stage.label.lower_ascii())
+  SizeRow {
+    size: size.label,
+    eats: if size == :hatchling {
+      foods
+    } else if foods.is_empty() {
+      "all of those"
+    } else {
+      "also {foods}"
+    },
+    harms: if harmed.is_empty() { "nothing" } else { harmed.join(", ") },
+    floats: "{size.draft} cm",
+    swims: size.swim_reach,
+    walks: size.walk_reach,
+  }
+}
+
+pub view Guide() {
+  <dialog.Dialog class="guide" aria-label="How to play" on.close={game.show_guide(false)}>
+    <header>
+      <h2>"How to play"</h2>
+      <button class="icon ghost" aria-label="Close" on.click={game.show_guide(false)}>
+        <Icon name={icons.x}/>
+      </button>
+    </header>
+    <ul>
+      <li>
+        <b>"Call the ducks. "</b>
+        "They feed within {earshot} plots of their flag, so the far corners go to weed unless you send them there. Where they eat, they manure the rice."
+      </li>
+      <li>
+        <b>"Mind the water. "</b>
+        "Rice grows best in the green band on its slider. Deep water smothers weed seeds but brings snails. A duck that floats reaches farther and treads on less."
+      </li>
+      <li>
+        <b>"Guard the grain. "</b>
+        "Large ducks will discover it. Move them to tall rice, which no duck can harm, or to the yard."
+      </li>
+    </ul>
+    <Sizes/>
+    <h3>"Keys during a season"</h3>
+    <shortcuts.Sheet commands={commands}/>
+    <footer>
+      <button class="ghost danger" on.click={await start_over()}>"Start a new farm"</button>
+      <button class="primary" on.click={game.show_guide(false)}>"Back to the farm"</button>
+    </footer>
+  </dialog.Dialog>
+}
+
+view Sizes() {
+  live columns = [
+    data_table.column("size", "Size", sortable: false),
+    data_table.column("eats", "Eats", sortable: false),
+    data_table.column("harms", "Can harm", sortable: false),
+    data_table.column("floats", "Floats in", sortable: false),
+    data_table.column("swims", "Plots it swims", sortable: false),
+    data_table.column("walks", "Plots it walks", sortable: false),
+  ]
+  live table = data_table.table(DuckSize.all[1..].map(row_for), row => row.size, @columns)
+
+  <data_table.Table table={@table} label="What ducks do at each size"/>
+}
+
+fn start_over() {
+  detail = "Your ducks and your past harvests will be gone."
+  if await dialog.confirm(
+    "Start a new farm?",
+    detail: detail,
+    accept: "Start over",
+    is_destructive: true,
+  ) {
+    game.start_over()
+  }
+}
