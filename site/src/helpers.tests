@@ -3,6 +3,7 @@ import json
 import test_tabs { BrowserTab, css, open_blank_tab, wait }
 import ./art/layout { Point }
 import ./rules/farm { Farm }
+import ./rules/season { Season }
 
 // Frames are slow to paint in a test, so there are few of them.
 pub fn open_farm() -> BrowserTab {
@@ -58,4 +59,24 @@ pub fn color_at(tab: BrowserTab, point: Point) -> (Int, Int, Int) {
   Point { x, y } = on_canvas(tab, point)
   color = tab.color_at(css("#hillside"), x, y)
   (color.r, color.g, color.b)
+}
+
+// A farm at its harvest, whose plants are written out here so that its weights can be worked out by
+// hand. Every plant has grown 1,000 g.
+pub fn harvested_farm() -> Farm {
+  var farm = Farm { seed: 7, harvests: [400, 610] }
+  var season = farm.glimpse(30)
+  while not season.is_over() { season.advance() }
+
+  plants = [
+    `{"age": 20, "promise": 1000}`,
+    `{"age": 26, "promise": 1000, "flattened": 20}`,
+    `{"age": 29, "promise": 1000, "flattened": 40, "eaten": 10}`,
+  ]
+
+  plots = List.filled_by(90, i => "\{\"rice\": {plants[i / 30]}}").join(",")
+  setbacks = `[{"weeds": 1000, "cold": 200}, {}, {"weeds": 2000, "bugs": 500}]`
+  field = "\{\"plots\": [{plots}], \"depths\": [0, 0, 0], \"setbacks\": {setbacks}}"
+  farm.season = json.decode<Season>(json.encode(season).replace(json.encode(season.field), field))
+  farm
 }

@@ -1,0 +1,74 @@
+import test_tabs { BrowserTab, wait }
+import ./art/layout { place }
+import ./helpers { click_at, color_at, open_season, point_at, skip_days, text_of }
+import ./rules/hillside { Terrace }
+
+with test_tabs
+
+const red = (0xe0, 0x33, 0x2b)
+const violet = (0xa0, 0x3f, 0xd0)
+const far_corner = Spot { column: 9, row: 2 }
+
+fn has_flag(tab: BrowserTab, brood: Brood, spot: Spot) -> Bool {
+  color_at(tab, flag_handle(brood, spot)) == (if brood == :red { red } else { violet })
+}
+
+test "a click calls the birds that have hatched, and leaves the eggs their own terrace" {
+  tab = open_season()
+  expect text_of(tab, ".caption") == "No eggs have hatched yet."
+    and tab.is_disabled("Call to the yard")
+  skip_days(tab, 2)
+  expect text_of(tab, ".call-bar small")
+    == "all who've hatched | hatches on day 8 | hatches on day 5 | 4 hatchlings"
+  expect has_flag(tab, :red, Terrace.low.center())
+
+  click_at(tab, place(far_corner))
+  expect has_flag(tab, :red, far_corner) and not has_flag(tab, :red, Terrace.low.center())
+  expect has_flag(tab, :violet, Terrace.middle.center())
+}
+
+test "a chosen brood is called alone, even from the egg" {
+  tab = open_season()
+  skip_days(tab, 2)
+  tab.click("Violet brood")
+  tab.click("Call to the yard")
+  expect has_flag(tab, :violet, hillside.pond) and has_flag(tab, :red, Terrace.low.center())
+}
+
+test "a flag can be dragged, and one that's dropped in the sky stays where it was" {
+  tab = open_season()
+  handle = flag_handle(:violet, Terrace.middle.center())
+  click_at(tab, handle)
+  expect tab.attribute("Violet brood", "aria-pressed") == "true"
+  expect has_flag(tab, :violet, Terrace.middle.center())
+
+  for (drop, expected) in [
+    (Point { x: 500.0, y: 60.0 }, Terrace.middle.center()),
+    (place(far_corner), far_corner),
+  ] {
+    point_at(tab, handle)
+    tab.pointer_down()
+    point_at(tab, drop)
+    tab.pointer_up()
+    expect has_flag(tab, :violet, expected)
+  }
+}
+
+test "pointing at a plot describes it" {
+  tab = open_season()
+  point_at(tab, place(far_corner))
+  expect text_of(tab, ".caption") == "Not planted"
+  point_at(tab, place(Terrace.low.center()))
+  expect text_of(tab, ".caption") == "Seedlings"
+}
+
+test "a reload comes back to the same day and the same calls, paused" {
+  tab = open_season()
+  skip_days(tab, 3)
+  click_at(tab, place(far_corner))
+  tab.click("Resume")
+  tab.reload()
+  wait(4s)
+  expect text_of(tab, ".date") == "Day 3 of 30" and tab.is_visible("Resume")
+  expect has_flag(tab, :red, far_corner)
+}

@@ -1,0 +1,48 @@
+import test_tabs { css }
+import ../helpers { harvested_farm, open_saved, text_of }
+
+with test_tabs
+
+test "next year needs a hen and a drake, and no more than four birds" {
+  tab = open_saved(harvested_farm())
+  for (name, status, may_go_on) in [
+    ("Miso", "Keep a drake too.", false),
+    ("Soba", "The other 10 will go to the neighbors' fields.", true),
+    ("Miso", "Keep a hen too.", false),
+    ("Kinako", "The other 10 will go to the neighbors' fields.", true),
+    ("Dango", "The other 9 will go to the neighbors' fields.", true),
+    ("Mikan", "The other 8 will go to the neighbors' fields.", true),
+    ("Shiso", "The duck house holds only four through the winter.", false),
+    ("Soba", "The other 8 will go to the neighbors' fields.", true),
+  ] {
+    tab.click("Keep {name}")
+    expect text_of(tab, ".breeders footer p") == status
+      and tab.is_disabled("On to year 4") != may_go_on
+  }
+
+  tab.click("On to year 4")
+  expect text_of(tab, ".date") == "Year 4"
+  expect text_of(tab, ".intro")
+    == "Last year you reaped 60.0 kg. This year's eggs come from Kinako, Mikan, Dango, Shiso."
+}
+
+test "each duck's row has its own record, and its tick stays with it through a sort" {
+  farm = harvested_farm()
+  flock = farm.season?.flock else panic("it has been harvested")
+  tab = open_saved(farm)
+  tab.click("Keep Wasabi")
+  tab.click("Pests eaten")
+  by_pests = flock.sorted_by(duck => duck.pests_eaten)
+  expect tab.texts(css(".breeders td")).chunks(6).map(cells => cells[..3].join(", "))
+    == by_pests.map(duck => "{duck.name} {duck.sex.name}, {duck.pests_eaten}, {duck.rice_spoiled}")
+  expect tab.is_checked("Keep Wasabi") and tab.count(css(".breeders input:checked")) == 1
+
+  for row, duck in by_pests[..4] {
+    pips = [4, 5, 6].map(
+      column => tab.count(
+        css(".breeders tbody tr:nth-of-type({row + 1}) td:nth-child({column}) .filled")
+      )
+    )
+    expect pips == [duck.genes.appetite, duck.genes.gentleness, duck.genes.growth]
+  }
+}

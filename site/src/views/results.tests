@@ -1,0 +1,30 @@
+import test_tabs { BrowserTab, css }
+import ../art/sheaves { peg }
+import ../helpers { color_at, harvested_farm, open_saved, text_of }
+
+with test_tabs
+
+test "the harvest gives each terrace's weights, their total and what to do better" {
+  tab = open_saved(harvested_farm())
+  expect tab.texts(css(".crops td")).chunks(6).map(cells => cells.join(", ")) == [
+    "High terrace, 21.0 kg, none, none, 9.0 kg, 1.2 kg",
+    "Middle terrace, 24.0 kg, 6.0 kg, none, none, none",
+    "Low terrace, 15.0 kg, 12.0 kg, 3.0 kg, none, 2.5 kg",
+  ]
+
+  expect text_of(tab, ".verdict h2") == "A fair harvest: 60.0 kg" and tab.count(css(".earned")) == 1
+  expect text_of(tab, ".advice").starts_with("Trampling cost you most.")
+  expect text_of(tab, ".record") == "A fine harvest takes 75 kg. Your best before this was 61.0 kg."
+}
+
+fn has_sheaf(tab: BrowserTab, terrace: Terrace, sheaf: Int) -> Bool {
+  (r, g, b) = color_at(tab, peg(terrace, sheaf).plus(0.0, 12.0))
+  r > 200 and g > 160 and b < 110
+}
+
+test "a rack has a sheaf for each kilogram" {
+  tab = open_saved(harvested_farm())
+  for (terrace, kilograms) in [(Terrace.high, 21), (Terrace.middle, 24), (Terrace.low, 15)] {
+    expect has_sheaf(tab, terrace, kilograms - 1) and not has_sheaf(tab, terrace, kilograms + 1)
+  }
+}

@@ -1,0 +1,53 @@
+import test_tabs { wait }
+import ../art/layout
+import ../helpers { color_at, open_saved, open_season, skip_days, text_of }
+import ../rules/farm { Farm }
+
+with test_tabs
+
+test "each terrace's water is set by itself, and too much brings a warning" {
+  tab = open_season()
+  tab.type("Low terrace water", "9")
+  expect text_of(tab, ".depth b") == "4 cm | 4 cm | 9 cm"
+  expect text_of(tab, "#terrace-low .depth small") == "likes 2–5"
+  expect text_of(tab, "#terrace-low .note") == "The water is too deep for this rice."
+  expect text_of(tab, ".stage") == "Planting on day 7 | Planting on day 4 | Seedlings"
+}
+
+test "a drained terrace is painted as mud, and its ducks wade" {
+  tab = open_season()
+  skip_days(tab, 2)
+  expect text_of(tab, "#terrace-low .note") == "4 swimming"
+  tab.type("High terrace water", "0")
+  tab.type("Middle terrace water", "12")
+  tab.click("Call to the back right of the high terrace")
+  skip_days(tab, 2)
+  tab.type("High terrace water", "0")
+  wait(1s)
+  expect text_of(tab, "#terrace-high .note") == "4 wading, since it's too shallow to swim"
+  expect text_of(tab, "#terrace-low .note") != "4 swimming"
+
+  (mud_red, _, mud_blue) = color_at(tab, layout.on_terrace(:high, 0.13, 0.93))
+  (water_red, _, water_blue) = color_at(tab, layout.on_terrace(:middle, 0.13, 0.93))
+  expect mud_red > mud_blue and water_blue > water_red
+}
+
+test "a card's figures are its own terrace's" {
+  var farm = Farm { seed: 7 }
+  farm.season = farm.glimpse(21)
+  tab = open_saved(farm)
+  season = farm.season else panic("it was just set")
+  for row, terrace in Terrace.all {
+    var weeds = 0, bugs = 0, harm = 0
+    for plot in season.field.plots[30 * row..30 * row + 30] {
+      if plot.weed is not none { weeds += 1 }
+      bugs += [plot.has_hopper, plot.has_snail].count(it => it)
+      harm += plot.rice.flattened + plot.rice.eaten
+    }
+
+    expect text_of(tab, "#terrace-{terrace.name} .figures")
+      == "{weeds} weeds · {bugs} bugs · {(3000 - harm) / 30}% unharmed"
+  }
+
+  expect text_of(tab, "#terrace-low .note") == "Ducks here are large enough to eat the grain."
+}

@@ -1,0 +1,40 @@
+import test_tabs { wait }
+import ../helpers { open_farm, open_season, skip_days, text_of }
+
+with test_tabs
+
+test "a day takes about eleven seconds, and none pass while the game is paused" {
+  tab = open_farm()
+  tab.click("Start the season")
+  wait(10s)
+  expect text_of(tab, ".date") == "Day 1 of 30"
+  tab.click("Pause")
+  wait(3s)
+  expect text_of(tab, ".date") == "Day 1 of 30"
+  tab.click("Resume")
+  wait(2s)
+  expect text_of(tab, ".date") == "Day 2 of 30"
+}
+
+test "at four times the speed, two days pass in six seconds" {
+  tab = open_season()
+  tab.click("4×")
+  wait(6500ms)
+  expect text_of(tab, ".date") == "Day 3 of 30"
+}
+
+test "skipping goes to this evening, and then to each one after it" {
+  tab = open_season()
+  skip_days(tab, 1)
+  expect text_of(tab, ".date") == "Day 1 of 30"
+  skip_days(tab, 2)
+  expect text_of(tab, ".date") == "Day 3 of 30"
+}
+
+test "sound that's turned off stays off" {
+  tab = open_farm()
+  expect tab.attribute("Sound", "aria-pressed") == "true"
+  tab.click("Sound")
+  tab.reload()
+  expect tab.attribute("Sound", "aria-pressed") == "false"
+}
