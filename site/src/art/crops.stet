@@ -10,6 +10,8 @@ import ./shapes { Pen, at, line, oval, placed, ring }
 // A plant that has gained this much on every night is drawn at its most lush.
 const lush_grams_a_night = 50.0
 
+const ear_leans = [0.9, -0.9, 0.35, -0.4]
+
 pub fn draw_plot(pen: Pen, plot: Plot, index: Int, point: Point, seconds: F64) {
   // The wind passes along the terraces as a wave.
   wind = (1.5 * seconds - point.x / 130.0 + point.y / 200.0).sin()
@@ -79,27 +81,24 @@ fn draw_fallen(pen: Pen, blades: Int) {
   }
 }
 
-// There's an ear for each quarter of the grain that's left.
+// There's an ear for each quarter of the grain that's left. Its grains are the dots of a dotted
+// line.
 fn draw_ears(pen: Pen, rice: Rice, tall: F64, wind: F64) {
-  color = rgb(0xdfe98a).blend(rgb(0xffd23f), (F64(rice.age) - 17.0) / 5.0).css()
-  for i in 0..rice.intact().ceil_div(25) {
-    lean = [0.9, -0.9, 0.35, -0.4][i]
-    crown = at(10.0 * lean + 2.5 * wind, -tall - 3.0 + 5.0 * lean.abs())
-    line(pen, "#9aa63c", at(0.0, -4.0), crown, 1.0)
-    draw_ear(pen, color, crown, lean.sign())
-  }
-}
-
-// The grains are the dots of a dotted line.
-fn draw_ear(pen: Pen, color: Str, crown: Point, side: F64) {
-  pen.stroke_style = color
-  pen.line_width = 3.1
-  pen.set_line_dash([0.6, 2.9])
   pen.begin_path()
-  pen.move_to(crown.x, crown.y + 3.0)
-  pen.quadratic_curve_to(crown.x + 4.0 * side, crown.y - 6.0, crown.x + 7.0 * side, crown.y + 9.0)
+  for lean in ear_leans[..rice.intact().ceil_div(25)] {
+    crown = at(10.0 * lean + 2.5 * wind, -tall - 3.0 + 5.0 * lean.abs())
+    side = lean.sign()
+    pen.move_to(crown.x - side, crown.y + 6.0)
+    pen.quadratic_curve_to(crown.x + 4.0 * side, crown.y - 6.0, crown.x + 7.0 * side, crown.y + 9.0)
+  }
+
+  pen.save()
+  pen.stroke_style = rgb(0xdfe98a).blend(rgb(0xffd23f), (F64(rice.age) - 17.0) / 5.0).css()
+  pen.line_width = 3.2
+  pen.line_cap = :butt
+  pen.set_line_dash([3.0, 0.8])
   pen.stroke()
-  pen.set_line_dash(List<F64>())
+  pen.restore()
 }
 
 // Weeds are dark and broad, so that they can't be mistaken for rice.

@@ -64,7 +64,7 @@ fn trace_curve(pen: Pen, points: [Point]) {
   }
 }
 
-pub fn draw_terrace(pen: Pen, terrace: Terrace, depth: F64, light: Light, seconds: F64) {
+pub fn draw_banks(pen: Pen, terrace: Terrace) {
   shore = shorelines[Int(terrace)][..]
   draw_wall(pen, terrace, shore)
 
@@ -74,10 +74,14 @@ pub fn draw_terrace(pen: Pen, terrace: Terrace, depth: F64, light: Light, second
   pen.close_path()
   pen.stroke()
   polygon(pen, "#5b4a33", shore)
+}
 
-  // The lower the water, the more of the muddy bank shows above it.
+// The lower the water, the more of the muddy bank shows above it.
+pub fn draw_water(pen: Pen, terrace: Terrace, depth: F64, light: Light, seconds: F64) {
+  shore = shorelines[Int(terrace)][..]
   fullness = depth / F64(deepest_water)
   pen.save()
+  trace_path(pen, shore)
   pen.clip()
   pen.fill_style = water_paint(pen, terrace, fullness, light)
   trace_path(pen, shore, drop: 9.0 - 7.0 * fullness)

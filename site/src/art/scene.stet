@@ -4,8 +4,8 @@ import ../rules/ducks { Bird, Brood, Duck }
 import ../rules/harvest
 import ../rules/hillside { PlotIndex, Spot, Terrace, nest, plot_count, spot_of }
 import ../rules/menu { can_reach, earshot }
-import ../rules/plan { season_days }
 import ../rules/season { Season, dusk }
+import ./backdrop { Backdrop }
 import ./birds { Pose }
 import ./crops
 import ./land
@@ -20,7 +20,8 @@ import ./yard
 const seconds_per_head = 0.11
 
 // What the picture remembers between frames, so that things in it move smoothly.
-pub data Scene {
+pub type Scene {
+  backdrop: Backdrop,
   seconds: F64 = 0.0,
   evening_seconds: F64 = 0.0,
   hour: F64,
@@ -37,6 +38,7 @@ pub data Aim { called: List<Brood>, target: Spot?, watched: Bird? }
 
 pub fn Scene.new(season: Season) -> Scene {
   Scene {
+    backdrop: Backdrop(),
     hour: hour_of(season),
     depths: Terrace.all.map(terrace => depth_of(season, terrace)),
     puppets: List.filled_by(season.flock.size, bird => Puppet(season.flock[bird], bird)),
@@ -78,18 +80,16 @@ pub fn Scene.follow(edit self, season: Season, seconds: F64, haste: F64) {
   for bird, duck in season.flock { @puppets[bird].follow(duck, bird, seconds * haste) }
 }
 
-pub fn Scene.draw(self, pen: Pen, season: Season, aim: Aim?) {
+pub fn Scene.draw(edit self, pen: Pen, season: Season, aim: Aim?) {
   weather = if season.is_over() { :fair } else { season.weather(season.day) }
   light = sky.light_at(@hour, weather)
-  autumn = (F64(season.day) / F64(season_days)).powi(3)
   pen.line_cap = :round
   pen.line_join = :round
 
   sky.draw_sky(pen, light, @hour, weather, @seconds)
-  land.draw_hill(pen, autumn)
-  yard.draw_yard(pen, autumn)
+  @backdrop.draw(pen, season.day)
   for terrace in reverse Terrace.all {
-    land.draw_terrace(pen, terrace, @depths[Int(terrace)], light, @seconds)
+    land.draw_water(pen, terrace, @depths[Int(terrace)], light, @seconds)
   }
 
   if aim is some(aiming) { @mark_water(pen, season, aiming) }

@@ -53,10 +53,10 @@ fn fit(canvas: HTMLCanvasElement, pen: CanvasRenderingContext2D) {
   scale = pixels / layout.width
   if F64(canvas.width) != pixels {
     canvas.width = pixels.to_int_clamped()
-    canvas.height = (layout.height * scale).to_int_clamped(low: 1)
+    canvas.height = (layout.height * scale).round().to_int_clamped(low: 1)
   }
 
-  pen.set_transform(scale, 0, 0, scale, 0, 0)
+  pen.set_transform(scale, 0, 0, F64(canvas.height) / layout.height, 0, 0)
 }
 
 pub view Picture() {
