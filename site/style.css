@@ -72,10 +72,10 @@ html, body { background: var(--paper) }
 
 .ribbon { display: inline-block; flex: none; width: 0.7rem; height: 0.7rem; border-radius: 50% }
 
-.call-bar { display: grid; grid-template-columns: repeat(auto-fit, minmax(8.5rem, 1fr)); gap: 0.4rem }
+.call-bar { display: grid; grid-template-columns: auto repeat(3, minmax(0, 1fr)) auto; gap: 0.4rem }
 .call-bar button { height: auto; min-height: 3rem; padding: 0.25rem 0.6rem; justify-content: start; text-align: start; line-height: 1.25; background: var(--sheet) }
 .call-bar button.home { justify-content: center }
-.call-bar small { display: block; font-weight: 400; white-space: normal; color: var(--muted-foreground) }
+.call-bar small { display: block; font-size: 0.75rem; font-weight: 400; white-space: normal; color: var(--muted-foreground) }
 .call-bar [aria-pressed="true"] { border-color: var(--primary); box-shadow: inset 0 0 0 2px var(--primary) }
 
 .sheet { display: grid; gap: 0.25rem 0.75rem; padding: 0.6rem 0.8rem; border: 1px solid var(--rule); border-radius: 12px; background: var(--sheet) }
@@ -169,6 +169,9 @@ html, body { background: var(--paper) }
 .guide td { white-space: nowrap }
 .guide li + li { margin-top: 0.35rem }
 .guide dl.shortcuts { columns: 2 16rem; column-gap: 2.5rem; display: block }
+.specimens { display: flex; flex-wrap: wrap; justify-content: space-around; gap: 0.5rem }
+.specimens figure { margin: 0; text-align: center; font-size: 0.8rem }
+.specimens canvas { display: block; width: 5rem; margin: auto; border-radius: 10px; background: #8fbfbd }
 .guide footer { justify-content: space-between }
 
 /* News appears over the picture's sky, where it covers no controls. */
@@ -180,7 +183,30 @@ html, body { background: var(--paper) }
   .growing .extras span { display: none }
 }
 
+@media (width < 1150px) {
+  .call-bar { grid-template-columns: repeat(6, minmax(0, 1fr)) }
+  .call-bar button { grid-column: span 2 }
+  .call-bar button:is(:first-child, .home) { grid-column: span 3; order: 1 }
+}
+
 @media (width < 900px) {
   .farm { grid-template-columns: minmax(0, 1fr); padding: 0.5rem }
-  .clock { margin-inline-start: 0 }
+}
+
+@media (width < 600px) {
+  .top-bar { gap: 0.3rem 0.6rem }
+  .top-bar h1 { font-size: 1.2rem }
+  .extras span { display: none }
+  .growing .top-bar h1 { flex: 1 0 60% }
+  .growing .top-bar :is(.date, .forecast, .clock) { order: 1 }
+  .forecast { margin-inline-start: auto }
+  .clock { width: 100%; justify-content: space-between; --gap: 0.2rem }
+  .caption { top: 0.25rem; padding: 0.1rem 0.5rem; font-size: 0.7rem }
+  .glimpse label { grid-template-columns: minmax(0, 1fr); gap: 0 }
+  .dates input { height: 1.75rem }
+  .corners button { width: 2.25rem; height: 2.25rem }
+  .sheet :is(td, th) { padding-inline: 0.2rem; font-size: 0.8rem }
+
+  /* A phone has room for what a duck passes on, but not for its record too. */
+  .breeders :is(td, th):is(:nth-child(2), :nth-child(3)) { display: none }
 }

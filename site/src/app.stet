@@ -35,7 +35,7 @@ view Page() {
         }
         :harvest => {
           <Verdict/>
-          <Breeders/>
+          <Breeders key={game.farm.seed}/>
         }
       }
     </div>

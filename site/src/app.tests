@@ -1,5 +1,5 @@
 import test_tabs { css, wait }
-import ./helpers { open_farm, open_season, skip_days, text_of }
+import ./helpers { harvested_farm, open_farm, open_saved, open_season, skip_days, text_of }
 
 with test_tabs
 
@@ -22,4 +22,25 @@ test "a whole year can be played, from the plan to the next one" {
   tab.click("On to year 2")
   tab.click("Start the season")
   expect text_of(tab, ".date") == "Day 1 of 30" and tab.is_visible("Pause")
+}
+
+test "each part of the year fits a phone" {
+  tab = open_saved(harvested_farm())
+  tab.resize(360, 740)
+  expect not tab.overflows_horizontally(css("html"))
+  tab.click("Keep Miso")
+  tab.click("Keep Soba")
+  tab.click("On to year 4")
+  expect not tab.overflows_horizontally(css("html"))
+  tab.click("Start the season")
+  skip_days(tab, 2)
+  expect not tab.overflows_horizontally(css("html"))
+}
+
+test "clicking about at random breaks nothing" {
+  set_time_limit(120s)
+  tab = open_season()
+  skip_days(tab, 3)
+  tab.run_random_steps(40)
+  expect tab.count(css("#hillside")) == 1
 }

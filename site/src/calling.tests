@@ -1,4 +1,4 @@
-import test_tabs { BrowserTab, wait }
+import test_tabs { BrowserTab, css, wait }
 import ./art/layout { place }
 import ./helpers { click_at, color_at, open_season, point_at, skip_days, text_of }
 import ./rules/hillside { Terrace }
@@ -71,4 +71,30 @@ test "a reload comes back to the same day and the same calls, paused" {
   wait(4s)
   expect text_of(tab, ".date") == "Day 3 of 30" and tab.is_visible("Resume")
   expect has_flag(tab, :red, far_corner)
+}
+
+test "a press that began off the picture calls nobody when it ends there" {
+  tab = open_season()
+  skip_days(tab, 2)
+  tab.point_at(css("h1"), 5.0, 5.0)
+  tab.pointer_down()
+  point_at(tab, place(far_corner))
+  tab.pointer_up()
+  expect has_flag(tab, :red, Terrace.low.center())
+}
+
+test "a tap calls the ducks on a phone" {
+  tab = test_tabs.open_blank_tab()
+  tab.add_touch_screen()
+  tab.set_frame_rate(4)
+  tab.resize(390, 800)
+  tab.visit("/")
+  tab.click("Start the season")
+  tab.click("Pause")
+  skip_days(tab, 2)
+  Point { x, y } = helpers.on_canvas(tab, place(far_corner))
+  tab.finger_down(css("#hillside"), x, y)
+  tab.finger_up()
+  skip_days(tab, 2)
+  expect text_of(tab, ".roll-call dt") == "Still in the egg 8 | High terrace 4"
 }

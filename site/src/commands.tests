@@ -5,6 +5,7 @@ with test_tabs
 
 test "the keys choose a brood, call it, skip and resume" {
   tab = open_season()
+  tab.focus("Low terrace water")
   for key in ["e", "e", "3", "y", "e"] { tab.press(key) }
   expect text_of(tab, ".roll-call dt") == "Still in the egg 8 | Yard 4"
   expect tab.attribute("Red brood", "aria-pressed") == "true"

@@ -37,7 +37,7 @@ pub fn skip_days(tab: BrowserTab, days: Int) {
 pub fn text_of(tab: BrowserTab, selector: Str) -> Text { tab.texts(css(selector)).join(" | ") }
 
 // Where a point of the picture is on the canvas.
-fn on_canvas(tab: BrowserTab, point: Point) -> Point {
+pub fn on_canvas(tab: BrowserTab, point: Point) -> Point {
   scale = tab.bounding_box(css("#hillside")).width / layout.width
   Point { x: point.x * scale, y: point.y * scale }
 }

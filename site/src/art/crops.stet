@@ -1,6 +1,7 @@
 // What grows and crawls in a plot.
 import browser
 import math { pi }
+import ../rules/menu { Food }
 import ../rules/plots { Plot, Weed }
 import ../rules/rice { Rice, ripe_age }
 import ./color { Color, rgb }
@@ -99,6 +100,18 @@ fn draw_ears(pen: Pen, rice: Rice, tall: F64, wind: F64) {
   pen.set_line_dash([3.0, 0.8])
   pen.stroke()
   pen.restore()
+}
+
+// One of the things that ducks eat, by itself, for the guide.
+pub fn draw_specimen(pen: Pen, food: Food) {
+  match food {
+    :sprout => draw_weed(pen, :sprout)
+    :leafy => draw_weed(pen, :leafy)
+    :rank => draw_weed(pen, :rank)
+    :hopper => draw_hopper(pen)
+    :snail => draw_snail(pen)
+    :grain => draw_ears(pen, Rice(ripe_age), 10.0, 0.0)
+  }
 }
 
 // Weeds are dark and broad, so that they can't be mistaken for rice.

@@ -1,9 +1,11 @@
 // How to play. Its table is worked out from the rules, so the two can't disagree.
+import browser
 import fields
 import icons { Icon }
 import extra/data_table
 import widgets/dialog
 import widgets/shortcuts
+import ../art/crops
 import ../commands { commands }
 import ../game
 import ../rules/ducks { DuckSize }
@@ -56,6 +58,19 @@ pub view Guide() {
         "Large ducks will discover it. Move them to tall rice, which no duck can harm, or to the yard."
       </li>
     </ul>
+    <div class="specimens">
+      for food in Food.all {
+        <figure>
+          <canvas
+            width="150"
+            height="108"
+            aria-hidden="true"
+            on.mount={paint_specimen(element, food)}
+          ></canvas>
+          <figcaption>{food.label}</figcaption>
+        </figure>
+      }
+    </div>
     <Sizes/>
     <h3>"Keys during a season"</h3>
     <shortcuts.Sheet commands={commands}/>
@@ -64,6 +79,12 @@ pub view Guide() {
       <button class="primary" on.click={game.show_guide(false)}>"Back to the farm"</button>
     </footer>
   </dialog.Dialog>
+}
+
+fn paint_specimen(canvas: HTMLCanvasElement, food: Food) {
+  pen = canvas.get_context("2d") else return
+  pen.set_transform(3, 0, 0, 3, 75, if food is :hopper | :snail | :sprout { 62 } else { 84 })
+  crops.draw_specimen(pen, food)
 }
 
 view Sizes() {
