@@ -50,7 +50,7 @@ html, body { background: var(--paper) }
 #pause { min-width: 6.25rem }
 
 .picture { position: relative; border-radius: 14px; overflow: hidden; box-shadow: 0 2px 12px rgb(50 50 20 / 0.25) }
-.picture canvas { display: block; width: 100%; aspect-ratio: 1000 / 730; touch-action: manipulation }
+.picture canvas { display: block; width: 100%; aspect-ratio: 1000 / 730; touch-action: pan-y pinch-zoom }
 
 .picture canvas.aiming { cursor: pointer }
 

@@ -16,7 +16,7 @@ test "a whole year can be played, from the plan to the next one" {
   skip_days(tab, 30)
   expect text_of(tab, ".total") == "Day 30: 12 of 12"
   tab.click("To the harvest")
-  expect text_of(tab, ".advice").starts_with("The ducks ate")
+  expect text_of(tab, ".advice").starts_with("Raids on the grain")
   tab.click("Keep Mochi")
   tab.click("Keep Yuzu")
   tab.click("On to year 2")

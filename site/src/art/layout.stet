@@ -72,6 +72,18 @@ pub fn spot_near(point: Point) -> Spot? {
   if place(nearest).distance(point) <= click_range { nearest } else { none }
 }
 
+// Lifts each point until it's clear of the ones before it, so that labels there can all be read.
+pub fn stack_apart(points: [Point], gap: F64) -> List<Point> {
+  var placed = List<Point>()
+  for point in points {
+    var free = copy point
+    while placed.any(other => other.distance(free) < gap) { free.y -= 3.0 }
+    placed.push(free)
+  }
+
+  placed
+}
+
 // A number from 0 to 1 that looks random, but is always the same for the same arguments.
 pub fn scatter(index: Int, salt: Int) -> F64 {
   ((F64(index) * 12.9898 + F64(salt) * 78.233).sin() * 43758.5453).floor_mod(1.0)
@@ -79,6 +91,12 @@ pub fn scatter(index: Int, salt: Int) -> F64 {
 
 test "pointing at a spot finds that spot" (spot: Spot) {
   if spot.column > 0 { expect spot_near(place(spot).plus(9.0, -7.0)) == spot }
+}
+
+test "points that crowd each other are stacked, and others stay put" {
+  (here, far) = (Point { x: 100.0, y: 300.0 }, Point { x: 200.0, y: 300.0 })
+  expect stack_apart([here, far, here, here], 24.0)
+    == [here, far, here.plus(0.0, -24.0), here.plus(0.0, -48.0)]
 }
 
 expect spot_near(Point { x: 500.0, y: 40.0 }) is none

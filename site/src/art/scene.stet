@@ -9,7 +9,7 @@ import ./backdrop { Backdrop }
 import ./birds { Pose }
 import ./crops
 import ./land
-import ./layout { Point, place, scale_at }
+import ./layout { Point, place, scale_at, stack_apart }
 import ./marks
 import ./puppets { Puppet, easing }
 import ./shapes { Pen, placed }
@@ -131,9 +131,9 @@ fn Scene.draw_signs(self, pen: Pen, season: Season, aim: Aim) {
 // The birds are numbered one after another, in the order of the head count.
 fn Scene.draw_count(self, pen: Pen, season: Season) {
   count = season.head_count else return
-  for i, bird in count.roll() {
+  for i, point in stack_apart(count.roll().map(bird => @above(season, bird)), 24.0) {
     if F64(i) * seconds_per_head > @evening_seconds { return }
-    marks.draw_badge(pen, "{i + 1}", @above(season, bird), "#fff3c9", "#4a3510")
+    marks.draw_badge(pen, "{i + 1}", point, "#fff3c9", "#4a3510")
   }
 }
 

@@ -68,7 +68,7 @@ pub table Trouble | advice: Str {
   water           | "The wrong depth of water cost you most. Check it after hot days and rain, and as the rice grows."
   cold            | "The cold cost you most. Wait for the higher terraces to warm up before you plant them."
   flattened       | "Trampling cost you most. Hatch later, or keep the larger ducks off the younger rice."
-  eaten           | "The ducks ate more than anything else cost you. Call the large ones away when the grain comes."
+  eaten           | "Raids on the grain cost you most. Call the large ducks away when it comes."
   green           | "Unripe grain cost you most. Rice has to be planted by day 8 to ripen."
 }
 

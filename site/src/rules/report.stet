@@ -23,10 +23,14 @@ pub fn describe_brood(season: Season, brood: Brood) -> Text {
 pub fn describe_duck(duck: Duck, field: Field) -> Text {
   if duck.size() == :egg { return "{duck.name} is still in the egg." }
 
-  gait = if duck.floats_in(field.depth_at(duck.spot)) { "swims" } else { "walks" }
-  range = reach(duck, field).with_noun("plot", "plots")
   secret = if duck.knows_grain { " · knows about the grain" } else { "" }
-  "{duck.name}, a {duck.size().label} of {duck.grams.with_commas()} g · {gait} up to {range} for food{secret}"
+  "{duck.name}, a {duck.size().label} of {duck.grams.with_commas()} g · {describe_reach(duck, field)}{secret}"
+}
+
+fn describe_reach(duck: Duck, field: Field) -> Text {
+  if duck.spot.plot() is none { return "not on a terrace" }
+  gait = if duck.floats_in(field.depth_at(duck.spot)) { "swims" } else { "walks" }
+  "{gait} up to {reach(duck, field).with_noun("plot", "plots")} for food"
 }
 
 pub fn describe_spot(field: Field, spot: Spot) -> Text {

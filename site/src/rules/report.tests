@@ -34,4 +34,6 @@ test "a duck's description gives its reach in the water that it's in" {
     == "Mochi, a grown duck of 1,600 g · swims up to 4 plots for food"
   expect describe_duck(Duck { ..duck, knows_grain: true }, field_of(2, 9))
     == "Mochi, a grown duck of 1,600 g · walks up to 2 plots for food · knows about the grain"
+  expect describe_duck(duck_of(:duckling, at(6, 0)), field_of(2, 9))
+    == "Mochi, a duckling of 400 g · not on a terrace"
 }
