@@ -15,7 +15,7 @@ const chance_to_find_grain = 3
 const idle_range = 2
 
 // Whatever has happened to this plot, a duck that was there and was large enough did it.
-pub spec fn is_work_of(duck: Duck, spot: Spot, before: Plot, after: Plot) -> Bool {
+spec fn is_work_of(duck: Duck, spot: Spot, before: Plot, after: Plot) -> Bool {
   duck.spot == spot
     and (after.rice.damage() == before.rice.damage()
       or can_damage(duck.size(), before.rice.stage()))
@@ -30,6 +30,7 @@ pub fn take_turn(edit duck: Duck, edit field: Field, call: Spot, whim: u8, edit 
   claim every i in 0..plot_count {
     spec before = (old field.plots)[i]
     field.plots[i].rice.age == before.rice.age
+      and field.plots[i].rice.promise == before.rice.promise
       and (identical(field.plots[i], before)
         or is_work_of(duck, spot_of(i), before, field.plots[i]))
   }

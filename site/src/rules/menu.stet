@@ -22,6 +22,14 @@ pub data Meal { plot: PlotIndex, food: Food }
 
 pub fn Food.fits(self, size: DuckSize) -> Bool { size.is_at_least(@smallest) }
 
+// Small birds never take on the large weeds, the snails or the grain.
+claim every food: Food {
+  not food.fits(:egg) and food.fits(:youngster) and food.fits(:grown)
+}
+
+claim every food: Food { food.fits(:hatchling) == (food is :sprout | :hopper) }
+claim every food: Food { food.fits(:duckling) == (food is :sprout | :hopper | :leafy) }
+
 pub fn Food.is_in(self, plot: Plot) -> Bool {
   match self {
     :sprout => plot.weed == :sprout

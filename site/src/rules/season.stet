@@ -82,6 +82,11 @@ pub fn Season.advance(edit self) {
     }
   }
 
+  // Nothing takes back what a plant has already grown.
+  claim every i in 0..plot_count {
+    @field.plots[i].rice.promise >= (old @field.plots)[i].rice.promise
+  }
+
   // No bird is ever lost, or swapped for another.
   claim every bird in 0..flock_size { @flock[bird].name == (old @flock)[bird].name }
 

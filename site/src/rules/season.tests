@@ -128,6 +128,7 @@ test "the more care, the better the grade" {
 test "hatching too early or too late costs rice" {
   set_time_limit(120s)
   in_step = harvest_by(:shepherds, 1, hatching_after(0))
+  expect harvest.grade_of(in_step) == :bumper
   expect harvest_by(:shepherds, 1, hatching_after(-3)) < in_step - 50
   expect harvest_by(:shepherds, 1, hatching_after(6)) < in_step - 250
 }
