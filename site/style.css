@@ -30,6 +30,8 @@ html, body { background: var(--paper) }
 
 .outdoors, .panel { display: grid; gap: 0.5rem; grid-template-columns: minmax(0, 1fr) }
 
+/* The top bar */
+
 .top-bar {
   grid-column: 1 / -1;
   display: flex;
@@ -49,8 +51,20 @@ html, body { background: var(--paper) }
 .clock + .extras { margin-inline-start: 0 }
 #pause { min-width: 6.25rem }
 
-.picture { position: relative; border-radius: 14px; overflow: hidden; box-shadow: 0 2px 12px rgb(50 50 20 / 0.25) }
-.picture canvas { display: block; width: 100%; aspect-ratio: 1000 / 730; touch-action: pan-y pinch-zoom }
+/* The picture, and the buttons under it */
+
+.picture {
+  position: relative;
+  border-radius: 14px;
+  overflow: hidden;
+  box-shadow: 0 2px 12px rgb(50 50 20 / 0.25);
+}
+.picture canvas {
+  display: block;
+  width: 100%;
+  aspect-ratio: 1000 / 730;
+  touch-action: pan-y pinch-zoom;
+}
 
 .picture canvas.aiming { cursor: pointer }
 
@@ -73,19 +87,64 @@ html, body { background: var(--paper) }
 .ribbon { display: inline-block; flex: none; width: 0.7rem; height: 0.7rem; border-radius: 50% }
 
 .call-bar { display: grid; grid-template-columns: auto repeat(3, minmax(0, 1fr)) auto; gap: 0.4rem }
-.call-bar button { height: auto; min-height: 3rem; padding: 0.25rem 0.6rem; justify-content: start; text-align: start; line-height: 1.25; background: var(--sheet) }
+.call-bar button {
+  height: auto;
+  min-height: 3rem;
+  padding: 0.25rem 0.6rem;
+  justify-content: start;
+  text-align: start;
+  line-height: 1.25;
+  background: var(--sheet);
+}
 .call-bar button.home { justify-content: center }
-.call-bar small { display: block; font-size: 0.75rem; font-weight: 400; white-space: normal; color: var(--muted-foreground) }
-.call-bar [aria-pressed="true"] { border-color: var(--primary); box-shadow: inset 0 0 0 2px var(--primary) }
+.call-bar small {
+  display: block;
+  font-size: 0.75rem;
+  font-weight: 400;
+  white-space: normal;
+  color: var(--muted-foreground);
+}
+.call-bar [aria-pressed="true"] {
+  border-color: var(--primary);
+  box-shadow: inset 0 0 0 2px var(--primary);
+}
 
-.sheet { display: grid; gap: 0.25rem 0.75rem; padding: 0.6rem 0.8rem; border: 1px solid var(--rule); border-radius: 12px; background: var(--sheet) }
-.sheet > header { display: flex; align-items: baseline; justify-content: space-between; gap: 0.5rem }
+/* Cards */
+
+.sheet {
+  display: grid;
+  gap: 0.25rem 0.75rem;
+  padding: 0.6rem 0.8rem;
+  border: 1px solid var(--rule);
+  border-radius: 12px;
+  background: var(--sheet);
+}
+.sheet > header {
+  display: flex;
+  align-items: baseline;
+  justify-content: space-between;
+  gap: 0.5rem;
+}
 .sheet h2 { font-size: 1.05rem; white-space: nowrap }
-.note { display: flex; align-items: center; gap: 0.35rem; min-height: 1.3rem; font-size: 0.85rem; color: var(--muted-foreground) }
+.note {
+  display: flex;
+  align-items: center;
+  gap: 0.35rem;
+  min-height: 1.3rem;
+  font-size: 0.85rem;
+  color: var(--muted-foreground);
+}
 .harm { color: var(--harm); font-weight: 600 }
 .caution { color: var(--caution) }
 
-.stage { padding: 0 0.55rem; border-radius: 1rem; font-size: 0.8rem; font-weight: 600; color: #1f2a16; white-space: nowrap }
+.stage {
+  padding: 0 0.55rem;
+  border-radius: 1rem;
+  font-size: 0.8rem;
+  font-weight: 600;
+  color: #1f2a16;
+  white-space: nowrap;
+}
 .stage-unplanted { background: #e4dcc6 }
 .stage-seedling { background: #d3efae }
 .stage-tillering { background: #a3d977 }
@@ -93,10 +152,18 @@ html, body { background: var(--paper) }
 .stage-heading { background: #dfe283 }
 .stage-ripe { background: #f3c84b }
 
+/* A terrace during the season */
+
 .terrace { grid-template-columns: minmax(0, 1fr) auto }
 .terrace:has(.harm) { border-color: var(--harm) }
 .terrace > header, .terrace > .note { grid-column: 1 / -1 }
-.corners { grid-area: 2 / 2 / 4 / 3; display: grid; grid-template-columns: auto auto; gap: 2px; align-self: center }
+.corners {
+  grid-area: 2 / 2 / 4 / 3;
+  display: grid;
+  grid-template-columns: auto auto;
+  gap: 2px;
+  align-self: center;
+}
 .figures { font-variant-numeric: tabular-nums }
 
 .water { display: flex; align-items: center; gap: 0.5rem; min-height: 2rem }
@@ -105,15 +172,48 @@ html, body { background: var(--paper) }
 .water small { font-size: 0.75rem; color: var(--muted-foreground) }
 .gauge { position: relative; flex: 1; display: grid; align-items: center }
 .gauge input { position: relative; width: 100%; margin: 0; accent-color: var(--water) }
-.liked { position: absolute; inset-block: 0; border-radius: 0.6rem; background: rgb(120 195 85 / 0.45) }
+.liked {
+  position: absolute;
+  inset-block: 0;
+  border-radius: 0.6rem;
+  background: rgb(120 195 85 / 0.45);
+}
 
-.roll-call dl { display: grid; grid-template-columns: auto 1fr; gap: 0.3rem 0.6rem; align-items: baseline; font-size: 0.85rem }
-.roll-call dt { display: flex; justify-content: space-between; gap: 0.4rem; white-space: nowrap; color: var(--muted-foreground) }
-.roll-call dt b, .total { color: var(--foreground); font-weight: 600; font-variant-numeric: tabular-nums }
+/* The head count */
+
+.roll-call dl {
+  display: grid;
+  grid-template-columns: auto 1fr;
+  gap: 0.3rem 0.6rem;
+  align-items: baseline;
+  font-size: 0.85rem;
+}
+.roll-call dt {
+  display: flex;
+  justify-content: space-between;
+  gap: 0.4rem;
+  white-space: nowrap;
+  color: var(--muted-foreground);
+}
+.roll-call dt b, .total {
+  color: var(--foreground);
+  font-weight: 600;
+  font-variant-numeric: tabular-nums;
+}
 .roll-call dd { display: flex; flex-wrap: wrap; gap: 0.1rem }
-.name-tag { display: inline-flex; align-items: center; gap: 0.2rem; width: auto; padding: 0.1rem 0.25rem; border-radius: 1rem; font-size: 0.8rem }
+.name-tag {
+  display: inline-flex;
+  align-items: center;
+  gap: 0.2rem;
+  width: auto;
+  padding: 0.1rem 0.25rem;
+  border-radius: 1rem;
+  font-size: 0.8rem;
+}
 .name-tag .ribbon { width: 0.45rem; height: 0.45rem }
 .name-tag[aria-pressed="true"] { background: #ffd23f; color: #33250b }
+
+/* Planning */
 
 .farm.planning { --picture-width: max(34rem, (100dvh - 12.5rem) * 1000 / 730) }
 .intro { line-height: 1.4 }
@@ -136,14 +236,33 @@ html, body { background: var(--paper) }
 .size-youngster { background: #d18a45 }
 .size-grown { background: #8a5a36 }
 
-.glimpse label { display: grid; grid-template-columns: auto minmax(6rem, 1fr); align-items: center; gap: 1rem; font-weight: 400 }
+.glimpse label {
+  display: grid;
+  grid-template-columns: auto minmax(6rem, 1fr);
+  align-items: center;
+  gap: 1rem;
+  font-weight: 400;
+}
 .glimpse label b { display: inline-block; min-width: 2ch; text-align: end }
-.legend { display: flex; flex-wrap: wrap; gap: 0 0.9rem; margin: 0; padding: 0; list-style: none; font-size: 0.8rem; color: var(--muted-foreground) }
+.legend {
+  display: flex;
+  flex-wrap: wrap;
+  gap: 0 0.9rem;
+  margin: 0;
+  padding: 0;
+  list-style: none;
+  font-size: 0.8rem;
+  color: var(--muted-foreground);
+}
 .legend li { display: flex; align-items: center; gap: 0.3rem; margin: 0; text-transform: lowercase }
 .legend i { width: 0.7rem; height: 0.7rem; border-radius: 3px }
 
+/* The harvest, and choosing next year's parents */
+
 @media (width >= 900px) {
-  .farm.harvest { grid-template-columns: minmax(0, max(28rem, (100dvh - 19rem) * 1000 / 730)) 37rem }
+  .farm.harvest {
+    grid-template-columns: minmax(0, max(28rem, (100dvh - 19rem) * 1000 / 730)) 37rem;
+  }
 }
 
 .verdict h2 { font-size: 1.5rem; white-space: normal; outline: none }
@@ -155,13 +274,22 @@ html, body { background: var(--paper) }
 
 .breeders td { padding-block: 0 }
 .breeders tr:has(:checked) { --row-background: light-dark(#eef6dc, #33422a) }
-.breeders footer { display: flex; flex-wrap: wrap; align-items: center; justify-content: space-between; gap: 0.5rem; margin-top: 0.25rem }
+.breeders footer {
+  display: flex;
+  flex-wrap: wrap;
+  align-items: center;
+  justify-content: space-between;
+  gap: 0.5rem;
+  margin-top: 0.25rem;
+}
 .candidate { display: flex; align-items: center; gap: 0.4rem; cursor: pointer }
 .candidate input { margin: 0 }
 .candidate canvas { width: 2.5rem; height: auto }
 .pips { display: inline-flex; gap: 2px }
 .pips i { width: 0.5rem; height: 0.5rem; border-radius: 50%; background: var(--rule) }
 .pips .filled { background: var(--primary-text) }
+
+/* The guide */
 
 .guide { width: min(50rem, 100vw - 1rem); max-width: none }
 .guide > header { display: flex; align-items: center; justify-content: space-between }
@@ -171,13 +299,21 @@ html, body { background: var(--paper) }
 .guide dl.shortcuts { columns: 2 16rem; column-gap: 2.5rem; display: block }
 .specimens { display: flex; flex-wrap: wrap; justify-content: space-around; gap: 0.5rem }
 .specimens figure { margin: 0; text-align: center; font-size: 0.8rem }
-.specimens canvas { display: block; width: 5rem; margin: auto; border-radius: 10px; background: #8fbfbd }
+.specimens canvas {
+  display: block;
+  width: 5rem;
+  margin: auto;
+  border-radius: 10px;
+  background: #8fbfbd;
+}
 .guide footer { justify-content: space-between }
 
 /* News appears over the picture's sky, where it covers no controls. */
 @media (width >= 900px) {
   .toasts { --toasts-inset: 6.5rem auto auto 1.75rem }
 }
+
+/* Narrower windows */
 
 @media (width < 1250px) {
   .growing .extras span { display: none }
