@@ -52,7 +52,7 @@ These are only tested.
 - That the timeline never shows a brood smaller than it turns out to be.
 - That care pays. Whole seasons are played in several styles, and their harvests compared.
 - The page: its controls, its figures and lists, saving, and fitting a phone. Of the picture, tests
-  read back the flags, the water and the sheaves. The rest was checked by eye, and the sounds have
+  read back the flags, the water, the ducks, a weed and the sheaves. The rest was checked by eye, and the sounds have
   not been checked at all.
 
 ## Where the brief was silent

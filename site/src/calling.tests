@@ -98,3 +98,14 @@ test "a tap calls the ducks on a phone" {
   skip_days(tab, 2)
   expect text_of(tab, ".roll-call dt") == "Still in the egg 8 | High terrace 4"
 }
+
+test "each corner's button calls to that corner" {
+  tab = open_season()
+  tab.click("Red brood")
+  for (corner, column, row) in [
+    ("back left", 2, 4), ("back right", 9, 4), ("front left", 2, 6), ("front right", 9, 6),
+  ] {
+    tab.click("Call to the {corner} of the middle terrace")
+    expect has_flag(tab, :red, Spot { column, row })
+  }
+}

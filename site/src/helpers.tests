@@ -77,6 +77,11 @@ pub fn harvested_farm() -> Farm {
   plots = List.filled_by(90, i => "\{\"rice\": {plants[i / 30]}}").join(",")
   setbacks = `[{"weeds": 1000, "cold": 200}, {}, {"weeds": 2000, "bugs": 500}]`
   field = "\{\"plots\": [{plots}], \"depths\": [0, 0, 0], \"setbacks\": {setbacks}}"
-  farm.season = json.decode<Season>(json.encode(season).replace(json.encode(season.field), field))
+  farm.season = with_field(season, field)
   farm
+}
+
+// Only the rules can change a season's field, so a test has to go through its saved form.
+pub fn with_field(season: Season, field_json: Str) -> Season {
+  json.decode<Season>(json.encode(season).replace(json.encode(season.field), field_json))
 }

@@ -1,6 +1,7 @@
 import test_tabs { BrowserTab, css }
 import ../art/sheaves { peg }
 import ../helpers { color_at, harvested_farm, open_saved, text_of }
+import ../rules/farm { Farm }
 
 with test_tabs
 
@@ -27,4 +28,13 @@ test "a rack has a sheaf for each kilogram" {
   for (terrace, kilograms) in [(Terrace.high, 21), (Terrace.middle, 24), (Terrace.low, 15)] {
     expect has_sheaf(tab, terrace, kilograms - 1) and not has_sheaf(tab, terrace, kilograms + 1)
   }
+}
+
+test "a harvest that beats every earlier one is a record, and a tie isn't" {
+  (best, words) = each(
+    (599, "It's a new record! Your best before this was 59.9 kg."),
+    (600, "Your best before this was 60.0 kg."),
+  )
+  tab = open_saved(Farm { ..harvested_farm(), harvests: [best, 100] })
+  expect text_of(tab, ".record") == "A fine harvest takes 75 kg. {words}"
 }

@@ -1,4 +1,4 @@
-import test_tabs { wait }
+import test_tabs { css, wait }
 import ../helpers { open_farm, open_season, skip_days, text_of }
 
 with test_tabs
@@ -37,4 +37,26 @@ test "sound that's turned off stays off" {
   tab.click("Sound")
   tab.reload()
   expect tab.attribute("Sound", "aria-pressed") == "false"
+}
+
+test "tomorrow's weather comes, and moves the water as far as it said" {
+  tab = open_season()
+  skip_days(tab, 1)
+  var seen = Set<Text>()
+  for _ in 0..9 {
+    forecast = tab.texts(css(".sky"))[1].replace("Tomorrow: ", "")
+    seen.add(forecast)
+    tab.type("Low terrace water", "6")
+    skip_days(tab, 1)
+    expected = match forecast {
+      "Rain, +3 cm" => "9 cm"
+      "Hot, −2 cm" => "4 cm"
+      else => "6 cm"
+    }
+
+    expect tab.texts(css(".sky"))[0] == "Today: {forecast}"
+    expect text_of(tab, "#terrace-low .depth b") == expected
+  }
+
+  expect seen.size == 3
 }
