@@ -20,7 +20,8 @@ It's written in Stet, whose pages are experimental. It has been tried only in Ch
    ducks, whose appetite, gentleness, growth and plumage pass to next year's eggs.
 
 "How to play" on the page has what each size of duck eats and harms, and the keys. The farm is saved
-in the browser after every change. A season comes back paused, and a second tab pauses the first.
+in the browser after every change. A season comes back paused, and playing in a second tab pauses
+the first.
 
 ## The rules that it keeps
 
@@ -42,7 +43,7 @@ These are proved, for every state of the game.
   passes. (`head_count.stet`, `season.stet`)
 - **Every gram that a plant grew is accounted for** as reaped, flattened, eaten or unripe, and a
   terrace's reaped weight is the sum of its plants'. (`harvest.stet`)
-- **The ducks that are kept are the ones that were chosen,** and they're always a hen, a drake and
+- **The ducks that are kept are the ones that were chosen,** and always include a hen and a drake, with
   no more than four in all. (`breeding.stet`)
 
 These are only tested.

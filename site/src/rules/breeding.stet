@@ -28,6 +28,7 @@ pub table Objection | text: Str {
 // The ducks that are kept through the winter. There's always a pair to breed from.
 pub type Stock { pub readonly hens: List<Parent>, pub readonly drakes: List<Parent> }
   claim @hens.size >= 1 and @drakes.size >= 1 and @hens.size + @drakes.size <= most_parents
+  claim @hens.all(it => it.sex == :hen) and @drakes.all(it => it.sex == :drake)
 
 pub Stock is Json
 
