@@ -243,6 +243,7 @@ html, body { background: var(--paper) }
   gap: 1rem;
   font-weight: 400;
 }
+.glimpse label > * { grid-column: auto }
 .glimpse label b { display: inline-block; min-width: 2ch; text-align: end }
 .legend {
   display: flex;
