@@ -33,3 +33,11 @@ test "an egg doesn't grow, and a duck doesn't hatch twice" {
 }
 
 expect duck_of(:duckling).floats_in(4) and not duck_of(:duckling).floats_in(3)
+
+// The claims take a duck's size from `size`, so they can't notice a slip in it.
+test "each size begins and ends at its own weight" {
+  sizes =
+    [0, 1, 249, 250, 749, 750, 1399, 1400].map(grams => Duck { ..duck_of(:egg), grams }.size())
+  expect sizes
+    == [:egg, :hatchling, :hatchling, :duckling, :duckling, :youngster, :youngster, :grown]
+}

@@ -67,6 +67,11 @@ pub fn Spot.plot(self) -> PlotIndex? {
 }
 
 pub fn Spot.area(self) -> Area {
+  claim every terrace: Terrace {
+    (result == :paddy(terrace))
+      == (@column > 0 and 0 <= @row - terrace.first_row() < rows_per_terrace)
+  }
+
   if @row == 0 { return :yard }
   :paddy(terrace_of(@plot() else return :footpath))
 }
@@ -81,6 +86,12 @@ pub fn Area.label(self) -> Str {
 
 // Distances are in steps, and a step may be diagonal.
 pub fn Spot.distance(self, other: Spot) -> Int {
+  claim every steps: u8 {
+    (result <= steps)
+      == (@column - steps <= other.column <= @column + steps
+        and @row - steps <= other.row <= @row + steps)
+  }
+
   max((@column - other.column).abs(), (@row - other.row).abs())
 }
 
@@ -94,6 +105,11 @@ pub fn Spot.step_toward(self, goal: Spot) -> Spot {
 
   // Nobody climbs a wall: the only way out of a terrace is onto the footpath.
   claim if @area() is :paddy(_) { result.area() == @area() or result.area() == :footpath }
+
+  // Within one area, it's the shortest way.
+  claim if @area() == goal.area() and self != goal {
+    result.area() == @area() and result.distance(goal) == @distance(goal) - 1
+  }
 
   if @area() == goal.area() {
     Spot { column: closer(@column, goal.column), row: closer(@row, goal.row) }

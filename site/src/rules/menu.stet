@@ -1,7 +1,7 @@
 // What a duck may eat, and which of those things it picks.
 import ./ducks { Duck, DuckSize }
 import ./field { Field }
-import ./hillside { PlotIndex, Spot, plot_count, spot_of }
+import ./hillside { PlotIndex, Spot, plot_count, plots_per_terrace, spot_of }
 import ./plots { Plot }
 import ./rice { grain_eater }
 
@@ -53,6 +53,8 @@ pub fn can_reach(duck: Duck, field: Field, spot: Spot) -> Bool {
 }
 
 pub fn is_on_menu(duck: Duck, field: Field, call: Spot, meal: Meal) -> Bool {
+  claim result == may_choose(duck, field, call, meal)
+
   meal.food.is_in(field.plots[meal.plot])
     and meal.food.fits(duck.size())
     and can_reach(duck, field, spot_of(meal.plot))
@@ -67,19 +69,26 @@ fn temptation(duck: Duck, meal: Meal, call: Spot, whim: Int) -> Int {
   meal.food.appeal - 4 * duck.spot.distance(spot) - 2 * call.distance(spot) + (meal.plot + whim) % 4
 }
 
+// The rule on what a duck may choose, for claims to use. It's worded apart from `is_on_menu` and
+// its helpers, so that a slip in those can't change the rule too.
+pub spec fn may_choose(duck: Duck, field: Field, call: Spot, meal: Meal) -> Bool {
+  (spot, size) = (spot_of(meal.plot), duck.size())
+  is_afloat = field.depths[meal.plot / plots_per_terrace] >= size.draft
+  meal.food.is_in(field.plots[meal.plot])
+    and Int(size) >= Int(meal.food.smallest)
+    and spot.area() == duck.spot.area()
+    and duck.spot.distance(spot) <= (if is_afloat { size.swim_reach } else { size.walk_reach })
+    and call.distance(spot) <= earshot
+    and (meal.food != :grain or duck.knows_grain)
+}
+
 pub fn choose_meal(duck: Duck, field: Field, call: Spot, whim: u8) -> Meal? {
-  claim if result is some(meal) {
-    spec spot = spot_of(meal.plot)
-    spec size = duck.size()
-    spec is_afloat = field.depth_at(spot) >= size.draft
-    meal.food.is_in(field.plots[meal.plot])
-      and Int(size) >= Int(meal.food.smallest)
-      and spot.area() == duck.spot.area()
-      and duck.spot.distance(spot) <= (if is_afloat { size.swim_reach } else { size.walk_reach })
-  }
+  claim if result is some(meal) { may_choose(duck, field, call, meal) }
 
   // A duck goes without only if there's nothing for it.
-  claim (result is none) == (every meal: Meal { not is_on_menu(duck, field, call, meal) })
+  claim if result is none {
+    every meal: Meal { not may_choose(duck, field, call, meal) }
+  }
 
   var best: Meal? = none, best_temptation = 0
   for plot in 0..plot_count {

@@ -1,4 +1,5 @@
 import ./helpers { at, duck_of, field_of, plot_at }
+import ./rice { Rice }
 
 fn choice(size: DuckSize, field: Field, spot: Spot = at(5, 2)) -> Food? {
   choose_meal(duck_of(size, spot), field, spot, 0)?.food
@@ -49,4 +50,21 @@ test "a duck that has discovered the grain likes it better than weeds" {
   expect choose_meal(duck, field, duck.spot, 0)?.food == :rank
   duck.knows_grain = true
   expect choose_meal(duck, field, duck.spot, 0)?.food == :grain
+}
+
+fn foods_in(plot: Plot) -> List<Food> { Food.all.filter(food => food.is_in(plot)) }
+
+// The claims share `is_in` with the code, so they can't notice a slip in it.
+test "a plot offers just the foods that are in it" {
+  bare = Plot { rice: Rice(16) }
+  expect foods_in(bare).is_empty()
+  expect foods_in(Plot { ..bare, weed: :sprout }) == [:sprout]
+  expect foods_in(Plot { ..bare, weed: :leafy, has_hopper: true }) == [:hopper, :leafy]
+  expect foods_in(Plot { ..bare, weed: :rank, has_snail: true }) == [:snail, :rank]
+
+  var in_ear = Plot { rice: Rice(17) }
+  for _ in 0..9 { in_ear.rice.peck(:grown) }
+  expect foods_in(in_ear) == [:grain]
+  in_ear.rice.peck(:grown)
+  expect foods_in(in_ear).is_empty()
 }
