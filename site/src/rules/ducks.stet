@@ -68,6 +68,18 @@ pub type Bird = Int where 0 <= it < flock_size
 
 pub fn Duck.size(self) -> DuckSize { size_at(@grams) }
 
+// It's the bird that it was, however it has grown or moved since, and it has forgotten nothing.
+pub spec fn Duck.is_still(self, before: Duck) -> Bool {
+  @name == before.name
+    and @brood == before.brood
+    and @sex == before.sex
+    and @genes == before.genes
+    and @grams >= before.grams
+    and (@knows_grain or not before.knows_grain)
+    and @pests_eaten >= before.pests_eaten
+    and @rice_spoiled >= before.rice_spoiled
+}
+
 pub fn Duck.floats_in(self, depth: Int) -> Bool { depth >= @size().draft }
 
 // How many meals it would like today.

@@ -3,7 +3,7 @@ import ./dice { Dice }
 import ./ducks { Duck }
 import ./field { Field }
 import ./hillside { Spot, columns, plot_count, rows_per_terrace, spot_of }
-import ./menu { Food, choose_meal }
+import ./menu { Food, Meal, choose_meal, may_choose }
 import ./plots { Plot }
 import ./rice { can_damage }
 
@@ -17,22 +17,85 @@ const idle_range = 2
 // Whatever has happened to this plot, a duck that was there and was large enough did it.
 spec fn is_work_of(duck: Duck, spot: Spot, before: Plot, after: Plot) -> Bool {
   duck.spot == spot
-    and (after.rice.damage() == before.rice.damage()
-      or can_damage(duck.size(), before.rice.stage()))
+    and (after.rice.is_as_whole_as(before.rice) or can_damage(duck.size(), before.rice.stage()))
+    and after.rice.flattened >= before.rice.flattened
+    and after.rice.eaten >= before.rice.eaten
     and every food: Food {
-      not food.is_in(before) or food.is_in(after) or food.fits(duck.size())
+      food.is_in(after) == food.is_in(before) or (food.is_in(before) and food.fits(duck.size()))
     }
 }
 
+// The duck is hungry, and is neither busy nor still on its way to a call.
+pub spec fn is_seeking_food(duck: Duck, call: Spot) -> Bool {
+  has_arrived = duck.spot.area() == call.area() and duck.spot.distance(call) <= 1
+  duck.size() != :egg
+    and duck.is_hungry()
+    and duck.busy_turns <= 0
+    and (has_arrived or not duck.is_answering_call)
+}
+
+// The duck has come a step nearer to the meal, or it was there already and has eaten.
+pub spec fn went_for(meal: Meal, before: Duck, after: Duck) -> Bool {
+  goal = spot_of(meal.plot)
+  if before.spot == goal {
+    after.spot == goal and after.meals_today == before.meals_today + 1
+  } else {
+    after.spot.distance(goal) < before.spot.distance(goal)
+      and after.meals_today == before.meals_today
+  }
+}
+
+// One helping of this food has gone from the plot, and no other food has.
+spec fn is_eaten(food: Food, before: Plot, after: Plot) -> Bool {
+  (after.rice.eaten > before.rice.eaten) == (food == :grain) and every pest: Food {
+    pest == :grain or pest.is_in(after) == (pest.is_in(before) and pest != food)
+  }
+}
+
+spec fn is_uneaten(before: Plot, after: Plot) -> Bool {
+  after.rice.eaten == before.rice.eaten
+    and every food: Food { food.is_in(after) == food.is_in(before) }
+}
+
 pub fn take_turn(edit duck: Duck, edit field: Field, call: Spot, whim: u8, edit dice: Dice) {
-  claim duck.name == old duck.name and duck.grams == old duck.grams
-  claim duck.spot.distance(old duck.spot) <= 1
+  claim duck.is_still(old duck) and duck.grams == old duck.grams
+  claim duck.spot.is_a_step_from(old duck.spot)
+  claim identical(field, Field { ..old field, plots: field.plots })
   claim every i in 0..plot_count {
     spec before = (old field.plots)[i]
     field.plots[i].rice.age == before.rice.age
       and field.plots[i].rice.promise == before.rice.promise
       and (identical(field.plots[i], before)
         or is_work_of(duck, spot_of(i), before, field.plots[i]))
+  }
+
+  // A duck that wants food, and has some in reach of where it is, goes for one such meal. No other
+  // duck eats. Grain that it discovers in this very turn counts.
+  claim {
+    spec chooser = Duck { ..old duck, knows_grain: duck.knows_grain }
+    if is_seeking_food(old duck, call)
+        and any meal: Meal { may_choose(chooser, old field, call, meal) } {
+      any meal: Meal {
+        may_choose(chooser, old field, call, meal)
+          and went_for(meal, old duck, duck)
+          and (duck.meals_today == old duck.meals_today
+            or is_eaten(meal.food, (old field.plots)[meal.plot], field.plots[meal.plot]))
+      }
+    } else {
+      duck.meals_today == old duck.meals_today
+    }
+  }
+
+  // Food goes only as a meal.
+  claim if duck.meals_today == old duck.meals_today {
+    every i in 0..plot_count { is_uneaten((old field.plots)[i], field.plots[i]) }
+  }
+
+  // The grain is discovered only by a duck that stands in it, and is large enough to eat it.
+  claim if duck.knows_grain and not old duck.knows_grain {
+    Food.grain.fits(duck.size())
+      and (old duck.spot).plot() is some(plot)
+      and (old field.plots)[plot].rice.has_grain()
   }
 
   if duck.size() == :egg { return }

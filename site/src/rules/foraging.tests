@@ -32,6 +32,26 @@ test "a duck goes to a weed, eats it and leaves manure" {
   expect field.plots[plot_at(7, 2)].weed is none and field.plots[plot_at(7, 2)].manure == 3
 }
 
+// Where a hatchling goes first, with each of twenty dice, if the only food is at `food`.
+fn first_steps(from: Spot, call: Spot, food: Spot, depth: Depth) -> List<Spot> {
+  List.filled_by(20, seed => {
+    var duck = duck_of(:hatchling, from), field = field_of(12, depth)
+    field.plots[plot_at(food.column, food.row)].has_hopper = true
+    forage(edit duck, edit field, call, 1, seed: u32(seed))
+    duck.spot
+  })
+}
+
+test "a duck's reach is measured from where it is, and not from its flag" {
+  // The food is three plots from the flag. It's two from the duck, which can swim but not walk
+  // that.
+  expect first_steps(at(6, 2), at(5, 2), at(8, 2), 2).all(spot => spot == at(7, 2))
+  expect first_steps(at(6, 2), at(5, 2), at(8, 2), 1).any(spot => spot.column < 6)
+
+  // The food is beside the flag, and three plots from the duck, which only potters.
+  expect first_steps(at(3, 2), at(5, 2), at(6, 2), 2).any(spot => spot.column == 3)
+}
+
 test "a called duck crosses the hillside, and stays where it was called" {
   var duck = duck_of(:hatchling, at(9, 1)), field = field_of(8, 0)
   duck.is_answering_call = true

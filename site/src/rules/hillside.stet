@@ -95,6 +95,12 @@ pub fn Spot.distance(self, other: Spot) -> Int {
   max((@column - other.column).abs(), (@row - other.row).abs())
 }
 
+// It's at most a step away, and not over a wall: the footpath is the only way between two areas.
+pub spec fn Spot.is_a_step_from(self, before: Spot) -> Bool {
+  @distance(before) <= 1
+    and (@area() == before.area() or @area() == :footpath or before.area() == :footpath)
+}
+
 fn closer(from: Int, to: Int) -> Int {
   if from < to { from + 1 } else if from > to { from - 1 } else { from }
 }

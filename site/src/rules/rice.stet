@@ -84,6 +84,11 @@ pub fn Rice.intact(self) -> Percent { 100 - @damage() }
 
 pub fn Rice.has_grain(self) -> Bool { @stage().has_grain() and @intact() > 0 }
 
+// The plant has been neither harmed nor mended.
+pub spec fn Rice.is_as_whole_as(self, before: Rice) -> Bool {
+  @flattened == before.flattened and @eaten == before.eaten
+}
+
 // A duck of this size treads on the plant. Returns whether that did any harm.
 pub fn Rice.tread(edit self, size: DuckSize) -> Bool {
   claim result == (@damage() > old @damage())
