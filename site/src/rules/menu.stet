@@ -92,6 +92,10 @@ pub fn choose_meal(duck: Duck, field: Field, call: Spot, whim: u8) -> Meal? {
 
   var best: Meal? = none, best_temptation = 0
   for plot in 0..plot_count {
+    invariant if best is none {
+      every meal: Meal { meal.plot >= plot or not may_choose(duck, field, call, meal) }
+    }
+
     if not can_reach(duck, field, spot_of(plot)) { continue }
     for food in Food.all {
       meal = Meal { plot, food }

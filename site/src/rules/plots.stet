@@ -62,7 +62,7 @@ pub fn Plot.setbacks(self, night: Night) -> Setbacks {
 
 // Grows the rice and then the pests. Returns what held the rice back.
 pub fn Plot.pass_night(edit self, night: Night, edit dice: Dice) -> Setbacks {
-  claim @rice.damage() == old @rice.damage() and @rice.promise >= old @rice.promise
+  claim @rice.is_a_night_on_from(old @rice)
 
   setbacks = @setbacks(night)
   @rice.grow(nightly_grams - setbacks.total() + (if @manure > 0 { manure_grams } else { 0 }))

@@ -108,9 +108,14 @@ pub fn Rice.peck(edit self, size: DuckSize) {
   if can_damage(size, @stage()) and @has_grain() { @eaten += min(eaten_in_a_meal, @intact()) }
 }
 
+// The plant is a day older, is unharmed since, and has kept all that it had grown.
+pub spec fn Rice.is_a_night_on_from(self, before: Rice) -> Bool {
+  @age == min(before.age + 1, 100) and @is_as_whole_as(before) and @promise >= before.promise
+}
+
 // A night passes. A bad one adds little or nothing, but it never takes anything away.
 pub fn Rice.grow(edit self, grams: Int) {
-  claim @damage() == old @damage() and @promise >= old @promise
+  claim @is_a_night_on_from(old self)
 
   if @stage().is_growing() { @promise += max(grams, 0) }
   @age = min(@age + 1, 100)

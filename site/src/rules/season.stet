@@ -2,7 +2,7 @@
 // can only set the water and call the ducks.
 import json { Json }
 import ./dice { Dice }
-import ./ducks { Brood, Flock, flock_size }
+import ./ducks { Brood, Duck, Flock, flock_size }
 import ./field { Field }
 import ./foraging { take_turn }
 import ./head_count { HeadCount, roost_of }
@@ -27,6 +27,36 @@ pub type Season {
   pub readonly head_count: HeadCount? = none,  // The latest evening's.
   weather_seed: u32,
   dice: Dice,
+}
+  // No bird is ever lost, or swapped for another.
+  claim every pub method { is_same_flock(old @flock, @flock) }
+  // Nothing takes back what a plant has already grown, or mends its damage.
+  claim every pub method { is_same_rice(old @field, @field) }
+  // A skip is left out, since a duck may have moved on by its end.
+  claim every pub method except [advance_to_dusk] { is_harmed_only_by(@flock, old @field, @field) }
+
+spec fn is_same_flock(before: Flock, after: Flock) -> Bool {
+  every bird in 0..flock_size { after[bird].is_still(before[bird]) }
+}
+
+spec fn is_same_rice(before: Field, after: Field) -> Bool {
+  every i in 0..plot_count {
+    (was, now) = (before.plots[i].rice, after.plots[i].rice)
+    now.age >= was.age
+      and now.promise >= was.promise
+      and now.flattened >= was.flattened
+      and now.eaten >= was.eaten
+  }
+}
+
+// Rice is damaged only by a duck that's at the plant, and is large enough for its stage.
+spec fn is_harmed_only_by(flock: [Duck], before: Field, after: Field) -> Bool {
+  every i in 0..plot_count {
+    was = before.plots[i].rice
+    after.plots[i].rice.is_as_whole_as(was) or any duck in flock {
+      duck.spot == spot_of(i) and can_damage(duck.size(), was.stage())
+    }
+  }
 }
 
 pub Season is Json
@@ -56,15 +86,32 @@ pub fn Season.has_hatched(self, brood: Brood) -> Bool { @day >= @plan.on(brood.h
 pub fn Season.call_of(self, brood: Brood) -> Spot { @calls[Int(brood)] }
 
 pub fn Season.set_depth(edit self, terrace: Terrace, depth: Depth) {
-  claim @field.depth(terrace) == depth
-  claim identical(@field.plots, old @field.plots) and identical(@flock, old @flock)
+  claim every other: Terrace {
+    @field.depth(other) == if other == terrace { depth } else { (old @field).depth(other) }
+  }
+
+  claim identical(self, Season { ..old self, field: Field { ..old @field, depths: @field.depths } })
 
   @field.depths[Int(terrace)] = depth
 }
 
 // A brood that's still in the egg remembers the call, and goes there when it hatches.
 pub fn Season.call(edit self, brood: Brood, spot: Spot) {
-  claim identical(@field, old @field)
+  claim @call_of(brood).row == spot.row and @call_of(brood).column == max(spot.column, 1)
+  claim every other: Brood {
+    other == brood or @call_of(other) == (old self).call_of(other)
+  }
+
+  // That brood's ducks set off, and nothing else about any bird changes.
+  claim every bird in 0..flock_size {
+    spec was = (old @flock)[bird]
+    identical(
+      @flock[bird],
+      if was.brood == brood { Duck { ..was, is_answering_call: true } } else { was },
+    )
+  }
+
+  claim identical(self, Season { ..old self, calls: @calls, flock: @flock })
 
   // Nobody can feed on the footpath, so a call there is a call to the row beside it.
   @calls[Int(brood)] = Spot { column: max(spot.column, 1), row: spot.row }
@@ -74,22 +121,6 @@ pub fn Season.call(edit self, brood: Brood, spot: Spot) {
 }
 
 pub fn Season.advance(edit self) {
-  // Rice is damaged only by a duck that's at the plant, and is large enough for its stage.
-  claim every i in 0..plot_count {
-    spec before = (old @field.plots)[i].rice
-    @field.plots[i].rice.damage() == before.damage() or any duck in @flock {
-      duck.spot == spot_of(i) and can_damage(duck.size(), before.stage())
-    }
-  }
-
-  // Nothing takes back what a plant has already grown.
-  claim every i in 0..plot_count {
-    @field.plots[i].rice.promise >= (old @field.plots)[i].rice.promise
-  }
-
-  // No bird is ever lost, or swapped for another.
-  claim every bird in 0..flock_size { @flock[bird].name == (old @flock)[bird].name }
-
   // Every dusk has a fresh head count.
   claim if old @turn == dusk - 1 {
     @head_count is some(count) and every group in count.groups {
@@ -111,13 +142,21 @@ pub fn Season.advance_to_dusk(edit self) {
 }
 
 fn Season.move_flock(edit self) {
+  claim is_harmed_only_by(@flock, old @field, @field)
+
   for bird in 0..flock_size {
+    invariant is_harmed_only_by(@flock[..bird], old @field, @field)
+
     call = @call_of(@flock[bird].brood)
     take_turn(edit @flock[bird], edit @field, call, u8(bird), edit @dice)
   }
 }
 
 fn Season.settle_flock(edit self) {
+  claim every bird in 0..flock_size {
+    identical(@flock[bird], Duck { ..(old @flock)[bird], activity: :resting })
+  }
+
   for edit duck in @flock { duck.activity = :resting }
   @head_count = HeadCount(@flock)
 }

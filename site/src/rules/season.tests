@@ -34,6 +34,15 @@ test "a call moves one brood, and leaves the others" {
   expect places(season) == ["yard 4", "high 4", "low 4"]
 }
 
+test "a call to the footpath is a call to the plot beside it, and loses no bird" {
+  var season = at_dusk_on(8)
+  season.call(:blue, at(0, 8))
+  expect season.call_of(:blue) == at(1, 8)
+  season.advance_to_dusk()
+  expect places(season) == ["middle 4", "low 8"]
+  expect season.flock.map(duck => duck.name) == ordinary_eggs().map(egg => egg.name)
+}
+
 test "birds that dusk catches on the footpath are counted there" {
   var season = at_dusk_on(1)
   season.call(:red, hillside.nest)
