@@ -121,6 +121,15 @@ pub fn Season.call(edit self, brood: Brood, spot: Spot) {
 }
 
 pub fn Season.advance(edit self) {
+  // It's exactly one turn, and a season that's over stands still.
+  claim if (old self).is_over() {
+    identical(self, old self)
+  } else if old @turn + 1 < turns_per_day or old @day == season_days {
+    @day == old @day and @turn == old @turn + 1
+  } else {
+    @day == old @day + 1 and @turn == 0
+  }
+
   // Every dusk has a fresh head count.
   claim if old @turn == dusk - 1 {
     @head_count is some(count) and every group in count.groups {
@@ -135,10 +144,41 @@ pub fn Season.advance(edit self) {
   if @turn == turns_per_day and @day < season_days { @start_next_day() }
 }
 
+// The season a turn later. To a proof, it's none if that turn would panic.
+fn Season.next(self) -> Season? {
+  var later = copy self
+  later.advance()
+  later
+}
+
+spec fn Season.after_turns(self, turns: Int) -> Season? {
+  if turns <= 0 { self } else { (try @after_turns(turns - 1)).next() }
+}
+
+// The turns from now to the next dusk, or to the end of the season if there are no more.
+spec fn Season.turns_to_skip(self) -> Int {
+  if @turn < dusk { return dusk - @turn }
+  max(turns_per_day - @turn, 1) + (if @day < season_days { dusk } else { 0 })
+}
+
 // Runs on to the next head count, or from the last one to the end of the season.
 pub fn Season.advance_to_dusk(edit self) {
+  // Skipping gives just the season that waiting would, so each of its turns keeps a turn's rules.
+  claim identical((old self).after_turns((old self).turns_to_skip()), some(self))
+  claim @turn == dusk or @is_over()
+  claim terminates
+
   @advance()
-  while @turn != dusk and not @is_over() { @advance() }
+  spec var turns = 1
+  while @turn != dusk and not @is_over() {
+    decreases (old self).turns_to_skip() - turns
+    invariant turns >= 1 and identical((old self).after_turns(turns), some(self))
+    invariant (old self).turns_to_skip()
+      == turns + (if @turn == dusk or @is_over() { 0 } else { @turns_to_skip() })
+
+    @advance()
+    spec turns += 1
+  }
 }
 
 fn Season.move_flock(edit self) {

@@ -61,6 +61,16 @@ test "a season ends after its last evening, and then stands still" {
   expect season.is_over() and season == ended
 }
 
+test "skipping from evening to evening gives the same season as waiting" {
+  set_time_limit(120s)
+  var skipped = at_dusk_on(1), waited = at_dusk_on(1)
+  while not skipped.is_over() {
+    skipped.advance_to_dusk()
+    for _ in 0..turns_per_day { waited.advance() }
+    expect skipped == waited
+  }
+}
+
 type Order = call(Brood, Spot) | water(Terrace, Depth) | wait
 
 test "whatever the player does, every evening counts all twelve birds" (
