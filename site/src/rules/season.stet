@@ -5,7 +5,7 @@ import ./dice { Dice }
 import ./ducks { Brood, Duck, Flock, flock_size }
 import ./field { Field }
 import ./foraging { take_turn }
-import ./head_count { HeadCount, roost_of }
+import ./head_count { HeadCount }
 import ./hillside { Spot, Terrace, plot_count, spot_of }
 import ./plan { Day, Plan, season_days }
 import ./rice { can_damage }
@@ -28,6 +28,8 @@ pub type Season {
   weather_seed: u32,
   dice: Dice,
 }
+  // From dusk until morning there's a head count, and it has every bird where it really is.
+  claim if @turn >= dusk { @head_count is some(count) and count.is_true_of(@flock) }
   // No bird is ever lost, or swapped for another.
   claim every pub method { is_same_flock(old @flock, @flock) }
   // Nothing takes back what a plant has already grown, or mends its damage.
@@ -130,17 +132,13 @@ pub fn Season.advance(edit self) {
     @day == old @day + 1 and @turn == 0
   }
 
-  // Every dusk has a fresh head count.
-  claim if old @turn == dusk - 1 {
-    @head_count is some(count) and every group in count.groups {
-      every bird in group.birds { roost_of(@flock[bird]) == group.roost }
-    }
-  }
+  // The count stands until the next dusk.
+  claim @turn == dusk or identical(@head_count, old @head_count)
 
   if @is_over() { return }
   if @turn < dusk { @move_flock() }
+  if @turn == dusk - 1 { @settle_flock() }
   @turn = min(@turn + 1, turns_per_day)
-  if @turn == dusk { @settle_flock() }
   if @turn == turns_per_day and @day < season_days { @start_next_day() }
 }
 
@@ -182,6 +180,7 @@ pub fn Season.advance_to_dusk(edit self) {
 }
 
 fn Season.move_flock(edit self) {
+  proved require @turn < dusk
   claim is_harmed_only_by(@flock, old @field, @field)
 
   for bird in 0..flock_size {
@@ -193,6 +192,7 @@ fn Season.move_flock(edit self) {
 }
 
 fn Season.settle_flock(edit self) {
+  claim @head_count is some(count) and count.is_true_of(@flock)
   claim every bird in 0..flock_size {
     identical(@flock[bird], Duck { ..(old @flock)[bird], activity: :resting })
   }
@@ -213,6 +213,8 @@ fn Season.start_next_day(edit self) {
 }
 
 fn Season.hatch_eggs(edit self) {
+  proved require @turn == 0
+
   for edit duck in @flock {
     if @plan.on(duck.brood.home).hatching == @day { duck.hatch() }
   }

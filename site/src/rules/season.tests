@@ -1,3 +1,4 @@
+import json
 import ./harvest
 import ./helpers { at, ordinary_eggs }
 import ./plan { first_plan }
@@ -90,6 +91,26 @@ test "whatever the player does, every evening counts all twelve birds" (
     season.advance_to_dusk()
     expect season.head_count?.roll().sorted() == [0, 1, 2, 3, 4, 5, 6, 7, 8, 9, 10, 11]
   }
+}
+
+test "a season that's saved at any turn of the day is read back as it was" {
+  var season = at_dusk_on(4)
+  season.call(:red, hillside.pond)
+  for _ in 0..=turns_per_day {
+    expect json.try_decode<Season>(json.encode(season)) == season
+    season.advance()
+  }
+}
+
+test "a save isn't read if its count misses a bird, repeats one or misplaces one" {
+  saved = json.encode(at_dusk_on(2))
+  (right, wrong) = each(
+    ("[8,9,10,11]", "[8,9,10]"),
+    ("[8,9,10,11]", "[7,8,9,10,11]"),
+    (`"roost":"low"`, `"roost":"yard"`),
+  )
+  expect json.try_decode<Season>(saved) is not none
+  expect json.try_decode<Season>(saved.replace(right, wrong)) is none
 }
 
 // These play whole seasons in different styles, to check that care is what makes a good harvest.
