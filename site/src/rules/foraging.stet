@@ -26,7 +26,7 @@ spec fn is_work_of(duck: Duck, spot: Spot, before: Plot, after: Plot) -> Bool {
 }
 
 // The duck is hungry, and is neither busy nor still on its way to a call.
-pub spec fn is_seeking_food(duck: Duck, call: Spot) -> Bool {
+spec fn is_seeking_food(duck: Duck, call: Spot) -> Bool {
   has_arrived = duck.spot.area() == call.area() and duck.spot.distance(call) <= 1
   duck.size() != :egg
     and duck.is_hungry()
@@ -35,7 +35,7 @@ pub spec fn is_seeking_food(duck: Duck, call: Spot) -> Bool {
 }
 
 // The duck has come a step nearer to the meal, or it was there already and has eaten.
-pub spec fn went_for(meal: Meal, before: Duck, after: Duck) -> Bool {
+spec fn went_for(meal: Meal, before: Duck, after: Duck) -> Bool {
   goal = spot_of(meal.plot)
   if before.spot == goal {
     after.spot == goal and after.meals_today == before.meals_today + 1
@@ -55,6 +55,17 @@ spec fn is_eaten(food: Food, before: Plot, after: Plot) -> Bool {
 spec fn is_uneaten(before: Plot, after: Plot) -> Bool {
   after.rice.eaten == before.rice.eaten
     and every food: Food { food.is_in(after) == food.is_in(before) }
+}
+
+// Between these two fields, other ducks may have had their turns too. So a duck has to go for a
+// meal only if one is still there afterward, and any that it goes for was there beforehand.
+pub spec fn has_foraged(before: Duck, after: Duck, call: Spot, was: Field, now: Field) -> Bool {
+  chooser = Duck { ..before, knows_grain: after.knows_grain }
+  has_a_choice = is_seeking_food(before, call)
+    and any meal: Meal { may_choose(chooser, now, call, meal) }
+  (not has_a_choice and after.meals_today == before.meals_today) or any meal: Meal {
+    may_choose(chooser, was, call, meal) and went_for(meal, before, after)
+  }
 }
 
 pub fn take_turn(edit duck: Duck, edit field: Field, call: Spot, whim: u8, edit dice: Dice) {

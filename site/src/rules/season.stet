@@ -4,9 +4,10 @@ import json { Json }
 import ./dice { Dice }
 import ./ducks { Brood, Duck, Flock, flock_size }
 import ./field { Field }
-import ./foraging { take_turn }
+import ./foraging { has_foraged, take_turn }
 import ./head_count { HeadCount }
 import ./hillside { Spot, Terrace, plot_count, spot_of }
+import ./menu { Food }
 import ./plan { Day, Plan, season_days }
 import ./rice { can_damage }
 import ./weather { Depth, Weather, weather_on }
@@ -57,6 +58,17 @@ spec fn is_harmed_only_by(flock: [Duck], before: Field, after: Field) -> Bool {
     was = before.plots[i].rice
     after.plots[i].rice.is_as_whole_as(was) or any duck in flock {
       duck.spot == spot_of(i) and can_damage(duck.size(), was.stage())
+    }
+  }
+}
+
+// Food goes only from a plot where there's a duck that it fits, and none appears.
+spec fn is_eaten_only_by(flock: [Duck], before: Field, after: Field) -> Bool {
+  every i in 0..plot_count {
+    every food: Food {
+      food.is_in(after.plots[i]) == food.is_in(before.plots[i])
+        or (food.is_in(before.plots[i])
+          and any duck in flock { duck.spot == spot_of(i) and food.fits(duck.size()) })
     }
   }
 }
@@ -132,6 +144,24 @@ pub fn Season.advance(edit self) {
     @day == old @day + 1 and @turn == 0
   }
 
+  claim every bird in 0..flock_size { @flock[bird].spot.is_a_step_from((old @flock)[bird].spot) }
+
+  // By day, each duck forages by its own size, its own reach and its own brood's flag.
+  claim if old @turn < dusk {
+    is_eaten_only_by(@flock, old @field, @field) and every bird in 0..flock_size {
+      has_foraged(
+        (old @flock)[bird],
+        @flock[bird],
+        @call_of(@flock[bird].brood),
+        old @field,
+        @field,
+      )
+    }
+  }
+
+  // From dusk on, nothing happens in the field until the day changes.
+  claim if old @turn >= dusk and @day == old @day { identical(@field, old @field) }
+
   // The count stands until the next dusk.
   claim @turn == dusk or identical(@head_count, old @head_count)
 
@@ -182,9 +212,25 @@ pub fn Season.advance_to_dusk(edit self) {
 fn Season.move_flock(edit self) {
   proved require @turn < dusk
   claim is_harmed_only_by(@flock, old @field, @field)
+  claim is_eaten_only_by(@flock, old @field, @field)
+  claim every bird in 0..flock_size {
+    has_foraged((old @flock)[bird], @flock[bird], @call_of(@flock[bird].brood), old @field, @field)
+  }
 
   for bird in 0..flock_size {
     invariant is_harmed_only_by(@flock[..bird], old @field, @field)
+    invariant is_eaten_only_by(@flock[..bird], old @field, @field)
+    invariant @field.depths == old @field.depths
+    invariant every later in bird..flock_size { identical(@flock[later], (old @flock)[later]) }
+    invariant every done in 0..bird {
+      has_foraged(
+        (old @flock)[done],
+        @flock[done],
+        @call_of(@flock[done].brood),
+        old @field,
+        @field,
+      )
+    }
 
     call = @call_of(@flock[bird].brood)
     take_turn(edit @flock[bird], edit @field, call, u8(bird), edit @dice)
