@@ -6,7 +6,7 @@ import ./ducks { Brood, Duck, Flock, flock_size }
 import ./field { Field }
 import ./foraging { has_foraged, take_turn }
 import ./head_count { HeadCount }
-import ./hillside { Spot, Terrace, plot_count, spot_of }
+import ./hillside { Spot, Terrace, plot_count, spot_of, terrace_of }
 import ./menu { Food }
 import ./plan { Day, Plan, season_days }
 import ./rice { can_damage }
@@ -31,6 +31,7 @@ pub type Season {
 }
   // From dusk until morning there's a head count, and it has every bird where it really is.
   claim if @turn >= dusk { @head_count is some(count) and count.is_true_of(@flock) }
+  claim every pub method { @plan == old @plan }
   // No bird is ever lost, or swapped for another.
   claim every pub method { is_same_flock(old @flock, @flock) }
   // Nothing takes back what a plant has already grown, or mends its damage.
@@ -76,6 +77,18 @@ spec fn is_eaten_only_by(flock: [Duck], before: Field, after: Field) -> Bool {
 pub Season is Json
 
 pub fn Season.new(plan: Plan, take eggs: Flock, seed: u32) -> Season {
+  claim result.day == 1 and result.turn == 0 and result.plan == plan
+  claim is_same_flock(eggs, result.flock)
+
+  // Every plant starts unharmed, and is planted on its own terrace's day.
+  claim every i in 0..plot_count {
+    spec rice = result.field.plots[i].rice
+    rice.flattened == 0
+      and rice.eaten == 0
+      and rice.promise == 0
+      and rice.age == 1 - plan.on(terrace_of(i)).planting
+  }
+
   var season = Season {
     plan,
     flock: eggs,
@@ -162,6 +175,22 @@ pub fn Season.advance(edit self) {
   // From dusk on, nothing happens in the field until the day changes.
   claim if old @turn >= dusk and @day == old @day { identical(@field, old @field) }
 
+  // Plants age and birds grow only as the day changes, and an egg hatches on just its own day.
+  claim every i in 0..plot_count {
+    spec age = (old @field.plots)[i].rice.age
+    @field.plots[i].rice.age == if @day == old @day { age } else { min(age + 1, 100) }
+  }
+
+  claim every bird in 0..flock_size {
+    spec was = (old @flock)[bird]
+    if @day == old @day {
+      @flock[bird].grams == was.grams
+    } else {
+      (@flock[bird].size() == :egg)
+        == (was.size() == :egg and @plan.on(was.brood.home).hatching != @day)
+    }
+  }
+
   // The count stands until the next dusk.
   claim @turn == dusk or identical(@head_count, old @head_count)
 
@@ -211,6 +240,12 @@ pub fn Season.advance_to_dusk(edit self) {
 
 fn Season.move_flock(edit self) {
   proved require @turn < dusk
+  claim is_same_flock(old @flock, @flock) and is_same_rice(old @field, @field)
+  claim every bird in 0..flock_size {
+    spec was = (old @flock)[bird]
+    @flock[bird].grams == was.grams and @flock[bird].spot.is_a_step_from(was.spot)
+  }
+
   claim is_harmed_only_by(@flock, old @field, @field)
   claim is_eaten_only_by(@flock, old @field, @field)
   claim every bird in 0..flock_size {
@@ -249,6 +284,9 @@ fn Season.settle_flock(edit self) {
 
 fn Season.start_next_day(edit self) {
   require @day < season_days
+  claim @day == old @day + 1 and @turn == 0
+  claim is_same_flock(old @flock, @flock) and is_same_rice(old @field, @field)
+  claim every bird in 0..flock_size { @flock[bird].spot == (old @flock)[bird].spot }
 
   tomorrow = @weather(@day + 1)
   @field.pass_night(@day, tomorrow, edit @dice)
