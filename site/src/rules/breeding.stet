@@ -32,7 +32,13 @@ pub type Stock { pub readonly hens: List<Parent>, pub readonly drakes: List<Pare
 
 pub Stock is Json
 
+pub spec fn can_winter(kept: [Parent]) -> Bool {
+  kept.size <= 4 and kept.any(it => it.sex == :hen) and kept.any(it => it.sex == :drake)
+}
+
 pub fn objection_to(kept: [Parent]) -> Objection? {
+  claim (result is none) == can_winter(kept)
+
   (has_hen, has_drake) = (kept.any(it => it.sex == :hen), kept.any(it => it.sex == :drake))
   if kept.size > most_parents { return :too_many }
   if has_hen and has_drake { return none }
@@ -40,7 +46,7 @@ pub fn objection_to(kept: [Parent]) -> Objection? {
 }
 
 pub fn Stock.keep(kept: [Parent]) -> Stock? {
-  claim (result is none) == (objection_to(kept) is not none)
+  claim (result is not none) == can_winter(kept)
   claim if result is some(stock) { is_permutation(stock.hens + stock.drakes, kept) }
 
   if objection_to(kept) is not none { return none }
@@ -50,6 +56,8 @@ pub fn Stock.keep(kept: [Parent]) -> Stock? {
 pub fn Stock.parents(self) -> List<Parent> { @hens + @drakes }
 
 pub fn parent_of(duck: Duck) -> Parent {
+  claim result.name == duck.name and result.sex == duck.sex and result.genes == duck.genes
+
   Parent { name: duck.name, sex: duck.sex, genes: duck.genes }
 }
 
@@ -69,8 +77,26 @@ pub fn founders() -> Stock {
 
 fn founder(name: Str, sex: Sex, genes: Genes) -> Parent { Parent { name, sex, genes } }
 
+spec fn takes_after(score: Score, mother: Score, father: Score) -> Bool {
+  (score - mother).abs() <= 1 or (score - father).abs() <= 1
+}
+
+// One of the hens and one of the drakes could have a duckling with these genes.
+pub spec fn Stock.could_pass_on(self, genes: Genes) -> Bool {
+  any hen in @hens {
+    any drake in @drakes { is_cross_of(genes, hen.genes, drake.genes) }
+  }
+}
+
+spec fn is_cross_of(child: Genes, mother: Genes, father: Genes) -> Bool {
+  takes_after(child.appetite, mother.appetite, father.appetite)
+    and takes_after(child.gentleness, mother.gentleness, father.gentleness)
+    and takes_after(child.growth, mother.growth, father.growth)
+    and (child.plumage == mother.plumage or child.plumage == father.plumage)
+}
+
 fn inherit(mother: Score, father: Score, edit dice: Dice) -> Score {
-  claim (result - mother).abs() <= 1 or (result - father).abs() <= 1
+  claim takes_after(result, mother, father)
 
   score = if dice.chance(50) { mother } else { father }
   roll = dice.below(100)
@@ -79,6 +105,8 @@ fn inherit(mother: Score, father: Score, edit dice: Dice) -> Score {
 }
 
 fn cross(mother: Genes, father: Genes, edit dice: Dice) -> Genes {
+  claim is_cross_of(result, mother, father)
+
   Genes {
     appetite: inherit(mother.appetite, father.appetite, edit dice),
     gentleness: inherit(mother.gentleness, father.gentleness, edit dice),
@@ -87,8 +115,16 @@ fn cross(mother: Genes, father: Genes, edit dice: Dice) -> Genes {
   }
 }
 
-// Every brood has two hens and two drakes, so there's always a pair to keep.
 pub fn Stock.lay_eggs(self, year: Int, seed: u32) -> Flock {
+  claim every egg in result {
+    egg.size() == :egg and not egg.knows_grain and @could_pass_on(egg.genes)
+  }
+
+  // Every brood has two hens and two drakes, so there's always a pair to keep.
+  claim every bird in 0..flock_size {
+    Int(result[bird].brood) == bird / brood_size and (result[bird].sex == :hen) == (bird % 2 == 0)
+  }
+
   var dice = Dice { state: ~seed }, eggs = List<Duck>()
   for bird in 0..flock_size {
     mother = @hens[dice.below(@hens.size)]

@@ -20,6 +20,16 @@ test "a year ends only once, and only with a pair to breed from" {
   expect farm.stock.parents().map(parent => parent.name) == ["Mochi", "Yuzu"]
 }
 
+test "each of four ducks that are chosen is kept, and five are too many" {
+  var farm = harvested()
+  birds = farm.eggs().map(breeding.parent_of)
+  farm.start_next_year(birds[..5])
+  expect farm.phase() == :harvest and farm.stock == founders()
+
+  farm.start_next_year([11, 4, 1, 6].map(bird => birds[bird]))
+  expect farm.stock.parents() == [4, 6, 11, 1].map(bird => birds[bird])
+}
+
 test "starting a season twice doesn't start it over" {
   var farm = harvested()
   farm.start_season()
