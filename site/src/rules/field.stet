@@ -30,6 +30,11 @@ pub fn Field.depth(self, terrace: Terrace) -> Depth { @depths[Int(terrace)] }
 pub fn Field.depth_at(self, spot: Spot) -> Depth { @depth(terrace_of(spot.plot() else return 0)) }
 
 pub fn Field.plots_of(self, terrace: Terrace) -> [Plot] {
+  claim result.size == plots_per_terrace
+  claim every i in 0..plot_count {
+    if terrace_of(i) == terrace { identical(result[i % plots_per_terrace], @plots[i]) }
+  }
+
   @plots[terrace.first_plot()..terrace.first_plot() + plots_per_terrace]
 }
 

@@ -10,7 +10,7 @@ const percent_lost_per_green_day = 15
 // What became of the grain that was grown, in grams.
 pub data Crop { reaped: Int = 0, flattened: Int = 0, eaten: Int = 0, green: Int = 0 }
 
-pub fn Crop.grown(self) -> Int { @reaped + @flattened + @eaten + @green }
+spec fn Crop.grown(self) -> Int { @reaped + @flattened + @eaten + @green }
 
 pub fn Crop.add(edit self, other: Crop) {
   @reaped += other.reaped
@@ -25,6 +25,12 @@ pub fn reap_plant(rice: Rice) -> Crop {
   claim result.reaped >= 0 and result.flattened >= 0 and result.eaten >= 0 and result.green >= 0
   claim if rice.damage() == 0 and rice.age >= ripe_age { result.reaped == rice.promise }
 
+  // The ducks are blamed for just the share that they spoiled, and ripe grain is never called
+  // unripe.
+  claim 0 <= rice.promise * rice.flattened - 100 * result.flattened < 100
+  claim 0 <= rice.promise * rice.eaten - 100 * result.eaten < 100
+  claim if rice.age >= ripe_age { result.green == 0 }
+
   flattened = rice.promise * rice.flattened / 100
   eaten = rice.promise * rice.eaten / 100
   standing = rice.promise - flattened - eaten
@@ -33,7 +39,11 @@ pub fn reap_plant(rice: Rice) -> Crop {
 }
 
 pub fn reap(field: Field, terrace: Terrace) -> Crop {
-  claim result.reaped == field.plots_of(terrace).sum(plot => reap_plant(plot.rice).reaped)
+  spec plots = field.plots_of(terrace)
+  claim result.grown() == plots.sum(plot => plot.rice.promise)
+  claim result.reaped == plots.sum(plot => reap_plant(plot.rice).reaped)
+  claim result.flattened == plots.sum(plot => reap_plant(plot.rice).flattened)
+  claim result.eaten == plots.sum(plot => reap_plant(plot.rice).eaten)
 
   var crop = Crop {}
   for plot in field.plots_of(terrace) { crop.add(reap_plant(plot.rice)) }
@@ -48,6 +58,10 @@ pub fn kilograms(tenths: Int) -> Text { "{tenths / 10}.{tenths % 10} kg" }
 
 // The whole harvest, in tenths of a kilogram.
 pub fn weigh(field: Field) -> Int {
+  // Each terrace is rounded by at most 50 g.
+  spec grams = reap(field, :high).reaped + reap(field, :middle).reaped + reap(field, :low).reaped
+  claim (100 * result - grams).abs() <= 150
+
   Terrace.all.sum(terrace => tenths(reap(field, terrace).reaped))
 }
 

@@ -28,6 +28,11 @@ pub data Survey {
 }
 
 pub fn survey(field: Field, flock: [Duck], terrace: Terrace) -> Survey {
+  // The player is warned just when a duck on this terrace could harm its rice.
+  claim (result.alert?.is_urgent else false) == any duck in flock {
+    duck.spot.area() == :paddy(terrace) and can_damage(duck.size(), field.stage(terrace))
+  }
+
   plots = field.plots_of(terrace)
   present = flock.filter(duck => duck.spot.area() == :paddy(terrace))
   swimming = present.count(duck => duck.floats_in(field.depth(terrace)))
