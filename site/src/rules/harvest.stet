@@ -52,15 +52,20 @@ pub fn reap(field: Field, terrace: Terrace) -> Crop {
 
 // Grams, to the nearest tenth of a kilogram. Totals are added up from rounded figures, so that the
 // ones on the page always add up.
-pub fn tenths(grams: Int) -> Int { (grams + 50) / 100 }
+pub fn tenths(grams: Int) -> Int {
+  claim if grams >= 0 { -50 < 100 * result - grams <= 50 }
+
+  (grams + 50) / 100
+}
 
 pub fn kilograms(tenths: Int) -> Text { "{tenths / 10}.{tenths % 10} kg" }
 
 // The whole harvest, in tenths of a kilogram.
 pub fn weigh(field: Field) -> Int {
-  // Each terrace is rounded by at most 50 g.
-  spec grams = reap(field, :high).reaped + reap(field, :middle).reaped + reap(field, :low).reaped
-  claim (100 * result - grams).abs() <= 150
+  claim result
+    == tenths(reap(field, :high).reaped)
+      + tenths(reap(field, :middle).reaped)
+      + tenths(reap(field, :low).reaped)
 
   Terrace.all.sum(terrace => tenths(reap(field, terrace).reaped))
 }
