@@ -56,6 +56,10 @@ pub fn click_at(tab: BrowserTab, point: Point) {
 // The color of the picture at a point, once it has had time to be painted.
 pub fn color_at(tab: BrowserTab, point: Point) -> (Int, Int, Int) {
   wait(500ms)
+  color_now(tab, point)
+}
+
+pub fn color_now(tab: BrowserTab, point: Point) -> (Int, Int, Int) {
   Point { x, y } = on_canvas(tab, point)
   color = tab.color_at(css("#hillside"), x, y)
   (color.r, color.g, color.b)

@@ -9,6 +9,9 @@ pub const yard_y = 205.0
 // A click farther than this from every spot isn't meant for any of them.
 const click_range = 55.0
 
+// A label any higher would be behind the caption on a phone.
+const highest_label = 85.0
+
 pub data Point { x: F64, y: F64 }
 
 pub fn Point.plus(self, x: F64, y: F64) -> Point { Point { x: @x + x, y: @y + y } }
@@ -73,11 +76,19 @@ pub fn spot_near(point: Point) -> Spot? {
 }
 
 // Lifts each point until it's clear of the ones before it, so that labels there can all be read.
+// When a stack is full, the next one starts beside it, toward the middle of the picture.
 pub fn stack_apart(points: [Point], gap: F64) -> List<Point> {
+  claim result.size == points.size
+
   var placed = List<Point>()
   for point in points {
     var free = copy point
-    while placed.any(other => other.distance(free) < gap) { free.y -= 3.0 }
+    sideways = if point.x < width / 2.0 { gap } else { -gap }
+    while placed.any(other => other.distance(free) < gap) {
+      free.y -= 3.0
+      if free.y < highest_label { free = Point { x: free.x + sideways, y: point.y } }
+    }
+
     placed.push(free)
   }
 

@@ -1,7 +1,8 @@
 // The whole picture, painted from back to front.
 import browser
-import ../rules/ducks { Bird, Brood, Duck }
+import ../rules/ducks { Bird, Brood, Duck, Flock, flock_size }
 import ../rules/harvest
+import ../rules/head_count { HeadCount }
 import ../rules/hillside { PlotIndex, Spot, Terrace, nest, plot_count, spot_of }
 import ../rules/menu { can_reach, earshot }
 import ../rules/season { Season, dusk }
@@ -120,33 +121,41 @@ fn Scene.draw_signs(self, pen: Pen, season: Season, aim: Aim) {
 
   for bird, puppet in @puppets {
     if puppet.alarm > 0.0 {
-      marks.draw_badge(pen, "!", @above(season, bird), "#d5321c", "#ffffff")
+      marks.draw_badge(pen, "!", above(season.flock[bird], puppet, bird), "#d5321c", "#ffffff")
     }
   }
 
+  if aim.watched is some(bird) {
+    marks.draw_pointer(pen, above(season.flock[bird], @puppets[bird], bird), @seconds)
+  }
+
+  // The numbers are painted last, so that nothing hides one.
   if season.is_evening() { @draw_count(pen, season) }
-  if aim.watched is some(bird) { marks.draw_pointer(pen, @above(season, bird), @seconds) }
 }
 
 // The birds are numbered one after another, in the order of the head count.
 fn Scene.draw_count(self, pen: Pen, season: Season) {
   count = season.head_count else return
-  for i, point in stack_apart(count.roll().map(bird => @above(season, bird)), 24.0) {
+  for i, point in places_for_numbers(count, season.flock, @puppets) {
     if F64(i) * seconds_per_head > @evening_seconds { return }
     marks.draw_badge(pen, "{i + 1}", point, "#fff3c9", "#4a3510")
   }
 }
 
-// A point just over a bird's head.
-fn Scene.above(self, season: Season, bird: Int) -> Point {
-  duck = season.flock[bird]
+fn places_for_numbers(count: HeadCount, flock: Flock, puppets: [Puppet]) -> List<Point> {
+  claim result.size == flock_size
 
+  stack_apart(count.roll().map(bird => above(flock[bird], puppets[bird], bird)), 24.0)
+}
+
+// A point just over a bird's head.
+fn above(duck: Duck, puppet: Puppet, bird: Int) -> Point {
   // The eggs lie close together, so their badges fan out.
   if duck.size() == :egg {
     return place(nest).plus(26.0 * F64(bird / 2) - 65.0, 26.0 * F64(bird % 2) - 56.0)
   }
 
-  @puppets[bird].point.plus(0.0, -14.0 - 34.0 * birds.stature(duck.grams))
+  puppet.point.plus(0.0, -14.0 - 34.0 * birds.stature(duck.grams))
 }
 
 fn draw_harvest(pen: Pen, season: Season) {

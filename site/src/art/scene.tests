@@ -1,0 +1,108 @@
+import test_tabs { BrowserTab, css, wait }
+import ../helpers { color_now, on_canvas, open_saved }
+import ../rules/ducks { Grams }
+import ../rules/farm { Farm }
+import ../rules/helpers as fixtures { at, ordinary_eggs }
+import ../rules/plan { first_plan }
+
+// A first evening with a duck of 2,400 g at each of these spots. The rest are still eggs.
+fn evening_with(spots: [Spot]) -> Season {
+  var flock = ordinary_eggs()
+  for bird, spot in spots {
+    flock[bird] = Duck { ..flock[bird], grams: 2400, spot, busy_turns: dusk }
+  }
+
+  var plan = copy first_plan
+  for brood in 0..spots.size / 4 { plan.dates[brood].hatching = 1 }
+  var season = Season(plan, flock, 1)
+  season.advance_to_dusk()
+  season
+}
+
+fn open_evening(season: Season) -> BrowserTab {
+  tab = open_saved(Farm { seed: 1, season: copy season })
+  wait(2s)
+  tab
+}
+
+// A number's paper shows above and below its digits.
+fn has_number(tab: BrowserTab, point: Point) -> Bool {
+  [-8.5, 8.5].all(down => color_now(tab, point.plus(0.0, down)) == (0xff, 0xf3, 0xc9))
+}
+
+// Only a number with two digits has ink this far to the left.
+fn has_two_digits(tab: BrowserTab, point: Point) -> Bool {
+  [-6.5, -5.5].any(
+    across => [-3.0, 0.0, 4.0].any(down => color_now(tab, point.plus(across, down)).0 < 160)
+  )
+}
+
+fn over_head(season: Season, bird: Int) -> Point {
+  puppets.station(season.flock[bird], bird).plus(0.0, -63.3)
+}
+
+fn numbers_over(flock: Flock) -> List<Point> {
+  places_for_numbers(HeadCount(flock), flock, List.filled_by(12, bird => Puppet(flock[bird], bird)))
+}
+
+test "at dusk each duck has a number over it, in the order of the count, until morning"
+    with test_tabs {
+  season = evening_with(List.filled_by(12, bird => at(1 + 3 * (bird % 4), 9 - 3 * (bird / 4))))
+  tab = open_evening(season)
+  heads = List.filled_by(12, bird => over_head(season, bird))
+  expect heads.map(head => has_number(tab, head)) == [true; 12]
+
+  // The low terrace is counted last, so its birds are numbers 9 to 12.
+  expect heads.map(head => has_two_digits(tab, head)) == List.filled_by(12, bird => bird is 1..=3)
+
+  tab.click("Resume")
+  wait(3250ms)
+  expect tab.is_visible("Day 2 of 30") and not heads.any(head => has_number(tab, head))
+}
+
+test "all twelve numbers can be seen, however the birds crowd together" with test_tabs {
+  spots: List<Spot> = each([], [nest; 8], [at(0, 0); 12], [at(0, 1); 12], [at(10, 0); 12])
+  season = evening_with(spots)
+  tab = open_evening(season)
+  expect numbers_over(season.flock).map(point => point.y > 12.0 and has_number(tab, point))
+    == [true; 12]
+}
+
+test "the arrow over a watched duck hides no number" with test_tabs {
+  season = evening_with([at(5, 5); 12])
+  tab = open_evening(season)
+  tab.click("Bird 0")
+  wait(500ms)
+  expect numbers_over(season.flock).map(point => has_number(tab, point)) == [true; 12]
+}
+
+test "the caption hides no number, even on a phone" with test_tabs {
+  season = evening_with([hillside.pond; 12])
+  tab = open_evening(season)
+  tab.resize(each(360, 1280), 740)
+  wait(500ms)
+  (canvas, caption) = (tab.bounding_box(css("#hillside")), tab.bounding_box(css(".caption")))
+  for point in numbers_over(season.flock) {
+    expect canvas.y + on_canvas(tab, point.plus(0.0, -8.0)).y > caption.y + caption.height
+  }
+}
+
+// There are only three spots to share, so that the birds crowd each other.
+type Huddle = Int where 0 <= it < 3
+
+test "wherever the birds are, their numbers are apart and inside the picture" (
+  spots: [Spot; 3],
+  perches: [(Huddle, Grams); 12],
+) {
+  var flock = ordinary_eggs()
+  for bird, (huddle, grams) in perches {
+    flock[bird] = Duck { ..flock[bird], spot: spots[huddle], grams }
+  }
+
+  points = numbers_over(flock)
+  expect points.size == 12
+  for i, point in points {
+    expect 13.0 < point.x < layout.width - 13.0 and 80.0 < point.y < layout.height - 13.0
+    expect points[..i].all(other => other.distance(point) >= 24.0)
+  }
+}
