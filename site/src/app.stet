@@ -15,6 +15,9 @@ import ./views/roll_call { RollCall }
 import ./views/terrace_card { TerraceCard }
 import ./views/top_bar { TopBar }
 
+// No control starts the farm over without asking.
+claim before game.start_over() { dialog.confirm returned true }
+
 view Page() {
   <main class="farm {game.phase.name}" on.keydown={commands.press(event)}>
     <TopBar/>

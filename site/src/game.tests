@@ -1,5 +1,6 @@
-import test_tabs { css, wait }
-import ./helpers { open_farm, open_season, skip_days, text_of }
+import json
+import test_tabs { BrowserTab, css, wait }
+import ./helpers { open_farm, open_saved, open_season, skip_days, text_of }
 
 with test_tabs
 
@@ -27,4 +28,54 @@ test "a hatching is announced once, and not again after a reload" {
   tab.reload()
   skip_days(tab, 1)
   expect tab.count(css(".toast")) == 0
+}
+
+fn saved_farm(tab: BrowserTab) -> Farm {
+  json.decode<Farm>(tab.stored(:local, "ducklings-farm") else panic("nothing has been saved"))
+}
+
+// The proofs stop at the rules, so this checks that the page adds nothing to them.
+test "each control, and the clock, changes the saved farm just as the rules do" {
+  start = Farm { seed: 7, harvests: [400] }
+  var expected = start.glimpse(21)
+  tab = open_saved(Farm { ..start, season: copy expected })
+
+  tab.type("Middle terrace water", "2")
+  expected.set_depth(:middle, 2)
+  expect saved_farm(tab) == Farm { ..start, season: copy expected }
+
+  tab.click("Call to the front right of the low terrace")
+  for brood in Brood.all { expected.call(brood, Spot { column: 9, row: 9 }) }
+  tab.click("Blue brood")
+  tab.click("Call to the yard")
+  expected.call(:blue, hillside.pond)
+  expect saved_farm(tab) == Farm { ..start, season: copy expected }
+
+  tab.click("Skip to evening")
+  for _ in 0..12 { expected.advance() }
+  expect saved_farm(tab) == Farm { ..start, season: copy expected }
+
+  tab.click("4×")
+  wait(2s)
+  tab.click("Pause")
+  stopped = saved_farm(tab).season else panic("the season isn't over")
+  expect stopped.day == 22
+  while expected.day < 22 or expected.turn < stopped.turn { expected.advance() }
+  expect saved_farm(tab) == Farm { ..start, season: copy expected }
+}
+
+test "two tabs that are both played keep each other's moves" {
+  start = Farm { seed: 7 }
+  var expected = start.glimpse(9)
+  first = open_saved(Farm { ..start, season: copy expected })
+  second = open_farm()
+  first.type("Low terrace water", "1")
+  second.click("Call to the yard")
+  first.click("Skip to evening")
+  second.click("Skip to evening")
+
+  expected.set_depth(:low, 1)
+  for brood in Brood.all { expected.call(brood, hillside.pond) }
+  for _ in 0..2 { expected.advance_to_dusk() }
+  expect saved_farm(first) == Farm { ..start, season: copy expected }
 }
