@@ -136,16 +136,21 @@ fn Scene.draw_signs(self, pen: Pen, season: Season, aim: Aim) {
 // The birds are numbered one after another, in the order of the head count.
 fn Scene.draw_count(self, pen: Pen, season: Season) {
   count = season.head_count else return
-  for i, point in places_for_numbers(count, season.flock, @puppets) {
+  for i, number in numbers_for(count, season.flock, @puppets) {
     if F64(i) * seconds_per_head > @evening_seconds { return }
-    marks.draw_badge(pen, "{i + 1}", point, "#fff3c9", "#4a3510")
+    marks.draw_badge(pen, number.text, number.point, "#fff3c9", "#4a3510")
   }
 }
 
-fn places_for_numbers(count: HeadCount, flock: Flock, puppets: [Puppet]) -> List<Point> {
-  claim result.size == flock_size
+data Label { text: Text, point: Point }
 
-  stack_apart(count.roll().map(bird => above(flock[bird], puppets[bird], bird)), 24.0)
+fn numbers_for(count: HeadCount, flock: Flock, puppets: [Puppet]) -> List<Label> {
+  claim result.size == flock_size
+  claim every i in 0..flock_size { result[i].text == "{i + 1}" }
+
+  heads = count.roll().map(bird => above(flock[bird], puppets[bird], bird))
+  points = stack_apart(heads, 24.0)
+  List.filled_by(points.size, i => Label { text: "{i + 1}", point: points[i] })
 }
 
 // A point just over a bird's head.

@@ -42,7 +42,8 @@ fn over_head(season: Season, bird: Int) -> Point {
 }
 
 fn numbers_over(flock: Flock) -> List<Point> {
-  places_for_numbers(HeadCount(flock), flock, List.filled_by(12, bird => Puppet(flock[bird], bird)))
+  settled = List.filled_by(12, bird => Puppet(flock[bird], bird))
+  numbers_for(HeadCount(flock), flock, settled).map(number => number.point)
 }
 
 test "at dusk each duck has a number over it, in the order of the count, until morning"
