@@ -41,3 +41,18 @@ test "each size begins and ends at its own weight" {
   expect sizes
     == [:egg, :hatchling, :hatchling, :duckling, :duckling, :youngster, :youngster, :grown]
 }
+
+test "a duck is hungry until it has had its day's meals, and again in the morning" {
+  var duck = Duck { ..duck_of(:duckling), meals_today: 2 }
+  expect duck.is_hungry()
+  duck.meals_today = 3
+  expect not duck.is_hungry()
+  duck.genes.appetite = 4
+  expect duck.is_hungry()
+
+  duck = Duck { ..duck_of(:hatchling), meals_today: 1 }
+  duck.genes.appetite = 1
+  expect not duck.is_hungry()
+  duck.sleep()
+  expect duck.is_hungry()
+}

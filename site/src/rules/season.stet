@@ -36,7 +36,7 @@ pub type Season {
   claim every pub method { is_same_flock(old @flock, @flock) }
   // Nothing takes back what a plant has already grown, or mends its damage.
   claim every pub method { is_same_rice(old @field, @field) }
-  // A skip is left out, since a duck may have moved on by its end.
+  // By the end of a skip the duck may have moved on, so a skip claims to be a run of turns instead.
   claim every pub method except [advance_to_dusk] { is_harmed_only_by(@flock, old @field, @field) }
 
 spec fn is_same_flock(before: Flock, after: Flock) -> Bool {
@@ -158,6 +158,10 @@ pub fn Season.advance(edit self) {
   }
 
   claim every bird in 0..flock_size { @flock[bird].spot.is_a_step_from((old @flock)[bird].spot) }
+
+  // The flags stay where the player put them, and so does the water until the weather changes.
+  claim @calls == old @calls
+  claim if @day == old @day { @field.depths == old @field.depths }
 
   // By day, each duck forages by its own size, its own reach and its own brood's flag.
   claim if old @turn < dusk {
