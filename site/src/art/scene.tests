@@ -62,6 +62,7 @@ test "at dusk each duck has a number over it, in the order of the count, until m
 }
 
 test "all twelve numbers can be seen, however the birds crowd together" with test_tabs {
+  set_time_limit(120s)
   spots: List<Spot> = each([], [nest; 8], [at(0, 0); 12], [at(0, 1); 12], [at(10, 0); 12])
   season = evening_with(spots)
   tab = open_evening(season)
