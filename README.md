@@ -27,34 +27,63 @@ the first.
 
 These are proved, for every state of the game.
 
-- **A duck chooses among foods that fit its size and lie within its reach.** The meal that it picks
-  is really there, fits its present size, is on its own terrace, and is within its swimming reach if
-  it floats or its walking reach if it doesn't. It finds a meal whenever there's such a food near
-  its flag, leaving aside grain that it hasn't discovered. In a duck's turn it moves one step at
-  most, and food goes only from the plot where it stands, and only if that food fits it.
-  (`menu.stet`, `foraging.stet`)
-- **Rice is damaged only by a duck that's large enough for that plant's stage.** Whenever time moves
-  on and a plant's damage changes, such a duck is at that plant. Calling the ducks or setting the
-  water leaves every plant as it was, and the passing of time never takes back what a plant has
-  grown. Hatchlings harm nothing, ducklings harm only seedlings, and no duck harms tall rice.
-  (`season.stet`, `rice.stet`)
+- **A duck chooses among foods that fit its size and lie within its reach.** It may choose a food
+  that's really there, fits its present size, is on its own terrace and near its brood's flag, and is
+  within its swimming reach if it floats or its walking reach if it doesn't. Grain counts once the
+  duck has discovered it. By day, a hungry duck that has such a food steps nearer to one or eats it,
+  unless it's busy or answering a call. It eats nothing else, and by day food goes only from a plot
+  where there's a duck that it fits. A duck moves a step a turn at most, and never over a wall.
+  (`menu.stet`, `foraging.stet`, `season.stet`)
+- **Rice is damaged only by a duck that's large enough for that plant's stage.** Every plant starts
+  unharmed, and in any turn that adds to its damage, such a duck is at that plant. Nothing mends a
+  plant, or takes back what it has grown. Hatchlings harm nothing, ducklings harm only seedlings, and
+  no duck harms tall rice. A terrace's survey has an urgent warning just when a duck there is large
+  enough for that terrace's stage. (`season.stet`, `rice.stet`, `survey.stet`)
 - **The evening head count includes every bird exactly once.** No other kind of count can be made.
-  At each dusk the count has every bird where it really is, and no bird is lost or replaced as time
-  passes. (`head_count.stet`, `season.stet`)
-- **Every gram that a plant grew is accounted for** as reaped, flattened, eaten or unripe, and a
-  terrace's reaped weight is the sum of its plants'. (`harvest.stet`)
-- **The ducks that are kept are the ones that were chosen,** and always include a hen and a drake, with
-  no more than four in all. (`breeding.stet`)
+  From dusk until morning there's a count, and it has every bird where it really is. The numbers that
+  are laid out for the picture run from 1 to 12. (`head_count.stet`, `season.stet`, `art/scene.stet`)
+- **No bird is lost or replaced during a season.** Each keeps its name, brood, sex and genes, never
+  shrinks, and never forgets the grain. After the first morning, an egg hatches on just the day that
+  was planned. (`season.stet`)
+- **The controls go around none of that.** "Skip to evening" gives exactly the season that waiting
+  would. A call changes only a brood's flag and sets its ducks off, and setting the water changes only
+  that terrace's depth. The rules on damage and on keeping the birds are claims of the `Season` type,
+  so a method that's added to it has to keep them too. (`season.stet`)
+- **Every gram that a plant or a terrace grew is accounted for** as reaped, flattened, eaten or unripe.
+  The harvest is the sum of the terraces' reaped weights, each to the nearest 100 g. (`harvest.stet`)
+- **The ducks that are kept are the ones that were chosen.** The farm goes on to the next year just
+  when it's harvest time and it's given a hen and a drake, and no more than four in all. It then keeps
+  exactly those, and records the harvest. Each bird of the next season takes after one of those hens
+  and one of those drakes: it has the plumage of either, and each score is within one of either's.
+  (`farm.stet`, `breeding.stet`)
+- **"Start a new farm" takes effect only after a yes.** (`app.stet`)
+
+This is where the proofs stop.
+
+- Apart from that last one, they're about the rules' functions and not the page. That the controls
+  and the clock call the right ones, that the ticked ducks are the ones passed on, and that the page
+  shows what the rules give, are only tested.
+- The claims take some definitions from the code: the weight at which each size begins, the age of
+  each stage, each size's draft and reach, when a duck is hungry, what food is in a plot, and what the
+  count calls each place. Those are only tested.
+- They're about calls that return, and don't rule out a panic. The claim about the page also rests on
+  Stet's experimental model of one.
+- A save is checked as it's read, and refused if its head count, its plants or its parents break the
+  claims on their types. One that was edited by hand can still hold damage that no duck did.
 
 These are only tested.
 
-- That a hungry duck goes to the meal that it chose, and that called ducks arrive.
-- How fast ducks, rice and weeds grow, what the water does, and what ducklings inherit.
+- Which of its possible meals a duck likes best, that it gets there, and that called ducks arrive.
+- That large ducks do tread on rice, and do discover the grain.
+- How fast ducks, rice and weeds grow, what the water does, and that breeding improves a flock.
+- That no two birds share a name, and that a terrace's plants are at the stage that its dates give.
 - That the timeline never shows a brood smaller than it turns out to be.
 - That care pays. Whole seasons are played in several styles, and their harvests compared.
-- The page: its controls, its figures and lists, saving, and fitting a phone. Of the picture, tests
-  read back the flags, the water, the ducks, a weed and the sheaves. The rest was checked by eye, and the sounds have
-  not been checked at all.
+- The page: its controls, its figures and lists, saving, two tabs, and fitting a phone. Of the picture,
+  tests read back the flags, the water, the ducks, a weed and the sheaves. They also find a number
+  over each bird at dusk, and all twelve in sight when the birds huddle, though they tell only whether
+  a number has one digit or two. The rest was checked by eye, and the sounds have not been checked at
+  all.
 
 ## Where the brief was silent
 
