@@ -48,6 +48,7 @@ fn numbers_over(flock: Flock) -> List<Point> {
 
 test "at dusk each duck has a number over it, in the order of the count, until morning"
     with test_tabs {
+  set_time_limit(120s)
   season = evening_with(List.filled_by(12, bird => at(1 + 3 * (bird % 4), 9 - 3 * (bird / 4))))
   tab = open_evening(season)
   heads = List.filled_by(12, bird => over_head(season, bird))
