@@ -48,7 +48,7 @@ These are proved, for every state of the game.
 - **The controls go around none of that.** "Skip to evening" gives exactly the season that waiting
   would. A call changes only a brood's flag and sets its ducks off, and setting the water changes only
   that terrace's depth. The rules on damage and on keeping the birds are claims of the `Season` type,
-  so a method that's added to it has to keep them too. (`season.stet`)
+  so a public method that's added to it has to keep them too. (`season.stet`)
 - **Every gram that a plant or a terrace grew is accounted for** as reaped, flattened, eaten or unripe.
   The harvest is the sum of the terraces' reaped weights, each to the nearest 100 g. (`harvest.stet`)
 - **The ducks that are kept are the ones that were chosen.** The farm goes on to the next year just
