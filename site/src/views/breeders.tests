@@ -46,3 +46,12 @@ test "each duck's row has its own record, and its tick stays with it through a s
     expect pips == [duck.genes.appetite, duck.genes.gentleness, duck.genes.growth]
   }
 }
+
+test "the ducks that are ticked are still ticked after a reload" {
+  tab = open_saved(harvested_farm())
+  tab.click("Keep Miso")
+  tab.click("Keep Soba")
+  tab.reload()
+  expect tab.is_checked("Keep Miso") and tab.is_checked("Keep Soba")
+  expect tab.count(css(".breeders input:checked")) == 2
+}
