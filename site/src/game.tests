@@ -1,6 +1,6 @@
 import json
 import test_tabs { BrowserTab, css, wait }
-import ./helpers { open_farm, open_saved, open_season, skip_days, text_of }
+import ./helpers { harvested_farm, open_farm, open_saved, open_season, skip_days, text_of }
 
 with test_tabs
 
@@ -78,4 +78,38 @@ test "two tabs that are both played keep each other's moves" {
   for brood in Brood.all { expected.call(brood, hillside.pond) }
   for _ in 0..2 { expected.advance_to_dusk() }
   expect saved_farm(first) == Farm { ..start, season: copy expected }
+}
+
+// Each thing that a player can decide about the farm, in an order that starts from a harvest.
+type Move = tick | untick | go_on | plant | hatch | start | water | skip | call
+
+fn make(move: Move, tab: BrowserTab) {
+  match move {
+    :tick => for name in ["Udon", "Tofu", "Anko"] { tab.click("Keep {name}") }
+    :untick => tab.click("Keep Udon")
+    :go_on => tab.click("On to year 4")
+    :plant => tab.type("High terrace planting day", "3")
+    :hatch => tab.type("Low terrace hatching day", "1")
+    :start => for button in ["Start the season", "Pause"] { tab.click(button) }
+    :water => tab.type("Middle terrace water", "1")
+    :skip => tab.click("Skip to evening")
+    :call => for button in ["Call to the yard", "Skip to evening"] { tab.click(button) }
+  }
+}
+
+// All that the page shows, apart from its passing notices.
+fn shown(tab: BrowserTab) -> List<Text> {
+  tab.screen().lines().filter(line => not line.contains("[Dismiss")).map(line => "{line}")
+}
+
+test "whatever the player decides is still there after a reload" {
+  set_time_limit(120s)
+  tab = open_saved(harvested_farm())
+  for move in Move.all {
+    before = shown(tab)
+    make(move, tab)
+    decided = shown(tab)
+    tab.reload()
+    expect decided != before and shown(tab) == decided
+  }
 }
