@@ -1,8 +1,7 @@
 // The state of the game, and the clock that moves it.
 import storage
 import widgets/toasts
-import ./rules/breeding { Parent }
-import ./rules/ducks { Brood }
+import ./rules/ducks { Bird, Brood }
 import ./rules/farm { Farm }
 import ./rules/hillside { Spot, Terrace }
 import ./rules/news { News, news_between }
@@ -48,7 +47,11 @@ pub fn start_season() {
   @is_paused = false
 }
 
-pub fn start_next_year(kept: [Parent]) { change_farm(farm => farm.start_next_year(kept)) }
+pub fn choose_parent(bird: Bird, is_chosen: Bool) {
+  change_farm(farm => farm.choose(bird, is_chosen))
+}
+
+pub fn start_next_year() { change_farm(farm => farm.start_next_year()) }
 
 pub fn start_over() {
   fresh = new_farm()

@@ -1,7 +1,7 @@
 // The farm from year to year: plan, grow, harvest, choose the parents, and plan again.
 import json { Json }
-import ./breeding { Parent, Stock, can_winter, founders }
-import ./ducks { Flock }
+import ./breeding { Parent, Stock, can_winter, founders, parent_of }
+import ./ducks { Bird, Flock, flock_size }
 import ./harvest
 import ./hillside { Terrace }
 import ./plan { Day, Plan, first_plan, season_days }
@@ -11,8 +11,9 @@ pub data Farm {
   seed: u32,
   stock: Stock = founders(),
   plan: Plan = first_plan,
-  season: Season? = none,    // There's none while the player is planning.
+  season: Season? = none,  // There's none while the player is planning.
   harvests: List<Int> = [],  // Each past year's, in tenths of a kilogram.
+  is_chosen: [Bool; flock_size] = [false; flock_size],  // The birds that are ticked at the harvest.
 }
 
 pub Farm is Json
@@ -62,9 +63,39 @@ pub fn Farm.glimpse(self, day: Day) -> Season {
   season
 }
 
-// Records the harvest, and winters these ducks. It does nothing unless they're a stock that can
-// breed.
-pub fn Farm.start_next_year(edit self, kept: [Parent]) {
+// Ticks a bird as one of next year's parents, or unticks it.
+pub fn Farm.choose(edit self, bird: Bird, is_chosen: Bool) {
+  claim identical(self, Farm { ..old self, is_chosen: @is_chosen })
+  claim every other in 0..flock_size {
+    @is_chosen[other]
+      == if other == bird and @phase() == :harvest { is_chosen } else { (old @is_chosen)[other] }
+  }
+
+  if @phase() == :harvest { @is_chosen[bird] = is_chosen }
+}
+
+pub fn Farm.chosen_parents(self) -> List<Parent> {
+  // They're the birds of this season's flock that are ticked, each of them once.
+  claim if @season is some(season) {
+    result.size == @is_chosen.count(it => it) and every bird in 0..flock_size {
+      not @is_chosen[bird]
+        or result[@is_chosen[..bird].count(it => it)] == parent_of(season.flock[bird])
+    }
+  }
+
+  season = @season else return []
+  var parents = List<Parent>()
+  for bird, duck in season.flock {
+    if @is_chosen[bird] { parents.push(parent_of(duck)) }
+  }
+
+  parents
+}
+
+// Records the harvest, and winters the chosen ducks. It does nothing unless they're a stock that
+// can breed.
+pub fn Farm.start_next_year(edit self) {
+  spec kept = (old self).chosen_parents()
   spec may_go_on = (old self).phase() == :harvest and can_winter(kept)
   claim if not may_go_on { identical(self, old self) }
   claim if may_go_on { is_permutation(@stock.hens + @stock.drakes, kept) }
@@ -72,10 +103,14 @@ pub fn Farm.start_next_year(edit self, kept: [Parent]) {
     @season is none and @harvests == old @harvests + [harvest.weigh(season.field)]
   }
 
+  // Next year's flock starts with nobody ticked.
+  claim if may_go_on { not @is_chosen.has(true) }
+
   if @phase() != :harvest { return }
   season = @season else return
-  @stock = Stock.keep(kept) else return
+  @stock = Stock.keep(@chosen_parents()) else return
   @harvests.push(harvest.weigh(season.field))
   @season = none
+  @is_chosen = [false; flock_size]
   @seed = @seed *% 1_664_525 +% 1_013_904_223
 }

@@ -8,26 +8,31 @@ fn harvested() -> Farm {
   farm
 }
 
+fn keep(edit farm: Farm, birds: [Bird]) {
+  for bird in 0..flock_size { farm.choose(bird, birds.has(bird)) }
+  farm.start_next_year()
+}
+
 test "a year ends only once, and only with a pair to breed from" {
   var farm = harvested()
-  birds = farm.eggs().map(breeding.parent_of)
-  farm.start_next_year(birds[..1])
+  keep(edit farm, [0])
   expect farm.phase() == :harvest and farm.year() == 1
 
-  farm.start_next_year(birds[..2])
-  farm.start_next_year(birds[2..4])
+  keep(edit farm, [0, 1])
+  keep(edit farm, [2, 3])
   expect farm.phase() == :planning and farm.year() == 2
   expect farm.stock.parents().map(parent => parent.name) == ["Mochi", "Yuzu"]
+  expect not farm.is_chosen.has(true)
 }
 
 test "each of four ducks that are chosen is kept, and five are too many" {
   var farm = harvested()
-  birds = farm.eggs().map(breeding.parent_of)
-  farm.start_next_year(birds[..5])
+  birds = farm.eggs().map(parent_of)
+  keep(edit farm, [0, 1, 2, 3, 4])
   expect farm.phase() == :harvest and farm.stock == founders()
 
-  farm.start_next_year([11, 4, 1, 6].map(bird => birds[bird]))
-  expect farm.stock.parents() == [4, 6, 11, 1].map(bird => birds[bird])
+  keep(edit farm, [11, 4, 1, 6])
+  expect farm.stock.parents() == [4, 6, 1, 11].map(bird => birds[bird])
 }
 
 test "starting a season twice doesn't start it over" {

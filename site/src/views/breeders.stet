@@ -5,7 +5,7 @@ import icons { Icon }
 import extra/data_table
 import ../art/birds { Pose }
 import ../game
-import ../rules/breeding { most_parents, objection_to, parent_of }
+import ../rules/breeding { most_parents, objection_to }
 import ../rules/ducks { Bird, Duck, flock_size }
 
 data DuckRow {
@@ -33,9 +33,7 @@ fn row_for(bird: Bird, duck: Duck) -> DuckRow {
 }
 
 pub view Breeders() {
-  var kept: List<Bird> = []
-
-  live parents = @kept.map(bird => parent_of(game.season.flock[bird]))
+  live parents = game.farm.chosen_parents()
   live rows = List.filled_by(flock_size, bird => row_for(bird, game.season.flock[bird]))
   live columns = [
     data_table.column("name", "Keep"),
@@ -47,10 +45,6 @@ pub view Breeders() {
   ]
   live table = data_table.table(@rows, row => row.name, @columns)
 
-  fn toggle(bird: Bird) {
-    if @kept.has(bird) { @kept.retain(other => other != bird) } else { @kept.push(bird) }
-  }
-
   <section class="sheet breeders" aria-label="Next year's parents">
     <h2>"Keep up to {most_parents} ducks to breed from"</h2>
     <p class="note">
@@ -61,8 +55,8 @@ pub view Breeders() {
         match field {
           "name" => <Candidate
             duck={game.season.flock[row.bird]}
-            is_kept={@kept.has(row.bird)}
-            on.toggle={toggle(row.bird)}
+            is_kept={game.farm.is_chosen[row.bird]}
+            on.tick={game.choose_parent(row.bird, value)}
           />
           "appetite" => <Pips score={row.appetite}/>
           "gentleness" => <Pips score={row.gentleness}/>
@@ -76,13 +70,13 @@ pub view Breeders() {
         if objection_to(@parents) is some(objection) {
           "{objection.text}"
         } else {
-          "The other {flock_size - @kept.size} will go to the neighbors' fields."
+          "The other {flock_size - @parents.size} will go to the neighbors' fields."
         }
       </p>
       <button
         class="primary"
         disabled={objection_to(@parents) is not none}
-        on.click={game.start_next_year(@parents)}
+        on.click={game.start_next_year()}
       >
         "On to year {game.farm.year() + 1}"
         <Icon name={icons.arrow_right}/>
@@ -91,9 +85,14 @@ pub view Breeders() {
   </section>
 }
 
-view Candidate(duck: Duck, is_kept: Bool, on.toggle) {
+view Candidate(duck: Duck, is_kept: Bool, on.tick: Bool) {
   <label class="candidate">
-    <input type="checkbox" aria-label="Keep {duck.name}" checked={is_kept} on.change={on.toggle()}/>
+    <input
+      type="checkbox"
+      aria-label="Keep {duck.name}"
+      checked={is_kept}
+      on.change={on.tick(checked)}
+    />
     <canvas
       width="112"
       height="88"
