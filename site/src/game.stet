@@ -2,7 +2,7 @@
 import storage
 import widgets/toasts
 import ./rules/ducks { Bird, Brood }
-import ./rules/farm { Farm }
+import ./rules/farm { Farm, Order }
 import ./rules/hillside { Spot, Terrace }
 import ./rules/news { News, news_between }
 import ./rules/plan { Dates, Day }
@@ -34,10 +34,10 @@ pub live phase = @farm.phase()
 // The season in the picture. While the player is planning, it's a glimpse of the plan.
 pub live season: Season = @farm.season else @farm.glimpse(@glimpse_day)
 
-fn new_farm() -> Farm { Farm { seed: u32(Random.below(1_000_000_000)) } }
+fn new_farm() -> Farm { Farm(u32(Random.below(1_000_000_000))) }
 
 pub fn set_dates(terrace: Terrace, dates: Dates) {
-  change_farm(farm => farm.plan.dates[Int(terrace)] = dates)
+  change_farm(farm => farm.set_dates(terrace, dates))
 }
 
 pub fn set_glimpse_day(day: Day) { @glimpse_day = day }
@@ -68,25 +68,16 @@ pub fn set_speed(speed: Speed) {
 
 pub fn toggle_pause() { @is_paused = not @is_paused }
 
-pub fn skip_to_evening() { change_season(season => season.advance_to_dusk()) }
+pub fn skip_to_evening() { tend(:skip_to_evening) }
 
-pub fn set_depth(terrace: Terrace, depth: Depth) {
-  change_season(season => season.set_depth(terrace, depth))
-}
+pub fn set_depth(terrace: Terrace, depth: Depth) { tend(:water(terrace, depth)) }
 
-pub fn call(broods: [Brood], spot: Spot) {
-  change_season(season => {
-    for brood in broods { season.call(brood, spot) }
-  })
-}
+pub fn call(broods: [Brood], spot: Spot) { tend(:call(copy broods, spot)) }
 
-fn change_season(change: fn(edit Season)) {
+fn tend(order: Order) {
   if @phase != :growing { return }
   before = copy @season
-  change_farm(farm => {
-    if edit farm.season is some(season) { change(edit season) }
-  })
-
+  change_farm(farm => farm.tend(order))
   for news in news_between(before, @season) { announce(news) }
 }
 
@@ -125,7 +116,7 @@ task keep_time {
     last_frame = now
     while turns_due >= 1.0 {
       turns_due -= 1.0
-      change_season(season => season.advance())
+      tend(:wait)
     }
   }
 }

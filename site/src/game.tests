@@ -1,6 +1,8 @@
 import json
 import test_tabs { BrowserTab, css, wait }
-import ./helpers { harvested_farm, open_farm, open_saved, open_season, skip_days, text_of }
+import ./helpers {
+  farm_with, harvested_farm, open_farm, open_saved, open_season, skip_days, text_of,
+}
 
 with test_tabs
 
@@ -36,24 +38,23 @@ fn saved_farm(tab: BrowserTab) -> Farm {
 
 // The proofs stop at the rules, so this checks that the page adds nothing to them.
 test "each control, and the clock, changes the saved farm just as the rules do" {
-  start = Farm { seed: 7, harvests: [400] }
-  var expected = start.glimpse(21)
-  tab = open_saved(Farm { ..start, season: copy expected })
+  var expected = farm_with(none, harvests: [400]).glimpse(21)
+  tab = open_saved(farm_with(expected, harvests: [400]))
 
   tab.type("Middle terrace water", "2")
   expected.set_depth(:middle, 2)
-  expect saved_farm(tab) == Farm { ..start, season: copy expected }
+  expect saved_farm(tab) == farm_with(expected, harvests: [400])
 
   tab.click("Call to the front right of the low terrace")
   for brood in Brood.all { expected.call(brood, Spot { column: 9, row: 9 }) }
   tab.click("Blue brood")
   tab.click("Call to the yard")
   expected.call(:blue, hillside.pond)
-  expect saved_farm(tab) == Farm { ..start, season: copy expected }
+  expect saved_farm(tab) == farm_with(expected, harvests: [400])
 
   tab.click("Skip to evening")
   for _ in 0..12 { expected.advance() }
-  expect saved_farm(tab) == Farm { ..start, season: copy expected }
+  expect saved_farm(tab) == farm_with(expected, harvests: [400])
 
   tab.click("4×")
   wait(2s)
@@ -61,13 +62,12 @@ test "each control, and the clock, changes the saved farm just as the rules do" 
   stopped = saved_farm(tab).season else panic("the season isn't over")
   expect stopped.day == 22
   while expected.day < 22 or expected.turn < stopped.turn { expected.advance() }
-  expect saved_farm(tab) == Farm { ..start, season: copy expected }
+  expect saved_farm(tab) == farm_with(expected, harvests: [400])
 }
 
 test "two tabs that are both played keep each other's moves" {
-  start = Farm { seed: 7 }
-  var expected = start.glimpse(9)
-  first = open_saved(Farm { ..start, season: copy expected })
+  var expected = Farm(7).glimpse(9)
+  first = open_saved(farm_with(expected))
   second = open_farm()
   first.type("Low terrace water", "1")
   second.click("Call to the yard")
@@ -77,7 +77,7 @@ test "two tabs that are both played keep each other's moves" {
   expected.set_depth(:low, 1)
   for brood in Brood.all { expected.call(brood, hillside.pond) }
   for _ in 0..2 { expected.advance_to_dusk() }
-  expect saved_farm(first) == Farm { ..start, season: copy expected }
+  expect saved_farm(first) == farm_with(expected)
 }
 
 // Each thing that a player can decide about the farm, in an order that starts from a harvest.

@@ -67,9 +67,8 @@ pub fn color_now(tab: BrowserTab, point: Point) -> (Int, Int, Int) {
 
 // A farm at its harvest, whose plants are written out here so that its weights can be worked out by
 // hand. Every plant has grown 1,000 g.
-pub fn harvested_farm() -> Farm {
-  var farm = Farm { seed: 7, harvests: [400, 610] }
-  var season = farm.glimpse(30)
+pub fn harvested_farm(harvests: [Int] = [400, 610]) -> Farm {
+  var season = farm_with(none, harvests: harvests).glimpse(30)
   while not season.is_over() { season.advance() }
 
   plants = [
@@ -81,11 +80,17 @@ pub fn harvested_farm() -> Farm {
   plots = List.filled_by(90, i => "\{\"rice\": {plants[i / 30]}}").join(",")
   setbacks = `[{"weeds": 1000, "cold": 200}, {}, {"weeds": 2000, "bugs": 500}]`
   field = "\{\"plots\": [{plots}], \"depths\": [0, 0, 0], \"setbacks\": {setbacks}}"
-  farm.season = with_field(season, field)
-  farm
+  farm_with(with_field(season, field), harvests: harvests)
 }
 
-// Only the rules can change a season's field, so a test has to go through its saved form.
+// Only the rules can change a farm, so a test has to go through its saved form.
+pub fn farm_with(season: Season?, harvests: [Int] = []) -> Farm {
+  json.decode<Farm>(
+    "\{\"seed\": 7, \"season\": {json.encode(season)}, \"harvests\": [{harvests.map(it => "{it}").join(",")}]}"
+  )
+}
+
+// The same goes for a season's field.
 pub fn with_field(season: Season, field_json: Str) -> Season {
   json.decode<Season>(json.encode(season).replace(json.encode(season.field), field_json))
 }

@@ -1,7 +1,6 @@
 import test_tabs { BrowserTab, css, wait }
-import ../helpers { color_now, on_canvas, open_saved }
+import ../helpers { color_now, farm_with, on_canvas, open_saved }
 import ../rules/ducks { Grams }
-import ../rules/farm { Farm }
 import ../rules/helpers as fixtures { at, ordinary_eggs }
 import ../rules/plan { first_plan }
 
@@ -20,7 +19,7 @@ fn evening_with(spots: [Spot]) -> Season {
 }
 
 fn open_evening(season: Season) -> BrowserTab {
-  tab = open_saved(Farm { seed: 1, season: copy season })
+  tab = open_saved(farm_with(season))
   wait(2s)
   tab
 }

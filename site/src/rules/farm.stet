@@ -1,24 +1,39 @@
 // The farm from year to year: plan, grow, harvest, choose the parents, and plan again.
 import json { Json }
 import ./breeding { Parent, Stock, can_winter, founders, parent_of }
-import ./ducks { Bird, Flock, flock_size }
+import ./ducks { Bird, Brood, Flock, flock_size }
 import ./harvest
-import ./hillside { Terrace }
-import ./plan { Day, Plan, first_plan, season_days }
+import ./hillside { Spot, Terrace }
+import ./plan { Dates, Day, Plan, first_plan, season_days }
 import ./season { Season, dusk, turns_per_day }
+import ./weather { Depth }
 
-pub data Farm {
-  seed: u32,
-  stock: Stock = founders(),
-  plan: Plan = first_plan,
-  season: Season? = none,  // There's none while the player is planning.
-  harvests: List<Int> = [],  // Each past year's, in tenths of a kilogram.
-  is_chosen: [Bool; flock_size] = [false; flock_size],  // The birds that are ticked at the harvest.
+// Other modules can't write its fields, so the methods here are the only ways to change a farm.
+pub type Farm {
+  pub readonly seed: u32,
+  pub readonly stock: Stock = founders(),
+  pub readonly plan: Plan = first_plan,
+  pub readonly season: Season? = none,  // There's none while the player is planning.
+  pub readonly harvests: List<Int> = [],  // Each past year's, in tenths of a kilogram.
+  pub readonly is_chosen: [Bool; flock_size] = [false; flock_size],  // Who's ticked at the harvest.
 }
+  // Only the end of a year changes the breeding stock or the record of harvests.
+  claim every pub method except [start_next_year] {
+    @stock == old @stock and @harvests == old @harvests
+  }
+  // Until then, a season that has begun keeps its birds and its rice.
+  claim every pub method except [start_next_year] {
+    if old @season is some(before) { @season is some(season) and season.carries_on(before) }
+  }
 
 pub Farm is Json
 
 pub type Phase = planning | growing | harvest
+
+// What can happen while a season is being played.
+pub type Order = wait | skip_to_evening | water(Terrace, Depth) | call(List<Brood>, Spot)
+
+pub fn Farm.new(seed: u32) -> Farm { Farm { seed } }
 
 pub fn Farm.year(self) -> Int { @harvests.size + 1 }
 
@@ -31,6 +46,15 @@ pub fn Farm.phase(self) -> Phase {
 }
 
 pub fn Farm.eggs(self) -> Flock { @stock.lay_eggs(@year(), @seed) }
+
+pub fn Farm.set_dates(edit self, terrace: Terrace, dates: Dates) {
+  claim identical(self, Farm { ..old self, plan: @plan })
+  claim every other: Terrace {
+    @plan.on(other) == if other == terrace { dates } else { (old @plan).on(other) }
+  }
+
+  @plan.dates[Int(terrace)] = dates
+}
 
 pub fn Farm.start_season(edit self) {
   claim identical(self, Farm { ..old self, season: @season })
@@ -46,6 +70,21 @@ pub fn Farm.start_season(edit self) {
   }
 
   if @season is none { @season = Season(@plan, @eggs(), @seed) }
+}
+
+// It does nothing before a season has begun, or once it's over.
+pub fn Farm.tend(edit self, order: Order) {
+  claim identical(self, Farm { ..old self, season: @season })
+  claim if (old self).phase() != :growing { identical(self, old self) }
+
+  if edit @season is some(season) and not season.is_over() {
+    match order {
+      :wait => season.advance()
+      :skip_to_evening => season.advance_to_dusk()
+      :water(terrace, depth) => season.set_depth(terrace, depth)
+      :call(broods, spot) => for brood in broods { season.call(brood, spot) }
+    }
+  }
 }
 
 // How the plan might look at noon on this day, if the player only minded the water. It has luck

@@ -39,6 +39,13 @@ pub type Season {
   // By the end of a skip the duck may have moved on, so a skip claims to be a run of turns instead.
   claim every pub method except [advance_to_dusk] { is_harmed_only_by(@flock, old @field, @field) }
 
+// It has the same dates and the same birds, and its rice has kept its growth and its damage.
+pub spec fn Season.carries_on(self, before: Season) -> Bool {
+  @plan == before.plan
+    and is_same_flock(before.flock, @flock)
+    and is_same_rice(before.field, @field)
+}
+
 spec fn is_same_flock(before: Flock, after: Flock) -> Bool {
   every bird in 0..flock_size { after[bird].is_still(before[bird]) }
 }

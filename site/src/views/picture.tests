@@ -2,7 +2,7 @@ import json
 import test_tabs { BrowserTab }
 import ../art/layout { place }
 import ../art/puppets { station }
-import ../helpers { color_at, open_saved, open_season, point_at, with_field }
+import ../helpers { color_at, farm_with, open_saved, open_season, point_at, with_field }
 import ../rules/farm { Farm }
 import ../rules/helpers as fixtures { at, plot_at }
 
@@ -14,12 +14,10 @@ fn brightness(tab: BrowserTab, point: Point) -> Int {
 }
 
 test "a weed is painted in its own plot, and no other" {
-  var farm = Farm { seed: 1 }
-  season = farm.glimpse(1)
+  season = Farm(1).glimpse(1)
   var field = copy season.field
   field.plots[plot_at(8, 5)].weed = :rank
-  farm.season = with_field(season, json.encode(field))
-  tab = open_saved(farm)
+  tab = open_saved(farm_with(with_field(season, json.encode(field))))
   is_dark = [at(8, 5), at(7, 5), at(8, 6), at(8, 2)].map(
     spot => brightness(tab, place(spot).plus(0.0, -3.0)) < 280
   )
@@ -27,10 +25,8 @@ test "a weed is painted in its own plot, and no other" {
 }
 
 test "each duck is painted where the rules have it" {
-  var farm = Farm { seed: 1 }
-  season = farm.glimpse(2)
-  farm.season = copy season
-  tab = open_saved(farm)
+  season = Farm(1).glimpse(2)
+  tab = open_saved(farm_with(season))
   for bird in 8..12 {
     // Every hatchling is some shade of yellow, and nothing else on the water is.
     (r, _, b) = color_at(tab, station(season.flock[bird], bird).plus(0.0, -4.0))

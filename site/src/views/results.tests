@@ -1,7 +1,6 @@
 import test_tabs { BrowserTab, css }
 import ../art/sheaves { peg }
 import ../helpers { color_at, harvested_farm, open_saved, text_of }
-import ../rules/farm { Farm }
 
 with test_tabs
 
@@ -35,6 +34,6 @@ test "a harvest that beats every earlier one is a record, and a tie isn't" {
     (599, "It's a new record! Your best before this was 59.9 kg."),
     (600, "Your best before this was 60.0 kg."),
   )
-  tab = open_saved(Farm { ..harvested_farm(), harvests: [best, 100] })
+  tab = open_saved(harvested_farm(harvests: [best, 100]))
   expect text_of(tab, ".record") == "A fine harvest takes 75 kg. {words}"
 }

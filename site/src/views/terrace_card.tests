@@ -1,6 +1,6 @@
 import test_tabs { wait }
 import ../art/layout
-import ../helpers { color_at, open_saved, open_season, skip_days, text_of }
+import ../helpers { color_at, farm_with, open_saved, open_season, skip_days, text_of }
 import ../rules/farm { Farm }
 
 with test_tabs
@@ -33,10 +33,8 @@ test "a drained terrace is painted as mud, and its ducks wade" {
 }
 
 test "a card's figures are its own terrace's" {
-  var farm = Farm { seed: 7 }
-  farm.season = farm.glimpse(21)
-  tab = open_saved(farm)
-  season = farm.season else panic("it was just set")
+  season = Farm(7).glimpse(21)
+  tab = open_saved(farm_with(season))
   for row, terrace in Terrace.all {
     var weeds = 0, bugs = 0, harm = 0
     for plot in season.field.plots[30 * row..30 * row + 30] {
