@@ -113,3 +113,12 @@ test "whatever the player decides is still there after a reload" {
     expect decided != before and shown(tab) == decided
   }
 }
+
+// A browser doesn't tell a frozen tab about another's saves.
+test "a tab that missed another's saves doesn't write its old farm over them" {
+  tab = open_season()
+  later = farm_with(none, harvests: [500, 900])
+  tab.store(:local, "ducklings-farm", json.encode(later), is_heard: false)
+  tab.type("Low terrace water", "3")
+  expect saved_farm(tab) == later and text_of(tab, ".date") == "Year 3"
+}
