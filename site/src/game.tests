@@ -122,3 +122,36 @@ test "a tab that missed another's saves doesn't write its old farm over them" {
   tab.type("Low terrace water", "3")
   expect saved_farm(tab) == later and text_of(tab, ".date") == "Year 3"
 }
+
+test "whatever the player decides is added to the newest save, even one that the tab missed" {
+  set_time_limit(120s)
+  tab = open_saved(harvested_farm())
+  for i, move in Move.all {
+    // Another tab's work is stood in for by a change to the first year's harvest.
+    missed = json.encode(saved_farm(tab)).replace("[{400 + i},610", "[{401 + i},610")
+    tab.store(:local, "ducklings-farm", missed, is_heard: false)
+    make(move, tab)
+    expect saved_farm(tab).harvests[0] == 401 + i
+    expect saved_farm(tab) != json.decode<Farm>(missed)
+  }
+}
+
+test "the game goes on while it can't be saved, and all of it is saved once it can be" {
+  tab = open_season()
+  tab.set_storage_full(true)
+  skip_days(tab, 3)
+  expect text_of(tab, ".date") == "Day 3 of 30"
+  expect tab.has_text(css("body"), "Your changes couldn't be saved on this device.")
+  tab.set_storage_full(false)
+  skip_days(tab, 1)
+  expect saved_farm(tab).season?.day == 4
+}
+
+test "a tab keeps its farm if the save is erased or spoiled under it" {
+  tab = open_season()
+  skip_days(tab, 2)
+  text: Str? = each(none, "spoiled")
+  tab.store(:local, "ducklings-farm", text, is_heard: each(true, false))
+  skip_days(tab, 1)
+  expect saved_farm(tab).season?.day == 3
+}
