@@ -75,9 +75,7 @@ pub fn set_depth(terrace: Terrace, depth: Depth) { tend(:water(terrace, depth)) 
 pub fn call(broods: [Brood], spot: Spot) { tend(:call(copy broods, spot)) }
 
 fn tend(order: Order) {
-  if @phase != :growing { return }
-  before = copy @season
-  change_farm(farm => farm.tend(order))
+  before = change_farm(farm => farm.tend(order)).season else return
   for news in news_between(before, @season) { announce(news) }
 }
 
@@ -95,9 +93,20 @@ fn announce(news: News) {
   }
 }
 
-fn change_farm(change: fn(edit Farm)) {
-  change(edit @farm)
-  @saved.set(@farm)
+// A frozen tab misses what others save, so a change is made to the newest save and not to this
+// tab's copy, unless there's none. Returns the farm that it was made to.
+fn change_farm(change: pure fn(edit Farm)) -> ignorable Farm {
+  shown = copy @farm
+  (before, after) = @saved.change(newest => {
+    was = newest else shown
+    var changed = copy was
+    change(edit changed)
+    newest = copy changed
+    (was, changed)
+  })
+
+  @farm = after
+  before
 }
 
 // Only the tab that was used last runs the clock, so that two never play different games.
