@@ -155,3 +155,13 @@ test "a tab keeps its farm if the save is erased or spoiled under it" {
   skip_days(tab, 1)
   expect saved_farm(tab).season?.day == 3
 }
+
+test "Resume in a second window takes the clock from a first that's still running" {
+  first = open_season()
+  first.click("Resume")
+  second = open_farm()
+  wait(500ms)
+  second.click("Resume")
+  wait(1s)
+  expect [first, second].map(tab => text_of(tab, "#pause")) == ["Resume", "Pause"]
+}
