@@ -165,3 +165,16 @@ test "Resume in a second window takes the clock from a first that's still runnin
   wait(1s)
   expect [first, second].map(tab => text_of(tab, "#pause")) == ["Resume", "Pause"]
 }
+
+test "the clock runs in just the window where it was last started, however that was done" {
+  set_time_limit(120s)
+  tabs = [open_season(), open_farm()]
+  for i, control in ["4×", "Resume", "2×", "1×", "p", "4×", "p"] {
+    (last, other) = (tabs[i % 2], tabs[1 - i % 2])
+    if control == "p" { last.press_in("Low terrace water", "p") } else { last.click(control) }
+    before = saved_farm(last)
+    wait(1s)
+    expect [last, other].map(tab => text_of(tab, "#pause")) == ["Pause", "Resume"]
+    expect saved_farm(last) != before
+  }
+}
