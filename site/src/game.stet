@@ -1,4 +1,5 @@
 // The state of the game, and the clock that moves it.
+import page
 import storage
 import widgets/toasts
 import ./rules/ducks { Bird, Brood }
@@ -22,6 +23,10 @@ pub table Speed | label: Str | haste: F64 {
 }
 
 live saved = storage.slot<Farm?>("ducklings-farm", none, on.outside_change: follow_other_tab())
+
+// A tab writes something new here as it starts the clock, which stops every other tab's.
+live clock_start =
+  storage.slot("ducklings-clock", "", shows_notice: false, on.outside_change: @is_paused = true)
 
 pub var farm: Farm = @saved.value else new_farm()
 pub var speed = Speed.normal
@@ -118,6 +123,7 @@ fn follow_other_tab() {
 task keep_time {
   run while @phase == :growing and not @is_paused and not @is_reading_guide
 
+  @clock_start.set(page.uuid())
   var last_frame = await Window.next_frame(), turns_due = 0.0
   loop {
     now = await Window.next_frame()
