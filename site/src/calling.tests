@@ -1,6 +1,6 @@
 import test_tabs { BrowserTab, css, wait }
 import ./art/layout { place }
-import ./helpers { click_at, color_at, open_season, point_at, skip_days, text_of }
+import ./helpers { click_at, color_at, on_canvas, open_season, point_at, skip_days, text_of }
 import ./rules/hillside { Terrace }
 
 with test_tabs
@@ -83,7 +83,8 @@ test "a press that began off the picture calls nobody when it ends there" {
   expect has_flag(tab, :red, Terrace.low.center())
 }
 
-test "a tap calls the ducks on a phone" {
+// The second evening, when only the red brood has hatched.
+fn open_on_phone() -> BrowserTab {
   tab = test_tabs.open_blank_tab()
   tab.add_touch_screen()
   tab.set_frame_rate(4)
@@ -92,11 +93,29 @@ test "a tap calls the ducks on a phone" {
   tab.click("Start the season")
   tab.click("Pause")
   skip_days(tab, 2)
-  Point { x, y } = helpers.on_canvas(tab, place(far_corner))
+  tab
+}
+
+test "a tap calls the ducks on a phone" {
+  tab = open_on_phone()
+  Point { x, y } = on_canvas(tab, place(far_corner))
   tab.finger_down(css("#hillside"), x, y)
   tab.finger_up()
   skip_days(tab, 2)
   expect text_of(tab, ".roll-call dt") == "Still in the egg 8 | High terrace 4"
+}
+
+fn swipe(tab: BrowserTab, from: Point, to: Point) {
+  (start, end) = (on_canvas(tab, from), on_canvas(tab, to))
+  tab.finger_down(css("#hillside"), start.x, start.y)
+  tab.finger_move(css("#hillside"), end.x, end.y)
+  tab.finger_up()
+}
+
+test "a finger can drag a flag up the hill" {
+  tab = open_on_phone()
+  swipe(tab, flag_handle(:red, Terrace.low.center()), place(Spot { column: 5, row: 3 }))
+  expect has_flag(tab, :red, Spot { column: 5, row: 3 })
 }
 
 test "each corner's button calls to that corner" {
