@@ -1,6 +1,8 @@
 import test_tabs { BrowserTab, css, wait }
 import ./art/layout { place }
-import ./helpers { click_at, color_at, on_canvas, open_season, point_at, skip_days, text_of }
+import ./helpers {
+  click_at, color_at, on_canvas, open_season, point_at, saved_farm, skip_days, text_of,
+}
 import ./rules/hillside { Terrace }
 
 with test_tabs
@@ -116,6 +118,27 @@ test "a finger can drag a flag up the hill" {
   tab = open_on_phone()
   swipe(tab, flag_handle(:red, Terrace.low.center()), place(Spot { column: 5, row: 3 }))
   expect has_flag(tab, :red, Spot { column: 5, row: 3 })
+}
+
+test "a flag follows a finger in every direction, and the page stays still" {
+  set_time_limit(120s)
+  tab = open_on_phone()
+  top = tab.bounding_box(css("#hillside")).y
+  var from = Terrace.low.center()
+  for (column, row) in [(9, 8), (2, 8), (2, 2), (2, 9), (7, 0), (4, 9), (1, 1), (8, 7)] {
+    to = Spot { column, row }
+    swipe(tab, flag_handle(:red, from), place(to))
+    expect saved_farm(tab).season?.call_of(:red) == to
+    expect tab.bounding_box(css("#hillside")).y == top
+    from = to
+  }
+}
+
+test "a swipe that starts anywhere else scrolls the page, and calls nobody" {
+  tab = open_on_phone()
+  (top, before) = (tab.bounding_box(css("#hillside")).y, saved_farm(tab))
+  swipe(tab, place(Spot { column: 9, row: 9 }), place(far_corner))
+  expect tab.bounding_box(css("#hillside")).y < top and saved_farm(tab) == before
 }
 
 test "each corner's button calls to that corner" {

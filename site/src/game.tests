@@ -1,7 +1,7 @@
 import json
 import test_tabs { BrowserTab, css, wait }
 import ./helpers {
-  farm_with, harvested_farm, open_farm, open_saved, open_season, skip_days, text_of,
+  farm_with, harvested_farm, open_farm, open_saved, open_season, saved_farm, skip_days, text_of,
 }
 
 with test_tabs
@@ -30,10 +30,6 @@ test "a hatching is announced once, and not again after a reload" {
   tab.reload()
   skip_days(tab, 1)
   expect tab.count(css(".toast")) == 0
-}
-
-fn saved_farm(tab: BrowserTab) -> Farm {
-  json.decode<Farm>(tab.stored(:local, "ducklings-farm") else panic("nothing has been saved"))
 }
 
 // The proofs stop at the rules, so this checks that the page adds nothing to them.

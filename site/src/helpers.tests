@@ -22,6 +22,10 @@ pub fn open_saved(farm: Farm) -> BrowserTab {
   tab
 }
 
+pub fn saved_farm(tab: BrowserTab) -> Farm {
+  json.decode<Farm>(tab.stored(:local, "ducklings-farm") else panic("nothing has been saved"))
+}
+
 // A season that's paused on its first morning.
 pub fn open_season() -> BrowserTab {
   tab = open_farm()
