@@ -17,6 +17,8 @@ pub var watched: Bird? = none
 pub var pointer: Point? = none
 var press: Press? = none
 
+pub live is_holding_flag = @press is some(:on_flag(_, _))
+
 // Where a click would call the ducks to.
 pub live target: Spot? = if @pointer is some(point) { spot_near(point) } else { none }
 

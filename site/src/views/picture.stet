@@ -70,6 +70,8 @@ pub view Picture() {
       on.pointerdown={if event.button == 0 { calling.press_at(point_of(event)) }}
       on.pointermove={calling.move_to(point_of(event))}
       on.pointerup={calling.release_at(point_of(event))}
+      // Otherwise the browser would take the finger, to scroll with.
+      on.touchmove={if calling.is_holding_flag { event.prevent_default() }}
       on.pointercancel={calling.let_go()}
       on.pointerleave={calling.let_go()}
     ></canvas>
