@@ -1,4 +1,4 @@
-import test_tabs { BrowserTab, css, wait }
+import test_tabs { BoundingBox, BrowserTab, css, wait }
 import ../helpers { color_now, farm_with, on_canvas, open_saved }
 import ../rules/ducks { Grams }
 import ../rules/helpers as fixtures { at, ordinary_eggs }
@@ -8,7 +8,7 @@ import ../rules/plan { first_plan }
 fn evening_with(spots: [Spot]) -> Season {
   var flock = ordinary_eggs()
   for bird, spot in spots {
-    flock[bird] = Duck { ..flock[bird], grams: 2400, spot, busy_turns: dusk }
+    flock[bird] = Duck { ..flock[bird], grams: 2400, spot, busy_turns: dusk, knows_grain: true }
   }
 
   var plan = copy first_plan
@@ -87,6 +87,22 @@ test "the caption hides no number, even on a phone" with test_tabs {
   for point in numbers_over(season.flock) {
     expect canvas.y + on_canvas(tab, point.plus(0.0, -8.0)).y > caption.y + caption.height
   }
+}
+
+test "a watched duck's description hides no number on a phone" with test_tabs {
+  season = evening_with([hillside.pond; 12])
+  tab = open_evening(season)
+  tab.resize(360, 740)
+  tab.click("Bird 0")
+  caption = tab.bounding_box(css(".caption"))
+  expect not numbers_over(season.flock).any(point => badge_at(tab, point).overlaps(caption))
+}
+
+// Where a number that's painted at this point is in the window.
+fn badge_at(tab: BrowserTab, point: Point) -> BoundingBox {
+  canvas = tab.bounding_box(css("#hillside"))
+  (corner, size) = (on_canvas(tab, point.plus(-12.5, -12.5)), 25.0 * canvas.width / layout.width)
+  BoundingBox { x: canvas.x + corner.x, y: canvas.y + corner.y, width: size, height: size }
 }
 
 // There are only three spots to share, so that the birds crowd each other.
