@@ -10,7 +10,7 @@ pub const yard_y = 205.0
 const click_range = 55.0
 
 // A label any higher would be behind the caption on a phone.
-const highest_label = 85.0
+pub const highest_label = 85.0
 
 pub data Point { x: F64, y: F64 }
 

@@ -1,8 +1,11 @@
+import json
 import test_tabs { BoundingBox, BrowserTab, css, wait }
-import ../helpers { color_now, farm_with, on_canvas, open_saved }
+import ../helpers { color_now, farm_with, on_canvas, open_saved, point_at, text_of, with_field }
 import ../rules/ducks { Grams }
-import ../rules/helpers as fixtures { at, ordinary_eggs }
+import ../rules/helpers as fixtures { at, ordinary_eggs, plot_at }
 import ../rules/plan { first_plan }
+import ../rules/plots { Plot }
+import ../rules/rice { Rice }
 
 // A first evening with a duck of 2,400 g at each of these spots. The rest are still eggs.
 fn evening_with(spots: [Spot]) -> Season {
@@ -96,6 +99,30 @@ test "a watched duck's description hides no number on a phone" with test_tabs {
   tab.click("Bird 0")
   caption = tab.bounding_box(css(".caption"))
   expect not numbers_over(season.flock).any(point => badge_at(tab, point).overlaps(caption))
+}
+
+test "at any size of window, the longest caption is clear of wherever a number can be"
+    with test_tabs {
+  set_time_limit(120s)
+  season = evening_with([])
+  var field = copy season.field
+  rice = json.decode<Rice>(`{"age": 18, "flattened": 40, "eaten": 10}`)
+  field.plots[plot_at(9, 2)] = Plot { rice, weed: :rank, has_hopper: true, has_snail: true }
+  tab = open_saved(farm_with(with_field(season, json.encode(field))))
+  for (width, height) in [
+    (320, 600), (599, 800), (600, 800), (900, 500), (1280, 600), (1280, 800),
+  ] {
+    tab.resize(width, height)
+    point_at(tab, place(at(9, 2)))
+    expect text_of(tab, ".caption").char_count() > 120
+    (canvas, caption) = (tab.bounding_box(css("#hillside")), tab.bounding_box(css(".caption")))
+    top = badge_at(tab, Point { x: 0.0, y: layout.highest_label }).y
+    expect not caption.overlaps(BoundingBox {
+      ..canvas,
+      y: top,
+      height: canvas.y + canvas.height - top,
+    })
+  }
 }
 
 // Where a number that's painted at this point is in the window.
