@@ -55,6 +55,7 @@ html, body { background: var(--paper) }
 
 .picture {
   position: relative;
+  container-type: inline-size;
   border-radius: 14px;
   overflow: hidden;
   box-shadow: 0 2px 12px rgb(50 50 20 / 0.25);
@@ -68,18 +69,20 @@ html, body { background: var(--paper) }
 
 .picture canvas.aiming { cursor: pointer }
 
+/* It shrinks with the picture, so that two lines fit in the sky above the evening's numbers. */
 .caption {
   position: absolute;
-  top: 0.5rem;
+  top: 0.8cqw;
   left: 50%;
   translate: -50%;
   width: max-content;
   max-width: 94%;
-  padding: 0.2rem 0.8rem;
+  padding: 0.35cqw 0.8rem;
   border-radius: 1rem;
   background: rgb(20 35 45 / 0.7);
   color: white;
-  font-size: 0.85rem;
+  font-size: min(0.85rem, 2.2cqw);
+  line-height: 1.25;
   text-align: center;
   pointer-events: none;
 }
@@ -338,11 +341,22 @@ html, body { background: var(--paper) }
   .growing .top-bar :is(.date, .forecast, .clock) { order: 1 }
   .forecast { margin-inline-start: auto }
   .clock { width: 100%; justify-content: space-between; --gap: 0.2rem }
-  .caption { top: 0.25rem; padding: 0.1rem 0.5rem; font-size: 0.7rem }
   .glimpse label { grid-template-columns: minmax(0, 1fr); gap: 0 }
   .dates input { height: 1.75rem }
   .corners button { width: 2.25rem; height: 2.25rem }
   .sheet :is(td, th) { padding-inline: 0.2rem; font-size: 0.8rem }
+
+  /* Here the sky is too small, so the caption goes under the picture, with room for two lines. */
+  .caption {
+    position: static;
+    translate: none;
+    width: auto;
+    max-width: none;
+    min-height: 2.4rem;
+    align-content: center;
+    border-radius: 0;
+    font-size: 0.8rem;
+  }
 
   /* A phone has room for what a duck passes on, but not for its record too. */
   .breeders :is(td, th):is(:nth-child(2), :nth-child(3)) { display: none }

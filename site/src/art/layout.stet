@@ -9,7 +9,7 @@ pub const yard_y = 205.0
 // A click farther than this from every spot isn't meant for any of them.
 const click_range = 55.0
 
-// A label any higher would be behind the caption on a phone.
+// A label any higher would be behind the caption.
 pub const highest_label = 85.0
 
 pub data Point { x: F64, y: F64 }

@@ -82,21 +82,11 @@ test "the arrow over a watched duck hides no number" with test_tabs {
 }
 
 test "the caption hides no number, even on a phone" with test_tabs {
+  set_time_limit(120s)
   season = evening_with([hillside.pond; 12])
   tab = open_evening(season)
   tab.resize(each(360, 1280), 740)
-  wait(500ms)
-  (canvas, caption) = (tab.bounding_box(css("#hillside")), tab.bounding_box(css(".caption")))
-  for point in numbers_over(season.flock) {
-    expect canvas.y + on_canvas(tab, point.plus(0.0, -8.0)).y > caption.y + caption.height
-  }
-}
-
-test "a watched duck's description hides no number on a phone" with test_tabs {
-  season = evening_with([hillside.pond; 12])
-  tab = open_evening(season)
-  tab.resize(360, 740)
-  tab.click("Bird 0")
+  if each(false, true) { tab.click("Bird 0") }
   caption = tab.bounding_box(css(".caption"))
   expect not numbers_over(season.flock).any(point => badge_at(tab, point).overlaps(caption))
 }
@@ -147,7 +137,8 @@ test "wherever the birds are, their numbers are apart and inside the picture" (
   points = numbers_over(flock)
   expect points.size == 12
   for i, point in points {
-    expect 13.0 < point.x < layout.width - 13.0 and 80.0 < point.y < layout.height - 13.0
+    expect 13.0 < point.x < layout.width - 13.0
+      and layout.highest_label <= point.y < layout.height - 13.0
     expect points[..i].all(other => other.distance(point) >= 24.0)
   }
 }
