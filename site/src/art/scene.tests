@@ -81,6 +81,19 @@ test "the arrow over a watched duck hides no number" with test_tabs {
   expect numbers_over(season.flock).map(point => has_number(tab, point)) == [true; 12]
 }
 
+// The arrow bounces, but it always covers these points.
+fn has_arrow(tab: BrowserTab, head: Point) -> Bool {
+  [-19.0, -15.0].all(down => color_now(tab, head.plus(0.0, down)) == (0xff, 0xd2, 0x3f))
+}
+
+test "no number hides the arrow over a watched duck in a huddle" with test_tabs {
+  season = evening_with([hillside.pond; 12])
+  tab = open_evening(season)
+  tab.click("Bird 1")
+  wait(500ms)
+  expect has_arrow(tab, over_head(season, 1))
+}
+
 test "the caption hides no number, even on a phone" with test_tabs {
   set_time_limit(120s)
   season = evening_with([hillside.pond; 12])
