@@ -94,6 +94,18 @@ test "no number hides the arrow over a watched duck in a huddle" with test_tabs 
   expect has_arrow(tab, over_head(season, 1))
 }
 
+test "whichever duck is watched, its arrow can be seen" with test_tabs {
+  set_time_limit(120s)
+  spots: List<Spot> = each([hillside.pond; 12], List.filled_by(12, bird => at(5, 4 + bird % 3)))
+  season = evening_with(spots)
+  tab = open_evening(season)
+  for bird in 0..12 {
+    tab.click("Bird {bird}")
+    wait(250ms)
+    expect has_arrow(tab, over_head(season, bird))
+  }
+}
+
 test "the caption hides no number, even on a phone" with test_tabs {
   set_time_limit(120s)
   season = evening_with([hillside.pond; 12])
