@@ -75,12 +75,13 @@ pub fn spot_near(point: Point) -> Spot? {
   if place(nearest).distance(point) <= click_range { nearest } else { none }
 }
 
-// Lifts each point until it's clear of the ones before it, so that labels there can all be read.
-// When a stack is full, the next one starts beside it, toward the middle of the picture.
-pub fn stack_apart(points: [Point], gap: F64) -> List<Point> {
+// Lifts each point until it's clear of `taken` and of the ones before it, so that labels there can
+// all be read. When a stack is full, the next one starts beside it, toward the middle of the
+// picture.
+pub fn stack_apart(points: [Point], gap: F64, taken: [Point] = []) -> List<Point> {
   claim result.size == points.size
 
-  var placed = List<Point>()
+  var placed: List<Point> = copy taken
   for point in points {
     var free = copy point
     sideways = if point.x < width / 2.0 { gap } else { -gap }
@@ -92,7 +93,7 @@ pub fn stack_apart(points: [Point], gap: F64) -> List<Point> {
     placed.push(free)
   }
 
-  placed
+  placed[taken.size..]
 }
 
 // A number from 0 to 1 that looks random, but is always the same for the same arguments.

@@ -58,6 +58,9 @@ pub fn draw_echo(pen: Pen, point: Point, age: F64) {
   }
 }
 
+// The middle of the arrow that's drawn over this point.
+pub fn pointer_center(point: Point) -> Point { point.plus(0.0, -18.0) }
+
 // An arrow that bounces over a bird.
 pub fn draw_pointer(pen: Pen, point: Point, seconds: F64) {
   tip = point.plus(0.0, 3.0 * (6.0 * seconds).sin() - 8.0)

@@ -130,13 +130,13 @@ fn Scene.draw_signs(self, pen: Pen, season: Season, aim: Aim) {
   }
 
   // The numbers are painted last, so that nothing hides one.
-  if season.is_evening() { @draw_count(pen, season) }
+  if season.is_evening() { @draw_count(pen, season, aim.watched) }
 }
 
 // The birds are numbered one after another, in the order of the head count.
-fn Scene.draw_count(self, pen: Pen, season: Season) {
+fn Scene.draw_count(self, pen: Pen, season: Season, watched: Bird?) {
   count = season.head_count else return
-  for i, number in numbers_for(count, season.flock, @puppets) {
+  for i, number in numbers_for(count, season.flock, @puppets, watched) {
     if F64(i) * seconds_per_head > @evening_seconds { return }
     marks.draw_badge(pen, number.text, number.point, "#fff3c9", "#4a3510")
   }
@@ -144,12 +144,17 @@ fn Scene.draw_count(self, pen: Pen, season: Season) {
 
 data Label { text: Text, point: Point }
 
-fn numbers_for(count: HeadCount, flock: Flock, puppets: [Puppet]) -> List<Label> {
+fn numbers_for(count: HeadCount, flock: Flock, puppets: [Puppet], watched: Bird?) -> List<Label> {
   claim result.size == flock_size
   claim every i in 0..flock_size { result[i].text == "{i + 1}" }
 
   heads = count.roll().map(bird => above(flock[bird], puppets[bird], bird))
-  points = stack_apart(heads, 24.0)
+  var arrows = List<Point>()
+  if watched is some(bird) {
+    arrows.push(marks.pointer_center(above(flock[bird], puppets[bird], bird)))
+  }
+
+  points = stack_apart(heads, 24.0, taken: arrows)
   List.filled_by(points.size, i => Label { text: "{i + 1}", point: points[i] })
 }
 

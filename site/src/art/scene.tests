@@ -43,9 +43,9 @@ fn over_head(season: Season, bird: Int) -> Point {
   puppets.station(season.flock[bird], bird).plus(0.0, -63.3)
 }
 
-fn numbers_over(flock: Flock) -> List<Point> {
+fn numbers_over(flock: Flock, watched: Bird? = none) -> List<Point> {
   settled = List.filled_by(12, bird => Puppet(flock[bird], bird))
-  numbers_for(HeadCount(flock), flock, settled).map(number => number.point)
+  numbers_for(HeadCount(flock), flock, settled, watched).map(number => number.point)
 }
 
 test "at dusk each duck has a number over it, in the order of the count, until morning"
@@ -78,7 +78,7 @@ test "the arrow over a watched duck hides no number" with test_tabs {
   tab = open_evening(season)
   tab.click("Bird 0")
   wait(500ms)
-  expect numbers_over(season.flock).map(point => has_number(tab, point)) == [true; 12]
+  expect numbers_over(season.flock, watched: 0).map(point => has_number(tab, point)) == [true; 12]
 }
 
 // The arrow bounces, but it always covers these points.
@@ -111,9 +111,11 @@ test "the caption hides no number, even on a phone" with test_tabs {
   season = evening_with([hillside.pond; 12])
   tab = open_evening(season)
   tab.resize(each(360, 1280), 740)
-  if each(false, true) { tab.click("Bird 0") }
+  watched: Bird? = each(none, 0)
+  if watched is some(bird) { tab.click("Bird {bird}") }
   caption = tab.bounding_box(css(".caption"))
-  expect not numbers_over(season.flock).any(point => badge_at(tab, point).overlaps(caption))
+  expect not numbers_over(season.flock, watched: watched)
+    .any(point => badge_at(tab, point).overlaps(caption))
 }
 
 test "at any size of window, the longest caption is clear of wherever a number can be"
@@ -153,13 +155,14 @@ type Huddle = Int where 0 <= it < 3
 test "wherever the birds are, their numbers are apart and inside the picture" (
   spots: [Spot; 3],
   perches: [(Huddle, Grams); 12],
+  watched: Bird?,
 ) {
   var flock = ordinary_eggs()
   for bird, (huddle, grams) in perches {
     flock[bird] = Duck { ..flock[bird], spot: spots[huddle], grams }
   }
 
-  points = numbers_over(flock)
+  points = numbers_over(flock, watched: watched)
   expect points.size == 12
   for i, point in points {
     expect 13.0 < point.x < layout.width - 13.0
