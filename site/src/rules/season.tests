@@ -28,6 +28,12 @@ test "a brood can hatch on the first morning" {
   expect places(at_dusk_on(1, plan)) == ["egg 8", "high 4"]
 }
 
+test "a terrace is clean on the day that it's planted" {
+  season = at_dusk_on(4)
+  expect season.plan.on(:middle).planting == 4
+  expect season.field.plots_of(:middle).count(plot => plot.weed is not none or plot.has_hopper) == 0
+}
+
 test "a call moves one brood, and leaves the others" {
   var season = at_dusk_on(8)
   season.call(:violet, hillside.pond)
