@@ -44,6 +44,7 @@ pub fn Field.stage(self, terrace: Terrace) -> Stage { @plots[terrace.first_plot(
 // The night after `day` passes, and the next day's weather comes in.
 pub fn Field.pass_night(edit self, day: Int, tomorrow: Weather, edit dice: Dice) {
   claim every i in 0..plot_count { @plots[i].rice.is_a_night_on_from((old @plots)[i].rice) }
+  claim every i in 0..plot_count { @plots[i].is_kept_clean_since((old @plots)[i]) }
 
   for i in 0..plot_count {
     terrace = terrace_of(i)

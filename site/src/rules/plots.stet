@@ -28,6 +28,14 @@ pub data Plot {
 
 pub type Plots = List<Plot> where it.size == plot_count
 
+// Nothing has turned up here since, unless the rice was already in.
+pub spec fn Plot.is_kept_clean_since(self, before: Plot) -> Bool {
+  before.rice.age >= 0
+    or ((@weed is none or before.weed is not none)
+      and (not @has_hopper or before.has_hopper)
+      and (not @has_snail or before.has_snail))
+}
+
 // The grams of grain that were never grown, by what was to blame.
 pub data Setbacks { weeds: Int = 0, bugs: Int = 0, water: Int = 0, cold: Int = 0 }
 
@@ -63,6 +71,7 @@ pub fn Plot.setbacks(self, night: Night) -> Setbacks {
 // Grows the rice and then the pests. Returns what held the rice back.
 pub fn Plot.pass_night(edit self, night: Night, edit dice: Dice) -> Setbacks {
   claim @rice.is_a_night_on_from(old @rice)
+  claim @is_kept_clean_since(old self)
 
   setbacks = @setbacks(night)
   @rice.grow(nightly_grams - setbacks.total() + (if @manure > 0 { manure_grams } else { 0 }))

@@ -38,6 +38,10 @@ pub type Season {
   claim every pub method { is_same_rice(old @field, @field) }
   // By the end of a skip the duck may have moved on, so a skip claims to be a run of turns instead.
   claim every pub method except [advance_to_dusk] { is_harmed_only_by(@flock, old @field, @field) }
+  // No weed or bug gets a start on the rice.
+  claim every pub method except [advance_to_dusk] {
+    every i in 0..plot_count { @field.plots[i].is_kept_clean_since((old @field.plots)[i]) }
+  }
 
 // It has the same dates and the same birds, and its rice has kept its growth and its damage.
 pub spec fn Season.carries_on(self, before: Season) -> Bool {
@@ -86,6 +90,10 @@ pub Season is Json
 pub fn Season.new(plan: Plan, take eggs: Flock, seed: u32) -> Season {
   claim result.day == 1 and result.turn == 0 and result.plan == plan
   claim is_same_flock(eggs, result.flock)
+
+  claim every plot in result.field.plots {
+    plot.weed is none and not plot.has_hopper and not plot.has_snail
+  }
 
   // Every plant starts unharmed, and is planted on its own terrace's day.
   claim every i in 0..plot_count {
@@ -298,6 +306,7 @@ fn Season.start_next_day(edit self) {
   claim @day == old @day + 1 and @turn == 0
   claim is_same_flock(old @flock, @flock) and is_same_rice(old @field, @field)
   claim every bird in 0..flock_size { @flock[bird].spot == (old @flock)[bird].spot }
+  claim every i in 0..plot_count { @field.plots[i].is_kept_clean_since((old @field.plots)[i]) }
 
   tomorrow = @weather(@day + 1)
   @field.pass_night(@day, tomorrow, edit @dice)
