@@ -73,12 +73,12 @@ pub fn Plot.pass_night(edit self, night: Night, edit dice: Dice) -> Setbacks {
   claim @rice.is_a_night_on_from(old @rice)
   claim @is_kept_clean_since(old self)
 
-  setbacks = @setbacks(night)
+  (setbacks, is_planted) = (@setbacks(night), @rice.stage() != :unplanted)
   @rice.grow(nightly_grams - setbacks.total() + (if @manure > 0 { manure_grams } else { 0 }))
   @manure = max(@manure - 1, 0)
 
   // The mud is raked clean for planting, so nothing gets a start on the rice.
-  if @rice.stage() == :unplanted { return setbacks }
+  if not is_planted { return setbacks }
   @weed = weed_after_night(@weed, night, edit dice)
   if dice.chance(6 * night.terrace.bugginess / 100) { @has_hopper = true }
   if night.depth >= 6 and dice.chance(3) { @has_snail = true }
