@@ -55,3 +55,10 @@ test "the ducks that are ticked are still ticked after a reload" {
   expect tab.is_checked("Keep Miso") and tab.is_checked("Keep Soba")
   expect tab.count(css(".breeders input:checked")) == 2
 }
+
+test "all five pips of a duck's growth can be seen" {
+  tab = open_saved(harvested_farm())
+  sheet = tab.bounding_box(css(".breeders"))
+  pips = tab.bounding_box(css(".breeders tbody tr:first-of-type td:last-child .pips"))
+  expect pips.x + pips.width <= sheet.x + sheet.width
+}
