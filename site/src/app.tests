@@ -37,6 +37,21 @@ test "each part of the year fits a phone" {
   expect not tab.overflows_horizontally(css("html"))
 }
 
+test "at any width from a phone's up, the harvest's tables show all of their columns" {
+  set_time_limit(120s)
+  tab = open_saved(harvested_farm())
+  var too_wide = List<(Int, Text)>()
+  for width in [360, 390, 599, 600, 899, 900, 1024, 1099, 1100, 1280, 1920] {
+    tab.resize(width, 700)
+    for name in ["crops", "breeders"] {
+      (sheet, table) = (tab.bounding_box(css(".{name}")), tab.bounding_box(css(".{name} table")))
+      if table.x + table.width > sheet.x + sheet.width - 8.0 { too_wide.push((width, name)) }
+    }
+  }
+
+  expect too_wide == []
+}
+
 test "clicking about at random breaks nothing" {
   set_time_limit(120s)
   tab = open_season()
