@@ -263,7 +263,9 @@ html, body { background: var(--paper) }
 
 /* The harvest, and choosing next year's parents */
 
-@media (width >= 900px) {
+.farm.harvest { grid-template-columns: minmax(0, 44rem) }
+
+@media (width >= 1100px) {
   .farm.harvest {
     grid-template-columns: minmax(0, max(28rem, (100dvh - 19rem) * 1000 / 730)) 37rem;
   }
@@ -274,6 +276,8 @@ html, body { background: var(--paper) }
 .sheaves .earned { color: #d39a10 }
 .sheet table { --row-background: var(--sheet); font-variant-numeric: tabular-nums }
 .sheet :is(td, th) { height: auto; padding: 0.3rem 0.4rem; white-space: nowrap }
+.crops td:first-child { white-space: normal }
+.breeders th button { white-space: normal; text-align: end }
 .crops, .breeders { grid-template-columns: minmax(0, 1fr) }
 
 .breeders td { padding-block: 0 }
@@ -360,4 +364,6 @@ html, body { background: var(--paper) }
 
   /* A phone has room for what a duck passes on, but not for its record too. */
   .breeders :is(td, th):is(:nth-child(2), :nth-child(3)) { display: none }
+  .candidate { gap: 0.2rem; line-height: 1.1 }
+  .candidate small { display: block }
 }
