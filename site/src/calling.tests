@@ -151,3 +151,12 @@ test "each corner's button calls to that corner" {
     expect has_flag(tab, :red, Spot { column, row })
   }
 }
+
+test "the keys can tell what's in a plot, and call a brood to it" {
+  tab = open_season()
+  tab.click("Red brood")
+  for key in ["left", "up", "up", "up"] { tab.press_in(css("#hillside"), key) }
+  expect text_of(tab, ".caption") == "Not planted"
+  tab.press("enter")
+  expect saved_farm(tab).season?.call_of(:red) == Spot { column: 4, row: 5 }
+}
