@@ -1,9 +1,12 @@
 import test_tabs { BrowserTab, css, wait }
 import ./art/layout { place }
 import ./helpers {
-  click_at, color_at, on_canvas, open_season, point_at, saved_farm, skip_days, text_of,
+  click_at, color_at, farm_with, on_canvas, open_saved, open_season, point_at, saved_farm,
+  skip_days, text_of,
 }
+import ./rules/farm { Farm }
 import ./rules/hillside { Terrace }
+import ./rules/report { describe_spot }
 
 with test_tabs
 
@@ -159,4 +162,35 @@ test "the keys can tell what's in a plot, and call a brood to it" {
   expect text_of(tab, ".caption") == "Not planted"
   tab.press("enter")
   expect saved_farm(tab).season?.call_of(:red) == Spot { column: 4, row: 5 }
+}
+
+test "wherever a mouse can point, the keys can too, and they describe and call to the same spot" {
+  set_time_limit(120s)
+  season = Farm(7).glimpse(21)
+  tab = open_saved(farm_with(season))
+  tab.focus(css("#hillside"))
+
+  // These go past the edge, so that the tour starts from the yard's left end.
+  for _ in 0..10 {
+    for key in ["up", "left"] { tab.press(key) }
+  }
+
+  for row in 0..=9 {
+    is_rightward = row % 2 == 0
+    for step in 1..=10 {
+      spot = Spot { column: if is_rightward { step } else { 11 - step }, row }
+      expect text_of(tab, ".caption") == describe_spot(season.field, spot)
+      if spot.column == row + 1 {
+        tab.press("space")
+        expect saved_farm(tab).season?.calls == [spot; 3]
+      }
+
+      tab.press(if is_rightward { "right" } else { "left" })
+    }
+
+    tab.press("down")
+  }
+
+  tab.press("tab")
+  expect text_of(tab, ".caption").starts_with("Click the water")
 }
