@@ -68,6 +68,7 @@ html, body { background: var(--paper) }
 }
 
 .picture canvas.aiming { cursor: pointer }
+.picture canvas:focus-visible { outline: 3px solid #ffd23f; outline-offset: -3px }
 
 /* It shrinks with the picture, so that two lines fit in the sky above the evening's numbers. */
 .caption {
@@ -304,6 +305,7 @@ html, body { background: var(--paper) }
 .guide td:is(:nth-child(2), :nth-child(3)) { white-space: normal }
 .guide td { white-space: nowrap }
 .guide li + li { margin-top: 0.35rem }
+.guide dl.shortcuts + p { margin-top: 0.5rem }
 .guide dl.shortcuts { columns: 2 16rem; column-gap: 2.5rem; display: block }
 .specimens { display: flex; flex-wrap: wrap; justify-content: space-around; gap: 0.5rem }
 .specimens figure { margin: 0; text-align: center; font-size: 0.8rem }

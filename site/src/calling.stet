@@ -1,9 +1,9 @@
 // Calling the ducks: who's being called or watched, and what the pointer is doing on the picture.
-import ./art/layout { Point, spot_near }
+import ./art/layout { Point, place, spot_near }
 import ./art/marks { flag_handle }
 import ./game
 import ./rules/ducks { Bird, Brood }
-import ./rules/hillside { Spot }
+import ./rules/hillside { Spot, Terrace, columns, rows_per_terrace }
 import ./sounds
 
 const flag_grip = 20.0
@@ -43,6 +43,16 @@ pub fn call_to(spot: Spot) {
 
 pub fn move_to(point: Point) { @pointer = point }
 
+// The arrow keys move the pointer a plot at a time, starting from the flag of whoever is called.
+pub fn move_by(across: Int, down: Int) {
+  flag = @called.first().map(brood => game.season.call_of(brood))
+  from = @target else flag else Terrace.middle.center()
+  move_to(place(Spot {
+    column: (from.column + across).clamp(1, columns),
+    row: (from.row + down).clamp(0, 3 * rows_per_terrace),
+  }))
+}
+
 pub fn press_at(point: Point) {
   @pointer = point
   @press = if flag_at(point) is some(brood) { :on_flag(brood, point) } else { :on_ground }
@@ -56,7 +66,7 @@ pub fn release_at(point: Point) {
   call_to(spot_near(point) else return)
 }
 
-// The pointer has left, or the browser has taken it for scrolling.
+// The pointer or the focus has left, or the browser has taken a finger for scrolling.
 pub fn let_go() {
   @pointer = none
   @press = none

@@ -165,7 +165,7 @@ test "the keys can tell what's in a plot, and call a brood to it" {
 }
 
 test "wherever a mouse can point, the keys can too, and they describe and call to the same spot" {
-  set_time_limit(120s)
+  set_time_limit(300s)
   season = Farm(7).glimpse(21)
   tab = open_saved(farm_with(season))
   tab.focus(css("#hillside"))

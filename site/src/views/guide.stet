@@ -74,6 +74,9 @@ pub view Guide() {
     <Sizes/>
     <h3>"Keys during a season"</h3>
     <shortcuts.Sheet commands={commands}/>
+    <p>
+      "Tab to the picture to point at a plot with the arrow keys, and press Enter to call there."
+    </p>
     <footer>
       <button class="ghost danger" on.click={await start_over()}>"Start a new farm"</button>
       <button class="primary" on.click={game.show_guide(false)}>"Back to the farm"</button>

@@ -30,6 +30,20 @@ fn point_of(event: PointerEvent) -> Point {
   Point { x: event.x * scale, y: event.y * scale }
 }
 
+fn press_key(key: KeyEvent) {
+  if game.phase != :growing or key.alt or key.ctrl or key.meta { return }
+  match key.key {
+    "ArrowLeft" => calling.move_by(-1, 0)
+    "ArrowRight" => calling.move_by(1, 0)
+    "ArrowUp" => calling.move_by(0, -1)
+    "ArrowDown" => calling.move_by(0, 1)
+    "Enter" | " " => calling.call_to(calling.target else return)
+    else => return
+  }
+
+  key.prevent_default()
+}
+
 fn animate(canvas: HTMLCanvasElement) {
   pen = canvas.get_context("2d") else return
   var scene = Scene(game.season), last_frame = await Window.next_frame()
@@ -65,6 +79,7 @@ pub view Picture() {
       id="hillside"
       role="img"
       aria-label="Three rice terraces below a farmyard, on day {game.season.day}"
+      tabindex={if game.phase == :growing { 0 } else { none }}
       class.aiming={@aim?.target is not none}
       on.mount={await animate(element)}
       on.pointerdown={if event.button == 0 { calling.press_at(point_of(event)) }}
@@ -74,6 +89,8 @@ pub view Picture() {
       on.touchmove={if calling.is_holding_flag { event.prevent_default() }}
       on.pointercancel={calling.let_go()}
       on.pointerleave={calling.let_go()}
+      on.keydown={press_key(event)}
+      on.blur={calling.let_go()}
     ></canvas>
     if game.phase == :growing { <p class="caption">{@caption}</p> }
   </div>
