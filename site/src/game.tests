@@ -6,11 +6,12 @@ import ./helpers {
 
 with test_tabs
 
-test "a save that can't be read gives a new farm" {
+test "a save that can't be read gives a new farm, and the player is told" {
   tab = open_season()
   tab.store(:local, "ducklings-farm", `{"seed": 1, "season": {"day": 99}}`)
   tab.reload()
   expect tab.is_visible("Start the season")
+  expect tab.is_visible("Your saved farm couldn't be read, so this is a new one.")
 }
 
 test "a second tab takes over the game, and the first follows it" {
