@@ -14,6 +14,20 @@ test "a save that can't be read gives a new farm, and the player is told" {
   expect tab.is_visible("Your saved farm couldn't be read, so this is a new one.")
 }
 
+test "the player is warned of just those saves that can't be read, and none is thrown away" {
+  set_time_limit(120s)
+  good = json.encode(farm_with(none, harvests: [400]))
+  tab = open_farm()
+  expect tab.count(css(".toast")) == 0
+  for text in [good, good[..good.size / 2], "[]", good.replace(`"drake"`, `"hen"`)] {
+    tab.store(:local, "ducklings-farm", text)
+    tab.reload()
+    expect tab.count(css(".toast")) == if text == good { 0 } else { 1 }
+    tab.type("Low terrace planting day", "2")
+    if text != good { expect tab.stored(:local, "ducklings-farm.unread") == text }
+  }
+}
+
 test "a second tab takes over the game, and the first follows it" {
   first = open_season()
   first.click("Resume")
