@@ -120,6 +120,16 @@ fn follow_other_tab() {
   @is_paused = true
 }
 
+task warn_of_lost_farm {
+  if @saved.is_unreadable {
+    toasts.show(
+      "Your saved farm couldn't be read, so this is a new one.",
+      kind: :error,
+      duration: 0s,
+    )
+  }
+}
+
 task keep_time {
   run while @phase == :growing and not @is_paused and not @is_reading_guide
 

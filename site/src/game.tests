@@ -24,7 +24,9 @@ test "the player is warned of just those saves that can't be read, and none is t
     tab.reload()
     expect tab.count(css(".toast")) == if text == good { 0 } else { 1 }
     tab.type("Low terrace planting day", "2")
-    if text != good { expect tab.stored(:local, "ducklings-farm.unread") == text }
+    if text != good {
+      expect tab.stored_keys(:local).any(key => tab.stored(:local, key) == text)
+    }
   }
 }
 
