@@ -60,13 +60,19 @@ pub fn Farm.start_season(edit self) {
   claim identical(self, Farm { ..old self, season: @season })
   claim if old @season is not none { identical(self, old self) }
 
-  // A new season follows the plan, and its birds are the young of the ducks that were kept.
+  // A new season follows the plan and starts from nothing, and its birds are the young of the ducks
+  // that were kept.
   claim if old @season is none {
     @season is some(season)
       and season.day == 1
       and season.turn == 0
       and season.plan == @plan
-      and every duck in season.flock { @stock.could_pass_on(duck.genes) }
+      and season.field.plots.all(plot => plot.rice.damage() == 0 and plot.rice.promise == 0)
+      and every duck in season.flock {
+        @stock.could_pass_on(duck.genes)
+          and not duck.knows_grain
+          and duck.size() == if @plan.on(duck.brood.home).hatching == 1 { :hatchling } else { :egg }
+      }
   }
 
   if @season is none { @season = Season(@plan, @eggs(), @seed) }

@@ -2,7 +2,7 @@
 // can only set the water and call the ducks.
 import json { Json }
 import ./dice { Dice }
-import ./ducks { Brood, Duck, Flock, flock_size }
+import ./ducks { Brood, Duck, Flock, flock_size, hatching_grams }
 import ./field { Field }
 import ./foraging { has_foraged, take_turn }
 import ./head_count { HeadCount }
@@ -91,6 +91,18 @@ pub fn Season.new(plan: Plan, take eggs: Flock, seed: u32) -> Season {
   claim result.day == 1 and result.turn == 0 and result.plan == plan
   claim is_same_flock(eggs, result.flock)
 
+  // The only eggs to have hatched are those that were planned for the first day.
+  claim every bird in 0..flock_size {
+    spec egg = eggs[bird]
+    result.flock[bird].grams
+      == if egg.grams == 0 and plan.on(egg.brood.home).hatching == 1 {
+        hatching_grams
+      } else {
+        egg.grams
+      }
+  }
+
+  // Every plot starts clean.
   claim every plot in result.field.plots {
     plot.weed is none and not plot.has_hopper and not plot.has_snail
   }
@@ -194,7 +206,8 @@ pub fn Season.advance(edit self) {
   // From dusk on, nothing happens in the field until the day changes.
   claim if old @turn >= dusk and @day == old @day { identical(@field, old @field) }
 
-  // Plants age and birds grow only as the day changes, and an egg hatches on just its own day.
+  // Plants age and birds grow only as the day changes, and an egg becomes a hatchling on just its
+  // own day.
   claim every i in 0..plot_count {
     spec age = (old @field.plots)[i].rice.age
     @field.plots[i].rice.age == if @day == old @day { age } else { min(age + 1, 100) }
@@ -206,7 +219,8 @@ pub fn Season.advance(edit self) {
       @flock[bird].grams == was.grams
     } else {
       (@flock[bird].size() == :egg)
-        == (was.size() == :egg and @plan.on(was.brood.home).hatching != @day)
+          == (was.size() == :egg and @plan.on(was.brood.home).hatching != @day)
+        and (was.size() != :egg or @flock[bird].size() is :egg | :hatchling)
     }
   }
 
