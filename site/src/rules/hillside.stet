@@ -76,14 +76,6 @@ pub fn Spot.area(self) -> Area {
   :paddy(terrace_of(@plot() else return :footpath))
 }
 
-pub fn Area.label(self) -> Str {
-  match self {
-    :yard => "Yard"
-    :footpath => "Footpath"
-    :paddy(terrace) => terrace.label
-  }
-}
-
 // Distances are in steps, and a step may be diagonal.
 pub fn Spot.distance(self, other: Spot) -> Int {
   claim every steps: u8 {

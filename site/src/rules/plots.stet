@@ -12,10 +12,10 @@ const snail_grams = 14
 const cold_grams = 35
 const grams_per_wrong_centimeter = 6
 
-pub table Weed | label: Str    | grams_lost: Int {
-  sprout       | "weed sprout" | 4
-  leafy        | "leafy weed"  | 16
-  rank         | "rank weed"   | 32
+pub table Weed | grams_lost: Int {
+  sprout       | 4
+  leafy        | 16
+  rank         | 32
 }
 
 pub data Plot {

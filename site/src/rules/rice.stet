@@ -33,8 +33,6 @@ pub fn Stage.has_grain(self) -> Bool { self is :heading | :ripe }
 
 pub fn Stage.is_growing(self) -> Bool { self is not :unplanted | :ripe }
 
-pub fn Stage.likes_depth(self, depth: Int) -> Bool { @shallowest <= depth <= @deepest }
-
 // The smallest duck that can harm a plant at this stage, if any can.
 pub table smallest_danger(stage: Stage) -> DuckSize? {
   :seedling           => :duckling
