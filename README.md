@@ -9,19 +9,35 @@ It's written in Stet, whose pages are experimental. It has been tried only in Ch
     stet prove          # proves the claims
     stet test           # runs the tests, of which the page's need Chromium
 
+## Open questions
+
+The brief doesn't settle these. Each says what the game does today.
+
+- Should a click on a flag's cloth call the ducks to the plot behind it? The ring lights that plot, but
+  the click only chooses the flag's brood. A dragged flag also lands with its foot where the pointer
+  is, so one that's dragged level by its cloth moves up a row, and may change terraces.
+- Should a terrace warn of ducks that will outgrow its rice overnight? Its warnings go by today's
+  sizes, so "Skip to evening" can run through a first day of harm. Only the timeline looks ahead.
+- Should news keep clear of the yard? In a wide window it can cover the numbers there for five seconds.
+  A brood that hatches on day 1 isn't announced at all.
+- Should a save that was edited by hand be checked further? One can hold damage that no duck did, or a
+  weight so large that the harvest can't be shown.
+
 ## How to play
 
 1. **Plan.** Pick a planting day and a hatching day for each terrace. Its timeline marks in red the
    days when its ducks could harm its rice.
 2. **Tend.** A season is 30 days, or about five minutes, and can be paused, sped up or skipped
    through. Set each terrace's water, and call the ducks by clicking the picture, dragging a brood's
-   flag or pressing a corner's button. Move the large ducks away before they discover the grain.
+   flag or pressing a corner's button. With the focus on the picture, the arrow keys point and Enter
+   calls. Move the large ducks away before they discover the grain.
 3. **Harvest.** A fair harvest is 50 kg, a fine one 75 and a bumper one 95. Then keep two to four
    ducks, whose appetite, gentleness, growth and plumage pass to next year's eggs.
 
 "How to play" on the page has what each size of duck eats and harms, and the keys. The farm is saved
-in the browser after every change. A season comes back paused, and playing in a second tab pauses
-the first.
+in the browser after every change, along with the ducks that are ticked. A season comes back paused.
+Playing in a second tab pauses the first, and a tab that has fallen behind makes its next move on the
+newest save.
 
 ## The rules that it keeps
 
@@ -43,8 +59,10 @@ These are proved, for every state of the game.
   From dusk until morning there's a count, and it has every bird where it really is. The numbers that
   are laid out for the picture run from 1 to 12. (`head_count.stet`, `season.stet`, `art/scene.stet`)
 - **No bird is lost or replaced during a season.** Each keeps its name, brood, sex and genes, never
-  shrinks, and never forgets the grain. After the first morning, an egg hatches on just the day that
-  was planned. (`season.stet`)
+  shrinks, and never forgets the grain. An egg becomes a hatchling on just the day that was planned.
+  (`season.stet`)
+- **No weed or bug gets a start on the rice.** Every plot starts clean, and none turns up in one until
+  the night after it's planted. (`season.stet`, `plots.stet`)
 - **The controls go around none of that.** "Skip to evening" gives exactly the season that waiting
   would. A call changes only a brood's flag and sets its ducks off, and setting the water changes only
   that terrace's depth. The rules on damage and on keeping the birds are claims of the `Season` type,
@@ -52,24 +70,26 @@ These are proved, for every state of the game.
 - **Every gram that a plant or a terrace grew is accounted for** as reaped, flattened, eaten or unripe.
   The harvest is the sum of the terraces' reaped weights, each to the nearest 100 g. (`harvest.stet`)
 - **The ducks that are kept are the ones that were chosen.** The farm goes on to the next year just
-  when it's harvest time and it's given a hen and a drake, and no more than four in all. It then keeps
-  exactly those, and records the harvest. Each bird of the next season takes after one of those hens
-  and one of those drakes: it has the plumage of either, and each score is within one of either's.
-  (`farm.stet`, `breeding.stet`)
+  when it's harvest time and a hen and a drake of that season's flock are ticked, and no more than four
+  in all. It then keeps exactly those, and records the harvest. Each bird of the next season takes
+  after one of those hens and one of those drakes: it has the plumage of either, and each score is
+  within one of either's. No other method of a farm changes its breeding stock or its record, or takes
+  away a season's birds or rice. (`farm.stet`, `breeding.stet`)
 - **"Start a new farm" takes effect only after a yes.** (`app.stet`)
 
 This is where the proofs stop.
 
 - Apart from that last one, they're about the rules' functions and not the page. That the controls
-  and the clock call the right ones, that the ticked ducks are the ones passed on, and that the page
-  shows what the rules give, are only tested.
+  and the clock call the right ones, that `Farm.tend` passes each order on to the season, and that the
+  page shows what the rules give, are only tested. The page can't write a farm's fields, but it can
+  replace the whole farm, as it does with a new one or another tab's.
 - The claims take some definitions from the code: the weight at which each size begins, the age of
   each stage, each size's draft and reach, when a duck is hungry, what food is in a plot, and what the
   count calls each place. Those are only tested.
 - They're about calls that return, and don't rule out a panic. The claim about the page also rests on
   Stet's experimental model of one.
 - A save is checked as it's read, and refused if its head count, its plants or its parents break the
-  claims on their types. One that was edited by hand can still hold damage that no duck did.
+  claims on their types. Nothing is proved about how a saved farm came to be as it is.
 
 These are only tested.
 
@@ -79,11 +99,13 @@ These are only tested.
 - That no two birds share a name, and that a terrace's plants are at the stage that its dates give.
 - That the timeline never shows a brood smaller than it turns out to be.
 - That care pays. Whole seasons are played in several styles, and their harvests compared.
-- The page: its controls, its figures and lists, saving, two tabs, and fitting a phone. Of the picture,
-  tests read back the flags, the water, the ducks, a weed and the sheaves. They also find a number
-  over each bird at dusk, and all twelve in sight when the birds huddle, though they tell only whether
-  a number has one digit or two. The rest was checked by eye, and the sounds have not been checked at
-  all.
+- The page: its controls by mouse, finger and keyboard, its figures and lists, saving, two tabs, and
+  fitting a phone that's 360 pixels wide. Two tabs that save within a few milliseconds of each other
+  can still lose one move.
+- The picture. Tests read back the flags, the water, the ducks, a weed and the sheaves. They also find
+  a number over each bird at dusk, and all twelve clear of the caption and the watched duck's arrow
+  when the birds huddle, though they tell only whether a number has one digit or two. The rest was
+  checked by eye, and nobody has listened to the sounds.
 
 ## Where the brief was silent
 
@@ -91,7 +113,8 @@ These are only tested.
   duck does that, by treading on it or eating its grain.
 - Each terrace has its own brood of four, but any brood can be called anywhere.
 - No bird dies. Eggs are part of the head count, and the ducks that aren't kept go to the neighbors.
-- A save that can't be read gives a new farm.
+- A save that can't be read gives a new farm, and a notice that says so. Its text is set aside in the
+  browser's storage, though the page has no way to bring it back.
 
 ## The code
 
