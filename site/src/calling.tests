@@ -1,8 +1,8 @@
 import test_tabs { BrowserTab, css, wait }
 import ./art/layout { place }
 import ./helpers {
-  click_at, color_at, farm_with, on_canvas, open_saved, open_season, point_at, saved_farm,
-  skip_days, text_of,
+  click_at, color_at, color_now, farm_with, on_canvas, open_saved, open_season, point_at,
+  saved_farm, skip_days, text_of,
 }
 import ./rules/farm { Farm }
 import ./rules/hillside { Terrace }
@@ -135,6 +135,66 @@ test "a flag follows a finger in every direction, and the page stays still" {
     expect tab.bounding_box(css("#hillside")).y == top
     from = to
   }
+}
+
+const back_left = Spot { column: 2, row: 4 }
+const back_right = Spot { column: 9, row: 4 }
+
+// The evening of day 5, with the violet flag at the middle terrace's back left.
+fn open_with_flag_at_the_back() -> BrowserTab {
+  tab = open_season()
+  skip_days(tab, 5)
+  for button in ["Violet brood", "Call to the back left of the middle terrace", "Whole flock"] {
+    tab.click(button)
+  }
+
+  // The rings that spread from the call have to fade.
+  wait(1s)
+  tab
+}
+
+// The ring is white, though the dusk dims it. Nothing else at both ends of a plot is as blue.
+fn has_ring(tab: BrowserTab, spot: Spot) -> Bool {
+  wait(250ms)
+  radius = 36.0 * layout.scale_at(place(spot).y)
+  [-radius, radius].all(across => color_now(tab, place(spot).plus(across, 0.0)).2 > 215)
+}
+
+test "a flag that's dragged by its cloth along the back row lands on that row" {
+  tab = open_with_flag_at_the_back()
+  is_finger = each(false, true)
+  (start, end) = (
+    on_canvas(tab, flag_handle(:violet, back_left)),
+    on_canvas(tab, flag_handle(:violet, back_right)),
+  )
+  if is_finger {
+    tab.finger_down(css("#hillside"), start.x, start.y)
+    tab.finger_move(css("#hillside"), end.x, end.y)
+  } else {
+    tab.point_at(css("#hillside"), start.x, start.y)
+    tab.pointer_down()
+    tab.point_at(css("#hillside"), end.x, end.y)
+  }
+
+  expect [3, 4, 5].map(row => has_ring(tab, Spot { column: 9, row })) == [false, true, false]
+  if is_finger { tab.finger_up() } else { tab.pointer_up() }
+  expect saved_farm(tab).season?.calls == [Terrace.high.center(), back_right, Terrace.low.center()]
+}
+
+test "a mouse on a cloth points at no plot, and a click there only chooses the brood" {
+  tab = open_with_flag_at_the_back()
+  (before, behind) = (saved_farm(tab), Spot { column: 2, row: 3 })
+  point_at(tab, place(behind))
+  expect has_ring(tab, behind) and text_of(tab, ".caption") == "Not planted"
+
+  point_at(tab, flag_handle(:violet, back_left))
+  expect not has_ring(tab, behind) and not has_ring(tab, back_left)
+  expect text_of(tab, ".caption").starts_with("Click the water")
+
+  tab.pointer_down()
+  expect not has_ring(tab, behind)
+  tab.pointer_up()
+  expect tab.attribute("Violet brood", "aria-pressed") == "true" and saved_farm(tab) == before
 }
 
 test "a swipe that starts anywhere else scrolls the page, and calls nobody" {
