@@ -1,3 +1,4 @@
+import random
 import test_tabs { BrowserTab, css, wait }
 import ./art/layout { place }
 import ./helpers {
@@ -195,6 +196,74 @@ test "a mouse on a cloth points at no plot, and a click there only chooses the b
   expect not has_ring(tab, behind)
   tab.pointer_up()
   expect tab.attribute("Violet brood", "aria-pressed") == "true" and saved_farm(tab) == before
+}
+
+// Where a flag lands if its cloth is moved this far: on the spot nearest its foot, if any is near.
+fn landing(brood: Brood, from: Spot, across: F64, down: F64) -> Spot? {
+  foot = flag_handle(brood, from).plus(across - 10.0, down + 44.0)
+  var nearest: Spot? = none, gap = 55.0
+  for row in 0..=9 {
+    for column in 1..=10 {
+      spot = Spot { column, row }
+      if place(spot).distance(foot) < gap { (nearest, gap) = (spot, place(spot).distance(foot)) }
+    }
+  }
+
+  nearest
+}
+
+test "wherever a flag is held and dropped, it lands on the spot that was shown, nearest its foot" {
+  set_time_limit(120s)
+  (season, brood) = (Farm(7).glimpse(21), each(Brood.blue, :violet, :red))
+  tab = open_saved(farm_with(season))
+  var calls = copy season.calls, rng = random.new(u64(Int(brood))), landings = 0
+  for _ in 0..20 {
+    from = calls[Int(brood)]
+    grip = flag_handle(brood, from).plus(16.0 * rng.float() - 8.0, 16.0 * rng.float() - 8.0)
+    drop = Point { x: 50.0 + 900.0 * rng.float(), y: 80.0 + 600.0 * rng.float() }
+    expected = landing(brood, from, drop.x - grip.x, drop.y - grip.y)
+
+    point_at(tab, grip)
+    expect text_of(tab, ".caption").starts_with("Click the water")
+    tab.pointer_down()
+    point_at(tab, drop)
+    if expected is some(spot) {
+      expect text_of(tab, ".caption") == describe_spot(season.field, spot) and has_ring(tab, spot)
+      calls[Int(brood)] = spot
+      landings += 1
+    } else {
+      expect text_of(tab, ".caption").starts_with("Click the water")
+    }
+
+    tab.pointer_up()
+    expect saved_farm(tab).season?.calls == calls
+  }
+
+  expect 10 <= landings < 20
+}
+
+fn drag(tab: BrowserTab, from: Point, to: Point) {
+  point_at(tab, from)
+  tab.pointer_down()
+  point_at(tab, to)
+  tab.pointer_up()
+}
+
+// The terraces bow, so a level drag strays a little from its row.
+test "any flag that's dragged level along any row stays in that row" {
+  set_time_limit(120s)
+  brood = each(Brood.blue, :violet, :red)
+  tab = open_saved(farm_with(Farm(7).glimpse(1)))
+  var from = brood.home.center()
+  for row in 0..=9 {
+    for column in [1, 10, 3, 7] {
+      (to, grip) = (Spot { column, row }, flag_handle(brood, from))
+      drop = flag_handle(brood, to)
+      drag(tab, grip, if from.row == row { Point { x: drop.x, y: grip.y } } else { drop })
+      expect saved_farm(tab).season?.call_of(brood) == to
+      from = to
+    }
+  }
 }
 
 test "a swipe that starts anywhere else scrolls the page, and calls nobody" {
