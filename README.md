@@ -9,13 +9,18 @@ It's written in Stet, whose pages are experimental. It has been tried only in Ch
     stet prove          # proves the claims
     stet test           # runs the tests, of which the page's need Chromium
 
+## Flags, warnings, news and saves
+
+- **A dragged flag moves as far as the pointer does,** and lands on the spot nearest its foot, which
+  the ring shows meanwhile. So one that's dragged along its row stays on its terrace. If its foot is
+  dropped far from every spot, it stays where it was. A click on its cloth only chooses its brood, and
+  a mouse that rests there rings and describes no plot. A press counts as a click until it has moved
+  a fiftieth of the picture's width. The arrow keys still reach a plot that's behind a cloth.
+
 ## Open questions
 
 The brief doesn't settle these. Each says what the game does today.
 
-- Should a click on a flag's cloth call the ducks to the plot behind it? The ring lights that plot, but
-  the click only chooses the flag's brood. A dragged flag also lands with its foot where the pointer
-  is, so one that's dragged level by its cloth moves up a row, and may change terraces.
 - Should a terrace warn of ducks that will outgrow its rice overnight? Its warnings go by today's
   sizes, so "Skip to evening" can run through a first day of harm. Only the timeline looks ahead.
 - Should news keep clear of the yard? In a wide window it can cover the numbers there for five seconds.

@@ -68,6 +68,7 @@ html, body { background: var(--paper) }
 }
 
 .picture canvas.aiming { cursor: pointer }
+.picture canvas.gripping { cursor: grab }
 .picture canvas:focus-visible { outline: 3px solid #ffd23f; outline-offset: -3px }
 
 /* It shrinks with the picture, so that two lines fit in the sky above the evening's numbers. */

@@ -1,6 +1,6 @@
 // Calling the ducks: who's being called or watched, and what the pointer is doing on the picture.
-import ./art/layout { Point, place, spot_near }
-import ./art/marks { flag_handle }
+import ./art/layout { Point, spot_near }
+import ./art/marks { Flag, flag_foot, flag_handle }
 import ./game
 import ./rules/ducks { Bird, Brood }
 import ./rules/hillside { Spot, Terrace, columns, rows_per_terrace }
@@ -8,19 +8,38 @@ import ./sounds
 
 const flag_grip = 20.0
 
-// A press on the picture that hasn't been let go yet.
-type Press = on_ground | on_flag(Brood, from: Point)
+// The keys point straight at a spot, so they reach one that's behind a flag's cloth.
+type Pointer = at(Point) | keyed(Spot)
+
+// A press on the picture that hasn't been let go yet. One on a cloth is a click until it has moved
+// farther than a finger slips. `to_foot` is the way from the pointer to the flag's foot.
+type Press = on_ground | on_cloth(Brood, from: Point) | dragging(Brood, to_foot: Point)
 
 // The brood that a call is for, or none for the whole flock.
 pub var chosen: Brood? = none
 pub var watched: Bird? = none
-pub var pointer: Point? = none
+var pointer: Pointer? = none
 var press: Press? = none
 
-pub live is_holding_flag = @press is some(:on_flag(_, _))
+pub live is_holding_flag = @press is some(:on_cloth(_, _) | :dragging(_, _))
 
-// Where a click would call the ducks to.
-pub live target: Spot? = if @pointer is some(point) { spot_near(point) } else { none }
+pub live is_on_flag = @is_holding_flag
+  or (@press is none and @pointer is some(:at(point)) and flag_at(point) is not none)
+
+pub live dragged: Flag? = match (@press, @pointer) {
+  (some(:dragging(brood, to_foot)), some(:at(point))) => Flag {
+    brood,
+    foot: point.plus(to_foot.x, to_foot.y),
+  }
+  else => none
+}
+
+// Where a click, Enter or letting go of a flag would call the ducks to.
+pub live target: Spot? = match @pointer {
+  some(:at(point)) => if @is_on_flag { spot_near(try @dragged?.foot) } else { spot_near(point) }
+  some(:keyed(spot)) => spot
+  none => none
+}
 
 // The whole flock leaves out the eggs, which would otherwise never get to their own terrace.
 pub live called: List<Brood> = if @chosen is some(brood) {
@@ -35,35 +54,46 @@ pub fn toggle_watching(bird: Bird) {
   @watched = if @watched == bird { none } else { bird }
 }
 
-pub fn call_to(spot: Spot) {
-  if game.phase != :growing or @called.is_empty() { return }
-  game.call(@called, spot)
+pub fn call_to(spot: Spot) { call(@called, spot) }
+
+fn call(broods: [Brood], spot: Spot) {
+  if game.phase != :growing or broods.is_empty() { return }
+  game.call(broods, spot)
   sounds.call()
 }
 
-pub fn move_to(point: Point) { @pointer = point }
+pub fn move_to(point: Point) {
+  @pointer = :at(point)
+  if @press is some(:on_cloth(brood, from)) and from.distance(point) >= flag_grip {
+    foot = flag_foot(brood, game.season.call_of(brood))
+    @press = :dragging(brood, foot.plus(-from.x, -from.y))
+  }
+}
 
 // The arrow keys move the pointer a plot at a time, starting from the flag of whoever is called.
 pub fn move_by(across: Int, down: Int) {
   flag = @called.first().map(brood => game.season.call_of(brood))
   from = @target else flag else Terrace.middle.center()
-  move_to(place(Spot {
+  @pointer = :keyed(Spot {
     column: (from.column + across).clamp(1, columns),
     row: (from.row + down).clamp(0, 3 * rows_per_terrace),
-  }))
+  })
 }
 
 pub fn press_at(point: Point) {
-  @pointer = point
-  @press = if flag_at(point) is some(brood) { :on_flag(brood, point) } else { :on_ground }
-  if @press is some(:on_flag(brood, _)) { @chosen = brood }
+  @pointer = :at(point)
+  @press = if flag_at(point) is some(brood) { :on_cloth(brood, point) } else { :on_ground }
+  if @press is some(:on_cloth(brood, _)) { @chosen = brood }
 }
 
 // A press on a flag only chooses its brood, unless the flag is dragged somewhere.
 pub fn release_at(point: Point) {
-  ended = @press.take() else return
-  if ended is :on_flag(_, from) and from.distance(point) < flag_grip { return }
-  call_to(spot_near(point) else return)
+  move_to(point)
+  if @press is not none and @target is some(spot) {
+    if @dragged is some(flag) { call([flag.brood], spot) } else { call_to(spot) }
+  }
+
+  @press = none
 }
 
 // The pointer or the focus has left, or the browser has taken a finger for scrolling.

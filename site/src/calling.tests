@@ -50,7 +50,7 @@ test "a flag can be dragged, and one that's dropped in the sky stays where it wa
 
   for (drop, expected) in [
     (Point { x: 500.0, y: 60.0 }, Terrace.middle.center()),
-    (place(far_corner), far_corner),
+    (flag_handle(:violet, far_corner), far_corner),
   ] {
     point_at(tab, handle)
     tab.pointer_down()
@@ -120,7 +120,7 @@ fn swipe(tab: BrowserTab, from: Point, to: Point) {
 
 test "a finger can drag a flag up the hill" {
   tab = open_on_phone()
-  swipe(tab, flag_handle(:red, Terrace.low.center()), place(Spot { column: 5, row: 3 }))
+  swipe(tab, flag_handle(:red, Terrace.low.center()), flag_handle(:red, Spot { column: 5, row: 3 }))
   expect has_flag(tab, :red, Spot { column: 5, row: 3 })
 }
 
@@ -131,7 +131,7 @@ test "a flag follows a finger in every direction, and the page stays still" {
   var from = Terrace.low.center()
   for (column, row) in [(9, 8), (2, 8), (2, 2), (2, 9), (7, 0), (4, 9), (1, 1), (8, 7)] {
     to = Spot { column, row }
-    swipe(tab, flag_handle(:red, from), place(to))
+    swipe(tab, flag_handle(:red, from), flag_handle(:red, to))
     expect saved_farm(tab).season?.call_of(:red) == to
     expect tab.bounding_box(css("#hillside")).y == top
     from = to
@@ -240,6 +240,21 @@ test "wherever a flag is held and dropped, it lands on the spot that was shown, 
   }
 
   expect 10 <= landings < 20
+}
+
+test "a flag is painted in the hand that drags it, and no other brood goes with it" {
+  tab = open_with_flag_at_the_back()
+  grip = flag_handle(:violet, back_left)
+  point_at(tab, grip)
+  tab.pointer_down()
+  point_at(tab, grip.plus(300.0, -200.0))
+  expect color_at(tab, grip.plus(300.0, -200.0)) == violet and not has_flag(tab, :violet, back_left)
+
+  tab.press("a")
+  expect tab.attribute("Whole flock", "aria-pressed") == "true"
+  point_at(tab, flag_handle(:violet, back_right))
+  tab.pointer_up()
+  expect saved_farm(tab).season?.calls == [Terrace.high.center(), back_right, Terrace.low.center()]
 }
 
 fn drag(tab: BrowserTab, from: Point, to: Point) {

@@ -8,8 +8,10 @@ import ./shapes { Pen, at, line, oval, placed, polygon, ring }
 
 const pole_height = 54.0
 
+pub data Flag { brood: Brood, foot: Point }
+
 // The broods' flags stand a little apart, so that they can all be seen at the same spot.
-fn flag_foot(brood: Brood, call: Spot) -> Point {
+pub fn flag_foot(brood: Brood, call: Spot) -> Point {
   place(call).plus(22.0 * F64(Int(brood)) - 26.0, -2.0)
 }
 
@@ -18,16 +20,16 @@ pub fn flag_handle(brood: Brood, call: Spot) -> Point {
   flag_foot(brood, call).plus(10.0, 10.0 - pole_height)
 }
 
-pub fn draw_flag(pen: Pen, brood: Brood, call: Spot, is_chosen: Bool, seconds: F64) {
-  flutter = 2.0 * (5.0 * seconds + F64(Int(brood))).sin()
+pub fn draw_flag(pen: Pen, flag: Flag, is_chosen: Bool, seconds: F64) {
+  flutter = 2.0 * (5.0 * seconds + F64(Int(flag.brood))).sin()
   cloth = [
     at(0.0, -pole_height),
     at(27.0, 10.0 - pole_height + flutter),
     at(0.0, 21.0 - pole_height),
   ]
-  placed(pen, flag_foot(brood, call), 1.0, () => {
+  placed(pen, flag.foot, 1.0, () => {
     line(pen, "#5e4630", at(0.0, 0.0), at(0.0, -pole_height - 2.0), 2.6)
-    polygon(pen, ribbon_color(brood), cloth)
+    polygon(pen, ribbon_color(flag.brood), cloth)
     if not is_chosen { return }
     pen.close_path()
     pen.stroke_style = "#ffffff"
@@ -77,4 +79,14 @@ pub fn draw_badge(pen: Pen, text: Str, point: Point, paper: Str, ink: Str) {
   pen.text_baseline = :middle
   pen.fill_style = ink
   pen.fill_text(text, point.x, point.y + 1.0)
+}
+
+test "a flag that's dragged level lands in its own row or nowhere, however far it goes" {
+  (brood, row) = (each(Brood.blue, :violet, :red), each(0..=9))
+  for column in 1..=10 {
+    foot = flag_foot(brood, Spot { column, row })
+    for x in -50..=1050 by 10 {
+      if layout.spot_near(Point { x: F64(x), y: foot.y }) is some(spot) { expect spot.row == row }
+    }
+  }
 }

@@ -11,7 +11,7 @@ import ./birds { Pose }
 import ./crops
 import ./land
 import ./layout { Point, place, scale_at, stack_apart }
-import ./marks
+import ./marks { Flag }
 import ./puppets { Puppet, easing }
 import ./shapes { Pen, placed }
 import ./sheaves
@@ -35,7 +35,7 @@ pub type Scene {
 data Echo { call: Spot, age: F64 = 1.0 }
 
 // What the player is doing, for the picture to show while a season is being played.
-pub data Aim { called: List<Brood>, target: Spot?, watched: Bird? }
+pub data Aim { called: List<Brood>, target: Spot?, dragged: Flag?, watched: Bird? }
 
 pub fn Scene.new(season: Season) -> Scene {
   Scene {
@@ -116,8 +116,13 @@ fn Scene.mark_water(self, pen: Pen, season: Season, aim: Aim) {
 
 fn Scene.draw_signs(self, pen: Pen, season: Season, aim: Aim) {
   for brood in Brood.all {
-    marks.draw_flag(pen, brood, season.call_of(brood), aim.called.has(brood), @seconds)
+    standing = Flag { brood, foot: marks.flag_foot(brood, season.call_of(brood)) }
+    flag = if aim.dragged is some(held) and held.brood == brood { held } else { standing }
+    marks.draw_flag(pen, flag, aim.called.has(brood), @seconds)
   }
+
+  // A dragged flag is aimed by the ring, so no tall rice or pole may hide that.
+  if aim.dragged is not none and aim.target is some(spot) { marks.draw_target(pen, place(spot)) }
 
   for bird, puppet in @puppets {
     if puppet.alarm > 0.0 {

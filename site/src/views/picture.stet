@@ -10,7 +10,12 @@ import ../rules/report
 const most_pixels = 2000.0
 
 live aim: Aim? = if game.phase == :growing {
-  Aim { called: calling.called, target: calling.target, watched: calling.watched }
+  Aim {
+    called: calling.called,
+    target: calling.target,
+    dragged: calling.dragged,
+    watched: calling.watched,
+  }
 } else {
   none
 }
@@ -81,6 +86,7 @@ pub view Picture() {
       aria-label="Three rice terraces below a farmyard, on day {game.season.day}"
       tabindex={if game.phase == :growing { 0 } else { none }}
       class.aiming={@aim?.target is not none}
+      class.gripping={@aim is not none and calling.is_on_flag}
       on.mount={await animate(element)}
       on.pointerdown={if event.button == 0 { calling.press_at(point_of(event)) }}
       on.pointermove={calling.move_to(point_of(event))}
