@@ -1,6 +1,6 @@
-import test_tabs { wait }
+import test_tabs { css, wait }
 import ../art/layout
-import ../helpers { color_at, farm_with, open_saved, open_season, skip_days, text_of }
+import ../helpers { color_at, farm_with, open_farm, open_saved, open_season, skip_days, text_of }
 import ../rules/farm { Farm }
 
 with test_tabs
@@ -48,4 +48,35 @@ test "a card's figures are its own terrace's" {
   }
 
   expect text_of(tab, "#terrace-low .note") == "Ducks here are large enough to eat the grain."
+}
+
+const caution = "Tomorrow the ducks may harm this rice."
+
+test "a terrace warns of hatchlings that will outgrow its seedlings overnight" {
+  tab = open_farm()
+  tab.type("Low terrace planting day", "3")
+  tab.click("Start the season")
+  tab.click("Pause")
+  skip_days(tab, 6)
+  expect text_of(tab, "#terrace-low .note.caution") == caution
+
+  skip_days(tab, 1)
+  expect not tab.has_text(css("#terrace-low .figures"), "100% unharmed")
+}
+
+test "a terrace warns of large ducks as soon as they're called there, until they're called away" {
+  tab = open_season()
+  skip_days(tab, 8)
+  expect text_of(tab, "#terrace-high .note") != caution
+  tab.click("Whole flock")
+  tab.click("Call to the back left of the high terrace")
+  expect text_of(tab, ".roll-call dt") == "High terrace 4 | Middle terrace 4 | Low terrace 4"
+
+  for brood in ["Red brood", "Violet brood"] {
+    expect text_of(tab, "#terrace-high .note") == caution
+    tab.click(brood)
+    tab.click("Call to the yard")
+  }
+
+  expect text_of(tab, "#terrace-high .note") != caution
 }
