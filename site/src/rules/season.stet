@@ -203,6 +203,11 @@ pub fn Season.advance(edit self) {
     }
   }
 
+  // From dusk on, every bird stays where it is.
+  claim if old @turn >= dusk {
+    every bird in 0..flock_size { @flock[bird].spot == (old @flock)[bird].spot }
+  }
+
   // From dusk on, nothing happens in the field until the day changes.
   claim if old @turn >= dusk and @day == old @day { identical(@field, old @field) }
 
@@ -235,7 +240,7 @@ pub fn Season.advance(edit self) {
 }
 
 // The season a turn later. To a proof, it's none if that turn would panic.
-fn Season.next(self) -> Season? {
+pub fn Season.next(self) -> Season? {
   var later = copy self
   later.advance()
   later

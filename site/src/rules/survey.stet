@@ -1,9 +1,10 @@
 // How things stand on a terrace, and what most needs the player's attention there.
-import ./ducks { Duck }
+import ./ducks { Duck, flock_size }
 import ./field { Field }
 import ./hillside { Terrace, plots_per_terrace }
 import ./menu { Food }
 import ./rice { Stage, can_damage, stage_at }
+import ./season { Season }
 
 // A few weeds that are too large for the ducks aren't worth a warning.
 const weeds_worth_a_warning = 6
@@ -16,6 +17,8 @@ pub table Alert | is_urgent: Bool | text: Str {
   too_shallow   | false           | "The water is too shallow for this rice."
   outgrown      | false           | "Many weeds are too large for the ducks here."
 }
+
+spec fn Alert.is_about_ducks(self) -> Bool { self is :trampling | :raiding | :grain_coming }
 
 pub data Survey {
   stage: Stage,
@@ -44,6 +47,19 @@ pub fn survey(field: Field, flock: [Duck], terrace: Terrace) -> Survey {
     swimming,
     wading: present.size - swimming,
     alert: alert_for(field, present, terrace),
+  }
+}
+
+// No harm comes unannounced. If a duck that spent the night on a terrace wakes large enough for its
+// rice, the terrace was warning of the ducks until that morning.
+pub proof fn warns_before_harm(night: Season, terrace: Terrace) {
+  claim if night.next() is some(morning) and morning.day > night.day {
+    every bird in 0..flock_size {
+      if night.flock[bird].spot.area() == :paddy(terrace)
+          and can_damage(morning.flock[bird].size(), morning.field.stage(terrace)) {
+        survey(night.field, night.flock, terrace).alert is some(alert) and alert.is_about_ducks()
+      }
+    }
   }
 }
 
