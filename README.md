@@ -16,13 +16,16 @@ It's written in Stet, whose pages are experimental. It has been tried only in Ch
   dropped far from every spot, it stays where it was. A click on its cloth only chooses its brood, and
   a mouse that rests there rings and describes no plot. A press counts as a click until it has moved
   a fiftieth of the picture's width. The arrow keys still reach a plot that's behind a cloth.
+- **A terrace says "Tomorrow the ducks may harm this rice."** just when some duck that's on it, or
+  whose flag is on it, would be large enough tomorrow for tomorrow's stage if it ate its fill today.
+  The urgent warnings and "The grain comes tomorrow" come first, and the cautions about water and
+  weeds come after. Day 30 has no tomorrow. So if a duck that's on a terrace at dusk harms its rice
+  the next day, that terrace was warning of the ducks that evening.
 
 ## Open questions
 
 The brief doesn't settle these. Each says what the game does today.
 
-- Should a terrace warn of ducks that will outgrow its rice overnight? Its warnings go by today's
-  sizes, so "Skip to evening" can run through a first day of harm. Only the timeline looks ahead.
 - Should news keep clear of the yard? In a wide window it can cover the numbers there for five seconds.
   A brood that hatches on day 1 isn't announced at all.
 - Should a save that was edited by hand be checked further? One can hold damage that no duck did, or a

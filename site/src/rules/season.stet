@@ -229,6 +229,12 @@ pub fn Season.advance(edit self) {
     }
   }
 
+  // No night makes a duck heavier than a full day's meals would.
+  claim every bird in 0..flock_size {
+    spec was = (old @flock)[bird]
+    was.size() == :egg or @flock[bird].grams <= was.grams_after_night(100)
+  }
+
   // The count stands until the next dusk.
   claim @turn == dusk or identical(@head_count, old @head_count)
 

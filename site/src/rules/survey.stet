@@ -1,8 +1,9 @@
 // How things stand on a terrace, and what most needs the player's attention there.
-import ./ducks { Duck, flock_size }
+import ./ducks { Duck, flock_size, size_at }
 import ./field { Field }
 import ./hillside { Terrace, plots_per_terrace }
 import ./menu { Food }
+import ./plan { season_days }
 import ./rice { Stage, can_damage, stage_at }
 import ./season { Season }
 
@@ -13,12 +14,15 @@ pub table Alert | is_urgent: Bool | text: Str {
   trampling     | true            | "Ducks here are large enough to flatten this rice."
   raiding       | true            | "Ducks here are large enough to eat the grain."
   grain_coming  | false           | "The grain comes tomorrow. Move the large ducks."
+  harm_coming   | false           | "Tomorrow the ducks may harm this rice."
   too_deep      | false           | "The water is too deep for this rice."
   too_shallow   | false           | "The water is too shallow for this rice."
   outgrown      | false           | "Many weeds are too large for the ducks here."
 }
 
-spec fn Alert.is_about_ducks(self) -> Bool { self is :trampling | :raiding | :grain_coming }
+spec fn Alert.is_about_ducks(self) -> Bool {
+  self is :trampling | :raiding | :grain_coming | :harm_coming
+}
 
 pub data Survey {
   stage: Stage,
@@ -30,14 +34,32 @@ pub data Survey {
   alert: Alert?,
 }
 
-pub fn survey(field: Field, flock: [Duck], terrace: Terrace) -> Survey {
-  // The player is warned just when a duck on this terrace could harm its rice.
-  claim (result.alert?.is_urgent else false) == any duck in flock {
-    duck.spot.area() == :paddy(terrace) and can_damage(duck.size(), field.stage(terrace))
+pub fn survey(season: Season, terrace: Terrace) -> Survey {
+  // The warning is urgent just when a duck on this terrace could harm its rice.
+  spec is_urgent = any duck in season.flock {
+    duck.spot.area() == :paddy(terrace) and can_damage(duck.size(), season.field.stage(terrace))
   }
 
+  claim (result.alert?.is_urgent else false) == is_urgent
+
+  // Next comes tomorrow's grain, for the ducks there that are large enough already.
+  spec tomorrow = stage_at(season.field.plots[terrace.first_plot()].rice.age + 1)
+  spec is_grain_coming = tomorrow.has_grain() and any duck in season.flock {
+    duck.spot.area() == :paddy(terrace) and can_damage(duck.size(), tomorrow)
+  }
+
+  claim (result.alert == :grain_coming) == (not is_urgent and is_grain_coming)
+
+  // Then comes any duck there, or called there, that a full day's meals would make large enough.
+  claim (result.alert == :harm_coming)
+    == (not is_urgent and not is_grain_coming and season.day < 30 and any duck in season.flock {
+      (duck.spot.area() == :paddy(terrace) or season.call_of(duck.brood).area() == :paddy(terrace))
+        and can_damage(size_at(duck.grams_after_night(100)), tomorrow)
+    })
+
+  field = season.field
   plots = field.plots_of(terrace)
-  present = flock.filter(duck => duck.spot.area() == :paddy(terrace))
+  present = season.flock.filter(duck => duck.spot.area() == :paddy(terrace))
   swimming = present.count(duck => duck.floats_in(field.depth(terrace)))
   Survey {
     stage: field.stage(terrace),
@@ -46,7 +68,7 @@ pub fn survey(field: Field, flock: [Duck], terrace: Terrace) -> Survey {
     percent_unharmed: plots.sum(plot => Int(plot.rice.intact())) / plots_per_terrace,
     swimming,
     wading: present.size - swimming,
-    alert: alert_for(field, present, terrace),
+    alert: alert_for(season, present, terrace),
   }
 }
 
@@ -57,18 +79,19 @@ pub proof fn warns_before_harm(night: Season, terrace: Terrace) {
     every bird in 0..flock_size {
       if night.flock[bird].spot.area() == :paddy(terrace)
           and can_damage(morning.flock[bird].size(), morning.field.stage(terrace)) {
-        survey(night.field, night.flock, terrace).alert is some(alert) and alert.is_about_ducks()
+        survey(night, terrace).alert is some(alert) and alert.is_about_ducks()
       }
     }
   }
 }
 
 // `present` is the ducks that are on the terrace.
-fn alert_for(field: Field, present: [Duck], terrace: Terrace) -> Alert? {
+fn alert_for(season: Season, present: [Duck], terrace: Terrace) -> Alert? {
   // There's an urgent alert just when a duck there could harm the rice.
   claim (result?.is_urgent else false)
-    == present.any(duck => can_damage(duck.size(), field.stage(terrace)))
+    == present.any(duck => can_damage(duck.size(), season.field.stage(terrace)))
 
+  field = season.field
   (stage, depth) = (field.stage(terrace), field.depth(terrace))
   if present.any(duck => can_damage(duck.size(), stage)) {
     return if stage.has_grain() { :raiding } else { :trampling }
@@ -79,6 +102,7 @@ fn alert_for(field: Field, present: [Duck], terrace: Terrace) -> Alert? {
     return :grain_coming
   }
 
+  if season.day < season_days and may_be_harmed(season, terrace, tomorrow) { return :harm_coming }
   if depth > stage.deepest { return :too_deep }
   if depth < stage.shallowest { return :too_shallow }
   if stage.is_growing() and weeds_too_large(field, present, terrace) >= weeds_worth_a_warning {
@@ -86,6 +110,15 @@ fn alert_for(field: Field, present: [Duck], terrace: Terrace) -> Alert? {
   }
 
   none
+}
+
+// Whether a duck that's on the terrace, or is called there, could wake large enough for this stage.
+fn may_be_harmed(season: Season, terrace: Terrace, tomorrow: Stage) -> Bool {
+  season.flock.any(duck => {
+    is_expected =
+      duck.spot.area() == :paddy(terrace) or season.call_of(duck.brood).area() == :paddy(terrace)
+    is_expected and can_damage(size_at(duck.grams_after_night(100)), tomorrow)
+  })
 }
 
 fn weeds_too_large(field: Field, present: [Duck], terrace: Terrace) -> Int {

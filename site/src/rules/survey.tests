@@ -1,11 +1,20 @@
-import ./ducks { Brood, DuckSize }
+import json
+import ../helpers as saves { with_field }
+import ./ducks { Brood, DuckSize, Grams }
 import ./breeding { founders }
 import ./helpers { at, duck_of, field_of, plot_at }
 import ./hillside { Spot }
-import ./plan { Plan }
+import ./plan { Day, Plan, first_plan }
+
+// These ducks are red, so their flag is on the low terrace. The rest of the flock are eggs.
+fn season_with(field: Field, ducks: [Duck], day: Day = 1) -> Season {
+  flock = List.filled_by(flock_size, bird => ducks.get(bird) else duck_of(:egg))
+  saved = json.encode(with_field(Season(first_plan, flock, 1), json.encode(field)))
+  json.decode<Season>(saved.replace(`"day":1,`, "\"day\":{day},"))
+}
 
 fn alert_with(size: DuckSize, field: Field) -> Alert? {
-  survey(field, [duck_of(size, at(5, 5))], :middle).alert
+  survey(season_with(field, [duck_of(size, at(5, 5))]), :middle).alert
 }
 
 test "a survey counts just its own terrace" {
@@ -21,7 +30,7 @@ test "a survey counts just its own terrace" {
     duck_of(:hatchling, at(1, 4)), duck_of(:duckling, at(2, 4)), duck_of(:grown, at(1, 6)),
     duck_of(:grown, at(0, 5)),
   ]
-  expect survey(field, flock, :middle) == Survey {
+  expect survey(season_with(field, flock), :middle) == Survey {
     stage: :seedling,
     weeds: 2,
     bugs: 3,
@@ -43,6 +52,30 @@ test "each trouble has its alert" {
   var weedy = field_of(7, 5)
   for column in 1..=6 { weedy.plots[plot_at(column, 5)].weed = :leafy }
   expect alert_with(:hatchling, weedy) == :outgrown and alert_with(:duckling, weedy) is none
+}
+
+fn alert_at(grams: Grams, field: Field) -> Alert? {
+  survey(season_with(field, [Duck { ..duck_of(:egg, at(5, 5)), grams }]), :middle).alert
+}
+
+test "tomorrow's caution goes by a full night's growth, and by tomorrow's stage" {
+  expect alert_at(198, field_of(2, 4)) == :harm_coming
+  expect alert_at(198, field_of(2, 9)) == :harm_coming
+  expect alert_at(197, field_of(2, 4)) is none and alert_at(197, field_of(2, 9)) == :too_deep
+  expect alert_at(198, field_of(4, 4)) is none
+
+  // These are the eves of planting and of the grain.
+  expect alert_at(400, field_of(-1, 4)) == :harm_coming and alert_at(400, field_of(-2, 4)) is none
+  expect [665, 666, 750].map(grams => alert_at(grams, field_of(16, 6)))
+    == [none, :harm_coming, :grain_coming]
+}
+
+test "a duck counts where it is and where its flag is, except on the last day" {
+  (field, duck) = (field_of(18, 4), Duck { ..duck_of(:egg, at(5, 5)), grams: 749 })
+  alerts = [29, 30].map(
+    day => Terrace.all.map(terrace => survey(season_with(field, [duck], day: day), terrace).alert)
+  )
+  expect alerts == [[none, :harm_coming, :harm_coming], [none, none, none]]
 }
 
 fn damage_on(season: Season, terrace: Terrace) -> Int {
@@ -67,8 +100,8 @@ test "whatever the plan and the calls, a terrace warns on the evening before its
     for terrace in Terrace.all {
       // A duck that's called past a terrace keeps to the footpath, so it can harm no other.
       if damage_on(season, terrace) > damage_on(evening, terrace) {
-        alert = survey(evening.field, evening.flock, terrace).alert
-        expect alert is some(:trampling | :raiding | :grain_coming)
+        alert = survey(evening, terrace).alert
+        expect alert is some(:trampling | :raiding | :grain_coming | :harm_coming)
       }
     }
   }

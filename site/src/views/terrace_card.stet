@@ -8,7 +8,7 @@ import ../rules/survey { Survey, survey }
 import ../rules/weather { deepest_water }
 
 pub view TerraceCard(terrace: Terrace) {
-  live state = survey(game.season.field, game.season.flock, terrace)
+  live state = survey(game.season, terrace)
 
   <section class="sheet terrace" id="terrace-{terrace.name}" aria-label={terrace.label}>
     <header>

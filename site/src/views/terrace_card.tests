@@ -71,9 +71,9 @@ test "a terrace warns of large ducks as soon as they're called there, until they
   tab.click("Whole flock")
   tab.click("Call to the back left of the high terrace")
   expect text_of(tab, ".roll-call dt") == "High terrace 4 | Middle terrace 4 | Low terrace 4"
+  expect text_of(tab, "#terrace-high .note") == caution
 
   for brood in ["Red brood", "Violet brood"] {
-    expect text_of(tab, "#terrace-high .note") == caution
     tab.click(brood)
     tab.click("Call to the yard")
   }
