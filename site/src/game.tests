@@ -1,5 +1,5 @@
 import json
-import test_tabs { BrowserTab, css, wait }
+import test_tabs { BoundingBox, BrowserTab, css, wait }
 import ./helpers {
   farm_with, harvested_farm, open_farm, open_saved, open_season, saved_farm, skip_days, text_of,
 }
@@ -47,6 +47,59 @@ test "a hatching is announced once, and not again after a reload" {
   tab.reload()
   skip_days(tab, 1)
   expect tab.count(css(".toast")) == 0
+}
+
+// The picture, which has all the birds, numbers and flags, and every control.
+fn game_boxes(tab: BrowserTab) -> List<BoundingBox> {
+  tab.bounding_boxes(css("canvas, :is(.top-bar, .outdoors, .panel) :is(button, input)"))
+}
+
+fn is_clear_of_the_game(tab: BrowserTab, news: Str) -> Bool {
+  boxes = game_boxes(tab)
+  tab.bounding_boxes(css("main *", text: news)).all(it => not boxes.any(box => box.overlaps(it)))
+}
+
+fn news_shown(tab: BrowserTab) -> List<Text> {
+  lines = tab.screen().lines()
+  lines
+    .filter(line => line.contains("brood has") or line.contains("brood, has"))
+    .map(line => "{line}")
+}
+
+test "after quick skips the news can be read, and covers nothing" {
+  tab = open_season()
+  tab.resize(each(1280, 390), 800)
+  skip_days(tab, 5)
+  wait(2s)
+  news = "The violet brood has hatched!"
+  expect tab.is_visible(news) and is_clear_of_the_game(tab, news)
+  expect tab.bounding_boxes(css("main *", text: news)).all(it => 0.0 <= it.y <= 800.0 - it.height)
+}
+
+test "a season's news goes when the harvest is shown, and doesn't come back" {
+  set_time_limit(120s)
+  tab = open_season()
+  tab.resize(each(1280, 390), 800)
+  skip_days(tab, 30)
+  expect news_shown(tab) != []
+  tab.click("To the harvest")
+  expect news_shown(tab) == []
+  for button in ["Keep Mochi", "Keep Yuzu", "On to year 2", "Start the season"] {
+    tab.click(button)
+  }
+
+  expect news_shown(tab) == []
+}
+
+test "a brood that hatches on day 1 is announced once" {
+  tab = open_farm()
+  tab.type("Low terrace hatching day", "1")
+  tab.click("Start the season")
+  expect tab.is_visible("The red brood has hatched!") and news_shown(tab).size == 1
+  tab.reload()
+  expect news_shown(tab) == []
+  skip_days(tab, 2)
+  expect news_shown(tab) == []
 }
 
 // The proofs stop at the rules, so this checks that the page adds nothing to them.
