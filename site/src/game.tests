@@ -2,7 +2,11 @@ import json
 import test_tabs { BoundingBox, BrowserTab, css, wait }
 import ./helpers {
   farm_with, harvested_farm, open_farm, open_saved, open_season, saved_farm, skip_days, text_of,
+  with_field,
 }
+import ./rules/ducks { Duck }
+import ./rules/helpers as fixtures
+import ./rules/plan { Plan }
 
 with test_tabs
 
@@ -100,6 +104,66 @@ test "a brood that hatches on day 1 is announced once" {
   expect news_shown(tab) == []
   skip_days(tab, 2)
   expect news_shown(tab) == []
+}
+
+// A morning before three ducks with the longest name each discover the grain. A brood has one piece
+// of news a day at most, so there can't be more at once.
+fn morning_of_most_news() -> Season {
+  var flock = fixtures.ordinary_eggs()
+  for edit duck in flock {
+    duck = Duck { ..duck, name: "Drizzle", grams: 2400, spot: duck.brood.home.center() }
+  }
+
+  plan = Plan { dates: [Dates { planting: 1, hatching: 1 }; 3] }
+  for seed in 1..100 {
+    morning = with_field(Season(plan, flock, u32(seed)), json.encode(fixtures.field_of(18, 8)))
+    var evening = copy morning
+    evening.advance_to_dusk()
+    if news_between(morning, evening).count(it => it is :found_grain(_, _)) == 3 { return morning }
+  }
+
+  panic("no seed has three discoveries in a day")
+}
+
+test "at any size of window, the most news that can come at once covers and moves nothing" {
+  set_time_limit(120s)
+  (width, height) = each((320, 600), (390, 800), (600, 800), (900, 500), (1280, 800), (1920, 1080))
+  tab = open_saved(farm_with(morning_of_most_news()))
+  tab.resize(width, height)
+  picture = tab.bounding_box(css("#hillside"))
+  skip_days(tab, 1)
+  with_news = game_boxes(tab)
+  expect tab.bounding_box(css("#hillside")) == picture
+
+  // The page is then scrolled, which would bring the game under news that stayed in the window.
+  for down in [0.0, 250.0, -250.0] {
+    tab.scroll_by(css("#hillside"), 0.0, down)
+    for brood in Brood.all {
+      news = "Drizzle, of the {brood.name} brood, has discovered the grain!"
+      expect tab.is_visible(news) and is_clear_of_the_game(tab, news)
+    }
+  }
+
+  wait(5s)
+  expect news_shown(tab) == [] and game_boxes(tab) == with_news
+}
+
+test "whatever the plan, each brood's hatching is announced on its own morning and no other" {
+  set_time_limit(120s)
+  days = each([1, 1, 1], [1, 2, 3], [3, 1, 3])
+  tab = open_farm()
+  for i, terrace in Terrace.all { tab.type("{terrace.label} hatching day", "{days[i]}") }
+  for button in ["Start the season", "Pause"] { tab.click(button) }
+  for (day, skips) in [(1, 0), (1, 1), (2, 1), (3, 1)] {
+    skip_days(tab, skips)
+    is_new_day = day > 1 or skips == 0
+    for i, brood in Brood.all {
+      expect tab.is_visible("The {brood.name} brood has hatched!")
+        == (is_new_day and days[i] == day)
+    }
+
+    wait(5s)
+  }
 }
 
 // The proofs stop at the rules, so this checks that the page adds nothing to them.
