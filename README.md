@@ -21,13 +21,15 @@ It's written in Stet, whose pages are experimental. It has been tried only in Ch
   The urgent warnings and "The grain comes tomorrow" come first, and the cautions about water and
   weeds come after. Day 30 has no tomorrow. So if a duck that's on a terrace at dusk harms its rice
   the next day, that terrace was warning of the ducks that evening.
+- **News covers no bird, number, flag or control, and moves none of them.** It has a board of its own,
+  above the terraces' cards, or above the picture in a narrow window. All that comes at once is shown
+  together for five seconds, unless newer news replaces it. A season's news goes when the harvest is
+  shown. A brood that hatches on day 1 is announced as the season starts.
 
 ## Open questions
 
 The brief doesn't settle these. Each says what the game does today.
 
-- Should news keep clear of the yard? In a wide window it can cover the numbers there for five seconds.
-  A brood that hatches on day 1 isn't announced at all.
 - Should a save that was edited by hand be checked further? One can hold damage that no duck did, or a
   weight so large that the harvest can't be shown.
 
@@ -131,4 +133,5 @@ game.stet holds the farm and runs the clock, and calling.stet follows the pointe
 
 The page uses Stet's look, icons, data_table, dialog, toasts, tooltips and shortcuts. It leaves out
 extra/zoomable, since a drag on the picture already moves a flag, and data_table's row selection,
-since ticking every row at once could never be a valid choice of parents.
+since ticking every row at once could never be a valid choice of parents. Toasts carry only the notice
+of a lost farm and not the news, since they float over the page and can't be taken down at the harvest.

@@ -319,7 +319,28 @@ html, body { background: var(--paper) }
 }
 .guide footer { justify-content: space-between }
 
-/* News appears over the picture's sky, where it covers no controls. */
+/* The news has room for three lines, the most that can come at once, so it moves nothing. */
+.news {
+  height: 3.5rem;
+  align-content: center;
+  overflow: hidden;
+  padding-inline: 0.8rem;
+  border: 1px dashed var(--rule);
+  border-radius: 12px;
+  font-size: min(0.82rem, 3.4vw);
+  line-height: 1.05rem;
+}
+.news:empty::before { content: "No news just now." / ""; color: var(--muted-foreground) }
+.news:has(p) { border: 1px solid var(--primary); background: light-dark(#eef6dc, #33422a) }
+.news p { display: flex; align-items: center; gap: 0.35rem; white-space: nowrap }
+.news p:only-child:not(.caution) { font-size: 1rem; font-weight: 600 }
+
+@media (width >= 900px) {
+  .farm.growing { grid-template-rows: auto auto 1fr }
+  .growing .outdoors { grid-area: 2 / 1 / 4 / 2 }
+}
+
+/* The notice of a lost farm appears over the picture's sky, where it covers no controls. */
 @media (width >= 900px) {
   .toasts { --toasts-inset: 6.5rem auto auto 1.75rem }
 }

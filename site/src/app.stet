@@ -8,6 +8,7 @@ import ./rules/hillside { Terrace }
 import ./views/breeders { Breeders }
 import ./views/call_bar { CallBar }
 import ./views/guide { Guide }
+import ./views/news_board { NewsBoard }
 import ./views/picture { Picture }
 import ./views/planner { Glimpse, Planner }
 import ./views/results { Crops, Verdict }
@@ -21,6 +22,7 @@ claim before game.start_over() { dialog.confirm returned true }
 view Page() {
   <main class="farm {game.phase.name}" on.keydown={commands.press(event)}>
     <TopBar/>
+    if game.phase == :growing { <NewsBoard/> }
     <div class="outdoors">
       <Picture/>
       match game.phase {

@@ -12,6 +12,7 @@ import ./rules/weather { Depth }
 import ./sounds
 
 const seconds_per_turn = 0.34
+const time_to_read = 5s
 
 // A hidden tab gets no frames, so a long gap between two counts as this long and no longer.
 pub const longest_frame = 0.25
@@ -33,6 +34,7 @@ pub var speed = Speed.normal
 pub var is_paused = true  // A season that was left half played waits to be resumed.
 pub var is_reading_guide = false
 pub var glimpse_day: Day = 12
+pub var headlines: List<News> = []
 
 pub live phase = @farm.phase()
 
@@ -79,28 +81,33 @@ pub fn set_depth(terrace: Terrace, depth: Depth) { tend(:water(terrace, depth)) 
 
 pub fn call(broods: [Brood], spot: Spot) { tend(:call(copy broods, spot)) }
 
-fn tend(order: Order) {
-  before = change_farm(farm => farm.tend(order)).season else return
-  for news in news_between(before, @season) { announce(news) }
+fn tend(order: Order) { change_farm(farm => farm.tend(order)) }
+
+fn announce(latest: [News]) {
+  for news in latest {
+    match news {
+      :hatched(_) => sounds.peeps()
+      :found_grain(_, _) => sounds.quacks()
+      :counted => sounds.evening_bell()
+    }
+  }
+
+  // The count has a card of its own, so its bell takes no other news down.
+  to_show = latest.filter(news => news != :counted)
+  if not to_show.is_empty() { show_news(to_show) }
 }
 
-fn announce(news: News) {
-  match news {
-    :hatched(brood) => {
-      toasts.show("The {brood.name} brood has hatched!", kind: :success)
-      sounds.peeps()
-    }
-    :found_grain(name, brood) => {
-      toasts.show("{name}, of the {brood.name} brood, has discovered the grain!", kind: :warning)
-      sounds.quacks()
-    }
-    :counted => sounds.evening_bell()
-  }
+action show_news(latest: List<News>) {
+  restart if running
+
+  @headlines = latest
+  await sleep(time_to_read)
+  @headlines = []
 }
 
 // A frozen tab misses what others save, so a change is made to the newest save and not to this
-// tab's copy, unless there's none. Returns the farm that it was made to.
-fn change_farm(change: pure fn(edit Farm)) -> ignorable Farm {
+// tab's copy, unless there's none. Whatever news it makes is announced.
+fn change_farm(change: pure fn(edit Farm)) {
   shown = copy @farm
   (before, after) = @saved.change(newest => {
     was = newest else shown
@@ -110,8 +117,8 @@ fn change_farm(change: pure fn(edit Farm)) -> ignorable Farm {
     (was, changed)
   })
 
-  @farm = after
-  before
+  @farm = copy after
+  if after.season is some(season) { announce(news_between(before.season, season)) }
 }
 
 // Only the tab that was used last runs the clock, so that two never play different games.
@@ -128,6 +135,12 @@ task warn_of_lost_farm {
       duration: 0s,
     )
   }
+}
+
+task end_the_news_with_its_season {
+  run while @phase != :growing
+
+  @headlines = []
 }
 
 task keep_time {

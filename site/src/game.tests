@@ -47,10 +47,10 @@ test "a second tab takes over the game, and the first follows it" {
 test "a hatching is announced once, and not again after a reload" {
   tab = open_season()
   skip_days(tab, 2)
-  expect tab.is_visible("The red brood has hatched!") and tab.count(css(".toast")) == 1
+  expect tab.is_visible("The red brood has hatched!") and news_shown(tab).size == 1
   tab.reload()
   skip_days(tab, 1)
-  expect tab.count(css(".toast")) == 0
+  expect news_shown(tab) == []
 }
 
 // The picture, which has all the birds, numbers and flags, and every control.
@@ -134,6 +134,12 @@ test "at any size of window, the most news that can come at once covers and move
   skip_days(tab, 1)
   with_news = game_boxes(tab)
   expect tab.bounding_box(css("#hillside")) == picture
+
+  // None of it is cut off.
+  board = tab.bounding_box(css(".news"))
+  expect not tab.overflows_horizontally(css(".news p"))
+  expect tab.bounding_boxes(css(".news p"))
+    .all(it => 0.0 <= it.y - board.y <= board.height - it.height)
 
   // The page is then scrolled, which would bring the game under news that stayed in the window.
   for down in [0.0, 250.0, -250.0] {
@@ -227,9 +233,9 @@ fn make(move: Move, tab: BrowserTab) {
   }
 }
 
-// All that the page shows, apart from its passing notices.
+// All that the page shows, apart from its passing news.
 fn shown(tab: BrowserTab) -> List<Text> {
-  tab.screen().lines().filter(line => not line.contains("[Dismiss")).map(line => "{line}")
+  tab.screen().lines().filter(line => not line.contains("brood has hatched!")).map(line => "{line}")
 }
 
 test "whatever the player decides is still there after a reload" {

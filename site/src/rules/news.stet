@@ -4,17 +4,23 @@ import ./season { Season }
 
 pub type News = hatched(Brood) | found_grain(name: Text, Brood) | counted
 
-// Only the first of a brood to find the grain is news.
-pub fn news_between(before: Season, after: Season) -> List<News> {
+// `before` is none if the season has just been started. Only the first of a brood to find the grain
+// is news.
+pub fn news_between(before: Season?, after: Season) -> List<News> {
   var news = List<News>()
   for brood in Brood.all {
-    if after.has_hatched(brood) and not before.has_hatched(brood) { news.push(:hatched(brood)) }
-    if finder(before, brood) is none and finder(after, brood) is some(name) {
+    if after.has_hatched(brood) and before?.has_hatched(brood) != true {
+      news.push(:hatched(brood))
+    }
+
+    if before is some(earlier)
+        and finder(earlier, brood) is none
+        and finder(after, brood) is some(name) {
       news.push(:found_grain(name, brood))
     }
   }
 
-  if after.is_evening() and (not before.is_evening() or after.day != before.day) {
+  if after.is_evening() and (before?.is_evening() != true or before?.day != after.day) {
     news.push(:counted)
   }
 

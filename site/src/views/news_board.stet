@@ -1,0 +1,18 @@
+// The season's latest news, in a place of its own.
+import icons { Icon }
+import ../game
+
+pub view NewsBoard() {
+  <div class="news" role="status" aria-label="News">
+    for i, news in game.headlines key i {
+      match news {
+        :hatched(brood) => <p><Icon name={icons.egg}/> "The {brood.name} brood has hatched!"</p>
+        :found_grain(name, brood) => <p class="caution">
+          <Icon name={icons.wheat}/>
+          "{name}, of the {brood.name} brood, has discovered the grain!"
+        </p>
+        :counted => {}
+      }
+    }
+  </div>
+}
