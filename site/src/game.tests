@@ -34,6 +34,17 @@ test "the player is warned of just those saves that can't be read, and none is t
   }
 }
 
+test "a save is read only if its plants have grown no more than 1,000,000 g" {
+  (grams, is_read) = each(("9000000000000000000", false), ("1000001", false), ("1000000", true))
+  (head, rest) = json.encode(harvested_farm()).cut_text(`"promise":1000,`)
+  tab = open_farm()
+  tab.store(:local, "ducklings-farm", "{head}\"promise\":{grams},{rest else panic("no plant")}")
+  tab.reload()
+  expect tab.is_visible("Your saved farm couldn't be read, so this is a new one.") == not is_read
+  expect text_of(tab, ".date") == if is_read { "Year 3" } else { "Year 1" }
+  expect text_of(tab, ".verdict h2") == if is_read { "A bumper harvest: 759.3 kg" } else { "" }
+}
+
 test "a second tab takes over the game, and the first follows it" {
   first = open_season()
   first.click("Resume")
