@@ -1,3 +1,5 @@
+import json
+
 fn harvested() -> Farm {
   var farm = Farm { seed: 1 }
   farm.start_season()
@@ -44,4 +46,37 @@ test "starting a season twice doesn't start it over" {
 test "a glimpse shows the day that's asked for" {
   season = Farm { seed: 1 }.glimpse(6)
   expect season.day == 6 and season.flock.count(duck => duck.size() == :egg) == 4
+}
+
+// Where each number is in a save, with the name of the field that it belongs to.
+fn numbers_in(save: Str) -> List<(Text, Int, Int)> {
+  var found = List<(Text, Int, Int)>(), start = 0
+  for i in 1..save.size {
+    if save[i].is_digit() and not save[i - 1].is_digit() { start = i }
+    if save[i - 1].is_digit() and not save[i].is_digit() {
+      name_end = save[..start].find_last('"') else panic("a number has no name")
+      name_start = save[..name_end].find_last('"') else panic("a name has no start")
+      found.push(("{save[name_start + 1..name_end]}", start, i))
+    }
+  }
+
+  found
+}
+
+// It names no weight or tally, so it also covers one that's added later.
+test "a save isn't read if any number but its luck is over 1,000,000, or any but an age is below 0" {
+  set_time_limit(120s)
+  save = json.encode(Farm { ..harvested(), harvests: [400, 610] })
+  numbers = numbers_in(save).filter(((name, _, _)) => name is not "seed" | "weather_seed" | "state")
+  expect numbers.size > 600 and json.try_decode<Farm>(save) is not none
+
+  var let_in = Set<Text>()
+  for (name, start, end) in numbers {
+    for number in [if name == "age" { -101 } else { -1 }, 1_000_001] {
+      edited = "{save[..start]}{number}{save[end..]}"
+      if json.try_decode<Farm>(edited) is not none { let_in.add(name) }
+    }
+  }
+
+  expect let_in == Set<Text>()
 }
