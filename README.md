@@ -25,13 +25,11 @@ It's written in Stet, whose pages are experimental. It has been tried only in Ch
   above the terraces' cards, or above the picture in a narrow window. All that comes at once is shown
   together for five seconds, unless newer news replaces it. A season's news goes when the harvest is
   shown. A brood that hatches on day 1 is announced as the season starts.
-
-## Open questions
-
-The brief doesn't settle these. Each says what the game does today.
-
-- Should a save that was edited by hand be checked further? One can hold damage that no duck did, or a
-  weight so large that the harvest can't be shown.
+- **A save with any weight or tally outside 0 to 1,000,000 is unreadable,** and brings the usual
+  notice. That goes by the number as it's saved, which for a past harvest is in tenths of a kilogram.
+  Every save that the game itself has written still loads. No season comes near the limit, and a tally
+  that was edited up to it stops there. The game doesn't try to tell whether a duck really did a save's
+  damage, so an edited one can hold damage that none did.
 
 ## How to play
 

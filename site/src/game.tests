@@ -45,6 +45,14 @@ test "a save is read only if its plants have grown no more than 1,000,000 g" {
   expect text_of(tab, ".verdict h2") == if is_read { "A bumper harvest: 759.3 kg" } else { "" }
 }
 
+test "the page also refuses a save whose setbacks or past harvests are past the limit" {
+  (right, wrong) = each((`"cold":200`, `"cold":1000001`), ("[400,610]", "[400,-1]"))
+  tab = open_farm()
+  tab.store(:local, "ducklings-farm", json.encode(harvested_farm()).replace(right, wrong))
+  tab.reload()
+  expect tab.is_visible("Your saved farm couldn't be read, so this is a new one.")
+}
+
 test "a second tab takes over the game, and the first follows it" {
   first = open_season()
   first.click("Resume")

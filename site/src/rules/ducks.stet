@@ -1,5 +1,6 @@
 // What a duck is, and how it grows.
 import ./hillside { Spot, Terrace, nest }
+import ./tally { is_tally }
 
 pub const brood_size = 4
 pub const flock_size = 3 * brood_size
@@ -67,6 +68,13 @@ pub type Flock = List<Duck> where it.size == flock_size
 pub type Bird = Int where 0 <= it < flock_size
 
 pub fn Duck.size(self) -> DuckSize { size_at(@grams) }
+
+pub fn Duck.is_within_limits(self) -> Bool {
+  is_tally(@busy_turns)
+    and is_tally(@meals_today)
+    and is_tally(@pests_eaten)
+    and is_tally(@rice_spoiled)
+}
 
 // It's the bird that it was, however it has grown or moved since, and it has forgotten nothing.
 pub spec fn Duck.is_still(self, before: Duck) -> Bool {

@@ -6,6 +6,7 @@ import ./harvest
 import ./hillside { Spot, Terrace }
 import ./plan { Dates, Day, Plan, first_plan, season_days }
 import ./season { Season, dusk, turns_per_day }
+import ./tally { is_tally }
 import ./weather { Depth }
 
 // Other modules can't write its fields, so the methods here are the only ways to change a farm.
@@ -17,6 +18,7 @@ pub type Farm {
   pub readonly harvests: List<Int> = [],  // Each past year's, in tenths of a kilogram.
   pub readonly is_chosen: [Bool; flock_size] = [false; flock_size],  // Who's ticked at the harvest.
 }
+  claim @harvests.all(is_tally)
   // Only the end of a year changes the breeding stock or the record of harvests.
   claim every pub method except [start_next_year] {
     @stock == old @stock and @harvests == old @harvests

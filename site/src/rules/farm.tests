@@ -80,3 +80,49 @@ test "a save isn't read if any number but its luck is over 1,000,000, or any but
 
   expect let_in == Set<Text>()
 }
+
+// The farm after a reload.
+fn reread(farm: Farm) -> Farm? { json.try_decode<Farm>(json.encode(farm)) }
+
+test "a save whose tallies are all at the limit plays on into the next year, and is always read back" {
+  set_time_limit(120s)
+  var farm = Farm { seed: 1, harvests: [400] }
+  farm.start_season()
+  var save = json.encode(farm)
+  for (name, start, end) in reverse numbers_in(save) {
+    if name is "busy_turns" | "meals_today" | "pests_eaten" | "rice_spoiled" | "promise" | "manure"
+        | "weeds" | "bugs" | "water" | "cold" | "harvests" {
+      save = "{save[..start]}1000000{save[end..]}"
+    }
+  }
+
+  farm = json.decode<Farm>(save)
+  while farm.phase() == :growing {
+    farm.tend(:skip_to_evening)
+    expect reread(farm) == farm
+  }
+
+  season = farm.season else panic("the year isn't over")
+  expect season.field.plots.all(plot => plot.rice.promise == 1_000_000)
+  expect season.flock.all(duck => duck.pests_eaten == 1_000_000 and duck.rice_spoiled == 1_000_000)
+  keep(edit farm, [0, 1])
+  expect farm.year() == 3 and reread(farm) == farm
+}
+
+test "whatever is planned and ordered, the save is read back" (
+  plan: Plan,
+  seed: u32,
+  orders: [Order; 8],
+) {
+  set_time_limit(120s)
+  var farm = Farm { seed, plan }
+  farm.start_season()
+  for order in orders {
+    for _ in 0..4 { farm.tend(:skip_to_evening) }
+    farm.tend(order)
+    expect reread(farm) == farm
+  }
+
+  keep(edit farm, [0, 1])
+  expect farm.year() == 2 and reread(farm) == farm
+}

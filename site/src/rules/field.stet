@@ -4,6 +4,7 @@ import ./dice { Dice }
 import ./hillside { Spot, Terrace, plot_count, plots_per_terrace, terrace_of }
 import ./plots { Night, Plot, Plots, Setbacks }
 import ./rice { Rice, Stage }
+import ./tally { is_tally }
 import ./weather { Depth, Weather }
 
 const starting_depth = 4
@@ -22,6 +23,10 @@ pub fn Field.new(planting_days: [Int; 3]) -> Field {
     depths: [starting_depth; 3],
     setbacks: [Setbacks {}; 3],
   }
+}
+
+pub fn Field.is_within_limits(self) -> Bool {
+  @plots.all(plot => is_tally(plot.manure)) and @setbacks.all(it => it.is_within_limits())
 }
 
 pub fn Field.depth(self, terrace: Terrace) -> Depth { @depths[Int(terrace)] }

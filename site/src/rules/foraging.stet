@@ -6,6 +6,7 @@ import ./hillside { Spot, columns, plot_count, rows_per_terrace, spot_of }
 import ./menu { Food, Meal, choose_meal, may_choose }
 import ./plots { Plot }
 import ./rice { can_damage }
+import ./tally
 
 const turns_to_eat = 2
 const nights_of_manure = 3
@@ -69,6 +70,8 @@ pub spec fn has_foraged(before: Duck, after: Duck, call: Spot, was: Field, now: 
 }
 
 pub fn take_turn(edit duck: Duck, edit field: Field, call: Spot, whim: u8, edit dice: Dice) {
+  proved require duck.is_within_limits() and field.is_within_limits()
+  claim duck.is_within_limits() and field.is_within_limits()
   claim duck.is_still(old duck) and duck.grams == old duck.grams
   claim duck.spot.is_a_step_from(old duck.spot)
   claim identical(field, Field { ..old field, plots: field.plots })
@@ -145,7 +148,12 @@ fn eat(edit duck: Duck, edit plot: Plot, food: Food) {
     :grain => plot.rice.peck(duck.size())
   }
 
-  if food == :grain { duck.rice_spoiled += 1 } else { duck.pests_eaten += 1 }
+  if food == :grain {
+    duck.rice_spoiled = tally.added(duck.rice_spoiled, 1)
+  } else {
+    duck.pests_eaten = tally.added(duck.pests_eaten, 1)
+  }
+
   plot.manure = nights_of_manure
   duck.meals_today += 1
   duck.activity = :eating
@@ -178,7 +186,7 @@ fn hurry_toward(edit duck: Duck, edit field: Field, goal: Spot, edit dice: Dice)
   duck.activity = :moving
   plot = duck.spot.plot() else return
   if dice.chance(clumsiness(duck, field)) and field.plots[plot].rice.tread(duck.size()) {
-    duck.rice_spoiled += 1
+    duck.rice_spoiled = tally.added(duck.rice_spoiled, 1)
   }
 }
 

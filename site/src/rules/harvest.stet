@@ -44,6 +44,7 @@ pub fn reap(field: Field, terrace: Terrace) -> Crop {
   claim result.reaped == plots.sum(plot => reap_plant(plot.rice).reaped)
   claim result.flattened == plots.sum(plot => reap_plant(plot.rice).flattened)
   claim result.eaten == plots.sum(plot => reap_plant(plot.rice).eaten)
+  claim 0 <= result.reaped <= 30 * 1_000_000
 
   var crop = Crop {}
   for plot in field.plots_of(terrace) { crop.add(reap_plant(plot.rice)) }
@@ -66,6 +67,9 @@ pub fn weigh(field: Field) -> Int {
     == tenths(reap(field, :high).reaped)
       + tenths(reap(field, :middle).reaped)
       + tenths(reap(field, :low).reaped)
+
+  // However heavy its plants are, it fits in the farm's record.
+  claim 0 <= result <= 1_000_000
 
   Terrace.all.sum(terrace => tenths(reap(field, terrace).reaped))
 }
@@ -104,11 +108,10 @@ fn cost(trouble: Trouble, crop: Crop, setbacks: Setbacks) -> Int {
 }
 
 pub fn worst_trouble(field: Field) -> Trouble {
-  var crop = Crop {}, setbacks = Setbacks {}
-  for terrace in Terrace.all {
-    crop.add(reap(field, terrace))
-    setbacks.add(field.setbacks[Int(terrace)])
-  }
-
-  Trouble.all.max_by(trouble => cost(trouble, crop, setbacks)) else :weeds
+  crops = Terrace.all.map(terrace => reap(field, terrace))
+  Trouble.all.max_by(
+    trouble => Terrace.all.sum(
+      terrace => cost(trouble, crops[Int(terrace)], field.setbacks[Int(terrace)])
+    )
+  ) else :weeds
 }

@@ -33,6 +33,10 @@ test "the harvest is the sum of its terraces" {
   field.setbacks[0].water = 200
   field.setbacks[2].water = 200
   expect worst_trouble(field) == :water
+
+  // Only each terrace's tally has a limit, and not their sum.
+  field.setbacks = [Setbacks { weeds: 400_000, bugs: 500_000 }; 3]
+  expect worst_trouble(field) == :bugs
 }
 
 expect tenths(1249) == 12 and tenths(1250) == 13

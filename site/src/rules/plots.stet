@@ -2,6 +2,7 @@
 import ./dice { Dice }
 import ./hillside { Terrace, plot_count }
 import ./rice { Rice }
+import ./tally { is_tally }
 import ./weather { Depth }
 
 // What a plant adds to its promise in a night when nothing holds it back.
@@ -39,13 +40,17 @@ pub spec fn Plot.is_kept_clean_since(self, before: Plot) -> Bool {
 // The grams of grain that were never grown, by what was to blame.
 pub data Setbacks { weeds: Int = 0, bugs: Int = 0, water: Int = 0, cold: Int = 0 }
 
+pub fn Setbacks.is_within_limits(self) -> Bool {
+  is_tally(@weeds) and is_tally(@bugs) and is_tally(@water) and is_tally(@cold)
+}
+
 pub fn Setbacks.total(self) -> Int { @weeds + @bugs + @water + @cold }
 
 pub fn Setbacks.add(edit self, other: Setbacks) {
-  @weeds += other.weeds
-  @bugs += other.bugs
-  @water += other.water
-  @cold += other.cold
+  @weeds = tally.added(@weeds, other.weeds)
+  @bugs = tally.added(@bugs, other.bugs)
+  @water = tally.added(@water, other.water)
+  @cold = tally.added(@cold, other.cold)
 }
 
 // What the night is like on a plot's terrace.

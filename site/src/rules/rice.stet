@@ -2,6 +2,7 @@
 // it can be harmed, and each of them asks for the size of the duck that's doing it.
 import json { Json }
 import ./ducks { DuckSize }
+import ./tally { is_tally }
 
 pub const ripe_age = 22
 pub const grain_eater = DuckSize.youngster
@@ -68,7 +69,7 @@ pub type Rice {
   pub readonly eaten: Percent = 0,
 }
   claim @flattened + @eaten <= 100
-  claim @promise >= 0
+  claim is_tally(@promise)
 
 pub Rice is Json
 
@@ -115,6 +116,6 @@ pub spec fn Rice.is_a_night_on_from(self, before: Rice) -> Bool {
 pub fn Rice.grow(edit self, grams: Int) {
   claim @is_a_night_on_from(old self)
 
-  if @stage().is_growing() { @promise += max(grams, 0) }
+  if @stage().is_growing() { @promise = tally.added(@promise, max(grams, 0)) }
   @age = min(@age + 1, 100)
 }

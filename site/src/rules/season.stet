@@ -31,6 +31,8 @@ pub type Season {
 }
   // From dusk until morning there's a head count, and it has every bird where it really is.
   claim if @turn >= dusk { @head_count is some(count) and count.is_true_of(@flock) }
+  // Every weight and tally is within the limits of a save.
+  claim @flock.all(duck => duck.is_within_limits()) and @field.is_within_limits()
   claim every pub method { @plan == old @plan }
   // No bird is ever lost, or swapped for another.
   claim every pub method { is_same_flock(old @flock, @flock) }
@@ -88,6 +90,7 @@ spec fn is_eaten_only_by(flock: [Duck], before: Field, after: Field) -> Bool {
 pub Season is Json
 
 pub fn Season.new(plan: Plan, take eggs: Flock, seed: u32) -> Season {
+  require eggs.all(egg => egg.is_within_limits())
   claim result.day == 1 and result.turn == 0 and result.plan == plan
   claim is_same_flock(eggs, result.flock)
 
