@@ -140,6 +140,13 @@ fn Scene.draw_signs(self, pen: Pen, season: Season, aim: Aim) {
 
 // The birds are numbered one after another, in the order of the head count.
 fn Scene.draw_count(self, pen: Pen, season: Season, watched: Bird?) {
+  // What's painted reads 1, 2, 3 and so on, and all twelve are there within two seconds.
+  claim before marks.draw_badge(text: text) { text == "{marks.draw_badge.calls.size + 1}" }
+  claim marks.draw_badge.calls.size <= flock_size
+  claim if season.head_count is not none and @evening_seconds >= 2.0 {
+    marks.draw_badge.calls.size == flock_size
+  }
+
   count = season.head_count else return
   for i, number in numbers_for(count, season.flock, @puppets, watched) {
     if F64(i) * seconds_per_head > @evening_seconds { return }

@@ -1,6 +1,9 @@
 import json
 import test_tabs { BoundingBox, BrowserTab, css, wait }
-import ../helpers { color_now, farm_with, on_canvas, open_saved, point_at, text_of, with_field }
+import ../helpers {
+  color_now, farm_with, on_canvas, open_saved, open_season, point_at, saved_farm, skip_days,
+  text_of, with_field,
+}
 import ../rules/ducks { Grams }
 import ../rules/helpers as fixtures { at, ordinary_eggs, plot_at }
 import ../rules/plan { first_plan }
@@ -62,6 +65,74 @@ test "at dusk each duck has a number over it, in the order of the count, until m
   tab.click("Resume")
   wait(3250ms)
   expect tab.is_visible("Day 2 of 30") and not heads.any(head => has_number(tab, head))
+}
+
+// What each digit looks like in a bold font. Some fonts give the 1 no foot.
+const digits = "01234567891"
+
+const digit_shapes: List<Text> = [
+  "..###.. #####.. ######. ######. ...###. ######. .###### ####### .#####. .#####. ...####",
+  ".#####. #####.. ####### ####### ...###. ######. .###### ####### ####### ####### .######",
+  "##...## ..###.. ....### ....### ..####. ##..... ###.... ....### ##...## ##...## #######",
+  "##...## ..###.. ....### ....### .##.##. ####... ##..... ....##. ##..### ##...## ....###",
+  "##...## ..###.. ....### ..####. .#..##. ######. ####### ...###. .#####. ##..### ....###",
+  "##...## ..###.. ...###. ..####. ##..##. ....### ####### ...##.. .#####. ####### ....###",
+  "##...## ..###.. ..###.. ....### ####### .....## ##...## ..###.. ##...## .###### ....###",
+  "##...## ..###.. .###... ....### ####### .....## ##...## ..##... ##...## ....### ....###",
+  ".#####. ####### ####### ####### ....##. ####### ####### .###... ####### ######. ....###",
+  "..###.. ####### ####### ######. ....##. #####.. .#####. .##.... .#####. #####.. ....###",
+]
+
+// How many dots of the ink differ from a digit's shape, with its top left corner put here.
+fn mismatch(ink: [(Int, Int)], digit: Int, left: Int, top: Int) -> Int {
+  is_inked = ink.map(
+    ((x, y)) => 0 <= x - left < 7
+      and 0 <= y - top < 10
+      and digit_shapes[y - top][8 * digit + x - left] == '#'
+  )
+  shape = digit_shapes.sum(row => row.bytes[8 * digit..8 * digit + 7].count(dot => dot == '#'))
+  shape + ink.size - 2 * is_inked.count(it => it)
+}
+
+fn read_digit(ink: [(Int, Int)]) -> Text {
+  var best = 0, fewest = Int.max_value()
+  for digit in 0..digits.size {
+    for left in -9..=3 {
+      for top in -6..=-3 {
+        dots = mismatch(ink, digit, left, top)
+        if dots < fewest { (best, fewest) = (digit, dots) }
+      }
+    }
+  }
+
+  "{digits[best..best + 1]}"
+}
+
+// Reads the number that's painted at this point, from the canvas's pixels.
+fn read_number(tab: BrowserTab, point: Point) -> Text {
+  (center, unit) = (on_canvas(tab, point), on_canvas(tab, Point { x: 1.0, y: 1.0 }).x)
+  var ink = List<(Int, Int)>()
+  for x in -9..=9 {
+    for y in -6..=6 {
+      if x * x + y * y > 102 { continue }  // The badge's rim is inked too.
+      color = tab.color_at(css("#hillside"), center.x + unit * F64(x), center.y + unit * F64(y))
+      if color.r < 160 { ink.push((x, y)) }
+    }
+  }
+
+  if ink.all(dot => dot.0.abs() <= 5) { return read_digit(ink) }
+  read_digit(ink.filter(dot => dot.0 < 0)) + read_digit(ink.filter(dot => dot.0 > 0))
+}
+
+test "the picture reads 1 to 12, each once, with 1 to 4 over the eggs" with test_tabs {
+  set_time_limit(180s)
+  tab = open_season()
+  tab.resize(1280, 800, pixel_ratio: 2.0)
+  skip_days(tab, 5)
+  wait(2s)
+  points = numbers_over(saved_farm(tab).season?.flock else panic("there's no season"))
+  expect points.map(point => read_number(tab, point)).join(" ") == "1 2 3 4 5 6 7 8 9 10 11 12"
+  expect points.map(point => point.distance(place(nest)) < 90.0) == List.filled_by(12, i => i < 4)
 }
 
 test "all twelve numbers can be seen, however the birds crowd together" with test_tabs {
