@@ -164,16 +164,12 @@ fn hatching_after(days: Int) -> Plan {
 }
 
 test "the more care, the better the grade" {
-  set_time_limit(300s)
-  var gains = List<Int>()
-  for seed in 1..=3 {
-    weights = Style.all.map(style => harvest_by(style, u32(seed)))
-    expect weights[..3].map(harvest.grade_of) == [:lean, :lean, :fine]
-    gains.push(weights[3] - weights[2])
-  }
-
-  // Shepherding is worth about 10 kg, give or take 4 for a season's luck.
-  expect gains.all(gain => gain > 60) and gains.sum() > 3 * 80
+  set_time_limit(120s)
+  seed = u32(each(1, 2, 3))
+  weights = Style.all.map(style => harvest_by(style, seed))
+  expect weights.map(harvest.grade_of)
+    == [:lean, :lean, :fine, if seed == 2 { :bumper } else { :fine }]
+  expect weights[3] > weights[2] + 80
 }
 
 test "hatching too early or too late costs rice" {
