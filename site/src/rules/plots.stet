@@ -85,7 +85,7 @@ pub fn Plot.pass_night(edit self, night: Night, edit dice: Dice) -> Setbacks {
   // The mud is raked clean for planting, so nothing gets a start on the rice.
   if not is_planted { return setbacks }
   @weed = weed_after_night(@weed, night, edit dice)
-  if dice.chance(6 * night.terrace.bugginess / 100) { @has_hopper = true }
+  if dice.chance(8 * night.terrace.bugginess / 100) { @has_hopper = true }
   if night.depth >= 6 and dice.chance(3) { @has_snail = true }
   setbacks
 }

@@ -1,6 +1,9 @@
+import json
 import test_tabs { BrowserTab, css }
 import ../art/sheaves { peg }
-import ../helpers { color_at, harvested_farm, open_saved, text_of }
+import ../helpers { color_at, farm_with, harvested_farm, open_saved, text_of, with_field }
+import ../rules/ducks { Brood }
+import ../rules/farm { Farm }
 
 with test_tabs
 
@@ -23,7 +26,11 @@ fn has_sheaf(tab: BrowserTab, terrace: Terrace, sheaf: Int) -> Bool {
 }
 
 test "a rack has a sheaf for each kilogram" {
-  tab = open_saved(harvested_farm())
+  // The ducks go to the yard, so that none stands in front of a sheaf.
+  var season = Farm(7).glimpse(28)
+  for brood in Brood.all { season.call(brood, hillside.pond) }
+  while not season.is_over() { season.advance() }
+  tab = open_saved(farm_with(with_field(season, json.encode(harvested_farm().season?.field))))
   for (terrace, kilograms) in [(Terrace.high, 21), (Terrace.middle, 24), (Terrace.low, 15)] {
     expect has_sheaf(tab, terrace, kilograms - 1) and not has_sheaf(tab, terrace, kilograms + 1)
   }
