@@ -293,6 +293,7 @@ fn Season.move_flock(edit self) {
     @flock[bird].grams == was.grams and @flock[bird].spot.is_a_step_from(was.spot)
   }
 
+  claim every i in 0..plot_count { @field.plots[i].rice.age == (old @field.plots)[i].rice.age }
   claim is_harmed_only_by(@flock, old @field, @field)
   claim is_eaten_only_by(@flock, old @field, @field)
   claim every bird in 0..flock_size {
@@ -334,6 +335,20 @@ fn Season.start_next_day(edit self) {
   claim @day == old @day + 1 and @turn == 0
   claim is_same_flock(old @flock, @flock) and is_same_rice(old @field, @field)
   claim every bird in 0..flock_size { @flock[bird].spot == (old @flock)[bird].spot }
+  claim every bird in 0..flock_size {
+    spec was = (old @flock)[bird]
+    if was.size() == :egg {
+      @flock[bird].grams
+        == if @plan.on(was.brood.home).hatching == @day { hatching_grams } else { 0 }
+    } else {
+      @flock[bird].grams <= was.grams_after_night(100)
+    }
+  }
+
+  claim every i in 0..plot_count {
+    @field.plots[i].rice.is_a_night_on_from((old @field.plots)[i].rice)
+  }
+
   claim every i in 0..plot_count { @field.plots[i].is_kept_clean_since((old @field.plots)[i]) }
 
   tomorrow = @weather(@day + 1)
