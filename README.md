@@ -63,9 +63,14 @@ These are proved, for every state of the game.
   plant, or takes back what it has grown. Hatchlings harm nothing, ducklings harm only seedlings, and
   no duck harms tall rice. A terrace's survey has an urgent warning just when a duck there is large
   enough for that terrace's stage. (`season.stet`, `rice.stet`, `survey.stet`)
+- **A terrace warns before its ducks outgrow its rice.** Its survey has tomorrow's caution just when
+  the rule at the top says. No bird moves from dusk until morning, and if one wakes on a terrace large enough
+  for that terrace's stage, the survey had a warning about the ducks as the night ended. That the
+  warning was already there at dusk is only tested. (`survey.stet`, `season.stet`)
 - **The evening head count includes every bird exactly once.** No other kind of count can be made.
   From dusk until morning there's a count, and it has every bird where it really is. The numbers that
-  are laid out for the picture run from 1 to 12. (`head_count.stet`, `season.stet`, `art/scene.stet`)
+  the count puts on the picture's badges run from 1 to 12, each once. That a badge is painted with
+  the number that it's given is only tested. (`head_count.stet`, `season.stet`, `art/scene.stet`)
 - **No bird is lost or replaced during a season.** Each keeps its name, brood, sex and genes, never
   shrinks, and never forgets the grain. An egg becomes a hatchling on just the day that was planned.
   (`season.stet`)
@@ -83,21 +88,24 @@ These are proved, for every state of the game.
   after one of those hens and one of those drakes: it has the plumage of either, and each score is
   within one of either's. No other method of a farm changes its breeding stock or its record, or takes
   away a season's birds or rice. (`farm.stet`, `breeding.stet`)
+- **The rules keep every weight and tally within 0 to 1,000,000,** so playing never takes a save past
+  that limit. (`rice.stet`, `season.stet`, `farm.stet`)
 - **"Start a new farm" takes effect only after a yes.** (`app.stet`)
 
 This is where the proofs stop.
 
-- Apart from that last one, they're about the rules' functions and not the page. That the controls
-  and the clock call the right ones, that `Farm.tend` passes each order on to the season, and that the
-  page shows what the rules give, are only tested. The page can't write a farm's fields, but it can
-  replace the whole farm, as it does with a new one or another tab's.
+- Apart from the badges and that last one, they're about the rules' functions and not the page. That
+  the controls and the clock call the right ones, that `Farm.tend` passes each order on
+  to the season, and that the page shows what the rules give, are only tested. The page can't write a
+  farm's fields, but it can replace the whole farm, as it does with a new one or another tab's.
 - The claims take some definitions from the code: the weight at which each size begins, the age of
-  each stage, each size's draft and reach, when a duck is hungry, what food is in a plot, and what the
-  count calls each place. Those are only tested.
+  each stage, each size's draft and reach, when a duck is hungry, what food is in a plot, how much a
+  full duck grows in a night, the limit on a tally, and what the count calls each place. Those are only
+  tested.
 - They're about calls that return, and don't rule out a panic. The claim about the page also rests on
   Stet's experimental model of one.
-- A save is checked as it's read, and refused if its head count, its plants or its parents break the
-  claims on their types. Nothing is proved about how a saved farm came to be as it is.
+- A save is checked as it's read, and refused if its head count, its plants, its tallies or its parents
+  break the claims on their types. Nothing is proved about how a saved farm came to be as it is.
 
 These are only tested.
 
@@ -107,13 +115,16 @@ These are only tested.
 - That no two birds share a name, and that a terrace's plants are at the stage that its dates give.
 - That the timeline never shows a brood smaller than it turns out to be.
 - That care pays. Whole seasons are played in several styles, and their harvests compared.
-- The page: its controls by mouse, finger and keyboard, its figures and lists, saving, two tabs, and
-  fitting a phone that's 360 pixels wide. Two tabs that save within a few milliseconds of each other
-  can still lose one move.
+  Shepherding has to gain over 8 kg on each of three seeds. It gains about 10 kg on average, but 8 or
+  less in about one season in eight.
+- That a save that the game wrote is read back, and that the limit leaves out no number in a save.
+- The page: its controls by mouse, finger and keyboard, where a dragged flag lands, its figures and
+  lists, its news, saving, two tabs, and fitting a phone that's 360 pixels wide. Two tabs that save
+  within a few milliseconds of each other can still lose one move.
 - The picture. Tests read back the flags, the water, the ducks, a weed and the sheaves. They also find
   a number over each bird at dusk, and all twelve clear of the caption and the watched duck's arrow
-  when the birds huddle, though they tell only whether a number has one digit or two. The rest was
-  checked by eye, and nobody has listened to the sounds.
+  when the birds huddle. One reads all twelve numbers' digits off the canvas. The rest was checked by
+  eye, and nobody has listened to the sounds.
 
 ## Where the brief was silent
 
@@ -121,8 +132,9 @@ These are only tested.
   duck does that, by treading on it or eating its grain.
 - Each terrace has its own brood of four, but any brood can be called anywhere.
 - No bird dies. Eggs are part of the head count, and the ducks that aren't kept go to the neighbors.
-- A save that can't be read gives a new farm, and a notice that says so. Its text is set aside in the
-  browser's storage, though the page has no way to bring it back.
+- A save that can't be read gives a new farm, and a notice that says so. Unlike the news, that floats
+  over the page until it's dismissed. The save's text is set aside in the browser's storage, though the
+  page has no way to bring it back.
 
 ## The code
 
