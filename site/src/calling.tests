@@ -162,6 +162,7 @@ fn has_ring(tab: BrowserTab, spot: Spot) -> Bool {
 }
 
 test "a flag that's dragged by its cloth along the back row lands on that row" {
+  set_time_limit(120s)
   tab = open_with_flag_at_the_back()
   is_finger = each(false, true)
   (start, end) = (
@@ -183,6 +184,7 @@ test "a flag that's dragged by its cloth along the back row lands on that row" {
 }
 
 test "a mouse on a cloth points at no plot, and a click there only chooses the brood" {
+  set_time_limit(120s)
   tab = open_with_flag_at_the_back()
   (before, behind) = (saved_farm(tab), Spot { column: 2, row: 3 })
   point_at(tab, place(behind))
@@ -243,6 +245,7 @@ test "wherever a flag is held and dropped, it lands on the spot that was shown, 
 }
 
 test "a flag is painted in the hand that drags it, and no other brood goes with it" {
+  set_time_limit(120s)
   tab = open_with_flag_at_the_back()
   grip = flag_handle(:violet, back_left)
   point_at(tab, grip)

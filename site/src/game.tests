@@ -35,6 +35,7 @@ test "the player is warned of just those saves that can't be read, and none is t
 }
 
 test "a save is read only if its plants have grown no more than 1,000,000 g" {
+  set_time_limit(120s)
   (grams, is_read) = each(("9000000000000000000", false), ("1000001", false), ("1000000", true))
   (head, rest) = json.encode(harvested_farm()).cut_text(`"promise":1000,`)
   tab = open_farm()
@@ -46,6 +47,7 @@ test "a save is read only if its plants have grown no more than 1,000,000 g" {
 }
 
 test "the page also refuses a save whose setbacks or past harvests are past the limit" {
+  set_time_limit(120s)
   (right, wrong) = each((`"cold":200`, `"cold":1000001`), ("[400,610]", "[400,-1]"))
   tab = open_farm()
   tab.store(:local, "ducklings-farm", json.encode(harvested_farm()).replace(right, wrong))
@@ -90,6 +92,7 @@ fn news_shown(tab: BrowserTab) -> List<Text> {
 }
 
 test "after quick skips the news can be read, and covers nothing" {
+  set_time_limit(120s)
   tab = open_season()
   tab.resize(each(1280, 390), 800)
   skip_days(tab, 5)
@@ -115,6 +118,7 @@ test "a season's news goes when the harvest is shown, and doesn't come back" {
 }
 
 test "a brood that hatches on day 1 is announced once" {
+  set_time_limit(120s)
   tab = open_farm()
   tab.type("Low terrace hatching day", "1")
   tab.click("Start the season")

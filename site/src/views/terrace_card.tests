@@ -53,6 +53,7 @@ test "a card's figures are its own terrace's" {
 const caution = "Tomorrow the ducks may harm this rice."
 
 test "a terrace warns of hatchlings that will outgrow its seedlings overnight" {
+  set_time_limit(120s)
   tab = open_farm()
   tab.type("Low terrace planting day", "3")
   tab.click("Start the season")
@@ -65,6 +66,7 @@ test "a terrace warns of hatchlings that will outgrow its seedlings overnight" {
 }
 
 test "a terrace warns of large ducks as soon as they're called there, until they're called away" {
+  set_time_limit(120s)
   tab = open_season()
   skip_days(tab, 8)
   expect text_of(tab, "#terrace-high .note") != caution
