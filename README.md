@@ -9,6 +9,33 @@ It's written in Stet, whose pages are experimental. It has been tried only in Ch
     stet prove          # proves the claims
     stet test           # runs the tests, of which the page's need Chromium
 
+## Hard years, the granary and the market
+
+- **Year 1 is ordinary. Each later year is a hopper, a cold or a dry one,** by luck, and never the same
+  twice running. It's foretold above the parents' table, and named throughout its year. No reload or
+  choice of parents changes it.
+  - In a hopper year, hoppers come six times as often.
+  - In a cold year, each terrace warms a day later, and a duck gains 60% of its usual weight each night,
+    rounded down. "The weeds will outgrow the ducks." starts three days sooner.
+  - In a dry year, rainy days are fair instead. The terraces start at 3 cm each, and **never have more
+    than 10 cm between them.** A slider stops at what's left, which is shown.
+- **The granary holds exactly the harvests put in, less the food and the spending, and never less than
+  nothing.** It starts empty. Going on to the next year puts the harvest in, and takes out 40 kg of food
+  and 5 for each duck kept. If there's less, the food is all there is, and the ducks are still kept.
+- **The market is open while planning.** A terrace can have one gate, for 30 kg, and the weather then
+  leaves its water alone. It can have one net, for 60 kg, but only two terraces can. What can't be bought
+  says why. A purchase can be undone for its full price until the season starts, and never after.
+- **No grain under a net is ever eaten,** or discovered, or warned about. Ducks still come and go there,
+  weed, and flatten seedlings and young rice. Gates and nets are painted, and hide no bird, number or flag.
+- **A farm that starts a season with three gates and two nets is celebrated once,** and plays on.
+- **The farm book** opens from the planner and the harvest. It has each past year's kind, its harvest,
+  that winter's food and spending, and what was left.
+- The timelines, the glimpse, the warnings and "How to play" follow the year's kind and what's been bought.
+- **An older save loads with an empty granary.** Its past harvests all went as food, and its past and
+  present years are ordinary.
+- **A season starts with "Own brood" chosen.** With it, a call to a terrace is for that terrace's own
+  brood, even in the egg, and a call to the yard is for all who've hatched.
+
 ## Flags, warnings, news and saves
 
 - **A dragged flag moves as far as the pointer does,** and lands on the spot nearest its foot, which
@@ -17,7 +44,8 @@ It's written in Stet, whose pages are experimental. It has been tried only in Ch
   a mouse that rests there rings and describes no plot. A press counts as a click until it has moved
   a fiftieth of the picture's width. The arrow keys still reach a plot that's behind a cloth.
 - **A terrace says "Tomorrow the ducks may harm this rice."** just when some duck that's on it, or
-  whose flag is on it, would be large enough tomorrow for tomorrow's stage if it ate its fill today.
+  whose flag is on it, would be large enough tomorrow for tomorrow's stage if it ate its fill today,
+  unless that stage is grain under a net.
   The urgent warnings and "The grain comes tomorrow" come first, and the cautions about water and
   weeds come after. Day 30 has no tomorrow. So if a duck that's on a terrace at dusk harms its rice
   the next day, that terrace was warning of the ducks that evening.
