@@ -87,7 +87,7 @@ pub fn grade_of(tenths: Int) -> Grade {
 
 pub table Trouble | advice: Str {
   weeds           | "Weeds cost you most. Call the ducks to the weedy corners, and keep the water as deep as the rice likes."
-  bugs            | "Hoppers and snails cost you most. Keep ducks on the terraces until the grain is ripe."
+  bugs            | "Hoppers and snails cost you most. Breed hungry ducks, and call them to the bugs."
   water           | "The wrong depth of water cost you most. Check it after hot days and rain, and as the rice grows."
   cold            | "The cold cost you most. Wait for the higher terraces to warm up before you plant them."
   flattened       | "Trampling cost you most. Hatch later, or keep the larger ducks off the younger rice."

@@ -44,3 +44,9 @@ test "a harvest that beats every earlier one is a record, and a tie isn't" {
   tab = open_saved(harvested_farm(harvests: [best, 100]))
   expect text_of(tab, ".record") == "A fine harvest takes 75 kg. {words}"
 }
+
+test "where bugs cost most, the advice is to breed hungry ducks" {
+  save = json.encode(harvested_farm()).replace(`"bugs":500`, `"bugs":50000`)
+  expect text_of(open_saved(json.decode<Farm>(save)), ".advice")
+    == "Hoppers and snails cost you most. Breed hungry ducks, and call them to the bugs."
+}
