@@ -386,8 +386,20 @@ html, body { background: var(--paper) }
     font-size: 0.8rem;
   }
 
-  /* A phone has room for what a duck passes on, but not for its record too. */
-  .breeders :is(td, th):is(:nth-child(2), :nth-child(3)) { display: none }
-  .candidate { gap: 0.2rem; line-height: 1.1 }
+  /* The parents' table is smaller, with each sort arrow over its heading, so that six columns fit. */
+  .breeders :is(td, th) { padding-inline: 0.15rem }
+  .breeders th { vertical-align: bottom }
+  .breeders th button {
+    flex-direction: column-reverse;
+    gap: 0;
+    height: auto;
+    margin: 0;
+    padding-inline: 0;
+    font-size: 0.72rem;
+  }
+  .pips { gap: 1px }
+  .pips i { width: 0.4rem; height: 0.4rem }
+  .candidate canvas { width: 1.75rem }
+  .candidate { gap: 0.2rem; min-height: 2rem; line-height: 1.1 }
   .candidate small { display: block }
 }

@@ -62,3 +62,21 @@ test "all five pips of a duck's growth can be seen" {
   pips = tab.bounding_box(css(".breeders tbody tr:first-of-type td:last-child .pips"))
   expect pips.x + pips.width <= sheet.x + sheet.width
 }
+
+test "on a phone, each duck's pests eaten and rice spoiled can be read without scrolling sideways" {
+  set_time_limit(120s)
+  farm = harvested_farm(harvests: [400])  // Year 2's ducks have the longest names.
+  flock = farm.season?.flock else panic("it has been harvested")
+  tab = open_saved(farm)
+  tab.resize(each(360, 390), 800)
+  for heading in ["Pests eaten", "Rice spoiled", "Growth"] {
+    // A sorted column has an arrow to fit in too.
+    tab.click(heading)
+    (sheet, table) = (tab.bounding_box(css(".breeders")), tab.bounding_box(css(".breeders table")))
+    expect table.x + table.width <= sheet.x + sheet.width - 8.0
+  }
+
+  expect tab.texts(css(".breeders td")).chunks(6).map(cells => cells[1..3].join(", ")).sorted()
+    == flock.map(duck => "{duck.pests_eaten}, {duck.rice_spoiled}").sorted()
+  expect not tab.overflows_horizontally(css("html"))
+}
