@@ -29,6 +29,7 @@ html, body { background: var(--paper) }
 }
 
 .outdoors, .panel { display: grid; gap: 0.5rem; grid-template-columns: minmax(0, 1fr) }
+.outdoors { container: outdoors / inline-size }
 
 /* The top bar */
 
@@ -91,7 +92,11 @@ html, body { background: var(--paper) }
 
 .ribbon { display: inline-block; flex: none; width: 0.7rem; height: 0.7rem; border-radius: 50% }
 
-.call-bar { display: grid; grid-template-columns: auto repeat(3, minmax(0, 1fr)) auto; gap: 0.4rem }
+.call-bar {
+  display: grid;
+  grid-template-columns: auto auto repeat(3, minmax(0, 1fr)) auto;
+  gap: 0.4rem;
+}
 .call-bar button {
   height: auto;
   min-height: 3rem;
@@ -351,10 +356,10 @@ html, body { background: var(--paper) }
   .growing .extras span { display: none }
 }
 
-@media (width < 1150px) {
-  .call-bar { grid-template-columns: repeat(6, minmax(0, 1fr)) }
-  .call-bar button { grid-column: span 2 }
-  .call-bar button:is(:first-child, .home) { grid-column: span 3; order: 1 }
+@container outdoors (width < 47rem) {
+  .call-bar { grid-template-columns: repeat(3, minmax(0, 1fr)) }
+  .call-bar button:is(:nth-child(-n + 2), .home) { order: 1 }
+  .call-bar button.home { white-space: normal }
 }
 
 @media (width < 900px) {

@@ -13,6 +13,7 @@ test "the sky is painted" {
 test "a whole year can be played, from the plan to the next one" {
   set_time_limit(120s)
   tab = open_season()
+  tab.click("Whole flock")
   skip_days(tab, 30)
   expect text_of(tab, ".total") == "Day 30: 12 of 12"
   tab.click("To the harvest")
@@ -22,6 +23,7 @@ test "a whole year can be played, from the plan to the next one" {
   tab.click("On to year 2")
   tab.click("Start the season")
   expect text_of(tab, ".date") == "Day 1 of 30" and tab.is_visible("Pause")
+  expect tab.attribute("Own brood", "aria-pressed") == "true"
 }
 
 test "each part of the year fits a phone" {

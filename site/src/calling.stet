@@ -2,8 +2,9 @@
 import ./art/layout { Point, spot_near }
 import ./art/marks { Flag, flag_foot, flag_handle }
 import ./game
+import ./rules/audience { Audience }
 import ./rules/ducks { Bird, Brood }
-import ./rules/hillside { Spot, Terrace, columns, rows_per_terrace }
+import ./rules/hillside { Spot, Terrace, columns, pond, rows_per_terrace }
 import ./sounds
 
 const flag_grip = 20.0
@@ -15,8 +16,7 @@ type Pointer = at(Point) | keyed(Spot)
 // farther than a finger slips. `to_foot` is the way from the pointer to the flag's foot.
 type Press = on_ground | on_cloth(Brood, from: Point) | dragging(Brood, to_foot: Point)
 
-// The brood that a call is for, or none for the whole flock.
-pub var chosen: Brood? = none
+pub var chosen = Audience.own_brood
 pub var watched: Bird? = none
 var pointer: Pointer? = none
 var press: Press? = none
@@ -41,20 +41,22 @@ pub live target: Spot? = match @pointer {
   none => none
 }
 
-// The whole flock leaves out the eggs, which would otherwise never get to their own terrace.
-pub live called: List<Brood> = if @chosen is some(brood) {
-  [brood]
+// Whose flags are picked out. With "Own brood", that's everyone's until there's a target.
+pub live called: List<Brood> = if @chosen == :own_brood and @target is none {
+  Brood.all
 } else {
-  Brood.all.filter(brood => game.season.has_hatched(brood))
+  called_to(@target else pond)
 }
 
-pub fn choose(brood: Brood?) { @chosen = brood }
+pub fn called_to(spot: Spot) -> List<Brood> { @chosen.broods(game.season, spot) }
+
+pub fn choose(audience: Audience) { @chosen = audience }
 
 pub fn toggle_watching(bird: Bird) {
   @watched = if @watched == bird { none } else { bird }
 }
 
-pub fn call_to(spot: Spot) { call(@called, spot) }
+pub fn call_to(spot: Spot) { call(called_to(spot), spot) }
 
 fn call(broods: [Brood], spot: Spot) {
   if game.phase != :growing or broods.is_empty() { return }
@@ -72,7 +74,7 @@ pub fn move_to(point: Point) {
 
 // The arrow keys move the pointer a plot at a time, starting from the flag of whoever is called.
 pub fn move_by(across: Int, down: Int) {
-  flag = @called.first().map(brood => game.season.call_of(brood))
+  flag = called_to(pond).first().map(brood => game.season.call_of(brood))
   from = @target else flag else Terrace.middle.center()
   @pointer = :keyed(Spot {
     column: (from.column + across).clamp(1, columns),
@@ -83,7 +85,7 @@ pub fn move_by(across: Int, down: Int) {
 pub fn press_at(point: Point) {
   @pointer = :at(point)
   @press = if flag_at(point) is some(brood) { :on_cloth(brood, point) } else { :on_ground }
-  if @press is some(:on_cloth(brood, _)) { @chosen = brood }
+  if @press is some(:on_cloth(brood, _)) { @chosen = :only(brood) }
 }
 
 // A press on a flag only chooses its brood, unless the flag is dragged somewhere.
@@ -111,7 +113,7 @@ fn flag_at(point: Point) -> Brood? {
 task start_each_season_afresh {
   restart on game.phase
 
-  @chosen = none
+  @chosen = :own_brood
   @watched = none
   let_go()
 }

@@ -21,16 +21,39 @@ fn has_flag(tab: BrowserTab, brood: Brood, spot: Spot) -> Bool {
 
 test "a click calls the birds that have hatched, and leaves the eggs their own terrace" {
   tab = open_season()
+  tab.click("Whole flock")
   expect text_of(tab, ".caption") == "No eggs have hatched yet."
     and tab.is_disabled("Call to the yard")
   skip_days(tab, 2)
   expect text_of(tab, ".call-bar small")
-    == "all who've hatched | hatches on day 8 | hatches on day 5 | 4 hatchlings"
+    == "of each terrace | all who've hatched | hatches on day 8 | hatches on day 5 | 4 hatchlings"
   expect has_flag(tab, :red, Terrace.low.center())
 
   click_at(tab, place(far_corner))
   expect has_flag(tab, :red, far_corner) and not has_flag(tab, :red, Terrace.low.center())
   expect has_flag(tab, :violet, Terrace.middle.center())
+}
+
+test "with Own brood, a terrace calls its own even from the egg, and the yard all who've hatched" {
+  set_time_limit(120s)
+  tab = open_season()
+  expect tab.attribute("Own brood", "aria-pressed") == "true"
+    and tab.is_disabled("Call to the yard")
+  expect text_of(tab, ".caption").starts_with("Click the water to call that terrace's own brood")
+  (middle, low) = (Terrace.middle.center(), Terrace.low.center())
+  tab.click("Call to the back left of the high terrace")
+  expect saved_farm(tab).season?.calls == [Spot { column: 2, row: 1 }, middle, low]
+
+  skip_days(tab, 5)
+  click_at(tab, place(far_corner))
+  expect saved_farm(tab).season?.calls == [far_corner, middle, low]
+  tab.click("Call to the yard")
+  expect saved_farm(tab).season?.calls == [far_corner, hillside.pond, hillside.pond]
+
+  yard = Spot { column: 10, row: 0 }
+  click_at(tab, place(yard))
+  tab.click("Call to the front right of the low terrace")
+  expect saved_farm(tab).season?.calls == [far_corner, yard, Spot { column: 9, row: 9 }]
 }
 
 test "a chosen brood is called alone, even from the egg" {
@@ -71,6 +94,7 @@ test "pointing at a plot describes it" {
 test "a reload comes back to the same day and the same calls, paused" {
   tab = open_season()
   skip_days(tab, 3)
+  tab.click("Whole flock")
   click_at(tab, place(far_corner))
   tab.click("Resume")
   tab.reload()
@@ -82,6 +106,7 @@ test "a reload comes back to the same day and the same calls, paused" {
 test "a press that began off the picture calls nobody when it ends there" {
   tab = open_season()
   skip_days(tab, 2)
+  tab.click("Whole flock")
   tab.point_at(css("h1"), 5.0, 5.0)
   tab.pointer_down()
   point_at(tab, place(far_corner))
@@ -104,6 +129,7 @@ fn open_on_phone() -> BrowserTab {
 
 test "a tap calls the ducks on a phone" {
   tab = open_on_phone()
+  tab.click("Whole flock")
   Point { x, y } = on_canvas(tab, place(far_corner))
   tab.finger_down(css("#hillside"), x, y)
   tab.finger_up()
@@ -315,6 +341,7 @@ test "wherever a mouse can point, the keys can too, and they describe and call t
   set_time_limit(300s)
   season = Farm(7).glimpse(21)
   tab = open_saved(farm_with(season))
+  tab.click("Whole flock")
   tab.focus(css("#hillside"))
 
   // These go past the edge, so that the tour starts from the yard's left end.
@@ -340,4 +367,13 @@ test "wherever a mouse can point, the keys can too, and they describe and call t
 
   tab.press("tab")
   expect text_of(tab, ".caption").starts_with("Click the water")
+}
+
+test "at any size of window, each of the call bar's buttons has room for its words" {
+  set_time_limit(120s)
+  tab = open_saved(farm_with(Farm(7).glimpse(21)))
+  for (width, height) in [(360, 740), (900, 500), (1160, 620), (1280, 720), (1280, 800)] {
+    tab.resize(width, height)
+    expect not tab.overflows_horizontally(css(".call-bar button"))
+  }
 }

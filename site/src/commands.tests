@@ -9,6 +9,8 @@ test "the keys choose a brood, call it, skip and resume" {
   for key in ["e", "e", "3", "y", "e"] { tab.press(key) }
   expect text_of(tab, ".roll-call dt") == "Still in the egg 8 | Yard 4"
   expect tab.attribute("Red brood", "aria-pressed") == "true"
+  tab.press("o")
+  expect tab.attribute("Own brood", "aria-pressed") == "true"
   tab.press("p")
   expect tab.is_visible("Pause")
 }

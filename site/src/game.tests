@@ -204,6 +204,7 @@ test "each control, and the clock, changes the saved farm just as the rules do" 
   expected.set_depth(:middle, 2)
   expect saved_farm(tab) == farm_with(expected, harvests: [400])
 
+  tab.click("Whole flock")
   tab.click("Call to the front right of the low terrace")
   for brood in Brood.all { expected.call(brood, Spot { column: 9, row: 9 }) }
   tab.click("Blue brood")

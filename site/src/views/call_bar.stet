@@ -10,9 +10,16 @@ import ../rules/report
 pub view CallBar() {
   <div class="call-bar" role="group" aria-label="Who to call">
     <button
+      aria-label="Own brood"
+      aria-pressed={calling.chosen == :own_brood}
+      on.click={calling.choose(:own_brood)}
+    >
+      <span>"Own brood" <small>"of each terrace"</small></span>
+    </button>
+    <button
       aria-label="Whole flock"
-      aria-pressed={calling.chosen is none}
-      on.click={calling.choose(none)}
+      aria-pressed={calling.chosen == :whole_flock}
+      on.click={calling.choose(:whole_flock)}
     >
       <span>"Whole flock" <small>"all who've hatched"</small></span>
     </button>
@@ -20,8 +27,8 @@ pub view CallBar() {
       <button
         aria-label="{brood.label} brood"
         aria-describedby="sizes-{brood.name}"
-        aria-pressed={calling.chosen == brood}
-        on.click={calling.choose(brood)}
+        aria-pressed={calling.chosen == :only(brood)}
+        on.click={calling.choose(:only(brood))}
       >
         <Ribbon brood={brood}/>
         <span>
@@ -30,7 +37,11 @@ pub view CallBar() {
         </span>
       </button>
     }
-    <button class="home" disabled={calling.called.is_empty()} on.click={calling.call_to(pond)}>
+    <button
+      class="home"
+      disabled={calling.called_to(pond).is_empty()}
+      on.click={calling.call_to(pond)}
+    >
       <Icon name={icons.house}/>
       "Call to the yard"
     </button>

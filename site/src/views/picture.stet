@@ -24,6 +24,8 @@ live caption: Text = if calling.target is some(spot) {
   report.describe_spot(game.season.field, spot)
 } else if calling.watched is some(bird) {
   report.describe_duck(game.season.flock[bird], game.season.field)
+} else if calling.chosen == :own_brood {
+  "Click the water to call that terrace's own brood there, or drag a brood's flag."
 } else if calling.called.is_empty() {
   "No eggs have hatched yet."
 } else {

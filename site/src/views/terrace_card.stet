@@ -84,7 +84,7 @@ view Corners(terrace: Terrace) {
         class="icon small"
         aria-label="Call to the {corner.label} of the {terrace.name} terrace"
         data-tip="Call to the {corner.label}"
-        disabled={calling.called.is_empty()}
+        disabled={calling.called_to(terrace.corner(corner)).is_empty()}
         on.click={calling.call_to(terrace.corner(corner))}
       >
         match corner {

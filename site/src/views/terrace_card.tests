@@ -20,6 +20,7 @@ test "a drained terrace is painted as mud, and its ducks wade" {
   expect text_of(tab, "#terrace-low .note") == "4 swimming"
   tab.type("High terrace water", "0")
   tab.type("Middle terrace water", "12")
+  tab.click("Whole flock")
   tab.click("Call to the back right of the high terrace")
   skip_days(tab, 2)
   tab.type("High terrace water", "0")
