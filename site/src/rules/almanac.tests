@@ -3,13 +3,18 @@ import ./helpers { ordinary_eggs }
 import ./plan { HatchingDay, Plan, PlantingDay }
 import ./season { Season }
 
-fn warnings_for(terrace: Terrace, planting: PlantingDay, hatching: HatchingDay) -> List<Text> {
+fn warnings_for(
+  terrace: Terrace,
+  planting: PlantingDay,
+  hatching: HatchingDay,
+  kind: YearKind = :ordinary,
+) -> List<Text> {
   dates = Dates { planting, hatching }
-  warnings(terrace, dates, outlooks(terrace, dates, ordinary_eggs()))
+  warnings(terrace, dates, outlooks(terrace, dates, ordinary_eggs(), kind), kind)
 }
 
 test "an ordinary brood that hatches the day after planting is safe until the grain comes" {
-  days = outlooks(:low, Dates { planting: 2, hatching: 3 }, ordinary_eggs())
+  days = outlooks(:low, Dates { planting: 2, hatching: 3 }, ordinary_eggs(), :ordinary)
   expect days.filter(day => day.is_risky()).map(day => day.day) == List.filled_by(12, i => 19 + i)
   expect first_raid(days) == 19
   expect [1, 2, 5, 6].map(i => days[i].size) == [:egg, :hatchling, :hatchling, :duckling]
@@ -23,17 +28,30 @@ test "each poor choice has its warning" {
   expect warnings_for(:high, 9, 10) == ["The grain won't ripen in time."]
 }
 
-expect first_raid(outlooks(:low, Dates { planting: 1, hatching: 24 }, ordinary_eggs())) is none
+test "a cold year's warnings come sooner, and its ducks reach each size later" {
+  expect warnings_for(:middle, 5, 6, kind: :cold) == ["The weeds will outgrow the ducks."]
+  expect warnings_for(:middle, 5, 5, kind: :cold).is_empty()
+  expect warnings_for(:low, 1, 1, kind: :cold) == ["The seedlings will start in the cold."]
+  expect [YearKind.ordinary, :hopper, :dry].all(
+    kind => warnings_for(:low, 1, 4, kind: kind).is_empty()
+  )
+
+  days = outlooks(:low, Dates { planting: 1, hatching: 1 }, ordinary_eggs(), :cold)
+  expect [6, 7, 16, 17].map(i => days[i].size) == [:hatchling, :duckling, :duckling, :youngster]
+}
+
+expect first_raid(outlooks(:low, Dates { planting: 1, hatching: 24 }, ordinary_eggs(), :ordinary))
+  is none
 
 test "a real season has the almanac's rice, and no duck larger than it says" {
   set_time_limit(120s)
   dates = Dates { planting: each(1, 12), hatching: each(1, 9) }
-  eggs = founders().lay_eggs(1, 3)
-  var season = Season(Plan { dates: [dates; 3] }, copy eggs, 3)
+  (eggs, kind) = (founders().lay_eggs(1, 3), each(YearKind.ordinary, :cold))
+  var season = Season(Plan { dates: [dates; 3] }, copy eggs, 3, kind: kind)
   for day in 0..season_days {
     season.advance_to_dusk()
     for duck in season.flock {
-      outlook = outlooks(duck.brood.home, dates, eggs)[day]
+      outlook = outlooks(duck.brood.home, dates, eggs, kind)[day]
       expect outlook.size.is_at_least(duck.size())
         and (outlook.size == :egg) == (duck.size() == :egg)
       expect outlook.stage == season.field.stage(duck.brood.home)

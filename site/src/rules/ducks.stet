@@ -1,6 +1,7 @@
 // What a duck is, and how it grows.
 import ./hillside { Spot, Terrace, nest }
 import ./tally { is_tally }
+import ./years { YearKind }
 
 pub const brood_size = 4
 pub const flock_size = 3 * brood_size
@@ -97,16 +98,16 @@ pub fn Duck.is_hungry(self) -> Bool { @meals_today < @appetite() }
 
 // What the duck will weigh after a night, if it found this percentage of the meals that it wanted.
 // The farmer's bran keeps even an idle duck growing.
-pub fn Duck.grams_after_night(self, fullness: Int) -> Grams {
+pub fn Duck.grams_after_night(self, fullness: Int, kind: YearKind) -> Grams {
   require 0 <= fullness <= 100
   claim result >= @grams
 
-  gain = @size().daily_grams * (60 + fullness * 40 / 100) * (76 + 8 * @genes.growth) / 10_000
-  min(@grams + gain, heaviest_grams)
+  usual = @size().daily_grams * (60 + fullness * 40 / 100) * (76 + 8 * @genes.growth) / 10_000
+  min(@grams + usual * kind.percent_gained / 100, heaviest_grams)
 }
 
-pub fn Duck.sleep(edit self) {
-  @grams = @grams_after_night((@meals_today * 100 / @appetite()).clamp(0, 100))
+pub fn Duck.sleep(edit self, kind: YearKind) {
+  @grams = @grams_after_night((@meals_today * 100 / @appetite()).clamp(0, 100), kind)
   @meals_today = 0
   @busy_turns = 0
 }

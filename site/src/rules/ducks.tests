@@ -6,7 +6,7 @@ fn nights_to_reach(size: DuckSize, meals: Int, growth: Score = 3) -> Int {
   duck.hatch()
   while duck.size() != size {
     duck.meals_today = meals
-    duck.sleep()
+    duck.sleep(:ordinary)
     nights += 1
   }
 
@@ -25,9 +25,21 @@ test "hunger and breeding change how fast it grows" {
   expect nights_to_reach(:youngster, 9, growth: 1) == 12
 }
 
+test "in a cold year a duck gains 60% of what it usually would, rounded down" {
+  expect YearKind.all.map(kind => duck_of(:hatchling).grams_after_night(100, kind) - 100)
+    == [52, 52, 31, 52]
+
+  var duck = duck_of(each(DuckSize.hatchling, :duckling, :youngster, :grown))
+  duck.genes.growth = each(1, 2, 3, 4, 5)
+  for fullness in 0..=100 {
+    usual = duck.grams_after_night(fullness, :ordinary) - duck.grams
+    expect duck.grams_after_night(fullness, :cold) - duck.grams == usual * 6 / 10
+  }
+}
+
 test "an egg doesn't grow, and a duck doesn't hatch twice" {
   var egg = duck_of(:egg), duck = duck_of(:grown)
-  egg.sleep()
+  egg.sleep(:ordinary)
   duck.hatch()
   expect egg.grams == 0 and duck.grams == 1600
 }
@@ -53,6 +65,6 @@ test "a duck is hungry until it has had its day's meals, and again in the mornin
   duck = Duck { ..duck_of(:hatchling), meals_today: 1 }
   duck.genes.appetite = 1
   expect not duck.is_hungry()
-  duck.sleep()
+  duck.sleep(:ordinary)
   expect duck.is_hungry()
 }

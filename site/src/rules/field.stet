@@ -6,6 +6,7 @@ import ./plots { Night, Plot, Plots, Setbacks }
 import ./rice { Rice, Stage }
 import ./tally { is_tally }
 import ./weather { Depth, Weather }
+import ./years { YearKind }
 
 const starting_depth = 4
 
@@ -47,13 +48,13 @@ pub fn Field.plots_of(self, terrace: Terrace) -> [Plot] {
 pub fn Field.stage(self, terrace: Terrace) -> Stage { @plots[terrace.first_plot()].rice.stage() }
 
 // The night after `day` passes, and the next day's weather comes in.
-pub fn Field.pass_night(edit self, day: Int, tomorrow: Weather, edit dice: Dice) {
+pub fn Field.pass_night(edit self, day: Int, kind: YearKind, tomorrow: Weather, edit dice: Dice) {
   claim every i in 0..plot_count { @plots[i].rice.is_a_night_on_from((old @plots)[i].rice) }
   claim every i in 0..plot_count { @plots[i].is_kept_clean_since((old @plots)[i]) }
 
   for i in 0..plot_count {
     terrace = terrace_of(i)
-    night = Night { terrace, day, depth: @depth(terrace) }
+    night = Night { terrace, day, depth: @depth(terrace), kind }
     lost = @plots[i].pass_night(night, edit dice)
     @setbacks[Int(terrace)].add(lost)
   }
@@ -65,7 +66,7 @@ test "each terrace is planted on its own day, and rain tops them all up" {
   var field = Field([3, 2, 1]), dice = Dice { state: 1 }
   expect Terrace.all.map(terrace => field.stage(terrace)) == [:unplanted, :unplanted, :seedling]
   field.depths[0] = 11
-  field.pass_night(1, :rain, edit dice)
+  field.pass_night(1, :ordinary, :rain, edit dice)
   expect Terrace.all.map(terrace => field.stage(terrace)) == [:unplanted, :seedling, :seedling]
   expect field.depths == [12, 7, 7]
 }

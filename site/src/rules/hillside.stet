@@ -1,17 +1,17 @@
 // The lie of the land. The hillside is a grid: the yard is its top row, the footpath is its left
 // column, and the rest is three terraces of plots. The footpath is the only way between them.
+import ./years { YearKind }
 
 pub const columns = 10
 pub const rows_per_terrace = 3
 pub const plots_per_terrace = columns * rows_per_terrace
 pub const plot_count = 3 * plots_per_terrace
 
-// Rice grows poorly on a terrace until the day that it warms up. The two percentages say how
-// readily weeds and hoppers turn up there.
-pub table Terrace | label: Str       | warm_day: Int | weediness: Int | bugginess: Int | character: Str {
-  high            | "High terrace"   | 7             | 85             | 80             | "Cold until day 7"
-  middle          | "Middle terrace" | 4             | 100            | 150            | "Cold until day 4, and full of hoppers"
-  low             | "Low terrace"    | 1             | 125            | 90             | "Warm from the start, but weedy"
+// The two percentages say how readily weeds and hoppers turn up on a terrace.
+pub table Terrace | label: Str       | usual_warm_day: Int | weediness: Int | bugginess: Int | flaw: Str {
+  high            | "High terrace"   | 7                   | 85             | 80             | ""
+  middle          | "Middle terrace" | 4                   | 100            | 150            | "full of hoppers"
+  low             | "Low terrace"    | 1                   | 125            | 90             | "weedy"
 }
 
 pub table Corner | label: Str {
@@ -31,6 +31,15 @@ pub data Spot { column: Column, row: Row }
 
 pub const nest = Spot { column: 2, row: 0 }
 pub const pond = Spot { column: 6, row: 0 }
+
+// Rice grows poorly on a terrace until the day that it warms up.
+pub fn Terrace.warm_day(self, kind: YearKind) -> Int { @usual_warm_day + kind.days_late }
+
+pub fn Terrace.character(self, kind: YearKind) -> Text {
+  if @warm_day(kind) == 1 { return "Warm from the start, but {@flaw}" }
+  cold = "Cold until day {@warm_day(kind)}"
+  if @flaw.is_empty() { cold } else { "{cold}, and {@flaw}" }
+}
 
 pub fn Terrace.first_row(self) -> Row { 1 + Int(self) * rows_per_terrace }
 

@@ -22,3 +22,13 @@ test "a terrace's corners and plots are on that terrace" (terrace: Terrace, corn
 
 expect Terrace.middle.corner(:back_left) == Spot { column: 2, row: 4 }
 expect Terrace.middle.corner(:front_right) == Spot { column: 9, row: 6 }
+
+test "a terrace's character gives the day that it warms this year" {
+  expect Terrace.all.map(terrace => terrace.character(:ordinary)) == [
+    "Cold until day 7",
+    "Cold until day 4, and full of hoppers",
+    "Warm from the start, but weedy",
+  ]
+  expect Terrace.all.map(terrace => terrace.character(:cold))
+    == ["Cold until day 8", "Cold until day 5, and full of hoppers", "Cold until day 2, and weedy"]
+}

@@ -4,6 +4,7 @@ import ./hillside { Terrace, plot_count }
 import ./rice { Rice }
 import ./tally { is_tally }
 import ./weather { Depth }
+import ./years { YearKind }
 
 // What a plant adds to its promise in a night when nothing holds it back.
 const nightly_grams = 50
@@ -54,7 +55,7 @@ pub fn Setbacks.add(edit self, other: Setbacks) {
 }
 
 // What the night is like on a plot's terrace.
-pub data Night { terrace: Terrace, day: Int, depth: Depth }
+pub data Night { terrace: Terrace, day: Int, depth: Depth, kind: YearKind }
 
 // What will hold the plant back tonight. Together they can't cost more than a night's growth.
 pub fn Plot.setbacks(self, night: Night) -> Setbacks {
@@ -66,7 +67,7 @@ pub fn Plot.setbacks(self, night: Night) -> Setbacks {
   wrong_by = max(0, max(stage.shallowest - night.depth, night.depth - stage.deepest))
   bug_grams =
     (if @has_hopper { hopper_grams } else { 0 }) + (if @has_snail { snail_grams } else { 0 })
-  cold = if night.day < night.terrace.warm_day { cold_grams } else { 0 }
+  cold = if night.day < night.terrace.warm_day(night.kind) { cold_grams } else { 0 }
   water = min(wrong_by * grams_per_wrong_centimeter, nightly_grams - cold)
   weeds = min(@weed?.grams_lost else 0, nightly_grams - cold - water)
   bugs = min(bug_grams, nightly_grams - cold - water - weeds)
@@ -85,7 +86,7 @@ pub fn Plot.pass_night(edit self, night: Night, edit dice: Dice) -> Setbacks {
   // The mud is raked clean for planting, so nothing gets a start on the rice.
   if not is_planted { return setbacks }
   @weed = weed_after_night(@weed, night, edit dice)
-  if dice.chance(8 * night.terrace.bugginess / 100) { @has_hopper = true }
+  if dice.chance(8 * night.terrace.bugginess / 100 * night.kind.hoppers) { @has_hopper = true }
   if night.depth >= 6 and dice.chance(3) { @has_snail = true }
   setbacks
 }

@@ -11,6 +11,7 @@ import ./menu { Food }
 import ./plan { Day, Plan, season_days }
 import ./rice { can_damage }
 import ./weather { Depth, Weather, weather_on }
+import ./years { YearKind }
 
 // The ducks are up for the turns before dusk. They're counted at dusk, and the rest is night.
 pub const dusk = 24
@@ -20,6 +21,7 @@ pub type Turn = Int where 0 <= it <= turns_per_day
 
 pub type Season {
   pub readonly plan: Plan,
+  pub readonly kind: YearKind = :ordinary,
   pub readonly day: Day = 1,
   pub readonly turn: Turn = 0,
   pub readonly flock: Flock,
@@ -33,7 +35,7 @@ pub type Season {
   claim if @turn >= dusk { @head_count is some(count) and count.is_true_of(@flock) }
   // Every weight and tally is within the limits of a save.
   claim @flock.all(duck => duck.is_within_limits()) and @field.is_within_limits()
-  claim every pub method { @plan == old @plan }
+  claim every pub method { @plan == old @plan and @kind == old @kind }
   // No bird is ever lost, or swapped for another.
   claim every pub method { is_same_flock(old @flock, @flock) }
   // Nothing takes back what a plant has already grown, or mends its damage.
@@ -45,9 +47,10 @@ pub type Season {
     every i in 0..plot_count { @field.plots[i].is_kept_clean_since((old @field.plots)[i]) }
   }
 
-// It has the same dates and the same birds, and its rice has kept its growth and its damage.
+// It has the same dates, kind and birds, and its rice has kept its growth and its damage.
 pub spec fn Season.carries_on(self, before: Season) -> Bool {
   @plan == before.plan
+    and @kind == before.kind
     and is_same_flock(before.flock, @flock)
     and is_same_rice(before.field, @field)
 }
@@ -89,9 +92,9 @@ spec fn is_eaten_only_by(flock: [Duck], before: Field, after: Field) -> Bool {
 
 pub Season is Json
 
-pub fn Season.new(plan: Plan, take eggs: Flock, seed: u32) -> Season {
+pub fn Season.new(plan: Plan, take eggs: Flock, seed: u32, kind: YearKind = :ordinary) -> Season {
   require eggs.all(egg => egg.is_within_limits())
-  claim result.day == 1 and result.turn == 0 and result.plan == plan
+  claim result.day == 1 and result.turn == 0 and result.plan == plan and result.kind == kind
   claim is_same_flock(eggs, result.flock)
 
   // The only eggs to have hatched are those that were planned for the first day.
@@ -121,6 +124,7 @@ pub fn Season.new(plan: Plan, take eggs: Flock, seed: u32) -> Season {
 
   var season = Season {
     plan,
+    kind,
     flock: eggs,
     field: Field([plan.on(:high).planting, plan.on(:middle).planting, plan.on(:low).planting]),
     calls: [Terrace.high.center(), Terrace.middle.center(), Terrace.low.center()],
@@ -235,7 +239,7 @@ pub fn Season.advance(edit self) {
   // No night makes a duck heavier than a full day's meals would.
   claim every bird in 0..flock_size {
     spec was = (old @flock)[bird]
-    was.size() == :egg or @flock[bird].grams <= was.grams_after_night(100)
+    was.size() == :egg or @flock[bird].grams <= was.grams_after_night(100, @kind)
   }
 
   // The count stands until the next dusk.
@@ -341,7 +345,7 @@ fn Season.start_next_day(edit self) {
       @flock[bird].grams
         == if @plan.on(was.brood.home).hatching == @day { hatching_grams } else { 0 }
     } else {
-      @flock[bird].grams <= was.grams_after_night(100)
+      @flock[bird].grams <= was.grams_after_night(100, @kind)
     }
   }
 
@@ -352,8 +356,8 @@ fn Season.start_next_day(edit self) {
   claim every i in 0..plot_count { @field.plots[i].is_kept_clean_since((old @field.plots)[i]) }
 
   tomorrow = @weather(@day + 1)
-  @field.pass_night(@day, tomorrow, edit @dice)
-  for edit duck in @flock { duck.sleep() }
+  @field.pass_night(@day, @kind, tomorrow, edit @dice)
+  for edit duck in @flock { duck.sleep(@kind) }
   @day += 1
   @turn = 0
   @hatch_eggs()

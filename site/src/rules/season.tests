@@ -145,7 +145,10 @@ fn tend(edit season: Season, brood: Brood, style: Style) {
 }
 
 fn harvest_by(style: Style, seed: u32, plan: Plan = first_plan) -> Int {
-  var season = Season(plan, ordinary_eggs(), seed)
+  harvest_of(Season(plan, ordinary_eggs(), seed), style)
+}
+
+fn harvest_of(take season: Season, style: Style) -> Int {
   while not season.is_over() {
     if season.turn == 0 {
       for brood in Brood.all { tend(edit season, brood, style) }
@@ -178,4 +181,19 @@ test "hatching too early or too late costs rice" {
   expect harvest.grade_of(in_step) == :bumper
   expect harvest_by(:shepherds, 1, hatching_after(-3)) < in_step - 50
   expect harvest_by(:shepherds, 1, hatching_after(6)) < in_step - 250
+}
+
+fn ten_hopper_years(appetite: ducks.Score) -> Int {
+  var eggs = ordinary_eggs(), total = 0
+  for edit egg in eggs { egg.genes.appetite = appetite }
+  for seed in 1..=10 {
+    total += harvest_of(Season(first_plan, copy eggs, u32(seed), kind: :hopper), :shepherds)
+  }
+
+  total
+}
+
+test "in hopper years, the hungriest flock reaps at least 5 kg more on average" {
+  set_time_limit(180s)
+  expect ten_hopper_years(5) - ten_hopper_years(3) >= 10 * 50
 }

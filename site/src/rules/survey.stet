@@ -54,7 +54,7 @@ pub fn survey(season: Season, terrace: Terrace) -> Survey {
   claim (result.alert == :harm_coming)
     == (not is_urgent and not is_grain_coming and season.day < 30 and any duck in season.flock {
       (duck.spot.area() == :paddy(terrace) or season.call_of(duck.brood).area() == :paddy(terrace))
-        and can_damage(size_at(duck.grams_after_night(100)), tomorrow)
+        and can_damage(size_at(duck.grams_after_night(100, season.kind)), tomorrow)
     })
 
   field = season.field
@@ -117,7 +117,7 @@ fn may_be_harmed(season: Season, terrace: Terrace, tomorrow: Stage) -> Bool {
   season.flock.any(duck => {
     is_expected =
       duck.spot.area() == :paddy(terrace) or season.call_of(duck.brood).area() == :paddy(terrace)
-    is_expected and can_damage(size_at(duck.grams_after_night(100)), tomorrow)
+    is_expected and can_damage(size_at(duck.grams_after_night(100, season.kind)), tomorrow)
   })
 }
 

@@ -5,11 +5,12 @@ import ./breeding { founders }
 import ./helpers { at, duck_of, field_of, plot_at }
 import ./hillside { Spot }
 import ./plan { Day, Plan, first_plan }
+import ./years { YearKind }
 
 // These ducks are red, so their flag is on the low terrace. The rest of the flock are eggs.
-fn season_with(field: Field, ducks: [Duck], day: Day = 1) -> Season {
+fn season_with(field: Field, ducks: [Duck], day: Day = 1, kind: YearKind = :ordinary) -> Season {
   flock = List.filled_by(flock_size, bird => ducks.get(bird) else duck_of(:egg))
-  saved = json.encode(with_field(Season(first_plan, flock, 1), json.encode(field)))
+  saved = json.encode(with_field(Season(first_plan, flock, 1, kind: kind), json.encode(field)))
   json.decode<Season>(saved.replace(`"day":1,`, "\"day\":{day},"))
 }
 
@@ -54,8 +55,8 @@ test "each trouble has its alert" {
   expect alert_with(:hatchling, weedy) == :outgrown and alert_with(:duckling, weedy) is none
 }
 
-fn alert_at(grams: Grams, field: Field) -> Alert? {
-  survey(season_with(field, [Duck { ..duck_of(:egg, at(5, 5)), grams }]), :middle).alert
+fn alert_at(grams: Grams, field: Field, kind: YearKind = :ordinary) -> Alert? {
+  survey(season_with(field, [Duck { ..duck_of(:egg, at(5, 5)), grams }], kind: kind), :middle).alert
 }
 
 test "tomorrow's caution goes by a full night's growth, and by tomorrow's stage" {
@@ -68,6 +69,11 @@ test "tomorrow's caution goes by a full night's growth, and by tomorrow's stage"
   expect alert_at(400, field_of(-1, 4)) == :harm_coming and alert_at(400, field_of(-2, 4)) is none
   expect [665, 666, 750].map(grams => alert_at(grams, field_of(16, 6)))
     == [none, :harm_coming, :grain_coming]
+}
+
+test "in a cold year, tomorrow's caution goes by a cold night's growth" {
+  expect [218, 219].map(grams => alert_at(grams, field_of(2, 4), kind: :cold))
+    == [none, :harm_coming]
 }
 
 test "a duck counts where it is and where its flag is, except on the last day" {
@@ -85,10 +91,11 @@ fn damage_on(season: Season, terrace: Terrace) -> Int {
 test "whatever the plan and the calls, a terrace warns on the evening before its rice is harmed" (
   plan: Plan,
   seed: u32,
+  kind: YearKind,
   calls: [(Brood, Spot); 7],
 ) {
   set_time_limit(120s)
-  var season = Season(plan, founders().lay_eggs(1, seed), seed)
+  var season = Season(plan, founders().lay_eggs(1, seed), seed, kind: kind)
   season.advance_to_dusk()
   while season.day < 30 {
     if season.day % 4 == 0 {

@@ -31,13 +31,13 @@ pub view Planner() {
 view DatesCard(brood: Brood) {
   live terrace = brood.home
   live dates = game.farm.plan.on(@terrace)
-  live days = almanac.outlooks(@terrace, @dates, game.farm.eggs())
-  live warnings = almanac.warnings(@terrace, @dates, @days)
+  live days = almanac.outlooks(@terrace, @dates, game.farm.eggs(), game.season.kind)
+  live warnings = almanac.warnings(@terrace, @dates, @days, game.season.kind)
 
   <section class="sheet dates" id="dates-{@terrace.name}" aria-label={@terrace.label}>
     <header>
       <h2>{@terrace.label}</h2>
-      <small class="muted">{@terrace.character}</small>
+      <small class="muted">{@terrace.character(game.season.kind)}</small>
     </header>
     <label>
       <span>"Plant on day " <b>"{@dates.planting}"</b></span>
