@@ -100,14 +100,27 @@ pub fn Farm.tend(edit self, order: Order) {
 pub fn Farm.glimpse(self, day: Day) -> Season {
   var season = Season(@plan, @eggs(), @seed +% 1)
   while season.day < day or season.turn < dusk / 2 {
-    for terrace in Terrace.all {
-      season.set_depth(terrace, min(season.field.stage(terrace).deepest, 8))
-    }
-
+    if season.turn == 0 { mind_water(edit season) }
     season.advance()
   }
 
   season
+}
+
+// Water may be short, so it's poured a centimeter at a time: first what each terrace's rice needs,
+// and then what it likes.
+fn mind_water(edit season: Season) {
+  for terrace in Terrace.all { season.set_depth(terrace, 0) }
+  stages = Terrace.all.map(terrace => season.field.stage(terrace))
+  for goals in [stages.map(stage => stage.shallowest), stages.map(stage => stage.deepest)] {
+    for depth in 1..=8 {
+      for terrace in Terrace.all {
+        if season.field.depth(terrace) < depth <= goals[Int(terrace)] {
+          season.set_depth(terrace, depth)
+        }
+      }
+    }
+  }
 }
 
 // Ticks a bird as one of next year's parents, or unticks it.

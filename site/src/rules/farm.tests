@@ -1,4 +1,5 @@
 import json
+import ./years { YearKind }
 
 fn harvested() -> Farm {
   var farm = Farm { seed: 1 }
@@ -46,6 +47,18 @@ test "starting a season twice doesn't start it over" {
 test "a glimpse shows the day that's asked for" {
   season = Farm { seed: 1 }.glimpse(6)
   expect season.day == 6 and season.flock.count(duck => duck.size() == :egg) == 4
+}
+
+fn minded_depths(kind: YearKind, day: Day) -> [Depth; 3] {
+  var season = Season(first_plan, Farm { seed: 1 }.eggs(), 1, kind: kind)
+  for _ in 0..day { season.advance_to_dusk() }
+  mind_water(edit season)
+  season.field.depths
+}
+
+test "a glimpse gives the rice as much water as it likes, and shares a dry year's by need" {
+  expect [1, 7, 12].map(day => minded_depths(:ordinary, day)) == [[8, 8, 5], [5, 5, 8], [8, 8, 8]]
+  expect [7, 12, 24].map(day => minded_depths(:dry, day)) == [[4, 3, 3], [3, 3, 4], [4, 3, 3]]
 }
 
 // Where each number is in a save, with the name of the field that it belongs to.

@@ -8,7 +8,9 @@ import ./tally { is_tally }
 import ./weather { Depth, Weather }
 import ./years { YearKind }
 
-const starting_depth = 4
+fn starting_depth(kind: YearKind) -> Depth {
+  if kind == :dry { 3 } else { 4 }
+}
 
 // `depths` and `setbacks` have an item for each terrace.
 pub data Field { plots: Plots, depths: [Depth; 3], setbacks: [Setbacks; 3] }
@@ -16,12 +18,12 @@ pub data Field { plots: Plots, depths: [Depth; 3], setbacks: [Setbacks; 3] }
 pub Field is Json
 
 // The field on day 1. Each terrace's planting day is given in the order of `Terrace.all`.
-pub fn Field.new(planting_days: [Int; 3]) -> Field {
+pub fn Field.new(planting_days: [Int; 3], kind: YearKind) -> Field {
   Field {
     plots: List.filled_by(plot_count, i => Plot {
       rice: Rice(1 - planting_days[Int(terrace_of(i))]),
     }),
-    depths: [starting_depth; 3],
+    depths: [starting_depth(kind); 3],
     setbacks: [Setbacks {}; 3],
   }
 }
@@ -31,6 +33,8 @@ pub fn Field.is_within_limits(self) -> Bool {
 }
 
 pub fn Field.depth(self, terrace: Terrace) -> Depth { @depths[Int(terrace)] }
+
+pub fn Field.total_depth(self) -> Int { @depths[0] + @depths[1] + @depths[2] }
 
 // The yard and the footpath count as dry land.
 pub fn Field.depth_at(self, spot: Spot) -> Depth { @depth(terrace_of(spot.plot() else return 0)) }
@@ -63,7 +67,7 @@ pub fn Field.pass_night(edit self, day: Int, kind: YearKind, tomorrow: Weather, 
 }
 
 test "each terrace is planted on its own day, and rain tops them all up" {
-  var field = Field([3, 2, 1]), dice = Dice { state: 1 }
+  var field = Field([3, 2, 1], :ordinary), dice = Dice { state: 1 }
   expect Terrace.all.map(terrace => field.stage(terrace)) == [:unplanted, :unplanted, :seedling]
   field.depths[0] = 11
   field.pass_night(1, :ordinary, :rain, edit dice)

@@ -20,7 +20,7 @@ pub fn duck_of(size: DuckSize, spot: Spot = nest) -> Duck {
 
 // A clean field whose plants are all this old, under this much water.
 pub fn field_of(age: Int, depth: Depth) -> Field {
-  Field { ..Field([1 - age; 3]), depths: [depth; 3] }
+  Field { ..Field([1 - age; 3], :ordinary), depths: [depth; 3] }
 }
 
 pub fn at(column: Column, row: Row) -> Spot { Spot { column, row } }

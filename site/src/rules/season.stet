@@ -10,7 +10,7 @@ import ./hillside { Spot, Terrace, plot_count, spot_of, terrace_of }
 import ./menu { Food }
 import ./plan { Day, Plan, season_days }
 import ./rice { can_damage }
-import ./weather { Depth, Weather, weather_on }
+import ./weather { Depth, Weather, dry_year_water, weather_on }
 import ./years { YearKind }
 
 // The ducks are up for the turns before dusk. They're counted at dusk, and the rest is night.
@@ -35,6 +35,8 @@ pub type Season {
   claim if @turn >= dusk { @head_count is some(count) and count.is_true_of(@flock) }
   // Every weight and tally is within the limits of a save.
   claim @flock.all(duck => duck.is_within_limits()) and @field.is_within_limits()
+  // In a dry year the three depths never add up to more than 10 cm.
+  claim if @kind == :dry { @field.depths[0] + @field.depths[1] + @field.depths[2] <= 10 }
   claim every pub method { @plan == old @plan and @kind == old @kind }
   // No bird is ever lost, or swapped for another.
   claim every pub method { is_same_flock(old @flock, @flock) }
@@ -126,7 +128,10 @@ pub fn Season.new(plan: Plan, take eggs: Flock, seed: u32, kind: YearKind = :ord
     plan,
     kind,
     flock: eggs,
-    field: Field([plan.on(:high).planting, plan.on(:middle).planting, plan.on(:low).planting]),
+    field: Field(
+      [plan.on(:high).planting, plan.on(:middle).planting, plan.on(:low).planting],
+      kind,
+    ),
     calls: [Terrace.high.center(), Terrace.middle.center(), Terrace.low.center()],
     weather_seed: seed,
     dice: Dice { state: seed },
@@ -136,7 +141,7 @@ pub fn Season.new(plan: Plan, take eggs: Flock, seed: u32, kind: YearKind = :ord
   season
 }
 
-pub fn Season.weather(self, day: Int) -> Weather { weather_on(@weather_seed, day) }
+pub fn Season.weather(self, day: Int) -> Weather { weather_on(@weather_seed, day, @kind) }
 
 pub fn Season.is_over(self) -> Bool { @day == season_days and @turn == turns_per_day }
 
@@ -146,14 +151,26 @@ pub fn Season.has_hatched(self, brood: Brood) -> Bool { @day >= @plan.on(brood.h
 
 pub fn Season.call_of(self, brood: Brood) -> Spot { @calls[Int(brood)] }
 
+// The centimeters that no terrace is using, if this year's water is short.
+pub fn Season.spare_water(self) -> Int? {
+  if @kind == :dry { dry_year_water - @field.total_depth() } else { none }
+}
+
+// In a dry year, the water stops at what the other terraces have left.
 pub fn Season.set_depth(edit self, terrace: Terrace, depth: Depth) {
+  spec elsewhere = (old @field).total_depth() - (old @field).depth(terrace)
+  claim @field.depth(terrace) == if @kind == :dry { min(depth, 10 - elsewhere) } else { depth }
   claim every other: Terrace {
-    @field.depth(other) == if other == terrace { depth } else { (old @field).depth(other) }
+    other == terrace or @field.depth(other) == (old @field).depth(other)
   }
 
   claim identical(self, Season { ..old self, field: Field { ..old @field, depths: @field.depths } })
 
-  @field.depths[Int(terrace)] = depth
+  @field.depths[Int(terrace)] = if @spare_water() is some(spare) {
+    min(depth, @field.depth(terrace) + spare)
+  } else {
+    depth
+  }
 }
 
 // A brood that's still in the egg remembers the call, and goes there when it hatches.

@@ -99,6 +99,36 @@ test "whatever the player does, every evening counts all twelve birds" (
   }
 }
 
+// An evening whose next day has this weather.
+fn eve_of(weather: Weather, take season: Season) -> Season {
+  season.advance_to_dusk()
+  while season.weather(season.day + 1) != weather or season.day == 1 {
+    if season.is_over() { panic("that weather never comes") }
+    season.advance_to_dusk()
+  }
+
+  season
+}
+
+test "a dry year's terraces start at 3 cm, and each stops at what the others have left" {
+  var season = eve_of(:hot, Season(first_plan, ordinary_eggs(), 1, kind: :dry))
+  expect season.field.depths == [3, 3, 3] and season.spare_water() == 1
+  season.set_depth(:low, 12)
+  expect season.field.depths == [3, 3, 4] and season.spare_water() == 0
+  season.set_depth(:high, 0)
+  season.set_depth(:low, 12)
+  expect season.field.depths == [0, 3, 7]
+  season.advance_to_dusk()
+  expect season.field.depths == [0, 1, 5] and season.spare_water() == 4
+}
+
+test "a dry year's save isn't read if it has more than 10 cm of water" {
+  saved = json.encode(Season(first_plan, ordinary_eggs(), 1, kind: :dry))
+  expect ["[3,3,4]", "[3,4,4]"].map(
+    depths => json.try_decode<Season>(saved.replace("[3,3,3]", depths)) is not none
+  ) == [true, false]
+}
+
 test "a season that's saved at any turn of the day is read back as it was" {
   var season = at_dusk_on(4)
   season.call(:red, hillside.pond)

@@ -1,7 +1,11 @@
 // A season's weather, and what it does to the water.
 import ./dice { Dice }
+import ./years { YearKind }
 
 pub const deepest_water = 12
+
+// All that the three terraces can have between them in a dry year.
+pub const dry_year_water = 10
 
 // Water is measured in centimeters.
 pub type Depth = Int where 0 <= it <= deepest_water
@@ -14,11 +18,13 @@ pub table Weather | label: Str | rise: Int {
 }
 
 // The first two days are always fair, to give the player time to look round.
-pub fn weather_on(seed: u32, day: Int) -> Weather {
+pub fn weather_on(seed: u32, day: Int, kind: YearKind) -> Weather {
+  claim if kind == :dry { result != :rain }
+
   if day <= 2 { return :fair }
   var dice = Dice { state: seed +% u32.wrap(day) *% 7919 }
   match dice.below(100) {
-    0..=16 => :rain
+    0..=16 => if kind == :dry { :fair } else { :rain }
     17..=41 => :hot
     else => :fair
   }
@@ -28,3 +34,11 @@ pub fn Weather.depth_after(self, depth: Depth) -> Depth { (depth + @rise).clamp(
 
 expect Weather.rain.depth_after(4) == 7 and Weather.rain.depth_after(11) == 12
 expect Weather.hot.depth_after(4) == 2 and Weather.hot.depth_after(1) == 0
+
+test "a dry year has an ordinary one's weather, with fair days for the rainy ones" (seed: u32) {
+  for day in 1..=30 {
+    usual = weather_on(seed, day, :ordinary)
+    expect weather_on(seed, day, :dry) == if usual == :rain { :fair } else { usual }
+    expect weather_on(seed, day, :hopper) == usual and weather_on(seed, day, :cold) == usual
+  }
+}
