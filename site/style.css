@@ -44,6 +44,9 @@ html, body { background: var(--paper) }
 
 .top-bar h1 { font-size: 1.45rem; white-space: nowrap }
 .date { font-weight: 700; font-size: 1rem; font-variant-numeric: tabular-nums; white-space: nowrap }
+.when { line-height: 1.2 }
+.year-kind { font-size: 0.8rem; white-space: nowrap }
+.year-kind:not(.caution) { color: var(--muted-foreground) }
 .forecast { display: grid; min-width: 11rem; font-size: 0.8rem; line-height: 1.3 }
 .sky { display: flex; align-items: center; gap: 0.3rem; white-space: nowrap }
 .sky + .sky { color: var(--muted-foreground) }
@@ -147,6 +150,17 @@ html, body { background: var(--paper) }
 .harm { color: var(--harm); font-weight: 600 }
 .caution { color: var(--caution) }
 
+.year-notice {
+  display: flex;
+  gap: 0.5rem;
+  padding: 0.4rem 0.8rem;
+  border-radius: 12px;
+  background: light-dark(#fbe9b9, #453a1b);
+  font-size: 0.85rem;
+  line-height: 1.3;
+}
+.year-notice svg { flex: none; align-self: center; font-size: 1.2rem; color: var(--caution) }
+
 .stage {
   padding: 0 0.55rem;
   border-radius: 1rem;
@@ -188,6 +202,15 @@ html, body { background: var(--paper) }
   border-radius: 0.6rem;
   background: rgb(120 195 85 / 0.45);
 }
+
+.dried-up {
+  position: absolute;
+  inset-block: 0.2rem;
+  right: 0;
+  border-radius: 0.4rem;
+  background: repeating-linear-gradient(135deg, rgb(170 120 60 / 0.4) 0 3px, transparent 3px 7px);
+}
+.water .spare { color: var(--caution); font-weight: 600 }
 
 /* The head count */
 
@@ -371,7 +394,7 @@ html, body { background: var(--paper) }
   .top-bar h1 { font-size: 1.2rem }
   .extras span { display: none }
   .growing .top-bar h1 { flex: 1 0 60% }
-  .growing .top-bar :is(.date, .forecast, .clock) { order: 1 }
+  .growing .top-bar :is(.when, .forecast, .clock) { order: 1 }
   .forecast { margin-inline-start: auto }
   .clock { width: 100%; justify-content: space-between; --gap: 0.2rem }
   .glimpse label { grid-template-columns: minmax(0, 1fr); gap: 0 }

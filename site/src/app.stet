@@ -15,6 +15,7 @@ import ./views/results { Crops, Verdict }
 import ./views/roll_call { RollCall }
 import ./views/terrace_card { TerraceCard }
 import ./views/top_bar { TopBar }
+import ./views/year_notice { YearNotice }
 
 // No control starts the farm over without asking.
 claim before game.start_over() { dialog.confirm returned true }
@@ -40,6 +41,7 @@ view Page() {
         }
         :harvest => {
           <Verdict/>
+          <YearNotice lead="Next year will be" kind={game.farm.next_kind()}/>
           <Breeders key={game.farm.seed}/>
         }
       }

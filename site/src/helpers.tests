@@ -4,6 +4,7 @@ import test_tabs { BrowserTab, css, open_blank_tab, wait }
 import ./art/layout { Point }
 import ./rules/farm { Farm }
 import ./rules/season { Season }
+import ./rules/years { YearKind }
 
 // Frames are slow to paint in a test, so there are few of them.
 pub fn open_farm() -> BrowserTab {
@@ -88,10 +89,14 @@ pub fn harvested_farm(harvests: [Int] = [400, 610]) -> Farm {
 }
 
 // Only the rules can change a farm, so a test has to go through its saved form.
-pub fn farm_with(season: Season?, harvests: [Int] = []) -> Farm {
-  json.decode<Farm>(
-    "\{\"seed\": 7, \"season\": {json.encode(season)}, \"harvests\": [{harvests.map(it => "{it}").join(",")}]}"
-  )
+pub fn farm_with(season: Season?, harvests: [Int] = [], kind: YearKind = :ordinary) -> Farm {
+  fields = [
+    `"seed": 7`,
+    "\"kind\": \"{(season?.kind else kind).name}\"",
+    "\"season\": {json.encode(season)}",
+    "\"harvests\": [{harvests.map(it => "{it}").join(",")}]",
+  ]
+  json.decode<Farm>("\{{fields.join(", ")}}")
 }
 
 // The same goes for a season's field.

@@ -8,10 +8,12 @@ import ./plan { Dates, Day, Plan, first_plan, season_days }
 import ./season { Season, dusk, turns_per_day }
 import ./tally { is_tally }
 import ./weather { Depth }
+import ./years { YearKind }
 
 // Other modules can't write its fields, so the methods here are the only ways to change a farm.
 pub type Farm {
   pub readonly seed: u32,
+  pub readonly kind: YearKind = :ordinary,  // This year's.
   pub readonly stock: Stock = founders(),
   pub readonly plan: Plan = first_plan,
   pub readonly season: Season? = none,  // There's none while the player is planning.
@@ -19,6 +21,11 @@ pub type Farm {
   pub readonly is_chosen: [Bool; flock_size] = [false; flock_size],  // Who's ticked at the harvest.
 }
   claim @harvests.all(is_tally)
+  claim if @season is some(season) { season.kind == @kind }
+  // Nothing that's done in a year changes its kind, or the one that's foretold.
+  claim every pub method except [start_next_year] {
+    @kind == old @kind and @next_kind() == (old self).next_kind()
+  }
   // Only the end of a year changes the breeding stock or the record of harvests.
   claim every pub method except [start_next_year] {
     @stock == old @stock and @harvests == old @harvests
@@ -35,9 +42,15 @@ pub type Phase = planning | growing | harvest
 // What can happen while a season is being played.
 pub type Order = wait | skip_to_evening | water(Terrace, Depth) | call(List<Brood>, Spot)
 
-pub fn Farm.new(seed: u32) -> Farm { Farm { seed } }
+pub fn Farm.new(seed: u32) -> Farm {
+  claim result.year() == 1 and result.kind == :ordinary
+
+  Farm { seed }
+}
 
 pub fn Farm.year(self) -> Int { @harvests.size + 1 }
+
+pub fn Farm.next_kind(self) -> YearKind { @kind.next(@seed) }
 
 pub fn Farm.phase(self) -> Phase {
   claim (result == :planning) == (@season is none)
@@ -77,7 +90,7 @@ pub fn Farm.start_season(edit self) {
       }
   }
 
-  if @season is none { @season = Season(@plan, @eggs(), @seed) }
+  if @season is none { @season = Season(@plan, @eggs(), @seed, kind: @kind) }
 }
 
 // It does nothing before a season has begun, or once it's over.
@@ -98,7 +111,7 @@ pub fn Farm.tend(edit self, order: Order) {
 // How the plan might look at noon on this day, if the player only minded the water. It has luck
 // and weather of its own, so that it gives nothing away.
 pub fn Farm.glimpse(self, day: Day) -> Season {
-  var season = Season(@plan, @eggs(), @seed +% 1)
+  var season = Season(@plan, @eggs(), @seed +% 1, kind: @kind)
   while season.day < day or season.turn < dusk / 2 {
     if season.turn == 0 { mind_water(edit season) }
     season.advance()
@@ -163,6 +176,11 @@ pub fn Farm.start_next_year(edit self) {
     @season is none and @harvests == old @harvests + [harvest.weigh(season.field)]
   }
 
+  // It's the year that was foretold, whoever is kept.
+  claim if may_go_on {
+    @kind == (old self).next_kind() and @kind != :ordinary and @kind != old @kind
+  }
+
   // Next year's flock starts with nobody ticked.
   claim if may_go_on { not @is_chosen.has(true) }
 
@@ -171,6 +189,7 @@ pub fn Farm.start_next_year(edit self) {
   @stock = Stock.keep(@chosen_parents()) else return
   @harvests.push(harvest.weigh(season.field))
   @season = none
+  @kind = @next_kind()
   @is_chosen = [false; flock_size]
   @seed = @seed *% 1_664_525 +% 1_013_904_223
 }

@@ -1,5 +1,4 @@
 import json
-import ./years { YearKind }
 
 fn harvested() -> Farm {
   var farm = Farm { seed: 1 }
@@ -36,6 +35,31 @@ test "each of four ducks that are chosen is kept, and five are too many" {
 
   keep(edit farm, [11, 4, 1, 6])
   expect farm.stock.parents() == [4, 6, 1, 11].map(bird => birds[bird])
+}
+
+test "year 1 is ordinary, and each later one is as foretold, hard, and unlike the last" {
+  var farm = harvested(), kinds: List<YearKind> = [farm.kind]
+  ended = json.encode(farm.season).replace(json.encode(farm.season?.field.depths), "[0,0,0]")
+  for year in 1..=20 {
+    foretold = farm.next_kind()
+    keep(edit farm, if year % 2 == 0 { [0, 1] } else { [2, 5, 7] })
+    expect farm.kind == foretold and farm.kind != kinds[year - 1]
+    kinds.push(farm.kind)
+    farm.season = json.decode<Season>(ended.replace("ordinary", farm.kind.name))
+  }
+
+  expect kinds[0] == :ordinary and kinds.count(kind => kind == :ordinary) == 1
+  expect YearKind.all.all(kind => kinds.has(kind))
+}
+
+test "no day of a dry year or its glimpse has rain" (seed: u32) {
+  set_time_limit(120s)
+  var farm = Farm { seed, kind: :dry }
+  glimpse = farm.glimpse(1)
+  farm.start_season()
+  for day in 1..=season_days {
+    expect glimpse.weather(day) != :rain and farm.season?.weather(day) is some(:fair | :hot)
+  }
 }
 
 test "starting a season twice doesn't start it over" {
@@ -125,10 +149,11 @@ test "a save whose tallies are all at the limit plays on into the next year, and
 test "whatever is planned and ordered, the save is read back" (
   plan: Plan,
   seed: u32,
+  kind: YearKind,
   orders: [Order; 8],
 ) {
   set_time_limit(120s)
-  var farm = Farm { seed, plan }
+  var farm = Farm { seed, kind, plan }
   farm.start_season()
   for order in orders {
     for _ in 0..4 { farm.tend(:skip_to_evening) }

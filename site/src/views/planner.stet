@@ -7,6 +7,7 @@ import ../rules/harvest { kilograms }
 import ../rules/plan { Dates, last_hatching_day, last_planting_day, season_days }
 import ../rules/rice { Stage }
 import ./call_bar { Ribbon }
+import ./year_notice { YearNotice }
 
 pub view Planner() {
   <p class="intro">
@@ -21,6 +22,7 @@ pub view Planner() {
       "."
     }
   </p>
+  if game.farm.kind != :ordinary { <YearNotice lead="This is" kind={game.farm.kind}/> }
   for brood in Brood.all { <DatesCard brood={brood}/> }
   <button id="start" class="primary go" on.click={game.start_season()}>
     <Icon name={icons.sprout}/>
@@ -31,13 +33,13 @@ pub view Planner() {
 view DatesCard(brood: Brood) {
   live terrace = brood.home
   live dates = game.farm.plan.on(@terrace)
-  live days = almanac.outlooks(@terrace, @dates, game.farm.eggs(), game.season.kind)
-  live warnings = almanac.warnings(@terrace, @dates, @days, game.season.kind)
+  live days = almanac.outlooks(@terrace, @dates, game.farm.eggs(), game.farm.kind)
+  live warnings = almanac.warnings(@terrace, @dates, @days, game.farm.kind)
 
   <section class="sheet dates" id="dates-{@terrace.name}" aria-label={@terrace.label}>
     <header>
       <h2>{@terrace.label}</h2>
-      <small class="muted">{@terrace.character(game.season.kind)}</small>
+      <small class="muted">{@terrace.character(game.farm.kind)}</small>
     </header>
     <label>
       <span>"Plant on day " <b>"{@dates.planting}"</b></span>

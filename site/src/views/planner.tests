@@ -1,5 +1,5 @@
 import test_tabs { css }
-import ../helpers { open_farm, skip_days, text_of }
+import ../helpers { farm_with, open_farm, open_saved, skip_days, text_of }
 
 with test_tabs
 
@@ -40,4 +40,15 @@ test "the glimpse shows the day that's asked for" {
   tab.type("Day to glimpse", "27")
   expect tab.attribute(css("#hillside"), "aria-label")
     == "Three rice terraces below a farmyard, on day 27"
+}
+
+test "a cold year's cards, timelines and warnings follow the cold" {
+  tab = open_saved(farm_with(none, harvests: [400], kind: :cold))
+  expect text_of(tab, "#dates-high header small") == "Cold until day 8"
+  tab.type("Middle terrace planting day", "5")
+  tab.type("Middle terrace hatching day", "6")
+  expect text_of(tab, "#dates-middle .note") == "The weeds will outgrow the ducks."
+  tab.type("Middle terrace hatching day", "5")
+  expect text_of(tab, "#dates-middle .note") == "A good match. Guard the grain from day 22."
+  expect tab.count(css("#dates-middle .size-hatchling")) == 7
 }

@@ -46,9 +46,11 @@ fn describe_ducks(state: Survey) -> Text {
   }
 }
 
-// The band behind the slider shows the depths that the rice likes.
+// The bands behind the slider show the depths that the rice likes, and those that there's no water
+// for.
 view Water(terrace: Terrace, stage: Stage) {
   live depth = game.season.field.depth(terrace)
+  live spare = game.season.spare_water()
 
   <div class="water">
     <Icon name={icons.droplets}/>
@@ -59,6 +61,9 @@ view Water(terrace: Terrace, stage: Stage) {
           style.left="{100 * stage.shallowest / deepest_water}%"
           style.right="{100 - 100 * stage.deepest / deepest_water}%"
         ></span>
+      }
+      if @spare is some(spare) {
+        <span class="dried-up" style.left="{100 * (@depth + spare) / deepest_water}%"></span>
       }
       <input
         type="range"
@@ -73,6 +78,7 @@ view Water(terrace: Terrace, stage: Stage) {
     <span class="depth">
       <b>"{@depth} cm"</b>
       if stage.is_growing() { <small>"likes {stage.shallowest}–{stage.deepest}"</small> }
+      if @spare is some(spare) { <small class="spare">"{spare} cm left"</small> }
     </span>
   </div>
 }

@@ -83,3 +83,43 @@ test "a terrace warns of large ducks as soon as they're called there, until they
 
   expect text_of(tab, "#terrace-high .note") != caution
 }
+
+test "in a dry year a slider stops at what's left, which is shown" {
+  set_time_limit(120s)
+  tab = open_saved(farm_with(none, harvests: [400], kind: :dry))
+  for button in ["Start the season", "Pause"] { tab.click(button) }
+  expect text_of(tab, ".depth b") == "3 cm | 3 cm | 3 cm"
+  expect tab.texts(css(".spare")) == ["1 cm left"; 3]
+
+  // The second slide changes nothing, and the thumb still has to go back.
+  for _ in 0..2 {
+    tab.type("Low terrace water", "12")
+    expect text_of(tab, ".depth b") == "3 cm | 3 cm | 4 cm"
+      and tab.value("Low terrace water") == "4"
+  }
+
+  expect tab.texts(css(".spare")) == ["0 cm left"; 3]
+  tab.type("High terrace water", "0")
+  tab.type("Low terrace water", "12")
+  expect text_of(tab, ".depth b") == "0 cm | 3 cm | 7 cm"
+  while not text_of(tab, ".sky").starts_with("Today: Hot") { skip_days(tab, 1) }
+  expect text_of(tab, ".depth b") == "0 cm | 1 cm | 5 cm"
+  expect tab.texts(css(".spare")) == ["4 cm left"; 3]
+}
+
+test "a thumb that's dragged or keyed past a dry year's water stays where the water stops" {
+  set_time_limit(120s)
+  tab = open_saved(farm_with(none, harvests: [400], kind: :dry))
+  for button in ["Start the season", "Pause"] { tab.click(button) }
+  slider = tab.bounding_box("Low terrace water")
+  tab.point_at("Low terrace water", 0.27 * slider.width, slider.height / 2.0)
+  tab.pointer_down()
+  for share in [0.5, 0.7, 0.95] {
+    tab.point_at("Low terrace water", share * slider.width, slider.height / 2.0)
+    expect tab.value("Low terrace water") == "4"
+  }
+
+  tab.pointer_up()
+  for key in ["right", "end", "left"] { tab.press_in("Low terrace water", key) }
+  expect tab.value("Low terrace water") == "3" and text_of(tab, "#terrace-low .depth b") == "3 cm"
+}

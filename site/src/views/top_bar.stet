@@ -12,7 +12,7 @@ pub view TopBar() {
       <Calendar/>
       <Clock/>
     } else {
-      <p class="date">"Year {game.farm.year()}"</p>
+      <When date="Year {game.farm.year()}"/>
     }
     <div class="extras">
       <button class="ghost" aria-label="How to play" on.click={game.show_guide(true)}>
@@ -32,10 +32,17 @@ pub view TopBar() {
   </header>
 }
 
+view When(date: Str) {
+  <div class="when">
+    <p class="date">{date}</p>
+    <p class="year-kind" class.caution={game.farm.kind != :ordinary}>{game.farm.kind.label}</p>
+  </div>
+}
+
 view Calendar() {
   live day = game.season.day
 
-  <p class="date">"Day {@day} of {season_days}"</p>
+  <When date="Day {@day} of {season_days}"/>
   <p class="forecast">
     <Sky when="Today" weather={game.season.weather(@day)}/>
     if @day < season_days {
