@@ -3,6 +3,8 @@ import ./helpers { ordinary_eggs }
 import ./plan { HatchingDay, Plan, PlantingDay }
 import ./season { Season }
 
+const bare = Fittings {}
+
 fn warnings_for(
   terrace: Terrace,
   planting: PlantingDay,
@@ -10,12 +12,12 @@ fn warnings_for(
   kind: YearKind = :ordinary,
 ) -> List<Text> {
   dates = Dates { planting, hatching }
-  warnings(terrace, dates, outlooks(terrace, dates, ordinary_eggs(), kind), kind)
+  warnings(terrace, dates, outlooks(terrace, dates, ordinary_eggs(), kind, bare), kind)
 }
 
 test "an ordinary brood that hatches the day after planting is safe until the grain comes" {
-  days = outlooks(:low, Dates { planting: 2, hatching: 3 }, ordinary_eggs(), :ordinary)
-  expect days.filter(day => day.is_risky()).map(day => day.day) == List.filled_by(12, i => 19 + i)
+  days = outlooks(:low, Dates { planting: 2, hatching: 3 }, ordinary_eggs(), :ordinary, bare)
+  expect days.filter(day => day.is_risky).map(day => day.day) == List.filled_by(12, i => 19 + i)
   expect first_raid(days) == 19
   expect [1, 2, 5, 6].map(i => days[i].size) == [:egg, :hatchling, :hatchling, :duckling]
 }
@@ -36,12 +38,21 @@ test "a cold year's warnings come sooner, and its ducks reach each size later" {
     kind => warnings_for(:low, 1, 4, kind: kind).is_empty()
   )
 
-  days = outlooks(:low, Dates { planting: 1, hatching: 1 }, ordinary_eggs(), :cold)
+  days = outlooks(:low, Dates { planting: 1, hatching: 1 }, ordinary_eggs(), :cold, bare)
   expect [6, 7, 16, 17].map(i => days[i].size) == [:hatchling, :duckling, :duckling, :youngster]
 }
 
-expect first_raid(outlooks(:low, Dates { planting: 1, hatching: 24 }, ordinary_eggs(), :ordinary))
-  is none
+expect first_raid(
+  outlooks(:low, Dates { planting: 1, hatching: 24 }, ordinary_eggs(), :ordinary, bare)
+) is none
+
+test "a net takes the risk from its own terrace's grain, and from no younger rice" {
+  (dates, netted) = (Dates { planting: 3, hatching: 2 }, Fittings { nets: [false, false, true] })
+  days = outlooks(:low, dates, ordinary_eggs(), :ordinary, netted)
+  expect days.filter(day => day.is_risky).map(day => day.day) == [6, 7, 12, 13]
+  expect first_raid(days) is none
+  expect first_raid(outlooks(:middle, dates, ordinary_eggs(), :ordinary, netted)) == 20
+}
 
 test "a real season has the almanac's rice, and no duck larger than it says" {
   set_time_limit(120s)
@@ -51,7 +62,7 @@ test "a real season has the almanac's rice, and no duck larger than it says" {
   for day in 0..season_days {
     season.advance_to_dusk()
     for duck in season.flock {
-      outlook = outlooks(duck.brood.home, dates, eggs, kind)[day]
+      outlook = outlooks(duck.brood.home, dates, eggs, kind, bare)[day]
       expect outlook.size.is_at_least(duck.size())
         and (outlook.size == :egg) == (duck.size() == :egg)
       expect outlook.stage == season.field.stage(duck.brood.home)

@@ -1,7 +1,8 @@
 // The three terraces together: their plots and their water.
 import json { Json }
 import ./dice { Dice }
-import ./hillside { Spot, Terrace, plot_count, plots_per_terrace, terrace_of }
+import ./fittings { Fittings }
+import ./hillside { PlotIndex, Spot, Terrace, plot_count, plots_per_terrace, terrace_of }
 import ./plots { Night, Plot, Plots, Setbacks }
 import ./rice { Rice, Stage }
 import ./tally { is_tally }
@@ -13,18 +14,24 @@ fn starting_depth(kind: YearKind) -> Depth {
 }
 
 // `depths` and `setbacks` have an item for each terrace.
-pub data Field { plots: Plots, depths: [Depth; 3], setbacks: [Setbacks; 3] }
+pub data Field {
+  plots: Plots,
+  depths: [Depth; 3],
+  setbacks: [Setbacks; 3],
+  fittings: Fittings = Fittings {},
+}
 
 pub Field is Json
 
 // The field on day 1. Each terrace's planting day is given in the order of `Terrace.all`.
-pub fn Field.new(planting_days: [Int; 3], kind: YearKind) -> Field {
+pub fn Field.new(planting_days: [Int; 3], kind: YearKind, fittings: Fittings) -> Field {
   Field {
     plots: List.filled_by(plot_count, i => Plot {
       rice: Rice(1 - planting_days[Int(terrace_of(i))]),
     }),
     depths: [starting_depth(kind); 3],
     setbacks: [Setbacks {}; 3],
+    fittings,
   }
 }
 
@@ -38,6 +45,8 @@ pub fn Field.total_depth(self) -> Int { @depths[0] + @depths[1] + @depths[2] }
 
 // The yard and the footpath count as dry land.
 pub fn Field.depth_at(self, spot: Spot) -> Depth { @depth(terrace_of(spot.plot() else return 0)) }
+
+pub fn Field.is_netted(self, plot: PlotIndex) -> Bool { @fittings.has(:net, terrace_of(plot)) }
 
 pub fn Field.plots_of(self, terrace: Terrace) -> [Plot] {
   claim result.size == plots_per_terrace
@@ -55,6 +64,13 @@ pub fn Field.stage(self, terrace: Terrace) -> Stage { @plots[terrace.first_plot(
 pub fn Field.pass_night(edit self, day: Int, kind: YearKind, tomorrow: Weather, edit dice: Dice) {
   claim every i in 0..plot_count { @plots[i].rice.is_a_night_on_from((old @plots)[i].rice) }
   claim every i in 0..plot_count { @plots[i].is_kept_clean_since((old @plots)[i]) }
+  claim @fittings == old @fittings
+
+  // The weather changes the water of just the terraces that have no gate.
+  claim every i in 0..3 {
+    spec depth = (old @depths)[i]
+    @depths[i] == if @fittings.gates[i] { depth } else { tomorrow.depth_after(depth) }
+  }
 
   for i in 0..plot_count {
     terrace = terrace_of(i)
@@ -63,11 +79,13 @@ pub fn Field.pass_night(edit self, day: Int, kind: YearKind, tomorrow: Weather, 
     @setbacks[Int(terrace)].add(lost)
   }
 
-  for edit depth in @depths { depth = tomorrow.depth_after(depth) }
+  for i, terrace in Terrace.all {
+    if not @fittings.has(:gate, terrace) { @depths[i] = tomorrow.depth_after(@depths[i]) }
+  }
 }
 
 test "each terrace is planted on its own day, and rain tops them all up" {
-  var field = Field([3, 2, 1], :ordinary), dice = Dice { state: 1 }
+  var field = Field([3, 2, 1], :ordinary, Fittings {}), dice = Dice { state: 1 }
   expect Terrace.all.map(terrace => field.stage(terrace)) == [:unplanted, :unplanted, :seedling]
   field.depths[0] = 11
   field.pass_night(1, :ordinary, :rain, edit dice)

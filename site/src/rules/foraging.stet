@@ -2,7 +2,7 @@
 import ./dice { Dice }
 import ./ducks { Duck }
 import ./field { Field }
-import ./hillside { Spot, columns, plot_count, rows_per_terrace, spot_of }
+import ./hillside { Spot, columns, plot_count, plots_per_terrace, rows_per_terrace, spot_of }
 import ./menu { Food, Meal, choose_meal, may_choose }
 import ./plots { Plot }
 import ./rice { can_damage }
@@ -105,11 +105,19 @@ pub fn take_turn(edit duck: Duck, edit field: Field, call: Spot, whim: u8, edit 
     every i in 0..plot_count { is_uneaten((old field.plots)[i], field.plots[i]) }
   }
 
-  // The grain is discovered only by a duck that stands in it, and is large enough to eat it.
+  // No grain under a net is eaten.
+  claim every i in 0..plot_count {
+    not field.fittings.nets[i / plots_per_terrace]
+      or field.plots[i].rice.eaten == (old field.plots)[i].rice.eaten
+  }
+
+  // The grain is discovered only by a duck that stands in it and is large enough to eat it, and
+  // never under a net.
   claim if duck.knows_grain and not old duck.knows_grain {
     Food.grain.fits(duck.size())
       and (old duck.spot).plot() is some(plot)
       and (old field.plots)[plot].rice.has_grain()
+      and not field.fittings.nets[plot / plots_per_terrace]
   }
 
   if duck.size() == :egg { return }
@@ -136,6 +144,7 @@ pub fn take_turn(edit duck: Duck, edit field: Field, call: Spot, whim: u8, edit 
 
 fn notice_grain(edit duck: Duck, field: Field, edit dice: Dice) {
   plot = duck.spot.plot() else return
+  if field.is_netted(plot) { return }
   is_tempting = field.plots[plot].rice.has_grain() and Food.grain.fits(duck.size())
   if is_tempting and dice.chance(chance_to_find_grain) { duck.knows_grain = true }
 }

@@ -73,3 +73,24 @@ test "a duck flattens less when it floats, and when it's gentle" {
   expect damage_by(:duckling, 2, 4) * 2 < damage_by(:duckling, 2, 3)
   expect damage_by(:duckling, 2, 3, gentleness: 5) * 2 < damage_by(:duckling, 2, 3, gentleness: 1)
 }
+
+// A grown duck's long stay on the high terrace, which has a net and a weed.
+fn under_a_net(age: Int, knows_grain: Bool) -> (Duck, Field) {
+  var duck = Duck { ..duck_of(:grown, at(5, 2)), knows_grain }, field = field_of(age, 4)
+  field.fittings.nets[0] = true
+  field.plots[plot_at(6, 2)].weed = :rank
+  forage(edit duck, edit field, at(5, 2), 1000)
+  (duck, field)
+}
+
+test "a duck weeds under a net, and neither discovers nor eats the grain" {
+  knows_grain = each(false, true)
+  (duck, field) = under_a_net(each(17, 22), knows_grain)
+  expect duck.knows_grain == knows_grain and duck.pests_eaten == 1 and duck.rice_spoiled == 0
+  expect field.plots.all(plot => plot.rice.damage() == 0)
+}
+
+test "a net doesn't stop a duck flattening seedlings or young rice" {
+  (_, field) = under_a_net(each(2, 7), false)
+  expect field.plots.any(plot => plot.rice.flattened > 0)
+}

@@ -1,6 +1,7 @@
 // Birds and fields for the other tests to use.
 import ./ducks { Brood, Duck, DuckSize, Flock, Genes, Grams, brood_size, flock_size }
 import ./field { Field }
+import ./fittings { Fittings }
 import ./hillside { Column, PlotIndex, Row, Spot, nest }
 import ./weather { Depth }
 
@@ -20,7 +21,7 @@ pub fn duck_of(size: DuckSize, spot: Spot = nest) -> Duck {
 
 // A clean field whose plants are all this old, under this much water.
 pub fn field_of(age: Int, depth: Depth) -> Field {
-  Field { ..Field([1 - age; 3], :ordinary), depths: [depth; 3] }
+  Field { ..Field([1 - age; 3], :ordinary, Fittings {}), depths: [depth; 3] }
 }
 
 pub fn at(column: Column, row: Row) -> Spot { Spot { column, row } }

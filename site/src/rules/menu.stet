@@ -59,7 +59,7 @@ pub fn is_on_menu(duck: Duck, field: Field, call: Spot, meal: Meal) -> Bool {
     and meal.food.fits(duck.size())
     and can_reach(duck, field, spot_of(meal.plot))
     and call.distance(spot_of(meal.plot)) <= earshot
-    and (meal.food != :grain or duck.knows_grain)
+    and (meal.food != :grain or (duck.knows_grain and not field.is_netted(meal.plot)))
 }
 
 // Ducks like large food that's close to them, and close to where they were called. `whim` differs
@@ -80,6 +80,7 @@ pub spec fn may_choose(duck: Duck, field: Field, call: Spot, meal: Meal) -> Bool
     and duck.spot.distance(spot) <= (if is_afloat { size.swim_reach } else { size.walk_reach })
     and call.distance(spot) <= earshot
     and (meal.food != :grain or duck.knows_grain)
+    and (meal.food != :grain or not field.fittings.nets[meal.plot / plots_per_terrace])
 }
 
 pub fn choose_meal(duck: Duck, field: Field, call: Spot, whim: u8) -> Meal? {

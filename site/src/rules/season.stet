@@ -4,9 +4,10 @@ import json { Json }
 import ./dice { Dice }
 import ./ducks { Brood, Duck, Flock, flock_size, hatching_grams }
 import ./field { Field }
+import ./fittings { Fittings }
 import ./foraging { has_foraged, take_turn }
 import ./head_count { HeadCount }
-import ./hillside { Spot, Terrace, plot_count, spot_of, terrace_of }
+import ./hillside { Spot, Terrace, plot_count, plots_per_terrace, spot_of, terrace_of }
 import ./menu { Food }
 import ./plan { Day, Plan, season_days }
 import ./rice { can_damage }
@@ -37,7 +38,13 @@ pub type Season {
   claim @flock.all(duck => duck.is_within_limits()) and @field.is_within_limits()
   // In a dry year the three depths never add up to more than 10 cm.
   claim if @kind == :dry { @field.depths[0] + @field.depths[1] + @field.depths[2] <= 10 }
-  claim every pub method { @plan == old @plan and @kind == old @kind }
+  // No grain under a net is ever eaten.
+  claim every i in 0..plot_count {
+    not @field.fittings.nets[i / plots_per_terrace] or @field.plots[i].rice.eaten == 0
+  }
+  claim every pub method {
+    @plan == old @plan and @kind == old @kind and @field.fittings == old @field.fittings
+  }
   // No bird is ever lost, or swapped for another.
   claim every pub method { is_same_flock(old @flock, @flock) }
   // Nothing takes back what a plant has already grown, or mends its damage.
@@ -49,10 +56,11 @@ pub type Season {
     every i in 0..plot_count { @field.plots[i].is_kept_clean_since((old @field.plots)[i]) }
   }
 
-// It has the same dates, kind and birds, and its rice has kept its growth and its damage.
+// It has the same dates, kind, fittings and birds, and its rice has kept its growth and its damage.
 pub spec fn Season.carries_on(self, before: Season) -> Bool {
   @plan == before.plan
     and @kind == before.kind
+    and @field.fittings == before.field.fittings
     and is_same_flock(before.flock, @flock)
     and is_same_rice(before.field, @field)
 }
@@ -94,9 +102,16 @@ spec fn is_eaten_only_by(flock: [Duck], before: Field, after: Field) -> Bool {
 
 pub Season is Json
 
-pub fn Season.new(plan: Plan, take eggs: Flock, seed: u32, kind: YearKind = :ordinary) -> Season {
+pub fn Season.new(
+  plan: Plan,
+  take eggs: Flock,
+  seed: u32,
+  kind: YearKind = :ordinary,
+  fittings: Fittings = Fittings {},
+) -> Season {
   require eggs.all(egg => egg.is_within_limits())
-  claim result.day == 1 and result.turn == 0 and result.plan == plan and result.kind == kind
+  claim result.day == 1 and result.turn == 0 and result.plan == plan
+  claim result.kind == kind and result.field.fittings == fittings
   claim is_same_flock(eggs, result.flock)
 
   // The only eggs to have hatched are those that were planned for the first day.
@@ -131,6 +146,7 @@ pub fn Season.new(plan: Plan, take eggs: Flock, seed: u32, kind: YearKind = :ord
     field: Field(
       [plan.on(:high).planting, plan.on(:middle).planting, plan.on(:low).planting],
       kind,
+      fittings,
     ),
     calls: [Terrace.high.center(), Terrace.middle.center(), Terrace.low.center()],
     weather_seed: seed,
@@ -211,8 +227,12 @@ pub fn Season.advance(edit self) {
   claim every bird in 0..flock_size { @flock[bird].spot.is_a_step_from((old @flock)[bird].spot) }
 
   // The flags stay where the player put them, and so does the water until the weather changes.
+  // Behind a gate it stays even then.
   claim @calls == old @calls
   claim if @day == old @day { @field.depths == old @field.depths }
+  claim every i in 0..3 {
+    not @field.fittings.gates[i] or @field.depths[i] == (old @field.depths)[i]
+  }
 
   // By day, each duck forages by its own size, its own reach and its own brood's flag.
   claim if old @turn < dusk {
@@ -371,6 +391,9 @@ fn Season.start_next_day(edit self) {
   }
 
   claim every i in 0..plot_count { @field.plots[i].is_kept_clean_since((old @field.plots)[i]) }
+  claim every i in 0..3 {
+    not @field.fittings.gates[i] or @field.depths[i] == (old @field.depths)[i]
+  }
 
   tomorrow = @weather(@day + 1)
   @field.pass_night(@day, @kind, tomorrow, edit @dice)

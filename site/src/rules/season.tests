@@ -122,6 +122,25 @@ test "a dry year's terraces start at 3 cm, and each stops at what the others hav
   expect season.field.depths == [0, 1, 5] and season.spare_water() == 4
 }
 
+test "the weather leaves the water behind a gate alone, and the player can still set it" {
+  (weather, ungated) = each((Weather.rain, 8), (Weather.hot, 3))
+  fittings = Fittings { gates: [false, false, true] }
+  var season =
+    eve_of(weather, Season(first_plan, ordinary_eggs(), 1, kind: :cold, fittings: fittings))
+  for terrace in Terrace.all { season.set_depth(terrace, 5) }
+  season.advance_to_dusk()
+  expect season.field.depths == [ungated, ungated, 5]
+  season.set_depth(:low, 9)
+  expect season.field.depth(:low) == 9
+}
+
+test "a save isn't read if grain under a net has been eaten" {
+  season = at_dusk_on(30)
+  expect harvest.reap(season.field, :low).eaten > 0
+  saved = json.encode(season).replace(`"nets":[false,false,false]`, `"nets":[false,false,true]`)
+  expect json.try_decode<Season>(saved) is none
+}
+
 test "a dry year's save isn't read if it has more than 10 cm of water" {
   saved = json.encode(Season(first_plan, ordinary_eggs(), 1, kind: :dry))
   expect ["[3,3,4]", "[3,4,4]"].map(

@@ -1,5 +1,5 @@
 // How things stand on a terrace, and what most needs the player's attention there.
-import ./ducks { Duck, flock_size, size_at }
+import ./ducks { Duck, DuckSize, flock_size, size_at }
 import ./field { Field }
 import ./hillside { Terrace, plots_per_terrace }
 import ./menu { Food }
@@ -34,10 +34,17 @@ pub data Survey {
   alert: Alert?,
 }
 
+// A duck of this size could harm this stage of the terrace's rice, which isn't grain under a net.
+spec fn is_threat(size: DuckSize, stage: Stage, season: Season, terrace: Terrace) -> Bool {
+  is_out_of_reach = season.field.fittings.nets[Int(terrace)] and stage is :heading | :ripe
+  can_damage(size, stage) and not is_out_of_reach
+}
+
 pub fn survey(season: Season, terrace: Terrace) -> Survey {
   // The warning is urgent just when a duck on this terrace could harm its rice.
   spec is_urgent = any duck in season.flock {
-    duck.spot.area() == :paddy(terrace) and can_damage(duck.size(), season.field.stage(terrace))
+    duck.spot.area() == :paddy(terrace)
+      and is_threat(duck.size(), season.field.stage(terrace), season, terrace)
   }
 
   claim (result.alert?.is_urgent else false) == is_urgent
@@ -45,7 +52,7 @@ pub fn survey(season: Season, terrace: Terrace) -> Survey {
   // Next comes tomorrow's grain, for the ducks there that are large enough already.
   spec tomorrow = stage_at(season.field.plots[terrace.first_plot()].rice.age + 1)
   spec is_grain_coming = tomorrow.has_grain() and any duck in season.flock {
-    duck.spot.area() == :paddy(terrace) and can_damage(duck.size(), tomorrow)
+    duck.spot.area() == :paddy(terrace) and is_threat(duck.size(), tomorrow, season, terrace)
   }
 
   claim (result.alert == :grain_coming) == (not is_urgent and is_grain_coming)
@@ -54,8 +61,13 @@ pub fn survey(season: Season, terrace: Terrace) -> Survey {
   claim (result.alert == :harm_coming)
     == (not is_urgent and not is_grain_coming and season.day < 30 and any duck in season.flock {
       (duck.spot.area() == :paddy(terrace) or season.call_of(duck.brood).area() == :paddy(terrace))
-        and can_damage(size_at(duck.grams_after_night(100, season.kind)), tomorrow)
+        and is_threat(size_at(duck.grams_after_night(100, season.kind)), tomorrow, season, terrace)
     })
+
+  // From the eve of its coming, nothing warns about grain that's under a net.
+  claim if season.field.fittings.nets[Int(terrace)] and tomorrow.has_grain() {
+    not (result.alert?.is_about_ducks() else false)
+  }
 
   field = season.field
   plots = field.plots_of(terrace)
@@ -73,12 +85,17 @@ pub fn survey(season: Season, terrace: Terrace) -> Survey {
 }
 
 // No harm comes unannounced. If a duck that spent the night on a terrace wakes large enough for its
-// rice, the terrace was warning of the ducks until that morning.
+// rice, and no net is in its way, the terrace was warning of the ducks until that morning.
 pub proof fn warns_before_harm(night: Season, terrace: Terrace) {
   claim if night.next() is some(morning) and morning.day > night.day {
     every bird in 0..flock_size {
       if night.flock[bird].spot.area() == :paddy(terrace)
-          and can_damage(morning.flock[bird].size(), morning.field.stage(terrace)) {
+          and is_threat(
+            morning.flock[bird].size(),
+            morning.field.stage(terrace),
+            morning,
+            terrace,
+          ) {
         survey(night, terrace).alert is some(alert) and alert.is_about_ducks()
       }
     }
@@ -89,16 +106,17 @@ pub proof fn warns_before_harm(night: Season, terrace: Terrace) {
 fn alert_for(season: Season, present: [Duck], terrace: Terrace) -> Alert? {
   // There's an urgent alert just when a duck there could harm the rice.
   claim (result?.is_urgent else false)
-    == present.any(duck => can_damage(duck.size(), season.field.stage(terrace)))
+    == present.any(duck => is_threat(duck.size(), season.field.stage(terrace), season, terrace))
 
   field = season.field
   (stage, depth) = (field.stage(terrace), field.depth(terrace))
-  if present.any(duck => can_damage(duck.size(), stage)) {
+  if present.any(duck => field.fittings.allows_harm(terrace, duck.size(), stage)) {
     return if stage.has_grain() { :raiding } else { :trampling }
   }
 
   tomorrow = stage_at(field.plots[terrace.first_plot()].rice.age + 1)
-  if tomorrow.has_grain() and present.any(duck => can_damage(duck.size(), tomorrow)) {
+  if tomorrow.has_grain()
+      and present.any(duck => field.fittings.allows_harm(terrace, duck.size(), tomorrow)) {
     return :grain_coming
   }
 
@@ -117,7 +135,8 @@ fn may_be_harmed(season: Season, terrace: Terrace, tomorrow: Stage) -> Bool {
   season.flock.any(duck => {
     is_expected =
       duck.spot.area() == :paddy(terrace) or season.call_of(duck.brood).area() == :paddy(terrace)
-    is_expected and can_damage(size_at(duck.grams_after_night(100, season.kind)), tomorrow)
+    size = size_at(duck.grams_after_night(100, season.kind))
+    is_expected and season.field.fittings.allows_harm(terrace, size, tomorrow)
   })
 }
 

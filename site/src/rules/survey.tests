@@ -2,10 +2,12 @@ import json
 import ../helpers as saves { with_field }
 import ./ducks { Brood, DuckSize, Grams }
 import ./breeding { founders }
+import ./fittings { Fittings }
 import ./helpers { at, duck_of, field_of, plot_at }
 import ./hillside { Spot }
 import ./plan { Day, Plan, first_plan }
 import ./years { YearKind }
+import ./weather
 
 // These ducks are red, so their flag is on the low terrace. The rest of the flock are eggs.
 fn season_with(field: Field, ducks: [Duck], day: Day = 1, kind: YearKind = :ordinary) -> Season {
@@ -76,6 +78,20 @@ test "in a cold year, tomorrow's caution goes by a cold night's growth" {
     == [none, :harm_coming]
 }
 
+fn netted(age: Int, depth: weather.Depth) -> Field {
+  Field { ..field_of(age, depth), fittings: Fittings { nets: [false, true, false] } }
+}
+
+test "nothing warns about grain under a net, but its other warnings stay" {
+  for age in [16, 17, 22] {
+    expect [666, 750, 2400].all(grams => alert_at(grams, netted(age, 6)) is none)
+  }
+
+  expect alert_at(900, netted(17, 9)) == :too_deep
+  expect alert_at(400, netted(2, 4)) == :trampling and alert_at(900, netted(7, 4)) == :trampling
+  expect alert_at(198, netted(2, 4)) == :harm_coming
+}
+
 test "a duck counts where it is and where its flag is, except on the last day" {
   (field, duck) = (field_of(18, 4), Duck { ..duck_of(:egg, at(5, 5)), grams: 749 })
   alerts = [29, 30].map(
@@ -92,10 +108,11 @@ test "whatever the plan and the calls, a terrace warns on the evening before its
   plan: Plan,
   seed: u32,
   kind: YearKind,
+  fittings: Fittings,
   calls: [(Brood, Spot); 7],
 ) {
   set_time_limit(120s)
-  var season = Season(plan, founders().lay_eggs(1, seed), seed, kind: kind)
+  var season = Season(plan, founders().lay_eggs(1, seed), seed, kind: kind, fittings: fittings)
   season.advance_to_dusk()
   while season.day < 30 {
     if season.day % 4 == 0 {

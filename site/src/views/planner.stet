@@ -33,7 +33,7 @@ pub view Planner() {
 view DatesCard(brood: Brood) {
   live terrace = brood.home
   live dates = game.farm.plan.on(@terrace)
-  live days = almanac.outlooks(@terrace, @dates, game.farm.eggs(), game.farm.kind)
+  live days = almanac.outlooks(@terrace, @dates, game.farm.eggs(), game.farm.kind, game.season.field.fittings)
   live warnings = almanac.warnings(@terrace, @dates, @days, game.farm.kind)
 
   <section class="sheet dates" id="dates-{@terrace.name}" aria-label={@terrace.label}>
@@ -81,7 +81,7 @@ view Timeline(days: [Outlook]) {
     for day in days {
       <span class="day">
         <i class="stage-{day.stage.name}"></i>
-        <i class="gap" class.risky={day.is_risky()}></i>
+        <i class="gap" class.risky={day.is_risky}></i>
         <i class="size-{day.size.name}"></i>
       </span>
     }
