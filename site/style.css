@@ -320,6 +320,7 @@ html, body { background: var(--paper) }
   gap: 0.5rem;
   margin-top: 0.25rem;
 }
+.winter { font-size: 0.85rem; font-variant-numeric: tabular-nums }
 .candidate { display: flex; align-items: center; gap: 0.4rem; cursor: pointer }
 .candidate input { margin: 0 }
 .candidate canvas { width: 2.5rem; height: auto }

@@ -1,8 +1,9 @@
 import json
 import test_tabs { BoundingBox, BrowserTab, css, wait }
+import ./art/layout
 import ./helpers {
-  farm_with, harvested_farm, open_farm, open_saved, open_season, saved_farm, skip_days, text_of,
-  with_field,
+  click_at, farm_with, harvested_farm, open_farm, open_saved, open_season, saved_farm, skip_days,
+  text_of, wintered, with_field,
 }
 import ./rules/ducks { Duck }
 import ./rules/helpers as fixtures
@@ -53,6 +54,33 @@ test "the page also refuses a save whose setbacks or past harvests are past the 
   tab.store(:local, "ducklings-farm", json.encode(harvested_farm()).replace(right, wrong))
   tab.reload()
   expect tab.is_visible("Your saved farm couldn't be read, so this is a new one.")
+}
+
+// The game wrote this before it had a granary, on the evening of day 8 of year 3.
+const older_save: [u8] = embed "older_save.json"
+
+test "an older save goes on as an ordinary year, with an empty granary and Own brood chosen" {
+  set_time_limit(120s)
+  tab = open_farm()
+  tab.store(:local, "ducklings-farm", older_save.utf8_lossy())
+  tab.reload()
+  expect text_of(tab, ".when p") == "Day 8 of 30 | Ordinary year" and tab.count(css(".toast")) == 0
+  expect tab.attribute("Own brood", "aria-pressed") == "true"
+
+  (corner, water) = (Terrace.high.corner(:back_left), Spot { column: 8, row: 9 })
+  tab.click("Call to the back left of the high terrace")
+  expect saved_farm(tab).season?.calls == [corner, Terrace.middle.center(), Terrace.low.center()]
+  click_at(tab, layout.place(water))
+  expect saved_farm(tab).season?.calls == [corner, Terrace.middle.center(), water]
+  for button in ["Whole flock", "Call to the back left of the high terrace"] { tab.click(button) }
+  expect saved_farm(tab).season?.calls == [corner; 3]
+  expect saved_farm(tab).harvests() == [400, 610] and saved_farm(tab).granary.rice() == 0
+}
+
+test "an older save that's left alone reaps the 32.5 kg that it did in the older game" {
+  var older = json.decode<Farm>(older_save.utf8_lossy())
+  while older.phase() == :growing { older.tend(:skip_to_evening) }
+  expect wintered(older).harvests() == [400, 610, 325]
 }
 
 test "a second tab takes over the game, and the first follows it" {
@@ -291,7 +319,7 @@ test "whatever the player decides is added to the newest save, even one that the
     missed = json.encode(saved_farm(tab)).replace("[{400 + i},610", "[{401 + i},610")
     tab.store(:local, "ducklings-farm", missed, is_heard: false)
     make(move, tab)
-    expect saved_farm(tab).harvests[0] == 401 + i
+    expect saved_farm(tab).harvests()[0] == 401 + i
     expect saved_farm(tab) != json.decode<Farm>(missed)
   }
 }

@@ -3,6 +3,7 @@ import json
 import test_tabs { BrowserTab, css, open_blank_tab, wait }
 import ./art/layout { Point }
 import ./rules/farm { Farm }
+import ./rules/rice { Rice }
 import ./rules/season { Season }
 import ./rules/years { YearKind }
 
@@ -102,4 +103,25 @@ pub fn farm_with(season: Season?, harvests: [Int] = [], kind: YearKind = :ordina
 // The same goes for a season's field.
 pub fn with_field(season: Season, field_json: Str) -> Season {
   json.decode<Season>(json.encode(season).replace(json.encode(season.field), field_json))
+}
+
+// The same farm at this year's harvest, which weighs so many tenths of a kilogram.
+pub fn reaping(take farm: Farm, tenths: Int) -> Farm {
+  farm.start_season()
+  while farm.phase() == :growing { farm.tend(:skip_to_evening) }
+  grown = farm.season?.field else panic("there's no season")
+  var field = copy grown
+  for i in 0..90 {
+    grams = if i == 0 { 100 * tenths } else { 0 }
+    field.plots[i].rice = json.decode<Rice>("\{\"age\": 29, \"promise\": {grams}}")
+  }
+
+  json.decode<Farm>(json.encode(farm).replace(json.encode(grown), json.encode(field)))
+}
+
+// The same farm planning next year, with its first few birds kept.
+pub fn wintered(take farm: Farm, ducks: Int = 2) -> Farm {
+  for bird in 0..ducks { farm.choose(bird, true) }
+  farm.start_next_year()
+  farm
 }

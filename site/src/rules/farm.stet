@@ -2,6 +2,7 @@
 import json { Json }
 import ./breeding { Parent, Stock, can_winter, founders, parent_of }
 import ./ducks { Bird, Brood, Flock, flock_size }
+import ./granary { Granary }
 import ./harvest
 import ./hillside { Spot, Terrace }
 import ./plan { Dates, Day, Plan, first_plan, season_days }
@@ -17,10 +18,12 @@ pub type Farm {
   pub readonly stock: Stock = founders(),
   pub readonly plan: Plan = first_plan,
   pub readonly season: Season? = none,  // There's none while the player is planning.
-  pub readonly harvests: List<Int> = [],  // Each past year's, in tenths of a kilogram.
+  // The harvests that an older save had before there was a granary, in tenths of a kilogram.
+  early_harvests: List<Int> = [],
+  pub readonly granary: Granary = Granary(),
   pub readonly is_chosen: [Bool; flock_size] = [false; flock_size],  // Who's ticked at the harvest.
 }
-  claim @harvests.all(is_tally)
+  claim @early_harvests.all(is_tally)
   claim if @season is some(season) { season.kind == @kind }
   // Nothing that's done in a year changes its kind, or the one that's foretold.
   claim every pub method except [start_next_year] {
@@ -28,14 +31,14 @@ pub type Farm {
   }
   // Only the end of a year changes the breeding stock or the record of harvests.
   claim every pub method except [start_next_year] {
-    @stock == old @stock and @harvests == old @harvests
+    @stock == old @stock and @harvests() == (old self).harvests() and @granary == old @granary
   }
   // Until then, a season that has begun keeps its birds and its rice.
   claim every pub method except [start_next_year] {
     if old @season is some(before) { @season is some(season) and season.carries_on(before) }
   }
 
-pub Farm is Json
+pub Farm is Json { early_harvests as "harvests" }
 
 pub type Phase = planning | growing | harvest
 
@@ -43,12 +46,17 @@ pub type Phase = planning | growing | harvest
 pub type Order = wait | skip_to_evening | water(Terrace, Depth) | call(List<Brood>, Spot)
 
 pub fn Farm.new(seed: u32) -> Farm {
-  claim result.year() == 1 and result.kind == :ordinary
+  claim result.year() == 1 and result.kind == :ordinary and result.granary.rice() == 0
 
   Farm { seed }
 }
 
-pub fn Farm.year(self) -> Int { @harvests.size + 1 }
+// Each past year's, in tenths of a kilogram.
+pub fn Farm.harvests(self) -> List<Int> {
+  @early_harvests + @granary.entries.map(entry => entry.harvest)
+}
+
+pub fn Farm.year(self) -> Int { @early_harvests.size + @granary.entries.size + 1 }
 
 pub fn Farm.next_kind(self) -> YearKind { @kind.next(@seed) }
 
@@ -165,7 +173,15 @@ pub fn Farm.chosen_parents(self) -> List<Parent> {
   parents
 }
 
-// Records the harvest, and winters the chosen ducks. It does nothing unless they're a stock that
+// The granary as going on would leave it, with the ducks that are ticked now.
+pub fn Farm.granary_after_winter(self) -> Granary {
+  var granary = copy @granary
+  season = @season else return granary
+  granary.winter(@kind, harvest.weigh(season.field), @chosen_parents().size)
+  granary
+}
+
+// Stores the harvest, and winters the chosen ducks. It does nothing unless they're a stock that
 // can breed.
 pub fn Farm.start_next_year(edit self) {
   spec kept = (old self).chosen_parents()
@@ -173,8 +189,16 @@ pub fn Farm.start_next_year(edit self) {
   claim if not may_go_on { identical(self, old self) }
   claim if may_go_on { is_permutation(@stock.hens + @stock.drakes, kept) }
   claim if may_go_on and old @season is some(season) {
-    @season is none and @harvests == old @harvests + [harvest.weigh(season.field)]
+    @season is none and @harvests() == (old self).harvests() + [harvest.weigh(season.field)]
   }
+
+  // The harvest goes in, and 40 kg of food and 5 for each duck come out, or else all there is.
+  claim if may_go_on and old @season is some(season) {
+    @granary.rice()
+      == max((old @granary).rice() + harvest.weigh(season.field) - 400 - 50 * kept.size, 0)
+  }
+
+  claim if may_go_on { @granary == (old self).granary_after_winter() }
 
   // It's the year that was foretold, whoever is kept.
   claim if may_go_on {
@@ -185,9 +209,8 @@ pub fn Farm.start_next_year(edit self) {
   claim if may_go_on { not @is_chosen.has(true) }
 
   if @phase() != :harvest { return }
-  season = @season else return
   @stock = Stock.keep(@chosen_parents()) else return
-  @harvests.push(harvest.weigh(season.field))
+  @granary = @granary_after_winter()
   @season = none
   @kind = @next_kind()
   @is_chosen = [false; flock_size]

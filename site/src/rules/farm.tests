@@ -103,7 +103,9 @@ fn numbers_in(save: Str) -> List<(Text, Int, Int)> {
 // It names no weight or tally, so it also covers one that's added later.
 test "a save isn't read if any number but its luck is over 1,000,000, or any but an age is below 0" {
   set_time_limit(120s)
-  save = json.encode(Farm { ..harvested(), harvests: [400, 610] })
+  var farm = Farm { ..harvested(), early_harvests: [400, 610] }
+  farm.granary.winter(:cold, 941, 2)
+  save = json.encode(farm)
   numbers = numbers_in(save).filter(((name, _, _)) => name is not "seed" | "weather_seed" | "state")
   expect numbers.size > 600 and json.try_decode<Farm>(save) is not none
 
@@ -123,7 +125,7 @@ fn reread(farm: Farm) -> Farm? { json.try_decode<Farm>(json.encode(farm)) }
 
 test "a save whose tallies are all at the limit plays on into the next year, and is always read back" {
   set_time_limit(120s)
-  var farm = Farm { seed: 1, harvests: [400] }
+  var farm = Farm { seed: 1, early_harvests: [400] }
   farm.start_season()
   var save = json.encode(farm)
   for (name, start, end) in reverse numbers_in(save) {

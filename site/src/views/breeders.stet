@@ -7,6 +7,8 @@ import ../art/birds { Pose }
 import ../game
 import ../rules/breeding { most_parents, objection_to }
 import ../rules/ducks { Bird, Duck, flock_size }
+import ../rules/granary { food_per_duck, household_food }
+import ../rules/harvest { kilograms }
 
 data DuckRow {
   bird: Bird,
@@ -65,6 +67,7 @@ pub view Breeders() {
         }
       }
     </data_table.Table>
+    <Winter/>
     <footer>
       <p role="status">
         if objection_to(@parents) is some(objection) {
@@ -83,6 +86,19 @@ pub view Breeders() {
       </button>
     </footer>
   </section>
+}
+
+view Winter() {
+  live granary = game.farm.granary_after_winter()
+
+  winter = @granary.entries.last() else return
+
+  <p class="winter" role="status">
+    "Winter takes {household_food / 10} kg, and {food_per_duck / 10} for each duck kept. "
+    "Of your {kilograms(winter.food + @granary.rice())}, {kilograms(winter.food)} will go as food, and "
+    <b>"{kilograms(@granary.rice())} will be left"</b>
+    " in the granary."
+  </p>
 }
 
 view Candidate(duck: Duck, is_kept: Bool, on.tick: Bool) {

@@ -1,5 +1,6 @@
 import test_tabs { css }
-import ../helpers { harvested_farm, open_saved, text_of }
+import ../helpers { harvested_farm, open_saved, reaping, saved_farm, text_of, wintered }
+import ../rules/farm { Farm }
 
 with test_tabs
 
@@ -79,4 +80,31 @@ test "on a phone, each duck's pests eaten and rice spoiled can be read without s
   expect tab.texts(css(".breeders td")).chunks(6).map(cells => cells[1..3].join(", ")).sorted()
     == flock.map(duck => "{duck.pests_eaten}, {duck.rice_spoiled}").sorted()
   expect not tab.overflows_horizontally(css("html"))
+}
+
+test "the harvest's page shows what will be left as ducks are ticked" {
+  set_time_limit(120s)
+  tab = open_saved(reaping(Farm(7), 941))
+  for (names, left) in [
+    (["Mochi", "Yuzu"], "44.1"),
+    (["Kabu", "Nori"], "34.1"),
+    (["Kabu", "Nori"], "44.1"),
+  ] {
+    for name in names { tab.click("Keep {name}") }
+    expect text_of(tab, ".winter b") == "{left} kg will be left"
+  }
+
+  tab.click("On to year 2")
+  expect saved_farm(tab).granary.rice() == 441
+}
+
+test "if there's too little, the food is all there is, and the ducks are still kept" {
+  set_time_limit(120s)
+  tab = open_saved(reaping(wintered(reaping(Farm(7), 641)), 307))
+  for name in ["Pip", "Dabble", "Reed"] { tab.click("Keep {name}") }
+  expect text_of(tab, ".winter")
+    .ends_with("Of your 44.8 kg, 44.8 kg will go as food, and 0.0 kg will be left in the granary.")
+  tab.click("On to year 3")
+  expect text_of(tab, ".intro").ends_with("come from Pip, Reed, Dabble.")
+  expect saved_farm(tab).granary.rice() == 0
 }

@@ -11,7 +11,7 @@ import ./year_notice { YearNotice }
 
 pub view Planner() {
   <p class="intro">
-    if game.farm.harvests.last() is some(last) {
+    if game.farm.harvests().last() is some(last) {
       parents = game.farm.stock.parents().map(parent => parent.name).join(", ")
       "Last year you reaped {kilograms(last)}. This year's eggs come from {parents}."
     } else {

@@ -40,7 +40,7 @@ pub view Verdict() {
     <p class="advice">{harvest.worst_trouble(game.season.field).advice}</p>
     <p class="note record">
       if Grade.all.get(Int(@grade) + 1) is some(next) { "{next.title} takes {next.kilograms} kg. " }
-      if game.farm.harvests.max() is some(best) {
+      if game.farm.harvests().max() is some(best) {
         if @weight > best { "It's a new record! " }
         "Your best before this was {kilograms(best)}."
       }
