@@ -2,6 +2,7 @@
 import json { Json }
 import ./breeding { Parent, Stock, can_winter, founders, parent_of }
 import ./ducks { Bird, Brood, Flock, flock_size }
+import ./fittings { Fittings, Ware }
 import ./granary { Granary }
 import ./harvest
 import ./hillside { Spot, Terrace }
@@ -24,14 +25,26 @@ pub type Farm {
   pub readonly is_chosen: [Bool; flock_size] = [false; flock_size],  // Who's ticked at the harvest.
 }
   claim @early_harvests.all(is_tally)
-  claim if @season is some(season) { season.kind == @kind }
+  claim if @season is some(season) {
+    season.kind == @kind and season.field.fittings == @granary.fittings()
+  }
   // Nothing that's done in a year changes its kind, or the one that's foretold.
   claim every pub method except [start_next_year] {
     @kind == old @kind and @next_kind() == (old self).next_kind()
   }
   // Only the end of a year changes the breeding stock or the record of harvests.
   claim every pub method except [start_next_year] {
-    @stock == old @stock and @harvests() == (old self).harvests() and @granary == old @granary
+    @stock == old @stock and @harvests() == (old self).harvests()
+  }
+  // Otherwise only the market changes the granary.
+  claim every pub method except [start_next_year, buy, undo] { @granary == old @granary }
+  // Once a season has started with a gate or a net, it's there for good.
+  claim every pub method {
+    every ware: Ware {
+      every terrace: Terrace {
+        not (old self).has_for_good(ware, terrace) or @has_for_good(ware, terrace)
+      }
+    }
   }
   // Until then, a season that has begun keeps its birds and its rice.
   claim every pub method except [start_next_year] {
@@ -79,6 +92,45 @@ pub fn Farm.set_dates(edit self, terrace: Terrace, dates: Dates) {
   @plan.dates[Int(terrace)] = dates
 }
 
+pub fn Farm.fittings(self) -> Fittings { @granary.fittings() }
+
+pub fn Farm.can_undo(self, ware: Ware, terrace: Terrace) -> Bool {
+  claim if result { @season is none }
+
+  @phase() == :planning and @granary.newest_fittings().has(ware, terrace)
+}
+
+spec fn Farm.has_for_good(self, ware: Ware, terrace: Terrace) -> Bool {
+  @fittings().has(ware, terrace) and not @can_undo(ware, terrace)
+}
+
+// The market is open only while planning.
+pub fn Farm.buy(edit self, ware: Ware, terrace: Terrace) {
+  claim identical(self, Farm { ..old self, granary: @granary })
+  claim if @season is none and (old @granary).refusal(ware, terrace) is none {
+    @can_undo(ware, terrace)
+      and @granary.rice() == (old @granary).rice() - ware.price
+      and @granary.differs_only_by(old @granary, ware, terrace)
+  } else {
+    identical(self, old self)
+  }
+
+  if @phase() == :planning { @granary.buy(ware, terrace) }
+}
+
+pub fn Farm.undo(edit self, ware: Ware, terrace: Terrace) {
+  claim identical(self, Farm { ..old self, granary: @granary })
+  claim if (old self).can_undo(ware, terrace) {
+    not @fittings().has(ware, terrace)
+      and @granary.rice() == (old @granary).rice() + ware.price
+      and @granary.differs_only_by(old @granary, ware, terrace)
+  } else {
+    identical(self, old self)
+  }
+
+  if @can_undo(ware, terrace) { @granary.undo(ware, terrace) }
+}
+
 pub fn Farm.start_season(edit self) {
   claim identical(self, Farm { ..old self, season: @season })
   claim if old @season is not none { identical(self, old self) }
@@ -98,7 +150,9 @@ pub fn Farm.start_season(edit self) {
       }
   }
 
-  if @season is none { @season = Season(@plan, @eggs(), @seed, kind: @kind) }
+  if @season is none {
+    @season = Season(@plan, @eggs(), @seed, kind: @kind, fittings: @fittings())
+  }
 }
 
 // It does nothing before a season has begun, or once it's over.
@@ -119,7 +173,7 @@ pub fn Farm.tend(edit self, order: Order) {
 // How the plan might look at noon on this day, if the player only minded the water. It has luck
 // and weather of its own, so that it gives nothing away.
 pub fn Farm.glimpse(self, day: Day) -> Season {
-  var season = Season(@plan, @eggs(), @seed +% 1, kind: @kind)
+  var season = Season(@plan, @eggs(), @seed +% 1, kind: @kind, fittings: @fittings())
   while season.day < day or season.turn < dusk / 2 {
     if season.turn == 0 { mind_water(edit season) }
     season.advance()

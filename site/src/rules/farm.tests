@@ -62,6 +62,25 @@ test "no day of a dry year or its glimpse has rain" (seed: u32) {
   }
 }
 
+test "the market shuts as the season starts, and what was bought is there for good" {
+  var farm = Farm { seed: 1 }
+  farm.granary.winter(:ordinary, 2000, 2)
+  farm.buy(:net, :middle)
+  bought = Fittings { nets: [false, true, false] }
+  expect farm.glimpse(1).field.fittings == bought
+
+  farm.start_season()
+  while farm.phase() == :growing { farm.tend(:skip_to_evening) }
+  ended = copy farm
+  farm.buy(:gate, :low)
+  farm.undo(:net, :middle)
+  expect farm == ended and farm.season?.field.fittings == bought
+
+  keep(edit farm, [0, 1])
+  farm.undo(:net, :middle)
+  expect farm.phase() == :planning and farm.fittings() == bought
+}
+
 test "starting a season twice doesn't start it over" {
   var farm = harvested()
   farm.start_season()

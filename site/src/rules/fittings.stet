@@ -3,7 +3,13 @@ import ./ducks { DuckSize }
 import ./hillside { Terrace }
 import ./rice { Stage, can_damage }
 
-pub type Ware = gate | net
+pub const most_nets = 2
+
+// A price is in tenths of a kilogram.
+pub table Ware | label: Str | price: Int | effect: Str {
+  gate         | "Gate"     | 300        | "The weather no longer changes the terrace's water."
+  net          | "Net"      | 600        | "No duck can eat or discover the terrace's grain."
+}
 
 // Each has an item for each terrace.
 pub data Fittings { gates: [Bool; 3] = [false; 3], nets: [Bool; 3] = [false; 3] }
@@ -13,6 +19,25 @@ pub fn Fittings.has(self, ware: Ware, terrace: Terrace) -> Bool {
     :gate => @gates[Int(terrace)]
     :net => @nets[Int(terrace)]
   }
+}
+
+pub fn Fittings.set(edit self, ware: Ware, terrace: Terrace, is_fitted: Bool) {
+  claim if (old self).has(ware, terrace) != is_fitted {
+    @cost() == (old self).cost() + (if is_fitted { ware.price } else { -ware.price })
+  }
+
+  match ware {
+    :gate => @gates[Int(terrace)] = is_fitted
+    :net => @nets[Int(terrace)] = is_fitted
+  }
+}
+
+pub fn Fittings.count(self, ware: Ware) -> Int { Terrace.all.count(terrace => @has(ware, terrace)) }
+
+pub fn Fittings.cost(self) -> Int {
+  claim result == 300 * @gates.count(it => it) + 600 * @nets.count(it => it)
+
+  Ware.gate.price * @count(:gate) + Ware.net.price * @count(:net)
 }
 
 // Whether a duck of this size can harm this terrace's rice. A net keeps it only from the grain.

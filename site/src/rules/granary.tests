@@ -23,3 +23,81 @@ test "a save isn't read if its granary ever held less than nothing" {
   overdrawn = json.encode(granary).replace(`"harvest":500`, `"harvest":499`)
   expect json.try_decode<Granary>(overdrawn) is none
 }
+
+fn granary_of(tenths: Int) -> Granary {
+  var granary = Granary()
+  granary.winter(:ordinary, tenths + 500, 2)
+  granary
+}
+
+test "what can't be bought has its reason" {
+  expect Granary().refusal(:gate, :low) == :too_dear(300)
+  expect granary_of(599).refusal(:net, :low) == :too_dear(1)
+
+  var granary = granary_of(1200)
+  for terrace in Terrace.all { granary.buy(:net, terrace) }
+  expect granary.rice() == 0 and granary.fittings().nets == [true, true, false]
+  expect Terrace.all.map(terrace => granary.refusal(:net, terrace))
+    == [:already_bought, :already_bought, :no_more_nets]
+}
+
+test "a save isn't read if it has paid for a gate twice, has three nets or has overspent" {
+  var granary = granary_of(2000)
+  granary.buy(:gate, :low)
+  granary.winter(:dry, 500, 2)
+  for terrace in [Terrace.high, :middle] { granary.buy(:net, terrace) }
+  (right, wrong) = each(
+    (`"gates":[false,false,false]`, `"gates":[false,false,true]`),
+    (
+      `"gates":[false,false,true],"nets":[false,false,false]`,
+      `"gates":[false,false,false],"nets":[false,false,true]`,
+    ),
+    (`"gates":[false,false,false]`, `"gates":[true,true,false]`),
+  )
+  expect json.try_decode<Granary>(json.encode(granary)) == granary
+  expect json.try_decode<Granary>(json.encode(granary).replace(right, wrong)) is none
+}
+
+type Reaping = Int where 0 <= it <= 1500
+type Kept = Int where 2 <= it <= 4
+type Deal = winter(Reaping, Kept) | buy(Ware, Terrace) | undo(Ware, Terrace)
+
+test "the granary matches a plain purse, and its save is always read back" (deals: [Deal; 40]) {
+  set_time_limit(120s)
+  var granary = Granary(), purse = 0
+  var owned = List<(Ware, Terrace)>(), returnable = List<(Ware, Terrace)>()
+  for deal in deals {
+    match deal {
+      :winter(harvest, ducks) => {
+        granary.winter(:cold, harvest, ducks)
+        purse = max(0, purse + harvest - 400 - 50 * ducks)
+        returnable.clear()
+      }
+      :buy(ware, terrace) => {
+        granary.buy(ware, terrace)
+        price = if ware == :gate { 300 } else { 600 }
+        is_sold_out = ware == :net and owned.count(it => it.0 == :net) == 2
+        if purse >= price and not is_sold_out and not owned.has((ware, terrace)) {
+          purse -= price
+          owned.push((ware, terrace))
+          returnable.push((ware, terrace))
+        }
+      }
+      :undo(ware, terrace) => {
+        granary.undo(ware, terrace)
+        if returnable.has((ware, terrace)) {
+          purse += if ware == :gate { 300 } else { 600 }
+          owned.retain(it => it != (ware, terrace))
+          returnable.retain(it => it != (ware, terrace))
+        }
+      }
+    }
+
+    expect granary.rice() == purse
+    for ware in Ware.all {
+      expect Terrace.all.all(it => granary.fittings().has(ware, it) == owned.has((ware, it)))
+    }
+  }
+
+  expect json.try_decode<Granary>(json.encode(granary)) == granary
+}
