@@ -248,7 +248,7 @@ html, body { background: var(--paper) }
 
 /* Planning */
 
-.farm.planning { --picture-width: max(34rem, (100dvh - 12.5rem) * 1000 / 730) }
+.farm.planning { --picture-width: max(34rem, (100dvh - 21.5rem) * 1000 / 730) }
 .intro { line-height: 1.4 }
 .go { height: 2.75rem; font-size: 1.05rem }
 
@@ -291,6 +291,47 @@ html, body { background: var(--paper) }
 .legend li { display: flex; align-items: center; gap: 0.3rem; margin: 0; text-transform: lowercase }
 .legend i { width: 0.7rem; height: 0.7rem; border-radius: 3px }
 
+/* The market */
+
+.market > header { align-items: center }
+.granary { display: flex; align-items: center; gap: 0.3rem; white-space: nowrap }
+.stall {
+  display: grid;
+  grid-template-columns: minmax(0, 1.6fr) repeat(3, minmax(0, 1fr));
+  align-items: center;
+  gap: 0.25rem 0.4rem;
+  font-size: 0.85rem;
+  line-height: 1.25;
+}
+.stall button {
+  display: grid;
+  gap: 0;
+  align-content: center;
+  align-self: stretch;
+  height: auto;
+  min-height: 3.1rem;
+  padding: 0.15rem 0.3rem;
+  font-size: inherit;
+  line-height: 1.15;
+  white-space: normal;
+}
+.stall small { font-size: 0.75rem; font-weight: 400 }
+.stall button:enabled small { color: var(--primary-text); font-weight: 600 }
+
+/* A button that can't be pressed says why, so it isn't faded. */
+.stall button:disabled {
+  opacity: 1;
+  border: 1px dashed var(--rule);
+  background: none;
+  color: var(--muted-foreground);
+}
+.stall button.owned { background: light-dark(#eef6dc, #33422a); color: var(--foreground) }
+
+@container outdoors (width < 32rem) {
+  .stall { grid-template-columns: repeat(3, minmax(0, 1fr)) }
+  .stall p { grid-column: 1 / -1 }
+}
+
 /* The harvest, and choosing next year's parents */
 
 .farm.harvest { grid-template-columns: minmax(0, 44rem) }
@@ -323,7 +364,7 @@ html, body { background: var(--paper) }
 .winter { font-size: 0.85rem; font-variant-numeric: tabular-nums }
 .candidate { display: flex; align-items: center; gap: 0.4rem; cursor: pointer }
 .candidate input { margin: 0 }
-.candidate canvas { width: 2.5rem; height: auto }
+.candidate canvas { width: 2.2rem; height: auto }
 .pips { display: inline-flex; gap: 2px }
 .pips i { width: 0.5rem; height: 0.5rem; border-radius: 50%; background: var(--rule) }
 .pips .filled { background: var(--primary-text) }

@@ -8,6 +8,7 @@ import ./rules/hillside { Terrace }
 import ./views/breeders { Breeders }
 import ./views/call_bar { CallBar }
 import ./views/guide { Guide }
+import ./views/market { Market }
 import ./views/news_board { NewsBoard }
 import ./views/picture { Picture }
 import ./views/planner { Glimpse, Planner }
@@ -27,7 +28,10 @@ view Page() {
     <div class="outdoors">
       <Picture/>
       match game.phase {
-        :planning => <Glimpse/>
+        :planning => {
+          <Glimpse/>
+          <Market/>
+        }
         :growing => <CallBar/>
         :harvest => <Crops/>
       }

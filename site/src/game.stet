@@ -4,6 +4,7 @@ import storage
 import widgets/toasts
 import ./rules/ducks { Bird, Brood }
 import ./rules/farm { Farm, Order }
+import ./rules/fittings { Ware }
 import ./rules/hillside { Spot, Terrace }
 import ./rules/news { News, news_between }
 import ./rules/plan { Dates, Day }
@@ -46,6 +47,10 @@ fn new_farm() -> Farm { Farm(u32(Random.below(1_000_000_000))) }
 pub fn set_dates(terrace: Terrace, dates: Dates) {
   change_farm(farm => farm.set_dates(terrace, dates))
 }
+
+pub fn buy(ware: Ware, terrace: Terrace) { change_farm(farm => farm.buy(ware, terrace)) }
+
+pub fn undo(ware: Ware, terrace: Terrace) { change_farm(farm => farm.undo(ware, terrace)) }
 
 pub fn set_glimpse_day(day: Day) { @glimpse_day = day }
 

@@ -125,3 +125,15 @@ pub fn wintered(take farm: Farm, ducks: Int = 2) -> Farm {
   farm.start_next_year()
   farm
 }
+
+// Year 2 is being planned, with 210 kg in the granary. This seed gives every egg scores of 3.
+pub fn rich_hopper_year() -> Farm {
+  parent = `"genes": {"appetite": 3, "gentleness": 3, "growth": 3, "plumage": "white"}`
+  fields = [
+    `"seed": 312456, "kind": "hopper"`,
+    `"granary": [{"kind": "ordinary", "harvest": 2600, "food": 500}]`,
+    "\"stock\": \{\"hens\": [\{\"name\": \"Mochi\", \"sex\": \"hen\", {parent}}]",
+    "\"drakes\": [\{\"name\": \"Yuzu\", \"sex\": \"drake\", {parent}}]}",
+  ]
+  json.decode<Farm>("\{{fields.join(", ")}}")
+}

@@ -70,6 +70,8 @@ view DatesCard(brood: Brood) {
       <p class="note caution"><Icon name={icons.triangle_alert}/> {@warnings.join(" ")}</p>
     } else if almanac.first_raid(@days) is some(day) {
       <p class="note">"A good match. Guard the grain from day {day}."</p>
+    } else if game.farm.fittings().has(:net, @terrace) {
+      <p class="note">"A good match, and it has a net."</p>
     }
   </section>
 }
