@@ -249,6 +249,10 @@ html, body { background: var(--paper) }
 /* Planning */
 
 .farm.planning { --picture-width: max(34rem, (100dvh - 21.5rem) * 1000 / 730) }
+@media (width >= 1200px) {
+  .farm.planning { grid-template-columns: minmax(0, var(--picture-width)) 30rem }
+}
+
 .intro { line-height: 1.4 }
 .go { height: 2.75rem; font-size: 1.05rem }
 
@@ -369,10 +373,17 @@ html, body { background: var(--paper) }
 .pips i { width: 0.5rem; height: 0.5rem; border-radius: 50%; background: var(--rule) }
 .pips .filled { background: var(--primary-text) }
 
+/* The farm book */
+
+.crops footer { display: flex; align-items: center; justify-content: space-between; gap: 0.5rem }
+.book { width: min(23.5rem, 100vw - 1rem); max-width: none }
+.book :is(td, th) { padding-inline: 0.2rem }
+.book table { font-variant-numeric: tabular-nums }
+
 /* The guide */
 
 .guide { width: min(50rem, 100vw - 1rem); max-width: none }
-.guide > header { display: flex; align-items: center; justify-content: space-between }
+:is(.guide, .book) > header { display: flex; align-items: center; justify-content: space-between }
 .guide td:is(:nth-child(2), :nth-child(3)) { white-space: normal }
 .guide td { white-space: nowrap }
 .guide li + li { margin-top: 0.35rem }
@@ -442,7 +453,8 @@ html, body { background: var(--paper) }
   .glimpse label { grid-template-columns: minmax(0, 1fr); gap: 0 }
   .dates input { height: 1.75rem }
   .corners button { width: 2.25rem; height: 2.25rem }
-  .sheet :is(td, th) { padding-inline: 0.2rem; font-size: 0.8rem }
+  .book { padding-inline: 0.8rem }
+  :is(.sheet, .book) :is(td, th) { padding-inline: 0.2rem; font-size: 0.8rem }
 
   /* Here the sky is too small, so the caption goes under the picture, with room for two lines. */
   .caption {

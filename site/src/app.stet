@@ -5,6 +5,7 @@ import widgets/tooltips
 import ./commands
 import ./game
 import ./rules/hillside { Terrace }
+import ./views/book { Book }
 import ./views/breeders { Breeders }
 import ./views/call_bar { CallBar }
 import ./views/guide { Guide }
@@ -51,6 +52,7 @@ view Page() {
       }
     </div>
     if game.is_reading_guide { <Guide/> }
+    if book.is_open { <Book/> }
     <dialog.ConfirmDialog/>
     <toasts.ToastList/>
     <tooltips.Tooltips/>

@@ -1,5 +1,6 @@
 // The farm from year to year: plan, grow, harvest, choose the parents, and plan again.
 import json { Json }
+import ./book { Line, write_book }
 import ./breeding { Parent, Stock, can_winter, founders, parent_of }
 import ./ducks { Bird, Brood, Flock, flock_size }
 import ./fittings { Fittings, Ware }
@@ -68,6 +69,8 @@ pub fn Farm.new(seed: u32) -> Farm {
 pub fn Farm.harvests(self) -> List<Int> {
   @early_harvests + @granary.entries.map(entry => entry.harvest)
 }
+
+pub fn Farm.book(self) -> List<Line> { write_book(@early_harvests, @granary) }
 
 pub fn Farm.year(self) -> Int { @early_harvests.size + @granary.entries.size + 1 }
 

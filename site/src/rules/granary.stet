@@ -16,7 +16,7 @@ pub data Entry { kind: YearKind, harvest: Int, food: Int, bought: Fittings = Fit
 
 pub Entry is Json
 
-fn Entry.gain(self) -> Int { @harvest - @food - @bought.cost() }
+pub fn Entry.gain(self) -> Int { @harvest - @food - @bought.cost() }
 
 fn times_bought(entries: [Entry], ware: Ware, terrace: Terrace) -> Int {
   entries.count(entry => entry.bought.has(ware, terrace))

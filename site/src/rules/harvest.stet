@@ -59,7 +59,9 @@ pub fn tenths(grams: Int) -> Int {
   (grams + 50) / 100
 }
 
-pub fn kilograms(tenths: Int) -> Text { "{tenths / 10}.{tenths % 10} kg" }
+pub fn in_kilograms(tenths: Int) -> Text { "{tenths / 10}.{tenths % 10}" }
+
+pub fn kilograms(tenths: Int) -> Text { "{in_kilograms(tenths)} kg" }
 
 // The whole harvest, in tenths of a kilogram.
 pub fn weigh(field: Field) -> Int {

@@ -5,6 +5,7 @@ import ../rules/fittings { Ware }
 import ../rules/granary { Refusal }
 import ../rules/harvest { kilograms }
 import ../rules/hillside { Terrace }
+import ./book { BookButton }
 
 pub view Market() {
   <section class="sheet market" aria-label="Market">
@@ -14,6 +15,7 @@ pub view Market() {
         <Icon name={icons.warehouse}/>
         "Granary: " <b>{kilograms(game.farm.granary.rice())}</b>
       </p>
+      <BookButton/>
     </header>
     for ware in Ware.all {
       <div class="stall" role="group" aria-label="{ware.label}s">

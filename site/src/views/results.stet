@@ -6,6 +6,7 @@ import ../game
 import ../rules/field { Field }
 import ../rules/harvest { Grade, kilograms, tenths }
 import ../rules/hillside { Terrace }
+import ./book { BookButton }
 
 // The weights are in tenths of a kilogram.
 data CropRow { terrace: Text, reaped: Int, flattened: Int, eaten: Int, unripe: Int, stunted: Int }
@@ -73,9 +74,12 @@ pub view Crops() {
         }
       }
     </data_table.Table>
-    <p class="note">
-      "Stunted is grain that never grew, because of weeds, bugs, the water or the cold."
-    </p>
+    <footer>
+      <p class="note">
+        "Stunted is grain that never grew, because of weeds, bugs, the water or the cold."
+      </p>
+      <BookButton/>
+    </footer>
   </section>
 }
 
