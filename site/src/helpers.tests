@@ -3,6 +3,9 @@ import json
 import test_tabs { BrowserTab, css, open_blank_tab, wait }
 import ./art/layout { Point }
 import ./rules/farm { Farm }
+import ./rules/fittings { Fittings }
+import ./rules/granary { Entry }
+import ./rules/hillside { Terrace }
 import ./rules/rice { Rice }
 import ./rules/season { Season }
 import ./rules/years { YearKind }
@@ -89,10 +92,14 @@ pub fn harvested_farm(harvests: [Int] = [400, 610]) -> Farm {
   farm_with(with_field(season, field), harvests: harvests)
 }
 
-// Only the rules can change a farm, so a test has to go through its saved form.
+// Only the rules can change a farm, so a test has to go through its saved form. Any gates and
+// nets that the season has were bought with the year before's harvest.
 pub fn farm_with(season: Season?, harvests: [Int] = [], kind: YearKind = :ordinary) -> Farm {
+  fittings = season?.field.fittings else Fittings {}
+  purchase = Entry { kind: :ordinary, harvest: fittings.cost(), food: 0, bought: fittings }
   fields = [
     `"seed": 7`,
+    "\"granary\": [{if fittings == Fittings {} { "" } else { json.encode(purchase) }}]",
     "\"kind\": \"{(season?.kind else kind).name}\"",
     "\"season\": {json.encode(season)}",
     "\"harvests\": [{harvests.map(it => "{it}").join(",")}]",
@@ -136,4 +143,12 @@ pub fn rich_hopper_year() -> Farm {
     "\"drakes\": [\{\"name\": \"Yuzu\", \"sex\": \"drake\", {parent}}]}",
   ]
   json.decode<Farm>("\{{fields.join(", ")}}")
+}
+
+// That farm, with all its rice spent on three gates and the two lower terraces' nets.
+pub fn complete_farm() -> Farm {
+  var farm = rich_hopper_year()
+  for terrace in Terrace.all { farm.buy(:gate, terrace) }
+  for terrace in [Terrace.low, :middle] { farm.buy(:net, terrace) }
+  farm
 }

@@ -147,9 +147,13 @@ fn draw_wall(pen: Pen, terrace: Terrace, shore: [Point]) {
   }
 }
 
+pub fn spillway(terrace: Terrace) -> Point {
+  on_terrace(terrace, if terrace == :middle { 0.315 } else { 0.775 }, 1.0)
+}
+
 // The water spills over the wall to the terrace below, in a wider stream when it's deep.
 fn draw_spillway(pen: Pen, terrace: Terrace, fullness: F64, seconds: F64) {
-  lip = on_terrace(terrace, if terrace == :middle { 0.315 } else { 0.775 }, 1.0)
+  lip = spillway(terrace)
   foot = lip.plus(0.0, 44.0)
   line(pen, "#7a5a36", lip, foot.plus(0.0, -10.0), 15.0)
   if fullness < 0.04 { return }

@@ -16,6 +16,7 @@ import ./puppets { Puppet, easing }
 import ./shapes { Pen, placed }
 import ./sheaves
 import ./sky
+import ./wares
 import ./yard
 
 const seconds_per_head = 0.11
@@ -93,6 +94,8 @@ pub fn Scene.draw(edit self, pen: Pen, season: Season, aim: Aim?) {
     land.draw_water(pen, terrace, @depths[Int(terrace)], light, @seconds)
   }
 
+  // These go under all that lives and every sign, so that they hide none of it.
+  wares.draw_fittings(pen, season.field.fittings)
   if aim is some(aiming) { @mark_water(pen, season, aiming) }
   if season.is_over() { draw_harvest(pen, season) }
   @draw_living_things(pen, season)
