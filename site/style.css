@@ -400,7 +400,7 @@ html, body { background: var(--paper) }
 }
 .guide footer { justify-content: space-between }
 
-/* The news has room for three lines, the most that can come at once, so it moves nothing. */
+/* The news has room for three lines, so it moves nothing. Only a celebration can make a fourth. */
 .news {
   height: 3.5rem;
   align-content: center;
@@ -415,6 +415,10 @@ html, body { background: var(--paper) }
 .news:has(p) { border: 1px solid var(--primary); background: light-dark(#eef6dc, #33422a) }
 .news p { display: flex; align-items: center; gap: 0.35rem; white-space: nowrap }
 .news p:only-child:not(.caution) { font-size: 1rem; font-weight: 600 }
+.news:has(p:nth-child(4)) { font-size: 0.75rem; line-height: 0.82rem }
+.news:has(p:nth-child(4)) svg { width: 0.75rem; height: 0.75rem }
+.news:has(.celebration) { border-color: #d39a10; background: #ffd23f; color: #33250b }
+.celebration { font-weight: 700 }
 
 @media (width >= 900px) {
   .farm.growing { grid-template-rows: auto auto 1fr }

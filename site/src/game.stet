@@ -6,7 +6,7 @@ import ./rules/ducks { Bird, Brood }
 import ./rules/farm { Farm, Order }
 import ./rules/fittings { Ware }
 import ./rules/hillside { Spot, Terrace }
-import ./rules/news { News, news_between }
+import ./rules/news { News, news_of }
 import ./rules/plan { Dates, Day }
 import ./rules/season { Season }
 import ./rules/weather { Depth }
@@ -94,6 +94,7 @@ fn announce(latest: [News]) {
       :hatched(_) => sounds.peeps()
       :found_grain(_, _) => sounds.quacks()
       :counted => sounds.evening_bell()
+      :completed => sounds.fanfare()
     }
   }
 
@@ -123,7 +124,7 @@ fn change_farm(change: pure fn(edit Farm)) {
   })
 
   @farm = copy after
-  if after.season is some(season) { announce(news_between(before.season, season)) }
+  announce(news_of(before, after))
 }
 
 // Only the tab that was used last runs the clock, so that two never play different games.

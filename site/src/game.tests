@@ -7,6 +7,7 @@ import ./helpers {
 }
 import ./rules/ducks { Duck }
 import ./rules/helpers as fixtures
+import ./rules/news { news_between }
 import ./rules/plan { Plan }
 
 with test_tabs

@@ -32,6 +32,10 @@ pub fn evening_bell() {
   for pitch in [392.0, 588.0] { play(pitch, pitch, 1.8, volume: 0.035, wave: :sine) }
 }
 
+pub fn fanfare() {
+  for i, pitch in [523.0, 659.0, 784.0, 1047.0] { play(pitch, pitch, 0.9, delay: 0.16 * F64(i)) }
+}
+
 // Plays a note that slides from one pitch to another as it dies away.
 fn play(
   from: F64,

@@ -34,6 +34,8 @@ pub fn Fittings.set(edit self, ware: Ware, terrace: Terrace, is_fitted: Bool) {
 
 pub fn Fittings.count(self, ware: Ware) -> Int { Terrace.all.count(terrace => @has(ware, terrace)) }
 
+pub fn Fittings.is_complete(self) -> Bool { @count(:gate) == 3 and @count(:net) == most_nets }
+
 pub fn Fittings.cost(self) -> Int {
   claim result == 300 * @gates.count(it => it) + 600 * @nets.count(it => it)
 

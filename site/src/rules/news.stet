@@ -1,8 +1,18 @@
 // The moments in a season that are worth announcing.
 import ./ducks { Brood }
+import ./farm { Farm }
 import ./season { Season }
 
-pub type News = hatched(Brood) | found_grain(name: Text, Brood) | counted
+pub type News = hatched(Brood) | found_grain(name: Text, Brood) | counted | completed
+
+// A complete farm has nothing left to buy, so only its first such season follows a purchase.
+pub fn news_of(before: Farm, after: Farm) -> List<News> {
+  season = after.season else return []
+  var news = news_between(before.season, season)
+  is_newly_complete = after.fittings().is_complete() and after.granary.newest_fittings().cost() > 0
+  if before.season is none and is_newly_complete { news.insert(0, :completed) }
+  news
+}
 
 // `before` is none if the season has just been started. Only the first of a brood to find the grain
 // is news.

@@ -1,4 +1,5 @@
 // The season's latest news, in a place of its own.
+import browser
 import icons { Icon }
 import ../game
 
@@ -12,6 +13,11 @@ pub view NewsBoard() {
           "{name}, of the {brood.name} brood, has discovered the grain!"
         </p>
         :counted => {}
+        // It comes only once, and "Start the season" may be a long way down the page.
+        :completed => <p class="celebration" on.mount={element.scroll_into_view(block: :center)}>
+          <Icon name={icons.party_popper}/>
+          "Hooray! Your farm is complete!"
+        </p>
       }
     }
   </div>
