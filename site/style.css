@@ -152,6 +152,7 @@ html, body { background: var(--paper) }
 
 .year-notice {
   display: flex;
+  align-items: center;
   gap: 0.5rem;
   padding: 0.4rem 0.8rem;
   border-radius: 12px;
@@ -159,7 +160,7 @@ html, body { background: var(--paper) }
   font-size: 0.85rem;
   line-height: 1.3;
 }
-.year-notice svg { flex: none; align-self: center; font-size: 1.2rem; color: var(--caution) }
+.year-notice svg { flex: none; font-size: 1.2rem; color: var(--caution) }
 
 .stage {
   padding: 0 0.55rem;
@@ -386,6 +387,7 @@ html, body { background: var(--paper) }
 :is(.guide, .book) > header { display: flex; align-items: center; justify-content: space-between }
 .guide td:is(:nth-child(2), :nth-child(3)) { white-space: normal }
 .guide td { white-space: nowrap }
+.guide .year-notice { margin-block: 0.5rem }
 .guide li + li { margin-top: 0.35rem }
 .guide dl.shortcuts + p { margin-top: 0.5rem }
 .guide dl.shortcuts { columns: 2 16rem; column-gap: 2.5rem; display: block }

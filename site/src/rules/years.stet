@@ -15,7 +15,7 @@ pub table describe(kind: YearKind) -> Str {
   :ordinary => "The hoppers, the warmth and the rain are all as usual."
   :hopper   => "Hoppers come six times as often. Appetite helps."
   :cold     => "Each terrace warms a day later, and ducks gain only 60% as much each night. Growth and early hatching help."
-  :dry      => "It never rains. The terraces start at 3 cm each, and share 10 cm at most. Gates help, and so do gentle ducks, since they'll often wade."
+  :dry      => "It never rains. The terraces start at 3 cm each, and share 10 cm at most. Gates help, and so does draining a terrace that's unplanted or ripe."
 }
 
 // The kind of year that follows one of this kind and this seed.

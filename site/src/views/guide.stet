@@ -9,17 +9,26 @@ import ../art/crops
 import ../commands { commands }
 import ../game
 import ../rules/ducks { DuckSize }
+import ../rules/fittings { Fittings, Ware }
+import ../rules/granary { food_per_duck, household_food }
+import ../rules/hillside { Terrace }
 import ../rules/menu { Food, earshot }
 import ../rules/rice { Stage, can_damage }
+import ./year_notice { YearNotice }
 
 data SizeRow { size: Text, eats: Text, harms: Text, floats: Text, swims: Int, walks: Int }
 
 SizeRow is fields.Fields
 
-fn row_for(size: DuckSize) -> SizeRow {
+fn harmed_label(stage: Stage, fittings: Fittings) -> Text {
+  label = stage.label.lower_ascii()
+  if stage.has_grain() and fittings.count(:net) > 0 { "unnetted {label}" } else { label }
+}
+
+fn row_for(size: DuckSize, fittings: Fittings) -> SizeRow {
   foods = Food.all.filter(food => food.smallest == size).map(food => food.label).join(", ")
   harmed =
-    Stage.all.filter(stage => can_damage(size, stage)).map(stage => stage.label.lower_ascii())
+    Stage.all.filter(stage => can_damage(size, stage)).map(stage => harmed_label(stage, fittings))
   SizeRow {
     size: size.label,
     eats: if size == :hatchling {
@@ -36,6 +45,16 @@ fn row_for(size: DuckSize) -> SizeRow {
   }
 }
 
+// The terraces that have this, as in "the middle and low terraces", or none if none has.
+fn terraces_with(ware: Ware) -> Text? {
+  match Terrace.all.filter(terrace => game.farm.fittings().has(ware, terrace)) {
+    [] => none
+    [only] => "the {only.name} terrace"
+    [first, second] => "the {first.name} and {second.name} terraces"
+    else => "all three terraces"
+  }
+}
+
 pub view Guide() {
   <dialog.Dialog class="guide" aria-label="How to play" on.close={game.show_guide(false)}>
     <header>
@@ -44,18 +63,29 @@ pub view Guide() {
         <Icon name={icons.x}/>
       </button>
     </header>
+    if game.farm.kind != :ordinary { <YearNotice lead="This is" kind={game.farm.kind}/> }
     <ul>
       <li>
         <b>"Call the ducks. "</b>
-        "They feed within {earshot} plots of their flag, so the far corners go to weed unless you send them there. Where they eat, they manure the rice."
+        "They feed within {earshot} plots of their flag, so the far corners go to weed unless you send them there. Where they eat, they manure the rice. With Own brood chosen, each terrace calls just its own four."
       </li>
       <li>
         <b>"Mind the water. "</b>
         "Rice grows best in the green band on its slider. Deep water smothers weed seeds but brings snails. A duck that floats reaches farther and treads on less."
+        if terraces_with(:gate) is some(gated) {
+          " On {gated}, a gate keeps the weather from changing the water."
+        }
       </li>
       <li>
         <b>"Guard the grain. "</b>
         "Large ducks will discover it. Move them to tall rice, which no duck can harm, or to the yard."
+        if terraces_with(:net) is some(netted) {
+          " The grain on {netted} is safe under a net, so they can stay there."
+        }
+      </li>
+      <li>
+        <b>"Fill the granary. "</b>
+        "Each winter eats {household_food / 10} kg, and {food_per_duck / 10} for each duck kept. Spend the rest on gates and nets while you plan, since every year after the first is a hard one. Three gates and two nets are all that a farm can have."
       </li>
     </ul>
     <div class="specimens">
@@ -99,13 +129,17 @@ view Sizes() {
     data_table.column("swims", "Plots it swims", sortable: false),
     data_table.column("walks", "Plots it walks", sortable: false),
   ]
-  live table = data_table.table(DuckSize.all[1..].map(row_for), row => row.size, @columns)
+  live table = data_table.table(
+    DuckSize.all[1..].map(size => row_for(size, game.farm.fittings())),
+    row => row.size,
+    @columns,
+  )
 
   <data_table.Table table={@table} label="What ducks do at each size"/>
 }
 
 fn start_over() {
-  detail = "Your ducks and your past harvests will be gone."
+  detail = "Your ducks, your granary, your gates and nets and your past harvests will be gone."
   if await dialog.confirm(
     "Start a new farm?",
     detail: detail,

@@ -1,5 +1,5 @@
 import test_tabs { css, wait }
-import ../helpers { harvested_farm, open_saved, open_season, text_of }
+import ../helpers { harvested_farm, open_saved, open_season, rich_hopper_year, text_of }
 
 with test_tabs
 
@@ -31,4 +31,25 @@ test "a new farm is started only once that's been confirmed" {
   tab.click("Start over")
   tab.reload()
   expect text_of(tab, ".date") == "Year 1" and tab.is_visible("Start the season")
+}
+
+test "the guide follows the year's kind and what's been bought" {
+  set_time_limit(120s)
+  tab = open_saved(rich_hopper_year())
+  tab.click("How to play")
+  expect text_of(tab, ".guide .year-notice").starts_with("This is a hopper year. Hoppers come six")
+  expect tab.texts(css(".guide li"))[1].ends_with("treads on less.")
+  expect tab.texts(css(".guide li"))[2].ends_with("or to the yard.")
+
+  tab.click("Back to the farm")
+  tab.click("Buy a gate for the high terrace")
+  for name in ["low", "middle"] { tab.click("Buy a net for the {name} terrace") }
+  tab.click("How to play")
+  expect tab.texts(css(".guide li"))[1]
+    .ends_with("On the high terrace, a gate keeps the weather from changing the water.")
+  expect tab.texts(css(".guide li"))[2].ends_with(
+    "The grain on the middle and low terraces is safe under a net, so they can stay there."
+  )
+  expect tab.texts(css(".guide td")).chunks(6).list()[2][2]
+    == "seedlings, young rice, unnetted green grain, unnetted ripe grain"
 }

@@ -1,6 +1,9 @@
 import test_tabs { css, wait }
 import ../art/layout
-import ../helpers { color_at, farm_with, open_farm, open_saved, open_season, skip_days, text_of }
+import ../helpers {
+  color_at, complete_farm, farm_with, open_farm, open_saved, open_season, saved_farm, skip_days,
+  text_of,
+}
 import ../rules/farm { Farm }
 
 with test_tabs
@@ -122,4 +125,29 @@ test "a thumb that's dragged or keyed past a dry year's water stays where the wa
   tab.pointer_up()
   for key in ["right", "end", "left"] { tab.press_in("Low terrace water", key) }
   expect tab.value("Low terrace water") == "3" and text_of(tab, "#terrace-low .depth b") == "3 cm"
+}
+
+test "a netted terrace never warns about grain or loses any, even to a duck that knows of it" {
+  set_time_limit(180s)
+  tab = open_saved(complete_farm())
+  for button in ["Start the season", "Pause", "Blue brood"] { tab.click(button) }
+  var raider_evenings = 0
+  for day in 1..=30 {
+    skip_days(tab, 1)
+    note = text_of(tab, "#terrace-low .note")
+    expect not note.contains("grain") and (day < 17 or note != caution)
+
+    flock = saved_farm(tab).season?.flock else panic("there's no season")
+    expect not flock.any(duck => duck.brood == :red and duck.knows_grain)
+    raiders = flock.filter(duck => duck.brood == :blue and duck.knows_grain)
+    if raiders.any(duck => duck.spot.area() == :paddy(:low)) {
+      raider_evenings += 1
+    } else if not raiders.is_empty() {
+      tab.click("Call to the back left of the low terrace")
+    }
+  }
+
+  tab.click("To the harvest")
+  eaten = tab.texts(css(".crops td")).chunks(6).map(cells => cells[3])
+  expect raider_evenings >= 2 and eaten[0] != "none" and eaten[1..] == ["none", "none"]
 }

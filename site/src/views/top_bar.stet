@@ -59,7 +59,8 @@ view Sky(when: Str, weather: Weather) {
       :rain => <Icon name={icons.cloud_rain}/>
     }
     "{when}: {weather.label}"
-    if weather.rise != 0 {
+    // With a gate on every terrace, the weather changes no water.
+    if weather.rise != 0 and game.farm.fittings().count(:gate) < 3 {
       ", {if weather.rise > 0 { "+" } else { "−" }}{weather.rise.abs()} cm"
     }
   </span>

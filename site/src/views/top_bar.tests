@@ -1,5 +1,5 @@
 import test_tabs { css, wait }
-import ../helpers { open_farm, open_season, skip_days, text_of }
+import ../helpers { complete_farm, open_farm, open_saved, open_season, skip_days, text_of }
 
 with test_tabs
 
@@ -59,4 +59,15 @@ test "tomorrow's weather comes, and moves the water as far as it said" {
   }
 
   expect seen.size == 3
+}
+
+test "with three gates, the forecast promises no change in the water, and none comes" {
+  set_time_limit(120s)
+  tab = open_saved(complete_farm())
+  for button in ["Start the season", "Pause"] { tab.click(button) }
+  skip_days(tab, 5)
+  expect tab.texts(css(".sky"))[0] == "Today: Hot"
+    and text_of(tab, ".depth b") == "4 cm | 4 cm | 4 cm"
+  tab.type("Low terrace water", "9")
+  expect text_of(tab, ".depth b") == "4 cm | 4 cm | 9 cm"
 }
