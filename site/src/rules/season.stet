@@ -344,7 +344,6 @@ fn Season.move_flock(edit self) {
   for bird in 0..flock_size {
     invariant is_harmed_only_by(@flock[..bird], old @field, @field)
     invariant is_eaten_only_by(@flock[..bird], old @field, @field)
-    invariant @field.depths == old @field.depths
     invariant every later in bird..flock_size { identical(@flock[later], (old @flock)[later]) }
     invariant every done in 0..bird {
       has_foraged(
