@@ -321,6 +321,7 @@ html, body { background: var(--paper) }
   white-space: normal;
 }
 .stall small { font-size: 0.75rem; font-weight: 400 }
+.stall button:enabled { border: 1px solid var(--primary) }
 .stall button:enabled small { color: var(--primary-text); font-weight: 600 }
 
 /* A button that can't be pressed says why, so it isn't faded. */
