@@ -1,5 +1,8 @@
 import test_tabs { css, wait }
-import ./helpers { harvested_farm, open_farm, open_saved, open_season, skip_days, text_of }
+import ./helpers {
+  harvested_farm, open_farm, open_saved, open_season, rich_hopper_year, saved_farm, skip_days,
+  text_of,
+}
 
 with test_tabs
 
@@ -60,4 +63,13 @@ test "clicking about at random breaks nothing" {
   skip_days(tab, 3)
   tab.run_random_steps(40)
   expect tab.count(css("#hillside")) == 1
+}
+
+test "clicking about at random with rice to spend breaks nothing, and loses none" {
+  set_time_limit(120s)
+  tab = open_saved(rich_hopper_year())
+  tab.click("Buy a gate for the low terrace")
+  tab.run_random_steps(40)
+  farm = saved_farm(tab)
+  expect farm.granary.rice() + farm.fittings().cost() == 2100
 }

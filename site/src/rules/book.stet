@@ -11,7 +11,9 @@ pub fn write_book(early: [Int], granary: Granary) -> List<Line> {
     result[i] == Line { year: i + 1, kind: :ordinary, harvest, food: harvest, spent: 0, left: 0 }
   }
 
-  claim every i in 0..granary.entries.size { is_line_for(granary, i, early.size, result[early.size + i]) }
+  claim every i in 0..granary.entries.size {
+    is_line_for(granary, i, early.size, result[early.size + i])
+  }
 
   var lines = List.filled_by(early.size, i => {
     Line { year: i + 1, kind: :ordinary, harvest: early[i], food: early[i], spent: 0, left: 0 }

@@ -255,7 +255,9 @@ pub fn Farm.start_next_year(edit self) {
       == max((old @granary).rice() + harvest.weigh(season.field) - 400 - 50 * kept.size, 0)
   }
 
+  // That's what the harvest's page showed, and it's recorded under the year that has ended.
   claim if may_go_on { @granary == (old self).granary_after_winter() }
+  claim if may_go_on { @granary.entries.last()?.kind == old @kind }
 
   // It's the year that was foretold, whoever is kept.
   claim if may_go_on {

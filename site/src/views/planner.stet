@@ -33,7 +33,8 @@ pub view Planner() {
 view DatesCard(brood: Brood) {
   live terrace = brood.home
   live dates = game.farm.plan.on(@terrace)
-  live days = almanac.outlooks(@terrace, @dates, game.farm.eggs(), game.farm.kind, game.farm.fittings())
+  live days =
+    almanac.outlooks(@terrace, @dates, game.farm.eggs(), game.farm.kind, game.farm.fittings())
   live warnings = almanac.warnings(@terrace, @dates, @days, game.farm.kind)
 
   <section class="sheet dates" id="dates-{@terrace.name}" aria-label={@terrace.label}>
