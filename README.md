@@ -15,8 +15,8 @@ It's written in Stet, whose pages are experimental. It has been tried only in Ch
   twice running. It's foretold above the parents' table, and named throughout its year. No reload or
   choice of parents changes it.
   - In a hopper year, hoppers come six times as often.
-  - In a cold year, each terrace warms a day later, and a duck gains 60% of its usual weight each night,
-    rounded down. "The weeds will outgrow the ducks." starts three days sooner.
+  - In a cold year, each terrace warms a day later, and each night a duck gains 60% of what it usually
+    would, rounded down. "The weeds will outgrow the ducks." starts three days sooner.
   - In a dry year, rainy days are fair instead. The terraces start at 3 cm each, and **never have more
     than 10 cm between them.** A slider stops at what's left, which is shown.
 - **The granary holds exactly the harvests put in, less the food and the spending, and never less than
@@ -27,7 +27,8 @@ It's written in Stet, whose pages are experimental. It has been tried only in Ch
   says why. A purchase can be undone for its full price until the season starts, and never after.
 - **No grain under a net is ever eaten,** or discovered, or warned about. Ducks still come and go there,
   weed, and flatten seedlings and young rice. Gates and nets are painted, and hide no bird, number or flag.
-- **A farm that starts a season with three gates and two nets is celebrated once,** and plays on.
+- **A farm that starts a season with three gates and two nets is celebrated once,** on the news board,
+  and plays on. The page scrolls to the board then, since it may be out of sight.
 - **The farm book** opens from the planner and the harvest. It has each past year's kind, its harvest,
   that winter's food and spending, and what was left.
 - The timelines, the glimpse, the warnings and "How to play" follow the year's kind and what's been bought.
@@ -62,13 +63,14 @@ It's written in Stet, whose pages are experimental. It has been tried only in Ch
 ## How to play
 
 1. **Plan.** Pick a planting day and a hatching day for each terrace. Its timeline marks in red the
-   days when its ducks could harm its rice.
+   days when its ducks could harm its rice. Spend the granary on gates and nets.
 2. **Tend.** A season is 30 days, or about five minutes, and can be paused, sped up or skipped
    through. Set each terrace's water, and call the ducks by clicking the picture, dragging a brood's
    flag or pressing a corner's button. With the focus on the picture, the arrow keys point and Enter
    calls. Move the large ducks away before they discover the grain.
 3. **Harvest.** A fair harvest is 50 kg, a fine one 75 and a bumper one 95. Then keep two to four
-   ducks, whose appetite, gentleness, growth and plumage pass to next year's eggs.
+   ducks, whose appetite, gentleness, growth and plumage pass to next year's eggs, with an eye on the
+   year that's foretold. What the winter doesn't eat stays in the granary.
 
 "How to play" on the page has what each size of duck eats and harms, and the keys. The farm is saved
 in the browser after every change, along with the ducks that are ticked. A season comes back paused.
@@ -82,7 +84,7 @@ These are proved, for every state of the game.
 - **A duck chooses among foods that fit its size and lie within its reach.** It may choose a food
   that's really there, fits its present size, is on its own terrace and near its brood's flag, and is
   within its swimming reach if it floats or its walking reach if it doesn't. Grain counts once the
-  duck has discovered it. By day, a hungry duck that has such a food steps nearer to one or eats it,
+  duck has discovered it, unless it's under a net. By day, a hungry duck that has such a food steps nearer to one or eats it,
   unless it's busy or answering a call. It eats nothing else, and by day food goes only from a plot
   where there's a duck that it fits. A duck moves a step a turn at most, and never over a wall.
   (`menu.stet`, `foraging.stet`, `season.stet`)
@@ -90,10 +92,11 @@ These are proved, for every state of the game.
   unharmed, and in any turn that adds to its damage, such a duck is at that plant. Nothing mends a
   plant, or takes back what it has grown. Hatchlings harm nothing, ducklings harm only seedlings, and
   no duck harms tall rice. A terrace's survey has an urgent warning just when a duck there is large
-  enough for that terrace's stage. (`season.stet`, `rice.stet`, `survey.stet`)
+  enough for that terrace's stage, and that isn't grain under a net. (`season.stet`, `rice.stet`,
+  `survey.stet`)
 - **A terrace warns before its ducks outgrow its rice.** Its survey has tomorrow's caution just when
   the rule at the top says. No bird moves from dusk until morning, and if one wakes on a terrace large enough
-  for that terrace's stage, the survey had a warning about the ducks as the night ended. That the
+  for that terrace's stage, with no net in its way, the survey had a warning about the ducks as the night ended. That the
   warning was already there at dusk is only tested. (`survey.stet`, `season.stet`)
 - **The evening head count includes every bird exactly once.** No other kind of count can be made.
   From dusk until morning there's a count, and it has every bird where it really is. The numbers that
@@ -106,7 +109,7 @@ These are proved, for every state of the game.
   the night after it's planted. (`season.stet`, `plots.stet`)
 - **The controls go around none of that.** "Skip to evening" gives exactly the season that waiting
   would. A call changes only a brood's flag and sets its ducks off, and setting the water changes only
-  that terrace's depth. The rules on damage and on keeping the birds are claims of the `Season` type,
+  that terrace's depth, to what was asked or to all that a dry year has left. The rules on damage and on keeping the birds are claims of the `Season` type,
   so a public method that's added to it has to keep them too. (`season.stet`)
 - **Every gram that a plant or a terrace grew is accounted for** as reaped, flattened, eaten or unripe.
   The harvest is the sum of the terraces' reaped weights, each to the nearest 100 g. (`harvest.stet`)
@@ -116,8 +119,27 @@ These are proved, for every state of the game.
   after one of those hens and one of those drakes: it has the plumage of either, and each score is
   within one of either's. No other method of a farm changes its breeding stock or its record, or takes
   away a season's birds or rice. (`farm.stet`, `breeding.stet`)
+- **The granary holds exactly the harvests put in, less the food and the spending, and never less than
+  nothing.** Going on puts in the season's harvest, and takes out 40 kg and 5 for each duck kept, or all
+  there is. Only that and the market change it. The book's lines have the granary's figures, and an
+  older save's harvests as all food. (`granary.stet`, `farm.stet`, `book.stet`)
+- **The market sells just when it should:** while planning, to a terrace that hasn't got one, if the
+  rice is there and it wouldn't be a third net. A purchase takes its price, and undoing it gives all of
+  that back. Nothing is paid for twice. A season has the farm's gates and nets, and once it has started
+  they can't be undone or lost. (`granary.stet`, `farm.stet`)
+- **No grain under a net is ever eaten,** and no duck discovers it. From the eve of the grain, a netted
+  terrace's survey has no warning about the ducks. **No weather changes the water behind a gate.**
+  (`season.stet`, `foraging.stet`, `survey.stet`)
+- **In a dry year the three depths never add up to more than 10 cm,** and no day's weather is rain.
+  (`season.stet`, `weather.stet`)
+- **A new farm's year is ordinary, and each later one is hard, unlike the last, and as foretold.** Nothing
+  that's done during a year changes its kind or the next one's, and its season is of its kind.
+  (`farm.stet`, `years.stet`)
+- **With "Own brood", a call to a terrace is for that terrace's brood alone,** and one to the yard is for
+  those who've hatched. (`audience.stet`)
 - **The rules keep every weight and tally within 0 to 1,000,000,** so playing never takes a save past
-  that limit. (`rice.stet`, `season.stet`, `farm.stet`)
+  that limit. The granary's total isn't saved, but added up from its years, so it has no limit.
+  (`rice.stet`, `season.stet`, `farm.stet`, `granary.stet`)
 - **"Start a new farm" takes effect only after a yes.** (`app.stet`)
 
 This is where the proofs stop.
@@ -132,24 +154,31 @@ This is where the proofs stop.
   tested.
 - They're about calls that return, and don't rule out a panic. The claim about the page also rests on
   Stet's experimental model of one.
-- A save is checked as it's read, and refused if its head count, its plants, its tallies or its parents
-  break the claims on their types. Nothing is proved about how a saved farm came to be as it is.
+- A save is checked as it's read, and refused if its head count, its plants, its tallies, its parents,
+  its water, its nets or its granary break the claims on their types. Nothing is proved about how a saved farm came to be as it is.
 
 These are only tested.
 
 - Which of its possible meals a duck likes best, that it gets there, and that called ducks arrive.
 - That large ducks do tread on rice, and do discover the grain.
 - How fast ducks, rice and weeds grow, what the water does, and that breeding improves a flock.
+- How often a hopper year's hoppers come, a cold year's warmth and growth, a dry year's first depths,
+  and that the hard years are about equally likely. Over ten shepherded hopper years, the hungriest flock
+  has to reap 5 kg more on average than an ordinary one, and reaps about 7 more.
+- That the timelines, the planner's warnings, the glimpse and "How to play" follow the year and what's
+  been bought, and that a complete farm is celebrated once.
 - That no two birds share a name, and that a terrace's plants are at the stage that its dates give.
 - That the timeline never shows a brood smaller than it turns out to be.
 - That care pays. Whole seasons are played in several styles, and their harvests compared.
   Shepherding has to gain over 8 kg on each of three seeds. It gains about 10 kg on average, but 8 or
   less in about one season in eight.
 - That a save that the game wrote is read back, and that the limit leaves out no number in a save.
+  A real save from before the granary is played to the harvest that it had then.
 - The page: its controls by mouse, finger and keyboard, where a dragged flag lands, its figures and
-  lists, its news, saving, two tabs, and fitting a phone that's 360 pixels wide. Two tabs that save
+  lists, its news, the market, the book, saving, two tabs, and fitting a phone that's 360 pixels wide. Two tabs that save
   within a few milliseconds of each other can still lose one move.
-- The picture. Tests read back the flags, the water, the ducks, a weed and the sheaves. They also find
+- The picture. Tests read back the flags, the water, the ducks, a weed, the sheaves, the gates and
+  the nets, and that those change no color sampled from a bird, a number or a flag. They also find
   a number over each bird at dusk, and all twelve clear of the caption and the watched duck's arrow
   when the birds huddle. One reads all twelve numbers' digits off the canvas. The rest was checked by
   eye, and nobody has listened to the sounds.
@@ -159,6 +188,13 @@ These are only tested.
 - Weeds, bugs, cold and the wrong depth of water slow a plant's growth, but never damage it. Only a
   duck does that, by treading on it or eating its grain.
 - Each terrace has its own brood of four, but any brood can be called anywhere.
+- For a dry year, the notice recommends gates, and draining a terrace that's unplanted or ripe. Its
+  glimpse shares the water a centimeter at a time, first by what each terrace's rice needs.
+- A gate stops the weather and nothing else, so its terrace still counts toward a dry year's 10 cm. With
+  three gates, the forecast leaves out its centimeters.
+- When a net is refused both as a third and for its price, it says that only two terraces can have one.
+- The book's spending for a year is what was bought in the winter after its harvest.
+- The key O chooses "Own brood". Pressing a flag still chooses that one brood.
 - No bird dies. Eggs are part of the head count, and the ducks that aren't kept go to the neighbors.
 - A save that can't be read gives a new farm, and a notice that says so. Unlike the news, that floats
   over the page until it's dismissed. The save's text is set aside in the browser's storage, though the
