@@ -25,13 +25,15 @@ It's written in Stet, whose pages are experimental. It has been tried only in Ch
 - **The market is open while planning.** A terrace can have one gate, for 30 kg, and the weather then
   leaves its water alone. It can have one net, for 60 kg, but only two terraces can. What can't be bought
   says why. A purchase can be undone for its full price until the season starts, and never after.
-- **No grain under a net is ever eaten,** or discovered, or warned about. Ducks still come and go there,
-  weed, and flatten seedlings and young rice. Gates and nets are painted, and hide no bird, number or flag.
+- **No grain under a net is ever eaten,** or discovered, or warned about. Ducks still come and go
+  there, weed, and flatten seedlings and young rice. Gates and nets are painted, and hide no bird,
+  number or flag.
 - **A farm that starts a season with three gates and two nets is celebrated once,** on the news board,
   and plays on. The page scrolls to the board then, since it may be out of sight.
 - **The farm book** opens from the planner and the harvest. It has each past year's kind, its harvest,
   that winter's food and spending, and what was left.
-- The timelines, the glimpse, the warnings and "How to play" follow the year's kind and what's been bought.
+- The timelines, the glimpse, the warnings and "How to play" follow the year's kind and what's been
+  bought.
 - **An older save loads with an empty granary.** Its past harvests all went as food, and its past and
   present years are ordinary.
 - **A season starts with "Own brood" chosen.** With it, a call to a terrace is for that terrace's own
@@ -84,10 +86,10 @@ These are proved, for every state of the game.
 - **A duck chooses among foods that fit its size and lie within its reach.** It may choose a food
   that's really there, fits its present size, is on its own terrace and near its brood's flag, and is
   within its swimming reach if it floats or its walking reach if it doesn't. Grain counts once the
-  duck has discovered it, unless it's under a net. By day, a hungry duck that has such a food steps nearer to one or eats it,
-  unless it's busy or answering a call. It eats nothing else, and by day food goes only from a plot
-  where there's a duck that it fits. A duck moves a step a turn at most, and never over a wall.
-  (`menu.stet`, `foraging.stet`, `season.stet`)
+  duck has discovered it, unless it's under a net. By day, a hungry duck that has such a food steps
+  nearer to one or eats it, unless it's busy or answering a call. It eats nothing else, and by day
+  food goes only from a plot where there's a duck that it fits. A duck moves a step a turn at most,
+  and never over a wall. (`menu.stet`, `foraging.stet`, `season.stet`)
 - **Rice is damaged only by a duck that's large enough for that plant's stage.** Every plant starts
   unharmed, and in any turn that adds to its damage, such a duck is at that plant. Nothing mends a
   plant, or takes back what it has grown. Hatchlings harm nothing, ducklings harm only seedlings, and
@@ -95,9 +97,10 @@ These are proved, for every state of the game.
   enough for that terrace's stage, and that isn't grain under a net. (`season.stet`, `rice.stet`,
   `survey.stet`)
 - **A terrace warns before its ducks outgrow its rice.** Its survey has tomorrow's caution just when
-  the rule at the top says. No bird moves from dusk until morning, and if one wakes on a terrace large enough
-  for that terrace's stage, with no net in its way, the survey had a warning about the ducks as the night ended. That the
-  warning was already there at dusk is only tested. (`survey.stet`, `season.stet`)
+  the rule at the top says. No bird moves from dusk until morning, and if one wakes on a terrace large
+  enough for that terrace's stage, with no net in its way, the survey had a warning about the ducks as
+  the night ended. That the warning was already there at dusk is only tested. (`survey.stet`,
+  `season.stet`)
 - **The evening head count includes every bird exactly once.** No other kind of count can be made.
   From dusk until morning there's a count, and it has every bird where it really is. The numbers that
   the count puts on the picture's badges run from 1 to 12, each once. That a badge is painted with
@@ -109,8 +112,9 @@ These are proved, for every state of the game.
   the night after it's planted. (`season.stet`, `plots.stet`)
 - **The controls go around none of that.** "Skip to evening" gives exactly the season that waiting
   would. A call changes only a brood's flag and sets its ducks off, and setting the water changes only
-  that terrace's depth, to what was asked or to all that a dry year has left. The rules on damage and on keeping the birds are claims of the `Season` type,
-  so a public method that's added to it has to keep them too. (`season.stet`)
+  that terrace's depth, to what was asked or to all that a dry year has left. The rules on damage and
+  on keeping the birds are claims of the `Season` type, so a public method that's added to it has to
+  keep them too. (`season.stet`)
 - **Every gram that a plant or a terrace grew is accounted for** as reaped, flattened, eaten or unripe.
   The harvest is the sum of the terraces' reaped weights, each to the nearest 100 g. (`harvest.stet`)
 - **The ducks that are kept are the ones that were chosen.** The farm goes on to the next year just
@@ -132,8 +136,8 @@ These are proved, for every state of the game.
   (`season.stet`, `foraging.stet`, `survey.stet`)
 - **In a dry year the three depths never add up to more than 10 cm,** and no day's weather is rain.
   (`season.stet`, `weather.stet`)
-- **A new farm's year is ordinary, and each later one is hard, unlike the last, and as foretold.** Nothing
-  that's done during a year changes its kind or the next one's, and its season is of its kind.
+- **A new farm's year is ordinary, and each later one is hard, unlike the last, and as foretold.**
+  Nothing that's done during a year changes its kind or the next one's, and its season is of its kind.
   (`farm.stet`, `years.stet`)
 - **With "Own brood", a call to a terrace is for that terrace's brood alone,** and one to the yard is for
   those who've hatched. (`audience.stet`)
@@ -155,7 +159,8 @@ This is where the proofs stop.
 - They're about calls that return, and don't rule out a panic. The claim about the page also rests on
   Stet's experimental model of one.
 - A save is checked as it's read, and refused if its head count, its plants, its tallies, its parents,
-  its water, its nets or its granary break the claims on their types. Nothing is proved about how a saved farm came to be as it is.
+  its water, its nets or its granary break the claims on their types. Nothing is proved about how a
+  saved farm came to be as it is.
 
 These are only tested.
 
@@ -175,8 +180,8 @@ These are only tested.
 - That a save that the game wrote is read back, and that the limit leaves out no number in a save.
   A real save from before the granary is played to the harvest that it had then.
 - The page: its controls by mouse, finger and keyboard, where a dragged flag lands, its figures and
-  lists, its news, the market, the book, saving, two tabs, and fitting a phone that's 360 pixels wide. Two tabs that save
-  within a few milliseconds of each other can still lose one move.
+  lists, its news, the market, the book, saving, two tabs, and fitting a phone that's 360 pixels wide.
+  Two tabs that save within a few milliseconds of each other can still lose one move.
 - The picture. Tests read back the flags, the water, the ducks, a weed, the sheaves, the gates and
   the nets, and that those change no color sampled from a bird, a number or a flag. They also find
   a number over each bird at dusk, and all twelve clear of the caption and the watched duck's arrow
