@@ -9,6 +9,21 @@ It's written in Stet, whose pages are experimental. It has been tried only in Ch
     stet prove          # proves the claims
     stet test           # runs the tests, of which the page's need Chromium
 
+## The baskets
+
+- **Each terrace's card has a basket, which carries off every brood that has a duck on that terrace,**
+  whoever is chosen for calls. The whole brood goes, wherever its other ducks are. No other brood or
+  flag moves, and the choice for calls stays. Eggs are never carried, and a basket is disabled while no
+  duck is on its terrace.
+- **The carried ducks are at the yard's pond at once, and so is their flag.** They stay in the yard
+  until they're called, and then walk as usual.
+- **Carrying harms no plant and feeds no duck. A carried duck keeps its weight, its tallies and what it
+  knows of the grain.**
+- It works whenever a call does, paused or not. It's free, takes no time, and is saved like any other
+  move.
+- After dusk, a carry has the flock counted again, so that the evening's count still has every bird
+  where it really is. By day, last evening's count stands.
+
 ## Hard years, the granary and the market
 
 - **Year 1 is ordinary. Each later year is a hopper, a cold or a dry one,** by luck, and never the same
