@@ -57,7 +57,12 @@ pub Farm is Json { early_harvests as "harvests" }
 pub type Phase = planning | growing | harvest
 
 // What can happen while a season is being played.
-pub type Order = wait | skip_to_evening | water(Terrace, Depth) | call(List<Brood>, Spot)
+pub type Order =
+  | wait
+  | skip_to_evening
+  | water(Terrace, Depth)
+  | call(List<Brood>, Spot)
+  | carry_off(Terrace)
 
 pub fn Farm.new(seed: u32) -> Farm {
   claim result.year() == 1 and result.kind == :ordinary and result.granary.rice() == 0
@@ -169,6 +174,7 @@ pub fn Farm.tend(edit self, order: Order) {
       :skip_to_evening => season.advance_to_dusk()
       :water(terrace, depth) => season.set_depth(terrace, depth)
       :call(broods, spot) => for brood in broods { season.call(brood, spot) }
+      :carry_off(terrace) => season.carry_off(terrace)
     }
   }
 }

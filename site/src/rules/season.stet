@@ -1,5 +1,5 @@
 // A season, from the first morning to the last evening. It moves a turn at a time, and the player
-// can only set the water and call the ducks.
+// can only set the water, call the ducks and carry them to the yard.
 import json { Json }
 import ./dice { Dice }
 import ./ducks { Brood, Duck, Flock, flock_size, hatching_grams }
@@ -7,7 +7,7 @@ import ./field { Field }
 import ./fittings { Fittings }
 import ./foraging { has_foraged, take_turn }
 import ./head_count { HeadCount }
-import ./hillside { Spot, Terrace, plot_count, plots_per_terrace, spot_of, terrace_of }
+import ./hillside { Spot, Terrace, plot_count, plots_per_terrace, pond, spot_of, terrace_of }
 import ./menu { Food }
 import ./plan { Day, Plan, season_days }
 import ./rice { can_damage }
@@ -212,6 +212,80 @@ pub fn Season.call(edit self, brood: Brood, spot: Spot) {
   for edit duck in @flock {
     if duck.brood == brood { duck.is_answering_call = true }
   }
+}
+
+// Some duck of this brood is on the terrace, and an egg doesn't count.
+spec fn has_duck_on(flock: Flock, brood: Brood, terrace: Terrace) -> Bool {
+  any duck in flock {
+    duck.brood == brood and duck.grams > 0 and duck.spot.area() == :paddy(terrace)
+  }
+}
+
+pub fn Season.broods_on(self, terrace: Terrace) -> List<Brood> {
+  claim every brood: Brood { result.has(brood) == has_duck_on(@flock, brood, terrace) }
+
+  Brood.all.filter(brood => @flock.any(duck => {
+    duck.brood == brood and duck.size() != :egg and duck.spot.area() == :paddy(terrace)
+  }))
+}
+
+// Sets down at the pond every brood that has a duck on this terrace, along with its flag.
+pub fn Season.carry_off(edit self, terrace: Terrace) {
+  // Those broods go whole, apart from any eggs, and no other bird or flag moves.
+  claim every bird in 0..flock_size {
+    spec was = (old @flock)[bird]
+    if was.grams > 0 and has_duck_on(old @flock, was.brood, terrace) {
+      identical(@flock[bird], Duck {
+        ..was,
+        spot: pond,
+        activity: :resting,
+        is_answering_call: false,
+      })
+    } else {
+      identical(@flock[bird], was)
+    }
+  }
+
+  claim every brood: Brood {
+    @call_of(brood)
+      == if has_duck_on(old @flock, brood, terrace) { pond } else { (old self).call_of(brood) }
+  }
+
+  // No duck is left behind to tread on the rice.
+  claim every duck in @flock { duck.size() == :egg or duck.spot.area() != :paddy(terrace) }
+
+  // It harms no plant, takes no food, no time and no luck, and by day leaves last evening's count.
+  claim identical(self, Season {
+    ..old self,
+    flock: @flock,
+    calls: @calls,
+    head_count: @head_count,
+  })
+
+  claim @turn >= dusk or identical(@head_count, old @head_count)
+
+  // It feeds no duck, and each keeps its weight, its tallies and what it knows of the grain.
+  claim every bird in 0..flock_size {
+    spec was = (old @flock)[bird]
+    @flock[bird].meals_today == was.meals_today
+      and @flock[bird].grams == was.grams
+      and @flock[bird].pests_eaten == was.pests_eaten
+      and @flock[bird].rice_spoiled == was.rice_spoiled
+      and @flock[bird].knows_grain == was.knows_grain
+  }
+
+  carried = @broods_on(terrace)
+  for brood in carried { @calls[Int(brood)] = pond }
+  for edit duck in @flock {
+    if carried.has(duck.brood) and duck.size() != :egg {
+      duck.spot = pond
+      duck.activity = :resting
+      duck.is_answering_call = false
+    }
+  }
+
+  // The evening's count has to have every bird where it really is.
+  if @is_evening() { @head_count = HeadCount(@flock) }
 }
 
 pub fn Season.advance(edit self) {

@@ -2,6 +2,7 @@ import json
 import ./harvest
 import ./helpers { at, ordinary_eggs }
 import ./plan { first_plan }
+import ./survey { survey }
 
 fn at_dusk_on(day: Day, plan: Plan = first_plan) -> Season {
   var season = Season(plan, ordinary_eggs(), 1)
@@ -59,6 +60,115 @@ test "birds that dusk catches on the footpath are counted there" {
   expect places(season) == ["egg 8", "footpath 4"]
 }
 
+// Noon on this day of the first plan, with the red ducks moved to these spots.
+fn noon_with_red_at(day: Day, spots: [Spot]) -> Season {
+  var season = at_dusk_on(day - 1)
+  while season.turn != dusk / 2 { season.advance() }
+  for i, spot in spots { season.flock[8 + i].spot = spot }
+  season
+}
+
+fn spots_of(season: Season, brood: Brood) -> List<Spot> {
+  season.flock.filter(duck => duck.brood == brood).map(duck => duck.spot)
+}
+
+test "a brood that's strung out along its way is carried whole, and stays in the yard" {
+  var season = noon_with_red_at(10, [at(1, 8), at(0, 6), at(0, 3), at(1, 2)])
+  season.call(:red, Terrace.high.center())
+  before = copy season
+  season.carry_off(:low)
+  expect spots_of(season, :red) == [pond; 4] and season.flock[..8] == before.flock[..8]
+  expect season.calls == [Terrace.high.center(), Terrace.middle.center(), pond]
+  for _ in 0..2 * turns_per_day {
+    season.advance()
+    expect spots_of(season, :red).all(spot => spot.area() == :yard)
+  }
+}
+
+test "a brood that's only called to a terrace, or is passing it on the footpath, isn't carried" {
+  var season = noon_with_red_at(10, [at(1, 8), at(0, 6), at(0, 5), at(0, 4)])
+  season.call(:red, Terrace.middle.center())
+  before = copy season
+  season.carry_off(:middle)
+  expect season.flock[8..] == before.flock[8..] and season.call_of(:red) == Terrace.middle.center()
+  expect spots_of(season, :violet) == [pond; 4]
+}
+
+test "eggs that were called to a terrace aren't carried off it, and walk there when they hatch" {
+  var season = noon_with_red_at(6, [])
+  season.call(:blue, Terrace.middle.center())
+  season.carry_off(:middle)
+  expect season.calls == [Terrace.middle.center(), pond, Terrace.low.center()]
+  expect spots_of(season, :blue) == [hillside.nest; 4] and spots_of(season, :violet) == [pond; 4]
+  for _ in 6..=8 { season.advance_to_dusk() }
+  expect season.day == 8 and places(season) == ["yard 4", "middle 4", "low 4"]
+  expect spots_of(season, :blue).all(spot => spot.area() == :paddy(:middle))
+}
+
+test "a duck that's carried from its meal keeps its figures, and eats grain again once it's called" {
+  var season = noon_with_red_at(19, [at(5, 8)])
+  season.flock[8] = Duck {
+    ..season.flock[8],
+    grams: 1300,
+    knows_grain: true,
+    pests_eaten: 31,
+    rice_spoiled: 2,
+    meals_today: 1,
+    activity: :eating,
+    busy_turns: 2,
+  }
+
+  expect season.field.stage(:low) == :heading and season.broods_on(:low) == [:red]
+  field = copy season.field
+  season.carry_off(:low)
+  duck = copy season.flock[8]
+  expect (duck.grams, duck.pests_eaten, duck.rice_spoiled, duck.meals_today) == (1300, 31, 2, 1)
+  expect duck.knows_grain and duck.activity == :resting and season.field == field
+
+  while season.day == 19 { season.advance() }
+  expect season.field.plots_of(:low).map(plot => plot.rice.eaten)
+    == field.plots_of(:low).map(plot => plot.rice.eaten)
+
+  season.call(:red, Terrace.low.center())
+  var way = [season.flock[8].spot.area()].list()
+  while season.day < 22 {
+    season.advance()
+    area = season.flock[8].spot.area()
+    if way.last() != area { way.push(area) }
+  }
+
+  expect way == [:yard, :footpath, :paddy(:low)] and season.flock[8].rice_spoiled > 2
+}
+
+test "a carry after dusk has the flock counted again, and one by day leaves last evening's count" {
+  var season = at_dusk_on(8)
+  season.carry_off(:middle)
+  expect places(season) == ["yard 4", "high 4", "low 4"]
+  expect json.try_decode<Season>(json.encode(season)) == season
+
+  while season.day == 8 { season.advance() }
+  season.carry_off(:low)
+  expect places(season) == ["yard 4", "high 4", "low 4"] and spots_of(season, :red) == [pond; 4]
+}
+
+test "a player who carries the ducks off as soon as they're a danger loses no plant" {
+  set_time_limit(120s)
+  var plan = copy first_plan
+  plan.dates[1].hatching = 3
+  for seed in 1..=30 {
+    var season = Season(plan, ordinary_eggs(), u32(seed))
+    while season.day < 10 {
+      if survey(season, :middle).alert == :trampling { season.carry_off(:middle) }
+      season.advance()
+    }
+
+    expect season.field.plots_of(:middle).all(plot => plot.rice.damage() == 0)
+
+    // With seed 4, the brood is still too small to do harm when the seedlings become young rice.
+    expect (season.call_of(:violet) == pond) == (seed != 4)
+  }
+}
+
 test "a season ends after its last evening, and then stands still" {
   var season = at_dusk_on(30)
   expect season.day == 30 and not season.is_over()
@@ -78,7 +188,7 @@ test "skipping from evening to evening gives the same season as waiting" {
   }
 }
 
-type Order = call(Brood, Spot) | water(Terrace, Depth) | wait
+type Order = call(Brood, Spot) | water(Terrace, Depth) | carry_off(Terrace) | wait
 
 test "whatever the player does, every evening counts all twelve birds" (
   plan: Plan,
@@ -91,6 +201,7 @@ test "whatever the player does, every evening counts all twelve birds" (
     match order {
       :call(brood, spot) => season.call(brood, spot)
       :water(terrace, depth) => season.set_depth(terrace, depth)
+      :carry_off(terrace) => season.carry_off(terrace)
       :wait => {}
     }
 
