@@ -181,7 +181,7 @@ html, body { background: var(--paper) }
 
 .terrace { grid-template-columns: minmax(0, 1fr) auto }
 .terrace:has(.harm) { border-color: var(--harm) }
-.terrace > header, .terrace > .note { grid-column: 1 / -1 }
+.terrace > header { grid-column: 1 / -1 }
 .corners {
   grid-area: 2 / 2 / 4 / 3;
   display: grid;
@@ -190,6 +190,10 @@ html, body { background: var(--paper) }
   align-self: center;
 }
 .figures { font-variant-numeric: tabular-nums }
+
+/* The basket is as tall as two lines of the note beside it, so that a warning moves no control. */
+.terrace .basket { width: 100%; height: 2rem }
+.terrace > .note { line-height: 1rem }
 
 .water { display: flex; align-items: center; gap: 0.5rem; min-height: 2rem }
 .water > svg { color: var(--water) }
@@ -460,6 +464,7 @@ html, body { background: var(--paper) }
   .glimpse label { grid-template-columns: minmax(0, 1fr); gap: 0 }
   .dates input { height: 1.75rem }
   .corners button { width: 2.25rem; height: 2.25rem }
+  .terrace .basket { height: 2.25rem }
   .book { padding-inline: 0.8rem }
   :is(.sheet, .book) :is(td, th) { padding-inline: 0.2rem; font-size: 0.8rem }
 

@@ -86,6 +86,8 @@ pub fn set_depth(terrace: Terrace, depth: Depth) { tend(:water(terrace, depth)) 
 
 pub fn call(broods: [Brood], spot: Spot) { tend(:call(copy broods, spot)) }
 
+pub fn carry_off(terrace: Terrace) { tend(:carry_off(terrace)) }
+
 fn tend(order: Order) { change_farm(farm => farm.tend(order)) }
 
 fn announce(latest: [News]) {

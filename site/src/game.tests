@@ -241,6 +241,10 @@ test "each control, and the clock, changes the saved farm just as the rules do" 
   expected.call(:blue, hillside.pond)
   expect saved_farm(tab) == farm_with(expected, harvests: [400])
 
+  tab.click("Carry the ducks off the middle terrace")
+  expected.carry_off(:middle)
+  expect saved_farm(tab) == farm_with(expected, harvests: [400])
+
   tab.click("Skip to evening")
   for _ in 0..12 { expected.advance() }
   expect saved_farm(tab) == farm_with(expected, harvests: [400])

@@ -1,11 +1,12 @@
 // Steps that the page's tests share.
-import json
+import json { Json }
 import test_tabs { BrowserTab, css, open_blank_tab, wait }
 import ./art/layout { Point }
+import ./rules/ducks { Brood, Duck }
 import ./rules/farm { Farm }
 import ./rules/fittings { Fittings }
 import ./rules/granary { Entry }
-import ./rules/hillside { Terrace }
+import ./rules/hillside { Spot, Terrace }
 import ./rules/rice { Rice }
 import ./rules/season { Season }
 import ./rules/years { YearKind }
@@ -25,6 +26,10 @@ pub fn open_saved(farm: Farm) -> BrowserTab {
   tab.store(:local, "ducklings-farm", json.encode(farm))
   tab.reload()
   tab
+}
+
+pub fn saved_season(tab: BrowserTab) -> Season {
+  saved_farm(tab).season else panic("there's no season")
 }
 
 pub fn saved_farm(tab: BrowserTab) -> Farm {
@@ -110,6 +115,30 @@ pub fn farm_with(season: Season?, harvests: [Int] = [], kind: YearKind = :ordina
 // The same goes for a season's field.
 pub fn with_field(season: Season, field_json: Str) -> Season {
   json.decode<Season>(json.encode(season).replace(json.encode(season.field), field_json))
+}
+
+data Birds { flock: List<Duck> }
+
+Birds is Json
+
+// The flock's part of a season's save.
+fn flock_json(flock: [Duck]) -> Text {
+  text = json.encode(Birds { flock })
+  text[1..text.size - 1]
+}
+
+pub fn ducks_of(season: Season, brood: Brood) -> List<Duck> {
+  season.flock.filter(duck => duck.brood == brood)
+}
+
+// The same season with this brood's first few ducks moved to these spots.
+pub fn with_spots(season: Season, brood: Brood, spots: [Spot]) -> Season {
+  var flock = copy season.flock
+  for i, spot in spots { flock[4 * Int(brood) + i].spot = spot }
+  moved =
+    json.decode<Season>(json.encode(season).replace(flock_json(season.flock), flock_json(flock)))
+  if moved.flock != flock { panic("the save wasn't edited") }
+  moved
 }
 
 // The same farm at this year's harvest, which weighs so many tenths of a kilogram.

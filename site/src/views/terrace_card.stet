@@ -1,4 +1,4 @@
-// A terrace's figures, its water and its corners.
+// A terrace's figures, its water, its corners and its basket.
 import icons { Icon }
 import ../calling
 import ../game
@@ -34,6 +34,7 @@ pub view TerraceCard(terrace: Terrace) {
     } else {
       <p class="note">{describe_ducks(@state)}</p>
     }
+    <Basket terrace={terrace}/>
   </section>
 }
 
@@ -102,4 +103,16 @@ view Corners(terrace: Terrace) {
       </button>
     }
   </div>
+}
+
+view Basket(terrace: Terrace) {
+  <button
+    class="icon small basket"
+    aria-label="Carry the ducks off the {terrace.name} terrace"
+    data-tip="Carry the ducks to the yard"
+    disabled={game.season.broods_on(terrace).is_empty()}
+    on.click={game.carry_off(terrace)}
+  >
+    <Icon name={icons.shopping_basket}/>
+  </button>
 }

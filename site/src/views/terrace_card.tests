@@ -1,10 +1,17 @@
-import test_tabs { css, wait }
+import json
+import test_tabs { BrowserTab, css, wait }
 import ../art/layout
+import ../art/marks { flag_handle }
 import ../helpers {
-  color_at, complete_farm, farm_with, open_farm, open_saved, open_season, saved_farm, skip_days,
-  text_of,
+  color_at, complete_farm, ducks_of, farm_with, harvested_farm, open_farm, open_saved, open_season,
+  saved_farm, saved_season, skip_days, text_of, with_spots,
 }
+import ../rules/ducks { Brood, Duck }
 import ../rules/farm { Farm }
+import ../rules/helpers as fixtures { at, ordinary_eggs }
+import ../rules/hillside { Area, pond }
+import ../rules/plan { first_plan }
+import ../rules/season { Season }
 
 with test_tabs
 
@@ -150,4 +157,157 @@ test "a netted terrace never warns about grain or loses any, even to a duck that
   tab.click("To the harvest")
   eaten = tab.texts(css(".crops td")).chunks(6).map(cells => cells[3])
   expect raider_evenings >= 2 and eaten[0] != "none" and eaten[1..] == ["none", "none"]
+}
+
+fn basket(terrace: Terrace) -> Text { "Carry the ducks off the {terrace.name} terrace" }
+
+fn are_baskets_disabled(tab: BrowserTab) -> List<Bool> {
+  Terrace.all.map(terrace => tab.is_disabled(basket(terrace)))
+}
+
+fn areas_of(tab: BrowserTab, brood: Brood) -> List<Area> {
+  ducks_of(saved_season(tab), brood).map(duck => duck.spot.area())
+}
+
+// The violet brood hatched on day 3, and has woken as ducklings among the middle terrace's
+// seedlings.
+fn dangerous_morning() -> Season {
+  var plan = copy first_plan
+  plan.dates[1].hatching = 3
+  var season = Season(plan, ordinary_eggs(), 3)
+  while season.day < 8 { season.advance() }
+  season.set_depth(:middle, 4)
+  with_spots(season, :violet, [at(10, 6)])
+}
+
+test "a basket takes the ducklings off the seedlings at once, for good and without harm" {
+  set_time_limit(120s)
+  season = dangerous_morning()
+  expect ducks_of(season, :violet).all(duck => duck.size() == :duckling)
+  tab = open_saved(farm_with(season))
+  expect text_of(tab, "#terrace-middle .note")
+    == "Ducks here are large enough to flatten this rice."
+  expect text_of(tab, "#terrace-middle .figures").ends_with("· 100% unharmed")
+  low_card = tab.bounding_box(css("#terrace-low"))
+
+  tab.click(basket(:middle))
+  for _ in 0..2 {
+    expect text_of(tab, "#terrace-middle .note") == "No ducks are here."
+    expect are_baskets_disabled(tab) == [true, true, false] and tab.is_visible("Resume")
+    expect ducks_of(saved_season(tab), :violet).map(duck => duck.spot) == [pond; 4]
+    expect color_at(tab, flag_handle(:violet, pond)) == (0xa0, 0x3f, 0xd0)
+    expect tab.bounding_box(css("#terrace-low")) == low_card
+    tab.reload()
+  }
+
+  skip_days(tab, 1)
+  expect text_of(tab, ".roll-call dt") == "Yard 4 | High terrace 4 | Low terrace 4"
+  expect text_of(tab, "#terrace-middle .figures").ends_with("· 100% unharmed")
+}
+
+test "a basket carries every brood that's there, whoever is chosen, and takes no time" {
+  set_time_limit(120s)
+  var before = with_spots(Farm(7).glimpse(10), :red, [at(2, 4), at(3, 5), at(4, 6), at(9, 5)])
+  before.call(:red, Terrace.middle.center())
+  tab = open_saved(farm_with(before))
+  tab.click("Blue brood")
+  tab.click(basket(:middle))
+
+  after = saved_season(tab)
+  expect after.flock[4..].map(duck => duck.spot) == [pond; 8]
+    and after.flock[..4] == before.flock[..4]
+  expect after.calls == [Terrace.high.center(), pond, pond] and (after.day, after.turn) == (10, 12)
+  expect tab.attribute("Blue brood", "aria-pressed") == "true"
+  expect are_baskets_disabled(tab) == [false, true, true]
+}
+
+test "a basket carries a brood that's on its way elsewhere, while the clock runs" {
+  set_time_limit(120s)
+  var season = with_spots(Farm(7).glimpse(10), :red, [at(4, 8), at(0, 6), at(0, 3), at(1, 2)])
+  season.call(:red, Terrace.high.center())
+  tab = open_saved(farm_with(season))
+  tab.click("Resume")
+  tab.click(basket(:low))
+  expect tab.is_visible("Pause") and saved_season(tab).call_of(:red) == pond
+  for _ in 0..3 {
+    expect areas_of(tab, :red) == [:yard; 4]
+    skip_days(tab, 1)
+  }
+
+  expect text_of(tab, ".roll-call dt") == "Yard 4 | High terrace 4 | Middle terrace 4"
+}
+
+test "no basket is for eggs, even those that are called to its terrace" {
+  set_time_limit(120s)
+  expect are_baskets_disabled(open_season()) == [true; 3]
+
+  tab = open_saved(farm_with(Farm(7).glimpse(6)))
+  for button in ["Blue brood", "Call to the back left of the middle terrace", basket(:middle)] {
+    tab.click(button)
+  }
+
+  expect saved_season(tab).calls == [at(2, 4), pond, Terrace.low.center()]
+  expect ducks_of(saved_season(tab), :blue).map(egg => egg.spot) == [hillside.nest; 4]
+  expect are_baskets_disabled(tab) == [true, true, false]
+  skip_days(tab, 3)
+  expect areas_of(tab, :blue) == [:paddy(:middle); 4] and areas_of(tab, :violet) == [:yard; 4]
+}
+
+test "a carry after dusk shows in that evening's head count, and after a reload" {
+  set_time_limit(120s)
+  tab = open_saved(farm_with(Farm(7).glimpse(9)))
+  skip_days(tab, 1)
+  tab.click(basket(:low))
+  for _ in 0..2 {
+    expect text_of(tab, ".roll-call dt") == "Yard 4 | High terrace 4 | Middle terrace 4"
+    expect text_of(tab, ".total") == "Day 9: 12 of 12"
+    tab.reload()
+  }
+}
+
+test "a basket carries the ducks that the newest save has there, even one that the tab missed" {
+  season = Farm(7).glimpse(10)
+  tab = open_saved(farm_with(season))
+  newest = farm_with(with_spots(season, :blue, [at(3, 8)]))
+  tab.store(:local, "ducklings-farm", json.encode(newest), is_heard: false)
+  tab.click(basket(:low))
+  expect saved_season(tab).calls == [pond, Terrace.middle.center(), pond]
+}
+
+test "only a season has baskets" {
+  expect open_season().count(css(".basket")) == 3
+  for farm in [Farm(7), harvested_farm()] { expect open_saved(farm).count(css(".basket")) == 0 }
+}
+
+test "on a phone each basket can be pressed by finger and by keyboard, and the keys still work" {
+  set_time_limit(180s)
+  (width, key) = (each(360, 390), each("", "enter", "space"))
+  tab = test_tabs.open_blank_tab()
+  tab.add_touch_screen()
+  tab.set_frame_rate(4)
+  tab.resize(width, 800)
+  tab.visit("/")
+  tab.store(:local, "ducklings-farm", json.encode(farm_with(Farm(7).glimpse(19))))
+  tab.reload()
+  for i, terrace in Terrace.all {
+    box = tab.bounding_box(basket(terrace))
+    expect box.width >= 36.0 and box.height >= 36.0 and box.x + box.width <= F64(width)
+    if key.is_empty() {
+      // A tap scrolls its basket to where the last one was, so at once it would be a double press.
+      wait(1s)
+      tab.tap(basket(terrace))
+    } else {
+      tab.focus("{terrace.label} water")
+      tab.press("tab")
+      expect tab.is_focused(basket(terrace))
+      tab.press(key)
+    }
+
+    expect are_baskets_disabled(tab) == List.filled_by(3, other => other <= i)
+    expect not tab.overflows_horizontally(css("html"))
+  }
+
+  // The basket that had the focus is disabled now.
+  tab.press("e")
+  expect text_of(tab, ".roll-call dt") == "Yard 12"
 }
