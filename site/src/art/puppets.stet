@@ -1,6 +1,6 @@
 // The rules move a duck a whole plot at a time. A puppet follows it smoothly, for the picture.
 import ../rules/ducks { Duck, brood_size }
-import ../rules/hillside { nest }
+import ../rules/hillside { Spot, nest }
 import ./layout { Point, place }
 
 // A puppet that's farther behind than this has missed a skip in time, and jumps.
@@ -13,6 +13,7 @@ pub data Puppet {
   dip: F64 = 0.0,
   alarm: F64 = 0.0,  // Seconds left of the sign that it has just spoiled some rice.
   rice_spoiled: Int,
+  spot: Spot,  // Where its duck was last seen.
 }
 
 // Each bird has its own place in a plot, so that those who share one can all be seen.
@@ -30,13 +31,25 @@ pub fn station(duck: Duck, bird: Int) -> Point {
 
 pub fn Puppet.new(duck: Duck, bird: Int) -> Puppet {
   facing = if bird % 3 == 0 { -1.0 } else { 1.0 }
-  Puppet { point: station(duck, bird), facing, rice_spoiled: duck.rice_spoiled }
+  Puppet { point: station(duck, bird), facing, rice_spoiled: duck.rice_spoiled, spot: duck.spot }
 }
 
 // The share of a gap that closes in this time, whatever the frame rate.
 pub fn easing(rate: F64, seconds: F64) -> F64 { 1.0 - (-rate * seconds).exp() }
 
-pub fn Puppet.follow(edit self, duck: Duck, bird: Int, seconds: F64) {
+// Whether the duck is in the yard sooner than it could have walked there in this many turns.
+fn was_carried(duck: Duck, from: Spot, turns: Int) -> Bool {
+  if duck.size() == :egg or duck.spot.area() != :yard { return false }
+  var walked = copy from
+  for _ in 0..turns { walked = walked.step_toward(duck.spot) }
+  walked != duck.spot
+}
+
+// `turns` is how many the season has had since the last frame.
+pub fn Puppet.follow(edit self, duck: Duck, bird: Int, seconds: F64, turns: Int) {
+  if was_carried(duck, @spot, turns) { self = Puppet(duck, bird) }
+  @spot = duck.spot
+
   goal = station(duck, bird)
   gap = @point.distance(goal)
   if (goal.x - @point.x).abs() > 6.0 { @facing = (goal.x - @point.x).sign() }

@@ -5,7 +5,7 @@ import ../rules/harvest
 import ../rules/head_count { HeadCount }
 import ../rules/hillside { PlotIndex, Spot, Terrace, nest, plot_count, spot_of }
 import ../rules/menu { can_reach, earshot }
-import ../rules/season { Season, dusk }
+import ../rules/season { Season, dusk, turns_per_day }
 import ./backdrop { Backdrop }
 import ./birds { Pose }
 import ./crops
@@ -27,6 +27,7 @@ pub type Scene {
   seconds: F64 = 0.0,
   evening_seconds: F64 = 0.0,
   hour: F64,
+  turns: Int,
   depths: List<F64>,
   puppets: List<Puppet>,
   echoes: List<Echo>,
@@ -42,11 +43,14 @@ pub fn Scene.new(season: Season) -> Scene {
   Scene {
     backdrop: Backdrop(),
     hour: hour_of(season),
+    turns: turns_played(season),
     depths: Terrace.all.map(terrace => depth_of(season, terrace)),
     puppets: List.filled_by(season.flock.size, bird => Puppet(season.flock[bird], bird)),
     echoes: season.calls.map(call => Echo { call }),
   }
 }
+
+fn turns_played(season: Season) -> Int { (season.day - 1) * turns_per_day + season.turn }
 
 // The harvest is shown on a golden afternoon, with the terraces drained.
 fn hour_of(season: Season) -> F64 {
@@ -79,7 +83,11 @@ pub fn Scene.follow(edit self, season: Season, seconds: F64, haste: F64) {
     }
   }
 
-  for bird, duck in season.flock { @puppets[bird].follow(duck, bird, seconds * haste) }
+  new_turns = turns_played(season) - @turns
+  @turns += new_turns
+  for bird, duck in season.flock {
+    @puppets[bird].follow(duck, bird, seconds * haste, new_turns)
+  }
 }
 
 pub fn Scene.draw(edit self, pen: Pen, season: Season, aim: Aim?) {

@@ -2,9 +2,10 @@ import json
 import test_tabs { BoundingBox, BrowserTab, css, wait }
 import ../helpers {
   color_now, farm_with, on_canvas, open_saved, open_season, point_at, saved_farm, skip_days,
-  text_of, with_field,
+  text_of, with_field, with_spots,
 }
 import ../rules/ducks { Grams }
+import ../rules/farm { Farm }
 import ../rules/helpers as fixtures { at, ordinary_eggs, plot_at }
 import ../rules/plan { first_plan }
 import ../rules/plots { Plot }
@@ -211,6 +212,30 @@ test "at any size of window, the longest caption is clear of wherever a number c
       height: canvas.y + canvas.height - top,
     })
   }
+}
+
+// The color on the body of each blue duck, if it were painted where this season has it.
+fn blue_bodies(tab: BrowserTab, season: Season) -> List<(Int, Int, Int)> {
+  List.filled_by(
+    4,
+    bird => color_now(tab, puppets.station(season.flock[bird], bird).plus(0.0, -8.0)),
+  )
+}
+
+// The high terrace is near enough to the pond for a puppet to glide there.
+test "carried ducks are painted on the pond in the very next frame" with test_tabs {
+  set_time_limit(120s)
+  season = with_spots(Farm(7).glimpse(14), :blue, [at(4, 1), at(6, 1), at(7, 2), at(5, 3)])
+  var carried = copy season
+  carried.carry_off(:high)
+  tab = open_saved(farm_with(season))
+  tab.set_frame_rate(50)
+  wait(100ms)
+  expect blue_bodies(tab, carried).all(((r, _, b)) => b > r)
+
+  tab.click("Carry the ducks off the high terrace")
+  wait(20ms)
+  expect blue_bodies(tab, carried).all(((r, _, b)) => r > b)
 }
 
 // Where a number that's painted at this point is in the window.
