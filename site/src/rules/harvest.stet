@@ -92,7 +92,7 @@ pub table Trouble | advice: Str {
   bugs            | "Hoppers and snails cost you most. Breed hungry ducks, and call them to the bugs."
   water           | "The wrong depth of water cost you most. Check it after hot days and rain, and as the rice grows."
   cold            | "The cold cost you most. Wait for the higher terraces to warm up before you plant them."
-  flattened       | "Trampling cost you most. Hatch later, or keep the larger ducks off the younger rice."
+  flattened       | "Trampling cost you most. Hatch later, or carry the larger ducks off the younger rice."
   eaten           | "Raids on the grain cost you most. Call the large ducks away when it comes."
   green           | "Unripe grain cost you most. Rice has to be planted by day 8 to ripen."
 }

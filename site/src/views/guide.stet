@@ -84,6 +84,10 @@ pub view Guide() {
         }
       </li>
       <li>
+        <b>"Carry them off. "</b>
+        "Called ducks can flatten rice on their way out. The basket on a terrace's card carries every brood with a duck there straight to the yard's pond, and harms nothing. They stay in the yard until you call them."
+      </li>
+      <li>
         <b>"Fill the granary. "</b>
         "Each winter eats {household_food / 10} kg, and {food_per_duck / 10} for each duck kept. Spend the rest on gates and nets while you plan, since every year after the first is a hard one. Three gates and two nets are all that a farm can have."
       </li>

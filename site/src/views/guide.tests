@@ -21,6 +21,13 @@ test "time stands still while the guide is open" {
   expect text_of(tab, ".date") == "Day 2 of 30"
 }
 
+test "the guide tells of the baskets" {
+  tab = open_season()
+  tab.click("How to play")
+  expect tab.texts(css(".guide li"))[3]
+    .contains("The basket on a terrace's card carries every brood")
+}
+
 test "a new farm is started only once that's been confirmed" {
   tab = open_saved(harvested_farm())
   tab.click("How to play")

@@ -16,7 +16,8 @@ test "the harvest gives each terrace's weights, their total and what to do bette
   ]
 
   expect text_of(tab, ".verdict h2") == "A fair harvest: 60.0 kg" and tab.count(css(".earned")) == 1
-  expect text_of(tab, ".advice").starts_with("Trampling cost you most.")
+  expect text_of(tab, ".advice")
+    == "Trampling cost you most. Hatch later, or carry the larger ducks off the younger rice."
   expect text_of(tab, ".record") == "A fine harvest takes 75 kg. Your best before this was 61.0 kg."
 }
 
