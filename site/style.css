@@ -468,6 +468,17 @@ html, body { background: var(--paper) }
   .book { padding-inline: 0.8rem }
   :is(.sheet, .book) :is(td, th) { padding-inline: 0.2rem; font-size: 0.8rem }
 
+  /* A brood's second line starts under its ribbon, so that it has the button's whole width. */
+  .call-bar button { padding-inline: 0.4rem }
+  .call-bar button:has(.ribbon) {
+    display: grid;
+    grid-template-columns: auto 1fr;
+    align-content: center;
+    gap: 0 0.3rem;
+  }
+  .call-bar .ribbon + span { display: contents }
+  .call-bar small { grid-column: 1 / -1; font-size: min(0.75rem, 3.05vw) }
+
   /* Here the sky is too small, so the caption goes under the picture, with room for two lines. */
   .caption {
     position: static;
@@ -491,8 +502,8 @@ html, body { background: var(--paper) }
     padding-inline: 0;
     font-size: 0.72rem;
   }
-  .pips { gap: 1px }
-  .pips i { width: 0.4rem; height: 0.4rem }
+  .pips { gap: 1px; margin-inline-start: 0.3rem }
+  .pips i { width: 0.35rem; height: 0.35rem }
   .candidate canvas { width: 1.75rem }
   .candidate { gap: 0.2rem; min-height: 2rem; line-height: 1.1 }
   .candidate small { display: block }

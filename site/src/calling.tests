@@ -7,6 +7,7 @@ import ./helpers {
 }
 import ./rules/farm { Farm }
 import ./rules/hillside { Terrace }
+import ./rules/plan { Dates }
 import ./rules/report { describe_spot }
 
 with test_tabs
@@ -375,5 +376,31 @@ test "at any size of window, each of the call bar's buttons has room for its wor
   for (width, height) in [(360, 740), (900, 500), (1160, 620), (1280, 720), (1280, 800)] {
     tab.resize(width, height)
     expect not tab.overflows_horizontally(css(".call-bar button"))
+  }
+}
+
+test "on a phone each brood's button has two lines, even if it hatches on day 24" {
+  set_time_limit(120s)
+  var farm = Farm(7)
+  for (terrace, hatching) in [(Terrace.high, 8), (Terrace.middle, 24), (Terrace.low, 20)] {
+    farm.set_dates(terrace, Dates { planting: 4, hatching })
+  }
+
+  farm.start_season()
+  tab = open_saved(farm)
+  expect text_of(tab, "#sizes-violet") == "hatches on day 24"
+  for width in [360, 390] {
+    tab.resize(width, 800)
+    for brood in Brood.all {
+      button = tab.bounding_box("{brood.label} brood")
+      words = tab.bounding_box(css("#sizes-{brood.name}"))
+
+      // A third line would make the button taller than its least height.
+      expect words.height < 18.0 and button.height <= 48.0
+      expect words.x + words.width <= button.x + button.width
+    }
+
+    expect not tab.overflows_horizontally(css(".call-bar button"))
+    expect not tab.overflows_horizontally(css("html"))
   }
 }

@@ -1,4 +1,4 @@
-import test_tabs { css }
+import test_tabs { BoundingBox, BrowserTab, css }
 import ../helpers { harvested_farm, open_saved, reaping, saved_farm, text_of, wintered }
 import ../rules/farm { Farm }
 
@@ -80,6 +80,26 @@ test "on a phone, each duck's pests eaten and rice spoiled can be read without s
   expect tab.texts(css(".breeders td")).chunks(6).map(cells => cells[1..3].join(", ")).sorted()
     == flock.map(duck => "{duck.pests_eaten}, {duck.rice_spoiled}").sorted()
   expect not tab.overflows_horizontally(css("html"))
+}
+
+fn pip_box(tab: BrowserTab, row: Int, column: Int, pip: Int) -> BoundingBox {
+  tab.bounding_box(
+    css(".breeders tbody tr:nth-of-type({row}) td:nth-child({column}) i:nth-of-type({pip})")
+  )
+}
+
+test "on a phone, a duck's three scores are at least a dot's width apart" {
+  set_time_limit(120s)
+  tab = open_saved(harvested_farm(harvests: [400]))  // Year 2's ducks have the longest names.
+  tab.resize(each(360, 390), 800)
+  for heading in ["Appetite", "Gentle", "Growth"] {
+    for (row, column) in [(1, 4), (1, 5), (12, 4), (12, 5)] {
+      (last, next) = (pip_box(tab, row, column, 5), pip_box(tab, row, column + 1, 1))
+      expect last.width >= 5.0 and next.x - (last.x + last.width) >= last.width
+    }
+
+    tab.click(heading)
+  }
 }
 
 test "the harvest's page shows what will be left as ducks are ticked" {
