@@ -69,11 +69,17 @@ pub spec fn has_foraged(before: Duck, after: Duck, call: Spot, was: Field, now: 
   }
 }
 
+// A duck that's in the yard doesn't leave while its flag is there too.
+pub spec fn stays_in_yard(before: Duck, after: Duck, call: Spot) -> Bool {
+  before.spot.area() != :yard or call.area() != :yard or after.spot.area() == :yard
+}
+
 pub fn take_turn(edit duck: Duck, edit field: Field, call: Spot, whim: u8, edit dice: Dice) {
   proved require duck.is_within_limits() and field.is_within_limits()
   claim duck.is_within_limits() and field.is_within_limits()
   claim duck.is_still(old duck) and duck.grams == old duck.grams
   claim duck.spot.is_a_step_from(old duck.spot)
+  claim stays_in_yard(old duck, duck, call)
   claim identical(field, Field { ..old field, plots: field.plots })
   claim every i in 0..plot_count {
     spec before = (old field.plots)[i]

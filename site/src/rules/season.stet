@@ -5,7 +5,7 @@ import ./dice { Dice }
 import ./ducks { Brood, Duck, Flock, flock_size, hatching_grams }
 import ./field { Field }
 import ./fittings { Fittings }
-import ./foraging { has_foraged, take_turn }
+import ./foraging { has_foraged, stays_in_yard, take_turn }
 import ./head_count { HeadCount }
 import ./hillside { Spot, Terrace, plot_count, plots_per_terrace, pond, spot_of, terrace_of }
 import ./menu { Food }
@@ -275,7 +275,10 @@ pub fn Season.carry_off(edit self, terrace: Terrace) {
   }
 
   carried = @broods_on(terrace)
-  for brood in carried { @calls[Int(brood)] = pond }
+  for i, brood in Brood.all {
+    if carried.has(brood) { @calls[i] = pond }
+  }
+
   for edit duck in @flock {
     if carried.has(duck.brood) and duck.size() != :egg {
       duck.spot = pond
@@ -285,7 +288,7 @@ pub fn Season.carry_off(edit self, terrace: Terrace) {
   }
 
   // The evening's count has to have every bird where it really is.
-  if @is_evening() { @head_count = HeadCount(@flock) }
+  if @turn >= dusk { @head_count = HeadCount(@flock) }
 }
 
 pub fn Season.advance(edit self) {
@@ -299,6 +302,11 @@ pub fn Season.advance(edit self) {
   }
 
   claim every bird in 0..flock_size { @flock[bird].spot.is_a_step_from((old @flock)[bird].spot) }
+
+  // A carried duck stays in the yard until it's called.
+  claim every bird in 0..flock_size {
+    stays_in_yard((old @flock)[bird], @flock[bird], @call_of(@flock[bird].brood))
+  }
 
   // The flags stay where the player put them, and so does the water until the weather changes.
   // Behind a gate it stays even then.
@@ -415,7 +423,15 @@ fn Season.move_flock(edit self) {
     has_foraged((old @flock)[bird], @flock[bird], @call_of(@flock[bird].brood), old @field, @field)
   }
 
+  claim every bird in 0..flock_size {
+    stays_in_yard((old @flock)[bird], @flock[bird], @call_of(@flock[bird].brood))
+  }
+
   for bird in 0..flock_size {
+    invariant every done in 0..bird {
+      stays_in_yard((old @flock)[done], @flock[done], @call_of(@flock[done].brood))
+    }
+
     invariant is_harmed_only_by(@flock[..bird], old @field, @field)
     invariant is_eaten_only_by(@flock[..bird], old @field, @field)
     invariant every later in bird..flock_size { identical(@flock[later], (old @flock)[later]) }
