@@ -84,7 +84,8 @@ It's written in Stet, whose pages are experimental. It has been tried only in Ch
 2. **Tend.** A season is 30 days, or about five minutes, and can be paused, sped up or skipped
    through. Set each terrace's water, and call the ducks by clicking the picture, dragging a brood's
    flag or pressing a corner's button. With the focus on the picture, the arrow keys point and Enter
-   calls. Move the large ducks away before they discover the grain.
+   calls. Move the large ducks away before they discover the grain. Called ducks can flatten rice on
+   their way out, so carry them off young rice with the terrace's basket.
 3. **Harvest.** A fair harvest is 50 kg, a fine one 75 and a bumper one 95. Then keep two to four
    ducks, whose appetite, gentleness, growth and plumage pass to next year's eggs, with an eye on the
    year that's foretold. What the winter doesn't eat stays in the granary.
@@ -103,8 +104,8 @@ These are proved, for every state of the game.
   within its swimming reach if it floats or its walking reach if it doesn't. Grain counts once the
   duck has discovered it, unless it's under a net. By day, a hungry duck that has such a food steps
   nearer to one or eats it, unless it's busy or answering a call. It eats nothing else, and by day
-  food goes only from a plot where there's a duck that it fits. A duck moves a step a turn at most,
-  and never over a wall. (`menu.stet`, `foraging.stet`, `season.stet`)
+  food goes only from a plot where there's a duck that it fits. Unless it's carried, a duck moves a
+  step a turn at most, and never over a wall. (`menu.stet`, `foraging.stet`, `season.stet`)
 - **Rice is damaged only by a duck that's large enough for that plant's stage.** Every plant starts
   unharmed, and in any turn that adds to its damage, such a duck is at that plant. Nothing mends a
   plant, or takes back what it has grown. Hatchlings harm nothing, ducklings harm only seedlings, and
@@ -112,10 +113,10 @@ These are proved, for every state of the game.
   enough for that terrace's stage, and that isn't grain under a net. (`season.stet`, `rice.stet`,
   `survey.stet`)
 - **A terrace warns before its ducks outgrow its rice.** Its survey has tomorrow's caution just when
-  the rule at the top says. No bird moves from dusk until morning, and if one wakes on a terrace large
-  enough for that terrace's stage, with no net in its way, the survey had a warning about the ducks as
-  the night ended. That the warning was already there at dusk is only tested. (`survey.stet`,
-  `season.stet`)
+  the rule at the top says. No bird moves by itself from dusk until morning, and if one wakes on a
+  terrace large enough for that terrace's stage, with no net in its way, the survey had a warning about
+  the ducks as the night ended. That the warning was already there at dusk is only tested.
+  (`survey.stet`, `season.stet`)
 - **The evening head count includes every bird exactly once.** No other kind of count can be made.
   From dusk until morning there's a count, and it has every bird where it really is. The numbers that
   the count puts on the picture's badges run from 1 to 12, each once. That a badge is painted with
@@ -130,6 +131,11 @@ These are proved, for every state of the game.
   that terrace's depth, to what was asked or to all that a dry year has left. The rules on damage and
   on keeping the birds are claims of the `Season` type, so a public method that's added to it has to
   keep them too. (`season.stet`)
+- **A carry takes just the broods that have a duck on that terrace.** All their ducks and their flags are
+  then at the pond, no duck is left on the terrace, and no egg, other bird or other flag has moved. A
+  duck in the yard stays there while its flag does. (`season.stet`, `foraging.stet`)
+- **Carrying harms no plant and feeds no duck.** The field, the day and its hour are as they were, and
+  each duck keeps its weight, its tallies and what it knows of the grain. (`season.stet`)
 - **Every gram that a plant or a terrace grew is accounted for** as reaped, flattened, eaten or unripe.
   The harvest is the sum of the terraces' reaped weights, each to the nearest 100 g. (`harvest.stet`)
 - **The ducks that are kept are the ones that were chosen.** The farm goes on to the next year just
@@ -180,6 +186,8 @@ This is where the proofs stop.
 These are only tested.
 
 - Which of its possible meals a duck likes best, that it gets there, and that called ducks arrive.
+- That carried ducks walk back and feed once they're called, and that a player who carries them off as
+  soon as the urgent warning shows loses no plant.
 - That large ducks do tread on rice, and do discover the grain.
 - How fast ducks, rice and weeds grow, what the water does, and that breeding improves a flock.
 - How often a hopper year's hoppers come, a cold year's warmth and growth, a dry year's first depths,
@@ -195,13 +203,15 @@ These are only tested.
 - That a save that the game wrote is read back, and that the limit leaves out no number in a save.
   A real save from before the granary is played to the harvest that it had then.
 - The page: its controls by mouse, finger and keyboard, where a dragged flag lands, its figures and
-  lists, its news, the market, the book, saving, two tabs, and fitting a phone that's 360 pixels wide.
-  Two tabs that save within a few milliseconds of each other can still lose one move.
+  lists, its news, the market, the book, when a basket is disabled, saving, two tabs, and fitting a
+  phone that's 360 pixels wide. Two tabs that save within a few milliseconds of each other can still
+  lose one move.
 - The picture. Tests read back the flags, the water, the ducks, a weed, the sheaves, the gates and
   the nets, and that those change no color sampled from a bird, a number or a flag. They also find
   a number over each bird at dusk, and all twelve clear of the caption and the watched duck's arrow
-  when the birds huddle. One reads all twelve numbers' digits off the canvas. The rest was checked by
-  eye, and nobody has listened to the sounds.
+  when the birds huddle. One reads all twelve numbers' digits off the canvas, and one finds carried
+  ducks on the pond in the next frame. The rest was checked by eye, and nobody has listened to the
+  sounds.
 
 ## Where the brief was silent
 
