@@ -97,91 +97,85 @@ newest save.
 
 ## The rules that it keeps
 
-These are proved, for every state of the game.
+These are proved, within the limits that follow the list.
 
-- **A duck chooses among foods that fit its size and lie within its reach.** It may choose a food
-  that's really there, fits its present size, is on its own terrace and near its brood's flag, and is
-  within its swimming reach if it floats or its walking reach if it doesn't. Grain counts once the
-  duck has discovered it, unless it's under a net. By day, a hungry duck that has such a food steps
-  nearer to one or eats it, unless it's busy or answering a call. It eats nothing else, and by day
-  food goes only from a plot where there's a duck that it fits. Unless it's carried, a duck moves a
-  step a turn at most, and never over a wall. (`menu.stet`, `foraging.stet`, `season.stet`)
-- **Rice is damaged only by a duck that's large enough for that plant's stage.** Every plant starts
-  unharmed, and in any turn that adds to its damage, such a duck is at that plant. Nothing mends a
-  plant, or takes back what it has grown. Hatchlings harm nothing, ducklings harm only seedlings, and
-  no duck harms tall rice. A terrace's survey has an urgent warning just when a duck there is large
-  enough for that terrace's stage, and that isn't grain under a net. (`season.stet`, `rice.stet`,
-  `survey.stet`)
-- **A terrace warns before its ducks outgrow its rice.** Its survey has tomorrow's caution just when
-  the rule at the top says. No bird moves by itself from dusk until morning, and if one wakes on a
-  terrace large enough for that terrace's stage, with no net in its way, the survey had a warning about
-  the ducks as the night ended. That the warning was already there at dusk is only tested.
+- **A duck chooses among foods that fit its size and lie within its reach.** The food has to be really
+  there, on the duck's terrace and near its brood's flag. The reach is its swimming one if it floats,
+  and otherwise its walking one. Grain counts once the duck has discovered it, unless it's under a net.
+  By day, a hungry duck that has such a food steps nearer to one or eats it, unless it's busy or
+  answering a call. It eats nothing else, and by day no food goes unless a large enough duck is at it.
+  (`menu.stet`, `foraging.stet`, `season.stet`)
+- **A duck moves a step at a time, and never over a wall,** unless it's carried. No bird moves by
+  itself from dusk until morning. (`season.stet`)
+- **Rice is damaged only by a duck that's at the plant, and is large enough for its stage.** Hatchlings
+  harm nothing, ducklings harm only seedlings, and no duck harms tall rice. Every plant starts unharmed.
+  Nothing mends a plant, or takes back what it has grown. (`season.stet`, `rice.stet`)
+- **A terrace has an urgent warning just when a duck on it is large enough to harm its rice,** unless
+  that's grain under a net. (`survey.stet`)
+- **A terrace warns before the ducks that sleep on it outgrow its rice.** If one wakes there able to
+  harm it, the terrace had a warning about the ducks as the night ended. That the warning was there by
+  dusk is only tested. "Tomorrow the ducks may harm this rice." follows its rule under "Flags, warnings,
+  news and saves" exactly, so ducks that walk in by day can still do harm with no warning beforehand.
   (`survey.stet`, `season.stet`)
-- **The evening head count includes every bird exactly once.** No other kind of count can be made.
-  From dusk until morning there's a count, and it has every bird where it really is. The numbers that
-  the count puts on the picture's badges run from 1 to 12, each once. That a badge is painted with
-  the number that it's given is only tested. (`head_count.stet`, `season.stet`, `art/scene.stet`)
+- **The evening head count includes every bird exactly once.** From dusk until morning there's a count,
+  and it has every bird where it really is. Its numbers in the picture run from 1 to 12, each once. That
+  each bird has one of them over it, and that they can be read, is only tested. (`head_count.stet`,
+  `season.stet`, `art/scene.stet`)
 - **No bird is lost or replaced during a season.** Each keeps its name, brood, sex and genes, never
-  shrinks, and never forgets the grain. An egg becomes a hatchling on just the day that was planned.
-  (`season.stet`)
+  shrinks, and never forgets the grain. An egg hatches on just the day that was planned. (`season.stet`)
 - **No weed or bug gets a start on the rice.** Every plot starts clean, and none turns up in one until
   the night after it's planted. (`season.stet`, `plots.stet`)
-- **The controls go around none of that.** "Skip to evening" gives exactly the season that waiting
-  would. A call changes only a brood's flag and sets its ducks off, and setting the water changes only
-  that terrace's depth, to what was asked or to all that a dry year has left. The rules on damage and
-  on keeping the birds are claims of the `Season` type, so a public method that's added to it has to
-  keep them too. (`season.stet`)
-- **A carry takes just the broods that have a duck on that terrace.** All their ducks and their flags are
-  then at the pond, no duck is left on the terrace, and no egg, other bird or other flag has moved. A
-  duck in the yard stays there while its flag does. (`season.stet`, `foraging.stet`)
+- **Skipping, calling and setting the water do nothing extra.** "Skip to evening" gives exactly the
+  season that waiting would. A call only moves a brood's flag and sets its ducks off. Setting the water
+  changes only that terrace's depth, to what was asked or to all that a dry year has left.
+  (`season.stet`)
+- **A basket carries just the broods that have a duck on that terrace.** All their ducks and their flags
+  are then at the pond, no duck is left on the terrace, and no egg, other bird or other flag has moved.
+  A duck in the yard stays there while its flag does. (`season.stet`, `foraging.stet`)
 - **Carrying harms no plant and feeds no duck.** The field, the day and its hour are as they were, and
   each duck keeps its weight, its tallies and what it knows of the grain. (`season.stet`)
 - **Every gram that a plant or a terrace grew is accounted for** as reaped, flattened, eaten or unripe.
   The harvest is the sum of the terraces' reaped weights, each to the nearest 100 g. (`harvest.stet`)
-- **The ducks that are kept are the ones that were chosen.** The farm goes on to the next year just
-  when it's harvest time and a hen and a drake of that season's flock are ticked, and no more than four
-  in all. It then keeps exactly those, and records the harvest. Each bird of the next season takes
-  after one of those hens and one of those drakes: it has the plumage of either, and each score is
-  within one of either's. No other method of a farm changes its breeding stock or its record, or takes
-  away a season's birds or rice. (`farm.stet`, `breeding.stet`)
+- **The ducks that are kept are the ones that were ticked.** Going on to the next year works just at
+  the harvest, with a hen and a drake ticked and no more than four ducks in all. Only that changes the
+  breeding ducks or the record of harvests. (`farm.stet`, `breeding.stet`)
+- **Each bird takes after one of the hens and one of the drakes that were kept.** It has the plumage of
+  either, and each score is within one of either's. (`farm.stet`, `breeding.stet`)
 - **The granary holds exactly the harvests put in, less the food and the spending, and never less than
-  nothing.** Going on puts in the season's harvest, and takes out 40 kg and 5 for each duck kept, or all
-  there is. Only that and the market change it. The book's lines have the granary's figures, and an
-  older save's harvests as all food. (`granary.stet`, `farm.stet`, `book.stet`)
+  nothing.** Going on to the next year puts in the harvest, and takes out 40 kg and 5 for each duck
+  kept, or all there is. Only that and the market change it. The farm book has the granary's figures,
+  and counts an older save's harvests as all food. (`granary.stet`, `farm.stet`, `book.stet`)
 - **The market sells just when it should:** while planning, to a terrace that hasn't got one, if the
   rice is there and it wouldn't be a third net. A purchase takes its price, and undoing it gives all of
   that back. Nothing is paid for twice. A season has the farm's gates and nets, and once it has started
   they can't be undone or lost. (`granary.stet`, `farm.stet`)
-- **No grain under a net is ever eaten,** and no duck discovers it. From the eve of the grain, a netted
-  terrace's survey has no warning about the ducks. **No weather changes the water behind a gate.**
-  (`season.stet`, `foraging.stet`, `survey.stet`)
-- **In a dry year the three depths never add up to more than 10 cm,** and no day's weather is rain.
+- **No grain under a net is ever eaten,** and no duck discovers it while foraging. That foraging is the
+  only way to learn of the grain isn't proved. From the day before the grain comes, a netted terrace has
+  no warning about the ducks. (`season.stet`, `foraging.stet`, `survey.stet`)
+- **No weather changes the water behind a gate.** (`season.stet`)
+- **In a dry year the three depths never add up to more than 10 cm,** and it never rains.
   (`season.stet`, `weather.stet`)
 - **A new farm's year is ordinary, and each later one is hard, unlike the last, and as foretold.**
-  Nothing that's done during a year changes its kind or the next one's, and its season is of its kind.
-  (`farm.stet`, `years.stet`)
+  Nothing that's done during a year changes its kind or the next one's. (`farm.stet`, `years.stet`)
 - **With "Own brood", a call to a terrace is for that terrace's brood alone,** and one to the yard is for
   those who've hatched. (`audience.stet`)
-- **The rules keep every weight and tally within 0 to 1,000,000,** so playing never takes a save past
-  that limit. The granary's total isn't saved, but added up from its years, so it has no limit.
-  (`rice.stet`, `season.stet`, `farm.stet`, `granary.stet`)
+- **Playing keeps every weight and tally within 0 to 1,000,000.** The granary's total isn't saved, but
+  added up from its years, so it has no limit. (`rice.stet`, `season.stet`, `farm.stet`, `granary.stet`)
 - **"Start a new farm" takes effect only after a yes.** (`app.stet`)
 
 This is where the proofs stop.
 
-- Apart from the badges and that last one, they're about the rules' functions and not the page. That
-  the controls and the clock call the right ones, that `Farm.tend` passes each order on
-  to the season, and that the page shows what the rules give, are only tested. The page can't write a
-  farm's fields, but it can replace the whole farm, as it does with a new one or another tab's.
-- The claims take some definitions from the code: the weight at which each size begins, the age of
-  each stage, each size's draft and reach, when a duck is hungry, what food is in a plot, how much a
-  full duck grows in a night, the limit on a tally, and what the count calls each place. Those are only
-  tested.
-- They're about calls that return, and don't rule out a panic. The claim about the page also rests on
-  Stet's experimental model of one.
-- A save is checked as it's read, and refused if its head count, its plants, its tallies, its parents,
-  its water, its nets or its granary break the claims on their types. Nothing is proved about how a
-  saved farm came to be as it is.
+- Apart from the count's numbers and "Start a new farm", they're about the rules and not the page. That
+  each control and the clock do the right thing to the season, and that the page shows what the rules
+  give, are only tested. So is which farm is played after a reload, or when two tabs are open.
+- They take some figures and definitions from the code, so a wrong one would still pass: the weight at
+  which each size begins, the age of each stage, each size's reach and the depth that it floats in, how
+  near its flag a duck feeds, when it's hungry, how much it grows in a night, what food is in a plot,
+  the limit on a tally, and what the count calls each place. Those are only tested.
+- They don't rule out a crash or a hang. The two about the page also rest on Stet's experimental model
+  of one.
+- A save's head count, plants, tallies, parents, water, nets and granary are checked as it's read.
+  Nothing is proved about how they came to be as they are, so an edited save can pass.
 
 These are only tested.
 
