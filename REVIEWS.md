@@ -46,3 +46,60 @@ Both show only with a touch screen, where the type is larger. Narrowing a deskto
    3 of 80 calls in the second were lost, and the first then kept running. At 1×, none of 60 was.
 6. **A farm whose save can't be read is gone, for a player,** as README.md says. With a save cut short,
    the notice shows and the text is set aside, but nothing on the page brings it back or hands it over.
+
+## 2027-01-09, a second look (e088907)
+
+I looked where the review above didn't, and found three small bugs in the page. I found none in the
+rules, the figures or the saves. The findings above are still open, since the code hasn't changed.
+
+### What I tried
+
+- 120 saves that five earlier versions wrote, from planning to the harvest. All loaded with the same
+  figures. A tab still running the version before the granary couldn't overwrite a newer farm.
+- Storage that's blocked, cleared in mid-season, or full and then freed. The Back button after another
+  window had played on, and a new farm started while another window was running.
+- Where the controls are on each evening of a season, at 19 window sizes. Two fingers, pinching, large
+  type and high contrast. The keys inside dialogs and on sliders, and dragging past a dry year's water.
+- 20 seasons of each kind of year with each score at 1 and 5, with gates, and with nine hatching days.
+  What each hard year's notice says of appetite, growth, early hatching and gates does help.
+- A whole season at 4× in real time, over which the page's memory stayed near 5 MB.
+
+It was all in Chromium, with touch and high contrast emulated.
+
+### Bugs
+
+1. **On day 10, "Skip to evening" can jump away, so that the next click starts the clock.** In a window
+   of 1024 by 640, start a season, pause it, and click the middle of "Skip to evening" eleven times
+   without moving the mouse. That should give the evening of day 11, still paused. But on day 10 the top
+   bar wraps and the button moves 89 pixels, so the last click lands on "4×". Five seconds later it was
+   day 12, and still running. At 1366 by 640 the click lands on "1×". Only narrow ranges of sizes do it,
+   and other fonts may shift them. It also happens at 1008 by 768, but not at 1024 by 768.
+2. **A second finger takes a dragged flag to another terrace.** At 390 by 800 with touch, on the evening
+   of day 9, drag the violet flag 70 pixels along its row. Before letting go, tap the low terrace's right
+   end with another finger. README.md says that a flag that's dragged along its row stays on its terrace,
+   and without the tap it lands in column 7 of that row. With it, the flag lands on the low terrace, and
+   the brood is called there. A tap on the high terrace sent it to that one, among the seedlings.
+3. **In high contrast, the ducks' scores and the timelines are blank.** Turn on forced colors, as
+   Windows's contrast themes do, with a dark theme. The harvest should show each duck's scores, since
+   the parents are chosen by them. "Appetite", "Gentle" and "Growth" are empty for all twelve, and a lean
+   year's three sheaves all look earned. The planner's timelines are gone too, and the chosen brood's
+   name is black on dark gray.
+
+### For the owner to decide
+
+1. **Carrying at the first urgent warning can still lose a plant,** though README.md lists as tested that
+   it loses none. A duck can tread on the rice with the same step that brings it onto the terrace. On the
+   first plan, on the evening of day 8, call the red brood to the high terrace, and carry in the very
+   turn that the warning shows. Rice was flattened in 14 of 30 seasons, and on the page it left "99%
+   unharmed". The caution about tomorrow does show first. With no calls, 336 seasons lost nothing.
+2. **On a phone, just missing a flag can call every duck off the rice.** At 390 by 800, a cloth is about
+   10 by 8 pixels. With "Own brood" chosen and the blue flag at the high terrace's back left, a tap 9
+   pixels above the middle of its cloth sent all three flags to the yard. A sideways swipe across the
+   picture is also a call, to where it ends.
+3. **On a phone, the warnings are out of sight while the season runs.** At 390 by 800, with "Pause" in
+   view, the middle and low terraces' cards are below the screen. The low terrace's basket is over
+   1,000 pixels from "Pause".
+4. **Outside a dry year, gates add nothing for a player who sets the water each morning.** On the first
+   plan, shepherded seasons averaged the same with three gates as with none: 93.8 kg in ordinary years,
+   84.4 in hopper years and 76.5 in cold ones. In dry years they added 9.6 kg. Gentleness made no
+   difference on that plan in any kind of year.
