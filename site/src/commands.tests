@@ -1,5 +1,6 @@
-import test_tabs
-import ./helpers { open_season, text_of }
+import test_tabs { BrowserTab, css }
+import ./helpers { open_season, saved_season, text_of }
+import ./rules/hillside { Spot }
 
 with test_tabs
 
@@ -13,4 +14,44 @@ test "the keys choose a brood, call it, skip and resume" {
   expect tab.attribute("Own brood", "aria-pressed") == "true"
   tab.press("p")
   expect tab.is_visible("Pause")
+}
+
+fn hold(tab: BrowserTab, key: Str, repeats: Int) {
+  tab.key_down(key)
+  for _ in 0..repeats { tab.key_repeat(key) }
+  tab.key_up(key)
+}
+
+test "a held E skips to one evening, and to the next only when it's pressed again" {
+  set_time_limit(120s)
+  tab = open_season()
+  hold(tab, "e", 35)
+  for _ in 0..2 {
+    expect text_of(tab, ".date") == "Day 1 of 30" and text_of(tab, ".total") == "Day 1: 12 of 12"
+    tab.reload()
+  }
+
+  tab.press("e")
+  expect text_of(tab, ".date") == "Day 2 of 30" and text_of(tab, ".total") == "Day 2: 12 of 12"
+}
+
+test "a held P resumes once" {
+  set_time_limit(120s)
+  tab = open_season()
+  hold(tab, "p", each(1, 2))
+  expect text_of(tab, "#pause") == "Pause"
+}
+
+test "a held arrow key repeats, on the picture and on a slider" {
+  set_time_limit(120s)
+  tab = open_season()
+  tab.click("Red brood")
+  tab.focus(css("#hillside"))
+  hold(tab, "right", 2)
+  tab.press("enter")
+  expect saved_season(tab).call_of(:red) == Spot { column: 8, row: 8 }
+
+  tab.focus("Low terrace water")
+  hold(tab, "right", 2)
+  expect text_of(tab, "#terrace-low .depth b") == "7 cm"
 }
