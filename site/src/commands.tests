@@ -1,5 +1,9 @@
+import json
 import test_tabs { BrowserTab, css }
-import ./helpers { open_season, saved_season, text_of }
+import ./helpers {
+  farm_with, open_saved, open_season, rich_hopper_year, saved_farm, saved_season, text_of,
+}
+import ./rules/farm { Farm }
 import ./rules/hillside { Spot }
 
 with test_tabs
@@ -54,4 +58,43 @@ test "a held arrow key repeats, on the picture and on a slider" {
   tab.focus("Low terrace water")
   hold(tab, "right", 2)
   expect text_of(tab, "#terrace-low .depth b") == "7 cm"
+}
+
+// A second call to the same spot would leave no trace, so the first press's move is taken back
+// before the key repeats.
+fn do_repeats_act(tab: BrowserTab, key: Str, farm: Farm) -> Bool {
+  tab.key_down(key)
+  tab.store(:local, "ducklings-farm", json.encode(farm))
+  shown = tab.screen()
+  tab.key_repeat(key)
+  has_acted = tab.screen() != shown or saved_farm(tab) != farm
+  tab.key_up(key)
+  has_acted
+}
+
+test "no shortcut, and no key that calls on the picture, does anything more for being held" {
+  set_time_limit(120s)
+  farm = farm_with(Farm(7).glimpse(10))
+  tab = open_saved(farm)
+  tab.press_in(css("#hillside"), "left")
+  var keys: List<Text> = ["enter", "space"], repeating = List<Text>()
+  for command in commands { keys.push(command.keys) }
+  for key in keys {
+    if do_repeats_act(tab, key, farm) { repeating.push(key) }
+  }
+
+  expect repeating == []
+}
+
+test "a button that's held down by a key is pressed once" {
+  set_time_limit(120s)
+  key = each("enter", "space")
+  tab = open_saved(rich_hopper_year())
+  for button in ["Buy a gate for the low terrace", "Start the season", "Pause", "Skip to evening"] {
+    tab.focus(button)
+    hold(tab, key, 3)
+  }
+
+  expect saved_farm(tab).fittings().gates == [false, false, true]
+  expect text_of(tab, ".total") == "Day 1: 12 of 12" and text_of(tab, "#pause") == "Resume"
 }
