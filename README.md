@@ -77,6 +77,11 @@ It's written in Stet, whose pages are experimental. It has been tried only in Ch
   that was edited up to it stops there. The game doesn't try to tell whether a duck really did a save's
   damage, so an edited one can hold damage that none did.
 
+## Keys, fingers and high contrast
+
+- **One press of a shortcut key or a button makes one move at most,** however long it's held. That goes
+  for Enter and Space on the picture too. Held arrow keys repeat, on the picture and on sliders.
+
 ## How to play
 
 1. **Plan.** Pick a planting day and a hatching day for each terrace. Its timeline marks in red the

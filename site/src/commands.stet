@@ -23,6 +23,7 @@ var listener = shortcuts.Listener()
 pub fn press(key: KeyEvent) {
   if game.phase != :growing { return }
   shortcut = @listener.press(key, commands) else return
+  if key.repeat { return }
   match shortcut {
     :pause => game.toggle_pause()
     :skip => game.skip_to_evening()

@@ -44,7 +44,10 @@ fn press_key(key: KeyEvent) {
     "ArrowRight" => calling.move_by(1, 0)
     "ArrowUp" => calling.move_by(0, -1)
     "ArrowDown" => calling.move_by(0, 1)
-    "Enter" | " " => calling.call_to(calling.target else return)
+    "Enter" | " " => {
+      spot = calling.target else return
+      if not key.repeat { calling.call_to(spot) }
+    }
     else => return
   }
 
