@@ -28,6 +28,17 @@ pub fn open_saved(farm: Farm) -> BrowserTab {
   tab
 }
 
+// The same with a touch screen of 390 by 800.
+pub fn open_saved_on_phone(farm: Farm) -> BrowserTab {
+  tab = open_blank_tab()
+  tab.add_touch_screen()
+  tab.resize(390, 800)
+  tab.set_frame_rate(4)
+  tab.store(:local, "ducklings-farm", json.encode(farm))
+  tab.visit("/")
+  tab
+}
+
 pub fn saved_season(tab: BrowserTab) -> Season {
   saved_farm(tab).season else panic("there's no season")
 }
