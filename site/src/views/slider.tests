@@ -1,6 +1,8 @@
+import random
 import test_tabs { BrowserTab, css }
 import ../helpers { open_saved_on_phone, saved_farm, text_of }
 import ../rules/farm { Farm }
+import ../rules/hillside { Terrace }
 
 with test_tabs
 
@@ -15,15 +17,18 @@ fn first_morning() -> Farm {
 // Puts a finger this share of the way along a slider, and takes it through these offsets from
 // there.
 fn touch(tab: BrowserTab, slider: Str, share: F64, path: [(F64, F64)] = []) {
+  hold(tab, slider, share, path)
+  tab.finger_up()
+}
+
+fn hold(tab: BrowserTab, slider: Str, share: F64, path: [(F64, F64)] = [], finger: Int = 1) {
   box = tab.bounding_box(slider)
   (x, y) = (2.0 + share * (box.width - 4.0), box.height / 2.0)
-  tab.finger_down(slider, x, y)
+  tab.finger_down(slider, x, y, finger: finger)
+  top = page_top(tab)
   for (across, down) in path {
-    scrolled = box.y - tab.bounding_box(slider).y
-    tab.finger_move(slider, x + across, y + down + scrolled)
+    tab.finger_move(slider, x + across, y + down + top - page_top(tab), finger: finger)
   }
-
-  tab.finger_up()
 }
 
 fn page_top(tab: BrowserTab) -> F64 { tab.bounding_box(css("main")).y }
@@ -47,4 +52,70 @@ test "a sideways drag sets the water, and so does a tap" {
   expect text_of(tab, ".depth b") == "12 cm | 4 cm | 4 cm" and tab.value(high_water) == "12"
   touch(tab, high_water, 0.0)
   expect text_of(tab, ".depth b") == "0 cm | 4 cm | 4 cm" and tab.value(high_water) == "0"
+}
+
+fn sliders_of(farm: Farm) -> List<Text> {
+  if farm.phase() == :growing { return Terrace.all.map(terrace => "{terrace.label} water") }
+  var labels: List<Text> = ["Day to glimpse"]
+  for terrace in Terrace.all {
+    for date in ["planting", "hatching"] { labels.push("{terrace.label} {date} day") }
+  }
+
+  labels
+}
+
+fn bring_to_middle(tab: BrowserTab, slider: Str) {
+  tab.hover(slider)
+  tab.scroll_by(slider, 0.0, tab.bounding_box(slider).y - 400.0)
+}
+
+test "a swipe from anywhere on any slider changes nothing, even for a moment" {
+  set_time_limit(180s)
+  farm = each(Farm(7), first_morning())
+  (tab, sliders) = (open_saved_on_phone(farm), sliders_of(farm))
+  expect tab.count(css("input")) == sliders.size
+
+  var rng = random.new(1), changed = Set<Text>()
+  for slider in sliders {
+    // A thumb may slip sideways before it sets off, and may veer off once the page is moving.
+    for (slip, slant, veer) in [(0.0, 0.0, 0.0), (0.0, 95.0, 95.0), (9.0, -15.0, 160.0)] {
+      bring_to_middle(tab, slider)
+      (shown, top, box, share) =
+        (tab.screen(), page_top(tab), tab.bounding_box(slider), rng.float())
+      inward = if box.x + share * box.width < 195.0 { 1.0 } else { -1.0 }
+      down = if top < -150.0 { 100.0 } else { -100.0 }
+      hold(tab, slider, share, [(slip, 0.0), (inward * slant, down), (inward * veer, down)])
+      if saved_farm(tab) != farm or tab.screen() != shown { changed.add(slider) }
+      tab.finger_up()
+      if saved_farm(tab) != farm or tab.screen() != shown { changed.add(slider) }
+      expect page_top(tab) != top
+    }
+  }
+
+  expect changed == Set()
+}
+
+test "a second finger that lands on a slider while the page is scrolling changes nothing" {
+  set_time_limit(120s)
+  tab = open_saved_on_phone(first_morning())
+  hold(tab, high_water, 0.35, [(0.0, -150.0)])
+  hold(tab, "Middle terrace water", 1.0, finger: 2)
+  for finger in [2, 1] { tab.finger_up(finger: finger) }
+  expect saved_farm(tab) == first_morning() and tab.value("Middle terrace water") == "4"
+}
+
+test "every slider takes a tap, and follows a sideways drag before the finger lifts" {
+  set_time_limit(180s)
+  farm = each(Farm(7), first_morning())
+  tab = open_saved_on_phone(farm)
+  for slider in sliders_of(farm) {
+    figure = css("label:has([aria-label='{slider}']) b, .water:has([aria-label='{slider}']) b")
+    bring_to_middle(tab, slider)
+    touch(tab, slider, 1.0)
+    expect tab.texts(figure)[0].cut(' ').0 == tab.attribute(slider, "max")
+    hold(tab, slider, 1.0, [(4.0 - tab.bounding_box(slider).width, 12.0)])
+    expect tab.texts(figure)[0].cut(' ').0 == tab.attribute(slider, "min")
+    tab.finger_up()
+    expect tab.value(slider) == tab.attribute(slider, "min")
+  }
 }
