@@ -81,6 +81,8 @@ It's written in Stet, whose pages are experimental. It has been tried only in Ch
 
 - **One press of a shortcut key or a button makes one move at most,** however long it's held. That goes
   for Enter and Space on the picture too. Held arrow keys repeat, on the picture and on sliders.
+- **A swipe that scrolls leaves every slider as it was,** wherever it begins. A tap sets one as the
+  finger lifts, and a sideways drag sets it as it goes.
 
 ## How to play
 

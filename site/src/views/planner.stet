@@ -7,6 +7,7 @@ import ../rules/harvest { kilograms }
 import ../rules/plan { Dates, last_hatching_day, last_planting_day, season_days }
 import ../rules/rice { Stage }
 import ./call_bar { Ribbon }
+import ./slider { Slider }
 import ./year_notice { YearNotice }
 
 pub view Planner() {
@@ -44,27 +45,25 @@ view DatesCard(brood: Brood) {
     </header>
     <label>
       <span>"Plant on day " <b>"{@dates.planting}"</b></span>
-      <input
-        type="range"
+      <Slider
         class="planting"
         min="1"
         max={last_planting_day}
         aria-label="{@terrace.label} planting day"
-        value={@dates.planting}
-        on.input={game.set_dates(@terrace, Dates { ..@dates, planting: value })}
+        setting={@dates.planting}
+        on.slide={game.set_dates(@terrace, Dates { ..@dates, planting: value })}
       />
     </label>
     <Timeline days={@days}/>
     <label>
       <span><Ribbon brood={brood}/> " Hatch on day " <b>"{@dates.hatching}"</b></span>
-      <input
-        type="range"
+      <Slider
         class="hatching"
         min="1"
         max={last_hatching_day}
         aria-label="{@terrace.label} hatching day"
-        value={@dates.hatching}
-        on.input={game.set_dates(@terrace, Dates { ..@dates, hatching: value })}
+        setting={@dates.hatching}
+        on.slide={game.set_dates(@terrace, Dates { ..@dates, hatching: value })}
       />
     </label>
     if not @warnings.is_empty() {
@@ -98,13 +97,12 @@ pub view Glimpse() {
       <span>
         "A glimpse of day " <b>"{game.glimpse_day}"</b> ", if you only minded the water"
       </span>
-      <input
-        type="range"
+      <Slider
         min="1"
         max={season_days}
         aria-label="Day to glimpse"
-        value={game.glimpse_day}
-        on.input={game.set_glimpse_day(value)}
+        setting={game.glimpse_day}
+        on.slide={game.set_glimpse_day(value)}
       />
     </label>
     <ul class="legend" aria-label="The timelines' colors">

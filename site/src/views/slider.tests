@@ -1,6 +1,6 @@
 import random
 import test_tabs { BrowserTab, css }
-import ../helpers { open_saved_on_phone, saved_farm, text_of }
+import ../helpers { farm_with, open_saved_on_phone, saved_farm, text_of }
 import ../rules/farm { Farm }
 import ../rules/hillside { Terrace }
 
@@ -52,6 +52,30 @@ test "a sideways drag sets the water, and so does a tap" {
   expect text_of(tab, ".depth b") == "12 cm | 4 cm | 4 cm" and tab.value(high_water) == "12"
   touch(tab, high_water, 0.0)
   expect text_of(tab, ".depth b") == "0 cm | 4 cm | 4 cm" and tab.value(high_water) == "0"
+}
+
+test "after a swipe, the keys and the mouse still set the slider" {
+  set_time_limit(120s)
+  tab = open_saved_on_phone(first_morning())
+  touch(tab, high_water, 1.0, [(0.0, -150.0)])
+  tab.press_in(high_water, "right")
+  expect text_of(tab, "#terrace-high .depth b") == "5 cm"
+
+  tab.hover(high_water)
+  tab.pointer_down()
+  tab.point_at(high_water, -20.0, -60.0)
+  expect text_of(tab, "#terrace-high .depth b") == "0 cm"
+}
+
+test "a finger stops at what a dry year has left, and so does the thumb" {
+  set_time_limit(120s)
+  var farm = farm_with(none, harvests: [400], kind: :dry)
+  farm.start_season()
+  tab = open_saved_on_phone(farm)
+  for path in [List<(F64, F64)>(), [(-30.0, 0.0)]] {
+    touch(tab, high_water, 1.0, path)
+    expect text_of(tab, ".depth b") == "4 cm | 3 cm | 3 cm" and tab.value(high_water) == "4"
+  }
 }
 
 fn sliders_of(farm: Farm) -> List<Text> {

@@ -6,6 +6,7 @@ import ../rules/hillside { Corner, Terrace }
 import ../rules/rice { Stage }
 import ../rules/survey { Survey, survey }
 import ../rules/weather { deepest_water }
+import ./slider { Slider }
 
 pub view TerraceCard(terrace: Terrace) {
   live state = survey(game.season, terrace)
@@ -66,14 +67,13 @@ view Water(terrace: Terrace, stage: Stage) {
       if @spare is some(spare) {
         <span class="dried-up" style.left="{100 * (@depth + spare) / deepest_water}%"></span>
       }
-      <input
-        type="range"
+      <Slider
         min="0"
         max={deepest_water}
         aria-label="{terrace.label} water"
         aria-valuetext="{@depth} centimeters"
-        value={@depth}
-        on.input={game.set_depth(terrace, value)}
+        setting={@depth}
+        on.slide={game.set_depth(terrace, value)}
       />
     </div>
     <span class="depth">
