@@ -146,10 +146,14 @@ pub fn ducks_of(season: Season, brood: Brood) -> List<Duck> {
 pub fn with_spots(season: Season, brood: Brood, spots: [Spot]) -> Season {
   var flock = copy season.flock
   for i, spot in spots { flock[4 * Int(brood) + i].spot = spot }
-  moved =
+  with_flock(season, flock)
+}
+
+pub fn with_flock(season: Season, flock: List<Duck>) -> Season {
+  edited =
     json.decode<Season>(json.encode(season).replace(flock_json(season.flock), flock_json(flock)))
-  if moved.flock != flock { panic("the save wasn't edited") }
-  moved
+  if edited.flock != flock { panic("the save wasn't edited") }
+  edited
 }
 
 // The same farm at this year's harvest, which weighs so many tenths of a kilogram.

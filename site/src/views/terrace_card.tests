@@ -4,10 +4,11 @@ import ../art/layout
 import ../art/marks { flag_handle }
 import ../helpers {
   color_at, complete_farm, ducks_of, farm_with, harvested_farm, open_farm, open_saved, open_season,
-  saved_farm, saved_season, skip_days, text_of, with_spots,
+  saved_farm, saved_season, skip_days, text_of, with_flock, with_spots,
 }
 import ../rules/ducks { Brood, Duck }
 import ../rules/farm { Farm }
+import ../rules/fittings { Fittings }
 import ../rules/helpers as fixtures { at, ordinary_eggs }
 import ../rules/hillside { Area, pond }
 import ../rules/plan { first_plan }
@@ -310,4 +311,72 @@ test "on a phone each basket can be pressed by finger and by keyboard, and the k
   // The basket that had the focus is disabled now.
   tab.press("e")
   expect text_of(tab, ".roll-call dt") == "Yard 12"
+}
+
+const called_caution = "Ducks called here are large enough to harm this rice."
+
+fn morning_of(day: Int, fittings: Fittings = Fittings {}) -> Season {
+  var season = Season(first_plan, ordinary_eggs(), 7, fittings: fittings)
+  while season.day < day { season.advance() }
+  season.set_depth(:high, 4)
+  season
+}
+
+fn call_to(tab: BrowserTab, brood: Brood, terrace: Terrace) {
+  tab.click("{brood.label} brood")
+  tab.click("Call to the front right of the {terrace.name} terrace")
+}
+
+test "ducklings that are called to seedlings bring a caution, and an urgent warning once there" {
+  set_time_limit(120s)
+  tab = open_saved(farm_with(morning_of(11)))
+  call_to(tab, :blue, :high)
+  expect text_of(tab, "#terrace-high .note") == "4 swimming"
+
+  call_to(tab, :red, :high)
+  for depth in ["4", "12"] {
+    tab.type("High terrace water", depth)
+    expect text_of(tab, "#terrace-high .note.caution") == called_caution
+  }
+
+  call_to(tab, :red, :low)
+  expect text_of(tab, "#terrace-high .note") == "The water is too deep for this rice."
+
+  call_to(tab, :red, :high)
+  tab.click("Resume")
+  while not areas_of(tab, :red).has(:paddy(:high)) {
+    expect text_of(tab, "#terrace-high .note") == called_caution
+    wait(250ms)
+  }
+
+  expect text_of(tab, "#terrace-high .note.harm")
+    == "Ducks here are large enough to flatten this rice."
+}
+
+test "the same call after dusk brings no warning, since by morning the rice is too large for them" {
+  set_time_limit(120s)
+  var evening = morning_of(11)
+  evening.advance_to_dusk()
+  flock = evening.flock.map(duck => Duck { ..duck, grams: min(duck.grams, 600) })
+  tab = open_saved(farm_with(with_flock(evening, flock)))
+  expect text_of(tab, "#sizes-red") == "4 ducklings"
+  call_to(tab, :red, :high)
+  expect text_of(tab, "#terrace-high .note") == "4 swimming"
+}
+
+test "youngsters that are called back to grain bring the caution, unless it's under a net" {
+  set_time_limit(120s)
+  is_netted = each(false, true)
+  tab = open_saved(farm_with(morning_of(19, Fittings { nets: [false, false, is_netted] })))
+  tab.type("Low terrace water", "5")
+  tab.type("Middle terrace water", "8")
+  tab.click(basket(:low))
+  expect text_of(tab, "#sizes-red") == "4 youngsters"
+  call_to(tab, :red, :low)
+  expect text_of(tab, "#terrace-low .note")
+    == if is_netted { "No ducks are here." } else { called_caution }
+
+  call_to(tab, :red, :middle)
+  expect text_of(tab, "#terrace-middle .stage") == "Tall rice"
+  expect tab.texts(css(".terrace .note"))[1..] == ["4 swimming", "No ducks are here."]
 }
