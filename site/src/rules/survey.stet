@@ -1,7 +1,7 @@
 // How things stand on a terrace, and what most needs the player's attention there.
 import ./ducks { Duck, DuckSize, flock_size, size_at }
 import ./field { Field }
-import ./hillside { Terrace, plots_per_terrace }
+import ./hillside { PlotIndex, Terrace, plots_per_terrace, terrace_of }
 import ./menu { Food }
 import ./plan { season_days }
 import ./rice { Stage, can_damage, stage_at }
@@ -13,6 +13,7 @@ const weeds_worth_a_warning = 6
 pub table Alert | is_urgent: Bool | text: Str {
   trampling     | true            | "Ducks here are large enough to flatten this rice."
   raiding       | true            | "Ducks here are large enough to eat the grain."
+  called_in     | false           | "Ducks called here are large enough to harm this rice."
   grain_coming  | false           | "The grain comes tomorrow. Move the large ducks."
   harm_coming   | false           | "Tomorrow the ducks may harm this rice."
   too_deep      | false           | "The water is too deep for this rice."
@@ -21,7 +22,7 @@ pub table Alert | is_urgent: Bool | text: Str {
 }
 
 spec fn Alert.is_about_ducks(self) -> Bool {
-  self is :trampling | :raiding | :grain_coming | :harm_coming
+  self is :trampling | :raiding | :called_in | :grain_coming | :harm_coming
 }
 
 pub data Survey {
@@ -99,6 +100,19 @@ pub proof fn warns_before_harm(night: Season, terrace: Terrace) {
         survey(night, terrace).alert is some(alert) and alert.is_about_ducks()
       }
     }
+  }
+}
+
+// Nor does any come by surprise. In the turn before a plant is harmed, its terrace was saying that
+// ducks there, or called there, are large enough. That takes the plant to be as old as the rest of
+// its terrace, which is planted all at once.
+pub proof fn warns_in_the_turn_before_harm(season: Season, plot: PlotIndex) {
+  spec terrace = terrace_of(plot)
+  spec rice = season.field.plots[plot].rice
+  claim if season.next() is some(later)
+      and later.field.plots[plot].rice.damage() > rice.damage()
+      and rice.stage() == season.field.stage(terrace) {
+    survey(season, terrace).alert is some(:trampling | :raiding | :called_in)
   }
 }
 

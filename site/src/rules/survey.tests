@@ -130,3 +130,27 @@ test "whatever the plan and the calls, a terrace warns on the evening before its
     }
   }
 }
+
+test "whatever the plan and the calls, a terrace warns in the turn before its rice is harmed" (
+  plan: Plan,
+  seed: u32,
+  kind: YearKind,
+  fittings: Fittings,
+  calls: [(Brood, Spot); 30],
+) {
+  set_time_limit(120s)
+  var season = Season(plan, founders().lay_eggs(1, seed), seed, kind: kind, fittings: fittings)
+  while not season.is_over() {
+    if season.turn == season.day % 12 {
+      season.call(calls[season.day - 1].0, calls[season.day - 1].1)
+    }
+
+    before = copy season
+    season.advance()
+    for terrace in Terrace.all {
+      if damage_on(season, terrace) > damage_on(before, terrace) {
+        expect survey(before, terrace).alert is some(:trampling | :raiding | :called_in)
+      }
+    }
+  }
+}
