@@ -61,12 +61,18 @@ It's written in Stet, whose pages are experimental. It has been tried only in Ch
   dropped far from every spot, it stays where it was. A click on its cloth only chooses its brood, and
   a mouse that rests there rings and describes no plot. A press counts as a click until it has moved
   a fiftieth of the picture's width. The arrow keys still reach a plot that's behind a cloth.
+- **A terrace says "Ducks called here are large enough to harm this rice."** just when it's before dusk,
+  and some duck whose flag is on it is large enough today to harm its rice today, unless that's grain
+  under a net. It's a caution. The urgent warnings come before it, and every other caution after it.
+- **A duck can tread on a plant with the step that brings it onto a terrace.** So carrying at the urgent
+  warning saves every plant only from ducks that were already there. Call the others away at the
+  caution.
 - **A terrace says "Tomorrow the ducks may harm this rice."** just when some duck that's on it, or
   whose flag is on it, would be large enough tomorrow for tomorrow's stage if it ate its fill today,
   unless that stage is grain under a net.
-  The urgent warnings and "The grain comes tomorrow" come first, and the cautions about water and
-  weeds come after. Day 30 has no tomorrow. So if a duck that's on a terrace at dusk harms its rice
-  the next day, that terrace was warning of the ducks that evening.
+  The urgent warnings, the caution about called ducks and "The grain comes tomorrow" come first, and
+  the cautions about water and weeds come after. Day 30 has no tomorrow. So if a duck that's on a
+  terrace at dusk harms its rice the next day, that terrace was warning of the ducks that evening.
 - **News covers no bird, number, flag or control, and moves none of them.** It has a board of its own,
   above the terraces' cards, or above the picture in a narrow window. All that comes at once is shown
   together for five seconds, unless newer news replaces it. A season's news goes when the harvest is
@@ -119,11 +125,13 @@ These are proved, within the limits that follow the list.
   Nothing mends a plant, or takes back what it has grown. (`season.stet`, `rice.stet`)
 - **A terrace has an urgent warning just when a duck on it is large enough to harm its rice,** unless
   that's grain under a net. (`survey.stet`)
+- **In the turn before a duck harms a terrace's rice, that terrace was warning that ducks there, or
+  called there, are large enough.** No duck comes onto a terrace unless its flag is there. That all of a
+  terrace's plants are at one stage, which this relies on, is only tested. (`survey.stet`, `season.stet`)
 - **A terrace warns before the ducks that sleep on it outgrow its rice.** If one wakes there able to
   harm it, the terrace had a warning about the ducks as the night ended. That the warning was there by
-  dusk is only tested. "Tomorrow the ducks may harm this rice." follows its rule under "Flags, warnings,
-  news and saves" exactly, so ducks that walk in by day can still do harm with no warning beforehand.
-  (`survey.stet`, `season.stet`)
+  dusk is only tested. The cautions about called ducks and about tomorrow follow their rules under
+  "Flags, warnings, news and saves" exactly. (`survey.stet`, `season.stet`)
 - **The evening head count includes every bird exactly once.** From dusk until morning there's a count,
   and it has every bird where it really is. Its numbers in the picture run from 1 to 12, each once. That
   each bird has one of them over it, and that they can be read, is only tested. (`head_count.stet`,
@@ -188,7 +196,7 @@ These are only tested.
 
 - Which of its possible meals a duck likes best, that it gets there, and that called ducks arrive.
 - That carried ducks walk back and feed once they're called, and that a player who carries them off as
-  soon as the urgent warning shows loses no plant.
+  soon as the urgent warning shows loses no plant to ducks that were already there.
 - That large ducks do tread on rice, and do discover the grain.
 - How fast ducks, rice and weeds grow, what the water does, and that breeding improves a flock.
 - How often a hopper year's hoppers come, a cold year's warmth and growth, a dry year's first depths,

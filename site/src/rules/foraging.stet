@@ -74,12 +74,19 @@ pub spec fn stays_in_yard(before: Duck, after: Duck, call: Spot) -> Bool {
   before.spot.area() != :yard or call.area() != :yard or after.spot.area() == :yard
 }
 
+// A duck comes onto a terrace only if its flag is there.
+pub spec fn enters_by_call(before: Duck, after: Duck, call: Spot) -> Bool {
+  area = after.spot.area()
+  area is not :paddy(_) or area == before.spot.area() or area == call.area()
+}
+
 pub fn take_turn(edit duck: Duck, edit field: Field, call: Spot, whim: u8, edit dice: Dice) {
   proved require duck.is_within_limits() and field.is_within_limits()
   claim duck.is_within_limits() and field.is_within_limits()
   claim duck.is_still(old duck) and duck.grams == old duck.grams
   claim duck.spot.is_a_step_from(old duck.spot)
   claim stays_in_yard(old duck, duck, call)
+  claim enters_by_call(old duck, duck, call)
   claim identical(field, Field { ..old field, plots: field.plots })
   claim every i in 0..plot_count {
     spec before = (old field.plots)[i]
@@ -109,6 +116,12 @@ pub fn take_turn(edit duck: Duck, edit field: Field, call: Spot, whim: u8, edit 
   // Food goes only as a meal.
   claim if duck.meals_today == old duck.meals_today {
     every i in 0..plot_count { is_uneaten((old field.plots)[i], field.plots[i]) }
+  }
+
+  // No plant that has its grain is flattened.
+  claim every i in 0..plot_count {
+    spec was = (old field.plots)[i].rice
+    not was.stage().has_grain() or field.plots[i].rice.flattened == was.flattened
   }
 
   // No grain under a net is eaten.

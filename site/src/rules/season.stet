@@ -5,7 +5,7 @@ import ./dice { Dice }
 import ./ducks { Brood, Duck, Flock, flock_size, hatching_grams }
 import ./field { Field }
 import ./fittings { Fittings }
-import ./foraging { has_foraged, stays_in_yard, take_turn }
+import ./foraging { enters_by_call, has_foraged, stays_in_yard, take_turn }
 import ./head_count { HeadCount }
 import ./hillside { Spot, Terrace, plot_count, plots_per_terrace, pond, spot_of, terrace_of }
 import ./menu { Food }
@@ -308,6 +308,11 @@ pub fn Season.advance(edit self) {
     stays_in_yard((old @flock)[bird], @flock[bird], @call_of(@flock[bird].brood))
   }
 
+  // No duck comes onto a terrace that it wasn't called to.
+  claim every bird in 0..flock_size {
+    enters_by_call((old @flock)[bird], @flock[bird], @call_of(@flock[bird].brood))
+  }
+
   // The flags stay where the player put them, and so does the water until the weather changes.
   // Behind a gate it stays even then.
   claim @calls == old @calls
@@ -417,6 +422,11 @@ fn Season.move_flock(edit self) {
   }
 
   claim every i in 0..plot_count { @field.plots[i].rice.age == (old @field.plots)[i].rice.age }
+  claim every i in 0..plot_count {
+    spec was = (old @field.plots)[i].rice
+    not was.stage().has_grain() or @field.plots[i].rice.flattened == was.flattened
+  }
+
   claim is_harmed_only_by(@flock, old @field, @field)
   claim is_eaten_only_by(@flock, old @field, @field)
   claim every bird in 0..flock_size {
@@ -427,7 +437,15 @@ fn Season.move_flock(edit self) {
     stays_in_yard((old @flock)[bird], @flock[bird], @call_of(@flock[bird].brood))
   }
 
+  claim every bird in 0..flock_size {
+    enters_by_call((old @flock)[bird], @flock[bird], @call_of(@flock[bird].brood))
+  }
+
   for bird in 0..flock_size {
+    invariant every done in 0..bird {
+      enters_by_call((old @flock)[done], @flock[done], @call_of(@flock[done].brood))
+    }
+
     invariant every done in 0..bird {
       stays_in_yard((old @flock)[done], @flock[done], @call_of(@flock[done].brood))
     }

@@ -169,6 +169,21 @@ test "a player who carries the ducks off as soon as they're a danger loses no pl
   }
 }
 
+test "a duck that's called in can tread on a plant before there's an urgent warning to carry it at" {
+  set_time_limit(120s)
+  var losses = 0
+  for seed in 1..=10 {
+    var season = Season(first_plan, ordinary_eggs(), u32(seed))
+    while season.day < 11 { season.advance() }
+    season.call(:red, Terrace.high.center())
+    while survey(season, :high).alert == :called_in { season.advance() }
+    expect survey(season, :high).alert == :trampling
+    if season.field.plots_of(:high).any(plot => plot.rice.damage() > 0) { losses += 1 }
+  }
+
+  expect losses > 0
+}
+
 test "a season ends after its last evening, and then stands still" {
   var season = at_dusk_on(30)
   expect season.day == 30 and not season.is_over()

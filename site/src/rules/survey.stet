@@ -5,7 +5,7 @@ import ./hillside { PlotIndex, Terrace, plots_per_terrace, terrace_of }
 import ./menu { Food }
 import ./plan { season_days }
 import ./rice { Stage, can_damage, stage_at }
-import ./season { Season }
+import ./season { Season, dusk }
 
 // A few weeds that are too large for the ducks aren't worth a warning.
 const weeds_worth_a_warning = 6
@@ -50,20 +50,31 @@ pub fn survey(season: Season, terrace: Terrace) -> Survey {
 
   claim (result.alert?.is_urgent else false) == is_urgent
 
-  // Next comes tomorrow's grain, for the ducks there that are large enough already.
+  // Next, until dusk, comes any duck that's called there and could harm the rice today.
+  spec is_called_in = season.turn < dusk and any duck in season.flock {
+    season.call_of(duck.brood).area() == :paddy(terrace)
+      and is_threat(duck.size(), season.field.stage(terrace), season, terrace)
+  }
+
+  claim (result.alert == :called_in) == (not is_urgent and is_called_in)
+
+  // Then comes tomorrow's grain, for the ducks there that are large enough already.
   spec tomorrow = stage_at(season.field.plots[terrace.first_plot()].rice.age + 1)
   spec is_grain_coming = tomorrow.has_grain() and any duck in season.flock {
     duck.spot.area() == :paddy(terrace) and is_threat(duck.size(), tomorrow, season, terrace)
   }
 
-  claim (result.alert == :grain_coming) == (not is_urgent and is_grain_coming)
+  claim (result.alert == :grain_coming) == (not is_urgent and not is_called_in and is_grain_coming)
 
-  // Then comes any duck there, or called there, that a full day's meals would make large enough.
+  // After that comes any duck there, or called there, that a full day's meals would make large
+  // enough.
+  spec is_harm_coming = season.day < 30 and any duck in season.flock {
+    (duck.spot.area() == :paddy(terrace) or season.call_of(duck.brood).area() == :paddy(terrace))
+      and is_threat(size_at(duck.grams_after_night(100, season.kind)), tomorrow, season, terrace)
+  }
+
   claim (result.alert == :harm_coming)
-    == (not is_urgent and not is_grain_coming and season.day < 30 and any duck in season.flock {
-      (duck.spot.area() == :paddy(terrace) or season.call_of(duck.brood).area() == :paddy(terrace))
-        and is_threat(size_at(duck.grams_after_night(100, season.kind)), tomorrow, season, terrace)
-    })
+    == (not is_urgent and not is_called_in and not is_grain_coming and is_harm_coming)
 
   // From the eve of its coming, nothing warns about grain that's under a net.
   claim if season.field.fittings.nets[Int(terrace)] and tomorrow.has_grain() {
@@ -126,6 +137,12 @@ fn alert_for(season: Season, present: [Duck], terrace: Terrace) -> Alert? {
   (stage, depth) = (field.stage(terrace), field.depth(terrace))
   if present.any(duck => field.fittings.allows_harm(terrace, duck.size(), stage)) {
     return if stage.has_grain() { :raiding } else { :trampling }
+  }
+
+  called = season.flock.filter(duck => season.call_of(duck.brood).area() == :paddy(terrace))
+  if not season.is_evening()
+      and called.any(duck => field.fittings.allows_harm(terrace, duck.size(), stage)) {
+    return :called_in
   }
 
   tomorrow = stage_at(field.plots[terrace.first_plot()].rice.age + 1)

@@ -100,6 +100,26 @@ test "a duck counts where it is and where its flag is, except on the last day" {
   expect alerts == [[none, :harm_coming, :harm_coming], [none, none, none]]
 }
 
+// A red duck in the yard, whose flag is on the low terrace, at this turn of day 1.
+fn low_alert(size: DuckSize, field: Field, turn: Int) -> Alert? {
+  var season = season_with(field, [Duck { ..duck_of(size), busy_turns: 99 }])
+  for _ in 0..turn { season.advance() }
+  survey(season, :low).alert
+}
+
+test "the caution about called ducks goes by today's size and stage, and lasts until dusk" {
+  expect [0, 23, 24, 31].map(turn => low_alert(:duckling, field_of(4, 4), turn))
+    == [:called_in, :called_in, none, none]
+  expect [23, 24].map(turn => low_alert(:duckling, field_of(3, 9), turn))
+    == [:called_in, :harm_coming]
+  expect DuckSize.all.map(size => low_alert(size, field_of(10, 4), 0))
+    == [none, none, none, :called_in, :called_in]
+
+  nets = Fittings { nets: [false, false, true] }
+  expect [4, 17, 22].map(age => low_alert(:grown, Field { ..field_of(age, 4), fittings: nets }, 0))
+    == [:called_in, none, none]
+}
+
 fn damage_on(season: Season, terrace: Terrace) -> Int {
   season.field.plots_of(terrace).sum(plot => plot.rice.damage())
 }

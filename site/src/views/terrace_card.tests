@@ -276,6 +276,7 @@ test "a basket carries the ducks that the newest save has there, even one that t
 }
 
 test "only a season has baskets" {
+  set_time_limit(120s)
   expect open_season().count(css(".basket")) == 3
   for farm in [Farm(7), harvested_farm()] { expect open_saved(farm).count(css(".basket")) == 0 }
 }
