@@ -1,0 +1,121 @@
+#!/usr/bin/env -S python3 -B
+"""Reads the built page off the screen with the browser's forced colors on, dark and light."""
+import os
+import sys
+
+from chromium import open_tab
+
+# These are WCAG's least contrasts.
+FOR_TEXT, FOR_MARKS = 4.5, 3
+
+faults = []
+
+
+def expect(what, found, wanted):
+    if found != wanted:
+        faults.append(f"{what}: found {found}, and wanted {wanted}")
+
+
+def luminance(color):
+    shares = [part / 255 for part in color]
+    r, g, b = [it / 12.92 if it <= 0.04045 else ((it + 0.055) / 1.055) ** 2.4 for it in shares]
+    return 0.2126 * r + 0.7152 * g + 0.0722 * b
+
+
+def contrast(one, other):
+    darker, lighter = sorted([luminance(one), luminance(other)])
+    return (lighter + 0.05) / (darker + 0.05)
+
+
+def paper(shot, box, inset=0):
+    return shot.colors(box, inset).most_common(1)[0][0]
+
+
+def is_legible(shot, box):
+    behind = paper(shot, box)
+    return any(contrast(color, behind) >= FOR_TEXT for color in shot.colors(box))
+
+
+def stands_out(shot, box, inset=0):
+    """Whether some of the box contrasts with the page, whose color is in the window's corner."""
+    return any(contrast(color, shot.at(0, 0)) >= FOR_MARKS for color in shot.colors(box, inset))
+
+
+def open_farm(tab, farm):
+    tab.run("farm => localStorage.setItem('ducklings-farm', JSON.stringify(farm))", farm)
+    tab.load()
+
+
+def play(tab, days):
+    tab.press("Start the season", "Pause", *["Skip to evening"] * days)
+
+
+def open_harvest(tab, grams):
+    """One plant bears the whole harvest, and the first duck's scores are 2, 3 and 5."""
+    open_farm(tab, {"seed": 7})
+    play(tab, 30)
+    tab.press("To the harvest")
+    farm = tab.run("() => JSON.parse(localStorage.getItem('ducklings-farm'))")
+    for i, plot in enumerate(farm["season"]["field"]["plots"]):
+        plot["rice"] = {"age": 29, "promise": grams if i == 0 else 0}
+    farm["season"]["flock"][0]["genes"].update(appetite=2, gentleness=3, growth=5)
+    open_farm(tab, farm)
+
+
+def read_timeline(tab, look):
+    open_farm(tab, {"seed": 7})
+    shot = tab.screenshot()
+    swatches = zip(tab.find(".legend i"), tab.find(".legend li"))
+    key = {shot.middle(swatch): entry["name"] for swatch, entry in swatches}
+    rice, risks, ducks = [
+        [key.get(shot.middle(day)) for day in tab.find(f"#dates-low .day i:nth-child({row})")]
+        for row in [1, 2, 3]
+    ]
+
+    def first_days(row):
+        return {name: row.index(name) + 1 for name in row}
+
+    stages = {"Seedlings": 1, "Young rice": 6, "Tall rice": 12, "Green grain": 18, "Ripe grain": 23}
+    sizes = {"egg": 1, "hatchling": 2, "duckling": 6, "youngster": 12, "grown duck": 19}
+    expect(f"{look}: the stages", first_days(rice), stages)
+    expect(f"{look}: the sizes", first_days(ducks), sizes)
+    risky = [i + 1 for i, name in enumerate(risks) if name == "ducks could harm the rice"]
+    expect(f"{look}: the risky days", risky, list(range(18, 31)))
+
+
+def read_chosen_brood(tab, look):
+    open_farm(tab, {"seed": 7})
+    play(tab, 0)
+    tab.press("Red brood")
+    shot = tab.screenshot()
+    words, size = tab.find("[aria-label='Red brood'] span:last-child, #sizes-red")
+    name = {**words, "bottom": size["top"]}
+    expect(f"{look}: the chosen brood's name is legible", is_legible(shot, name), True)
+    papers = [paper(shot, button) for button in tab.find(".call-bar [aria-pressed]")]
+    are_marked = [contrast(color, shot.at(0, 0)) >= FOR_MARKS for color in papers]
+    expect(f"{look}: the marked buttons", are_marked, [False, False, False, False, True])
+
+
+def read_harvest(tab, look):
+    for grams, earned in [(32_500, 0), (60_000, 1), (96_000, 3)]:
+        open_harvest(tab, grams)
+        shot = tab.screenshot()
+        sheaves = [stands_out(shot, sheaf, inset=8) for sheaf in tab.find(".sheaves > span")]
+        expect(f"{look}: the sheaves for {grams} g", sheaves, [i < earned for i in range(3)])
+
+    scores = []
+    for column in [4, 5, 6]:
+        pips = tab.find(f".breeders tbody tr:first-of-type td:nth-child({column}) i")
+        filled = sum(contrast(shot.middle(pip), shot.at(0, 0)) >= FOR_MARKS for pip in pips)
+        scores.append(f"{filled} of {sum(stands_out(shot, pip) for pip in pips)}")
+    expect(f"{look}: a duck's scores", scores, ["2 of 5", "3 of 5", "5 of 5"])
+
+
+with open_tab(os.environ["SITE"]) as tab:
+    tab.resize(1280, 900)
+    for scheme in ["dark", "light"]:
+        tab.set_colors(scheme, is_forced=True)
+        for read in [read_timeline, read_chosen_brood, read_harvest]:
+            read(tab, scheme)
+
+sys.exit("\n".join(faults) or 0)
