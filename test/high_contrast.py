@@ -111,11 +111,87 @@ def read_harvest(tab, look):
     expect(f"{look}: a duck's scores", scores, ["2 of 5", "3 of 5", "5 of 5"])
 
 
+# The words that show, in a dialog if one is open.
+FIND_WORDS = """() => {
+    const top = document.querySelector(':modal') ?? document.body
+    const texts = document.createTreeWalker(top, NodeFilter.SHOW_TEXT), found = []
+    while (texts.nextNode()) {
+        const text = texts.currentNode, range = new Range()
+        if (!/\\w/.test(text.data) || text.parentElement.closest('.sr-only')) continue
+        range.selectNode(text)
+        const box = range.getClientRects()[0]
+        if (box?.bottom <= top.getBoundingClientRect().bottom) {
+            found.push({ ...box.toJSON(), name: text.data })
+        }
+    }
+    return found
+}"""
+
+# A mark is an empty element that says something by its background. Its family is the marks that
+# it could be taken for, which for a slider's band is none, since the slider hides its middle.
+# They're kept, to be found again once their backgrounds have been replaced.
+NOTE_MARKS = """() => {
+    window.marks = [...(document.querySelector(':modal') ?? document).querySelectorAll(':empty')]
+        .filter(it => it.matches('i, span, div') && it.offsetWidth > 0)
+        .map(it => [it, getComputedStyle(it)])
+        .map(([it, style]) => [it, style.backgroundColor + ' ' + style.backgroundImage])
+        .filter(([_, paint]) => paint != 'rgba(0, 0, 0, 0) none')
+}"""
+FIND_MARKS = """() => window.marks.map(([it, paint]) => ({
+    ...it.getBoundingClientRect().toJSON(),
+    paint,
+    name: it.className || it.parentElement.className,
+    family: it.matches('.gauge *') ? paint : it.tagName,
+}))"""
+
+
+def read_everything(tab, look, scheme):
+    """Whatever the ordinary look shows has to stand out, and to differ from what it did there."""
+    tab.set_colors(scheme, is_forced=False)
+    tab.run(NOTE_MARKS)
+    tab.set_colors(scheme, is_forced=True)
+    shot, words, marks = tab.screenshot(), tab.run(FIND_WORDS), tab.run(FIND_MARKS)
+    assert len(words) > 10
+    expect(f"{look}: illegible words", [it["name"] for it in words if not is_legible(shot, it)], [])
+
+    # A band's top is clear of its slider.
+    tops = [{**it, "bottom": it["top"] + 3} for it in marks]
+    expect(f"{look}: faint marks", sorted({it["name"] for it in tops if not stands_out(shot, it)}), [])
+    paints = {}
+    for mark in marks:
+        paints.setdefault((mark["family"], shot.middle(mark)), {})[mark["paint"]] = mark["name"]
+    alike = [sorted(set(names.values())) for names in paints.values() if len(names) > 1]
+    expect(f"{look}: marks that look alike", alike, [])
+
+    if not tab.find(":modal"):
+        pressed = tab.find("[aria-pressed=true]")
+        plain = [it["name"] for it in pressed if paper(shot, it) == shot.at(0, 0)]
+        expect(f"{look}: pressed buttons that look plain", plain, [])
+
+
+def read_every_screen(tab, look, scheme):
+    winter = {"kind": "ordinary", "harvest": 1500, "food": 500}
+    open_farm(tab, {"seed": 7, "kind": "dry", "granary": [winter]})
+    for screen, buttons in [
+        ("planner", ["Buy a net for the high terrace"]),
+        ("book", ["Farm book"]),
+        ("first morning", ["Close", "Start the season", "Pause", "Blue brood"]),
+        ("raid", ["Skip to evening"] * 20 + ["Whole flock", "Pip"]),
+        ("guide", ["How to play"]),
+        ("harvest", ["Close"] + ["Skip to evening"] * 10 + ["To the harvest", "Keep Pip"]),
+    ]:
+        tab.press(*buttons)
+        read_everything(tab, f"{look}, {screen}", scheme)
+
+
 with open_tab(os.environ["SITE"]) as tab:
-    tab.resize(1280, 900)
     for scheme in ["dark", "light"]:
+        tab.resize(1280, 900)
         tab.set_colors(scheme, is_forced=True)
         for read in [read_timeline, read_chosen_brood, read_harvest]:
             read(tab, scheme)
+        for width, height in [(1280, 1200), (390, 2400)]:
+            tab.resize(width, height)
+            read_every_screen(tab, f"{scheme}, {width} wide", scheme)
 
 sys.exit("\n".join(faults) or 0)
