@@ -8,6 +8,7 @@ It's written in Stet, whose pages are experimental. It has been tried only in Ch
     stet run --watch    # serves it at http://127.0.0.1:8080 (needs Node 22.15 or later)
     stet prove          # proves the claims
     stet test           # runs the tests, of which the page's need Chromium
+    stet test --scripts # also reads the page in high contrast, which needs Python 3
 
 ## The baskets
 
@@ -89,6 +90,10 @@ It's written in Stet, whose pages are experimental. It has been tried only in Ch
   for Enter and Space on the picture too. Held arrow keys repeat, on the picture and on sliders.
 - **A swipe that scrolls leaves every slider as it was,** wherever it begins. A tap sets one as the
   finger lifts, and a sideways drag sets it as it goes.
+- **Everything that's shown to help you choose can be read in high contrast,** dark or light. With the
+  browser's forced colors on, the timelines, their key, the ribbons and the sliders' bands keep their
+  colors and get an edge. A score is solid dots among hollow ones, a sheaf that wasn't earned is an empty
+  ring, the chosen brood's button is highlighted, and a card with an urgent warning has a heavy border.
 
 ## How to play
 

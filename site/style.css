@@ -508,3 +508,36 @@ html, body { background: var(--paper) }
   .candidate { gap: 0.2rem; min-height: 2rem; line-height: 1.1 }
   .candidate small { display: block }
 }
+
+/* High contrast. The browser replaces every color, so a mark that's read by its color keeps that,
+   and gets an edge to stand out by. */
+
+@media (forced-colors: active) {
+  :is(.timeline, .legend, .pips) i, .ribbon, .liked, .dried-up {
+    forced-color-adjust: none;
+    border: 1px solid CanvasText;
+  }
+  .timeline { border-radius: 0 }
+  .timeline .day { grid-template-rows: 0.9rem 0.6rem 0.9rem }
+  .timeline .gap:not(.risky) { visibility: hidden }
+  .legend i { width: 0.9rem; height: 0.9rem }
+  .name-tag .ribbon { width: 0.6rem; height: 0.6rem }
+  .dried-up {
+    background: repeating-linear-gradient(135deg, CanvasText 0 1px, transparent 1px 7px);
+  }
+
+  .pips i { background: Canvas }
+  .pips .filled { background: CanvasText }
+  .sheaves > :not(.earned) { outline: 1px dashed; outline-offset: -3px; border-radius: 50% }
+  .sheaves > :not(.earned) svg { visibility: hidden }
+  .candidate canvas { forced-color-adjust: none; border-radius: 6px; background: #8fbfbd }
+
+  .call-bar button[aria-pressed="true"] {
+    border-color: Highlight;
+    box-shadow: none;
+    background: Highlight;
+  }
+  .call-bar [aria-pressed="true"] * { color: HighlightText; border-color: HighlightText }
+  .terrace:has(.harm) { outline: 2px solid }
+  button:disabled { opacity: 1; border-style: dashed }
+}
