@@ -1,6 +1,8 @@
+import json
 import test_tabs { BrowserTab, css, wait }
 import ../helpers { open_saved, open_saved_on_phone, reaping, saved_farm, text_of, wintered }
 import ../rules/farm { Farm }
+import ../rules/hillside { Spot }
 
 with test_tabs
 
@@ -17,7 +19,8 @@ fn open_on(device: Device, farm: Farm) -> BrowserTab {
 
 // Clicks or taps a point of the window, whatever is there.
 fn press_at(tab: BrowserTab, device: Device, x: F64, y: F64) {
-  (page, box) = (css("html"), tab.bounding_box(css("html")))
+  page = css(if tab.count(css("dialog.confirm")) > 0 { "dialog.confirm" } else { "html" })
+  box = tab.bounding_box(page)
   if device.has_touch {
     tab.finger_down(page, x - box.x, y - box.y)
     tab.finger_up()
@@ -50,5 +53,71 @@ test "a second press on 'On to year 2' does nothing, and the planner opens at th
 
   wait(2s)
   if device.has_touch { tab.tap("Start the season") } else { press_at(tab, device, x, y) }
+  expect text_of(tab, ".date") == "Day 1 of 30"
+}
+
+// Each button that puts another screen in place of its own.
+table Exit   | button: Str {
+  to_season  | "Start the season"
+  to_harvest | "To the harvest"
+  to_year    | "On to year 2"
+  to_farm    | "Start over"
+}
+
+fn farm_before(exit: Exit) -> Farm {
+  var farm = Farm(7)
+  if exit is :to_season | :to_farm { return farm }
+  farm.start_season()
+  for _ in 0..30 { farm.tend(:skip_to_evening) }
+  if exit == :to_year { farm.tend(:skip_to_evening) }
+  for bird in 0..2 { farm.choose(bird, true) }
+  farm
+}
+
+// The clock may be running, so this leaves out where the ducks are.
+fn choices(tab: BrowserTab) -> (Text, [Spot; 3]?) { (tab.screen(), saved_farm(tab).season?.calls) }
+
+test "whichever button brings another screen, a second press near it within a second does nothing" {
+  set_time_limit(180s)
+  device = each(phone, laptop)
+  tab = open_on(device, Farm(7))
+  var faults = Set<Text>()
+  for exit in Exit.all {
+    save = json.encode(farm_before(exit))
+    for share in [0.1, 0.5, 0.9] {
+      tab.store(:local, "ducklings-farm", save)
+      tab.reload()
+      if exit == :to_farm {
+        for button in ["How to play", "Start a new farm"] { tab.click(button) }
+      }
+
+      tab.hover(exit.button)
+      (x, y) = point_on(tab, exit.button, share)
+      press_at(tab, device, x, y)
+      expect not tab.is_visible(exit.button)
+      if exit is :to_year | :to_farm and tab.bounding_box(css("html")).y != 0.0 {
+        faults.add("{exit.button} opens the planner partway down")
+      }
+
+      wait(900ms)
+      before = choices(tab)
+      press_at(tab, device, x + 6.0, y - 10.0)
+      if choices(tab) != before { faults.add("a press after {exit.button} acts") }
+    }
+  }
+
+  expect faults == Set()
+}
+
+test "a press elsewhere on a new screen, or a key, works at once" {
+  set_time_limit(120s)
+  tab = open_on(laptop, farm_before(:to_year))
+  for button in ["On to year 2", "Farm book"] { tab.click(button) }
+  expect tab.count(css(".book")) == 1
+
+  tab.store(:local, "ducklings-farm", json.encode(farm_before(:to_year)))
+  tab.reload()
+  tab.click("On to year 2")
+  tab.press_in("Start the season", "enter")
   expect text_of(tab, ".date") == "Day 1 of 30"
 }
