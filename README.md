@@ -90,6 +90,11 @@ It's written in Stet, whose pages are experimental. It has been tried only in Ch
   for Enter and Space on the picture too. Held arrow keys repeat, on the picture and on sliders.
 - **A swipe that scrolls leaves every slider as it was,** wherever it begins. A tap sets one as the
   finger lifts, and a sideways drag sets it as it goes.
+- **The planner opens at the top of the page.**
+- **When a click or a tap brings another screen, another in the same place within a second does
+  nothing.** That's after "On to year 2", "Start the season", "To the harvest" and "Start over". The same
+  place reaches 32 pixels each way. The keys work at once, and so does a press anywhere else, which also
+  ends the wait.
 - **Everything that's shown to help you choose can be read in high contrast,** dark or light. With the
   browser's forced colors on, the timelines, their key, the ribbons and the sliders' bands keep their
   colors and get an edge. A score is solid dots among hollow ones, a sheaf that wasn't earned is an empty

@@ -31,6 +31,9 @@ html, body { background: var(--paper) }
 .outdoors, .panel { display: grid; gap: 0.5rem; grid-template-columns: minmax(0, 1fr) }
 .outdoors { container: outdoors / inline-size }
 
+/* It can't be seen, and is wide enough for a second tap that's a little off the first. */
+#shield { position: fixed; z-index: 10; width: 4rem; height: 4rem; translate: -50% -50% }
+
 /* The top bar */
 
 .top-bar {

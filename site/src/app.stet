@@ -15,6 +15,7 @@ import ./views/picture { Picture }
 import ./views/planner { Glimpse, Planner }
 import ./views/results { Crops, Verdict }
 import ./views/roll_call { RollCall }
+import ./views/shield { Shield }
 import ./views/terrace_card { TerraceCard }
 import ./views/top_bar { TopBar }
 import ./views/year_notice { YearNotice }
@@ -53,6 +54,7 @@ view Page() {
     </div>
     if game.is_reading_guide { <Guide/> }
     if book.is_open { <Book/> }
+    <Shield/>
     <dialog.ConfirmDialog/>
     <toasts.ToastList/>
     <tooltips.Tooltips/>

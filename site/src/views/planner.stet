@@ -11,6 +11,12 @@ import ./slider { Slider }
 import ./year_notice { YearNotice }
 
 pub view Planner() {
+  task open_at_the_top {
+    restart on game.farm.seed
+
+    Window.scroll("html", 0, 0)
+  }
+
   <p class="intro">
     if game.farm.harvests().last() is some(last) {
       parents = game.farm.stock.parents().map(parent => parent.name).join(", ")

@@ -52,8 +52,22 @@ test "a second press on 'On to year 2' does nothing, and the planner opens at th
   expect tab.bounding_box(css("html")).y == 0.0
 
   wait(2s)
-  if device.has_touch { tab.tap("Start the season") } else { press_at(tab, device, x, y) }
+  if device.has_touch { tab.tap("Start the season") } else { tab.click("Start the season") }
   expect text_of(tab, ".date") == "Day 1 of 30"
+}
+
+test "the place takes no press until the second is up, however many there are, and then it does" {
+  set_time_limit(120s)
+  tab = open_on(laptop, farm_before(:to_year))
+  tab.hover("On to year 2")
+  (x, y) = point_on(tab, "On to year 2", 0.5)
+  press_at(tab, laptop, x, y)
+  tab.scroll_by(css("h1"), 0.0, tab.bounding_box("Start the season").y + 22.0 - y)
+  for (delay, date) in [(600ms, "Year 2"), (300ms, "Year 2"), (200ms, "Day 1 of 30")] {
+    wait(delay)
+    press_at(tab, laptop, x, y)
+    expect text_of(tab, ".date") == date
+  }
 }
 
 // Each button that puts another screen in place of its own.
