@@ -225,6 +225,10 @@ These are only tested.
   lists, its news, the market, the book, when a basket is disabled, saving, two tabs, and fitting a
   phone that's 360 pixels wide. Two tabs that save within a few milliseconds of each other can still
   lose one move.
+- Held keys, swipes from each slider, second presses, and where the planner opens. The touch screen is
+  emulated.
+- High contrast, which is emulated too. A script reads the words and marks of each screen off its
+  pixels, dark and light. The icons, the portraits and the urgent warning's border were checked by eye.
 - The picture. Tests read back the flags, the water, the ducks, a weed, the sheaves, the gates and
   the nets, and that those change no color sampled from a bird, a number or a flag. They also find
   a number over each bird at dusk, and all twelve clear of the caption and the watched duck's arrow
@@ -252,9 +256,11 @@ These are only tested.
 ## The code
 
 In site/src, rules/ is the game, with no vars or views. art/ paints it, and views/ has the controls.
-game.stet holds the farm and runs the clock, and calling.stet follows the pointer.
+game.stet holds the farm and runs the clock, and calling.stet follows the pointer. Stet's page tests
+can't turn on forced colors, so test/high_contrast.py drives Chromium itself.
 
 The page uses Stet's look, icons, data_table, dialog, toasts, tooltips and shortcuts. It leaves out
 extra/zoomable, since a drag on the picture already moves a flag, and data_table's row selection,
 since ticking every row at once could never be a valid choice of parents. Toasts carry only the notice
 of a lost farm and not the news, since they float over the page and can't be taken down at the harvest.
+The sliders are the browser's own, since widgets/range_slider is for two thumbs.
