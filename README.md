@@ -58,8 +58,8 @@ It's written in Stet, whose pages are experimental. It has been tried only in Ch
 ## Flags, warnings, news and saves
 
 - **A dragged flag moves as far as the pointer does,** and lands on the spot nearest its foot, which
-  the ring shows meanwhile. So one that's dragged along its row stays on its terrace. If its foot is
-  dropped far from every spot, it stays where it was. A click on its cloth only chooses its brood, and
+  the ring shows meanwhile. So one that's dragged along its row by one pointer stays on its terrace. If
+  its foot is dropped far from every spot, it stays where it was. A click on its cloth only chooses its brood, and
   a mouse that rests there rings and describes no plot. A press counts as a click until it has moved
   a fiftieth of the picture's width. The arrow keys still reach a plot that's behind a cloth.
 - **A terrace says "Ducks called here are large enough to harm this rice."** just when it's before dusk,
@@ -223,7 +223,7 @@ These are only tested.
   A real save from before the granary is played to the harvest that it had then.
 - The page: its controls by mouse, finger and keyboard, where a dragged flag lands, its figures and
   lists, its news, the market, the book, when a basket is disabled, saving, two tabs, and fitting a
-  phone that's 360 pixels wide. Two tabs that save within a few milliseconds of each other can still
+  window that's 360 pixels wide, without a touch screen's larger type. Two tabs that save within a few milliseconds of each other can still
   lose one move.
 - Held keys, swipes from each slider, second presses, and where the planner opens. The touch screen is
   emulated.
@@ -235,6 +235,15 @@ These are only tested.
   when the birds huddle. One reads all twelve numbers' digits off the canvas, and one finds carried
   ducks on the pond in the next frame. The rest was checked by eye, and nobody has listened to the
   sounds.
+
+## Limits
+
+- A second finger's tap can take a dragged flag to another terrace.
+- With a touch screen, the farm book cuts "ordinary" short on a tablet, and the market's buttons can
+  cross their card's edge at 360 pixels.
+- In a few sizes of window, such as 1008 by 768, "Skip to evening" moves on day 10.
+- On a phone, the warnings can be below the screen, and a tap that just misses a flag is a call.
+- Outside a dry year, gates add nothing for a player who sets the water each morning.
 
 ## Where the brief was silent
 
