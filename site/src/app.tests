@@ -1,8 +1,6 @@
 import test_tabs { css, wait }
-import ./helpers {
-  harvested_farm, open_farm, open_saved, open_season, rich_hopper_year, saved_farm, skip_days,
-  text_of,
-}
+import ./helpers { open_farm, open_saved, open_season, saved_farm, skip_days, text_of }
+import ./rules/helpers as fixtures { harvested_farm, rich_hopper_year }
 
 with test_tabs
 

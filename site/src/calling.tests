@@ -2,10 +2,11 @@ import random
 import test_tabs { BrowserTab, css, wait }
 import ./art/layout { place }
 import ./helpers {
-  click_at, color_at, color_now, farm_with, on_canvas, open_saved, open_season, point_at,
-  saved_farm, skip_days, text_of,
+  click_at, color_at, color_now, on_canvas, open_saved, open_season, point_at, saved_farm,
+  skip_days, text_of,
 }
 import ./rules/farm { Farm }
+import ./rules/helpers as fixtures { farm_with }
 import ./rules/hillside { Terrace }
 import ./rules/plan { Dates }
 import ./rules/report { describe_spot }

@@ -1,9 +1,8 @@
 import json
 import test_tabs { BrowserTab, css }
-import ./helpers {
-  farm_with, open_saved, open_season, rich_hopper_year, saved_farm, saved_season, text_of,
-}
+import ./helpers { open_saved, open_season, saved_farm, saved_season, text_of }
 import ./rules/farm { Farm }
+import ./rules/helpers as fixtures { farm_with, rich_hopper_year }
 import ./rules/hillside { Spot }
 
 with test_tabs

@@ -1,12 +1,11 @@
 import json
 import test_tabs { BoundingBox, BrowserTab, css, wait }
 import ./art/layout
-import ./helpers {
-  click_at, farm_with, harvested_farm, open_farm, open_saved, open_season, saved_farm, skip_days,
-  text_of, wintered, with_field,
-}
+import ./helpers { click_at, open_farm, open_saved, open_season, saved_farm, skip_days, text_of }
 import ./rules/ducks { Duck }
-import ./rules/helpers as fixtures
+import ./rules/helpers as fixtures {
+  farm_with, field_of, harvested_farm, ordinary_eggs, wintered, with_field,
+}
 import ./rules/news { news_between }
 import ./rules/plan { Plan }
 
@@ -161,14 +160,14 @@ test "a brood that hatches on day 1 is announced once" {
 // A morning before three ducks with the longest name each discover the grain. A brood has one piece
 // of news a day at most, so there can't be more at once.
 fn morning_of_most_news() -> Season {
-  var flock = fixtures.ordinary_eggs()
+  var flock = ordinary_eggs()
   for edit duck in flock {
     duck = Duck { ..duck, name: "Drizzle", grams: 2400, spot: duck.brood.home.center() }
   }
 
   plan = Plan { dates: [Dates { planting: 1, hatching: 1 }; 3] }
   for seed in 1..100 {
-    morning = with_field(Season(plan, flock, u32(seed)), json.encode(fixtures.field_of(18, 8)))
+    morning = with_field(Season(plan, flock, u32(seed)), json.encode(field_of(18, 8)))
     var evening = copy morning
     evening.advance_to_dusk()
     if news_between(morning, evening).count(it => it is :found_grain(_, _)) == 3 { return morning }

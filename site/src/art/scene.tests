@@ -1,12 +1,13 @@
 import json
 import test_tabs { BoundingBox, BrowserTab, css, wait }
 import ../helpers {
-  color_now, farm_with, on_canvas, open_saved, open_season, point_at, saved_farm, skip_days,
-  text_of, with_field, with_spots,
+  color_now, on_canvas, open_saved, open_season, point_at, saved_farm, skip_days, text_of,
 }
 import ../rules/ducks { Grams }
 import ../rules/farm { Farm }
-import ../rules/helpers as fixtures { at, ordinary_eggs, plot_at }
+import ../rules/helpers as fixtures {
+  at, farm_with, ordinary_eggs, plot_at, with_field, with_spots,
+}
 import ../rules/plan { first_plan }
 import ../rules/plots { Plot }
 import ../rules/rice { Rice }

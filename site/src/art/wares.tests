@@ -1,7 +1,7 @@
 import test_tabs { BrowserTab, wait }
-import ../helpers { color_at, color_now, farm_with, open_saved, rich_hopper_year }
+import ../helpers { color_at, color_now, open_saved }
 import ../rules/ducks { Brood, Duck }
-import ../rules/helpers as fixtures { ordinary_eggs }
+import ../rules/helpers as fixtures { farm_with, ordinary_eggs, rich_hopper_year }
 import ../rules/plan { Dates, Plan }
 import ../rules/season { Season, dusk }
 import ./marks { flag_handle }

@@ -1,6 +1,5 @@
-import ../helpers as saves { complete_farm, reaping, wintered }
 import ./fittings { Ware }
-import ./helpers { ordinary_eggs }
+import ./helpers { complete_farm, ordinary_eggs, reaping, wintered }
 import ./hillside { Terrace }
 import ./plan { first_plan }
 

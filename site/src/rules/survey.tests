@@ -1,13 +1,12 @@
 import json
-import ../helpers as saves { with_field }
-import ./ducks { Brood, DuckSize, Grams }
 import ./breeding { founders }
+import ./ducks { Brood, DuckSize, Grams }
 import ./fittings { Fittings }
-import ./helpers { at, duck_of, field_of, plot_at }
+import ./helpers { at, duck_of, field_of, plot_at, with_field }
 import ./hillside { Spot }
 import ./plan { Day, Plan, first_plan }
-import ./years { YearKind }
 import ./weather
+import ./years { YearKind }
 
 // These ducks are red, so their flag is on the low terrace. The rest of the flock are eggs.
 fn season_with(field: Field, ducks: [Duck], day: Day = 1, kind: YearKind = :ordinary) -> Season {

@@ -1,7 +1,8 @@
 import json
 import test_tabs { BrowserTab, css }
-import ../helpers { harvested_farm, open_farm, open_saved, reaping, wintered }
+import ../helpers { open_farm, open_saved }
 import ../rules/farm { Farm }
+import ../rules/helpers as fixtures { harvested_farm, reaping, wintered }
 
 with test_tabs
 

@@ -1,6 +1,7 @@
 import test_tabs { BoundingBox, BrowserTab, css }
-import ../helpers { harvested_farm, open_saved, reaping, saved_farm, text_of, wintered }
+import ../helpers { open_saved, saved_farm, text_of }
 import ../rules/farm { Farm }
+import ../rules/helpers as fixtures { harvested_farm, reaping, wintered }
 
 with test_tabs
 

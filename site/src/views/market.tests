@@ -1,10 +1,8 @@
 import json
 import test_tabs { BrowserTab, css }
-import ../helpers {
-  open_farm, open_saved, reaping, rich_hopper_year, saved_farm, text_of, wintered,
-}
+import ../helpers { open_farm, open_saved, saved_farm, text_of }
 import ../rules/farm { Farm }
-import ../rules/helpers as fixtures { ordinary }
+import ../rules/helpers as fixtures { ordinary, reaping, rich_hopper_year, wintered }
 
 with test_tabs
 

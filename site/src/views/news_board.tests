@@ -1,7 +1,6 @@
 import test_tabs { css, wait }
-import ../helpers {
-  complete_farm, open_saved, reaping, rich_hopper_year, saved_farm, text_of, wintered,
-}
+import ../helpers { open_saved, saved_farm, text_of }
+import ../rules/helpers as fixtures { complete_farm, reaping, rich_hopper_year, wintered }
 import ../rules/hillside { Terrace }
 
 with test_tabs

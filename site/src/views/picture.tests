@@ -2,9 +2,9 @@ import json
 import test_tabs { BrowserTab }
 import ../art/layout { place }
 import ../art/puppets { station }
-import ../helpers { color_at, farm_with, open_saved, open_season, point_at, with_field }
+import ../helpers { color_at, open_saved, open_season, point_at }
 import ../rules/farm { Farm }
-import ../rules/helpers as fixtures { at, plot_at }
+import ../rules/helpers as fixtures { at, farm_with, plot_at, with_field }
 
 with test_tabs
 

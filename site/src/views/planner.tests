@@ -1,5 +1,6 @@
 import test_tabs { css }
-import ../helpers { farm_with, open_farm, open_saved, skip_days, text_of }
+import ../helpers { open_farm, open_saved, skip_days, text_of }
+import ../rules/helpers as fixtures { farm_with }
 
 with test_tabs
 

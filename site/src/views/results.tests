@@ -1,9 +1,10 @@
 import json
 import test_tabs { BrowserTab, css }
 import ../art/sheaves { peg }
-import ../helpers { color_at, farm_with, harvested_farm, open_saved, text_of, with_field }
+import ../helpers { color_at, open_saved, text_of }
 import ../rules/ducks { Brood }
 import ../rules/farm { Farm }
+import ../rules/helpers as fixtures { farm_with, harvested_farm, with_field }
 
 with test_tabs
 

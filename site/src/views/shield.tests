@@ -1,7 +1,8 @@
 import json
 import test_tabs { BrowserTab, css, wait }
-import ../helpers { open_saved, open_saved_on_phone, reaping, saved_farm, text_of, wintered }
+import ../helpers { open_saved, open_saved_on_phone, saved_farm, text_of }
 import ../rules/farm { Farm }
+import ../rules/helpers as fixtures { reaping, wintered }
 import ../rules/hillside { Spot }
 
 with test_tabs

@@ -1,7 +1,8 @@
 import random
 import test_tabs { BrowserTab, css }
-import ../helpers { farm_with, open_saved_on_phone, saved_farm, text_of }
+import ../helpers { open_saved_on_phone, saved_farm, text_of }
 import ../rules/farm { Farm }
+import ../rules/helpers as fixtures { farm_with }
 import ../rules/hillside { Terrace }
 
 with test_tabs

@@ -3,13 +3,14 @@ import test_tabs { BrowserTab, css, wait }
 import ../art/layout
 import ../art/marks { flag_handle }
 import ../helpers {
-  color_at, complete_farm, ducks_of, farm_with, harvested_farm, open_farm, open_saved, open_season,
-  saved_farm, saved_season, skip_days, text_of, with_flock, with_spots,
+  color_at, open_farm, open_saved, open_season, saved_farm, saved_season, skip_days, text_of,
 }
 import ../rules/ducks { Brood, Duck }
 import ../rules/farm { Farm }
 import ../rules/fittings { Fittings }
-import ../rules/helpers as fixtures { at, ordinary_eggs }
+import ../rules/helpers as fixtures {
+  at, complete_farm, ducks_of, farm_with, harvested_farm, ordinary_eggs, with_flock, with_spots,
+}
 import ../rules/hillside { Area, pond }
 import ../rules/plan { first_plan }
 import ../rules/season { Season }

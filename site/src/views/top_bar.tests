@@ -1,5 +1,6 @@
 import test_tabs { css, wait }
-import ../helpers { complete_farm, open_farm, open_saved, open_season, skip_days, text_of }
+import ../helpers { open_farm, open_saved, open_season, skip_days, text_of }
+import ../rules/helpers as fixtures { complete_farm }
 
 with test_tabs
 

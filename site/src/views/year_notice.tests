@@ -1,5 +1,6 @@
 import test_tabs { css }
-import ../helpers { harvested_farm, open_farm, open_saved, skip_days, text_of }
+import ../helpers { open_farm, open_saved, skip_days, text_of }
+import ../rules/helpers as fixtures { harvested_farm }
 
 with test_tabs
 
