@@ -8,6 +8,8 @@ from chromium import open_tab
 # These are WCAG's least contrasts.
 FOR_TEXT, FOR_MARKS = 4.5, 3
 
+SAVE_KEY = "ducklings-farm"
+
 faults = []
 
 
@@ -42,7 +44,7 @@ def stands_out(shot, box, inset=0):
 
 
 def open_farm(tab, farm):
-    tab.run("farm => localStorage.setItem('ducklings-farm', JSON.stringify(farm))", farm)
+    tab.run("(key, farm) => localStorage.setItem(key, JSON.stringify(farm))", SAVE_KEY, farm)
     tab.load()
 
 
@@ -55,7 +57,7 @@ def open_harvest(tab, grams):
     open_farm(tab, {"seed": 7})
     play(tab, 30)
     tab.press("To the harvest")
-    farm = tab.run("() => JSON.parse(localStorage.getItem('ducklings-farm'))")
+    farm = tab.run("key => JSON.parse(localStorage.getItem(key))", SAVE_KEY)
     for i, plot in enumerate(farm["season"]["field"]["plots"]):
         plot["rice"] = {"age": 29, "promise": grams if i == 0 else 0}
     farm["season"]["flock"][0]["genes"].update(appetite=2, gentleness=3, growth=5)

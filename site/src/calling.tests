@@ -2,8 +2,8 @@ import random
 import test_tabs { BrowserTab, css, wait }
 import ./art/layout { place }
 import ./helpers {
-  click_at, color_at, color_now, on_canvas, open_saved, open_season, point_at, saved_farm,
-  skip_days, text_of,
+  click_at, color_at, color_now, on_canvas, open_saved, open_season, phone, point_at, saved_farm,
+  saved_season, skip_days, text_of,
 }
 import ./rules/farm { Farm }
 import ./rules/helpers as fixtures { farm_with }
@@ -44,18 +44,18 @@ test "with Own brood, a terrace calls its own even from the egg, and the yard al
   expect text_of(tab, ".caption").starts_with("Click the water to call that terrace's own brood")
   (middle, low) = (Terrace.middle.center(), Terrace.low.center())
   tab.click("Call to the back left of the high terrace")
-  expect saved_farm(tab).season?.calls == [Spot { column: 2, row: 1 }, middle, low]
+  expect saved_season(tab).calls == [Spot { column: 2, row: 1 }, middle, low]
 
   skip_days(tab, 5)
   click_at(tab, place(far_corner))
-  expect saved_farm(tab).season?.calls == [far_corner, middle, low]
+  expect saved_season(tab).calls == [far_corner, middle, low]
   tab.click("Call to the yard")
-  expect saved_farm(tab).season?.calls == [far_corner, hillside.pond, hillside.pond]
+  expect saved_season(tab).calls == [far_corner, hillside.pond, hillside.pond]
 
   yard = Spot { column: 10, row: 0 }
   click_at(tab, place(yard))
   tab.click("Call to the front right of the low terrace")
-  expect saved_farm(tab).season?.calls == [far_corner, yard, Spot { column: 9, row: 9 }]
+  expect saved_season(tab).calls == [far_corner, yard, Spot { column: 9, row: 9 }]
 }
 
 test "a chosen brood is called alone, even from the egg" {
@@ -116,21 +116,9 @@ test "a press that began off the picture calls nobody when it ends there" {
   expect has_flag(tab, :red, Terrace.low.center())
 }
 
-// The second evening, when only the red brood has hatched.
-fn open_on_phone() -> BrowserTab {
-  tab = test_tabs.open_blank_tab()
-  tab.add_touch_screen()
-  tab.set_frame_rate(4)
-  tab.resize(390, 800)
-  tab.visit("/")
-  tab.click("Start the season")
-  tab.click("Pause")
-  skip_days(tab, 2)
-  tab
-}
-
 test "a tap calls the ducks on a phone" {
-  tab = open_on_phone()
+  tab = open_season(device: phone)
+  skip_days(tab, 2)
   tab.click("Whole flock")
   Point { x, y } = on_canvas(tab, place(far_corner))
   tab.finger_down(css("#hillside"), x, y)
@@ -147,20 +135,22 @@ fn swipe(tab: BrowserTab, from: Point, to: Point) {
 }
 
 test "a finger can drag a flag up the hill" {
-  tab = open_on_phone()
+  tab = open_season(device: phone)
+  skip_days(tab, 2)
   swipe(tab, flag_handle(:red, Terrace.low.center()), flag_handle(:red, Spot { column: 5, row: 3 }))
   expect has_flag(tab, :red, Spot { column: 5, row: 3 })
 }
 
 test "a flag follows a finger in every direction, and the page stays still" {
   set_time_limit(120s)
-  tab = open_on_phone()
+  tab = open_season(device: phone)
+  skip_days(tab, 2)
   top = tab.bounding_box(css("#hillside")).y
   var from = Terrace.low.center()
   for (column, row) in [(9, 8), (2, 8), (2, 2), (2, 9), (7, 0), (4, 9), (1, 1), (8, 7)] {
     to = Spot { column, row }
     swipe(tab, flag_handle(:red, from), flag_handle(:red, to))
-    expect saved_farm(tab).season?.call_of(:red) == to
+    expect saved_season(tab).call_of(:red) == to
     expect tab.bounding_box(css("#hillside")).y == top
     from = to
   }
@@ -208,7 +198,7 @@ test "a flag that's dragged by its cloth along the back row lands on that row" {
 
   expect [3, 4, 5].map(row => has_ring(tab, Spot { column: 9, row })) == [false, true, false]
   if is_finger { tab.finger_up() } else { tab.pointer_up() }
-  expect saved_farm(tab).season?.calls == [Terrace.high.center(), back_right, Terrace.low.center()]
+  expect saved_season(tab).calls == [Terrace.high.center(), back_right, Terrace.low.center()]
 }
 
 test "a mouse on a cloth points at no plot, and a click there only chooses the brood" {
@@ -266,7 +256,7 @@ test "wherever a flag is held and dropped, it lands on the spot that was shown, 
     }
 
     tab.pointer_up()
-    expect saved_farm(tab).season?.calls == calls
+    expect saved_season(tab).calls == calls
   }
 
   expect 10 <= landings < 20
@@ -285,7 +275,7 @@ test "a flag is painted in the hand that drags it, and no other brood goes with 
   expect tab.attribute("Whole flock", "aria-pressed") == "true"
   point_at(tab, flag_handle(:violet, back_right))
   tab.pointer_up()
-  expect saved_farm(tab).season?.calls == [Terrace.high.center(), back_right, Terrace.low.center()]
+  expect saved_season(tab).calls == [Terrace.high.center(), back_right, Terrace.low.center()]
 }
 
 fn drag(tab: BrowserTab, from: Point, to: Point) {
@@ -306,14 +296,15 @@ test "any flag that's dragged level along any row stays in that row" {
       (to, grip) = (Spot { column, row }, flag_handle(brood, from))
       drop = flag_handle(brood, to)
       drag(tab, grip, if from.row == row { Point { x: drop.x, y: grip.y } } else { drop })
-      expect saved_farm(tab).season?.call_of(brood) == to
+      expect saved_season(tab).call_of(brood) == to
       from = to
     }
   }
 }
 
 test "a swipe that starts anywhere else scrolls the page, and calls nobody" {
-  tab = open_on_phone()
+  tab = open_season(device: phone)
+  skip_days(tab, 2)
   (top, before) = (tab.bounding_box(css("#hillside")).y, saved_farm(tab))
   swipe(tab, place(Spot { column: 9, row: 9 }), place(far_corner))
   expect tab.bounding_box(css("#hillside")).y < top and saved_farm(tab) == before
@@ -336,7 +327,7 @@ test "the keys can tell what's in a plot, and call a brood to it" {
   for key in ["left", "up", "up", "up"] { tab.press_in(css("#hillside"), key) }
   expect text_of(tab, ".caption") == "Not planted"
   tab.press("enter")
-  expect saved_farm(tab).season?.call_of(:red) == Spot { column: 4, row: 5 }
+  expect saved_season(tab).call_of(:red) == Spot { column: 4, row: 5 }
 }
 
 test "wherever a mouse can point, the keys can too, and they describe and call to the same spot" {
@@ -358,7 +349,7 @@ test "wherever a mouse can point, the keys can too, and they describe and call t
       expect text_of(tab, ".caption") == describe_spot(season.field, spot)
       if spot.column == row + 1 {
         tab.press("space")
-        expect saved_farm(tab).season?.calls == [spot; 3]
+        expect saved_season(tab).calls == [spot; 3]
       }
 
       tab.press(if is_rightward { "right" } else { "left" })

@@ -1,6 +1,5 @@
-import json
 import test_tabs { BrowserTab, css }
-import ./helpers { open_saved, open_season, saved_farm, saved_season, text_of }
+import ./helpers { open_saved, open_season, saved_farm, saved_season, store_farm, text_of }
 import ./rules/farm { Farm }
 import ./rules/helpers as fixtures { farm_with, rich_hopper_year }
 import ./rules/hillside { Spot }
@@ -63,7 +62,7 @@ test "a held arrow key repeats, on the picture and on a slider" {
 // before the key repeats.
 fn do_repeats_act(tab: BrowserTab, key: Str, farm: Farm) -> Bool {
   tab.key_down(key)
-  tab.store(:local, "ducklings-farm", json.encode(farm))
+  store_farm(tab, farm)
   shown = tab.screen()
   tab.key_repeat(key)
   has_acted = tab.screen() != shown or saved_farm(tab) != farm

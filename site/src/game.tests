@@ -1,7 +1,10 @@
 import json
 import test_tabs { BoundingBox, BrowserTab, css, wait }
 import ./art/layout
-import ./helpers { click_at, open_farm, open_saved, open_season, saved_farm, skip_days, text_of }
+import ./helpers {
+  click_at, open_farm, open_saved, open_season, saved_farm, saved_season, skip_days, start_paused,
+  store_farm, store_save, text_of,
+}
 import ./rules/ducks { Duck }
 import ./rules/helpers as fixtures {
   farm_with, field_of, harvested_farm, ordinary_eggs, wintered, with_field,
@@ -13,7 +16,7 @@ with test_tabs
 
 test "a save that can't be read gives a new farm, and the player is told" {
   tab = open_season()
-  tab.store(:local, "ducklings-farm", `{"seed": 1, "season": {"day": 99}}`)
+  store_save(tab, `{"seed": 1, "season": {"day": 99}}`)
   tab.reload()
   expect tab.is_visible("Start the season")
   expect tab.is_visible("Your saved farm couldn't be read, so this is a new one.")
@@ -25,7 +28,7 @@ test "the player is warned of just those saves that can't be read, and none is t
   tab = open_farm()
   expect tab.count(css(".toast")) == 0
   for text in [good, good[..good.size / 2], "[]", good.replace(`"drake"`, `"hen"`)] {
-    tab.store(:local, "ducklings-farm", text)
+    store_save(tab, text)
     tab.reload()
     expect tab.count(css(".toast")) == if text == good { 0 } else { 1 }
     tab.type("Low terrace planting day", "2")
@@ -40,7 +43,7 @@ test "a save is read only if its plants have grown no more than 1,000,000 g" {
   (grams, is_read) = each(("9000000000000000000", false), ("1000001", false), ("1000000", true))
   (head, rest) = json.encode(harvested_farm()).cut_text(`"promise":1000,`)
   tab = open_farm()
-  tab.store(:local, "ducklings-farm", "{head}\"promise\":{grams},{rest else panic("no plant")}")
+  store_save(tab, "{head}\"promise\":{grams},{rest else panic("no plant")}")
   tab.reload()
   expect tab.is_visible("Your saved farm couldn't be read, so this is a new one.") == not is_read
   expect text_of(tab, ".date") == if is_read { "Year 3" } else { "Year 1" }
@@ -51,7 +54,7 @@ test "the page also refuses a save whose setbacks or past harvests are past the 
   set_time_limit(120s)
   (right, wrong) = each((`"cold":200`, `"cold":1000001`), ("[400,610]", "[400,-1]"))
   tab = open_farm()
-  tab.store(:local, "ducklings-farm", json.encode(harvested_farm()).replace(right, wrong))
+  store_save(tab, json.encode(harvested_farm()).replace(right, wrong))
   tab.reload()
   expect tab.is_visible("Your saved farm couldn't be read, so this is a new one.")
 }
@@ -62,18 +65,18 @@ const older_save: [u8] = embed "older_save.json"
 test "an older save goes on as an ordinary year, with an empty granary and Own brood chosen" {
   set_time_limit(120s)
   tab = open_farm()
-  tab.store(:local, "ducklings-farm", older_save.utf8_lossy())
+  store_save(tab, older_save.utf8_lossy())
   tab.reload()
   expect text_of(tab, ".when p") == "Day 8 of 30 | Ordinary year" and tab.count(css(".toast")) == 0
   expect tab.attribute("Own brood", "aria-pressed") == "true"
 
   (corner, water) = (Terrace.high.corner(:back_left), Spot { column: 8, row: 9 })
   tab.click("Call to the back left of the high terrace")
-  expect saved_farm(tab).season?.calls == [corner, Terrace.middle.center(), Terrace.low.center()]
+  expect saved_season(tab).calls == [corner, Terrace.middle.center(), Terrace.low.center()]
   click_at(tab, layout.place(water))
-  expect saved_farm(tab).season?.calls == [corner, Terrace.middle.center(), water]
+  expect saved_season(tab).calls == [corner, Terrace.middle.center(), water]
   for button in ["Whole flock", "Call to the back left of the high terrace"] { tab.click(button) }
-  expect saved_farm(tab).season?.calls == [corner; 3]
+  expect saved_season(tab).calls == [corner; 3]
   expect saved_farm(tab).harvests() == [400, 610] and saved_farm(tab).granary.rice() == 0
 }
 
@@ -210,7 +213,7 @@ test "whatever the plan, each brood's hatching is announced on its own morning a
   days = each([1, 1, 1], [1, 2, 3], [3, 1, 3])
   tab = open_farm()
   for i, terrace in Terrace.all { tab.type("{terrace.label} hatching day", "{days[i]}") }
-  for button in ["Start the season", "Pause"] { tab.click(button) }
+  start_paused(tab)
   for (day, skips) in [(1, 0), (1, 1), (2, 1), (3, 1)] {
     skip_days(tab, skips)
     is_new_day = day > 1 or skips == 0
@@ -251,7 +254,7 @@ test "each control, and the clock, changes the saved farm just as the rules do" 
   tab.click("4×")
   wait(2s)
   tab.click("Pause")
-  stopped = saved_farm(tab).season else panic("the season isn't over")
+  stopped = saved_season(tab)
   expect stopped.day == 22
   while expected.day < 22 or expected.turn < stopped.turn { expected.advance() }
   expect saved_farm(tab) == farm_with(expected, harvests: [400])
@@ -282,7 +285,7 @@ fn make(move: Move, tab: BrowserTab) {
     :go_on => tab.click("On to year 4")
     :plant => tab.type("High terrace planting day", "3")
     :hatch => tab.type("Low terrace hatching day", "1")
-    :start => for button in ["Start the season", "Pause"] { tab.click(button) }
+    :start => start_paused(tab)
     :water => tab.type("Middle terrace water", "1")
     :skip => tab.click("Skip to evening")
     :call => for button in ["Call to the yard", "Skip to evening"] { tab.click(button) }
@@ -310,7 +313,7 @@ test "whatever the player decides is still there after a reload" {
 test "a tab that missed another's saves doesn't write its old farm over them" {
   tab = open_season()
   later = farm_with(none, harvests: [500, 900])
-  tab.store(:local, "ducklings-farm", json.encode(later), is_heard: false)
+  store_farm(tab, later, is_heard: false)
   tab.type("Low terrace water", "3")
   expect saved_farm(tab) == later and text_of(tab, ".date") == "Year 3"
 }
@@ -321,7 +324,7 @@ test "whatever the player decides is added to the newest save, even one that the
   for i, move in Move.all {
     // Another tab's work is stood in for by a change to the first year's harvest.
     missed = json.encode(saved_farm(tab)).replace("[{400 + i},610", "[{401 + i},610")
-    tab.store(:local, "ducklings-farm", missed, is_heard: false)
+    store_save(tab, missed, is_heard: false)
     make(move, tab)
     expect saved_farm(tab).harvests()[0] == 401 + i
     expect saved_farm(tab) != json.decode<Farm>(missed)
@@ -336,16 +339,16 @@ test "the game goes on while it can't be saved, and all of it is saved once it c
   expect tab.has_text(css("body"), "Your changes couldn't be saved on this device.")
   tab.set_storage_full(false)
   skip_days(tab, 1)
-  expect saved_farm(tab).season?.day == 4
+  expect saved_season(tab).day == 4
 }
 
 test "a tab keeps its farm if the save is erased or spoiled under it" {
   tab = open_season()
   skip_days(tab, 2)
   text: Str? = each(none, "spoiled")
-  tab.store(:local, "ducklings-farm", text, is_heard: each(true, false))
+  store_save(tab, text, is_heard: each(true, false))
   skip_days(tab, 1)
-  expect saved_farm(tab).season?.day == 3
+  expect saved_season(tab).day == 3
 }
 
 test "Resume in a second window takes the clock from a first that's still running" {

@@ -5,48 +5,66 @@ import ./art/layout { Point }
 import ./rules/farm { Farm }
 import ./rules/season { Season }
 
+// It's spelled out again here, so that the tests fail if the game stops finding its players' saves.
+const save_key = "ducklings-farm"
+
+pub data Device { width: Int, height: Int, has_touch: Bool = false }
+
+const desktop = Device { width: 1280, height: 800 }
+pub const phone = Device { width: 390, height: 800, has_touch: true }
+
 // Frames are slow to paint in a test, so there are few of them.
-pub fn open_farm() -> BrowserTab {
+fn blank_tab(device: Device) -> BrowserTab {
   tab = open_blank_tab()
-  tab.resize(1280, 800)
+  if device.has_touch { tab.add_touch_screen() }
+  tab.resize(device.width, device.height)
   tab.set_frame_rate(4)
+  tab
+}
+
+// Opens the page on whatever the browser has saved, which at first is nothing.
+pub fn open_farm(device: Device = desktop) -> BrowserTab {
+  tab = blank_tab(device)
   tab.visit("/")
   tab
 }
 
 // Opens the page on a farm that was saved earlier.
-pub fn open_saved(farm: Farm) -> BrowserTab {
-  tab = open_farm()
-  tab.store(:local, "ducklings-farm", json.encode(farm))
-  tab.reload()
-  tab
-}
-
-// The same with a touch screen of 390 by 800.
-pub fn open_saved_on_phone(farm: Farm) -> BrowserTab {
-  tab = open_blank_tab()
-  tab.add_touch_screen()
-  tab.resize(390, 800)
-  tab.set_frame_rate(4)
-  tab.store(:local, "ducklings-farm", json.encode(farm))
+pub fn open_saved(farm: Farm, device: Device = desktop) -> BrowserTab {
+  tab = blank_tab(device)
+  store_farm(tab, farm)
   tab.visit("/")
   tab
 }
 
-pub fn saved_season(tab: BrowserTab) -> Season {
-  saved_farm(tab).season else panic("there's no season")
+// A new farm's season, paused on its first morning.
+pub fn open_season(device: Device = desktop) -> BrowserTab {
+  tab = open_farm(device: device)
+  start_paused(tab)
+  tab
+}
+
+pub fn start_paused(tab: BrowserTab) {
+  tab.click("Start the season")
+  tab.click("Pause")
+}
+
+// Saves a farm as another tab would. A tab that's frozen doesn't hear of that.
+pub fn store_farm(tab: BrowserTab, farm: Farm, is_heard: Bool = true) {
+  store_save(tab, json.encode(farm), is_heard: is_heard)
+}
+
+// The same for any text, or none, in place of the save.
+pub fn store_save(tab: BrowserTab, text: Str?, is_heard: Bool = true) {
+  tab.store(:local, save_key, text, is_heard: is_heard)
 }
 
 pub fn saved_farm(tab: BrowserTab) -> Farm {
-  json.decode<Farm>(tab.stored(:local, "ducklings-farm") else panic("nothing has been saved"))
+  json.decode<Farm>(tab.stored(:local, save_key) else panic("nothing has been saved"))
 }
 
-// A season that's paused on its first morning.
-pub fn open_season() -> BrowserTab {
-  tab = open_farm()
-  tab.click("Start the season")
-  tab.click("Pause")
-  tab
+pub fn saved_season(tab: BrowserTab) -> Season {
+  saved_farm(tab).season else panic("there's no season")
 }
 
 pub fn skip_days(tab: BrowserTab, days: Int) {

@@ -1,7 +1,7 @@
 import json
 import test_tabs { BoundingBox, BrowserTab, css, wait }
 import ../helpers {
-  color_now, on_canvas, open_saved, open_season, point_at, saved_farm, skip_days, text_of,
+  color_now, on_canvas, open_saved, open_season, point_at, saved_season, skip_days, text_of,
 }
 import ../rules/ducks { Grams }
 import ../rules/farm { Farm }
@@ -132,7 +132,7 @@ test "the picture reads 1 to 12, each once, with 1 to 4 over the eggs" with test
   tab.resize(1280, 800, pixel_ratio: 2.0)
   skip_days(tab, 5)
   wait(2s)
-  points = numbers_over(saved_farm(tab).season?.flock else panic("there's no season"))
+  points = numbers_over(saved_season(tab).flock)
   expect points.map(point => read_number(tab, point)).join(" ") == "1 2 3 4 5 6 7 8 9 10 11 12"
   expect points.map(point => point.distance(place(nest)) < 90.0) == List.filled_by(12, i => i < 4)
 }

@@ -1,6 +1,5 @@
-import json
 import test_tabs { BrowserTab, css }
-import ../helpers { open_farm, open_saved, saved_farm, text_of }
+import ../helpers { open_farm, open_saved, saved_farm, store_farm, text_of }
 import ../rules/farm { Farm }
 import ../rules/helpers as fixtures { ordinary, reaping, rich_hopper_year, wintered }
 
@@ -66,12 +65,12 @@ test "a tab that's behind can't spend rice twice, or undo what a season has star
   var farm = wintered(reaping(Farm(7), 941))
   tab = open_saved(farm)
   farm.buy(:gate, :low)
-  tab.store(:local, "ducklings-farm", json.encode(farm), is_heard: false)
+  store_farm(tab, farm, is_heard: false)
   tab.click("Buy a gate for the {each("high", "low")} terrace")
   expect saved_farm(tab) == farm and text_of(tab, ".granary b") == "14.1 kg"
 
   farm.start_season()
-  tab.store(:local, "ducklings-farm", json.encode(farm), is_heard: false)
+  store_farm(tab, farm, is_heard: false)
   tab.click("Undo the gate for the low terrace")
   expect saved_farm(tab) == farm
 }

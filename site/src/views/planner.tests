@@ -1,5 +1,5 @@
 import test_tabs { css }
-import ../helpers { open_farm, open_saved, skip_days, text_of }
+import ../helpers { open_farm, open_saved, skip_days, start_paused, text_of }
 import ../rules/helpers as fixtures { farm_with }
 
 with test_tabs
@@ -12,8 +12,7 @@ test "the dates that are picked are the dates of the season" {
   tab.reload()
   expect text_of(tab, ".dates label b") == "2 | 1 | 4 | 5 | 5 | 2"
 
-  tab.click("Start the season")
-  tab.click("Pause")
+  start_paused(tab)
   expect text_of(tab, ".stage") == "Planting on day 2 | Planting on day 4 | Planting on day 5"
   skip_days(tab, 1)
   expect text_of(tab, ".roll-call dt") == "Still in the egg 8 | High terrace 4"

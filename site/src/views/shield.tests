@@ -1,22 +1,12 @@
-import json
 import test_tabs { BrowserTab, css, wait }
-import ../helpers { open_saved, open_saved_on_phone, saved_farm, text_of }
+import ../helpers { Device, open_saved, phone, saved_farm, store_farm, text_of }
 import ../rules/farm { Farm }
 import ../rules/helpers as fixtures { reaping, wintered }
 import ../rules/hillside { Spot }
 
 with test_tabs
 
-data Device { width: Int, height: Int, has_touch: Bool = false }
-
 const laptop = Device { width: 1280, height: 720 }
-const phone = Device { width: 390, height: 800, has_touch: true }
-
-fn open_on(device: Device, farm: Farm) -> BrowserTab {
-  tab = if device.has_touch { open_saved_on_phone(farm) } else { open_saved(farm) }
-  tab.resize(device.width, device.height)
-  tab
-}
 
 // Clicks or taps a point of the window, whatever is there.
 fn press_at(tab: BrowserTab, device: Device, x: F64, y: F64) {
@@ -42,7 +32,7 @@ test "a second press on 'On to year 2' does nothing, and the planner opens at th
   set_time_limit(120s)
   (device, delay) = each((laptop, 700ms), (phone, 200ms), (phone, 700ms))
   harvested = reaping(Farm(7), 1500)
-  tab = open_on(device, harvested)
+  tab = open_saved(harvested, device: device)
   for name in ["Mochi", "Yuzu"] { tab.click("Keep {name}") }
   tab.scroll_by("Keep Yuzu", 0.0, 5000.0)
   (x, y) = point_on(tab, "On to year 2", 0.5)
@@ -59,7 +49,7 @@ test "a second press on 'On to year 2' does nothing, and the planner opens at th
 
 test "the place takes no press until the second is up, however many there are, and then it does" {
   set_time_limit(120s)
-  tab = open_on(laptop, farm_before(:to_year))
+  tab = open_saved(farm_before(:to_year), device: laptop)
   tab.hover("On to year 2")
   (x, y) = point_on(tab, "On to year 2", 0.5)
   press_at(tab, laptop, x, y)
@@ -95,12 +85,12 @@ fn choices(tab: BrowserTab) -> (Text, [Spot; 3]?) { (tab.screen(), saved_farm(ta
 test "whichever button brings another screen, a second press near it within a second does nothing" {
   set_time_limit(180s)
   device = each(phone, laptop)
-  tab = open_on(device, Farm(7))
+  tab = open_saved(Farm(7), device: device)
   var faults = Set<Text>()
   for exit in Exit.all {
-    save = json.encode(farm_before(exit))
+    farm = farm_before(exit)
     for share in [0.1, 0.5, 0.9] {
-      tab.store(:local, "ducklings-farm", save)
+      store_farm(tab, farm)
       tab.reload()
       if exit == :to_farm {
         for button in ["How to play", "Start a new farm"] { tab.click(button) }
@@ -126,11 +116,11 @@ test "whichever button brings another screen, a second press near it within a se
 
 test "a press elsewhere on a new screen, or a key, works at once" {
   set_time_limit(120s)
-  tab = open_on(laptop, farm_before(:to_year))
+  tab = open_saved(farm_before(:to_year), device: laptop)
   for button in ["On to year 2", "Farm book"] { tab.click(button) }
   expect tab.count(css(".book")) == 1
 
-  tab.store(:local, "ducklings-farm", json.encode(farm_before(:to_year)))
+  store_farm(tab, farm_before(:to_year))
   tab.reload()
   tab.click("On to year 2")
   tab.press_in("Start the season", "enter")

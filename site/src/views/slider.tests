@@ -1,6 +1,6 @@
 import random
 import test_tabs { BrowserTab, css }
-import ../helpers { open_saved_on_phone, saved_farm, text_of }
+import ../helpers { open_saved, phone, saved_farm, text_of }
 import ../rules/farm { Farm }
 import ../rules/helpers as fixtures { farm_with }
 import ../rules/hillside { Terrace }
@@ -36,7 +36,7 @@ fn page_top(tab: BrowserTab) -> F64 { tab.bounding_box(css("main")).y }
 
 test "a swipe up from the end of a terrace's slider scrolls the page, and leaves its water" {
   set_time_limit(120s)
-  tab = open_saved_on_phone(first_morning())
+  tab = open_saved(first_morning(), device: phone)
   top = tab.bounding_box(high_water).y
   touch(tab, high_water, 1.0, [(0.0, -150.0)])
   expect tab.bounding_box(high_water).y < top - 100.0
@@ -48,7 +48,7 @@ test "a swipe up from the end of a terrace's slider scrolls the page, and leaves
 
 test "a sideways drag sets the water, and so does a tap" {
   set_time_limit(120s)
-  tab = open_saved_on_phone(first_morning())
+  tab = open_saved(first_morning(), device: phone)
   touch(tab, high_water, 0.35, [(0.64 * tab.bounding_box(high_water).width, 0.0)])
   expect text_of(tab, ".depth b") == "12 cm | 4 cm | 4 cm" and tab.value(high_water) == "12"
   touch(tab, high_water, 0.0)
@@ -57,7 +57,7 @@ test "a sideways drag sets the water, and so does a tap" {
 
 test "after a swipe, the keys and the mouse still set the slider" {
   set_time_limit(120s)
-  tab = open_saved_on_phone(first_morning())
+  tab = open_saved(first_morning(), device: phone)
   touch(tab, high_water, 1.0, [(0.0, -150.0)])
   tab.press_in(high_water, "right")
   expect text_of(tab, "#terrace-high .depth b") == "5 cm"
@@ -72,7 +72,7 @@ test "a finger stops at what a dry year has left, and so does the thumb" {
   set_time_limit(120s)
   var farm = farm_with(none, harvests: [400], kind: :dry)
   farm.start_season()
-  tab = open_saved_on_phone(farm)
+  tab = open_saved(farm, device: phone)
   for path in [List<(F64, F64)>(), [(-30.0, 0.0)]] {
     touch(tab, high_water, 1.0, path)
     expect text_of(tab, ".depth b") == "4 cm | 3 cm | 3 cm" and tab.value(high_water) == "4"
@@ -97,7 +97,7 @@ fn bring_to_middle(tab: BrowserTab, slider: Str) {
 test "a swipe from anywhere on any slider changes nothing, even for a moment" {
   set_time_limit(180s)
   farm = each(Farm(7), first_morning())
-  (tab, sliders) = (open_saved_on_phone(farm), sliders_of(farm))
+  (tab, sliders) = (open_saved(farm, device: phone), sliders_of(farm))
   expect tab.count(css("input")) == sliders.size
 
   var rng = random.new(1), changed = Set<Text>()
@@ -122,7 +122,7 @@ test "a swipe from anywhere on any slider changes nothing, even for a moment" {
 
 test "a second finger that lands on a slider while the page is scrolling changes nothing" {
   set_time_limit(120s)
-  tab = open_saved_on_phone(first_morning())
+  tab = open_saved(first_morning(), device: phone)
   hold(tab, high_water, 0.35, [(0.0, -150.0)])
   hold(tab, "Middle terrace water", 1.0, finger: 2)
   for finger in [2, 1] { tab.finger_up(finger: finger) }
@@ -132,7 +132,7 @@ test "a second finger that lands on a slider while the page is scrolling changes
 test "every slider takes a tap, and follows a sideways drag before the finger lifts" {
   set_time_limit(180s)
   farm = each(Farm(7), first_morning())
-  tab = open_saved_on_phone(farm)
+  tab = open_saved(farm, device: phone)
   for slider in sliders_of(farm) {
     figure = css("label:has([aria-label='{slider}']) b, .water:has([aria-label='{slider}']) b")
     bring_to_middle(tab, slider)

@@ -1,9 +1,9 @@
-import json
 import test_tabs { BrowserTab, css, wait }
 import ../art/layout
 import ../art/marks { flag_handle }
 import ../helpers {
-  color_at, open_farm, open_saved, open_season, saved_farm, saved_season, skip_days, text_of,
+  Device, color_at, open_farm, open_saved, open_season, phone, saved_season, skip_days,
+  start_paused, store_farm, text_of,
 }
 import ../rules/ducks { Brood, Duck }
 import ../rules/farm { Farm }
@@ -69,8 +69,7 @@ test "a terrace warns of hatchlings that will outgrow its seedlings overnight" {
   set_time_limit(120s)
   tab = open_farm()
   tab.type("Low terrace planting day", "3")
-  tab.click("Start the season")
-  tab.click("Pause")
+  start_paused(tab)
   skip_days(tab, 6)
   expect text_of(tab, "#terrace-low .note.caution") == caution
 
@@ -99,7 +98,7 @@ test "a terrace warns of large ducks as soon as they're called there, until they
 test "in a dry year a slider stops at what's left, which is shown" {
   set_time_limit(120s)
   tab = open_saved(farm_with(none, harvests: [400], kind: :dry))
-  for button in ["Start the season", "Pause"] { tab.click(button) }
+  start_paused(tab)
   expect text_of(tab, ".depth b") == "3 cm | 3 cm | 3 cm"
   expect tab.texts(css(".spare")) == ["1 cm left"; 3]
 
@@ -122,7 +121,7 @@ test "in a dry year a slider stops at what's left, which is shown" {
 test "a thumb that's dragged or keyed past a dry year's water stays where the water stops" {
   set_time_limit(120s)
   tab = open_saved(farm_with(none, harvests: [400], kind: :dry))
-  for button in ["Start the season", "Pause"] { tab.click(button) }
+  start_paused(tab)
   slider = tab.bounding_box("Low terrace water")
   tab.point_at("Low terrace water", 0.27 * slider.width, slider.height / 2.0)
   tab.pointer_down()
@@ -146,7 +145,7 @@ test "a netted terrace never warns about grain or loses any, even to a duck that
     note = text_of(tab, "#terrace-low .note")
     expect not note.contains("grain") and (day < 17 or note != caution)
 
-    flock = saved_farm(tab).season?.flock else panic("there's no season")
+    flock = saved_season(tab).flock
     expect not flock.any(duck => duck.brood == :red and duck.knows_grain)
     raiders = flock.filter(duck => duck.brood == :blue and duck.knows_grain)
     if raiders.any(duck => duck.spot.area() == :paddy(:low)) {
@@ -271,7 +270,7 @@ test "a basket carries the ducks that the newest save has there, even one that t
   season = Farm(7).glimpse(10)
   tab = open_saved(farm_with(season))
   newest = farm_with(with_spots(season, :blue, [at(3, 8)]))
-  tab.store(:local, "ducklings-farm", json.encode(newest), is_heard: false)
+  store_farm(tab, newest, is_heard: false)
   tab.click(basket(:low))
   expect saved_season(tab).calls == [pond, Terrace.middle.center(), pond]
 }
@@ -285,13 +284,7 @@ test "only a season has baskets" {
 test "on a phone each basket can be pressed by finger and by keyboard, and the keys still work" {
   set_time_limit(180s)
   (width, key) = (each(360, 390), each("", "enter", "space"))
-  tab = test_tabs.open_blank_tab()
-  tab.add_touch_screen()
-  tab.set_frame_rate(4)
-  tab.resize(width, 800)
-  tab.visit("/")
-  tab.store(:local, "ducklings-farm", json.encode(farm_with(Farm(7).glimpse(19))))
-  tab.reload()
+  tab = open_saved(farm_with(Farm(7).glimpse(19)), device: Device { ..phone, width })
   for i, terrace in Terrace.all {
     box = tab.bounding_box(basket(terrace))
     expect box.width >= 36.0 and box.height >= 36.0 and box.x + box.width <= F64(width)

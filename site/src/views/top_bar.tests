@@ -1,5 +1,5 @@
 import test_tabs { css, wait }
-import ../helpers { open_farm, open_saved, open_season, skip_days, text_of }
+import ../helpers { open_farm, open_saved, open_season, skip_days, start_paused, text_of }
 import ../rules/helpers as fixtures { complete_farm }
 
 with test_tabs
@@ -65,7 +65,7 @@ test "tomorrow's weather comes, and moves the water as far as it said" {
 test "with three gates, the forecast promises no change in the water, and none comes" {
   set_time_limit(120s)
   tab = open_saved(complete_farm())
-  for button in ["Start the season", "Pause"] { tab.click(button) }
+  start_paused(tab)
   skip_days(tab, 5)
   expect tab.texts(css(".sky"))[0] == "Today: Hot"
     and text_of(tab, ".depth b") == "4 cm | 4 cm | 4 cm"
