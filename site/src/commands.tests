@@ -18,7 +18,7 @@ test "the keys choose a brood, call it, skip and resume" {
   expect tab.is_visible("Pause")
 }
 
-fn hold(tab: BrowserTab, key: Str, repeats: Int) {
+fn hold_key(tab: BrowserTab, key: Str, repeats: Int) {
   tab.key_down(key)
   for _ in 0..repeats { tab.key_repeat(key) }
   tab.key_up(key)
@@ -27,7 +27,7 @@ fn hold(tab: BrowserTab, key: Str, repeats: Int) {
 test "a held E skips to one evening, and to the next only when it's pressed again" {
   set_time_limit(120s)
   tab = open_season()
-  hold(tab, "e", 35)
+  hold_key(tab, "e", 35)
   for _ in 0..2 {
     expect text_of(tab, ".date") == "Day 1 of 30" and text_of(tab, ".total") == "Day 1: 12 of 12"
     tab.reload()
@@ -40,7 +40,7 @@ test "a held E skips to one evening, and to the next only when it's pressed agai
 test "a held P resumes once" {
   set_time_limit(120s)
   tab = open_season()
-  hold(tab, "p", each(1, 2))
+  hold_key(tab, "p", each(1, 2))
   expect text_of(tab, "#pause") == "Pause"
 }
 
@@ -49,12 +49,12 @@ test "a held arrow key repeats, on the picture and on a slider" {
   tab = open_season()
   tab.click("Red brood")
   tab.focus(css("#hillside"))
-  hold(tab, "right", 2)
+  hold_key(tab, "right", 2)
   tab.press("enter")
   expect saved_season(tab).call_of(:red) == Spot { column: 8, row: 8 }
 
   tab.focus("Low terrace water")
-  hold(tab, "right", 2)
+  hold_key(tab, "right", 2)
   expect text_of(tab, "#terrace-low .depth b") == "7 cm"
 }
 
@@ -90,7 +90,7 @@ test "a button that's held down by a key is pressed once" {
   tab = open_saved(rich_hopper_year())
   for button in ["Buy a gate for the low terrace", "Start the season", "Pause", "Skip to evening"] {
     tab.focus(button)
-    hold(tab, key, 3)
+    hold_key(tab, key, 3)
   }
 
   expect saved_farm(tab).fittings().gates == [false, false, true]

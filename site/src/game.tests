@@ -7,7 +7,7 @@ import ./helpers {
 }
 import ./rules/ducks { Duck }
 import ./rules/helpers as fixtures {
-  farm_with, field_of, harvested_farm, ordinary_eggs, wintered, with_field,
+  farm_with, field_of, harvested_farm, ordinary_eggs, play_to, wintered, with_field,
 }
 import ./rules/news { news_between }
 import ./rules/plan { Plan }
@@ -256,7 +256,7 @@ test "each control, and the clock, changes the saved farm just as the rules do" 
   tab.click("Pause")
   stopped = saved_season(tab)
   expect stopped.day == 22
-  while expected.day < 22 or expected.turn < stopped.turn { expected.advance() }
+  play_to(edit expected, 22, stopped.turn)
   expect saved_farm(tab) == farm_with(expected, harvests: [400])
 }
 

@@ -6,8 +6,9 @@ import ./field { Field }
 import ./fittings { Fittings }
 import ./granary { Entry }
 import ./hillside { Column, PlotIndex, Row, Spot, Terrace, nest }
+import ./plan { Day, Plan, first_plan }
 import ./rice { Rice }
-import ./season { Season }
+import ./season { Season, Turn, dusk }
 import ./weather { Depth }
 import ./years { YearKind }
 
@@ -41,6 +42,36 @@ pub fn ordinary_eggs() -> Flock {
   List.filled_by(flock_size, bird => {
     Duck { ..duck_of(:egg), name: "Bird {bird}", brood: Brood.all[bird / brood_size] }
   })
+}
+
+pub const dawn = 0
+pub const noon = dusk / 2
+
+// Waits until this turn of this day.
+pub fn play_to(edit season: Season, day: Day, turn: Turn) {
+  while (season.day, season.turn) < (day, turn) { season.advance() }
+}
+
+// A season of ordinary birds that has been left to itself until then.
+pub fn season_at(
+  day: Day,
+  turn: Turn,
+  plan: Plan = first_plan,
+  seed: u32 = 1,
+  fittings: Fittings = Fittings {},
+) -> Season {
+  var season = Season(plan, ordinary_eggs(), seed, fittings: fittings)
+  play_to(edit season, day, turn)
+  season
+}
+
+// A new farm, with the birds that it bred itself, that has been left alone until then.
+pub fn farm_at(day: Day, turn: Turn) -> Farm {
+  var farm = Farm(7)
+  farm.start_season()
+  var season = farm.season else panic("there's no season")
+  play_to(edit season, day, turn)
+  farm_with(season)
 }
 
 // A farm at its harvest, whose plants are written out here so that its weights can be worked out by

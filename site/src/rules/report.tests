@@ -3,7 +3,7 @@ import ./helpers { at, duck_of, field_of, ordinary_eggs, plot_at }
 import ./plan { first_plan }
 
 // A first morning on which the red brood are these birds.
-fn season_with(reds: [Duck]) -> Season {
+fn season_of_reds(reds: [Duck]) -> Season {
   var flock = ordinary_eggs()
   for i, duck in reds { flock[8 + i] = duck }
   Season(first_plan, flock, 1)
@@ -11,10 +11,10 @@ fn season_with(reds: [Duck]) -> Season {
 
 test "a brood is described by its largest birds" {
   mixed =
-    season_with([DuckSize.duckling, :youngster, :duckling, :duckling].map(size => duck_of(size)))
+    season_of_reds([DuckSize.duckling, :youngster, :duckling, :duckling].map(size => duck_of(size)))
   expect describe_brood(mixed, :red) == "1 youngster, 3 smaller"
   expect describe_brood(mixed, :blue) == "hatches on day 8"
-  expect describe_brood(season_with(List.filled(4, duck_of(:grown))), :red) == "4 grown ducks"
+  expect describe_brood(season_of_reds(List.filled(4, duck_of(:grown))), :red) == "4 grown ducks"
 }
 
 test "a plot's description says who can eat what's there" {

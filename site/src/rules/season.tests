@@ -1,14 +1,8 @@
 import json
 import ./harvest
-import ./helpers { at, ordinary_eggs }
+import ./helpers { at, dawn, ducks_of, noon, ordinary_eggs, play_to, season_at, with_spots }
 import ./plan { first_plan }
 import ./survey { survey }
-
-fn at_dusk_on(day: Day, plan: Plan = first_plan) -> Season {
-  var season = Season(plan, ordinary_eggs(), 1)
-  for _ in 0..day { season.advance_to_dusk() }
-  season
-}
 
 fn places(season: Season) -> List<Text> {
   count = season.head_count else return []
@@ -16,34 +10,34 @@ fn places(season: Season) -> List<Text> {
 }
 
 test "each brood hatches on its day, and goes to its own terrace" {
-  expect places(at_dusk_on(1)) == ["egg 12"]
-  expect places(at_dusk_on(2)) == ["egg 8", "low 4"]
-  expect places(at_dusk_on(4)) == ["egg 8", "low 4"]
-  expect places(at_dusk_on(5)) == ["egg 4", "middle 4", "low 4"]
-  expect places(at_dusk_on(8)) == ["high 4", "middle 4", "low 4"]
+  expect places(season_at(1, dusk)) == ["egg 12"]
+  expect places(season_at(2, dusk)) == ["egg 8", "low 4"]
+  expect places(season_at(4, dusk)) == ["egg 8", "low 4"]
+  expect places(season_at(5, dusk)) == ["egg 4", "middle 4", "low 4"]
+  expect places(season_at(8, dusk)) == ["high 4", "middle 4", "low 4"]
 }
 
 test "a brood can hatch on the first morning" {
   var plan = copy first_plan
   plan.dates[0].hatching = 1
-  expect places(at_dusk_on(1, plan)) == ["egg 8", "high 4"]
+  expect places(season_at(1, dusk, plan: plan)) == ["egg 8", "high 4"]
 }
 
 test "a terrace is clean on the day that it's planted" {
-  season = at_dusk_on(4)
+  season = season_at(4, dusk)
   expect season.plan.on(:middle).planting == 4
   expect season.field.plots_of(:middle).count(plot => plot.weed is not none or plot.has_hopper) == 0
 }
 
 test "a call moves one brood, and leaves the others" {
-  var season = at_dusk_on(8)
+  var season = season_at(8, dusk)
   season.call(:violet, hillside.pond)
   season.advance_to_dusk()
   expect places(season) == ["yard 4", "high 4", "low 4"]
 }
 
 test "a call to the footpath is a call to the plot beside it, and loses no bird" {
-  var season = at_dusk_on(8)
+  var season = season_at(8, dusk)
   season.call(:blue, at(0, 8))
   expect season.call_of(:blue) == at(1, 8)
   season.advance_to_dusk()
@@ -52,28 +46,20 @@ test "a call to the footpath is a call to the plot beside it, and loses no bird"
 }
 
 test "birds that dusk catches on the footpath are counted there" {
-  var season = at_dusk_on(1)
+  var season = season_at(1, dusk)
   season.call(:red, hillside.nest)
-  while season.day < 2 or season.turn < dusk - 8 { season.advance() }
+  play_to(edit season, 2, dusk - 8)
   season.call(:red, at(5, 9))
   season.advance_to_dusk()
   expect places(season) == ["egg 8", "footpath 4"]
 }
 
-// Noon on this day of the first plan, with the red ducks moved to these spots.
-fn noon_with_red_at(day: Day, spots: [Spot]) -> Season {
-  var season = at_dusk_on(day - 1)
-  while season.turn != dusk / 2 { season.advance() }
-  for i, spot in spots { season.flock[8 + i].spot = spot }
-  season
-}
-
 fn spots_of(season: Season, brood: Brood) -> List<Spot> {
-  season.flock.filter(duck => duck.brood == brood).map(duck => duck.spot)
+  ducks_of(season, brood).map(duck => duck.spot)
 }
 
 test "a brood that's strung out along its way is carried whole, and stays in the yard" {
-  var season = noon_with_red_at(10, [at(1, 8), at(0, 6), at(0, 3), at(1, 2)])
+  var season = with_spots(season_at(10, noon), :red, [at(1, 8), at(0, 6), at(0, 3), at(1, 2)])
   season.call(:red, Terrace.high.center())
   before = copy season
   season.carry_off(:low)
@@ -86,7 +72,7 @@ test "a brood that's strung out along its way is carried whole, and stays in the
 }
 
 test "a brood that's only called to a terrace, or is passing it on the footpath, isn't carried" {
-  var season = noon_with_red_at(10, [at(1, 8), at(0, 6), at(0, 5), at(0, 4)])
+  var season = with_spots(season_at(10, noon), :red, [at(1, 8), at(0, 6), at(0, 5), at(0, 4)])
   season.call(:red, Terrace.middle.center())
   before = copy season
   season.carry_off(:middle)
@@ -95,7 +81,7 @@ test "a brood that's only called to a terrace, or is passing it on the footpath,
 }
 
 test "eggs that were called to a terrace aren't carried off it, and walk there when they hatch" {
-  var season = noon_with_red_at(6, [])
+  var season = season_at(6, noon)
   season.call(:blue, Terrace.middle.center())
   season.carry_off(:middle)
   expect season.calls == [Terrace.middle.center(), pond, Terrace.low.center()]
@@ -106,7 +92,7 @@ test "eggs that were called to a terrace aren't carried off it, and walk there w
 }
 
 test "a duck that's carried from its meal keeps its figures, and eats grain again once it's called" {
-  var season = noon_with_red_at(19, [at(5, 8)])
+  var season = with_spots(season_at(19, noon), :red, [at(5, 8)])
   season.flock[8] = Duck {
     ..season.flock[8],
     grams: 1300,
@@ -125,7 +111,7 @@ test "a duck that's carried from its meal keeps its figures, and eats grain agai
   expect (duck.grams, duck.pests_eaten, duck.rice_spoiled, duck.meals_today) == (1300, 31, 2, 1)
   expect duck.knows_grain and duck.activity == :resting and season.field == field
 
-  while season.day == 19 { season.advance() }
+  play_to(edit season, 20, dawn)
   expect season.field.plots_of(:low).map(plot => plot.rice.eaten)
     == field.plots_of(:low).map(plot => plot.rice.eaten)
 
@@ -141,12 +127,12 @@ test "a duck that's carried from its meal keeps its figures, and eats grain agai
 }
 
 test "a carry after dusk has the flock counted again, and one by day leaves last evening's count" {
-  var season = at_dusk_on(8)
+  var season = season_at(8, dusk)
   season.carry_off(:middle)
   expect places(season) == ["yard 4", "high 4", "low 4"]
   expect json.try_decode<Season>(json.encode(season)) == season
 
-  while season.day == 8 { season.advance() }
+  play_to(edit season, 9, dawn)
   season.carry_off(:low)
   expect places(season) == ["yard 4", "high 4", "low 4"] and spots_of(season, :red) == [pond; 4]
 }
@@ -173,8 +159,7 @@ test "a duck that's called in can tread on a plant before there's an urgent warn
   set_time_limit(120s)
   var losses = 0
   for seed in 1..=10 {
-    var season = Season(first_plan, ordinary_eggs(), u32(seed))
-    while season.day < 11 { season.advance() }
+    var season = season_at(11, dawn, seed: u32(seed))
     season.call(:red, Terrace.high.center())
     while survey(season, :high).alert == :called_in { season.advance() }
     expect survey(season, :high).alert == :trampling
@@ -185,7 +170,7 @@ test "a duck that's called in can tread on a plant before there's an urgent warn
 }
 
 test "a season ends after its last evening, and then stands still" {
-  var season = at_dusk_on(30)
+  var season = season_at(30, dusk)
   expect season.day == 30 and not season.is_over()
   season.advance_to_dusk()
   ended = copy season
@@ -195,7 +180,7 @@ test "a season ends after its last evening, and then stands still" {
 
 test "skipping from evening to evening gives the same season as waiting" {
   set_time_limit(120s)
-  var skipped = at_dusk_on(1), waited = at_dusk_on(1)
+  var skipped = season_at(1, dusk), waited = season_at(1, dusk)
   while not skipped.is_over() {
     skipped.advance_to_dusk()
     for _ in 0..turns_per_day { waited.advance() }
@@ -261,7 +246,7 @@ test "the weather leaves the water behind a gate alone, and the player can still
 }
 
 test "a save isn't read if grain under a net has been eaten" {
-  season = at_dusk_on(30)
+  season = season_at(30, dusk)
   expect harvest.reap(season.field, :low).eaten > 0
   saved = json.encode(season).replace(`"nets":[false,false,false]`, `"nets":[false,false,true]`)
   expect json.try_decode<Season>(saved) is none
@@ -275,7 +260,7 @@ test "a dry year's save isn't read if it has more than 10 cm of water" {
 }
 
 test "a season that's saved at any turn of the day is read back as it was" {
-  var season = at_dusk_on(4)
+  var season = season_at(4, dusk)
   season.call(:red, hillside.pond)
   for _ in 0..=turns_per_day {
     expect json.try_decode<Season>(json.encode(season)) == season
@@ -284,7 +269,7 @@ test "a season that's saved at any turn of the day is read back as it was" {
 }
 
 test "a save isn't read if its count misses a bird, repeats one or misplaces one" {
-  saved = json.encode(at_dusk_on(2))
+  saved = json.encode(season_at(2, dusk))
   (right, wrong) = each(
     ("[8,9,10,11]", "[8,9,10]"),
     ("[8,9,10,11]", "[7,8,9,10,11]"),

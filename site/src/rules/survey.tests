@@ -9,14 +9,14 @@ import ./weather
 import ./years { YearKind }
 
 // These ducks are red, so their flag is on the low terrace. The rest of the flock are eggs.
-fn season_with(field: Field, ducks: [Duck], day: Day = 1, kind: YearKind = :ordinary) -> Season {
+fn season_on(field: Field, ducks: [Duck], day: Day = 1, kind: YearKind = :ordinary) -> Season {
   flock = List.filled_by(flock_size, bird => ducks.get(bird) else duck_of(:egg))
   saved = json.encode(with_field(Season(first_plan, flock, 1, kind: kind), json.encode(field)))
   json.decode<Season>(saved.replace(`"day":1,`, "\"day\":{day},"))
 }
 
 fn alert_with(size: DuckSize, field: Field) -> Alert? {
-  survey(season_with(field, [duck_of(size, at(5, 5))]), :middle).alert
+  survey(season_on(field, [duck_of(size, at(5, 5))]), :middle).alert
 }
 
 test "a survey counts just its own terrace" {
@@ -32,7 +32,7 @@ test "a survey counts just its own terrace" {
     duck_of(:hatchling, at(1, 4)), duck_of(:duckling, at(2, 4)), duck_of(:grown, at(1, 6)),
     duck_of(:grown, at(0, 5)),
   ]
-  expect survey(season_with(field, flock), :middle) == Survey {
+  expect survey(season_on(field, flock), :middle) == Survey {
     stage: :seedling,
     weeds: 2,
     bugs: 3,
@@ -57,7 +57,7 @@ test "each trouble has its alert" {
 }
 
 fn alert_at(grams: Grams, field: Field, kind: YearKind = :ordinary) -> Alert? {
-  survey(season_with(field, [Duck { ..duck_of(:egg, at(5, 5)), grams }], kind: kind), :middle).alert
+  survey(season_on(field, [Duck { ..duck_of(:egg, at(5, 5)), grams }], kind: kind), :middle).alert
 }
 
 test "tomorrow's caution goes by a full night's growth, and by tomorrow's stage" {
@@ -94,14 +94,14 @@ test "nothing warns about grain under a net, but its other warnings stay" {
 test "a duck counts where it is and where its flag is, except on the last day" {
   (field, duck) = (field_of(18, 4), Duck { ..duck_of(:egg, at(5, 5)), grams: 749 })
   alerts = [29, 30].map(
-    day => Terrace.all.map(terrace => survey(season_with(field, [duck], day: day), terrace).alert)
+    day => Terrace.all.map(terrace => survey(season_on(field, [duck], day: day), terrace).alert)
   )
   expect alerts == [[none, :harm_coming, :harm_coming], [none, none, none]]
 }
 
 // A red duck in the yard, whose flag is on the low terrace, at this turn of day 1.
 fn low_alert(size: DuckSize, field: Field, turn: Int) -> Alert? {
-  var season = season_with(field, [Duck { ..duck_of(size), busy_turns: 99 }])
+  var season = season_on(field, [Duck { ..duck_of(size), busy_turns: 99 }])
   for _ in 0..turn { season.advance() }
   survey(season, :low).alert
 }

@@ -1,8 +1,9 @@
 import test_tabs { BrowserTab, css, wait }
 import ../helpers { Device, open_saved, phone, saved_farm, store_farm, text_of }
 import ../rules/farm { Farm }
-import ../rules/helpers as fixtures { reaping, wintered }
+import ../rules/helpers as fixtures { farm_at, reaping, wintered }
 import ../rules/hillside { Spot }
+import ../rules/season { dusk, turns_per_day }
 
 with test_tabs
 
@@ -49,7 +50,7 @@ test "a second press on 'On to year 2' does nothing, and the planner opens at th
 
 test "the place takes no press until the second is up, however many there are, and then it does" {
   set_time_limit(120s)
-  tab = open_saved(farm_before(:to_year), device: laptop)
+  tab = open_saved(Exit.to_year.farm(), device: laptop)
   tab.hover("On to year 2")
   (x, y) = point_on(tab, "On to year 2", 0.5)
   press_at(tab, laptop, x, y)
@@ -69,12 +70,14 @@ table Exit   | button: Str {
   to_farm    | "Start over"
 }
 
-fn farm_before(exit: Exit) -> Farm {
-  var farm = Farm(7)
-  if exit is :to_season | :to_farm { return farm }
-  farm.start_season()
-  for _ in 0..30 { farm.tend(:skip_to_evening) }
-  if exit == :to_year { farm.tend(:skip_to_evening) }
+// A farm on which the button can be pressed.
+fn Exit.farm(self) -> Farm {
+  var farm = match self {
+    :to_season | :to_farm => Farm(7)
+    :to_harvest => farm_at(30, dusk)
+    :to_year => farm_at(30, turns_per_day)
+  }
+
   for bird in 0..2 { farm.choose(bird, true) }
   farm
 }
@@ -88,7 +91,7 @@ test "whichever button brings another screen, a second press near it within a se
   tab = open_saved(Farm(7), device: device)
   var faults = Set<Text>()
   for exit in Exit.all {
-    farm = farm_before(exit)
+    farm = exit.farm()
     for share in [0.1, 0.5, 0.9] {
       store_farm(tab, farm)
       tab.reload()
@@ -116,11 +119,11 @@ test "whichever button brings another screen, a second press near it within a se
 
 test "a press elsewhere on a new screen, or a key, works at once" {
   set_time_limit(120s)
-  tab = open_saved(farm_before(:to_year), device: laptop)
+  tab = open_saved(Exit.to_year.farm(), device: laptop)
   for button in ["On to year 2", "Farm book"] { tab.click(button) }
   expect tab.count(css(".book")) == 1
 
-  store_farm(tab, farm_before(:to_year))
+  store_farm(tab, Exit.to_year.farm())
   tab.reload()
   tab.click("On to year 2")
   tab.press_in("Start the season", "enter")

@@ -2,27 +2,16 @@ import random
 import test_tabs { BrowserTab, css }
 import ../helpers { open_saved, phone, saved_farm, text_of }
 import ../rules/farm { Farm }
-import ../rules/helpers as fixtures { farm_with }
+import ../rules/helpers as fixtures { dawn, farm_at, farm_with }
 import ../rules/hillside { Terrace }
 
 with test_tabs
 
 const high_water = "High terrace water"
 
-fn first_morning() -> Farm {
-  var farm = Farm(7)
-  farm.start_season()
-  farm
-}
-
 // Puts a finger this share of the way along a slider, and takes it through these offsets from
 // there.
-fn touch(tab: BrowserTab, slider: Str, share: F64, path: [(F64, F64)] = []) {
-  hold(tab, slider, share, path)
-  tab.finger_up()
-}
-
-fn hold(tab: BrowserTab, slider: Str, share: F64, path: [(F64, F64)] = [], finger: Int = 1) {
+fn hold_finger(tab: BrowserTab, slider: Str, share: F64, path: [(F64, F64)] = [], finger: Int = 1) {
   box = tab.bounding_box(slider)
   (x, y) = (2.0 + share * (box.width - 4.0), box.height / 2.0)
   tab.finger_down(slider, x, y, finger: finger)
@@ -32,11 +21,17 @@ fn hold(tab: BrowserTab, slider: Str, share: F64, path: [(F64, F64)] = [], finge
   }
 }
 
+// The same, and then the finger lifts.
+fn touch(tab: BrowserTab, slider: Str, share: F64, path: [(F64, F64)] = []) {
+  hold_finger(tab, slider, share, path)
+  tab.finger_up()
+}
+
 fn page_top(tab: BrowserTab) -> F64 { tab.bounding_box(css("main")).y }
 
 test "a swipe up from the end of a terrace's slider scrolls the page, and leaves its water" {
   set_time_limit(120s)
-  tab = open_saved(first_morning(), device: phone)
+  tab = open_saved(farm_at(1, dawn), device: phone)
   top = tab.bounding_box(high_water).y
   touch(tab, high_water, 1.0, [(0.0, -150.0)])
   expect tab.bounding_box(high_water).y < top - 100.0
@@ -48,7 +43,7 @@ test "a swipe up from the end of a terrace's slider scrolls the page, and leaves
 
 test "a sideways drag sets the water, and so does a tap" {
   set_time_limit(120s)
-  tab = open_saved(first_morning(), device: phone)
+  tab = open_saved(farm_at(1, dawn), device: phone)
   touch(tab, high_water, 0.35, [(0.64 * tab.bounding_box(high_water).width, 0.0)])
   expect text_of(tab, ".depth b") == "12 cm | 4 cm | 4 cm" and tab.value(high_water) == "12"
   touch(tab, high_water, 0.0)
@@ -57,7 +52,7 @@ test "a sideways drag sets the water, and so does a tap" {
 
 test "after a swipe, the keys and the mouse still set the slider" {
   set_time_limit(120s)
-  tab = open_saved(first_morning(), device: phone)
+  tab = open_saved(farm_at(1, dawn), device: phone)
   touch(tab, high_water, 1.0, [(0.0, -150.0)])
   tab.press_in(high_water, "right")
   expect text_of(tab, "#terrace-high .depth b") == "5 cm"
@@ -96,7 +91,7 @@ fn bring_to_middle(tab: BrowserTab, slider: Str) {
 
 test "a swipe from anywhere on any slider changes nothing, even for a moment" {
   set_time_limit(180s)
-  farm = each(Farm(7), first_morning())
+  farm = each(Farm(7), farm_at(1, dawn))
   (tab, sliders) = (open_saved(farm, device: phone), sliders_of(farm))
   expect tab.count(css("input")) == sliders.size
 
@@ -109,7 +104,7 @@ test "a swipe from anywhere on any slider changes nothing, even for a moment" {
         (tab.screen(), page_top(tab), tab.bounding_box(slider), rng.float())
       inward = if box.x + share * box.width < 195.0 { 1.0 } else { -1.0 }
       down = if top < -150.0 { 100.0 } else { -100.0 }
-      hold(tab, slider, share, [(slip, 0.0), (inward * slant, down), (inward * veer, down)])
+      hold_finger(tab, slider, share, [(slip, 0.0), (inward * slant, down), (inward * veer, down)])
       if saved_farm(tab) != farm or tab.screen() != shown { changed.add(slider) }
       tab.finger_up()
       if saved_farm(tab) != farm or tab.screen() != shown { changed.add(slider) }
@@ -122,23 +117,23 @@ test "a swipe from anywhere on any slider changes nothing, even for a moment" {
 
 test "a second finger that lands on a slider while the page is scrolling changes nothing" {
   set_time_limit(120s)
-  tab = open_saved(first_morning(), device: phone)
-  hold(tab, high_water, 0.35, [(0.0, -150.0)])
-  hold(tab, "Middle terrace water", 1.0, finger: 2)
+  tab = open_saved(farm_at(1, dawn), device: phone)
+  hold_finger(tab, high_water, 0.35, [(0.0, -150.0)])
+  hold_finger(tab, "Middle terrace water", 1.0, finger: 2)
   for finger in [2, 1] { tab.finger_up(finger: finger) }
-  expect saved_farm(tab) == first_morning() and tab.value("Middle terrace water") == "4"
+  expect saved_farm(tab) == farm_at(1, dawn) and tab.value("Middle terrace water") == "4"
 }
 
 test "every slider takes a tap, and follows a sideways drag before the finger lifts" {
   set_time_limit(180s)
-  farm = each(Farm(7), first_morning())
+  farm = each(Farm(7), farm_at(1, dawn))
   tab = open_saved(farm, device: phone)
   for slider in sliders_of(farm) {
     figure = css("label:has([aria-label='{slider}']) b, .water:has([aria-label='{slider}']) b")
     bring_to_middle(tab, slider)
     touch(tab, slider, 1.0)
     expect tab.texts(figure)[0].cut(' ').0 == tab.attribute(slider, "max")
-    hold(tab, slider, 1.0, [(4.0 - tab.bounding_box(slider).width, 12.0)])
+    hold_finger(tab, slider, 1.0, [(4.0 - tab.bounding_box(slider).width, 12.0)])
     expect tab.texts(figure)[0].cut(' ').0 == tab.attribute(slider, "min")
     tab.finger_up()
     expect tab.value(slider) == tab.attribute(slider, "min")

@@ -9,11 +9,10 @@ import ../rules/ducks { Brood, Duck }
 import ../rules/farm { Farm }
 import ../rules/fittings { Fittings }
 import ../rules/helpers as fixtures {
-  at, complete_farm, ducks_of, farm_with, harvested_farm, ordinary_eggs, with_flock, with_spots,
+  at, complete_farm, dawn, ducks_of, farm_with, harvested_farm, season_at, with_flock, with_spots,
 }
 import ../rules/hillside { Area, pond }
 import ../rules/plan { first_plan }
-import ../rules/season { Season }
 
 with test_tabs
 
@@ -170,20 +169,15 @@ fn areas_of(tab: BrowserTab, brood: Brood) -> List<Area> {
   ducks_of(saved_season(tab), brood).map(duck => duck.spot.area())
 }
 
-// The violet brood hatched on day 3, and has woken as ducklings among the middle terrace's
-// seedlings.
-fn dangerous_morning() -> Season {
-  var plan = copy first_plan
-  plan.dates[1].hatching = 3
-  var season = Season(plan, ordinary_eggs(), 3)
-  while season.day < 8 { season.advance() }
-  season.set_depth(:middle, 4)
-  with_spots(season, :violet, [at(10, 6)])
-}
-
 test "a basket takes the ducklings off the seedlings at once, for good and without harm" {
   set_time_limit(120s)
-  season = dangerous_morning()
+
+  // The violet brood hatched on day 3, and has woken as ducklings among the middle terrace's
+  // seedlings.
+  var plan = copy first_plan
+  plan.dates[1].hatching = 3
+  var season = with_spots(season_at(8, dawn, plan: plan, seed: 3), :violet, [at(10, 6)])
+  season.set_depth(:middle, 4)
   expect ducks_of(season, :violet).all(duck => duck.size() == :duckling)
   tab = open_saved(farm_with(season))
   expect text_of(tab, "#terrace-middle .note")
@@ -310,13 +304,6 @@ test "on a phone each basket can be pressed by finger and by keyboard, and the k
 
 const called_caution = "Ducks called here are large enough to harm this rice."
 
-fn morning_of(day: Int, fittings: Fittings = Fittings {}) -> Season {
-  var season = Season(first_plan, ordinary_eggs(), 7, fittings: fittings)
-  while season.day < day { season.advance() }
-  season.set_depth(:high, 4)
-  season
-}
-
 fn call_to(tab: BrowserTab, brood: Brood, terrace: Terrace) {
   tab.click("{brood.label} brood")
   tab.click("Call to the front right of the {terrace.name} terrace")
@@ -324,7 +311,9 @@ fn call_to(tab: BrowserTab, brood: Brood, terrace: Terrace) {
 
 test "ducklings that are called to seedlings bring a caution, and an urgent warning once there" {
   set_time_limit(120s)
-  tab = open_saved(farm_with(morning_of(11)))
+  var morning = season_at(11, dawn, seed: 7)
+  morning.set_depth(:high, 4)
+  tab = open_saved(farm_with(morning))
   call_to(tab, :blue, :high)
   expect text_of(tab, "#terrace-high .note") == "4 swimming"
 
@@ -350,7 +339,8 @@ test "ducklings that are called to seedlings bring a caution, and an urgent warn
 
 test "the same call after dusk brings no warning, since by morning the rice is too large for them" {
   set_time_limit(120s)
-  var evening = morning_of(11)
+  var evening = season_at(11, dawn, seed: 7)
+  evening.set_depth(:high, 4)
   evening.advance_to_dusk()
   flock = evening.flock.map(duck => Duck { ..duck, grams: min(duck.grams, 600) })
   tab = open_saved(farm_with(with_flock(evening, flock)))
@@ -362,7 +352,9 @@ test "the same call after dusk brings no warning, since by morning the rice is t
 test "youngsters that are called back to grain bring the caution, unless it's under a net" {
   set_time_limit(120s)
   is_netted = each(false, true)
-  tab = open_saved(farm_with(morning_of(19, Fittings { nets: [false, false, is_netted] })))
+  nets = Fittings { nets: [false, false, is_netted] }
+  tab = open_saved(farm_with(season_at(19, dawn, seed: 7, fittings: nets)))
+  tab.type("High terrace water", "4")
   tab.type("Low terrace water", "5")
   tab.type("Middle terrace water", "8")
   tab.click(basket(:low))
