@@ -2,7 +2,10 @@
 import json
 import test_tabs { BrowserTab, css, open_blank_tab, wait }
 import ./art/layout { Point }
+import ./art/marks { flag_handle }
+import ./rules/ducks { Brood }
 import ./rules/farm { Farm }
+import ./rules/hillside { Spot }
 import ./rules/season { Season }
 
 // It's spelled out again here, so that the tests fail if the game stops finding its players' saves.
@@ -100,4 +103,14 @@ pub fn color_now(tab: BrowserTab, point: Point) -> (Int, Int, Int) {
   Point { x, y } = on_canvas(tab, point)
   color = tab.color_at(css("#hillside"), x, y)
   (color.r, color.g, color.b)
+}
+
+pub table cloth_color(brood: Brood) -> (Int, Int, Int) {
+  :blue   => (0x1f, 0x6f, 0xe0)
+  :violet => (0xa0, 0x3f, 0xd0)
+  :red    => (0xe0, 0x33, 0x2b)
+}
+
+pub fn has_flag(tab: BrowserTab, brood: Brood, spot: Spot) -> Bool {
+  color_at(tab, flag_handle(brood, spot)) == cloth_color(brood)
 }

@@ -1,8 +1,7 @@
 import test_tabs { BrowserTab, css, wait }
 import ../art/layout
-import ../art/marks { flag_handle }
 import ../helpers {
-  Device, color_at, open_farm, open_saved, open_season, phone, saved_season, skip_days,
+  Device, color_at, has_flag, open_farm, open_saved, open_season, phone, saved_season, skip_days,
   start_paused, store_farm, text_of,
 }
 import ../rules/ducks { Brood, Duck }
@@ -190,7 +189,7 @@ test "a basket takes the ducklings off the seedlings at once, for good and witho
     expect text_of(tab, "#terrace-middle .note") == "No ducks are here."
     expect are_baskets_disabled(tab) == [true, true, false] and tab.is_visible("Resume")
     expect ducks_of(saved_season(tab), :violet).map(duck => duck.spot) == [pond; 4]
-    expect color_at(tab, flag_handle(:violet, pond)) == (0xa0, 0x3f, 0xd0)
+    expect has_flag(tab, :violet, pond)
     expect tab.bounding_box(css("#terrace-low")) == low_card
     tab.reload()
   }
