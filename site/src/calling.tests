@@ -6,9 +6,10 @@ import ./helpers {
   point_at, saved_farm, saved_season, skip_days, text_of,
 }
 import ./rules/farm { Farm }
-import ./rules/helpers as fixtures { farm_with }
+import ./rules/helpers as fixtures { farm_at, farm_with }
 import ./rules/hillside { Terrace }
 import ./rules/report { describe_spot }
+import ./rules/season { dusk }
 
 with test_tabs
 
@@ -309,4 +310,27 @@ test "wherever a mouse can point, the keys can too, and they describe and call t
 
   tab.press("tab")
   expect text_of(tab, ".caption").starts_with("Click the water")
+}
+
+test "a right click calls nobody, and a key does nothing with Ctrl or Alt" {
+  set_time_limit(120s)
+  evening = farm_at(9, dusk)
+  tab = open_saved(evening)
+  tab.right_click(css("#hillside"))
+  expect saved_farm(tab) == evening
+
+  tab.click("Red brood")
+  tab.press_in(css("#hillside"), "right")
+  for key in ["ctrl+left", "alt+up", "ctrl+enter", "ctrl+e"] {
+    tab.press(key)
+    expect saved_farm(tab) == evening
+  }
+
+  tab.press("enter")
+  calls = [Terrace.high.center(), Terrace.middle.center(), Spot { column: 6, row: 8 }]
+  expect saved_season(tab).calls == calls
+
+  // A left click in the same place does call.
+  tab.click(css("#hillside"))
+  expect saved_season(tab).calls != calls
 }

@@ -1,7 +1,10 @@
 import test_tabs { BrowserTab, css }
-import ./helpers { open_saved, open_season, saved_farm, saved_season, store_farm, text_of }
+import ./art/layout { place }
+import ./helpers {
+  click_at, open_saved, open_season, saved_farm, saved_season, store_farm, text_of,
+}
 import ./rules/farm { Farm }
-import ./rules/helpers as fixtures { farm_with, rich_hopper_year }
+import ./rules/helpers as fixtures { farm_with, harvested_farm, rich_hopper_year }
 import ./rules/hillside { Spot }
 
 with test_tabs
@@ -95,4 +98,18 @@ test "a button that's held down by a key is pressed once" {
 
   expect saved_farm(tab).fittings().gates == [false, false, true]
   expect text_of(tab, ".total") == "Day 1: 12 of 12" and text_of(tab, "#pause") == "Resume"
+}
+
+test "while planning and at the harvest, the keys and a click on the picture do nothing" {
+  set_time_limit(120s)
+  farm = each(Farm(7), harvested_farm())
+  tab = open_saved(farm)
+  shown = tab.screen()
+  for key in ["p", "e", "y", "3"] {
+    tab.press_in("Farm book", key)
+    expect saved_farm(tab) == farm
+  }
+
+  click_at(tab, place(Spot { column: 9, row: 2 }))
+  expect saved_farm(tab) == farm and tab.screen() == shown
 }

@@ -1,6 +1,6 @@
 import json
-import test_tabs { BrowserTab, css }
-import ../helpers { open_farm, open_saved }
+import test_tabs { BrowserTab, css, wait }
+import ../helpers { open_farm, open_saved, saved_season, text_of }
 import ../rules/farm { Farm }
 import ../rules/helpers as fixtures { harvested_farm, reaping, wintered }
 
@@ -62,4 +62,17 @@ test "a book of 300 years fits a phone, and can be read to its end" {
   tab.click("Farm book")
   tab.scroll_by(css(".book th:first-child"), 0.0, 100_000.0)
   expect lines(tab).last() == "300, hopper, 100.5, 60.0, 0.0, 12150.0" and fits(tab, 360.0)
+}
+
+test "the book closes when another tab starts the season, and that tab has the clock" {
+  set_time_limit(120s)
+  first = open_saved(Farm(7))
+  first.click("Farm book")
+  second = open_farm()
+  expect first.count(css(".book")) == 1
+  second.click("Start the season")
+  wait(1s)
+  expect first.count(css(".book")) == 0 and text_of(first, ".date") == "Day 1 of 30"
+  expect [first, second].map(tab => text_of(tab, "#pause")) == ["Resume", "Pause"]
+  expect saved_season(second).turn > 0
 }

@@ -4,7 +4,7 @@ import ../art/sheaves { peg }
 import ../helpers { color_at, open_saved, text_of }
 import ../rules/ducks { Brood }
 import ../rules/farm { Farm }
-import ../rules/helpers as fixtures { farm_with, harvested_farm, with_field }
+import ../rules/helpers as fixtures { farm_with, harvested_farm, reaping, with_field }
 
 with test_tabs
 
@@ -45,6 +45,12 @@ test "a harvest that beats every earlier one is a record, and a tie isn't" {
   )
   tab = open_saved(harvested_farm(harvests: [best, 100]))
   expect text_of(tab, ".record") == "A fine harvest takes 75 kg. {words}"
+}
+
+test "a bumper first harvest names no next grade, no record and no earlier best" {
+  tab = open_saved(reaping(Farm(7), 960))
+  expect text_of(tab, ".verdict h2") == "A bumper harvest: 96.0 kg"
+  expect tab.count(css(".earned")) == 3 and tab.texts(css(".record")).all(it => it.is_empty())
 }
 
 test "where bugs cost most, the advice is to breed hungry ducks" {

@@ -8,10 +8,12 @@ import ../rules/ducks { Brood, Duck }
 import ../rules/farm { Farm }
 import ../rules/fittings { Fittings }
 import ../rules/helpers as fixtures {
-  at, complete_farm, dawn, ducks_of, farm_with, harvested_farm, season_at, with_flock, with_spots,
+  at, complete_farm, dawn, ducks_of, farm_with, harvested_farm, ordinary_eggs, season_at,
+  with_flock, with_spots,
 }
 import ../rules/hillside { Area, pond }
 import ../rules/plan { first_plan }
+import ../rules/season { Season }
 
 with test_tabs
 
@@ -114,6 +116,19 @@ test "in a dry year a slider stops at what's left, which is shown" {
   while not text_of(tab, ".sky").starts_with("Today: Hot") { skip_days(tab, 1) }
   expect text_of(tab, ".depth b") == "0 cm | 1 cm | 5 cm"
   expect tab.texts(css(".spare")) == ["4 cm left"; 3]
+}
+
+test "in a dry year, a hot day leaves the water behind a gate and frees what it takes elsewhere" {
+  set_time_limit(120s)
+  gate = Fittings { gates: [false, false, true] }
+  tab = open_saved(farm_with(Season(first_plan, ordinary_eggs(), 7, kind: :dry, fittings: gate)))
+  tab.type("High terrace water", "0")
+  tab.type("Low terrace water", "12")
+  expect text_of(tab, ".depth b") == "0 cm | 3 cm | 7 cm"
+  expect tab.texts(css(".spare")) == ["0 cm left"; 3]
+  while not text_of(tab, ".sky").starts_with("Today: Hot") { skip_days(tab, 1) }
+  expect text_of(tab, ".depth b") == "0 cm | 1 cm | 7 cm"
+  expect tab.texts(css(".spare")) == ["2 cm left"; 3]
 }
 
 test "a thumb that's dragged or keyed past a dry year's water stays where the water stops" {

@@ -1,6 +1,7 @@
 import test_tabs { css, wait }
 import ../helpers { open_farm, open_saved, open_season, skip_days, start_paused, text_of }
-import ../rules/helpers as fixtures { complete_farm }
+import ../rules/helpers as fixtures { complete_farm, farm_at, harvested_farm }
+import ../rules/season { dusk }
 
 with test_tabs
 
@@ -38,6 +39,24 @@ test "sound that's turned off stays off" {
   tab.click("Sound")
   tab.reload()
   expect tab.attribute("Sound", "aria-pressed") == "false"
+}
+
+test "sound that's turned off stays off on a new farm" {
+  set_time_limit(120s)
+  tab = open_saved(harvested_farm())
+  for button in ["Sound", "How to play", "Start a new farm", "Start over"] { tab.click(button) }
+  tab.reload()
+  expect text_of(tab, ".date") == "Year 1" and tab.attribute("Sound", "aria-pressed") == "false"
+}
+
+test "the forecast has a tomorrow on day 29, and none on day 30" {
+  set_time_limit(120s)
+  tab = open_saved(farm_at(29, dusk))
+  for (date, days) in [("Day 29 of 30", "Today, Tomorrow"), ("Day 30 of 30", "Today")] {
+    expect text_of(tab, ".date") == date
+    expect tab.texts(css(".sky")).map(sky => "{sky.cut(':').0}").join(", ") == days
+    tab.press("e")
+  }
 }
 
 test "tomorrow's weather comes, and moves the water as far as it said" {
