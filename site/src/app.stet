@@ -48,7 +48,7 @@ view Page() {
         :harvest => {
           <Verdict/>
           <YearNotice lead="Next year will be" kind={game.farm.next_kind()}/>
-          <Breeders key={game.farm.seed}/>
+          <Breeders key={game.year_id}/>
         }
       }
     </div>

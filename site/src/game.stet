@@ -39,6 +39,10 @@ pub var headlines: List<News> = []
 
 pub live phase = @farm.phase()
 
+// It changes when there's another year or another farm, for views that have to start afresh then.
+// The year's number wouldn't do, since starting over in year 1 keeps it, but each has its own seed.
+pub live year_id = @farm.seed
+
 // The season in the picture. While the player is planning, it's a glimpse of the plan.
 pub live season: Season = @farm.season else @farm.glimpse(@glimpse_day)
 

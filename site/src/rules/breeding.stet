@@ -2,6 +2,7 @@
 import json { Json }
 import ./dice { Dice }
 import ./ducks { Brood, Duck, Flock, Genes, Score, Sex, brood_size, flock_size }
+import ./luck
 
 pub const most_parents = 4
 
@@ -125,7 +126,7 @@ pub fn Stock.lay_eggs(self, year: Int, seed: u32) -> Flock {
     Int(result[bird].brood) == bird / brood_size and (result[bird].sex == :hen) == (bird % 2 == 0)
   }
 
-  var dice = Dice { state: ~seed }, eggs = List<Duck>()
+  var dice = luck.egg_dice(seed), eggs = List<Duck>()
   for bird in 0..flock_size {
     mother = @hens[dice.below(@hens.size)]
     father = @drakes[dice.below(@drakes.size)]

@@ -7,6 +7,7 @@ import ./fittings { Fittings, Ware }
 import ./granary { Granary }
 import ./harvest
 import ./hillside { Spot, Terrace }
+import ./luck
 import ./plan { Dates, Day, Plan, first_plan, season_days }
 import ./season { Season, dusk, turns_per_day }
 import ./tally { is_tally }
@@ -15,7 +16,7 @@ import ./years { YearKind }
 
 // Other modules can't write its fields, so the methods here are the only ways to change a farm.
 pub type Farm {
-  pub readonly seed: u32,
+  pub readonly seed: u32,                   // This year's. luck.stet has what comes of it.
   pub readonly kind: YearKind = :ordinary,  // This year's.
   pub readonly stock: Stock = founders(),
   pub readonly plan: Plan = first_plan,
@@ -179,10 +180,9 @@ pub fn Farm.tend(edit self, order: Order) {
   }
 }
 
-// How the plan might look at noon on this day, if the player only minded the water. It has luck
-// and weather of its own, so that it gives nothing away.
+// How the plan might look at noon on this day, if the player only minded the water.
 pub fn Farm.glimpse(self, day: Day) -> Season {
-  var season = Season(@plan, @eggs(), @seed +% 1, kind: @kind, fittings: @fittings())
+  var season = Season(@plan, @eggs(), luck.glimpse_seed(@seed), kind: @kind, fittings: @fittings())
   while season.day < day or season.turn < dusk / 2 {
     if season.turn == 0 { mind_water(edit season) }
     season.advance()
@@ -279,5 +279,5 @@ pub fn Farm.start_next_year(edit self) {
   @season = none
   @kind = @next_kind()
   @is_chosen = [false; flock_size]
-  @seed = @seed *% 1_664_525 +% 1_013_904_223
+  @seed = luck.next_year_seed(@seed)
 }

@@ -8,6 +8,7 @@ import ./fittings { Fittings }
 import ./foraging { enters_by_call, has_foraged, stays_in_yard, take_turn }
 import ./head_count { HeadCount }
 import ./hillside { Spot, Terrace, plot_count, plots_per_terrace, pond, spot_of, terrace_of }
+import ./luck
 import ./menu { Food }
 import ./plan { Day, Plan, season_days }
 import ./rice { can_damage }
@@ -150,7 +151,7 @@ pub fn Season.new(
     ),
     calls: [Terrace.high.center(), Terrace.middle.center(), Terrace.low.center()],
     weather_seed: seed,
-    dice: Dice { state: seed },
+    dice: luck.season_dice(seed),
   }
 
   season.hatch_eggs()

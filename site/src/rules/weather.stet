@@ -1,5 +1,5 @@
 // A season's weather, and what it does to the water.
-import ./dice { Dice }
+import ./luck
 import ./years { YearKind }
 
 pub const deepest_water = 12
@@ -22,7 +22,7 @@ pub fn weather_on(seed: u32, day: Int, kind: YearKind) -> Weather {
   claim if kind == :dry { result != :rain }
 
   if day <= 2 { return :fair }
-  var dice = Dice { state: seed +% u32.wrap(day) *% 7919 }
+  var dice = luck.weather_dice(seed, day)
   match dice.below(100) {
     0..=16 => if kind == :dry { :fair } else { :rain }
     17..=41 => :hot

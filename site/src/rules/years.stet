@@ -1,5 +1,5 @@
 // The kinds of year, and how each differs from an ordinary one.
-import ./dice { Dice }
+import ./luck
 
 // `hoppers` is how many times as often they come, `days_late` is how much later a terrace warms,
 // and `percent_gained` is how much of its usual night's growth a duck gets.
@@ -22,7 +22,7 @@ pub table describe(kind: YearKind) -> Str {
 pub fn YearKind.next(self, seed: u32) -> YearKind {
   claim result != :ordinary and result != self
 
-  var dice = Dice { state: seed ^ 0x5EA50115 }
+  var dice = luck.next_kind_dice(seed)
   others = YearKind.all.filter(kind => kind != :ordinary and kind != self)
   others[dice.below(others.size)]
 }

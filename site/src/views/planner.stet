@@ -12,7 +12,7 @@ import ./year_notice { YearNotice }
 
 pub view Planner() {
   task open_at_the_top {
-    restart on game.farm.seed
+    restart on game.year_id
 
     Window.scroll("html", 0, 0)
   }

@@ -4,8 +4,7 @@ import browser
 import ../game
 import ../rules/farm { Phase }
 
-// Each year, and each new farm, has a seed of its own.
-live screen = (game.phase, game.farm.seed)
+live screen = (game.phase, game.year_id)
 
 data Click { x: F64, y: F64, screen: (Phase, u32) }
 
