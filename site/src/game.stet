@@ -2,18 +2,16 @@
 import page
 import storage
 import widgets/toasts
+import ./headlines
 import ./rules/ducks { Bird, Brood }
 import ./rules/farm { Farm, Order }
 import ./rules/fittings { Ware }
 import ./rules/hillside { Spot, Terrace }
-import ./rules/news { News, news_of }
 import ./rules/plan { Dates, Day }
 import ./rules/season { Season }
 import ./rules/weather { Depth }
-import ./sounds
 
 const seconds_per_turn = 0.34
-const time_to_read = 5s
 
 // A hidden tab gets no frames, so a long gap between two counts as this long and no longer.
 pub const longest_frame = 0.25
@@ -35,7 +33,6 @@ pub var speed = Speed.normal
 pub var is_paused = true  // A season that was left half played waits to be resumed.
 pub var is_reading_guide = false
 pub var glimpse_day: Day = 12
-pub var headlines: List<News> = []
 
 pub live phase = @farm.phase()
 
@@ -94,29 +91,6 @@ pub fn carry_off(terrace: Terrace) { tend(:carry_off(terrace)) }
 
 fn tend(order: Order) { change_farm(farm => farm.tend(order)) }
 
-fn announce(latest: [News]) {
-  for news in latest {
-    match news {
-      :hatched(_) => sounds.peeps()
-      :found_grain(_, _) => sounds.quacks()
-      :counted => sounds.evening_bell()
-      :completed => sounds.fanfare()
-    }
-  }
-
-  // The count has a card of its own, so its bell takes no other news down.
-  to_show = latest.filter(news => news != :counted)
-  if not to_show.is_empty() { show_news(to_show) }
-}
-
-action show_news(latest: List<News>) {
-  restart if running
-
-  @headlines = latest
-  await sleep(time_to_read)
-  @headlines = []
-}
-
 // A frozen tab misses what others save, so a change is made to the newest save and not to this
 // tab's copy, unless there's none. Whatever news it makes is announced.
 fn change_farm(change: pure fn(edit Farm)) {
@@ -130,7 +104,7 @@ fn change_farm(change: pure fn(edit Farm)) {
   })
 
   @farm = copy after
-  announce(news_of(before, after))
+  headlines.announce(before, after)
 }
 
 // Only the tab that was used last runs the clock, so that two never play different games.
@@ -147,12 +121,6 @@ task warn_of_lost_farm {
       duration: 0s,
     )
   }
-}
-
-task end_the_news_with_its_season {
-  run while @phase != :growing
-
-  @headlines = []
 }
 
 task keep_time {

@@ -3,7 +3,7 @@ import ./ducks { Brood }
 import ./farm { Farm }
 import ./season { Season }
 
-pub type News = hatched(Brood) | found_grain(name: Text, Brood) | counted | completed
+pub type News = hatched(Brood) | found_grain(name: Text, Brood) | completed
 
 // A complete farm has nothing left to buy, so only its first such season follows a purchase.
 pub fn news_of(before: Farm, after: Farm) -> List<News> {
@@ -30,11 +30,12 @@ pub fn news_between(before: Season?, after: Season) -> List<News> {
     }
   }
 
-  if after.is_evening() and (before?.is_evening() != true or before?.day != after.day) {
-    news.push(:counted)
-  }
-
   news
+}
+
+// Whether there's been another evening's head count. A skip goes from one evening to the next.
+pub fn is_newly_counted(before: Season?, after: Season) -> Bool {
+  after.is_evening() and (before?.is_evening() != true or before?.day != after.day)
 }
 
 fn finder(season: Season, brood: Brood) -> Text? {

@@ -5,16 +5,17 @@ import ./plan { first_plan }
 
 test "a season left to itself has three hatchings, three discoveries and thirty counts" {
   set_time_limit(120s)
-  var season = Season(first_plan, ordinary_eggs(), 1), news = List<News>()
+  var season = Season(first_plan, ordinary_eggs(), 1), news = List<News>(), counts = 0
   while not season.is_over() {
     before = copy season
     season.advance()
     news.append(news_between(before, season))
+    if is_newly_counted(before, season) { counts += 1 }
   }
 
   expect news.filter(it => it is :hatched(_))
     == [:hatched(:red), :hatched(:violet), :hatched(:blue)]
-  expect news.count(it => it is :found_grain(_, _)) == 3 and news.count(it => it == :counted) == 30
+  expect news.count(it => it is :found_grain(_, _)) == 3 and counts == 30
 }
 
 fn celebrations_on_starting(edit farm: Farm) -> Int {
