@@ -21,6 +21,8 @@ pub table DuckSize | label: Str | draft: Int | swim_reach: Int | walk_reach: Int
 
 pub fn DuckSize.is_at_least(self, other: DuckSize) -> Bool { Int(self) >= Int(other) }
 
+pub fn DuckSize.floats_in(self, depth: Int) -> Bool { depth >= @draft }
+
 pub type Grams = Int where 0 <= it <= heaviest_grams
 
 pub table size_at(grams: Grams) -> DuckSize {
@@ -89,7 +91,7 @@ pub spec fn Duck.is_still(self, before: Duck) -> Bool {
     and @rice_spoiled >= before.rice_spoiled
 }
 
-pub fn Duck.floats_in(self, depth: Int) -> Bool { depth >= @size().draft }
+pub fn Duck.floats_in(self, depth: Int) -> Bool { @size().floats_in(depth) }
 
 // How many meals it would like today.
 pub fn Duck.appetite(self) -> Int { max(1, @size().meals + @genes.appetite - 3) }

@@ -10,6 +10,7 @@ import ./season { Season, dusk }
 // A few weeds that are too large for the ducks aren't worth a warning.
 const weeds_worth_a_warning = 6
 
+// A terrace shows one warning at a time, and it's the first of these that's due.
 pub table Alert | is_urgent: Bool | text: Str {
   trampling     | true            | "Ducks here are large enough to flatten this rice."
   raiding       | true            | "Ducks here are large enough to eat the grain."
@@ -21,8 +22,50 @@ pub table Alert | is_urgent: Bool | text: Str {
   outgrown      | false           | "Many weeds are too large for the ducks here."
 }
 
-spec fn Alert.is_about_ducks(self) -> Bool {
-  self is :trampling | :raiding | :called_in | :grain_coming | :harm_coming
+fn alert_for(season: Season, terrace: Terrace, sizes: Sizes) -> Alert? {
+  field = season.field
+  (today, depth) = (field.stage(terrace), field.depth(terrace))
+  tomorrow = stage_at(field.plots[terrace.first_plot()].rice.age + 1)
+  Alert.all.first_where(alert => match alert {
+    :trampling => not today.has_grain() and could_harm(sizes.present, today, field, terrace)
+    :raiding => today.has_grain() and could_harm(sizes.present, today, field, terrace)
+    :called_in => not season.is_evening() and could_harm(sizes.called, today, field, terrace)
+    :grain_coming => tomorrow.has_grain() and could_harm(sizes.present, tomorrow, field, terrace)
+    :harm_coming => season.day < season_days and could_harm(sizes.fed, tomorrow, field, terrace)
+    :too_deep => depth > today.deepest
+    :too_shallow => depth < today.shallowest
+    :outgrown => today.is_growing() and are_weeds_too_large(sizes.present, field, terrace)
+  })
+}
+
+// The sizes of the ducks that a terrace's warnings are about.
+data Sizes {
+  present: List<DuckSize>,  // Those that are on the terrace.
+  called: List<DuckSize>,   // Those whose flag is on it.
+  fed: List<DuckSize>,      // Both of those, as they'd wake tomorrow if they ate their fill.
+}
+
+fn sizes_for(season: Season, terrace: Terrace) -> Sizes {
+  present = season.flock.filter(duck => duck.spot.area() == :paddy(terrace))
+  has_flag_here = season.calls.map(spot => spot.area() == :paddy(terrace))
+  called = season.flock.filter(duck => has_flag_here[Int(duck.brood)])
+  Sizes {
+    present: present.map(duck => duck.size()),
+    called: called.map(duck => duck.size()),
+    fed: (present + called).map(duck => size_at(duck.grams_after_night(100, season.kind))),
+  }
+}
+
+fn could_harm(sizes: [DuckSize], stage: Stage, field: Field, terrace: Terrace) -> Bool {
+  sizes.any(size => field.fittings.allows_harm(terrace, size, stage))
+}
+
+// There are ducks, and many of the terrace's weeds are too large for all of them.
+fn are_weeds_too_large(sizes: [DuckSize], field: Field, terrace: Terrace) -> Bool {
+  if sizes.is_empty() { return false }
+  too_large = [Food.leafy, Food.rank].filter(food => not sizes.any(size => food.fits(size)))
+  weeds = field.plots_of(terrace).count(plot => too_large.any(food => food.is_in(plot)))
+  weeds >= weeds_worth_a_warning
 }
 
 pub data Survey {
@@ -35,7 +78,12 @@ pub data Survey {
   alert: Alert?,
 }
 
+spec fn Alert.is_about_ducks(self) -> Bool {
+  self is :trampling | :raiding | :called_in | :grain_coming | :harm_coming
+}
+
 // A duck of this size could harm this stage of the terrace's rice, which isn't grain under a net.
+// It's worded apart from `could_harm`, so that a slip in that can't change the claims too.
 spec fn is_threat(size: DuckSize, stage: Stage, season: Season, terrace: Terrace) -> Bool {
   is_out_of_reach = season.field.fittings.nets[Int(terrace)] and stage is :heading | :ripe
   can_damage(size, stage) and not is_out_of_reach
@@ -83,22 +131,22 @@ pub fn survey(season: Season, terrace: Terrace) -> Survey {
 
   field = season.field
   plots = field.plots_of(terrace)
-  present = season.flock.filter(duck => duck.spot.area() == :paddy(terrace))
-  swimming = present.count(duck => duck.floats_in(field.depth(terrace)))
+  sizes = sizes_for(season, terrace)
+  swimming = sizes.present.count(size => size.floats_in(field.depth(terrace)))
   Survey {
     stage: field.stage(terrace),
     weeds: plots.count(plot => plot.weed is not none),
     bugs: plots.count(plot => plot.has_hopper) + plots.count(plot => plot.has_snail),
     percent_unharmed: plots.sum(plot => Int(plot.rice.intact())) / plots_per_terrace,
     swimming,
-    wading: present.size - swimming,
-    alert: alert_for(season, present, terrace),
+    wading: sizes.present.size - swimming,
+    alert: alert_for(season, terrace, sizes),
   }
 }
 
-// No harm comes unannounced. If a duck that spent the night on a terrace wakes large enough for its
-// rice, and no net is in its way, the terrace was warning of the ducks until that morning.
-pub proof fn warns_before_harm(night: Season, terrace: Terrace) {
+// If a duck that spent the night on a terrace wakes large enough for its rice, and no net is in its
+// way, the terrace was warning of the ducks until that morning.
+pub proof fn warns_at_night_before_ducks_outgrow_rice(night: Season, terrace: Terrace) {
   claim if night.next() is some(morning) and morning.day > night.day {
     every bird in 0..flock_size {
       if night.flock[bird].spot.area() == :paddy(terrace)
@@ -114,10 +162,10 @@ pub proof fn warns_before_harm(night: Season, terrace: Terrace) {
   }
 }
 
-// Nor does any come by surprise. In the turn before a plant is harmed, its terrace was saying that
-// ducks there, or called there, are large enough. That takes the plant to be as old as the rest of
-// its terrace, which is planted all at once.
-pub proof fn warns_in_the_turn_before_harm(season: Season, plot: PlotIndex) {
+// In the turn before a plant is harmed, its terrace was saying that ducks there, or called there,
+// are large enough. That takes the plant to be as old as the rest of its terrace, which is planted
+// all at once.
+pub proof fn warns_in_the_turn_before_any_harm(season: Season, plot: PlotIndex) {
   spec terrace = terrace_of(plot)
   spec rice = season.field.plots[plot].rice
   claim if season.next() is some(later)
@@ -125,55 +173,4 @@ pub proof fn warns_in_the_turn_before_harm(season: Season, plot: PlotIndex) {
       and rice.stage() == season.field.stage(terrace) {
     survey(season, terrace).alert is some(:trampling | :raiding | :called_in)
   }
-}
-
-// `present` is the ducks that are on the terrace.
-fn alert_for(season: Season, present: [Duck], terrace: Terrace) -> Alert? {
-  // There's an urgent alert just when a duck there could harm the rice.
-  claim (result?.is_urgent else false)
-    == present.any(duck => is_threat(duck.size(), season.field.stage(terrace), season, terrace))
-
-  field = season.field
-  (stage, depth) = (field.stage(terrace), field.depth(terrace))
-  if present.any(duck => field.fittings.allows_harm(terrace, duck.size(), stage)) {
-    return if stage.has_grain() { :raiding } else { :trampling }
-  }
-
-  called = season.flock.filter(duck => season.call_of(duck.brood).area() == :paddy(terrace))
-  if not season.is_evening()
-      and called.any(duck => field.fittings.allows_harm(terrace, duck.size(), stage)) {
-    return :called_in
-  }
-
-  tomorrow = stage_at(field.plots[terrace.first_plot()].rice.age + 1)
-  if tomorrow.has_grain()
-      and present.any(duck => field.fittings.allows_harm(terrace, duck.size(), tomorrow)) {
-    return :grain_coming
-  }
-
-  if season.day < season_days and may_be_harmed(season, terrace, tomorrow) { return :harm_coming }
-  if depth > stage.deepest { return :too_deep }
-  if depth < stage.shallowest { return :too_shallow }
-  if stage.is_growing() and weeds_too_large(field, present, terrace) >= weeds_worth_a_warning {
-    return :outgrown
-  }
-
-  none
-}
-
-// Whether a duck that's on the terrace, or is called there, could wake large enough for this stage.
-fn may_be_harmed(season: Season, terrace: Terrace, tomorrow: Stage) -> Bool {
-  season.flock.any(duck => {
-    is_expected =
-      duck.spot.area() == :paddy(terrace) or season.call_of(duck.brood).area() == :paddy(terrace)
-    size = size_at(duck.grams_after_night(100, season.kind))
-    is_expected and season.field.fittings.allows_harm(terrace, size, tomorrow)
-  })
-}
-
-fn weeds_too_large(field: Field, present: [Duck], terrace: Terrace) -> Int {
-  if present.is_empty() { return 0 }
-  too_large =
-    [Food.leafy, Food.rank].filter(food => not present.any(duck => food.fits(duck.size())))
-  field.plots_of(terrace).count(plot => too_large.any(food => food.is_in(plot)))
 }
