@@ -5,13 +5,15 @@ import ./dice { Dice }
 import ./ducks { Brood, Duck, Flock, flock_size, hatching_grams }
 import ./field { Field }
 import ./fittings { Fittings }
-import ./foraging { enters_by_call, has_foraged, stays_in_yard, take_turn }
+import ./foraging { take_turn }
 import ./head_count { HeadCount }
-import ./hillside { Spot, Terrace, plot_count, plots_per_terrace, pond, spot_of, terrace_of }
+import ./hillside { Spot, Terrace, plot_count, plots_per_terrace, pond, terrace_of }
 import ./luck
-import ./menu { Food }
 import ./plan { Day, Plan, season_days }
-import ./rice { can_damage }
+import ./season_spec {
+  birds_grow_overnight, birds_stay_put, birds_take_turns, clock_ticks, gates_hold_water,
+  is_eaten_only_by, is_harmed_only_by, is_same_flock, is_same_rice, rice_ages_overnight,
+}
 import ./weather { Depth, Weather, dry_year_water, weather_on }
 import ./years { YearKind }
 
@@ -64,41 +66,6 @@ pub spec fn Season.carries_on(self, before: Season) -> Bool {
     and @field.fittings == before.field.fittings
     and is_same_flock(before.flock, @flock)
     and is_same_rice(before.field, @field)
-}
-
-spec fn is_same_flock(before: Flock, after: Flock) -> Bool {
-  every bird in 0..flock_size { after[bird].is_still(before[bird]) }
-}
-
-spec fn is_same_rice(before: Field, after: Field) -> Bool {
-  every i in 0..plot_count {
-    (was, now) = (before.plots[i].rice, after.plots[i].rice)
-    now.age >= was.age
-      and now.promise >= was.promise
-      and now.flattened >= was.flattened
-      and now.eaten >= was.eaten
-  }
-}
-
-// Rice is damaged only by a duck that's at the plant, and is large enough for its stage.
-spec fn is_harmed_only_by(flock: [Duck], before: Field, after: Field) -> Bool {
-  every i in 0..plot_count {
-    was = before.plots[i].rice
-    after.plots[i].rice.is_as_whole_as(was) or any duck in flock {
-      duck.spot == spot_of(i) and can_damage(duck.size(), was.stage())
-    }
-  }
-}
-
-// Food goes only from a plot where there's a duck that it fits, and none appears.
-spec fn is_eaten_only_by(flock: [Duck], before: Field, after: Field) -> Bool {
-  every i in 0..plot_count {
-    every food: Food {
-      food.is_in(after.plots[i]) == food.is_in(before.plots[i])
-        or (food.is_in(before.plots[i])
-          and any duck in flock { duck.spot == spot_of(i) and food.fits(duck.size()) })
-    }
-  }
 }
 
 pub Season is Json
@@ -232,7 +199,9 @@ pub fn Season.broods_on(self, terrace: Terrace) -> List<Brood> {
 
 // Sets down at the pond every brood that has a duck on this terrace, along with its flag.
 pub fn Season.carry_off(edit self, terrace: Terrace) {
-  // Those broods go whole, apart from any eggs, and no other bird or flag moves.
+  // Those broods go whole, apart from any eggs, and no other bird or flag moves. A carried duck is
+  // only set down, so it isn't fed, and keeps its weight, its tallies and what it knows of the
+  // grain.
   claim every bird in 0..flock_size {
     spec was = (old @flock)[bird]
     if was.grams > 0 and has_duck_on(old @flock, was.brood, terrace) {
@@ -265,16 +234,6 @@ pub fn Season.carry_off(edit self, terrace: Terrace) {
 
   claim @turn >= dusk or identical(@head_count, old @head_count)
 
-  // It feeds no duck, and each keeps its weight, its tallies and what it knows of the grain.
-  claim every bird in 0..flock_size {
-    spec was = (old @flock)[bird]
-    @flock[bird].meals_today == was.meals_today
-      and @flock[bird].grams == was.grams
-      and @flock[bird].pests_eaten == was.pests_eaten
-      and @flock[bird].rice_spoiled == was.rice_spoiled
-      and @flock[bird].knows_grain == was.knows_grain
-  }
-
   carried = @broods_on(terrace)
   for i, brood in Brood.all {
     if carried.has(brood) { @calls[i] = pond }
@@ -293,79 +252,21 @@ pub fn Season.carry_off(edit self, terrace: Terrace) {
 }
 
 pub fn Season.advance(edit self) {
-  // It's exactly one turn, and a season that's over stands still.
-  claim if (old self).is_over() {
-    identical(self, old self)
-  } else if old @turn + 1 < turns_per_day or old @day == season_days {
-    @day == old @day and @turn == old @turn + 1
+  claim clock_ticks(old self, self)
+
+  // By day the ducks move and feed. From dusk on they sleep, and the field waits for the morning.
+  claim if old @turn < dusk {
+    birds_take_turns(old self, self, flock_size) and is_eaten_only_by(@flock, old @field, @field)
   } else {
-    @day == old @day + 1 and @turn == 0
+    birds_stay_put(old @flock, @flock) and (@day != old @day or identical(@field, old @field))
   }
 
-  claim every bird in 0..flock_size { @flock[bird].spot.is_a_step_from((old @flock)[bird].spot) }
-
-  // A carried duck stays in the yard until it's called.
-  claim every bird in 0..flock_size {
-    stays_in_yard((old @flock)[bird], @flock[bird], @call_of(@flock[bird].brood))
-  }
-
-  // No duck comes onto a terrace that it wasn't called to.
-  claim every bird in 0..flock_size {
-    enters_by_call((old @flock)[bird], @flock[bird], @call_of(@flock[bird].brood))
-  }
+  claim birds_grow_overnight(old self, self) and rice_ages_overnight(old self, self)
 
   // The flags stay where the player put them, and so does the water until the weather changes.
-  // Behind a gate it stays even then.
   claim @calls == old @calls
+  claim gates_hold_water(old @field, @field)
   claim if @day == old @day { @field.depths == old @field.depths }
-  claim every i in 0..3 {
-    not @field.fittings.gates[i] or @field.depths[i] == (old @field.depths)[i]
-  }
-
-  // By day, each duck forages by its own size, its own reach and its own brood's flag.
-  claim if old @turn < dusk {
-    is_eaten_only_by(@flock, old @field, @field) and every bird in 0..flock_size {
-      has_foraged(
-        (old @flock)[bird],
-        @flock[bird],
-        @call_of(@flock[bird].brood),
-        old @field,
-        @field,
-      )
-    }
-  }
-
-  // From dusk on, every bird stays where it is.
-  claim if old @turn >= dusk {
-    every bird in 0..flock_size { @flock[bird].spot == (old @flock)[bird].spot }
-  }
-
-  // From dusk on, nothing happens in the field until the day changes.
-  claim if old @turn >= dusk and @day == old @day { identical(@field, old @field) }
-
-  // Plants age and birds grow only as the day changes, and an egg becomes a hatchling on just its
-  // own day.
-  claim every i in 0..plot_count {
-    spec age = (old @field.plots)[i].rice.age
-    @field.plots[i].rice.age == if @day == old @day { age } else { min(age + 1, 100) }
-  }
-
-  claim every bird in 0..flock_size {
-    spec was = (old @flock)[bird]
-    if @day == old @day {
-      @flock[bird].grams == was.grams
-    } else {
-      (@flock[bird].size() == :egg)
-          == (was.size() == :egg and @plan.on(was.brood.home).hatching != @day)
-        and (was.size() != :egg or @flock[bird].size() is :egg | :hatchling)
-    }
-  }
-
-  // No night makes a duck heavier than a full day's meals would.
-  claim every bird in 0..flock_size {
-    spec was = (old @flock)[bird]
-    was.size() == :egg or @flock[bird].grams <= was.grams_after_night(100, @kind)
-  }
 
   // The count stands until the next dusk.
   claim @turn == dusk or identical(@head_count, old @head_count)
@@ -414,55 +315,28 @@ pub fn Season.advance_to_dusk(edit self) {
   }
 }
 
+// The next three are the parts of a turn. The proof of `advance` knows their loops only by their
+// claims, so each has to say its share of a turn's rules again.
 fn Season.move_flock(edit self) {
   proved require @turn < dusk
   claim is_same_flock(old @flock, @flock) and is_same_rice(old @field, @field)
-  claim every bird in 0..flock_size {
-    spec was = (old @flock)[bird]
-    @flock[bird].grams == was.grams and @flock[bird].spot.is_a_step_from(was.spot)
-  }
+  claim birds_take_turns(old self, self, flock_size)
+  claim birds_grow_overnight(old self, self) and rice_ages_overnight(old self, self)
+  claim is_harmed_only_by(@flock, old @field, @field)
+  claim is_eaten_only_by(@flock, old @field, @field)
 
-  claim every i in 0..plot_count { @field.plots[i].rice.age == (old @field.plots)[i].rice.age }
+  // No plant that has its grain is flattened.
   claim every i in 0..plot_count {
     spec was = (old @field.plots)[i].rice
     not was.stage().has_grain() or @field.plots[i].rice.flattened == was.flattened
   }
 
-  claim is_harmed_only_by(@flock, old @field, @field)
-  claim is_eaten_only_by(@flock, old @field, @field)
-  claim every bird in 0..flock_size {
-    has_foraged((old @flock)[bird], @flock[bird], @call_of(@flock[bird].brood), old @field, @field)
-  }
-
-  claim every bird in 0..flock_size {
-    stays_in_yard((old @flock)[bird], @flock[bird], @call_of(@flock[bird].brood))
-  }
-
-  claim every bird in 0..flock_size {
-    enters_by_call((old @flock)[bird], @flock[bird], @call_of(@flock[bird].brood))
-  }
-
   for bird in 0..flock_size {
-    invariant every done in 0..bird {
-      enters_by_call((old @flock)[done], @flock[done], @call_of(@flock[done].brood))
-    }
-
-    invariant every done in 0..bird {
-      stays_in_yard((old @flock)[done], @flock[done], @call_of(@flock[done].brood))
-    }
-
+    // The proof needs those claims once more, of the birds that have had their turns so far.
+    invariant birds_take_turns(old self, self, bird)
     invariant is_harmed_only_by(@flock[..bird], old @field, @field)
     invariant is_eaten_only_by(@flock[..bird], old @field, @field)
     invariant every later in bird..flock_size { identical(@flock[later], (old @flock)[later]) }
-    invariant every done in 0..bird {
-      has_foraged(
-        (old @flock)[done],
-        @flock[done],
-        @call_of(@flock[done].brood),
-        old @field,
-        @field,
-      )
-    }
 
     call = @call_of(@flock[bird].brood)
     take_turn(edit @flock[bird], edit @field, call, u8(bird), edit @dice)
@@ -483,7 +357,7 @@ fn Season.start_next_day(edit self) {
   require @day < season_days
   claim @day == old @day + 1 and @turn == 0
   claim is_same_flock(old @flock, @flock) and is_same_rice(old @field, @field)
-  claim every bird in 0..flock_size { @flock[bird].spot == (old @flock)[bird].spot }
+  claim birds_stay_put(old @flock, @flock)
   claim every bird in 0..flock_size {
     spec was = (old @flock)[bird]
     if was.size() == :egg {
@@ -499,9 +373,9 @@ fn Season.start_next_day(edit self) {
   }
 
   claim every i in 0..plot_count { @field.plots[i].is_kept_clean_since((old @field.plots)[i]) }
-  claim every i in 0..3 {
-    not @field.fittings.gates[i] or @field.depths[i] == (old @field.depths)[i]
-  }
+
+  // `advance` claims this too, and without it here that takes a long search to prove.
+  claim gates_hold_water(old @field, @field)
 
   tomorrow = @weather(@day + 1)
   @field.pass_night(@day, @kind, tomorrow, edit @dice)
