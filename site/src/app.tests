@@ -69,5 +69,5 @@ test "clicking about at random with rice to spend breaks nothing, and loses none
   tab.click("Buy a gate for the low terrace")
   tab.run_random_steps(40)
   farm = saved_farm(tab)
-  expect farm.granary.rice() + farm.fittings().cost() == 2100
+  expect farm.granary.rice() + farm.fittings().cost() == 210
 }

@@ -19,7 +19,7 @@ test "a save that can't be read gives a new farm, and the player is told" {
 
 test "the player is warned of just those saves that can't be read, and none is thrown away" {
   set_time_limit(120s)
-  good = json.encode(farm_with(none, harvests: [400]))
+  good = json.encode(farm_with(none, harvests: [40]))
   tab = open_farm()
   expect tab.count(css(".toast")) == 0
   for text in [good, good[..good.size / 2], "[]", good.replace(`"drake"`, `"hen"`)] {
@@ -72,13 +72,13 @@ test "an older save goes on as an ordinary year, with an empty granary and Own b
   expect saved_season(tab).calls == [corner, Terrace.middle.center(), water]
   for button in ["Whole flock", "Call to the back left of the high terrace"] { tab.click(button) }
   expect saved_season(tab).calls == [corner; 3]
-  expect saved_farm(tab).harvests() == [400, 610] and saved_farm(tab).granary.rice() == 0
+  expect saved_farm(tab).harvests() == [40, 61] and saved_farm(tab).granary.rice() == 0
 }
 
 test "an older save that's left alone reaps the 32.5 kg that it did in the older game" {
   var older = json.decode<Farm>(older_save.utf8_lossy())
   while older.phase() == :growing { older.tend(:skip_to_evening) }
-  expect wintered(older).harvests() == [400, 610, 325]
+  expect wintered(older).harvests() == [40, 61, 32.5]
 }
 
 test "a second tab takes over the game, and the first follows it" {
@@ -93,12 +93,12 @@ test "a second tab takes over the game, and the first follows it" {
 
 // The proofs stop at the rules, so this checks that the page adds nothing to them.
 test "each control, and the clock, changes the saved farm just as the rules do" {
-  var expected = farm_with(none, harvests: [400]).glimpse(21)
-  tab = open_saved(farm_with(expected, harvests: [400]))
+  var expected = farm_with(none, harvests: [40]).glimpse(21)
+  tab = open_saved(farm_with(expected, harvests: [40]))
 
   tab.type("Middle terrace water", "2")
   expected.set_depth(:middle, 2)
-  expect saved_farm(tab) == farm_with(expected, harvests: [400])
+  expect saved_farm(tab) == farm_with(expected, harvests: [40])
 
   tab.click("Whole flock")
   tab.click("Call to the front right of the low terrace")
@@ -106,15 +106,15 @@ test "each control, and the clock, changes the saved farm just as the rules do" 
   tab.click("Blue brood")
   tab.click("Call to the yard")
   expected.call(:blue, hillside.pond)
-  expect saved_farm(tab) == farm_with(expected, harvests: [400])
+  expect saved_farm(tab) == farm_with(expected, harvests: [40])
 
   tab.click("Carry the ducks off the middle terrace")
   expected.carry_off(:middle)
-  expect saved_farm(tab) == farm_with(expected, harvests: [400])
+  expect saved_farm(tab) == farm_with(expected, harvests: [40])
 
   tab.click("Skip to evening")
   for _ in 0..12 { expected.advance() }
-  expect saved_farm(tab) == farm_with(expected, harvests: [400])
+  expect saved_farm(tab) == farm_with(expected, harvests: [40])
 
   tab.click("4×")
   wait(2s)
@@ -122,7 +122,7 @@ test "each control, and the clock, changes the saved farm just as the rules do" 
   stopped = saved_season(tab)
   expect stopped.day == 22
   play_to(edit expected, 22, stopped.turn)
-  expect saved_farm(tab) == farm_with(expected, harvests: [400])
+  expect saved_farm(tab) == farm_with(expected, harvests: [40])
 }
 
 test "two tabs that are both played keep each other's moves" {
@@ -177,7 +177,7 @@ test "whatever the player decides is still there after a reload" {
 // A browser doesn't tell a frozen tab about another's saves.
 test "a tab that missed another's saves doesn't write its old farm over them" {
   tab = open_season()
-  later = farm_with(none, harvests: [500, 900])
+  later = farm_with(none, harvests: [50, 90])
   store_farm(tab, later, is_heard: false)
   tab.type("Low terrace water", "3")
   expect saved_farm(tab) == later and text_of(tab, ".date") == "Year 3"
@@ -191,7 +191,7 @@ test "whatever the player decides is added to the newest save, even one that the
     missed = json.encode(saved_farm(tab)).replace("[{400 + i},610", "[{401 + i},610")
     store_save(tab, missed, is_heard: false)
     make(move, tab)
-    expect saved_farm(tab).harvests()[0] == 401 + i
+    expect saved_farm(tab).harvests()[0].units == 401 + i
     expect saved_farm(tab) != json.decode<Farm>(missed)
   }
 }

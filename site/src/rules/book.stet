@@ -1,11 +1,19 @@
-// The farm book: a line for each past year. Its weights are in tenths of a kilogram.
+// The farm book: a line for each past year.
 import ./granary { Granary }
+import ./weights { Kilograms }
 import ./years { YearKind }
 
-pub data Line { year: Int, kind: YearKind, harvest: Int, food: Int, spent: Int, left: Int }
+pub data Line {
+  year: Int,
+  kind: YearKind,
+  harvest: Kilograms,
+  food: Kilograms,
+  spent: Kilograms,
+  left: Kilograms,
+}
 
 // `early` is the harvests from before there was a granary, which all went as food.
-pub fn write_book(early: [Int], granary: Granary) -> List<Line> {
+pub fn write_book(early: [Kilograms], granary: Granary) -> List<Line> {
   claim result.size == early.size + granary.entries.size
   claim every i, harvest in early {
     result[i] == Line { year: i + 1, kind: :ordinary, harvest, food: harvest, spent: 0, left: 0 }
@@ -19,7 +27,7 @@ pub fn write_book(early: [Int], granary: Granary) -> List<Line> {
     Line { year: i + 1, kind: :ordinary, harvest: early[i], food: early[i], spent: 0, left: 0 }
   })
 
-  var left = 0
+  var left: Kilograms = 0
   for done, entry in granary.entries {
     invariant left == granary.entries[..done].sum(it => it.gain())
     invariant lines.size == early.size + done

@@ -10,8 +10,8 @@ import ./hillside { Spot, Terrace }
 import ./luck
 import ./plan { Dates, Day, Plan, first_plan, season_days }
 import ./season { Season, dusk, turns_per_day }
-import ./tally { is_tally }
 import ./weather { Depth }
+import ./weights { Kilograms }
 import ./years { YearKind }
 
 // Other modules can't write its fields, so the methods here are the only ways to change a farm.
@@ -21,12 +21,12 @@ pub type Farm {
   pub readonly stock: Stock = founders(),
   pub readonly plan: Plan = first_plan,
   pub readonly season: Season? = none,  // There's none while the player is planning.
-  // The harvests that an older save had before there was a granary, in tenths of a kilogram.
-  early_harvests: List<Int> = [],
+  // The harvests that an older save had before there was a granary.
+  early_harvests: List<Kilograms> = [],
   pub readonly granary: Granary = Granary(),
   pub readonly is_chosen: [Bool; flock_size] = [false; flock_size],  // Who's ticked at the harvest.
 }
-  claim @early_harvests.all(is_tally)
+  claim @early_harvests.all(it => it.is_within_limits())
   claim if @season is some(season) {
     season.kind == @kind and season.field.fittings == @granary.fittings()
   }
@@ -71,8 +71,8 @@ pub fn Farm.new(seed: u32) -> Farm {
   Farm { seed }
 }
 
-// Each past year's, in tenths of a kilogram.
-pub fn Farm.harvests(self) -> List<Int> {
+// Each past year's.
+pub fn Farm.harvests(self) -> List<Kilograms> {
   @early_harvests + @granary.entries.map(entry => entry.harvest)
 }
 
@@ -258,7 +258,7 @@ pub fn Farm.start_next_year(edit self) {
   // The harvest goes in, and 40 kg of food and 5 for each duck come out, or else all there is.
   claim if may_go_on and old @season is some(season) {
     @granary.rice()
-      == max((old @granary).rice() + harvest.weigh(season.field) - 400 - 50 * kept.size, 0)
+      == max((old @granary).rice() + harvest.weigh(season.field) - 40 - Kilograms(5) * kept.size, 0)
   }
 
   // That's what the harvest's page showed, and it's recorded under the year that has ended.

@@ -64,7 +64,7 @@ test "no day of a dry year or its glimpse has rain" (seed: u32) {
 
 test "the market shuts as the season starts, and what was bought is there for good" {
   var farm = Farm { seed: 1 }
-  farm.granary.winter(:ordinary, 2000, 2)
+  farm.granary.winter(:ordinary, 200, 2)
   farm.buy(:net, :middle)
   bought = Fittings { nets: [false, true, false] }
   expect farm.glimpse(1).field.fittings == bought
@@ -122,8 +122,8 @@ fn numbers_in(save: Str) -> List<(Text, Int, Int)> {
 // It names no weight or tally, so it also covers one that's added later.
 test "a save isn't read if any number but its luck is over 1,000,000, or any but an age is below 0" {
   set_time_limit(120s)
-  var farm = Farm { ..harvested(), early_harvests: [400, 610] }
-  farm.granary.winter(:cold, 941, 2)
+  var farm = Farm { ..harvested(), early_harvests: [40, 61] }
+  farm.granary.winter(:cold, 94.1, 2)
   save = json.encode(farm)
   numbers = numbers_in(save).filter(((name, _, _)) => name is not "seed" | "weather_seed" | "state")
   expect numbers.size > 600 and json.try_decode<Farm>(save) is not none
@@ -144,7 +144,7 @@ fn reread(farm: Farm) -> Farm? { json.try_decode<Farm>(json.encode(farm)) }
 
 test "a save whose tallies are all at the limit plays on into the next year, and is always read back" {
   set_time_limit(120s)
-  var farm = Farm { seed: 1, early_harvests: [400] }
+  var farm = Farm { seed: 1, early_harvests: [40] }
   farm.start_season()
   var save = json.encode(farm)
   for (name, start, end) in reverse numbers_in(save) {

@@ -2,13 +2,13 @@
 import ./ducks { DuckSize }
 import ./hillside { Terrace }
 import ./rice { Stage, can_damage }
+import ./weights { Kilograms }
 
 pub const most_nets = 2
 
-// A price is in tenths of a kilogram.
-pub table Ware | label: Str | price: Int | effect: Str {
-  gate         | "Gate"     | 300        | "The weather no longer changes the terrace's water."
-  net          | "Net"      | 600        | "No duck can eat or discover the terrace's grain."
+pub table Ware | label: Str | price: Kilograms | effect: Str {
+  gate         | "Gate"     | 30               | "The weather no longer changes the terrace's water."
+  net          | "Net"      | 60               | "No duck can eat or discover the terrace's grain."
 }
 
 // Each has an item for each terrace.
@@ -36,8 +36,8 @@ pub fn Fittings.count(self, ware: Ware) -> Int { Terrace.all.count(terrace => @h
 
 pub fn Fittings.is_complete(self) -> Bool { @count(:gate) == 3 and @count(:net) == most_nets }
 
-pub fn Fittings.cost(self) -> Int {
-  claim result == 300 * @gates.count(it => it) + 600 * @nets.count(it => it)
+pub fn Fittings.cost(self) -> Kilograms {
+  claim result == Kilograms(30) * @gates.count(it => it) + Kilograms(60) * @nets.count(it => it)
 
   Ware.gate.price * @count(:gate) + Ware.net.price * @count(:net)
 }

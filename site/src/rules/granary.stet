@@ -1,22 +1,26 @@
 // The granary, and the market where it's spent. It keeps only what went in and out each year, so
-// neither its rice nor the farm's fittings can disagree with that. Every weight here is in tenths
-// of a kilogram.
+// neither its rice nor the farm's fittings can disagree with that.
 import json { Json }
 import ./ducks { flock_size }
 import ./fittings { Fittings, Ware, most_nets }
 import ./hillside { Terrace }
-import ./tally { is_tally }
+import ./weights { Kilograms }
 import ./years { YearKind }
 
-pub const household_food = 400
-pub const food_per_duck = 50
+pub const household_food: Kilograms = 40
+pub const food_per_duck: Kilograms = 5
 
 // A past year, and the winter after it.
-pub data Entry { kind: YearKind, harvest: Int, food: Int, bought: Fittings = Fittings {} }
+pub data Entry {
+  kind: YearKind,
+  harvest: Kilograms,
+  food: Kilograms,
+  bought: Fittings = Fittings {},
+}
 
 pub Entry is Json
 
-pub fn Entry.gain(self) -> Int { @harvest - @food - @bought.cost() }
+pub fn Entry.gain(self) -> Kilograms { @harvest - @food - @bought.cost() }
 
 fn times_bought(entries: [Entry], ware: Ware, terrace: Terrace) -> Int {
   entries.count(entry => entry.bought.has(ware, terrace))
@@ -41,10 +45,10 @@ fn terraces_with(entries: [Entry], ware: Ware) -> [Bool; 3] {
 }
 
 // `short_by` is how much more rice it would take.
-pub type Refusal = already_bought | no_more_nets | too_dear(short_by: Int)
+pub type Refusal = already_bought | no_more_nets | too_dear(short_by: Kilograms)
 
 pub type Granary { pub readonly entries: List<Entry> = [] }
-  claim @entries.all(entry => is_tally(entry.harvest) and is_tally(entry.food))
+  claim @entries.all(entry => entry.harvest.is_within_limits() and entry.food.is_within_limits())
   // It has never held less than nothing.
   claim every years in 0..=@entries.size { @entries[..years].sum(entry => entry.gain()) >= 0 }
   // Nothing is paid for twice, and only two terraces can have nets.
@@ -58,12 +62,12 @@ pub Granary is StandIn {
   fn stand_in(self) -> List<Entry> { copy @entries }
 
   fn from_stand_in(take entries: List<Entry>) -> Granary? {
-    var rice = 0
+    var rice: Kilograms = 0
     for at, entry in entries {
       invariant rice == entries[..at].sum(it => it.gain())
       invariant every years in 0..=at { entries[..years].sum(it => it.gain()) >= 0 }
 
-      if not (is_tally(entry.harvest) and is_tally(entry.food)) { return none }
+      if not (entry.harvest.is_within_limits() and entry.food.is_within_limits()) { return none }
       rice += entry.gain()
       if rice < 0 { return none }
     }
@@ -83,7 +87,7 @@ pub fn Granary.new() -> Granary {
   Granary {}
 }
 
-pub fn Granary.rice(self) -> Int {
+pub fn Granary.rice(self) -> Kilograms {
   // It holds exactly the harvests put in, less the food and the spending, and never less than
   // nothing.
   claim result
@@ -96,19 +100,19 @@ pub fn Granary.rice(self) -> Int {
 }
 
 // What a winter would eat after this harvest. If there's too little, that's all there is.
-pub fn Granary.food_for(self, harvest: Int, ducks: Int) -> Int {
-  require 0 <= ducks <= flock_size and is_tally(harvest)
-  claim result == min(400 + 50 * ducks, @rice() + harvest)
+pub fn Granary.food_for(self, harvest: Kilograms, ducks: Int) -> Kilograms {
+  require 0 <= ducks <= flock_size and harvest.is_within_limits()
+  claim result == min(40 + Kilograms(5) * ducks, @rice() + harvest)
 
   min(household_food + food_per_duck * ducks, @rice() + harvest)
 }
 
 // Puts a harvest in, and takes out the winter's food.
-pub fn Granary.winter(edit self, kind: YearKind, harvest: Int, ducks: Int) {
-  require 0 <= ducks <= flock_size and is_tally(harvest)
+pub fn Granary.winter(edit self, kind: YearKind, harvest: Kilograms, ducks: Int) {
+  require 0 <= ducks <= flock_size and harvest.is_within_limits()
   claim @entries
     == old @entries + [Entry { kind, harvest, food: (old self).food_for(harvest, ducks) }]
-  claim @rice() == max((old self).rice() + harvest - 400 - 50 * ducks, 0)
+  claim @rice() == max((old self).rice() + harvest - 40 - Kilograms(5) * ducks, 0)
   claim @fittings() == (old self).fittings()
 
   @entries.push(Entry { kind, harvest, food: @food_for(harvest, ducks) })
@@ -125,7 +129,7 @@ pub fn Granary.refusal(self, ware: Ware, terrace: Terrace) -> Refusal? {
   claim (result is none)
     == (not @fittings().has(ware, terrace)
       and (ware == :gate or @fittings().nets.count(it => it) < 2)
-      and @rice() >= (if ware == :gate { 300 } else { 600 }))
+      and @rice() >= (if ware == :gate { 30 } else { 60 }))
 
   owned = @fittings()
   if owned.has(ware, terrace) { return :already_bought }

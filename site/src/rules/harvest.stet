@@ -3,6 +3,7 @@ import ./field { Field }
 import ./hillside { Terrace }
 import ./plots { Setbacks }
 import ./rice { Rice, ripe_age }
+import ./weights { Kilograms, rounded }
 
 // The share of its grain that a plant loses for each day that it's short of ripe.
 const percent_lost_per_green_day = 15
@@ -51,40 +52,27 @@ pub fn reap(field: Field, terrace: Terrace) -> Crop {
   crop
 }
 
-// Grams, to the nearest tenth of a kilogram. Totals are added up from rounded figures, so that the
-// ones on the page always add up.
-pub fn tenths(grams: Int) -> Int {
-  claim if grams >= 0 { -50 < 100 * result - grams <= 50 }
-
-  (grams + 50) / 100
-}
-
-pub fn in_kilograms(tenths: Int) -> Text { "{tenths / 10}.{tenths % 10}" }
-
-pub fn kilograms(tenths: Int) -> Text { "{in_kilograms(tenths)} kg" }
-
-// The whole harvest, in tenths of a kilogram.
-pub fn weigh(field: Field) -> Int {
+pub fn weigh(field: Field) -> Kilograms {
   claim result
-    == tenths(reap(field, :high).reaped)
-      + tenths(reap(field, :middle).reaped)
-      + tenths(reap(field, :low).reaped)
+    == rounded(reap(field, :high).reaped)
+      + rounded(reap(field, :middle).reaped)
+      + rounded(reap(field, :low).reaped)
 
   // However heavy its plants are, it fits in the farm's record.
-  claim 0 <= result <= 1_000_000
+  claim 0 <= result <= 100_000
 
-  Terrace.all.sum(terrace => tenths(reap(field, terrace).reaped))
+  Terrace.all.sum(terrace => rounded(reap(field, terrace).reaped))
 }
 
-pub table Grade | title: Str         | sheaves: Int | kilograms: Int {
+pub table Grade | title: Str         | sheaves: Int | least: Kilograms {
   lean          | "A lean year"      | 0            | 0
   fair          | "A fair harvest"   | 1            | 50
   fine          | "A fine harvest"   | 2            | 75
   bumper        | "A bumper harvest" | 3            | 95
 }
 
-pub fn grade_of(tenths: Int) -> Grade {
-  Grade.all.last_where(grade => tenths >= grade.kilograms * 10) else :lean
+pub fn grade_of(weight: Kilograms) -> Grade {
+  Grade.all.last_where(grade => weight >= grade.least) else :lean
 }
 
 pub table Trouble | advice: Str {

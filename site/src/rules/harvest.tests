@@ -27,7 +27,7 @@ test "the harvest is the sum of its terraces" {
   field.plots[30].rice = grown_for(20)
   field.plots[89].rice = grown_for(22)
   expect Terrace.all.map(terrace => reap(field, terrace).reaped) == [1100, 700, 1100]
-  expect kilograms(weigh(field)) == "2.9 kg"
+  expect "{weigh(field)}" == "2.9"
   expect worst_trouble(field) == :green
 
   field.setbacks[0].water = 200
@@ -39,5 +39,4 @@ test "the harvest is the sum of its terraces" {
   expect worst_trouble(field) == :bugs
 }
 
-expect tenths(1249) == 12 and tenths(1250) == 13
-expect [499, 500, 749, 750, 950].map(grade_of) == [:lean, :fair, :fair, :fine, :bumper]
+expect [Kilograms(49.9), 50, 74.9, 75, 95].map(grade_of) == [:lean, :fair, :fair, :fine, :bumper]

@@ -10,6 +10,7 @@ import ./plan { Day, Plan, first_plan }
 import ./rice { Rice }
 import ./season { Season, Turn, dusk }
 import ./weather { Depth }
+import ./weights { Kilograms }
 import ./years { YearKind }
 
 pub const ordinary = Genes { appetite: 3, gentleness: 3, growth: 3, plumage: :white }
@@ -76,7 +77,7 @@ pub fn farm_at(day: Day, turn: Turn) -> Farm {
 
 // A farm at its harvest, whose plants are written out here so that its weights can be worked out by
 // hand. Every plant has grown 1,000 g.
-pub fn harvested_farm(harvests: [Int] = [400, 610]) -> Farm {
+pub fn harvested_farm(harvests: [Kilograms] = [40, 61]) -> Farm {
   var season = farm_with(none, harvests: harvests).glimpse(30)
   while not season.is_over() { season.advance() }
 
@@ -94,7 +95,7 @@ pub fn harvested_farm(harvests: [Int] = [400, 610]) -> Farm {
 
 // Only the rules can change a farm, so a test has to go through its saved form. Any gates and
 // nets that the season has were bought with the year before's harvest.
-pub fn farm_with(season: Season?, harvests: [Int] = [], kind: YearKind = :ordinary) -> Farm {
+pub fn farm_with(season: Season?, harvests: [Kilograms] = [], kind: YearKind = :ordinary) -> Farm {
   fittings = season?.field.fittings else Fittings {}
   purchase = Entry { kind: :ordinary, harvest: fittings.cost(), food: 0, bought: fittings }
   fields = [
@@ -102,7 +103,7 @@ pub fn farm_with(season: Season?, harvests: [Int] = [], kind: YearKind = :ordina
     "\"granary\": [{if fittings == Fittings {} { "" } else { json.encode(purchase) }}]",
     "\"kind\": \"{(season?.kind else kind).name}\"",
     "\"season\": {json.encode(season)}",
-    "\"harvests\": [{harvests.map(it => "{it}").join(",")}]",
+    "\"harvests\": [{harvests.map(it => "{it.units}").join(",")}]",
   ]
   json.decode<Farm>("\{{fields.join(", ")}}")
 }
@@ -140,14 +141,14 @@ pub fn with_flock(season: Season, flock: List<Duck>) -> Season {
   edited
 }
 
-// The same farm at this year's harvest, which weighs so many tenths of a kilogram.
-pub fn reaping(take farm: Farm, tenths: Int) -> Farm {
+// The same farm at this year's harvest, which weighs this much.
+pub fn reaping(take farm: Farm, weight: Kilograms) -> Farm {
   farm.start_season()
   while farm.phase() == :growing { farm.tend(:skip_to_evening) }
   grown = farm.season?.field else panic("there's no season")
   var field = copy grown
   for i in 0..90 {
-    grams = if i == 0 { 100 * tenths } else { 0 }
+    grams = if i == 0 { 100 * weight.units } else { 0 }
     field.plots[i].rice = json.decode<Rice>("\{\"age\": 29, \"promise\": {grams}}")
   }
 

@@ -29,5 +29,5 @@ test "a farm that's left alone has the years and the harvests that it always has
   }
 
   expect farm.book().map(line => line.kind) == [:ordinary, :cold, :hopper, :cold, :dry, :hopper]
-  expect farm.harvests() == [325, 481, 282, 446, 236, 311] and farm.seed == 3_675_562_389
+  expect farm.harvests() == [32.5, 48.1, 28.2, 44.6, 23.6, 31.1] and farm.seed == 3_675_562_389
 }

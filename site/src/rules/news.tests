@@ -27,7 +27,7 @@ fn celebrations_on_starting(edit farm: Farm) -> Int {
   }
 
   // The harvest has to cover the food, or there might be too little left for the last net.
-  farm = wintered(reaping(farm, 500))
+  farm = wintered(reaping(farm, 50))
   count
 }
 

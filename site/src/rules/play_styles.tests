@@ -5,6 +5,7 @@ import ./helpers { ordinary_eggs }
 import ./hillside { Spot, Terrace }
 import ./plan { Plan, first_plan }
 import ./season { Season }
+import ./weights { Kilograms }
 
 type Style = no_ducks | hands_off | saves_grain | shepherds
 
@@ -30,11 +31,11 @@ fn tend(edit season: Season, brood: Brood, style: Style) {
   }
 }
 
-fn harvest_by(style: Style, seed: u32, plan: Plan = first_plan) -> Int {
+fn harvest_by(style: Style, seed: u32, plan: Plan = first_plan) -> Kilograms {
   harvest_of(Season(plan, ordinary_eggs(), seed), style)
 }
 
-fn harvest_of(take season: Season, style: Style) -> Int {
+fn harvest_of(take season: Season, style: Style) -> Kilograms {
   while not season.is_over() {
     if season.turn == 0 {
       for brood in Brood.all { tend(edit season, brood, style) }
@@ -58,19 +59,19 @@ test "the more care, the better the grade" {
   weights = Style.all.map(style => harvest_by(style, seed))
   expect weights.map(harvest.grade_of)
     == [:lean, :lean, :fine, if seed == 2 { :bumper } else { :fine }]
-  expect weights[3] > weights[2] + 80
+  expect weights[3] > weights[2] + 8
 }
 
 test "hatching too early or too late costs rice" {
   set_time_limit(120s)
   in_step = harvest_by(:shepherds, 1, hatching_after(0))
   expect harvest.grade_of(in_step) == :bumper
-  expect harvest_by(:shepherds, 1, hatching_after(-3)) < in_step - 50
-  expect harvest_by(:shepherds, 1, hatching_after(6)) < in_step - 250
+  expect harvest_by(:shepherds, 1, hatching_after(-3)) < in_step - 5
+  expect harvest_by(:shepherds, 1, hatching_after(6)) < in_step - 25
 }
 
-fn ten_hopper_years(appetite: ducks.Score) -> Int {
-  var eggs = ordinary_eggs(), total = 0
+fn ten_hopper_years(appetite: ducks.Score) -> Kilograms {
+  var eggs = ordinary_eggs(), total: Kilograms = 0
   for edit egg in eggs { egg.genes.appetite = appetite }
   for seed in 1..=10 {
     total += harvest_of(Season(first_plan, copy eggs, u32(seed), kind: :hopper), :shepherds)
@@ -81,5 +82,5 @@ fn ten_hopper_years(appetite: ducks.Score) -> Int {
 
 test "in hopper years, the hungriest flock reaps at least 5 kg more on average" {
   set_time_limit(180s)
-  expect ten_hopper_years(5) - ten_hopper_years(3) >= 10 * 50
+  expect ten_hopper_years(5) - ten_hopper_years(3) >= 10 * Kilograms(5)
 }

@@ -5,10 +5,16 @@ import extra/data_table
 import widgets/dialog
 import ../game
 import ../rules/book as pages { Line }
-import ../rules/harvest { in_kilograms }
+import ../rules/weights { Kilograms }
 
-// The weights are in tenths of a kilogram.
-data YearRow { year: Text, kind: Text, harvest: Int, food: Int, spent: Int, left: Int }
+data YearRow {
+  year: Text,
+  kind: Text,
+  harvest: Kilograms,
+  food: Kilograms,
+  spent: Kilograms,
+  left: Kilograms,
+}
 
 YearRow is fields.Fields
 
@@ -64,10 +70,10 @@ pub view Book() {
     >
       view cell(row, field) {
         match field {
-          "harvest" => "{in_kilograms(row.harvest)}"
-          "food" => "{in_kilograms(row.food)}"
-          "spent" => "{in_kilograms(row.spent)}"
-          "left" => <b>"{in_kilograms(row.left)}"</b>
+          "harvest" => "{row.harvest}"
+          "food" => "{row.food}"
+          "spent" => "{row.spent}"
+          "left" => <b>"{row.left}"</b>
           else => "{@table.cell_text(row, field)}"
         }
       }

@@ -20,14 +20,14 @@ test "a new farm's book says that it's empty" {
 
 test "the book has each past year's kind, harvest, food, spending and what was left" {
   set_time_limit(120s)
-  var farm = wintered(reaping(Farm(7), 941))
+  var farm = wintered(reaping(Farm(7), 94.1))
   tab = open_saved(farm)
   for button in ["Buy a gate for the low terrace", "Farm book"] { tab.click(button) }
   first = "1, ordinary, 94.1, 50.0, 30.0, 14.1"
   expect lines(tab) == [first]
 
   farm.buy(:gate, :low)
-  later = open_saved(wintered(reaping(farm, 307), ducks: 3))
+  later = open_saved(wintered(reaping(farm, 30.7), ducks: 3))
   later.click("Farm book")
   expect lines(later) == [first, "2, {farm.kind.name}, 30.7, 44.8, 0.0, 0.0"]
 }

@@ -8,7 +8,6 @@ import ../game
 import ../rules/breeding { most_parents, objection_to }
 import ../rules/ducks { Bird, Duck, flock_size }
 import ../rules/granary { food_per_duck, household_food }
-import ../rules/harvest { kilograms }
 
 data DuckRow {
   bird: Bird,
@@ -94,9 +93,9 @@ view Winter() {
   winter = @granary.entries.last() else return
 
   <p class="winter" role="status">
-    "Winter takes {household_food / 10} kg, and {food_per_duck / 10} for each duck kept. "
-    "Of your {kilograms(winter.food + @granary.rice())}, {kilograms(winter.food)} will go as food, and "
-    <b>"{kilograms(@granary.rice())} will be left"</b>
+    "Winter takes {household_food.brief()} kg, and {food_per_duck.brief()} for each duck kept. "
+    "Of your {winter.food + @granary.rice()} kg, {winter.food} kg will go as food, and "
+    <b>"{@granary.rice()} kg will be left"</b>
     " in the granary."
   </p>
 }

@@ -67,7 +67,7 @@ test "all five pips of a duck's growth can be seen" {
 
 test "on a phone, each duck's pests eaten and rice spoiled can be read without scrolling sideways" {
   set_time_limit(120s)
-  farm = harvested_farm(harvests: [400])  // Year 2's ducks have the longest names.
+  farm = harvested_farm(harvests: [40])  // Year 2's ducks have the longest names.
   flock = farm.season?.flock else panic("it has been harvested")
   tab = open_saved(farm)
   tab.resize(each(360, 390), 800)
@@ -91,7 +91,7 @@ fn pip_box(tab: BrowserTab, row: Int, column: Int, pip: Int) -> BoundingBox {
 
 test "on a phone, a duck's three scores are at least a dot's width apart" {
   set_time_limit(120s)
-  tab = open_saved(harvested_farm(harvests: [400]))  // Year 2's ducks have the longest names.
+  tab = open_saved(harvested_farm(harvests: [40]))  // Year 2's ducks have the longest names.
   tab.resize(each(360, 390), 800)
   for heading in ["Appetite", "Gentle", "Growth"] {
     for (row, column) in [(1, 4), (1, 5), (12, 4), (12, 5)] {
@@ -105,7 +105,7 @@ test "on a phone, a duck's three scores are at least a dot's width apart" {
 
 test "the harvest's page shows what will be left as ducks are ticked" {
   set_time_limit(120s)
-  tab = open_saved(reaping(Farm(7), 941))
+  tab = open_saved(reaping(Farm(7), 94.1))
   for (names, left) in [
     (["Mochi", "Yuzu"], "44.1"),
     (["Kabu", "Nori"], "34.1"),
@@ -116,12 +116,12 @@ test "the harvest's page shows what will be left as ducks are ticked" {
   }
 
   tab.click("On to year 2")
-  expect saved_farm(tab).granary.rice() == 441
+  expect saved_farm(tab).granary.rice() == 44.1
 }
 
 test "if there's too little, the food is all there is, and the ducks are still kept" {
   set_time_limit(120s)
-  tab = open_saved(reaping(wintered(reaping(Farm(7), 641)), 307))
+  tab = open_saved(reaping(wintered(reaping(Farm(7), 64.1)), 30.7))
   for name in ["Pip", "Dabble", "Reed"] { tab.click("Keep {name}") }
   expect text_of(tab, ".winter")
     .ends_with("Of your 44.8 kg, 44.8 kg will go as food, and 0.0 kg will be left in the granary.")

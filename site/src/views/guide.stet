@@ -89,7 +89,7 @@ pub view Guide() {
       </li>
       <li>
         <b>"Fill the granary. "</b>
-        "Each winter eats {household_food / 10} kg, and {food_per_duck / 10} for each duck kept. Spend the rest on gates and nets while you plan, since every year after the first is a hard one. Three gates and two nets are all that a farm can have."
+        "Each winter eats {household_food.brief()} kg, and {food_per_duck.brief()} for each duck kept. Spend the rest on gates and nets while you plan, since every year after the first is a hard one. Three gates and two nets are all that a farm can have."
       </li>
     </ul>
     <div class="specimens">

@@ -3,7 +3,6 @@ import icons { Icon }
 import ../game
 import ../rules/fittings { Ware }
 import ../rules/granary { Refusal }
-import ../rules/harvest { kilograms }
 import ../rules/hillside { Terrace }
 import ./book { BookButton }
 
@@ -13,13 +12,13 @@ pub view Market() {
       <h2>"Market"</h2>
       <p class="granary" role="status">
         <Icon name={icons.warehouse}/>
-        "Granary: " <b>{kilograms(game.farm.granary.rice())}</b>
+        "Granary: " <b>"{game.farm.granary.rice()} kg"</b>
       </p>
       <BookButton/>
     </header>
     for ware in Ware.all {
       <div class="stall" role="group" aria-label="{ware.label}s">
-        <p><b>"{ware.label}, {ware.price / 10} kg. "</b> {ware.effect}</p>
+        <p><b>"{ware.label}, {ware.price.brief()} kg. "</b> {ware.effect}</p>
         for terrace in Terrace.all { <Offer ware={ware} terrace={terrace}/> }
       </div>
     }
@@ -29,7 +28,7 @@ pub view Market() {
 table explain(refusal: Refusal) -> Text {
   :already_bought     => "Here for good"
   :no_more_nets       => "Only two terraces can have nets"
-  :too_dear(short_by) => "Needs {kilograms(short_by)} more rice"
+  :too_dear(short_by) => "Needs {short_by} kg more rice"
 }
 
 // The same button buys and undoes, so that the focus stays on it.

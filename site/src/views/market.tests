@@ -16,7 +16,7 @@ test "a new farm's granary is empty, and everything says how much more rice it n
 
 test "a gate can be bought, undone and bought again, and a reload at any step changes nothing" {
   set_time_limit(120s)
-  tab = open_saved(wintered(reaping(Farm(7), 941)))
+  tab = open_saved(wintered(reaping(Farm(7), 94.1)))
   expect text_of(tab, ".granary b") == "44.1 kg"
     and tab.is_disabled("Buy a net for the low terrace")
   expect text_of(tab, "#offer-net-low") == "Needs 15.9 kg more rice"
@@ -33,9 +33,9 @@ test "a gate can be bought, undone and bought again, and a reload at any step ch
 
 test "the next year, a gate is still there and can't be undone" {
   set_time_limit(120s)
-  var farm = wintered(reaping(Farm(7), 941))
+  var farm = wintered(reaping(Farm(7), 94.1))
   farm.buy(:gate, :low)
-  tab = open_saved(wintered(reaping(farm, 307), ducks: 3))
+  tab = open_saved(wintered(reaping(farm, 30.7), ducks: 3))
   expect text_of(tab, ".granary b") == "0.0 kg"
     and text_of(tab, "#offer-gate-low") == "Here for good"
   expect tab.count(css(".stall button:disabled")) == 6 and tab.count(css(".stall .owned")) == 1
@@ -62,7 +62,7 @@ test "a third net is refused until another is undone, and a net clears its own t
 
 test "a tab that's behind can't spend rice twice, or undo what a season has started with" {
   set_time_limit(120s)
-  var farm = wintered(reaping(Farm(7), 941))
+  var farm = wintered(reaping(Farm(7), 94.1))
   tab = open_saved(farm)
   farm.buy(:gate, :low)
   store_farm(tab, farm, is_heard: false)

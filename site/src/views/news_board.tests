@@ -159,7 +159,7 @@ test "a complete farm is celebrated as its season starts, and not after a reload
   tab.click("Skip to evening")
   expect not tab.is_visible(celebration)
 
-  later = open_saved(wintered(reaping(saved_farm(tab), 900)))
+  later = open_saved(wintered(reaping(saved_farm(tab), 90)))
   later.click("Start the season")
   expect text_of(later, ".date") == "Day 1 of 30" and not later.is_visible(celebration)
 }

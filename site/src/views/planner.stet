@@ -3,7 +3,6 @@ import icons { Icon }
 import ../game
 import ../rules/almanac { Outlook }
 import ../rules/ducks { Brood, DuckSize }
-import ../rules/harvest { kilograms }
 import ../rules/plan { Dates, last_hatching_day, last_planting_day, season_days }
 import ../rules/rice { Stage }
 import ./call_bar { Ribbon }
@@ -20,7 +19,7 @@ pub view Planner() {
   <p class="intro">
     if game.farm.harvests().last() is some(last) {
       parents = game.farm.stock.parents().map(parent => parent.name).join(", ")
-      "Last year you reaped {kilograms(last)}. This year's eggs come from {parents}."
+      "Last year you reaped {last} kg. This year's eggs come from {parents}."
     } else {
       "Ducks weed the rice, but they grow. Time each hatch so they're "
       <b>"big enough for the weeds"</b>

@@ -43,7 +43,7 @@ test "the glimpse shows the day that's asked for" {
 }
 
 test "a cold year's cards, timelines and warnings follow the cold" {
-  tab = open_saved(farm_with(none, harvests: [400], kind: :cold))
+  tab = open_saved(farm_with(none, harvests: [40], kind: :cold))
   expect text_of(tab, "#dates-high header small") == "Cold until day 8"
   tab.type("Middle terrace planting day", "5")
   tab.type("Middle terrace hatching day", "6")

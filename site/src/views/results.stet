@@ -4,12 +4,19 @@ import icons { Icon }
 import extra/data_table
 import ../game
 import ../rules/field { Field }
-import ../rules/harvest { Grade, kilograms, tenths }
+import ../rules/harvest { Grade }
 import ../rules/hillside { Terrace }
+import ../rules/weights { Kilograms, rounded }
 import ./book { BookButton }
 
-// The weights are in tenths of a kilogram.
-data CropRow { terrace: Text, reaped: Int, flattened: Int, eaten: Int, unripe: Int, stunted: Int }
+data CropRow {
+  terrace: Text,
+  reaped: Kilograms,
+  flattened: Kilograms,
+  eaten: Kilograms,
+  unripe: Kilograms,
+  stunted: Kilograms,
+}
 
 CropRow is fields.Fields
 
@@ -17,11 +24,11 @@ fn row_for(field: Field, terrace: Terrace) -> CropRow {
   crop = harvest.reap(field, terrace)
   CropRow {
     terrace: terrace.label,
-    reaped: tenths(crop.reaped),
-    flattened: tenths(crop.flattened),
-    eaten: tenths(crop.eaten),
-    unripe: tenths(crop.green),
-    stunted: tenths(field.setbacks[Int(terrace)].total()),
+    reaped: rounded(crop.reaped),
+    flattened: rounded(crop.flattened),
+    eaten: rounded(crop.eaten),
+    unripe: rounded(crop.green),
+    stunted: rounded(field.setbacks[Int(terrace)].total()),
   }
 }
 
@@ -31,7 +38,7 @@ pub view Verdict() {
 
   <section class="sheet verdict" aria-label="The harvest">
     <header>
-      <h2 tabindex="-1" autofocus>"{@grade.title}: {kilograms(@weight)}"</h2>
+      <h2 tabindex="-1" autofocus>"{@grade.title}: {@weight} kg"</h2>
       <span class="sheaves" role="img" aria-label="{@grade.sheaves} of 3 sheaves">
         for sheaf in 1..=3 {
           <span class.earned={sheaf <= @grade.sheaves}><Icon name={icons.wheat}/></span>
@@ -40,10 +47,12 @@ pub view Verdict() {
     </header>
     <p class="advice">{harvest.worst_trouble(game.season.field).advice}</p>
     <p class="note record">
-      if Grade.all.get(Int(@grade) + 1) is some(next) { "{next.title} takes {next.kilograms} kg. " }
+      if Grade.all.get(Int(@grade) + 1) is some(next) {
+        "{next.title} takes {next.least.brief()} kg. "
+      }
       if game.farm.harvests().max() is some(best) {
         if @weight > best { "It's a new record! " }
-        "Your best before this was {kilograms(best)}."
+        "Your best before this was {best} kg."
       }
     </p>
   </section>
@@ -65,7 +74,7 @@ pub view Crops() {
     <data_table.Table table={@table} label="Each terrace's crop" cards={false}>
       view cell(row, field) {
         match field {
-          "reaped" => <b>{kilograms(row.reaped)}</b>
+          "reaped" => <b>"{row.reaped} kg"</b>
           "flattened" => <Loss weight={row.flattened}/>
           "eaten" => <Loss weight={row.eaten}/>
           "unripe" => <Loss weight={row.unripe}/>
@@ -87,6 +96,6 @@ fn weight_column(field: Str, label: Str) -> data_table.Column {
   data_table.column(field, label, sortable: false, numeric: true)
 }
 
-view Loss(weight: Int) {
-  if weight == 0 { <span class="muted">"none"</span> } else { "{kilograms(weight)}" }
+view Loss(weight: Kilograms) {
+  if weight == 0 { <span class="muted">"none"</span> } else { "{weight} kg" }
 }

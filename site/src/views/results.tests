@@ -40,15 +40,15 @@ test "a rack has a sheaf for each kilogram" {
 
 test "a harvest that beats every earlier one is a record, and a tie isn't" {
   (best, words) = each(
-    (599, "It's a new record! Your best before this was 59.9 kg."),
-    (600, "Your best before this was 60.0 kg."),
+    (Kilograms(59.9), "It's a new record! Your best before this was 59.9 kg."),
+    (Kilograms(60), "Your best before this was 60.0 kg."),
   )
-  tab = open_saved(harvested_farm(harvests: [best, 100]))
+  tab = open_saved(harvested_farm(harvests: [best, 10]))
   expect text_of(tab, ".record") == "A fine harvest takes 75 kg. {words}"
 }
 
 test "a bumper first harvest names no next grade, no record and no earlier best" {
-  tab = open_saved(reaping(Farm(7), 960))
+  tab = open_saved(reaping(Farm(7), 96))
   expect text_of(tab, ".verdict h2") == "A bumper harvest: 96.0 kg"
   expect tab.count(css(".earned")) == 3 and tab.texts(css(".record")).all(it => it.is_empty())
 }

@@ -32,7 +32,7 @@ fn point_on(tab: BrowserTab, button: Str, share: F64) -> (F64, F64) {
 test "a second press on 'On to year 2' does nothing, and the planner opens at the top" {
   set_time_limit(120s)
   (device, delay) = each((laptop, 700ms), (phone, 200ms), (phone, 700ms))
-  harvested = reaping(Farm(7), 1500)
+  harvested = reaping(Farm(7), 150)
   tab = open_saved(harvested, device: device)
   for name in ["Mochi", "Yuzu"] { tab.click("Keep {name}") }
   tab.scroll_by("Keep Yuzu", 0.0, 5000.0)

@@ -65,7 +65,7 @@ test "after a swipe, the keys and the mouse still set the slider" {
 
 test "a finger stops at what a dry year has left, and so does the thumb" {
   set_time_limit(120s)
-  var farm = farm_with(none, harvests: [400], kind: :dry)
+  var farm = farm_with(none, harvests: [40], kind: :dry)
   farm.start_season()
   tab = open_saved(farm, device: phone)
   for path in [List<(F64, F64)>(), [(-30.0, 0.0)]] {

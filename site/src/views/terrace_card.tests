@@ -97,7 +97,7 @@ test "a terrace warns of large ducks as soon as they're called there, until they
 
 test "in a dry year a slider stops at what's left, which is shown" {
   set_time_limit(120s)
-  tab = open_saved(farm_with(none, harvests: [400], kind: :dry))
+  tab = open_saved(farm_with(none, harvests: [40], kind: :dry))
   start_paused(tab)
   expect text_of(tab, ".depth b") == "3 cm | 3 cm | 3 cm"
   expect tab.texts(css(".spare")) == ["1 cm left"; 3]
@@ -133,7 +133,7 @@ test "in a dry year, a hot day leaves the water behind a gate and frees what it 
 
 test "a thumb that's dragged or keyed past a dry year's water stays where the water stops" {
   set_time_limit(120s)
-  tab = open_saved(farm_with(none, harvests: [400], kind: :dry))
+  tab = open_saved(farm_with(none, harvests: [40], kind: :dry))
   start_paused(tab)
   slider = tab.bounding_box("Low terrace water")
   tab.point_at("Low terrace water", 0.27 * slider.width, slider.height / 2.0)
