@@ -3,7 +3,7 @@ import test_tabs { BoundingBox, BrowserTab, css, wait }
 import ../helpers {
   color_now, on_canvas, open_saved, open_season, point_at, saved_season, skip_days, text_of,
 }
-import ../rules/ducks { Grams }
+import ../rules/ducks { DuckGrams }
 import ../rules/farm { Farm }
 import ../rules/helpers as fixtures {
   at, farm_with, ordinary_eggs, plot_at, with_field, with_spots,
@@ -251,7 +251,7 @@ type Huddle = Int where 0 <= it < 3
 
 test "wherever the birds are, their numbers are apart and inside the picture" (
   spots: [Spot; 3],
-  perches: [(Huddle, Grams); 12],
+  perches: [(Huddle, DuckGrams); 12],
   watched: Bird?,
 ) {
   var flock = ordinary_eggs()

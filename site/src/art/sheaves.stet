@@ -1,10 +1,11 @@
 // A terrace after the harvest: stubble, and the sheaves hung up to dry.
 import browser
 import ../rules/hillside { Terrace }
+import ../rules/weights { Grams }
 import ./layout { Point, on_terrace, scale_at, scatter }
 import ./shapes { Pen, at, line, placed, polygon }
 
-const grams_in_a_sheaf = 1000
+const sheaf_weight: Grams = 1000
 
 // The rack has room for a perfect crop, so that a poor one leaves it looking bare.
 const places_on_a_rack = 40
@@ -21,7 +22,7 @@ pub fn peg(terrace: Terrace, sheaf: Int) -> Point {
     .plus(0.0, -38.0)
 }
 
-pub fn draw_rack(pen: Pen, terrace: Terrace, grams: Int) {
+pub fn draw_rack(pen: Pen, terrace: Terrace, reaped: Grams) {
   for post in 0..=places_on_a_rack by 8 {
     top = peg(terrace, post).plus(-8.0, 0.0)
     for side in [-1.0, 1.0] {
@@ -33,7 +34,7 @@ pub fn draw_rack(pen: Pen, terrace: Terrace, grams: Int) {
     }
   }
 
-  for sheaf in 0..min(grams / grams_in_a_sheaf, places_on_a_rack) {
+  for sheaf in 0..min(reaped / sheaf_weight, places_on_a_rack) {
     point = peg(terrace, sheaf)
     placed(pen, point, scale_at(point.y), () => draw_sheaf(pen, 28.0 + 6.0 * scatter(sheaf, 40)))
   }

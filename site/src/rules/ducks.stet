@@ -23,9 +23,9 @@ pub fn DuckSize.is_at_least(self, other: DuckSize) -> Bool { Int(self) >= Int(ot
 
 pub fn DuckSize.floats_in(self, depth: Int) -> Bool { depth >= @draft }
 
-pub type Grams = Int where 0 <= it <= heaviest_grams
+pub type DuckGrams = Int where 0 <= it <= heaviest_grams
 
-pub table size_at(grams: Grams) -> DuckSize {
+pub table size_at(grams: DuckGrams) -> DuckSize {
   0          => :egg
   1..=249    => :hatchling
   250..=749  => :duckling
@@ -54,7 +54,7 @@ pub data Duck {
   brood: Brood,
   sex: Sex,
   genes: Genes,
-  grams: Grams = 0,
+  grams: DuckGrams = 0,
   spot: Spot = nest,
   activity: Activity = :resting,
   busy_turns: Int = 0,  // How long it will be until the duck next decides something.
@@ -100,7 +100,7 @@ pub fn Duck.is_hungry(self) -> Bool { @meals_today < @appetite() }
 
 // What the duck will weigh after a night, if it found this percentage of the meals that it wanted.
 // The farmer's bran keeps even an idle duck growing.
-pub fn Duck.grams_after_night(self, fullness: Int, kind: YearKind) -> Grams {
+pub fn Duck.grams_after_night(self, fullness: Int, kind: YearKind) -> DuckGrams {
   require 0 <= fullness <= 100
   claim result >= @grams
 

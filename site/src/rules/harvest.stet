@@ -3,15 +3,15 @@ import ./field { Field }
 import ./hillside { Terrace }
 import ./plots { Setbacks }
 import ./rice { Rice, ripe_age }
-import ./weights { Kilograms, rounded }
+import ./weights { Grams, Kilograms }
 
 // The share of its grain that a plant loses for each day that it's short of ripe.
 const percent_lost_per_green_day = 15
 
-// What became of the grain that was grown, in grams.
-pub data Crop { reaped: Int = 0, flattened: Int = 0, eaten: Int = 0, green: Int = 0 }
+// What became of the grain that was grown.
+pub data Crop { reaped: Grams = 0, flattened: Grams = 0, eaten: Grams = 0, green: Grams = 0 }
 
-spec fn Crop.grown(self) -> Int { @reaped + @flattened + @eaten + @green }
+spec fn Crop.grown(self) -> Grams { @reaped + @flattened + @eaten + @green }
 
 pub fn Crop.add(edit self, other: Crop) {
   @reaped += other.reaped
@@ -54,14 +54,14 @@ pub fn reap(field: Field, terrace: Terrace) -> Crop {
 
 pub fn weigh(field: Field) -> Kilograms {
   claim result
-    == rounded(reap(field, :high).reaped)
-      + rounded(reap(field, :middle).reaped)
-      + rounded(reap(field, :low).reaped)
+    == reap(field, :high).reaped.rounded()
+      + reap(field, :middle).reaped.rounded()
+      + reap(field, :low).reaped.rounded()
 
   // However heavy its plants are, it fits in the farm's record.
   claim 0 <= result <= 100_000
 
-  Terrace.all.sum(terrace => rounded(reap(field, terrace).reaped))
+  Terrace.all.sum(terrace => reap(field, terrace).reaped.rounded())
 }
 
 pub table Grade | title: Str         | sheaves: Int | least: Kilograms {
@@ -85,7 +85,7 @@ pub table Trouble | advice: Str {
   green           | "Unripe grain cost you most. Rice has to be planted by day 8 to ripen."
 }
 
-fn cost(trouble: Trouble, crop: Crop, setbacks: Setbacks) -> Int {
+fn cost(trouble: Trouble, crop: Crop, setbacks: Setbacks) -> Grams {
   match trouble {
     :weeds => setbacks.weeds
     :bugs => setbacks.bugs

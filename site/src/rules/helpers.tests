@@ -1,6 +1,6 @@
 // Birds, fields, seasons and farms for the other tests to use.
 import json { Json }
-import ./ducks { Brood, Duck, DuckSize, Flock, Genes, Grams, brood_size, flock_size }
+import ./ducks { Brood, Duck, DuckSize, Flock, Genes, DuckGrams, brood_size, flock_size }
 import ./farm { Farm }
 import ./field { Field }
 import ./fittings { Fittings }
@@ -15,7 +15,7 @@ import ./years { YearKind }
 
 pub const ordinary = Genes { appetite: 3, gentleness: 3, growth: 3, plumage: :white }
 
-table typical_grams(size: DuckSize) -> Grams {
+table typical_grams(size: DuckSize) -> DuckGrams {
   :egg       => 0
   :hatchling => 100
   :duckling  => 400

@@ -2,19 +2,19 @@
 import ./dice { Dice }
 import ./hillside { Terrace, plot_count }
 import ./rice { Rice }
-import ./tally { is_tally }
 import ./weather { Depth }
+import ./weights { Grams }
 import ./years { YearKind }
 
 // What a plant adds to its promise in a night when nothing holds it back.
-const nightly_grams = 50
-const manure_grams = 10
-const hopper_grams = 12
-const snail_grams = 14
-const cold_grams = 35
-const grams_per_wrong_centimeter = 6
+const nightly_grams: Grams = 50
+const manure_grams: Grams = 10
+const hopper_grams: Grams = 12
+const snail_grams: Grams = 14
+const cold_grams: Grams = 35
+const grams_per_wrong_centimeter: Grams = 6
 
-pub table Weed | grams_lost: Int {
+pub table Weed | grams_lost: Grams {
   sprout       | 4
   leafy        | 16
   rank         | 32
@@ -38,20 +38,23 @@ pub spec fn Plot.is_kept_clean_since(self, before: Plot) -> Bool {
       and (not @has_snail or before.has_snail))
 }
 
-// The grams of grain that were never grown, by what was to blame.
-pub data Setbacks { weeds: Int = 0, bugs: Int = 0, water: Int = 0, cold: Int = 0 }
+// The grain that was never grown, by what was to blame.
+pub data Setbacks { weeds: Grams = 0, bugs: Grams = 0, water: Grams = 0, cold: Grams = 0 }
 
 pub fn Setbacks.is_within_limits(self) -> Bool {
-  is_tally(@weeds) and is_tally(@bugs) and is_tally(@water) and is_tally(@cold)
+  @weeds.is_within_limits()
+    and @bugs.is_within_limits()
+    and @water.is_within_limits()
+    and @cold.is_within_limits()
 }
 
-pub fn Setbacks.total(self) -> Int { @weeds + @bugs + @water + @cold }
+pub fn Setbacks.total(self) -> Grams { @weeds + @bugs + @water + @cold }
 
 pub fn Setbacks.add(edit self, other: Setbacks) {
-  @weeds = tally.added(@weeds, other.weeds)
-  @bugs = tally.added(@bugs, other.bugs)
-  @water = tally.added(@water, other.water)
-  @cold = tally.added(@cold, other.cold)
+  @weeds = @weeds.added(other.weeds)
+  @bugs = @bugs.added(other.bugs)
+  @water = @water.added(other.water)
+  @cold = @cold.added(other.cold)
 }
 
 // What the night is like on a plot's terrace.

@@ -1,6 +1,6 @@
 const mild = Night { terrace: :low, day: 3, depth: 4, kind: :ordinary }
 
-fn gain(plot: Plot, night: Night) -> Int {
+fn gain(plot: Plot, night: Night) -> Grams {
   var grown = copy plot, dice = Dice { state: 1 }
   _ = grown.pass_night(night, edit dice)
   grown.rice.promise - plot.rice.promise

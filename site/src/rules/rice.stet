@@ -2,7 +2,7 @@
 // it can be harmed, and each of them asks for the size of the duck that's doing it.
 import json { Json }
 import ./ducks { DuckSize }
-import ./tally { is_tally }
+import ./weights { Grams }
 
 pub const ripe_age = 22
 pub const grain_eater = DuckSize.youngster
@@ -61,15 +61,15 @@ claim every stage: Stage {
 pub type Percent = Int where 0 <= it <= 100
 pub type Age = Int where -100 <= it <= 100
 
-// `promise` is the grams of grain that the plant has grown enough to bear.
+// `promise` is the grain that the plant has grown enough to bear.
 pub type Rice {
   pub readonly age: Age,
-  pub readonly promise: Int = 0,
+  pub readonly promise: Grams = 0,
   pub readonly flattened: Percent = 0,
   pub readonly eaten: Percent = 0,
 }
   claim @flattened + @eaten <= 100
-  claim is_tally(@promise)
+  claim @promise.is_within_limits()
 
 pub Rice is Json
 
@@ -113,9 +113,9 @@ pub spec fn Rice.is_a_night_on_from(self, before: Rice) -> Bool {
 }
 
 // A night passes. A bad one adds little or nothing, but it never takes anything away.
-pub fn Rice.grow(edit self, grams: Int) {
+pub fn Rice.grow(edit self, grams: Grams) {
   claim @is_a_night_on_from(old self)
 
-  if @stage().is_growing() { @promise = tally.added(@promise, max(grams, 0)) }
+  if @stage().is_growing() { @promise = @promise.added(max(grams, 0)) }
   @age = min(@age + 1, 100)
 }

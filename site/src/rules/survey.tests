@@ -1,6 +1,6 @@
 import json
 import ./breeding { founders }
-import ./ducks { Brood, DuckSize, Grams }
+import ./ducks { Brood, DuckSize, DuckGrams }
 import ./fittings { Fittings }
 import ./helpers { at, duck_of, field_of, plot_at, with_field }
 import ./hillside { Spot }
@@ -56,7 +56,7 @@ test "each trouble has its alert" {
   expect alert_with(:hatchling, weedy) == :outgrown and alert_with(:duckling, weedy) is none
 }
 
-fn alert_at(grams: Grams, field: Field, kind: YearKind = :ordinary) -> Alert? {
+fn alert_at(grams: DuckGrams, field: Field, kind: YearKind = :ordinary) -> Alert? {
   survey(season_on(field, [Duck { ..duck_of(:egg, at(5, 5)), grams }], kind: kind), :middle).alert
 }
 

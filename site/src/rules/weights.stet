@@ -1,6 +1,14 @@
 // The units that rice is weighed in.
 import ./tally { is_tally }
 
+// Grain on the plant, and what became of it.
+pub type Grams = distinct Int
+
+pub fn Grams.is_within_limits(self) -> Bool { is_tally(Int(self)) }
+
+// The sum, which stops at the limit of a save.
+pub fn Grams.added(self, more: Grams) -> Grams { Grams(tally.added(Int(self), Int(more))) }
+
 // Rice that has been harvested. A literal is in kilograms, and it prints as in "94.1".
 pub type Kilograms = Decimal(1)
 
@@ -22,10 +30,10 @@ expect [Kilograms(30), 30.5, 0].map(weight => "{weight} {weight.brief()}")
   == ["30.0 30", "30.5 30.5", "0.0 0"]
 
 // Totals are added up from rounded figures, so that the ones on the page always add up.
-pub fn rounded(grams: Int) -> Kilograms {
-  claim if grams >= 0 { -50 < 100 * result.units - grams <= 50 }
+pub fn Grams.rounded(self) -> Kilograms {
+  claim if self >= 0 { -50 < 100 * result.units - Int(self) <= 50 }
 
-  Kilograms.units((grams + 50) / 100)
+  Kilograms.units((Int(self) + 50) / 100)
 }
 
-expect rounded(1249) == 1.2 and rounded(1250) == 1.3
+expect Grams(1249).rounded() == 1.2 and Grams(1250).rounded() == 1.3

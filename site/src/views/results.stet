@@ -6,7 +6,7 @@ import ../game
 import ../rules/field { Field }
 import ../rules/harvest { Grade }
 import ../rules/hillside { Terrace }
-import ../rules/weights { Kilograms, rounded }
+import ../rules/weights { Kilograms }
 import ./book { BookButton }
 
 data CropRow {
@@ -24,11 +24,11 @@ fn row_for(field: Field, terrace: Terrace) -> CropRow {
   crop = harvest.reap(field, terrace)
   CropRow {
     terrace: terrace.label,
-    reaped: rounded(crop.reaped),
-    flattened: rounded(crop.flattened),
-    eaten: rounded(crop.eaten),
-    unripe: rounded(crop.green),
-    stunted: rounded(field.setbacks[Int(terrace)].total()),
+    reaped: crop.reaped.rounded(),
+    flattened: crop.flattened.rounded(),
+    eaten: crop.eaten.rounded(),
+    unripe: crop.green.rounded(),
+    stunted: field.setbacks[Int(terrace)].total().rounded(),
   }
 }
 
