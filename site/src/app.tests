@@ -27,6 +27,25 @@ test "a whole year can be played, from the plan to the next one" {
   expect tab.attribute("Own brood", "aria-pressed") == "true"
 }
 
+test "the first year in README.md goes as it says" {
+  set_time_limit(120s)
+  tab = open_season()
+  skip_days(tab, 2)
+  expect tab.is_visible("The red brood has hatched!")
+  expect text_of(tab, ".roll-call dt") == "Still in the egg 8 | Low terrace 4"
+  for (skips, day, terrace) in [(15, 17, "low"), (3, 20, "middle"), (3, 23, "high")] {
+    skip_days(tab, skips)
+    expect text_of(tab, ".date") == "Day {day} of 30"
+    expect text_of(tab, "#terrace-{terrace} .note")
+      == "The grain comes tomorrow. Move the large ducks."
+    tab.click("Carry the ducks off the {terrace} terrace")
+  }
+
+  skip_days(tab, 7)
+  for button in ["To the harvest", "Keep Mochi", "Keep Yuzu", "On to year 2"] { tab.click(button) }
+  expect text_of(tab, ".date") == "Year 2" and 50 <= saved_farm(tab).harvests()[0] <= 85
+}
+
 test "each part of the year fits a phone" {
   tab = open_saved(harvested_farm())
   tab.resize(360, 740)
